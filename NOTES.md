@@ -1,0 +1,20 @@
+# Notes
+
+## Open questions
+- **Which way are bits numbered?** SPEC.md doesn't say. Bit 0 is the lowest bit of the first byte,
+  and a signal's lowest bit comes first, as on EtherCAT and CANopen. There are no big-endian signals.
+- **What does a drive get once its fault is cleared?** It gets the values that were last set, even
+  if that was before the fault. Resetting them would silently lose a setting that's made only once,
+  such as a drive's mode. So a controller should set fresh commands before it clears a fault.
+- **Should a faulty drive's inputs be replaced too?** SPEC.md only speaks of its outputs. Its inputs
+  are unpacked as they arrive, so that the controller can read its error code.
+
+## Rules that must always hold
+1. Two outputs never claim the same bit.
+2. A bit that isn't mapped to an output keeps its value.
+3. A drive that's marked as faulty gets only safe values, and no other drive is affected.
+4. An output that's too large for its field is never sent, whole or cut short. It's reported, and
+   its safe value is sent.
+5. Unpacking and packing give what copying one bit at a time would give.
+6. Signals that move by the same distance share one masked shift.
+7. A cycle never allocates memory.
