@@ -1,0 +1,170 @@
+// The wiring list that an engineer writes, and the checks that it has to pass.
+
+// The most bits that a block can have, and the most drives. No list can be longer than this.
+pub const max_size = 1 << 48
+
+pub type Sign = unsigned | signed
+
+// The position counts bits from the start of the drive's frame. A signed value is in two's
+// complement.
+pub data Signal { name: Text, position: Int, width: Int, sign: Sign, safe: i128 }
+
+// What one drive sends or receives in a cycle. Its size needn't be a whole number of bytes.
+pub data Frame { bits: Int = 0, signals: List<Signal> = [] }
+
+// A run of identical drives. Their frames follow those of the group before, with no padding.
+pub data Group { name: Text, drives: Int, inputs: Frame = Frame {}, outputs: Frame = Frame {} }
+
+pub type Direction = input | output
+
+// A mistake in one frame. Each text is the name of a signal.
+pub type Mistake =
+  | negative_size
+  | bad_width(Text)
+  | outside_frame(Text)
+  | bad_safe_value(Text)
+  | repeated_name(Text)
+  | overlap(Text, Text)
+
+// Each text is the name of a group.
+pub type WiringError =
+  | repeated_group(Text)
+  | negative_drives(Text)
+  | too_big(Text)
+  | bad_frame(Text, Direction, Mistake)
+
+Mistake is Shown {
+  fn text(self) -> Text {
+    match self {
+      :negative_size => "the size is negative"
+      :bad_width(name) => "{name} isn't from 1 to 64 bits wide"
+      :outside_frame(name) => "{name} isn't inside the frame"
+      :bad_safe_value(name) => "the safe value of {name} doesn't fit its field"
+      :repeated_name(name) => "two signals are named {name}"
+      :overlap(first, second) => "{first} and {second} claim the same bit"
+    }
+  }
+}
+
+WiringError is Shown {
+  fn text(self) -> Text {
+    match self {
+      :repeated_group(group) => "two groups are named {group}"
+      :negative_drives(group) => "{group} has a negative number of drives"
+      :too_big(group) => "{group} takes the machine past 2^48 drives, or a block past 2^48 bits"
+      :bad_frame(group, direction, mistake) => "in the {direction.name} frame of {group}, {mistake}"
+    }
+  }
+}
+
+pub fn Group.frame(self, direction: Direction) -> read Frame {
+  match direction {
+    :input => @inputs
+    :output => @outputs
+  }
+}
+
+pub fn Signal.lowest(self) -> i128 {
+  require 1 <= @width <= 64
+
+  if @sign is :signed { -(i128(1) << (@width - 1)) } else { 0 }
+}
+
+pub fn Signal.highest(self) -> i128 {
+  require 1 <= @width <= 64
+
+  (i128(1) << if @sign is :signed { @width - 1 } else { @width }) - 1
+}
+
+// Fails with the first mistake that it finds.
+pub fn check(groups: [Group]) fails WiringError {
+  claim if succeeds {
+    every group in groups { share_no_bit(group.outputs.signals) }
+  }
+
+  claim if succeeds {
+    every group in groups { is_sound(group.inputs) and is_sound(group.outputs) }
+  }
+
+  var names = Set<Str>(), drives = i128(0), input_bits = i128(0), output_bits = i128(0)
+  for group in groups {
+    if names.has(group.name) { fail :repeated_group(group.name) }
+    names.add(group.name)
+    check_group(group)
+
+    drives += group.drives
+    input_bits += i128(group.drives) * group.inputs.bits
+    output_bits += i128(group.drives) * group.outputs.bits
+    if max(drives, max(input_bits, output_bits)) > max_size { fail :too_big(group.name) }
+  }
+}
+
+fn check_group(group: Group) fails WiringError {
+  if group.drives < 0 { fail :negative_drives(group.name) }
+  if max(group.inputs.bits, group.outputs.bits) > max_size { fail :too_big(group.name) }
+  check_frame(group.inputs) catch mistake { fail :bad_frame(group.name, :input, mistake) }
+  check_frame(group.outputs) catch mistake { fail :bad_frame(group.name, :output, mistake) }
+
+  // Inputs may overlap, so that a status word can be read both whole and as flags.
+  if find_overlap(group.outputs.signals) is some((first, second)) {
+    fail :bad_frame(group.name, :output, :overlap(first.name, second.name))
+  }
+}
+
+fn check_frame(frame: Frame) fails Mistake {
+  claim if succeeds { is_sound(frame) }
+
+  if frame.bits < 0 { fail :negative_size }
+  var names = Set<Str>()
+  for signal in frame.signals {
+    if not (1 <= signal.width <= 64) { fail :bad_width(signal.name) }
+    if not (0 <= signal.position <= frame.bits - signal.width) { fail :outside_frame(signal.name) }
+    if not (signal.lowest() <= signal.safe <= signal.highest()) {
+      fail :bad_safe_value(signal.name)
+    }
+
+    if names.has(signal.name) { fail :repeated_name(signal.name) }
+    names.add(signal.name)
+  }
+}
+
+// Returns two signals that claim the same bit, if there are any.
+fn find_overlap(signals: [Signal]) -> (Signal, Signal)? {
+  require every signal in signals { 0 <= signal.position <= max_size and 1 <= signal.width <= 64 }
+  claim (result is none) == share_no_bit(signals)
+
+  sorted = signals.sorted_by(signal => signal.position)
+  for i in 1..sorted.size {
+    if sorted[i - 1].position + sorted[i - 1].width > sorted[i].position {
+      return (sorted[i - 1], sorted[i])
+    }
+  }
+
+  none
+}
+
+spec fn share_no_bit(signals: [Signal]) -> Bool {
+  every i in 0..signals.size {
+    every j in 0..signals.size { i == j or are_apart(signals[i], signals[j]) }
+  }
+}
+
+spec fn are_apart(a: Signal, b: Signal) -> Bool {
+  a.position + a.width <= b.position or b.position + b.width <= a.position
+}
+
+// Whether each signal is inside the frame, and can hold its own safe value.
+spec fn is_sound(frame: Frame) -> Bool {
+  frame.bits >= 0 and every signal in frame.signals {
+    1 <= signal.width <= 64
+      and 0 <= signal.position
+      and signal.position + signal.width <= frame.bits
+      and can_hold(signal, signal.safe)
+  }
+}
+
+pub spec fn can_hold(signal: Signal, value: Int) -> Bool {
+  if not (1 <= signal.width <= 64) { return false }
+  values = 1 << signal.width
+  if signal.sign is :signed { -values <= 2 * value < values } else { 0 <= value < values }
+}

@@ -1,0 +1,95 @@
+fn signal(name: Str, position: Int, width: Int, sign: Sign = :unsigned, safe: i128 = 0) -> Signal {
+  Signal { name, position, width, sign, safe }
+}
+
+// Returns the mistake in a 100-bit frame of these signals, if there is one.
+fn mistake_in(direction: Direction, signals: List<Signal>) -> Mistake? {
+  frame = Frame { bits: 100, signals }
+  group = match direction {
+    :input => Group { name: "axes", drives: 2, inputs: frame }
+    :output => Group { name: "axes", drives: 2, outputs: frame }
+  }
+
+  check([group]) catch e {
+    :bad_frame("axes", found_in, mistake) = e else panic("unexpected error: {e}")
+    expect found_in == direction
+    return mistake
+  }
+
+  none
+}
+
+test "a signal is from 1 to 64 bits wide, and inside its frame" {
+  direction = each(Direction.all)
+  expect mistake_in(direction, [signal("a", 99, 1), signal("b", 0, 64)]) is none
+  expect mistake_in(direction, [signal("a", 0, each(-1, 0, 65))]) == :bad_width("a")
+  expect mistake_in(direction, [signal("a", each(-1, 93, Int.max_value()), 8)])
+    == :outside_frame("a")
+}
+
+test "a safe value has to fit its field" {
+  (width, sign, lowest, highest) = each(
+    (1, Sign.unsigned, i128(0), i128(1)),
+    (1, Sign.signed, i128(-1), i128(0)),
+    (12, Sign.unsigned, i128(0), i128(4095)),
+    (12, Sign.signed, i128(-2048), i128(2047)),
+    (64, Sign.unsigned, i128(0), i128(u64.max_value())),
+    (64, Sign.signed, i128(Int.min_value()), i128(Int.max_value())),
+  )
+
+  expect mistake_in(:output, [signal("a", 0, width, sign, each(lowest, highest))]) is none
+  unsafe = signal("a", 0, width, sign, each(lowest - 1, highest + 1))
+  expect mistake_in(:output, [unsafe]) == :bad_safe_value("a")
+}
+
+test "inputs may share a bit, and outputs may not" {
+  signals = [signal("flag", 15, 1), signal("far", 50, 8), signal("word", 0, 16)]
+  expect mistake_in(:input, copy signals) is none
+  expect mistake_in(:output, copy signals) == :overlap("word", "flag")
+  expect mistake_in(:output, [signal("flag", 16, 1), signal("word", 0, 16)]) is none
+}
+
+test "outputs are refused exactly when some bit is claimed twice" (fields: List<(u8, u8)>) {
+  var signals = List<Signal>(), claims = [0; 100]
+  for i, (a, b) in fields {
+    field = signal("s{i}", a % 90, 1 + b % 10)
+    for bit in field.position..field.position + field.width { claims[bit] += 1 }
+    signals.push(field)
+  }
+
+  expect (mistake_in(:output, signals) is some(:overlap(_, _))) == claims.any(n => n > 1)
+}
+
+test "a name is used once" {
+  signals = [signal("a", 0, 1), signal("a", 1, 1)]
+  expect mistake_in(each(Direction.all), copy signals) == :repeated_name("a")
+  group = Group { name: "axes", drives: 1 }
+  expect check([group, group]) fails :repeated_group("axes")
+}
+
+test "sizes that are negative or too big to address are refused" {
+  expect check([Group { name: "a", drives: -1 }]) fails :negative_drives("a")
+  negative = Group { name: "a", drives: 1, inputs: Frame { bits: -1 } }
+  expect check([negative]) fails :bad_frame("a", :input, :negative_size)
+
+  half = Group { name: "a", drives: 1 << 24, outputs: Frame { bits: 1 << 23 } }
+  check([half, Group { ..half, name: "b" }])
+  expect check([half, Group { ..half, name: "b", drives: (1 << 24) + 1 }]) fails :too_big("b")
+  expect check([Group { name: "a", drives: Int.max_value() }]) fails :too_big("a")
+  huge = Group {
+    name: "a",
+    drives: each(0, Int.max_value()),
+    inputs: Frame { bits: Int.max_value() },
+  }
+
+  expect check([huge]) fails :too_big("a")
+}
+
+test "an error says where the mistake is" {
+  error = WiringError.bad_frame("axes", :output, :overlap("torque", "brake"))
+  expect "{error}" == "in the output frame of axes, torque and brake claim the same bit"
+}
+
+test "no wiring list makes the check panic" (groups: List<Group>) {
+  check(groups) catch _ {}
+}
