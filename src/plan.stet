@@ -1,0 +1,158 @@
+// Compiles a wiring list into masked shifts.
+//
+// A frame's signals are split among *windows*, each of which is 64 consecutive bits of the block.
+// Each window corresponds to one 64-bit *word* of aligned values, in which each of its signals has
+// a *slot* of 8, 16, 32 or 64 bits. The shifts are rotations, so one instruction serves for either
+// direction, and a signal can go around the end of the word to reach a free slot.
+//
+// Identical drives have the same windows. Their words are kept side by side in a *column*, so that
+// one vector instruction applies a shift to several drives.
+
+import ./wiring { Direction, Group, Signal }
+
+// How many drives are handled at once. A column is padded to a multiple of this.
+pub const lanes = 8
+
+pub type Offset = Int where 0 <= it < 64
+pub type SlotBits = Int where it is 8 | 16 | 32 | 64
+
+// Rotating a window left by the distance takes the bits of the mask to their slots.
+pub data Shift { mask: u64, distance: Offset }
+
+// A run of drives, which are numbered from 0 through all the groups of the wiring list.
+pub data Drives { first: Size, count: Size }
+
+// The first drive's window starts at first_bit of the block, and the others follow at the stride.
+pub data Windows { first_bit: Size, stride: Size }
+
+pub data Column {
+  drives: Drives,
+  windows: Windows,
+  start: Size,  // The index of the first drive's word among the aligned values.
+  shifts: List<Shift>,
+}
+
+// Drive `drives.first + i` has its value in word `start + i`, from the bit `offset` up. The offset
+// is a multiple of `bits`.
+pub data Slot { drives: Drives, start: Size, offset: Offset, bits: SlotBits }
+
+pub data Mapping { group: Text, signal: Signal, slot: Slot }
+
+pub data Plan {
+  columns: List<Column> = [],
+  mappings: List<Mapping> = [],
+  drive_count: Size = 0,
+  block_bits: Size = 0,
+  word_count: Size = 0,
+}
+
+// The groups must have passed wiring.check.
+pub fn Plan.new(groups: [Group], direction: Direction) -> Plan {
+  var plan = Plan {}
+  for group in groups {
+    frame = group.frame(direction)
+    drives = Drives { first: plan.drive_count, count: group.drives }
+    signals = frame.signals.sorted_by(signal => signal.position)
+
+    var done: Size = 0
+    while done < signals.size {
+      decreases signals.size - done
+
+      origin = window_start(plan.block_bits, signals[done]) - plan.block_bits
+      end = done + count_that_fit(signals[done..], origin)
+      windows = Windows { first_bit: plan.block_bits + origin, stride: frame.bits }
+      plan.add_column(group.name, drives, windows, signals[done..end], origin)
+      done = end
+    }
+
+    plan.drive_count += group.drives
+    plan.block_bits += group.drives * frame.bits
+  }
+
+  plan
+}
+
+// The origin is where the window starts in the frame. It's negative if that's in the frame before.
+fn Plan.add_column(
+  edit self,
+  group: Str,
+  drives: Drives,
+  windows: Windows,
+  signals: [Signal],
+  origin: Int,
+) {
+  var column = Column { drives, windows, start: @word_count, shifts: [] }
+  var taken = u64(0)
+
+  // Smaller slots come later, so they can't break up the room that a larger one needs.
+  for signal in signals.sorted_by(signal => -slot_bits(signal)) {
+    from: Offset = signal.position - origin
+    bits = slot_bits(signal)
+    offset = choose_slot(from, bits, taken, column.shifts)
+    taken |= low_bits(bits) << offset
+    column.add_field(low_bits(signal.width) << from, distance(from, offset))
+    @mappings.push(Mapping {
+      group,
+      signal,
+      slot: Slot { drives, start: column.start, offset, bits },
+    })
+  }
+
+  @columns.push(column)
+  @word_count += drives.count.round_up(lanes)
+}
+
+fn Column.add_field(edit self, mask: u64, distance: Offset) {
+  if edit @shifts.first_where(shift => shift.distance == distance) is some(shift) {
+    shift.mask |= mask
+  } else {
+    @shifts.push(Shift { mask, distance })
+  }
+}
+
+// Returns the bit of the block at which a signal's window starts. A window is quicker to read if it
+// starts on a byte, but then a signal of over 57 bits may not fit.
+fn window_start(frame_start: Size, signal: Signal) -> Int {
+  bit = frame_start + signal.position
+  if bit % 8 + signal.width <= 64 { bit - bit % 8 } else { bit }
+}
+
+// Counts how many of the first signals fit both in the window at the origin and in one word.
+fn count_that_fit(signals: [Signal], origin: Int) -> Size {
+  var used = 0
+  for i, signal in signals {
+    used += slot_bits(signal)
+    if used > 64 or signal.position + signal.width > origin + 64 { return i }
+  }
+
+  signals.size
+}
+
+// Returns a free slot, and if it can, one that an existing shift reaches.
+fn choose_slot(from: Offset, bits: SlotBits, taken: u64, shifts: [Shift]) -> Offset {
+  free = List.filled_by(64 / bits, i => i * bits).filter(at => (taken >> at) & low_bits(bits) == 0)
+  shared = free.first_where(at => shifts.any(shift => shift.distance == distance(from, at)))
+  shared else free.first() else panic("a word's slots add up to at most 64 bits")
+}
+
+fn distance(from: Offset, to: Offset) -> Offset { (to - from).floor_mod(64) }
+
+fn slot_bits(signal: Signal) -> SlotBits {
+  match signal.width {
+    1..=8 => 8
+    9..=16 => 16
+    17..=32 => 32
+    else => 64
+  }
+}
+
+pub fn low_bits(count: Int) -> u64 {
+  require 1 <= count <= 64
+
+  u64.max_value() >> (64 - count)
+}
+
+pub fn Plan.block_size(self) -> Size { @block_bits.ceil_div(8) }
+
+// Counts the masked shifts for one drive of each group.
+pub fn Plan.shift_count(self) -> Int { @columns.sum(column => column.shifts.size) }
