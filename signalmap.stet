@@ -2,6 +2,8 @@
 
 pub module
 
+import ./src/inputs
+import ./src/plan
 import ./src/wiring
 
 pub type Sign = wiring.Sign
@@ -11,3 +13,20 @@ pub type Group = wiring.Group
 pub type Direction = wiring.Direction
 pub type Mistake = wiring.Mistake
 pub type WiringError = wiring.WiringError
+
+pub type Inputs = inputs.Inputs
+pub type Input = inputs.Input
+pub type Drives = plan.Drives
+pub type Slot = plan.Slot
+pub type SlotBits = plan.SlotBits
+pub type Offset = plan.Offset
+pub type UnknownSignal = plan.UnknownSignal
+pub type ShortBlock = plan.ShortBlock
+
+pub data Mapper { inputs: Inputs }
+
+// Checks a wiring list and builds its plans. The groups are in the order of their frames.
+pub fn compile(groups: [Group]) -> Mapper fails WiringError {
+  wiring.check(groups)
+  Mapper { inputs: inputs.plan_inputs(groups) }
+}

@@ -8,6 +8,7 @@
 // Identical drives have the same windows. Their words are kept side by side in a *column*, so that
 // one vector instruction applies a shift to several drives.
 
+import ./windows { Windows }
 import ./wiring { Direction, Group, Signal }
 
 // How many drives are handled at once. A column is padded to a multiple of this.
@@ -22,14 +23,15 @@ pub data Shift { mask: u64, distance: Offset }
 // A run of drives, which are numbered from 0 through all the groups of the wiring list.
 pub data Drives { first: Size, count: Size }
 
-// The first drive's window starts at first_bit of the block, and the others follow at the stride.
-pub data Windows { first_bit: Size, stride: Size }
-
 pub data Column {
   drives: Drives,
   windows: Windows,
   start: Size,  // The index of the first drive's word among the aligned values.
   shifts: List<Shift>,
+  // For each signed signal that's narrower than its slot, its sign bit and the slot's top bit.
+  sign_bits: u64 = 0,
+  top_bits: u64 = 0,
+  safe_word: u64 = 0,
 }
 
 // Drive `drives.first + i` has its value in word `start + i`, from the bit `offset` up. The offset
@@ -41,9 +43,25 @@ pub data Mapping { group: Text, signal: Signal, slot: Slot }
 pub data Plan {
   columns: List<Column> = [],
   mappings: List<Mapping> = [],
+  indexes: Map<(Text, Text), Size> = Map(),  // Finds a mapping by its group and signal.
   drive_count: Size = 0,
   block_bits: Size = 0,
   word_count: Size = 0,
+}
+
+pub data UnknownSignal { group: Text, name: Text }
+
+UnknownSignal is Shown {
+  fn text(self) -> Text { "the wiring list has no such signal as {@name} in {@group}" }
+}
+
+// The sizes are in bytes.
+pub data ShortBlock { size: Size, needed: Size }
+
+ShortBlock is Shown {
+  fn text(self) -> Text {
+    "the block has {@size} of the {@needed} bytes that the wiring needs"
+  }
 }
 
 // The groups must have passed wiring.check.
@@ -91,6 +109,13 @@ fn Plan.add_column(
     offset = choose_slot(from, bits, taken, column.shifts)
     taken |= low_bits(bits) << offset
     column.add_field(low_bits(signal.width) << from, distance(from, offset))
+    column.safe_word |= (u64.wrap(signal.safe) & low_bits(bits)) << offset
+    if signal.sign is :signed and signal.width < bits {
+      column.sign_bits |= u64(1) << (offset + signal.width - 1)
+      column.top_bits |= u64(1) << (offset + bits - 1)
+    }
+
+    @indexes[(group, signal.name)] = @mappings.size
     @mappings.push(Mapping {
       group,
       signal,
@@ -150,6 +175,34 @@ pub fn low_bits(count: Int) -> u64 {
   require 1 <= count <= 64
 
   u64.max_value() >> (64 - count)
+}
+
+pub fn Drives.has(self, drive: Int) -> Bool { @first <= drive < @first + @count }
+
+// Returns the index of a drive's word among the aligned values.
+pub fn Slot.word(self, drive: Int) -> Size {
+  require @drives.has(drive)
+
+  @start + (drive - @drives.first)
+}
+
+// Returns the index of a signal's mapping.
+pub fn Plan.find(self, group: Str, name: Str) -> Size fails UnknownSignal {
+  @indexes.get((group, name)) else fail UnknownSignal { group, name }
+}
+
+// Returns aligned values in which every signal is at its safe value.
+pub fn Plan.safe_words(self) -> List<u64> {
+  var words = List<u64>()
+  for column in @columns {
+    words.grow_by(column.drives.count.round_up(lanes), column.safe_word)
+  }
+
+  words
+}
+
+pub fn Plan.check_size(self, block: [u8]) fails ShortBlock {
+  if block.size < @block_size() { fail ShortBlock { size: block.size, needed: @block_size() } }
 }
 
 pub fn Plan.block_size(self) -> Size { @block_bits.ceil_div(8) }

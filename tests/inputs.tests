@@ -1,0 +1,108 @@
+import random
+import signalmap { Frame, Group, ShortBlock, UnknownSignal }
+import sim
+import tasks
+import ./bit_by_bit { wires }
+import ./machines { any_bytes, any_machine, signal }
+
+// Two drives with frames of 12 bits.
+fn two_axes() -> signalmap.Inputs {
+  signals: List<signalmap.Signal> = [
+    signal("ready", 0, 1),
+    signal("speed", 4, 8, :signed, safe: -7),
+  ]
+  signalmap.compile([Group { name: "axes", drives: 2, inputs: Frame { bits: 12, signals } }]).inputs
+}
+
+test "unpacking, worked by hand" {
+  var inputs = two_axes()
+  ready = inputs.find("axes", "ready")
+  speed = inputs.find("axes", "speed")
+  expect inputs.block_size() == 3
+
+  // The first frame is 0xfe1, and the second is 0x35e.
+  inputs.unpack([0xe1, 0xef, 0x35])
+  expect (inputs.get(ready, 0), inputs.get(speed, 0)) == (1, -2)
+  expect (inputs.get(ready, 1), inputs.get(speed, 1)) == (0, 0x35)
+}
+
+test "a short block changes nothing" {
+  var inputs = two_axes()
+  speed = inputs.find("axes", "speed")
+  expect inputs.unpack([0xff, 0xff]) fails ShortBlock { size: 2, needed: 3 }
+  expect inputs.get(speed, each(0, 1)) == -7
+}
+
+test "a name that isn't wired is refused" {
+  expect two_axes().find("axes", "sped") fails UnknownSignal { group: "axes", name: "sped" }
+  expect two_axes().find("axis", "speed") fails UnknownSignal { group: "axis", name: "speed" }
+}
+
+test "a drive outside the signal's group can't be read" {
+  inputs = two_axes()
+  speed = inputs.find("axes", "speed")
+  drive = each(-1, 2)
+  sim.allow_panics(1)
+  expect tasks.isolated(() => inputs.get(speed, drive)) fails tasks.StopReport { .. }
+}
+
+test "an unsigned 64-bit signal is never read as a negative Int" {
+  frame = Frame { bits: 64, signals: [signal("time", 0, 64)] }
+  var inputs = signalmap.compile([Group { name: "clock", drives: 1, inputs: frame }]).inputs
+  time = inputs.find("clock", "time")
+  inputs.unpack([u8(0xff); 8])
+  expect inputs.get_wide(time, 0) == u64.max_value()
+  sim.allow_panics(1)
+  expect tasks.isolated(() => inputs.get(time, 0)) fails tasks.StopReport { .. }
+}
+
+fn expect_plain_values(groups: [Group], edit rng: random.Rng) {
+  var inputs = signalmap.compile(groups).inputs
+  all = wires(groups, :input)
+  for wire in all {
+    expect inputs.get_wide(inputs.find(wire.group, wire.signal.name), wire.drive)
+      == wire.signal.safe
+  }
+
+  expect inputs.block_size() == groups.sum(group => group.drives * group.inputs.bits).ceil_div(8)
+  for spare in [0, 1 + rng.below(12)] {
+    block = any_bytes(edit rng, inputs.block_size() + spare)
+    inputs.unpack(block)
+    for wire in all {
+      input = inputs.find(wire.group, wire.signal.name)
+      expected = wire.read(block)
+      expect inputs.get_wide(input, wire.drive) == expected
+      if wire.signal.width < 64 or wire.signal.sign is :signed {
+        expect inputs.get(input, wire.drive) == expected
+      }
+
+      slot = inputs.slot(input)
+      word = inputs.aligned()[slot.word(wire.drive)]
+      modulus = i128(1) << slot.bits
+      expect (i128(word >> slot.offset) - expected) % modulus == 0
+    }
+  }
+}
+
+test "unpacking agrees with copying one bit at a time" (seed: u32) {
+  var rng = random.new(seed)
+  expect_plain_values(any_machine(edit rng), edit rng)
+}
+
+test "every width unpacks from every bit of a byte" {
+  var rng = random.new(1)
+  for width in 1..=64 {
+    for position in 0..8 {
+      signals: List<signalmap.Signal> = [
+        signal("u", position, width),
+        signal("s", position, width, :signed),
+      ]
+      for bits in [position + width, (position + width).round_up(8)] {
+        expect_plain_values(
+          [Group { name: "g", drives: 9, inputs: Frame { bits, signals } }],
+          edit rng,
+        )
+      }
+    }
+  }
+}
