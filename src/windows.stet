@@ -28,6 +28,55 @@ pub simd fn Windows.gather(self, block: [u8], edit words: [u64]) {
   }
 }
 
+// Replaces the bits of the mask in each window, and leaves the rest of the block as it was. The
+// words can't have bits outside the mask. No two windows' masks may meet, or pass the block's end.
+pub simd fn Windows.scatter(self, words: [u64], mask: u64, edit block: [u8]) {
+  roomy = @count_with_room(block.size, words.size)
+
+  // A load stalls if it overlaps part of a recent store, which made small frames eight times
+  // slower. So each pass only visits windows that are too far apart to touch the same byte.
+  reach = if @are_on_bytes() { 64 } else { 72 }
+  passes = if @stride >= reach { 1 } else { reach.ceil_div(@stride) }
+  for pass in 0..min(passes, roomy) {
+    var bit = @first_bit + pass * @stride, i = pass
+    step = passes * @stride
+    if @are_on_bytes() {
+      var at = bit >> 3
+      while i < roomy {
+        block.store_le64(at, (block.load_le64(at) & ~mask) | words[i])
+        at += step >> 3
+        i += passes
+      }
+    } else {
+      while i < roomy {
+        at = bit >> 3
+        phase = bit & 7
+        block.store_le64(at, (block.load_le64(at) & ~(mask <<% phase)) | (words[i] <<% phase))
+        block[at + 8] = (block[at + 8] & ~ninth_byte(mask, phase)) | ninth_byte(words[i], phase)
+        bit += step
+        i += passes
+      }
+    }
+  }
+
+  for i in roomy..words.size {
+    bit = @first_bit + i * @stride
+    var byte_mask = mask <<% (bit & 7), bytes = words[i] <<% (bit & 7)
+    for edit byte in block[bit >> 3..] {
+      byte = (byte & ~u8.wrap(byte_mask)) | u8.wrap(bytes)
+      byte_mask >>= 8
+      bytes >>= 8
+    }
+  }
+}
+
+// Returns the bits that shifting a word left by the phase would push out of it.
+inline fn ninth_byte(word: u64, phase: Int) -> u8 {
+  require 0 <= phase < 8
+
+  u8(word >> 56 >> (8 - phase))
+}
+
 inline fn Windows.are_on_bytes(self) -> Bool { (@first_bit | @stride) & 7 == 0 }
 
 // Counts the first windows that have nine bytes of the block, which is the most that one can touch.
