@@ -3,6 +3,7 @@
 pub module
 
 import ./src/inputs
+import ./src/outputs
 import ./src/plan
 import ./src/wiring
 
@@ -16,6 +17,9 @@ pub type WiringError = wiring.WiringError
 
 pub type Inputs = inputs.Inputs
 pub type Input = inputs.Input
+pub type Outputs = outputs.Outputs
+pub type Output = outputs.Output
+pub type TooLarge = outputs.TooLarge
 pub type Drives = plan.Drives
 pub type Slot = plan.Slot
 pub type SlotBits = plan.SlotBits
@@ -23,10 +27,10 @@ pub type Offset = plan.Offset
 pub type UnknownSignal = plan.UnknownSignal
 pub type ShortBlock = plan.ShortBlock
 
-pub data Mapper { inputs: Inputs }
+pub data Mapper { inputs: Inputs, outputs: Outputs }
 
 // Checks a wiring list and builds its plans. The groups are in the order of their frames.
 pub fn compile(groups: [Group]) -> Mapper fails WiringError {
   wiring.check(groups)
-  Mapper { inputs: inputs.plan_inputs(groups) }
+  Mapper { inputs: inputs.plan_inputs(groups), outputs: outputs.plan_outputs(groups) }
 }

@@ -28,6 +28,7 @@ pub data Column {
   windows: Windows,
   start: Size,  // The index of the first drive's word among the aligned values.
   shifts: List<Shift>,
+  field_bits: u64 = 0,  // The bits of the window that belong to its signals.
   // For each signed signal that's narrower than its slot, its sign bit and the slot's top bit.
   sign_bits: u64 = 0,
   top_bits: u64 = 0,
@@ -128,6 +129,7 @@ fn Plan.add_column(
 }
 
 fn Column.add_field(edit self, mask: u64, distance: Offset) {
+  @field_bits |= mask
   if edit @shifts.first_where(shift => shift.distance == distance) is some(shift) {
     shift.mask |= mask
   } else {

@@ -39,3 +39,19 @@ pub fn Wire.read(self, block: [u8]) -> i128 {
 
   value
 }
+
+pub fn Wire.write(self, edit block: [u8], value: i128) {
+  for i in 0..@signal.width {
+    bit = @first_bit + i
+    block[bit / 8] &= ~(u8(1) << (bit % 8))
+    if (value >> i) & 1 == 1 { block[bit / 8] |= u8(1) << (bit % 8) }
+  }
+}
+
+// A value fits if it reads back the same from a field of the signal's width.
+pub fn fits(signal: Signal, value: i128) -> Bool {
+  wire = Wire { group: "", signal, drive: 0, first_bit: 0 }
+  var block = [u8(0); 8]
+  wire.write(edit block, value)
+  wire.read(block) == value
+}

@@ -1,0 +1,138 @@
+import random
+import signalmap { Frame, Group, Outputs, ShortBlock, TooLarge }
+import sim
+import tasks
+import ./bit_by_bit { Wire, fits, wires }
+import ./machines { any_bytes, any_machine, any_value, highest, lowest, signal }
+
+// Two drives with frames of 12 bits, of which bits 1 to 3 aren't mapped.
+fn two_axes() -> Outputs {
+  frame = Frame {
+    bits: 12,
+    signals: [signal("brake", 0, 1, safe: 1), signal("torque", 4, 8, :signed, safe: -1)],
+  }
+
+  signalmap.compile([Group { name: "axes", drives: 2, outputs: frame }]).outputs
+}
+
+// Packs into a block of zeros, and returns the two frames and the count of values that didn't fit.
+fn frames(edit outputs: Outputs) -> (u32, u32, Int) {
+  var block = [u8(0); 4]
+  too_large = outputs.pack(edit block)
+  (block.load_le32(0) & 0xfff, block.load_le32(0) >> 12, too_large)
+}
+
+test "packing, worked by hand" {
+  var outputs = two_axes()
+  expect frames(edit outputs) == (0xff1, 0xff1, 0)
+
+  outputs.set(outputs.find("axes", "brake"), 0, 0)
+  outputs.set(outputs.find("axes", "torque"), 0, -2)
+  outputs.set(outputs.find("axes", "torque"), 1, 0x35)
+  expect frames(edit outputs) == (0xfe0, 0x351, 0)
+
+  var ones = [u8(0xff); 4]
+  expect outputs.pack(edit ones) == 0
+  expect ones == [0xee, 0xff, 0x35, 0xff]
+}
+
+test "a value that's too large is replaced and reported until another is set" {
+  var outputs = two_axes()
+  torque = outputs.find("axes", "torque")
+  outputs.set(torque, 1, 5)
+  value = each(i128(128), -129, 256 + 5, (i128(1) << 64) + 5)
+  outputs.set(torque, 1, value)
+  outputs.set(torque, 0, 127)
+  for _ in 0..2 {
+    expect frames(edit outputs) == (0x7f1, 0xff1, 1)
+    expect outputs.too_large() == [TooLarge { group: "axes", name: "torque", drive: 1, value }]
+  }
+
+  expect "{outputs.too_large()[0]}" == "{value} doesn't fit torque of drive 1, in axes"
+  outputs.set(torque, 1, -128)
+  expect frames(edit outputs) == (0x7f1, 0x801, 0)
+  expect outputs.too_large() == []
+}
+
+test "a short block isn't changed" {
+  var outputs = two_axes(), block = [u8(0); 2]
+  expect outputs.pack(edit block) fails ShortBlock { size: 2, needed: 3 }
+  expect block == [0, 0]
+}
+
+test "a drive outside the signal's group can't be set" {
+  drive = each(-1, 2)
+  sim.allow_panics(1)
+  expect tasks.isolated(() => {
+    var outputs = two_axes()
+    outputs.set(outputs.find("axes", "torque"), drive, 0)
+  }) fails tasks.StopReport { .. }
+}
+
+test "a wiring list whose outputs share a bit isn't compiled" {
+  frame = Frame { bits: 16, signals: [signal("torque", 0, 12), signal("brake", 11, 1)] }
+  groups = [Group { name: "axes", drives: 1, outputs: frame }]
+  expect signalmap.compile(groups) fails :bad_frame("axes", :output, :overlap("torque", "brake"))
+}
+
+// One time in `odds`, the value doesn't fit.
+fn any_command(edit rng: random.Rng, wire: Wire, odds: Int) -> i128 {
+  value = any_value(edit rng, wire.signal)
+  if rng.below(odds) > 0 { return value }
+  match rng.below(3) {
+    0 => lowest(wire.signal) - 1
+    1 => highest(wire.signal) + 1
+    else => value + (i128(1) << (wire.signal.width + rng.below(60)))
+  }
+}
+
+// Runs several cycles, each of which changes some of the values.
+fn expect_plain_blocks(groups: [Group], edit rng: random.Rng) {
+  var outputs = signalmap.compile(groups).outputs
+  all = wires(groups, :output).sorted_by(wire => wire.first_bit)
+  var values = all.map(wire => wire.signal.safe)
+  expect outputs.block_size() == groups.sum(group => group.drives * group.outputs.bits).ceil_div(8)
+
+  for cycle in 0..3 {
+    for i, wire in all {
+      if rng.below(3) == 0 { continue }
+      values[i] = any_command(edit rng, wire, 6)
+      outputs.set(outputs.find(wire.group, wire.signal.name), wire.drive, values[i])
+    }
+
+    var block =
+      any_bytes(edit rng, outputs.block_size() + if cycle == 1 { rng.below(12) } else { 0 })
+    var expected = copy block, reports = List<TooLarge>()
+    for i, wire in all {
+      is_fine = fits(wire.signal, values[i])
+      wire.write(edit expected, if is_fine { values[i] } else { wire.signal.safe })
+      if not is_fine {
+        name = wire.signal.name
+        reports.push(TooLarge { group: wire.group, name, drive: wire.drive, value: values[i] })
+      }
+    }
+
+    expect outputs.pack(edit block) == reports.size
+    expect block == expected
+    expect outputs.too_large() == reports
+  }
+}
+
+test "packing agrees with copying one bit at a time" (seed: u32) {
+  var rng = random.new(seed)
+  expect_plain_blocks(any_machine(edit rng), edit rng)
+}
+
+test "every width packs at every bit of a byte" {
+  var rng = random.new(1)
+  for width in 1..=64 {
+    for position in 0..8 {
+      field = signal("s", position, width, signalmap.Sign.all[rng.below(2)])
+      safe = any_value(edit rng, field)
+      for bits in [position + width, (position + width).round_up(8)] {
+        frame = Frame { bits, signals: [signalmap.Signal { ..field, safe }] }
+        expect_plain_blocks([Group { name: "g", drives: 9, outputs: frame }], edit rng)
+      }
+    }
+  }
+}
