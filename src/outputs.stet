@@ -24,7 +24,9 @@ pub type Outputs {
   plan: Plan,
   words: List<u64>,
   limits: List<Limit>,  // One for each of the plan's mappings.
-  windows: List<u64>,   // Room for the longest column, as it's packed.
+  // For each drive, all ones if it's faulty and otherwise zero. It's padded for the last vector.
+  faults: List<u64>,
+  windows: List<u64>,  // Room for the longest column, as it's packed.
 }
 
 // The groups must have passed wiring.check.
@@ -40,6 +42,7 @@ pub fn plan_outputs(groups: [Group]) -> Outputs {
   Outputs {
     words: compiled.safe_words(),
     limits,
+    faults: List.filled(compiled.drive_count + lanes, u64(0)),
     windows: List.filled(longest.round_up(lanes), u64(0)),
     plan: compiled,
   }
@@ -82,6 +85,24 @@ inline fn with_value(word: u64, slot: Slot, value: u64) -> u64 {
   (word & ~mask) | ((value <<% slot.offset) & mask)
 }
 
+// Marks a drive as faulty, or clears the mark. While it's faulty, it's sent only safe values. Its
+// own values are kept, and are sent again once the mark is cleared.
+pub fn Outputs.set_faulty(edit self, drive: Int, is_faulty: Bool) {
+  require 0 <= drive < @drive_count()
+  claim never allocates
+
+  @faults[drive] = if is_faulty { u64.max_value() } else { 0 }
+}
+
+pub fn Outputs.is_faulty(self, drive: Int) -> Bool {
+  require 0 <= drive < @drive_count()
+
+  @faults[drive] != 0
+}
+
+// How many drives there are in all the groups.
+pub fn Outputs.drive_count(self) -> Size { @plan.drive_count }
+
 // Writes every output into a block, and leaves its other bits alone. Returns how many outputs are
 // too large, which `too_large` lists. If the block is too short, it isn't changed.
 pub simd fn Outputs.pack(edit self, edit block: [u8]) -> Int fails ShortBlock {
@@ -91,19 +112,24 @@ pub simd fn Outputs.pack(edit self, edit block: [u8]) -> Int fails ShortBlock {
 
   @plan.check_size(block)
   for column in @plan.columns {
-    compact(column, @words[column.start..], edit @windows)
+    compact(column, @words[column.start..], @faults[column.drives.first..], edit @windows)
     column.windows.scatter(@windows[..column.drives.count], column.field_bits, edit block)
   }
 
   @limits.sum(limit => limit.refused_count)
 }
 
-// Turns a column of aligned words into windows, by running its shifts backward.
-inline fn compact(column: Column, words: [u64], edit windows: [u64]) {
+// Turns a column of aligned words into windows, by running its shifts backward. A faulty drive's
+// word is swapped for the safe one without a branch, so a fault doesn't change a cycle's time.
+inline fn compact(column: Column, words: [u64], faults: [u64], edit windows: [u64]) {
   for at in 0..column.drives.count by lanes {
     row = words[at..at + lanes]
+    fault = faults[at..at + lanes]
     var word = [u64(0); lanes], window = [u64(0); lanes]
-    for k in 0..lanes { word[k] = row[k] }
+    for k in 0..lanes {
+      word[k] = (row[k] & ~fault[k]) | (column.safe_word & fault[k])
+    }
+
     for shift in column.shifts {
       for k in 0..lanes {
         window[k] |= word[k].rotate_right(shift.distance) & shift.mask

@@ -54,6 +54,37 @@ test "a value that's too large is replaced and reported until another is set" {
   expect outputs.too_large() == []
 }
 
+test "a faulty drive gets safe values until its fault is cleared" {
+  var outputs = two_axes()
+  torque = outputs.find("axes", "torque")
+  for drive in 0..2 {
+    outputs.set(outputs.find("axes", "brake"), drive, 0)
+    outputs.set(torque, drive, 0x11)
+  }
+
+  outputs.set_faulty(0, true)
+  expect outputs.is_faulty(0) and not outputs.is_faulty(1)
+  expect frames(edit outputs) == (0xff1, 0x110, 0)
+
+  // A value that's too large is still reported, since it's the controller's mistake.
+  outputs.set(torque, 0, 1000)
+  expect frames(edit outputs) == (0xff1, 0x110, 1)
+  outputs.set(torque, 0, 0x22)
+  expect frames(edit outputs) == (0xff1, 0x110, 0)
+
+  outputs.set_faulty(0, false)
+  expect frames(edit outputs) == (0x220, 0x110, 0)
+}
+
+test "a drive that doesn't exist can't be marked as faulty" {
+  drive = each(-1, 2)
+  sim.allow_panics(1)
+  expect tasks.isolated(() => {
+    var outputs = two_axes()
+    outputs.set_faulty(drive, true)
+  }) fails tasks.StopReport { .. }
+}
+
 test "a short block isn't changed" {
   var outputs = two_axes(), block = [u8(0); 2]
   expect outputs.pack(edit block) fails ShortBlock { size: 2, needed: 3 }
@@ -86,7 +117,7 @@ fn any_command(edit rng: random.Rng, wire: Wire, odds: Int) -> i128 {
   }
 }
 
-// Runs several cycles, each of which changes some of the values.
+// Runs several cycles, each of which changes some of the values and the faults.
 fn expect_plain_blocks(groups: [Group], edit rng: random.Rng) {
   var outputs = signalmap.compile(groups).outputs
   all = wires(groups, :output).sorted_by(wire => wire.first_bit)
@@ -94,6 +125,9 @@ fn expect_plain_blocks(groups: [Group], edit rng: random.Rng) {
   expect outputs.block_size() == groups.sum(group => group.drives * group.outputs.bits).ceil_div(8)
 
   for cycle in 0..3 {
+    faulty = List.filled_by(groups.sum(group => group.drives), _ => rng.below(4) == 0)
+    for drive, is_faulty in faulty { outputs.set_faulty(drive, is_faulty) }
+
     for i, wire in all {
       if rng.below(3) == 0 { continue }
       values[i] = any_command(edit rng, wire, 6)
@@ -105,7 +139,8 @@ fn expect_plain_blocks(groups: [Group], edit rng: random.Rng) {
     var expected = copy block, reports = List<TooLarge>()
     for i, wire in all {
       is_fine = fits(wire.signal, values[i])
-      wire.write(edit expected, if is_fine { values[i] } else { wire.signal.safe })
+      is_sent = is_fine and not faulty[wire.drive]
+      wire.write(edit expected, if is_sent { values[i] } else { wire.signal.safe })
       if not is_fine {
         name = wire.signal.name
         reports.push(TooLarge { group: wire.group, name, drive: wire.drive, value: values[i] })
