@@ -76,6 +76,16 @@ fn time_machine(title: Str, frame: Frame, drives: Int) {
 
       mapper.outputs.pack(edit sent) + sent[0]
     })
+
+    bench.time("cycle, by get_all and set_all", blocks, block => {
+      mapper.inputs.unpack(block)
+      for i, input in inputs {
+        mapper.inputs.get_all(input, edit values[..drives])
+        mapper.outputs.set_all(outputs[i], values[..drives])
+      }
+
+      mapper.outputs.pack(edit sent) + sent[0]
+    })
   })
 
   Console.print(report.text())

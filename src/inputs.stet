@@ -1,17 +1,41 @@
 // Unpacks the block that the drives send into aligned values.
 
-import ./plan { Column, Plan, ShortBlock, Slot, UnknownSignal, lanes, low_bits }
-import ./wiring { Group, Sign }
+import ./plan { Column, Mapping, Plan, ShortBlock, Slot, UnknownSignal, lanes, low_bits }
+import ./wiring { Group }
 
 // One input signal of a group of drives. It only has a meaning for the Inputs that gave it out.
 pub type Input { index: Size }
 
-pub type Inputs { plan: Plan, words: List<u64> }
+// What it takes to read one signal's slot, worked out in advance. The masks are for a value that
+// has been shifted down to bit 0, and an unsigned signal has no sign bit.
+type Reader { slot: Slot, mask: u64, sign_bit: u64, fits_int: Bool }
+
+fn Reader.new(mapping: Mapping) -> Reader {
+  is_signed = mapping.signal.sign is :signed
+  Reader {
+    slot: mapping.slot,
+    mask: low_bits(mapping.slot.bits),
+    sign_bit: if is_signed { u64(1) << (mapping.slot.bits - 1) } else { 0 },
+    fits_int: is_signed or mapping.signal.width < 64,
+  }
+}
+
+// Returns the slot's value, extended to 64 bits.
+inline fn Reader.value_in(self, word: u64) -> u64 {
+  (((word >> @slot.offset) & @mask) ^ @sign_bit) -% @sign_bit
+}
+
+// There's a reader for each of the plan's mappings.
+pub type Inputs { plan: Plan, words: List<u64>, readers: List<Reader> }
 
 // The groups must have passed wiring.check.
 pub fn plan_inputs(groups: [Group]) -> Inputs {
   compiled = Plan(groups, :input)
-  Inputs { words: compiled.safe_words(), plan: compiled }
+  Inputs {
+    words: compiled.safe_words(),
+    readers: compiled.mappings.map(Reader.new),
+    plan: compiled,
+  }
 }
 
 // Looks a signal up by name. Do this once, before the first cycle.
@@ -70,9 +94,9 @@ inline fn extend_signs(word: u64, sign_bits: u64, top_bits: u64) -> u64 {
 pub inline fn Inputs.get(self, input: Input, drive: Int) -> Int {
   claim never allocates
 
-  mapping = @plan.mappings[input.index]
-  if mapping.signal.width == 64 and mapping.signal.sign is :unsigned { panic(needs_wide) }
-  Int.wrap(value_in(@words[mapping.slot.word(drive)], mapping.slot, mapping.signal.sign))
+  reader = @readers[input.index]
+  if not reader.fits_int { panic(needs_wide) }
+  Int.wrap(reader.value_in(@words[reader.slot.word(drive)]))
 }
 
 const needs_wide = "an unsigned 64-bit signal doesn't fit an Int, so read it with get_wide"
@@ -81,15 +105,21 @@ const needs_wide = "an unsigned 64-bit signal doesn't fit an Int, so read it wit
 pub fn Inputs.get_wide(self, input: Input, drive: Int) -> i128 {
   claim never allocates
 
-  mapping = @plan.mappings[input.index]
-  bits = value_in(@words[mapping.slot.word(drive)], mapping.slot, mapping.signal.sign)
-  if mapping.signal.sign is :signed { i128(Int.wrap(bits)) } else { i128(bits) }
+  reader = @readers[input.index]
+  bits = reader.value_in(@words[reader.slot.word(drive)])
+  if reader.fits_int { i128(Int.wrap(bits)) } else { i128(bits) }
 }
 
-// Returns a slot's value, extended to 64 bits.
-inline fn value_in(word: u64, slot: Slot, sign: Sign) -> u64 {
-  sign_bit = u64(Int(sign is :signed)) << (slot.bits - 1)
-  (((word >> slot.offset) & low_bits(slot.bits)) ^ sign_bit) -% sign_bit
+// The same as `get`, for all the drives of the signal's group at once, which is several times
+// faster. There has to be one value for each of them.
+pub simd fn Inputs.get_all(self, input: Input, edit values: [Int]) {
+  require values.size == @slot(input).drives.count
+  claim never allocates
+
+  reader = @readers[input.index]
+  if not reader.fits_int { panic(needs_wide) }
+  column = @words[reader.slot.start..reader.slot.start + values.size]
+  for i in 0..values.size { values[i] = Int.wrap(reader.value_in(column[i])) }
 }
 
 // The aligned values themselves, for a controller that reads them in place or shares them.
@@ -97,4 +127,4 @@ inline fn value_in(word: u64, slot: Slot, sign: Sign) -> u64 {
 pub fn Inputs.aligned(self) -> [u64] { @words }
 
 // Says where a signal is in `aligned`, and which drives have it.
-pub fn Inputs.slot(self, input: Input) -> Slot { @plan.mappings[input.index].slot }
+pub fn Inputs.slot(self, input: Input) -> Slot { @readers[input.index].slot }

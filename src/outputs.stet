@@ -1,6 +1,6 @@
 // Packs the controller's aligned values into the block that's sent to the drives.
 
-import ./plan { Column, Plan, ShortBlock, Slot, UnknownSignal, lanes, low_bits }
+import ./plan { Column, Drives, Mapping, Plan, ShortBlock, Slot, UnknownSignal, lanes, low_bits }
 import ./wiring { Group }
 
 // One output signal of a group of drives. It only has a meaning for the Outputs that gave it out.
@@ -15,15 +15,36 @@ TooLarge is Shown {
   }
 }
 
-// The range of one signal's field, and for each drive, the latest value if it was out of that
-// range.
-type Limit { lowest: i128, highest: i128, refused: List<i128?>, refused_count: Size = 0 }
+// What it takes to check and store one signal's values, worked out in advance.
+type Writer {
+  slot: Slot,
+  mask: u64,  // The slot's bits in its word.
+  // The Ints that fit the field. An unsigned 64-bit field also holds values that aren't Ints.
+  lowest: Int,
+  highest: Int,
+  refused: List<i128?>,  // For each drive, its latest value if that didn't fit.
+  refused_count: Size = 0,
+}
 
-// Every value in `words` fits its field, since `set` checks it on the way in.
+fn Writer.new(mapping: Mapping) -> Writer {
+  Writer {
+    slot: mapping.slot,
+    mask: low_bits(mapping.slot.bits) << mapping.slot.offset,
+    lowest: Int(mapping.signal.lowest()),
+    highest: Int(min(mapping.signal.highest(), Int.max_value())),
+    refused: List<i128?>.filled(mapping.slot.drives.count, none),
+  }
+}
+
+inline fn Writer.with_value(self, word: u64, value: u64) -> u64 {
+  (word & ~@mask) | ((value <<% @slot.offset) & @mask)
+}
+
+// Every value in `words` fits its field, since it's checked on the way in.
 pub type Outputs {
   plan: Plan,
   words: List<u64>,
-  limits: List<Limit>,  // One for each of the plan's mappings.
+  writers: List<Writer>,  // One for each of the plan's mappings.
   // For each drive, all ones if it's faulty and otherwise zero. It's padded for the last vector.
   faults: List<u64>,
   windows: List<u64>,  // Room for the longest column, as it's packed.
@@ -32,16 +53,10 @@ pub type Outputs {
 // The groups must have passed wiring.check.
 pub fn plan_outputs(groups: [Group]) -> Outputs {
   compiled = Plan(groups, :output)
-  limits = compiled.mappings.map(mapping => Limit {
-    lowest: mapping.signal.lowest(),
-    highest: mapping.signal.highest(),
-    refused: List<i128?>.filled(mapping.slot.drives.count, none),
-  })
-
   longest = compiled.columns.map(column => column.drives.count).max() else 0
   Outputs {
     words: compiled.safe_words(),
-    limits,
+    writers: compiled.mappings.map(Writer.new),
     faults: List.filled(compiled.drive_count + lanes, u64(0)),
     windows: List.filled(longest.round_up(lanes), u64(0)),
     plan: compiled,
@@ -62,28 +77,56 @@ pub fn Outputs.shift_count(self) -> Int { @plan.shift_count() }
 // Sets the value that's sent to a drive from now on. The drive has to be in the signal's group.
 // If the value doesn't fit the field, the safe value is sent instead, and `pack` reports it. That
 // isn't a failure, since one bad value mustn't keep the other drives from getting theirs.
-pub inline fn Outputs.set(edit self, output: Output, drive: Int, value: i128) {
+pub inline fn Outputs.set(edit self, output: Output, drive: Int, value: Int) {
   claim never allocates
 
-  mapping = @plan.mappings[output.index]
-  edit word = @words[mapping.slot.word(drive)]
-  edit limit = @limits[output.index]
-  fits = limit.lowest <= value <= limit.highest
-  word = with_value(word, mapping.slot, u64.wrap(if fits { value } else { mapping.signal.safe }))
-  if not fits or limit.refused_count > 0 {
-    limit.record(drive - mapping.slot.drives.first, if fits { none } else { value })
+  writer = @writers[output.index]
+  if writer.lowest <= value <= writer.highest and writer.refused_count == 0 {
+    edit word = @words[writer.slot.word(drive)]
+    word = writer.with_value(word, u64.wrap(value))
+  } else {
+    @set_wide(output, drive, value)
   }
 }
 
-fn Limit.record(edit self, at: Size, refused: i128?) {
-  @refused_count += Int(refused is not none) - Int(@refused[at] is not none)
-  @refused[at] = refused
+// The same as `set`, for a value that may not fit an Int, as an unsigned 64-bit signal's may not.
+pub fn Outputs.set_wide(edit self, output: Output, drive: Int, value: i128) {
+  claim never allocates
+
+  signal = @plan.mappings[output.index].signal
+  fits = signal.lowest() <= value <= signal.highest()
+  edit writer = @writers[output.index]
+  edit word = @words[writer.slot.word(drive)]
+  word = writer.with_value(word, u64.wrap(if fits { value } else { signal.safe }))
+
+  at = drive - writer.slot.drives.first
+  writer.refused_count += Int(not fits) - Int(writer.refused[at] is not none)
+  writer.refused[at] = if fits { none } else { value }
 }
 
-inline fn with_value(word: u64, slot: Slot, value: u64) -> u64 {
-  mask = low_bits(slot.bits) <<% slot.offset
-  (word & ~mask) | ((value <<% slot.offset) & mask)
+// The same as `set`, for all the drives of the signal's group at once, which is several times
+// faster. There has to be one value for each of them.
+pub simd fn Outputs.set_all(edit self, output: Output, values: [Int]) {
+  require values.size == @drives(output).count
+  claim never allocates
+
+  writer = @writers[output.index]
+  edit column = @words[writer.slot.start..writer.slot.start + values.size]
+  var misfits = u64(0)
+  for i, value in values {
+    misfits |= u64(Int(value < writer.lowest) | Int(value > writer.highest))
+    column[i] = writer.with_value(column[i], u64.wrap(value))
+  }
+
+  // Values that didn't fit were cut short above, so this replaces them.
+  if misfits != 0 or writer.refused_count > 0 {
+    first = writer.slot.drives.first
+    for i, value in values { @set_wide(output, first + i, value) }
+  }
 }
+
+// Says which drives have a signal.
+pub fn Outputs.drives(self, output: Output) -> Drives { @writers[output.index].slot.drives }
 
 // Marks a drive as faulty, or clears the mark. While it's faulty, it's sent only safe values. Its
 // own values are kept, and are sent again once the mark is cleared.
@@ -116,7 +159,7 @@ pub simd fn Outputs.pack(edit self, edit block: [u8]) -> Int fails ShortBlock {
     column.windows.scatter(@windows[..column.drives.count], column.field_bits, edit block)
   }
 
-  @limits.sum(limit => limit.refused_count)
+  @writers.sum(writer => writer.refused_count)
 }
 
 // Turns a column of aligned words into windows, by running its shifts backward. A faulty drive's
@@ -145,10 +188,10 @@ inline fn compact(column: Column, words: [u64], faults: [u64], edit windows: [u6
 // Unlike the other calls of a cycle, this allocates, unless there are none.
 pub fn Outputs.too_large(self) -> List<TooLarge> {
   var found = List<(Int, TooLarge)>()
-  for index, limit in @limits {
-    if limit.refused_count == 0 { continue }
+  for index, writer in @writers {
+    if writer.refused_count == 0 { continue }
     mapping = @plan.mappings[index]
-    for at, refused in limit.refused {
+    for at, refused in writer.refused {
       value = refused else continue
       drive = mapping.slot.drives.first + at
       report = TooLarge { group: mapping.group, name: mapping.signal.name, drive, value }

@@ -52,8 +52,12 @@ test "an unsigned 64-bit signal is never read as a negative Int" {
   time = inputs.find("clock", "time")
   inputs.unpack([u8(0xff); 8])
   expect inputs.get_wide(time, 0) == u64.max_value()
-  sim.allow_panics(1)
+  sim.allow_panics(2)
   expect tasks.isolated(() => inputs.get(time, 0)) fails tasks.StopReport { .. }
+  expect tasks.isolated(() => {
+    var column = [0]
+    inputs.get_all(time, edit column)
+  }) fails tasks.StopReport { .. }
 }
 
 fn expect_plain_values(groups: [Group], edit rng: random.Rng) {
@@ -70,13 +74,16 @@ fn expect_plain_values(groups: [Group], edit rng: random.Rng) {
     inputs.unpack(block)
     for wire in all {
       input = inputs.find(wire.group, wire.signal.name)
+      slot = inputs.slot(input)
       expected = wire.read(block)
       expect inputs.get_wide(input, wire.drive) == expected
       if wire.signal.width < 64 or wire.signal.sign is :signed {
         expect inputs.get(input, wire.drive) == expected
+        var column = List.filled(slot.drives.count, 0)
+        inputs.get_all(input, edit column)
+        expect column[wire.drive - slot.drives.first] == expected
       }
 
-      slot = inputs.slot(input)
       word = inputs.aligned()[slot.word(wire.drive)]
       modulus = i128(1) << slot.bits
       expect (i128(word >> slot.offset) - expected) % modulus == 0

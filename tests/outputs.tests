@@ -41,7 +41,7 @@ test "a value that's too large is replaced and reported until another is set" {
   torque = outputs.find("axes", "torque")
   outputs.set(torque, 1, 5)
   value = each(i128(128), -129, 256 + 5, (i128(1) << 64) + 5)
-  outputs.set(torque, 1, value)
+  outputs.set_wide(torque, 1, value)
   outputs.set(torque, 0, 127)
   for _ in 0..2 {
     expect frames(edit outputs) == (0x7f1, 0xff1, 1)
@@ -52,6 +52,15 @@ test "a value that's too large is replaced and reported until another is set" {
   outputs.set(torque, 1, -128)
   expect frames(edit outputs) == (0x7f1, 0x801, 0)
   expect outputs.too_large() == []
+}
+
+test "setting all the drives at once replaces only the values that are too large" {
+  var outputs = two_axes()
+  torque = outputs.find("axes", "torque")
+  outputs.set_all(torque, [each(128, -129, Int.min_value(), Int.max_value()), 3])
+  expect frames(edit outputs) == (0xff1, 0x031, 1)
+  outputs.set_all(torque, [127, -128])
+  expect frames(edit outputs) == (0x7f1, 0x801, 0)
 }
 
 test "a faulty drive gets safe values until its fault is cleared" {
@@ -131,7 +140,26 @@ fn expect_plain_blocks(groups: [Group], edit rng: random.Rng) {
     for i, wire in all {
       if rng.below(3) == 0 { continue }
       values[i] = any_command(edit rng, wire, 6)
-      outputs.set(outputs.find(wire.group, wire.signal.name), wire.drive, values[i])
+      output = outputs.find(wire.group, wire.signal.name)
+      if Int.of(values[i]) is some(value) and rng.below(4) > 0 {
+        outputs.set(output, wire.drive, value)
+      } else {
+        outputs.set_wide(output, wire.drive, values[i])
+      }
+    }
+
+    for group in groups {
+      for field in group.outputs.signals {
+        if rng.below(3) > 0 { continue }
+        var column = List<Int>()
+        for i, wire in all {
+          if wire.group != group.name or wire.signal.name != field.name { continue }
+          values[i] = Int.wrap(any_command(edit rng, wire, 20))
+          column.push(Int(values[i]))
+        }
+
+        outputs.set_all(outputs.find(group.name, field.name), column)
+      }
     }
 
     var block =
