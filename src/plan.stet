@@ -144,10 +144,15 @@ fn window_start(frame_start: Size, signal: Signal) -> Int {
   if bit % 8 + signal.width <= 64 { bit - bit % 8 } else { bit }
 }
 
-// Counts how many of the first signals fit both in the window at the origin and in one word.
+// Counts how many of the first signals fit both in the window at the origin and in one word. The
+// very first always does, since the window was chosen for it.
 fn count_that_fit(signals: [Signal], origin: Int) -> Size {
-  var used = 0
-  for i, signal in signals {
+  require not signals.is_empty()
+  claim 1 <= result <= signals.size
+
+  var used: Int = slot_bits(signals[0])
+  for i in 1..signals.size {
+    signal = signals[i]
     used += slot_bits(signal)
     if used > 64 or signal.position + signal.width > origin + 64 { return i }
   }

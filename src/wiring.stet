@@ -143,7 +143,7 @@ fn find_overlap(signals: [Signal]) -> (Signal, Signal)? {
   none
 }
 
-spec fn share_no_bit(signals: [Signal]) -> Bool {
+pub spec fn share_no_bit(signals: [Signal]) -> Bool {
   every i in 0..signals.size {
     every j in 0..signals.size { i == j or are_apart(signals[i], signals[j]) }
   }
@@ -154,7 +154,7 @@ spec fn are_apart(a: Signal, b: Signal) -> Bool {
 }
 
 // Whether each signal is inside the frame, and can hold its own safe value.
-spec fn is_sound(frame: Frame) -> Bool {
+pub spec fn is_sound(frame: Frame) -> Bool {
   frame.bits >= 0 and every signal in frame.signals {
     1 <= signal.width <= 64
       and 0 <= signal.position
@@ -163,7 +163,7 @@ spec fn is_sound(frame: Frame) -> Bool {
   }
 }
 
-pub spec fn can_hold(signal: Signal, value: Int) -> Bool {
+spec fn can_hold(signal: Signal, value: Int) -> Bool {
   if not (1 <= signal.width <= 64) { return false }
   values = 1 << signal.width
   if signal.sign is :signed { -values <= 2 * value < values } else { 0 <= value < values }
