@@ -16,5 +16,17 @@
 4. An output that's too large for its field is never sent, whole or cut short. It's reported, and
    its safe value is sent.
 5. Unpacking and packing give what copying one bit at a time would give.
-6. Signals that move by the same distance share one masked shift.
-7. A cycle never allocates memory.
+6. Signals that move by the same distance share one masked shift, if they're in the same 64-bit word.
+7. A cycle never allocates memory, unless it asks for the list of outputs that are too large.
+
+## Other rules
+- "Too large" means outside the field's range at either end, so a negative value is too large for an
+  unsigned field.
+- An output that's too large is reported on every cycle until it's set again, even if its drive is
+  faulty. One that's set again before the next `pack` isn't reported, since it had no effect.
+- Reports are listed by drive, and then by position in the frame.
+- A block may be longer than the wiring needs. The extra bytes are ignored, and never changed.
+- Group names are distinct, and so are the names in one frame. An input and an output may share one.
+- An `Input` or `Output` belongs to the mapper that found it. After compiling a different wiring
+  list, find each signal again.
+- A machine can't have over 2^48 drives, or a block over 2^48 bits.
