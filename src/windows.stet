@@ -22,6 +22,7 @@ pub simd fn Windows.gather(self, block: [u8], edit words: [u64]) {
     }
   }
 
+  // The rest start within eight bytes of the end, so they have no ninth byte.
   for i in roomy..words.size {
     bit = @first_bit + i * @stride
     words[i] = block[bit >> 3..].load_le64_padded() >> (bit & 7)
@@ -59,6 +60,7 @@ pub simd fn Windows.scatter(self, words: [u64], mask: u64, edit block: [u8]) {
     }
   }
 
+  // The rest start within eight bytes of the end, so they have no ninth byte.
   for i in roomy..words.size {
     bit = @first_bit + i * @stride
     var byte_mask = mask <<% (bit & 7), bytes = words[i] <<% (bit & 7)
