@@ -1,6 +1,10 @@
 // Packs the controller's aligned values into the block that's sent to the drives.
 
-import ./plan { Column, Drives, Mapping, Plan, ShortBlock, Slot, UnknownSignal, lanes, low_bits }
+import hint
+import cpu/simd512
+import ./plan {
+  Column, Drives, Mapping, Offset, Plan, ShortBlock, UnknownSignal, lanes, low_bits, most_at_once,
+}
 import ./wiring { Group }
 
 // One output signal of a group of drives. It only has a meaning for the Outputs that gave it out.
@@ -15,50 +19,57 @@ TooLarge is Shown {
   }
 }
 
-// What it takes to check and store one signal's values, worked out in advance.
+// What it takes to store and check one signal's values, worked out in advance.
 type Writer {
-  slot: Slot,
-  mask: u64,  // The slot's bits in its word.
-  // The Ints that fit the field. An unsigned 64-bit field also holds values that aren't Ints.
+  drives: Drives,
+  first_value: Size,
+  wide_count: Size,  // How many of its drives have a value that isn't an Int.
+  // The number of drives, or 0 while any has such a value, so that `set` tests both at once.
+  quick_count: Size,
+  // An Int fits the field if, once `lowest` is subtracted from it, it has no bit of `outside`.
   lowest: Int,
-  highest: Int,
-  refused: List<i128?>,  // For each drive, its latest value if that didn't fit.
-  refused_count: Size = 0,
+  outside: u64,
+  offset: Offset,
 }
 
 fn Writer.new(mapping: Mapping) -> Writer {
+  Mapping { signal, slot, first_value, .. } = mapping
+  wide_count = if signal.safe > Int.max_value() { slot.drives.count } else { 0 }
   Writer {
-    slot: mapping.slot,
-    mask: low_bits(mapping.slot.bits) << mapping.slot.offset,
-    lowest: Int(mapping.signal.lowest()),
-    highest: Int(min(mapping.signal.highest(), Int.max_value())),
-    refused: List<i128?>.filled(mapping.slot.drives.count, none),
+    drives: slot.drives,
+    first_value,
+    wide_count,
+    quick_count: slot.drives.count - wide_count,
+    lowest: Int(signal.lowest()),
+    outside: ~low_bits(if signal.sign is :signed { signal.width } else { min(signal.width, 63) }),
+    offset: slot.offset,
   }
 }
 
-inline fn Writer.with_value(self, word: u64, value: u64) -> u64 {
-  (word & ~@mask) | ((value <<% @slot.offset) & @mask)
-}
+inline fn Writer.raised(self, value: Int) -> u64 { u64.wrap(value -% @lowest) }
 
-// Every value in `words` fits its field, since it's checked on the way in.
+// Values are stored as they're given, and are checked a vector at a time by `pack`.
 pub type Outputs {
   plan: Plan,
-  words: List<u64>,
   writers: List<Writer>,  // One for each of the plan's mappings.
+  values: List<Int>,      // The low 64 bits of each value. The padding always has safe values.
+  // The bits of each value's high half that differ from the sign of its low half, so 0 for an Int.
+  excess: List<Int>,
   // For each drive, all ones if it's faulty and otherwise zero. It's padded for the last vector.
-  faults: List<u64>,
-  windows: List<u64>,  // Room for the longest column, as it's packed.
+  faults: List<i8>,
 }
 
 // The groups must have passed wiring.check.
 pub fn plan_outputs(groups: [Group]) -> Outputs {
   compiled = Plan(groups, :output)
-  longest = compiled.columns.map(column => column.drives.count).max() else 0
+  writers = compiled.mappings.map(Writer.new)
+  var excess = List.filled(compiled.value_count, 0)
+  for writer in writers { excess[writer.first_value..][..writer.wide_count].fill(-1) }
   Outputs {
-    words: compiled.safe_words(),
-    writers: compiled.mappings.map(Writer.new),
-    faults: List.filled(compiled.drive_count + lanes, u64(0)),
-    windows: List.filled(longest.round_up(lanes), u64(0)),
+    writers,
+    values: compiled.safe_values(),
+    excess,
+    faults: List.filled(compiled.drive_count + lanes, i8(0)),
     plan: compiled,
   }
 }
@@ -81,52 +92,51 @@ pub inline fn Outputs.set(edit self, output: Output, drive: Int, value: Int) {
   claim never allocates
 
   writer = @writers[output.index]
-  if writer.lowest <= value <= writer.highest and writer.refused_count == 0 {
-    edit word = @words[writer.slot.word(drive)]
-    word = writer.with_value(word, u64.wrap(value))
+  at = u64.wrap(drive -% writer.drives.first)  // A drive before the first wraps to a huge number.
+  if at < u64(writer.quick_count) {
+    @values[writer.first_value + Int(at)] = value
   } else {
+    hint.cold_path()
     @set_wide(output, drive, value)
   }
 }
 
 // The same as `set`, for a value that may not fit an Int, as an unsigned 64-bit signal's may not.
 pub fn Outputs.set_wide(edit self, output: Output, drive: Int, value: i128) {
+  require @drives(output).has(drive)
   claim never allocates
 
-  signal = @plan.mappings[output.index].signal
-  fits = signal.lowest() <= value <= signal.highest()
+  hint.no_inline()
   edit writer = @writers[output.index]
-  edit word = @words[writer.slot.word(drive)]
-  word = writer.with_value(word, u64.wrap(if fits { value } else { signal.safe }))
-
-  at = drive - writer.slot.drives.first
-  writer.refused_count += Int(not fits) - Int(writer.refused[at] is not none)
-  writer.refused[at] = if fits { none } else { value }
+  index = writer.first_value + (drive - writer.drives.first)
+  @values[index] = Int.wrap(value)
+  excess = Int(value >> 64) ^ (Int.wrap(value) >> 63)
+  if excess != @excess[index] {
+    writer.wide_count += Int(excess != 0) - Int(@excess[index] != 0)
+    writer.quick_count = if writer.wide_count == 0 { writer.drives.count } else { 0 }
+    @excess[index] = excess
+  }
 }
 
 // The same as `set`, for all the drives of the signal's group at once, which is several times
 // faster. There has to be one value for each of them.
-pub simd fn Outputs.set_all(edit self, output: Output, values: [Int]) {
+pub inline fn Outputs.set_all(edit self, output: Output, values: [Int]) {
   require values.size == @drives(output).count
   claim never allocates
 
-  writer = @writers[output.index]
-  edit column = @words[writer.slot.start..writer.slot.start + values.size]
-  var misfits = u64(0)
-  for i, value in values {
-    misfits |= u64(Int(value < writer.lowest) | Int(value > writer.highest))
-    column[i] = writer.with_value(column[i], u64.wrap(value))
-  }
-
-  // Values that didn't fit were cut short above, so this replaces them.
-  if misfits != 0 or writer.refused_count > 0 {
-    first = writer.slot.drives.first
-    for i, value in values { @set_wide(output, first + i, value) }
+  edit writer = @writers[output.index]
+  end = writer.first_value + values.size
+  @values[writer.first_value..end].copy_from(values)
+  if writer.wide_count > 0 {
+    hint.cold_path()
+    @excess[writer.first_value..end].fill(0)
+    writer.wide_count = 0
+    writer.quick_count = values.size
   }
 }
 
 // Says which drives have a signal.
-pub fn Outputs.drives(self, output: Output) -> Drives { @writers[output.index].slot.drives }
+pub fn Outputs.drives(self, output: Output) -> Drives { @writers[output.index].drives }
 
 // Marks a drive as faulty, or clears the mark. While it's faulty, it's sent only safe values. Its
 // own values are kept, and are sent again once the mark is cleared.
@@ -134,7 +144,7 @@ pub fn Outputs.set_faulty(edit self, drive: Int, is_faulty: Bool) {
   require 0 <= drive < @drive_count()
   claim never allocates
 
-  @faults[drive] = if is_faulty { u64.max_value() } else { 0 }
+  @faults[drive] = if is_faulty { -1 } else { 0 }
 }
 
 pub fn Outputs.is_faulty(self, drive: Int) -> Bool {
@@ -144,58 +154,122 @@ pub fn Outputs.is_faulty(self, drive: Int) -> Bool {
 }
 
 // How many drives there are in all the groups.
-pub fn Outputs.drive_count(self) -> Size { @plan.drive_count }
+pub fn Outputs.drive_count(self) -> Size { @faults.size - lanes }
 
 // Writes every output into a block, and leaves its other bits alone. Returns how many outputs are
 // too large, which `too_large` lists. If the block is too short, it isn't changed.
 pub simd fn Outputs.pack(edit self, edit block: [u8]) -> Int fails ShortBlock {
   claim never allocates
-  claim fails == ((old block).size < (old self).block_size())
-  claim if fails { block == old block }
+  tested claim fails == ((old block).size < (old self).block_size())
+  tested claim if fails { block == old block }
 
+  simd512.enable()
   @plan.check_size(block)
+  var misfits = 0
   for column in @plan.columns {
-    compact(column, @words[column.start..], @faults[column.drives.first..], edit @windows)
-    column.windows.scatter(@windows[..column.drives.count], column.field_bits, edit block)
-  }
-
-  @writers.sum(writer => writer.refused_count)
-}
-
-// Turns a column of aligned words into windows, by running its shifts backward. A faulty drive's
-// word is swapped for the safe one without a branch, so a fault doesn't change a cycle's time.
-inline fn compact(column: Column, words: [u64], faults: [u64], edit windows: [u64]) {
-  for at in 0..column.drives.count by lanes {
-    row = words[at..at + lanes]
-    fault = faults[at..at + lanes]
-    var word = [u64(0); lanes], window = [u64(0); lanes]
-    for k in 0..lanes {
-      word[k] = (row[k] & ~fault[k]) | (column.safe_word & fault[k])
-    }
-
-    for shift in column.shifts {
-      for k in 0..lanes {
-        window[k] |= word[k].rotate_right(shift.distance) & shift.mask
+    for at in 0..column.room by most_at_once {
+      misfits += match column.room - at {
+        8 => @pack_drives<8>(column, at, edit block)
+        16 => @pack_drives<16>(column, at, edit block)
+        24 => @pack_drives<24>(column, at, edit block)
+        else => @pack_drives<most_at_once>(column, at, edit block)
       }
     }
-
-    edit packed = windows[at..at + lanes]
-    for k in 0..lanes { packed[k] = window[k] }
   }
+
+  misfits
+}
+
+// Packs n of a column's drives, or as many as are left. Returns how many values don't fit.
+inline fn Outputs.pack_drives<n>(self, column: Column, at: Size, edit block: [u8]) -> Int {
+  count = min(n, column.drives.count - at)
+
+  // Put each value in its slot, supposing that they all fit.
+  var word = [column.signs; n], spilled = [u64(0); n], wide_count = 0
+  for writer in @writers[column.first_mapping..column.end_mapping] {
+    row = @values[writer.first_value + at..][..n]
+    for k in 0..n {
+      raised = writer.raised(row[k])
+      spilled[k] |= raised & writer.outside
+      word[k] ^= raised <<% writer.offset
+    }
+
+    wide_count |= writer.wide_count
+  }
+
+  var any_spilled = u64(0), misfits = 0
+  for k in 0..n { any_spilled |= spilled[k] }
+  if any_spilled != 0 or wide_count != 0 {
+    hint.cold_path()
+    var checked = [column.safe_word; n]
+    misfits = @check_words(column, at, edit checked[..count])
+    for k in 0..n { word[k] = checked[k] }
+  }
+
+  // A faulty drive's word is swapped without a branch, so a fault doesn't change a cycle's time.
+  faults = @faults[column.drives.first + at..][..n]
+  for k in 0..n {
+    fault = u64.wrap(Int(faults[k]))
+    word[k] = (word[k] & ~fault) | (column.safe_word & fault)
+  }
+
+  // Run the shifts backward.
+  var window = [u64(0); n]
+  for shift in column.shifts {
+    for k in 0..n {
+      window[k] |= word[k].rotate_right(shift.distance) & shift.mask
+    }
+  }
+
+  var packed = [u64(0); n]
+  for k in 0..n { packed[k] = window[k] }
+  column.windows.skip(at).scatter(packed[..count], column.field_bits, edit block)
+  misfits
+}
+
+// Starting from safe words, puts in each value that fits, and returns how many don't.
+fn Outputs.check_words(self, column: Column, at: Size, edit words: [u64]) -> Int {
+  hint.no_inline()
+  var misfits = 0
+  for mapping in @plan.mappings[column.first_mapping..column.end_mapping] {
+    Mapping { signal, slot, first_value, .. } = mapping
+    (lowest, highest) = (signal.lowest(), signal.highest())
+    mask = low_bits(slot.bits) << slot.offset
+    for i, edit word in words {
+      value = @value_at(first_value + at + i)
+      if lowest <= value <= highest {
+        word = (word & ~mask) | ((u64.wrap(value) <<% slot.offset) & mask)
+      } else {
+        misfits += 1
+      }
+    }
+  }
+
+  misfits
+}
+
+fn Outputs.value_at(self, index: Size) -> i128 {
+  i128(@values[index]) ^ (i128(@excess[index]) << 64)
 }
 
 // Lists the outputs whose latest value is too large, in the order of their bits in the block.
 // Unlike the other calls of a cycle, this allocates, unless there are none.
-pub fn Outputs.too_large(self) -> List<TooLarge> {
+pub simd fn Outputs.too_large(self) -> List<TooLarge> {
   var found = List<(Int, TooLarge)>()
   for index, writer in @writers {
-    if writer.refused_count == 0 { continue }
-    mapping = @plan.mappings[index]
-    for at, refused in writer.refused {
-      value = refused else continue
-      drive = mapping.slot.drives.first + at
-      report = TooLarge { group: mapping.group, name: mapping.signal.name, drive, value }
-      found.push((mapping.signal.position, report))
+    var raised = u64(0)
+    for value in @values[writer.first_value..][..writer.drives.count] {
+      raised |= writer.raised(value)
+    }
+
+    if raised & writer.outside == 0 and writer.wide_count == 0 { continue }
+
+    Mapping { group, signal, .. } = @plan.mappings[index]
+    for at in 0..writer.drives.count {
+      value = @value_at(writer.first_value + at)
+      if signal.lowest() <= value <= signal.highest() { continue }
+      report = TooLarge { group, name: signal.name, drive: writer.drives.first + at, value }
+      found.push((signal.position, report))
     }
   }
 

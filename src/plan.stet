@@ -7,12 +7,19 @@
 //
 // Identical drives have the same windows. Their words are kept side by side in a *column*, so that
 // one vector instruction applies a shift to several drives.
+//
+// A controller that takes one value at a time would spend most of its cycle shifting them in and
+// out of slots. So each output also has an Int for each drive, and a vector of those is moved
+// between the Ints and the slots at once.
 
 import ./windows { Windows }
 import ./wiring { Direction, Group, Signal }
 
-// How many drives are handled at once. A column is padded to a multiple of this.
+// How many drives one vector holds.
 pub const lanes = 8
+
+// Up to four vectors are handled together, so that they share the loads of the plan's constants.
+pub const most_at_once = 32
 
 pub type Offset = Int where 0 <= it < 64
 pub type SlotBits = Int where it is 8 | 16 | 32 | 64
@@ -27,8 +34,12 @@ pub data Column {
   drives: Drives,
   windows: Windows,
   start: Size,  // The index of the first drive's word among the aligned values.
+  room: Size,   // The number of drives, and the padding that fills their last vector.
+  first_mapping: Size,
+  end_mapping: Size,
   shifts: List<Shift>,
   field_bits: u64 = 0,  // The bits of the window that belong to its signals.
+  signs: u64 = 0,       // The sign bit of each signed signal, in the word.
   // For each signed signal that's narrower than its slot, its sign bit and the slot's top bit.
   sign_bits: u64 = 0,
   top_bits: u64 = 0,
@@ -39,7 +50,12 @@ pub data Column {
 // is a multiple of `bits`.
 pub data Slot { drives: Drives, start: Size, offset: Offset, bits: SlotBits }
 
-pub data Mapping { group: Text, signal: Signal, slot: Slot }
+pub data Mapping {
+  group: Text,
+  signal: Signal,
+  slot: Slot,
+  first_value: Size,  // The index of the first drive's value among the Ints.
+}
 
 pub data Plan {
   columns: List<Column> = [],
@@ -48,6 +64,7 @@ pub data Plan {
   drive_count: Size = 0,
   block_bits: Size = 0,
   word_count: Size = 0,
+  value_count: Size = 0,
 }
 
 pub data UnknownSignal { group: Text, name: Text }
@@ -100,7 +117,16 @@ fn Plan.add_column(
   signals: [Signal],
   origin: Int,
 ) {
-  var column = Column { drives, windows, start: @word_count, shifts: [] }
+  var column = Column {
+    drives,
+    windows,
+    start: @word_count,
+    room: drives.room(),
+    first_mapping: @mappings.size,
+    end_mapping: @mappings.size + signals.size,
+    shifts: [],
+  }
+
   var taken = u64(0)
 
   // Smaller slots come later, so they can't break up the room that a larger one needs.
@@ -111,6 +137,7 @@ fn Plan.add_column(
     taken |= low_bits(bits) << offset
     column.add_field(low_bits(signal.width) << from, distance(from, offset))
     column.safe_word |= (u64.wrap(signal.safe) & low_bits(bits)) << offset
+    if signal.sign is :signed { column.signs |= u64(1) << (offset + signal.width - 1) }
     if signal.sign is :signed and signal.width < bits {
       column.sign_bits |= u64(1) << (offset + signal.width - 1)
       column.top_bits |= u64(1) << (offset + bits - 1)
@@ -121,11 +148,14 @@ fn Plan.add_column(
       group,
       signal,
       slot: Slot { drives, start: column.start, offset, bits },
+      first_value: @value_count,
     })
+
+    @value_count += column.room
   }
 
+  @word_count += column.room
   @columns.push(column)
-  @word_count += drives.count.round_up(lanes)
 }
 
 fn Column.add_field(edit self, mask: u64, distance: Offset) {
@@ -186,6 +216,8 @@ pub fn low_bits(count: Int) -> u64 {
 
 pub fn Drives.has(self, drive: Int) -> Bool { @first <= drive < @first + @count }
 
+fn Drives.room(self) -> Size { @count.round_up(lanes) }
+
 // Returns the index of a drive's word among the aligned values.
 pub fn Slot.word(self, drive: Int) -> Size {
   require @drives.has(drive)
@@ -201,11 +233,20 @@ pub fn Plan.find(self, group: Str, name: Str) -> Size fails UnknownSignal {
 // Returns aligned values in which every signal is at its safe value.
 pub fn Plan.safe_words(self) -> List<u64> {
   var words = List<u64>()
-  for column in @columns {
-    words.grow_by(column.drives.count.round_up(lanes), column.safe_word)
+  words.reserve(@word_count)
+  for column in @columns { words.grow_by(column.room, column.safe_word) }
+  words
+}
+
+// The same for the Ints. Each has the low 64 bits of its value.
+pub fn Plan.safe_values(self) -> List<Int> {
+  var values = List<Int>()
+  values.reserve(@value_count)
+  for mapping in @mappings {
+    values.grow_by(mapping.slot.drives.room(), Int.wrap(mapping.signal.safe))
   }
 
-  words
+  values
 }
 
 pub fn Plan.check_size(self, block: [u8]) fails ShortBlock {

@@ -3,6 +3,10 @@
 // The first window starts at first_bit of the block, and the others follow at the stride.
 pub data Windows { first_bit: Size, stride: Size }
 
+pub inline fn Windows.skip(self, count: Size) -> Windows {
+  Windows { first_bit: @first_bit + count * @stride, stride: @stride }
+}
+
 // Each window has to start inside the block. Any bits past its end are read as zeros.
 pub simd fn Windows.gather(self, block: [u8], edit words: [u64]) {
   roomy = @count_with_room(block.size, words.size)

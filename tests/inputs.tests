@@ -2,6 +2,7 @@ import random
 import signalmap { Frame, Group, ShortBlock, UnknownSignal }
 import sim
 import tasks
+import /bench/line_wiring
 import ./bit_by_bit { wires }
 import ./machines { any_bytes, any_machine, signal }
 
@@ -94,6 +95,11 @@ fn expect_plain_values(groups: [Group], edit rng: random.Rng) {
 test "unpacking agrees with copying one bit at a time" (seed: u32) {
   var rng = random.new(seed)
   expect_plain_values(any_machine(edit rng), edit rng)
+}
+
+test "a production line unpacks as it would one bit at a time" {
+  var rng = random.new(1)
+  expect_plain_values(line_wiring.groups(), edit rng)
 }
 
 test "every width unpacks from every bit of a byte" {

@@ -33,11 +33,11 @@ pub fn any_value(edit rng: random.Rng, signal: Signal) -> i128 {
   }
 }
 
-// The groups have from none to more than two vectors' worth of drives.
+// The groups have from no drives to more than are handled at once.
 pub fn any_machine(edit rng: random.Rng) -> List<Group> {
   List.filled_by(1 + rng.below(3), i => Group {
     name: "g{i}",
-    drives: rng.below(20),
+    drives: rng.below([4, 20, 20, 70][rng.below(4)]),
     inputs: any_frame(edit rng, may_overlap: true),
     outputs: any_frame(edit rng, may_overlap: false),
   })

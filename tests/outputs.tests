@@ -2,6 +2,7 @@ import random
 import signalmap { Frame, Group, Outputs, ShortBlock, TooLarge }
 import sim
 import tasks
+import /bench/line_wiring
 import ./bit_by_bit { Wire, fits, wires }
 import ./machines { any_bytes, any_machine, any_value, highest, lowest, signal }
 
@@ -61,6 +62,33 @@ test "setting all the drives at once replaces only the values that are too large
   expect frames(edit outputs) == (0xff1, 0x031, 1)
   outputs.set_all(torque, [127, -128])
   expect frames(edit outputs) == (0x7f1, 0x801, 0)
+}
+
+test "an unsigned 64-bit output holds values that aren't Ints, and refuses negative ones" {
+  top = i128(u64.max_value())
+  frame = Frame { bits: 64, signals: [signal("time", 0, 64, safe: top - 1)] }
+  var outputs = signalmap.compile([Group { name: "clocks", drives: 2, outputs: frame }]).outputs
+  time = outputs.find("clocks", "time")
+  var block = [u8(0); 16]
+
+  // These two have the same low 64 bits.
+  outputs.set_wide(time, 0, top)
+  outputs.set(time, 1, -1)
+  expect outputs.pack(edit block) == 1
+  expect (block.load_le64(0), block.load_le64(8)) == (u64(top), u64(top - 1))
+  expect outputs.too_large() == [TooLarge { group: "clocks", name: "time", drive: 1, value: -1 }]
+
+  outputs.set_all(time, [-1, 7])
+  expect outputs.pack(edit block) == 1
+  expect (block.load_le64(0), block.load_le64(8)) == (u64(top - 1), 7)
+}
+
+test "the most extreme values are reported whole" {
+  var outputs = two_axes()
+  value = each(i128.min_value(), i128.max_value(), i128(Int.min_value()), i128(Int.min_value()) - 1)
+  outputs.set_wide(outputs.find("axes", "torque"), 1, value)
+  expect frames(edit outputs) == (0xff1, 0xff1, 1)
+  expect outputs.too_large() == [TooLarge { group: "axes", name: "torque", drive: 1, value }]
 }
 
 test "a faulty drive gets safe values until its fault is cleared" {
@@ -133,13 +161,20 @@ fn expect_plain_blocks(groups: [Group], edit rng: random.Rng) {
   var values = all.map(wire => wire.signal.safe)
   expect outputs.block_size() == groups.sum(group => group.drives * group.outputs.bits).ceil_div(8)
 
-  for cycle in 0..3 {
+  // The last cycle's values all fit, since a single one that doesn't takes a slower path.
+  for cycle in 0..4 {
+    is_last = cycle == 3
     faulty = List.filled_by(groups.sum(group => group.drives), _ => rng.below(4) == 0)
     for drive, is_faulty in faulty { outputs.set_faulty(drive, is_faulty) }
 
     for i, wire in all {
-      if rng.below(3) == 0 { continue }
-      values[i] = any_command(edit rng, wire, 6)
+      if rng.below(3) == 0 and not is_last { continue }
+      values[i] = if is_last {
+        any_value(edit rng, wire.signal)
+      } else {
+        any_command(edit rng, wire, 6)
+      }
+
       output = outputs.find(wire.group, wire.signal.name)
       if Int.of(values[i]) is some(value) and rng.below(4) > 0 {
         outputs.set(output, wire.drive, value)
@@ -150,7 +185,7 @@ fn expect_plain_blocks(groups: [Group], edit rng: random.Rng) {
 
     for group in groups {
       for field in group.outputs.signals {
-        if rng.below(3) > 0 { continue }
+        if rng.below(3) > 0 or is_last { continue }
         var column = List<Int>()
         for i, wire in all {
           if wire.group != group.name or wire.signal.name != field.name { continue }
@@ -184,6 +219,11 @@ fn expect_plain_blocks(groups: [Group], edit rng: random.Rng) {
 test "packing agrees with copying one bit at a time" (seed: u32) {
   var rng = random.new(seed)
   expect_plain_blocks(any_machine(edit rng), edit rng)
+}
+
+test "a production line packs as it would one bit at a time" {
+  var rng = random.new(1)
+  expect_plain_blocks(line_wiring.groups(), edit rng)
 }
 
 test "every width packs at every bit of a byte" {
