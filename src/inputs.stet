@@ -1,46 +1,62 @@
 // Unpacks the block that the drives send into aligned values.
 
-import ./plan { Column, Mapping, Plan, ShortBlock, Slot, UnknownSignal, lanes, low_bits }
+import cpu/simd512
+import ./plan {
+  Column, Mapping, Offset, Plan, ShortBlock, Slot, UnknownSignal, low_bits, most_at_once,
+}
 import ./wiring { Group }
 
 // One input signal of a group of drives. It only has a meaning for the Inputs that gave it out.
-pub type Input { index: Size }
+// It says where the values are, so that reading one doesn't start with a lookup.
+pub type Input {
+  slot: Slot,
+  first_value: Size,
+  fits_int: Bool,
+  // The number of drives, or 0 if the signal doesn't fit an Int, so that `get` tests both at once.
+  int_count: Size,
+}
 
 // What it takes to read one signal's slot, worked out in advance. The masks are for a value that
 // has been shifted down to bit 0, and an unsigned signal has no sign bit.
-type Reader { slot: Slot, mask: u64, sign_bit: u64, fits_int: Bool }
+type Reader { first_value: Size, offset: Offset, mask: u64, sign_bit: u64 }
 
 fn Reader.new(mapping: Mapping) -> Reader {
-  is_signed = mapping.signal.sign is :signed
+  Mapping { signal, slot, first_value, .. } = mapping
   Reader {
-    slot: mapping.slot,
-    mask: low_bits(mapping.slot.bits),
-    sign_bit: if is_signed { u64(1) << (mapping.slot.bits - 1) } else { 0 },
-    fits_int: is_signed or mapping.signal.width < 64,
+    first_value,
+    offset: slot.offset,
+    mask: low_bits(slot.bits),
+    sign_bit: if signal.sign is :signed { u64(1) << (slot.bits - 1) } else { 0 },
   }
 }
 
-// Returns the slot's value, extended to 64 bits.
-inline fn Reader.value_in(self, word: u64) -> u64 {
-  (((word >> @slot.offset) & @mask) ^ @sign_bit) -% @sign_bit
+inline fn Reader.value_in(self, word: u64) -> Int {
+  Int.wrap((((word >> @offset) & @mask) ^ @sign_bit) -% @sign_bit)
 }
 
-// There's a reader for each of the plan's mappings.
-pub type Inputs { plan: Plan, words: List<u64>, readers: List<Reader> }
+pub type Inputs {
+  plan: Plan,
+  readers: List<Reader>,  // One for each of the plan's mappings.
+  words: List<u64>,
+  values: List<Int>,  // What each slot of the words holds, extended to 64 bits.
+}
 
 // The groups must have passed wiring.check.
 pub fn plan_inputs(groups: [Group]) -> Inputs {
   compiled = Plan(groups, :input)
   Inputs {
-    words: compiled.safe_words(),
     readers: compiled.mappings.map(Reader.new),
+    words: compiled.safe_words(),
+    values: compiled.safe_values(),
     plan: compiled,
   }
 }
 
 // Looks a signal up by name. Do this once, before the first cycle.
 pub fn Inputs.find(self, group: Str, name: Str) -> Input fails UnknownSignal {
-  Input { index: @plan.find(group, name) }
+  Mapping { signal, slot, first_value, .. } = @plan.mappings[@plan.find(group, name)]
+  fits_int = signal.sign is :signed or signal.width < 64
+  Input { slot, first_value, fits_int, int_count: if fits_int { slot.drives.count } else { 0 } }
 }
 
 // How many bytes of a block `unpack` reads. It ignores any after those.
@@ -52,9 +68,10 @@ pub fn Inputs.shift_count(self) -> Int { @plan.shift_count() }
 // Updates every value from a block. If the block is too short, the values stay as they were.
 pub simd fn Inputs.unpack(edit self, block: [u8]) fails ShortBlock {
   claim never allocates
-  claim fails == (block.size < (old self).block_size())
-  claim if fails { @words == old @words }
+  tested claim fails == (block.size < (old self).block_size())
+  tested claim if fails { @words == old @words and @values == old @values }
 
+  simd512.enable()
   @plan.check_size(block)
 
   // A vector load would stall on words that were just stored singly, so these are separate passes.
@@ -62,24 +79,45 @@ pub simd fn Inputs.unpack(edit self, block: [u8]) fails ShortBlock {
     column.windows.gather(block, edit @words[column.start..column.start + column.drives.count])
   }
 
-  for column in @plan.columns { align(column, edit @words) }
-}
-
-// Turns a column of windows into words of aligned values, in place.
-inline fn align(column: Column, edit words: [u64]) {
-  for at in column.start..column.start + column.drives.count by lanes {
-    edit row = words[at..at + lanes]
-    var window = [u64(0); lanes], word = [u64(0); lanes]
-    for k in 0..lanes { window[k] = row[k] }
-    for shift in column.shifts {
-      for k in 0..lanes {
-        word[k] |= (window[k] & shift.mask).rotate_left(shift.distance)
+  for column in @plan.columns {
+    readers = @readers[column.first_mapping..column.end_mapping]
+    for at in 0..column.room by most_at_once {
+      match column.room - at {
+        8 => unpack_drives<8>(column, readers, at, edit @words, edit @values)
+        16 => unpack_drives<16>(column, readers, at, edit @words, edit @values)
+        24 => unpack_drives<24>(column, readers, at, edit @words, edit @values)
+        else => unpack_drives<most_at_once>(column, readers, at, edit @words, edit @values)
       }
     }
+  }
+}
 
-    for k in 0..lanes {
-      row[k] = extend_signs(word[k], column.sign_bits, column.top_bits)
+// Turns the windows of n of a column's drives into words of aligned values, and those into Ints.
+inline fn unpack_drives<n>(
+  column: Column,
+  readers: [Reader],
+  at: Size,
+  edit words: [u64],
+  edit values: [Int],
+) {
+  edit aligned = words[column.start + at..column.start + at + n]
+  var window = [u64(0); n], word = [u64(0); n]
+  for k in 0..n { window[k] = aligned[k] }
+  for shift in column.shifts {
+    for k in 0..n {
+      word[k] |= (window[k] & shift.mask).rotate_left(shift.distance)
     }
+  }
+
+  for k in 0..n {
+    word[k] = extend_signs(word[k], column.sign_bits, column.top_bits)
+  }
+
+  for k in 0..n { aligned[k] = word[k] }
+
+  for reader in readers {
+    edit row = values[reader.first_value + at..reader.first_value + at + n]
+    for k in 0..n { row[k] = reader.value_in(word[k]) }
   }
 }
 
@@ -94,32 +132,34 @@ inline fn extend_signs(word: u64, sign_bits: u64, top_bits: u64) -> u64 {
 pub inline fn Inputs.get(self, input: Input, drive: Int) -> Int {
   claim never allocates
 
-  reader = @readers[input.index]
-  if not reader.fits_int { panic(needs_wide) }
-  Int.wrap(reader.value_in(@words[reader.slot.word(drive)]))
+  // A drive before the first wraps to a huge number.
+  at = u64.wrap(drive -% input.slot.drives.first)
+  if at >= u64(input.int_count) {
+    if input.fits_int { panic("the drive isn't in the signal's group") } else { panic(needs_wide) }
+  }
+
+  @values[input.first_value + Int(at)]
 }
 
 const needs_wide = "an unsigned 64-bit signal doesn't fit an Int, so read it with get_wide"
 
 // The same as `get`, for a signal of any width.
 pub fn Inputs.get_wide(self, input: Input, drive: Int) -> i128 {
+  require @slot(input).drives.has(drive)
   claim never allocates
 
-  reader = @readers[input.index]
-  bits = reader.value_in(@words[reader.slot.word(drive)])
-  if reader.fits_int { i128(Int.wrap(bits)) } else { i128(bits) }
+  value = @values[input.first_value + (drive - input.slot.drives.first)]
+  if input.fits_int { i128(value) } else { i128(u64.wrap(value)) }
 }
 
 // The same as `get`, for all the drives of the signal's group at once, which is several times
 // faster. There has to be one value for each of them.
-pub simd fn Inputs.get_all(self, input: Input, edit values: [Int]) {
+pub inline fn Inputs.get_all(self, input: Input, edit values: [Int]) {
   require values.size == @slot(input).drives.count
   claim never allocates
 
-  reader = @readers[input.index]
-  if not reader.fits_int { panic(needs_wide) }
-  column = @words[reader.slot.start..reader.slot.start + values.size]
-  for i in 0..values.size { values[i] = Int.wrap(reader.value_in(column[i])) }
+  if not input.fits_int { panic(needs_wide) }
+  values.copy_from(@values[input.first_value..input.first_value + values.size])
 }
 
 // The aligned values themselves, for a controller that reads them in place or shares them.
@@ -127,4 +167,4 @@ pub simd fn Inputs.get_all(self, input: Input, edit values: [Int]) {
 pub fn Inputs.aligned(self) -> [u64] { @words }
 
 // Says where a signal is in `aligned`, and which drives have it.
-pub fn Inputs.slot(self, input: Input) -> Slot { @readers[input.index].slot }
+pub fn Inputs.slot(self, input: Input) -> Slot { input.slot }

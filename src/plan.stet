@@ -9,7 +9,7 @@
 // one vector instruction applies a shift to several drives.
 //
 // A controller that takes one value at a time would spend most of its cycle shifting them in and
-// out of slots. So each output also has an Int for each drive, and a vector of those is moved
+// out of slots. So each signal also has an Int for each drive, and a vector of those is moved
 // between the Ints and the slots at once.
 
 import ./windows { Windows }
