@@ -73,20 +73,22 @@ pub simd fn Inputs.unpack(edit self, block: [u8]) fails ShortBlock {
 
   simd512.enable()
   @plan.check_size(block)
+  used = block[..@plan.block_size()]
 
   // A vector load would stall on words that were just stored singly, so these are separate passes.
   for column in @plan.columns {
-    column.windows.gather(block, edit @words[column.start..column.start + column.drives.count])
+    if column.shuffles is not none { continue }
+    column.windows.gather(used, edit @words[column.start..column.start + column.drives.count])
   }
 
   for column in @plan.columns {
     readers = @readers[column.first_mapping..column.end_mapping]
     for at in 0..column.room by most_at_once {
       match column.room - at {
-        8 => unpack_drives<8>(column, readers, at, edit @words, edit @values)
-        16 => unpack_drives<16>(column, readers, at, edit @words, edit @values)
-        24 => unpack_drives<24>(column, readers, at, edit @words, edit @values)
-        else => unpack_drives<most_at_once>(column, readers, at, edit @words, edit @values)
+        8 => unpack_drives<8>(column, readers, used, at, edit @words, edit @values)
+        16 => unpack_drives<16>(column, readers, used, at, edit @words, edit @values)
+        24 => unpack_drives<24>(column, readers, used, at, edit @words, edit @values)
+        else => unpack_drives<most_at_once>(column, readers, used, at, edit @words, edit @values)
       }
     }
   }
@@ -96,13 +98,19 @@ pub simd fn Inputs.unpack(edit self, block: [u8]) fails ShortBlock {
 inline fn unpack_drives<n>(
   column: Column,
   readers: [Reader],
+  block: [u8],
   at: Size,
   edit words: [u64],
   edit values: [Int],
 ) {
   edit aligned = words[column.start + at..column.start + at + n]
   var window = [u64(0); n], word = [u64(0); n]
-  for k in 0..n { window[k] = aligned[k] }
+  if column.shuffles is some(shuffles) {
+    shuffles.read<n>(block, at, edit window)
+  } else {
+    for k in 0..n { window[k] = aligned[k] }
+  }
+
   for shift in column.shifts {
     for k in 0..n {
       word[k] |= (window[k] & shift.mask).rotate_left(shift.distance)

@@ -3,8 +3,9 @@
 import hint
 import cpu/simd512
 import ./plan {
-  Column, Drives, Mapping, Offset, Plan, ShortBlock, UnknownSignal, lanes, low_bits, most_at_once,
+  Column, Drives, Mapping, Offset, Plan, ShortBlock, UnknownSignal, low_bits, most_at_once,
 }
+import ./shuffles { lanes }
 import ./wiring { Group }
 
 // One output signal of a group of drives. It only has a meaning for the Outputs that gave it out.

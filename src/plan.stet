@@ -12,14 +12,15 @@
 // out of slots. So each signal also has an Int for each drive, and a vector of those is moved
 // between the Ints and the slots at once.
 
+import ./shuffles { Shuffles, lanes, piece }
 import ./windows { Windows }
 import ./wiring { Direction, Group, Signal }
 
-// How many drives one vector holds.
-pub const lanes = 8
-
 // Up to four vectors are handled together, so that they share the loads of the plan's constants.
 pub const most_at_once = 32
+
+// Shuffles are quicker than taking each window by itself, for frames of up to this many bits.
+const longest_shuffled_frame = 256
 
 pub type Offset = Int where 0 <= it < 64
 pub type SlotBits = Int where it is 8 | 16 | 32 | 64
@@ -33,8 +34,9 @@ pub data Drives { first: Size, count: Size }
 pub data Column {
   drives: Drives,
   windows: Windows,
+  shuffles: Shuffles? = none,  // A quicker way to reach the windows, if there is one.
   start: Size,  // The index of the first drive's word among the aligned values.
-  room: Size,   // The number of drives, and the padding that fills their last vector.
+  room: Size,  // The number of drives, and the padding that fills their last vector.
   first_mapping: Size,
   end_mapping: Size,
   shifts: List<Shift>,
@@ -105,7 +107,19 @@ pub fn Plan.new(groups: [Group], direction: Direction) -> Plan {
     plan.block_bits += group.drives * frame.bits
   }
 
+  if plan.block_size() >= piece {
+    for edit column in plan.columns { column.shuffles = shuffles_for(column, direction) }
+  }
+
   plan
+}
+
+fn shuffles_for(column: Column, direction: Direction) -> Shuffles? {
+  if column.drives.count < 2 or column.windows.stride > longest_shuffled_frame { return none }
+  match direction {
+    :input => Shuffles.for_reading(column.windows, column.drives.count, column.field_bits)
+    :output => none
+  }
 }
 
 // The origin is where the window starts in the frame. It's negative if that's in the frame before.

@@ -1,0 +1,101 @@
+// Copies the windows of eight drives at once between a packed block and a vector.
+//
+// Eight frames are always a whole number of bytes, so every *row* of eight drives has its windows
+// at the same bytes and bits. A row is moved by a few shuffles of 64 bytes, which are the same for
+// all the rows. In the vector, each window is rotated left by its *phase*, which is the bit of a
+// byte that it starts at. That lines its bytes up with the block's, and brings the bits of its
+// ninth byte, if it has one, around to the free end of its first.
+
+import ./windows { Windows }
+
+pub const lanes = 8   // How many windows one vector holds.
+pub const piece = 64  // How many bytes of the block one shuffle covers. The block can't be shorter.
+
+// Byte k of the result is byte `picks[k]` of the source, and only the bits of `masks[k]` count.
+// For the first row, the piece of the block starts at byte `start`.
+type Shuffle { picks: [u8; piece], masks: [u8; piece], start: Size }
+
+pub type Shuffles { list: List<Shuffle>, phases: [u8; lanes], row_size: Size }
+
+// Some bits that are in one byte of the block, and in one byte of the vector.
+data Part { in_block: Size, in_vector: Size, bits: u8 }
+
+// Plans to read the bits of the mask from each of `count` windows.
+pub fn Shuffles.for_reading(windows: Windows, count: Size, mask: u64) -> Shuffles {
+  var list = List<Shuffle>()
+  for part in parts(windows, count, mask) {
+    index = list.find_where(
+      it => part.in_block - it.start < piece and it.masks[part.in_vector] == 0
+    ) else list.size
+    if index == list.size { list.push(empty_shuffle(part.in_block)) }
+    edit shuffle = list[index]
+    shuffle.picks[part.in_vector] = u8(part.in_block - shuffle.start)
+    shuffle.masks[part.in_vector] = part.bits
+  }
+
+  Shuffles(list, windows)
+}
+
+fn Shuffles.new(list: [Shuffle], windows: Windows) -> Shuffles {
+  var phases = [u8(0); lanes]
+  for k in 0..lanes { phases[k] = u8(windows.skip(k).first_bit % 8) }
+  Shuffles { list, phases, row_size: windows.stride }
+}
+
+fn empty_shuffle(start: Size) -> Shuffle { Shuffle { picks: [0; piece], masks: [0; piece], start } }
+
+// Splits the first row's masked bits into parts, in the order of the block.
+fn parts(windows: Windows, count: Size, mask: u64) -> List<Part> {
+  var found = List<Part>()
+  for k in 0..min(count, lanes) {
+    first_bit = windows.skip(k).first_bit
+    for i in 0..=8 {
+      bits = u8.wrap((i128(mask) << (first_bit % 8)) >> (8 * i))
+      if bits != 0 {
+        found.push(Part { in_block: first_bit / 8 + i, in_vector: 8 * k + i % 8, bits })
+      }
+    }
+  }
+
+  found.sort_by(part => part.in_block)
+  found
+}
+
+// Reads n windows from the one at `at`, which are both multiples of eight. Any that are past the
+// last of the plan's windows have no meaning.
+pub inline fn Shuffles.read<n>(self, block: [u8], at: Size, edit windows: [u64; n]) {
+  require block.size >= piece
+
+  last_start = block.size - piece
+  skipped = at / lanes * @row_size
+  for k in 0..n { windows[k] = 0 }
+  for shuffle in @list {
+    var start = shuffle.start + skipped
+    for row in 0..n / lanes {
+      var source = [u8(0); piece], picked = [u8(0); piece]
+      if start <= last_start {
+        bytes = block[start..start + piece]
+        for k in 0..piece { source[k] = bytes[k] }
+        for k in 0..piece { picked[k] = source[Int(shuffle.picks[k] & 63)] }
+      } else {
+        // This piece would pass the end of the block, so take the last one, and pick further on.
+        bytes = block[last_start..]
+        back = u8.wrap(start - last_start)
+        for k in 0..piece { source[k] = bytes[k] }
+        for k in 0..piece { picked[k] = source[Int((shuffle.picks[k] +% back) & 63)] }
+      }
+
+      for k in 0..lanes {
+        windows[lanes * row + k] |= picked.load_le64(8 * k) & shuffle.masks.load_le64(8 * k)
+      }
+
+      start += @row_size
+    }
+  }
+
+  for row in 0..n / lanes {
+    for k in 0..lanes {
+      windows[lanes * row + k] = windows[lanes * row + k].rotate_right(@phases[k])
+    }
+  }
+}
