@@ -166,14 +166,15 @@ pub simd fn Outputs.pack(edit self, edit block: [u8]) -> Int fails ShortBlock {
 
   simd512.enable()
   @plan.check_size(block)
+  edit used = block[..@plan.block_size()]
   var misfits = 0
   for column in @plan.columns {
     for at in 0..column.room by most_at_once {
       misfits += match column.room - at {
-        8 => @pack_drives<8>(column, at, edit block)
-        16 => @pack_drives<16>(column, at, edit block)
-        24 => @pack_drives<24>(column, at, edit block)
-        else => @pack_drives<most_at_once>(column, at, edit block)
+        8 => @pack_drives<8>(column, at, edit used)
+        16 => @pack_drives<16>(column, at, edit used)
+        24 => @pack_drives<24>(column, at, edit used)
+        else => @pack_drives<most_at_once>(column, at, edit used)
       }
     }
   }
@@ -222,9 +223,14 @@ inline fn Outputs.pack_drives<n>(self, column: Column, at: Size, edit block: [u8
     }
   }
 
-  var packed = [u64(0); n]
-  for k in 0..n { packed[k] = window[k] }
-  column.windows.skip(at).scatter(packed[..count], column.field_bits, edit block)
+  if column.shuffles is some(shuffles) {
+    shuffles.write<n>(window, at, count, edit block)
+  } else {
+    var packed = [u64(0); n]
+    for k in 0..n { packed[k] = window[k] }
+    column.windows.skip(at).scatter(packed[..count], column.field_bits, edit block)
+  }
+
   misfits
 }
 

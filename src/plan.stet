@@ -118,7 +118,7 @@ fn shuffles_for(column: Column, direction: Direction) -> Shuffles? {
   if column.drives.count < 2 or column.windows.stride > longest_shuffled_frame { return none }
   match direction {
     :input => Shuffles.for_reading(column.windows, column.drives.count, column.field_bits)
-    :output => none
+    :output => Shuffles.for_writing(column.windows, column.drives.count, column.field_bits)
   }
 }
 

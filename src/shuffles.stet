@@ -36,6 +36,24 @@ pub fn Shuffles.for_reading(windows: Windows, count: Size, mask: u64) -> Shuffle
   Shuffles(list, windows)
 }
 
+// Plans to write the bits of the mask in each of `count` windows.
+pub fn Shuffles.for_writing(windows: Windows, count: Size, mask: u64) -> Shuffles {
+  // `write` depends on a shuffle never changing a byte of the piece that it has for the next row.
+  reach = min(piece, windows.stride)
+  var list = List<Shuffle>()
+  for part in parts(windows, count, mask) {
+    index = list.find_where(
+      it => part.in_block - it.start < reach and it.masks[part.in_block - it.start] == 0
+    ) else list.size
+    if index == list.size { list.push(empty_shuffle(part.in_block)) }
+    edit shuffle = list[index]
+    shuffle.picks[part.in_block - shuffle.start] = u8(part.in_vector)
+    shuffle.masks[part.in_block - shuffle.start] = part.bits
+  }
+
+  Shuffles(list, windows)
+}
+
 fn Shuffles.new(list: [Shuffle], windows: Windows) -> Shuffles {
   var phases = [u8(0); lanes]
   for k in 0..lanes { phases[k] = u8(windows.skip(k).first_bit % 8) }
@@ -96,6 +114,67 @@ pub inline fn Shuffles.read<n>(self, block: [u8], at: Size, edit windows: [u64; 
   for row in 0..n / lanes {
     for k in 0..lanes {
       windows[lanes * row + k] = windows[lanes * row + k].rotate_right(@phases[k])
+    }
+  }
+}
+
+// Writes the first `count` of n windows, from the one at `at`, and leaves all other bits alone.
+// Both n and `at` are multiples of eight, and only the last row can have fewer than eight windows.
+pub inline fn Shuffles.write<n>(self, windows: [u64; n], at: Size, count: Size, edit block: [u8]) {
+  require block.size >= piece, n - lanes < count <= n
+
+  var sources = [[u8(0); piece]; n / lanes]
+  for row in 0..n / lanes {
+    for k in 0..lanes {
+      sources[row].store_le64(8 * k, windows[lanes * row + k].rotate_left(@phases[k]))
+    }
+  }
+
+  last_start = block.size - piece
+  skipped = at / lanes * @row_size
+  bytes_in_last = u8(8 * (count + lanes - n))
+  for shuffle in @list {
+    var masks = [[u8(0); piece]; n / lanes], picked = [[u8(0); piece]; n / lanes]
+    for row in 0..n / lanes {
+      for k in 0..piece {
+        picked[row][k] = sources[row][Int(shuffle.picks[k] & 63)]
+        is_present = row < n / lanes - 1 or shuffle.picks[k] < bytes_in_last
+        masks[row][k] = if is_present { shuffle.masks[k] } else { 0 }
+      }
+    }
+
+    first = shuffle.start + skipped
+    if first + (n / lanes - 1) * @row_size <= last_start {
+      // The pieces may overlap, and a load stalls on part of a recent store. So load them all
+      // first.
+      var merged = [[u8(0); piece]; n / lanes]
+      for row in 0..n / lanes {
+        bytes = block[first + row * @row_size..][..piece]
+        for k in 0..piece {
+          merged[row][k] = (bytes[k] & ~masks[row][k]) | (picked[row][k] & masks[row][k])
+        }
+      }
+
+      for row in 0..n / lanes {
+        edit bytes = block[first + row * @row_size..][..piece]
+        for k in 0..piece { bytes[k] = merged[row][k] }
+      }
+    } else {
+      // A piece that would pass the end of the block is moved back, and its bytes are moved on.
+      for row in 0..n / lanes {
+        wanted = first + row * @row_size
+        start = min(wanted, last_start)
+        back = u8.wrap(wanted - start)
+        var moved = [u8(0); piece], mask = [u8(0); piece]
+        for k in 0..piece {
+          from = Int((u8(k) -% back) & 63)
+          moved[k] = picked[row][from]
+          mask[k] = masks[row][from]
+        }
+
+        edit bytes = block[start..start + piece]
+        for k in 0..piece { bytes[k] = (bytes[k] & ~mask[k]) | (moved[k] & mask[k]) }
+      }
     }
   }
 }

@@ -1,3 +1,4 @@
+import arrays
 import random
 import /tests/machines { any_bytes }
 
@@ -31,5 +32,25 @@ test "shuffles read what taking each window by itself does" {
     windows.gather(block, edit expected)
     Shuffles.for_reading(windows, count, mask).read<32>(block, 0, edit found)
     expect found[..count] == expected.map(window => window & mask)
+  }
+}
+
+test "shuffles write what taking each window by itself does" {
+  var rng = random.new(1)
+  for Layout { windows, count, mask, block_size } in layouts() {
+    var words = [u64(0); 32], block = any_bytes(edit rng, block_size)
+    for edit word in words { word = any_bytes(edit rng, 8).load_le64(0) & mask }
+    var expected = copy block
+    windows.scatter(words[..count], mask, edit expected)
+
+    shuffles = Shuffles.for_writing(windows, count, mask)
+    if count > lanes {
+      shuffles.write<32>(words, 0, count, edit block)
+    } else {
+      row: [u64; lanes] = arrays.filled_by(k => words[k])
+      shuffles.write<lanes>(row, 0, count, edit block)
+    }
+
+    expect block == expected
   }
 }
