@@ -104,28 +104,32 @@ inline fn unpack_drives<n>(
   edit values: [Int],
 ) {
   edit aligned = words[column.start + at..column.start + at + n]
-  var window = [u64(0); n], word = [u64(0); n]
+  var window = [u64(0); n]
   if column.shuffles is some(shuffles) {
     shuffles.read<n>(block, at, edit window)
   } else {
     for k in 0..n { window[k] = aligned[k] }
   }
 
-  for shift in column.shifts {
+  var word = column.shift<n>(window)
+  if column.sign_bits != 0 {
     for k in 0..n {
-      word[k] |= (window[k] & shift.mask).rotate_left(shift.distance)
+      word[k] = extend_signs(word[k], column.sign_bits, column.top_bits)
     }
-  }
-
-  for k in 0..n {
-    word[k] = extend_signs(word[k], column.sign_bits, column.top_bits)
   }
 
   for k in 0..n { aligned[k] = word[k] }
 
-  for reader in readers {
-    edit row = values[reader.first_value + at..reader.first_value + at + n]
-    for k in 0..n { row[k] = reader.value_in(word[k]) }
+  if column.signs == 0 {
+    for reader in readers {
+      edit row = values[reader.first_value + at..reader.first_value + at + n]
+      for k in 0..n { row[k] = Int.wrap((word[k] >> reader.offset) & reader.mask) }
+    }
+  } else {
+    for reader in readers {
+      edit row = values[reader.first_value + at..reader.first_value + at + n]
+      for k in 0..n { row[k] = reader.value_in(word[k]) }
+    }
   }
 }
 

@@ -187,20 +187,25 @@ inline fn Outputs.pack_drives<n>(self, column: Column, at: Size, edit block: [u8
   count = min(n, column.drives.count - at)
 
   // Put each value in its slot, supposing that they all fit.
-  var word = [column.signs; n], spilled = [u64(0); n], wide_count = 0
+  var word = [column.signs; n], spilled = [u64(0); lanes], wide_count = 0
   for writer in @writers[column.first_mapping..column.end_mapping] {
-    row = @values[writer.first_value + at..][..n]
-    for k in 0..n {
-      raised = writer.raised(row[k])
-      spilled[k] |= raised & writer.outside
-      word[k] ^= raised <<% writer.offset
+    row = @values[writer.first_value + at..writer.first_value + at + n]
+    var raised = [u64(0); n], seen = [u64(0); lanes]
+    for k in 0..n { raised[k] = writer.raised(row[k]) }
+    for k in 0..n { word[k] ^= raised[k] <<% writer.offset }
+    for r in 0..n / lanes {
+      for k in 0..lanes { seen[k] |= raised[lanes * r + k] }
     }
 
+    for k in 0..lanes { spilled[k] |= seen[k] & writer.outside }
     wide_count |= writer.wide_count
   }
 
-  var any_spilled = u64(0), misfits = 0
-  for k in 0..n { any_spilled |= spilled[k] }
+  var any_spilled = u8(0), misfits = 0
+  for k in 0..lanes {
+    any_spilled |= if spilled[k] != 0 { u8(1) << k } else { 0 }
+  }
+
   if any_spilled != 0 or wide_count != 0 {
     hint.cold_path()
     var checked = [column.safe_word; n]
@@ -209,20 +214,13 @@ inline fn Outputs.pack_drives<n>(self, column: Column, at: Size, edit block: [u8
   }
 
   // A faulty drive's word is swapped without a branch, so a fault doesn't change a cycle's time.
-  faults = @faults[column.drives.first + at..][..n]
+  faults = @faults[column.drives.first + at..column.drives.first + at + n]
   for k in 0..n {
     fault = u64.wrap(Int(faults[k]))
     word[k] = (word[k] & ~fault) | (column.safe_word & fault)
   }
 
-  // Run the shifts backward.
-  var window = [u64(0); n]
-  for shift in column.shifts {
-    for k in 0..n {
-      window[k] |= word[k].rotate_right(shift.distance) & shift.mask
-    }
-  }
-
+  window = column.shift<n>(word)
   if column.shuffles is some(shuffles) {
     shuffles.write<n>(window, at, count, edit block)
   } else {

@@ -12,20 +12,18 @@
 // out of slots. So each signal also has an Int for each drive, and a vector of those is moved
 // between the Ints and the slots at once.
 
-import ./shuffles { Shuffles, lanes, piece }
+import ./shuffles { Shuffles, lanes, longest_frame, piece }
 import ./windows { Windows }
 import ./wiring { Direction, Group, Signal }
 
 // Up to four vectors are handled together, so that they share the loads of the plan's constants.
 pub const most_at_once = 32
 
-// Shuffles are quicker than taking each window by itself, for frames of up to this many bits.
-const longest_shuffled_frame = 256
-
 pub type Offset = Int where 0 <= it < 64
 pub type SlotBits = Int where it is 8 | 16 | 32 | 64
 
-// Rotating a window left by the distance takes the bits of the mask to their slots.
+// Rotating left by the distance takes some signals to the bits of the mask. That's from a window to
+// their slots for inputs, and the other way for outputs.
 pub data Shift { mask: u64, distance: Offset }
 
 // A run of drives, which are numbered from 0 through all the groups of the wiring list.
@@ -107,15 +105,17 @@ pub fn Plan.new(groups: [Group], direction: Direction) -> Plan {
     plan.block_bits += group.drives * frame.bits
   }
 
-  if plan.block_size() >= piece {
-    for edit column in plan.columns { column.shuffles = shuffles_for(column, direction) }
+  has_a_piece = plan.block_size() >= piece
+  for edit column in plan.columns {
+    if direction is :output { column.shifts = column.shifts.map(Shift.reversed) }
+    if has_a_piece { column.shuffles = shuffles_for(column, direction) }
   }
 
   plan
 }
 
 fn shuffles_for(column: Column, direction: Direction) -> Shuffles? {
-  if column.drives.count < 2 or column.windows.stride > longest_shuffled_frame { return none }
+  if column.drives.count < 2 or column.windows.stride > longest_frame { return none }
   match direction {
     :input => Shuffles.for_reading(column.windows, column.drives.count, column.field_bits)
     :output => Shuffles.for_writing(column.windows, column.drives.count, column.field_bits)
@@ -172,13 +172,28 @@ fn Plan.add_column(
   @columns.push(column)
 }
 
-fn Column.add_field(edit self, mask: u64, distance: Offset) {
-  @field_bits |= mask
+fn Column.add_field(edit self, field: u64, distance: Offset) {
+  @field_bits |= field
+  mask = field.rotate_left(distance)
   if edit @shifts.first_where(shift => shift.distance == distance) is some(shift) {
     shift.mask |= mask
   } else {
     @shifts.push(Shift { mask, distance })
   }
+}
+
+fn Shift.reversed(self) -> Shift {
+  Shift { mask: @mask.rotate_right(@distance), distance: distance(@distance, 0) }
+}
+
+// Applies the column's shifts to n drives.
+pub inline fn Column.shift<n>(self, from: [u64; n]) -> [u64; n] {
+  var to = [u64(0); n]
+  for shift in @shifts {
+    for k in 0..n { to[k] |= from[k].rotate_left(shift.distance) & shift.mask }
+  }
+
+  to
 }
 
 // Returns the bit of the block at which a signal's window starts. A window is quicker to read if it

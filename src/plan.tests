@@ -14,7 +14,7 @@ test "signals that move by the same distance share a shift" {
   // These keep their spacing, though none starts on a byte or fills its slot.
   plan = plan_of([(3, 12), (19, 1), (35, 9)])
   expect plan.columns.size == 1
-  expect plan.columns[0].shifts == [Shift { mask: 0x1ff_0001_0fff << 3, distance: 61 }]
+  expect plan.columns[0].shifts == [Shift { mask: 0x1ff_0001_0fff, distance: 61 }]
 }
 
 test "a shift can take a signal around the end of the word" {

@@ -7,15 +7,23 @@
 // ninth byte, if it has one, around to the free end of its first.
 
 import ./windows { Windows }
+import ./wiring { max_size }
 
 pub const lanes = 8   // How many windows one vector holds.
 pub const piece = 64  // How many bytes of the block one shuffle covers. The block can't be shorter.
 
+// Shuffles are quicker than taking each window by itself, for frames of up to this many bits.
+pub const longest_frame = 256
+
+// The number of a byte or a drive. A wiring list can't have any larger.
+type Index = Int where 0 <= it <= max_size
+type RowSize = Int where 0 <= it <= longest_frame
+
 // Byte k of the result is byte `picks[k]` of the source, and only the bits of `masks[k]` count.
 // For the first row, the piece of the block starts at byte `start`.
-type Shuffle { picks: [u8; piece], masks: [u8; piece], start: Size }
+type Shuffle { picks: [u8; piece], masks: [u8; piece], start: Index }
 
-pub type Shuffles { list: List<Shuffle>, phases: [u8; lanes], row_size: Size }
+pub type Shuffles { list: List<Shuffle>, phases: [u8; lanes], row_size: RowSize }
 
 // Some bits that are in one byte of the block, and in one byte of the vector.
 data Part { in_block: Size, in_vector: Size, bits: u8 }
@@ -81,15 +89,15 @@ fn parts(windows: Windows, count: Size, mask: u64) -> List<Part> {
 
 // Reads n windows from the one at `at`, which are both multiples of eight. Any that are past the
 // last of the plan's windows have no meaning.
-pub inline fn Shuffles.read<n>(self, block: [u8], at: Size, edit windows: [u64; n]) {
+pub inline fn Shuffles.read<n>(self, block: [u8], at: Index, edit windows: [u64; n]) {
   require block.size >= piece
 
   last_start = block.size - piece
   skipped = at / lanes * @row_size
   for k in 0..n { windows[k] = 0 }
   for shuffle in @list {
-    var start = shuffle.start + skipped
     for row in 0..n / lanes {
+      start = shuffle.start + skipped + row * @row_size
       var source = [u8(0); piece], picked = [u8(0); piece]
       if start <= last_start {
         bytes = block[start..start + piece]
@@ -106,8 +114,6 @@ pub inline fn Shuffles.read<n>(self, block: [u8], at: Size, edit windows: [u64; 
       for k in 0..lanes {
         windows[lanes * row + k] |= picked.load_le64(8 * k) & shuffle.masks.load_le64(8 * k)
       }
-
-      start += @row_size
     }
   }
 
@@ -120,7 +126,7 @@ pub inline fn Shuffles.read<n>(self, block: [u8], at: Size, edit windows: [u64; 
 
 // Writes the first `count` of n windows, from the one at `at`, and leaves all other bits alone.
 // Both n and `at` are multiples of eight, and only the last row can have fewer than eight windows.
-pub inline fn Shuffles.write<n>(self, windows: [u64; n], at: Size, count: Size, edit block: [u8]) {
+pub inline fn Shuffles.write<n>(self, windows: [u64; n], at: Index, count: Size, edit block: [u8]) {
   require block.size >= piece, n - lanes < count <= n
 
   var sources = [[u8(0); piece]; n / lanes]
