@@ -93,8 +93,9 @@ fn time_machine(title: Str, frame: Frame, drives: Int) {
 
 fn main() {
   servo = [16, -32, -16, -24, -12, 4, -8, 1, 1, 1, 1, 12]
-  for drives in [8, 64, 1000] { time_machine("servos", frame_of(servo, 0), drives) }
+  for drives in [1, 8, 64, 1000] { time_machine("servos", frame_of(servo, 0), drives) }
   time_machine("servos that straddle bytes", frame_of(servo, 3), 64)
+  time_machine("servos with long frames", frame_of(servo, 200), 64)
   time_machine("valves", frame_of([1, 1, 3], 0), 64)
   time_machine("servos", frame_of(servo, 0), 100_000)
   time_machine("huge terminal", frame_of(List.filled_by(100_000, i => 1 + i % 20), 0), 1)

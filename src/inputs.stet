@@ -4,6 +4,7 @@ import cpu/simd512
 import ./plan {
   Column, Mapping, Offset, Plan, ShortBlock, Slot, UnknownSignal, low_bits, most_at_once,
 }
+import ./shuffles { piece }
 import ./wiring { Group }
 
 // One input signal of a group of drives. It only has a meaning for the Inputs that gave it out.
@@ -73,11 +74,16 @@ pub simd fn Inputs.unpack(edit self, block: [u8]) fails ShortBlock {
 
   simd512.enable()
   @plan.check_size(block)
-  used = block[..@plan.block_size()]
+
+  // A block that's too short to shuffle is read from a longer copy.
+  size = @plan.block_size()
+  var padded = [u8(0); piece]
+  if size < piece { padded[..size].copy_from(block[..size]) }
+  used = if size < piece { padded[..] } else { block[..size] }
 
   // A vector load would stall on words that were just stored singly, so these are separate passes.
   for column in @plan.columns {
-    if column.shuffles is not none { continue }
+    if column.shuffles is not none or column.room == 1 { continue }
     column.windows.gather(used, edit @words[column.start..column.start + column.drives.count])
   }
 
@@ -85,6 +91,7 @@ pub simd fn Inputs.unpack(edit self, block: [u8]) fails ShortBlock {
     readers = @readers[column.first_mapping..column.end_mapping]
     for at in 0..column.room by most_at_once {
       match column.room - at {
+        1 => unpack_one(column, readers, used, edit @words, edit @values)
         8 => unpack_drives<8>(column, readers, used, at, edit @words, edit @values)
         16 => unpack_drives<16>(column, readers, used, at, edit @words, edit @values)
         24 => unpack_drives<24>(column, readers, used, at, edit @words, edit @values)
@@ -92,6 +99,20 @@ pub simd fn Inputs.unpack(edit self, block: [u8]) fails ShortBlock {
       }
     }
   }
+}
+
+inline fn unpack_one(
+  column: Column,
+  readers: [Reader],
+  block: [u8],
+  edit words: [u64],
+  edit values: [Int],
+) {
+  var window = [u64(0)]
+  column.windows.gather(block, edit window)
+  word = extend_signs(column.shift<1>(window)[0], column.sign_bits, column.top_bits)
+  words[column.start] = word
+  for reader in readers { values[reader.first_value] = reader.value_in(word) }
 }
 
 // Turns the windows of n of a column's drives into words of aligned values, and those into Ints.

@@ -5,7 +5,7 @@ import cpu/simd512
 import ./plan {
   Column, Drives, Mapping, Offset, Plan, ShortBlock, UnknownSignal, low_bits, most_at_once,
 }
-import ./shuffles { lanes }
+import ./shuffles { lanes, piece }
 import ./wiring { Group }
 
 // One output signal of a group of drives. It only has a meaning for the Outputs that gave it out.
@@ -166,11 +166,18 @@ pub simd fn Outputs.pack(edit self, edit block: [u8]) -> Int fails ShortBlock {
 
   simd512.enable()
   @plan.check_size(block)
-  edit used = block[..@plan.block_size()]
+
+  // A block that's too short to shuffle is packed in a longer copy.
+  size = @plan.block_size()
+  var padded = [u8(0); piece]
+  if size < piece { padded[..size].copy_from(block[..size]) }
+  edit used = if size < piece { padded[..] } else { block[..size] }
+
   var misfits = 0
   for column in @plan.columns {
     for at in 0..column.room by most_at_once {
       misfits += match column.room - at {
+        1 => @pack_one(column, edit used)
         8 => @pack_drives<8>(column, at, edit used)
         16 => @pack_drives<16>(column, at, edit used)
         24 => @pack_drives<24>(column, at, edit used)
@@ -179,6 +186,27 @@ pub simd fn Outputs.pack(edit self, edit block: [u8]) -> Int fails ShortBlock {
     }
   }
 
+  if size < piece { block[..size].copy_from(padded[..size]) }
+  misfits
+}
+
+// Packs a column that has one drive, and returns how many of its values don't fit.
+inline fn Outputs.pack_one(self, column: Column, edit block: [u8]) -> Int {
+  var word = [column.signs], doubt = u64(0), misfits = 0
+  for writer in @writers[column.first_mapping..column.end_mapping] {
+    raised = writer.raised(@values[writer.first_value])
+    word[0] ^= raised <<% writer.offset
+    doubt |= (raised & writer.outside) | u64(writer.wide_count)
+  }
+
+  if doubt != 0 {
+    hint.cold_path()
+    word[0] = column.safe_word
+    misfits = @check_words(column, 0, edit word)
+  }
+
+  if @faults[column.drives.first] != 0 { word[0] = column.safe_word }
+  column.windows.scatter(column.shift<1>(word), column.field_bits, edit block)
   misfits
 }
 

@@ -12,7 +12,7 @@
 // out of slots. So each signal also has an Int for each drive, and a vector of those is moved
 // between the Ints and the slots at once.
 
-import ./shuffles { Shuffles, lanes, longest_frame, piece }
+import ./shuffles { Shuffles, lanes, longest_frame }
 import ./windows { Windows }
 import ./wiring { Direction, Group, Signal }
 
@@ -105,10 +105,9 @@ pub fn Plan.new(groups: [Group], direction: Direction) -> Plan {
     plan.block_bits += group.drives * frame.bits
   }
 
-  has_a_piece = plan.block_size() >= piece
   for edit column in plan.columns {
     if direction is :output { column.shifts = column.shifts.map(Shift.reversed) }
-    if has_a_piece { column.shuffles = shuffles_for(column, direction) }
+    column.shuffles = shuffles_for(column, direction)
   }
 
   plan
@@ -245,7 +244,10 @@ pub fn low_bits(count: Int) -> u64 {
 
 pub fn Drives.has(self, drive: Int) -> Bool { @first <= drive < @first + @count }
 
-fn Drives.room(self) -> Size { @count.round_up(lanes) }
+// A drive that's alone in its group is handled without vectors.
+fn Drives.room(self) -> Size {
+  if @count == 1 { 1 } else { @count.round_up(lanes) }
+}
 
 // Returns the index of a drive's word among the aligned values.
 pub fn Slot.word(self, drive: Int) -> Size {
