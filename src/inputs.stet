@@ -108,9 +108,8 @@ inline fn unpack_one(
   edit words: [u64],
   edit values: [Int],
 ) {
-  var window = [u64(0)]
-  column.windows.gather(block, edit window)
-  word = extend_signs(column.shift<1>(window)[0], column.sign_bits, column.top_bits)
+  window = column.windows.read_first(block)
+  word = extend_signs(column.shift<1>([window])[0], column.sign_bits, column.top_bits)
   words[column.start] = word
   for reader in readers { values[reader.first_value] = reader.value_in(word) }
 }

@@ -206,7 +206,7 @@ inline fn Outputs.pack_one(self, column: Column, edit block: [u8]) -> Int {
   }
 
   if @faults[column.drives.first] != 0 { word[0] = column.safe_word }
-  column.windows.scatter(column.shift<1>(word), column.field_bits, edit block)
+  column.windows.write_first(column.shift<1>(word)[0], column.field_bits, edit block)
   misfits
 }
 

@@ -70,7 +70,8 @@ fn Shuffles.new(list: [Shuffle], windows: Windows) -> Shuffles {
 
 fn empty_shuffle(start: Size) -> Shuffle { Shuffle { picks: [0; piece], masks: [0; piece], start } }
 
-// Splits the first row's masked bits into parts, in the order of the block.
+// Splits the first row's masked bits into parts, in the order of the block, since one
+// window's masked bits all come before the next one's.
 fn parts(windows: Windows, count: Size, mask: u64) -> List<Part> {
   var found = List<Part>()
   for k in 0..min(count, lanes) {
@@ -83,7 +84,6 @@ fn parts(windows: Windows, count: Size, mask: u64) -> List<Part> {
     }
   }
 
-  found.sort_by(part => part.in_block)
   found
 }
 

@@ -1,5 +1,7 @@
 // Copies evenly spaced windows of 64 bits between a packed block and a list of words.
 
+import hint
+
 // The first window starts at first_bit of the block, and the others follow at the stride.
 pub data Windows { first_bit: Size, stride: Size }
 
@@ -7,8 +9,27 @@ pub inline fn Windows.skip(self, count: Size) -> Windows {
   Windows { first_bit: @first_bit + count * @stride, stride: @stride }
 }
 
+// The same as `gather`, for the first window alone. The block has to have at least eight bytes.
+pub inline fn Windows.read_first(self, block: [u8]) -> u64 {
+  at = @first_bit >> 3
+  if at + 9 <= block.size { return window_at(block, @first_bit) }
+  last = block.size - 8
+  block.load_le64(last) >> (@first_bit - 8 * last)
+}
+
+// The same as `scatter`, for the first window alone. The block has to have at least eight bytes.
+pub inline fn Windows.write_first(self, word: u64, mask: u64, edit block: [u8]) {
+  at = min(@first_bit >> 3, block.size - 8)
+  offset = @first_bit - 8 * at
+  block.store_le64(at, (block.load_le64(at) & ~(mask <<% offset)) | (word <<% offset))
+  if offset < 8 and ninth_byte(mask, offset) != 0 {
+    block[at + 8] = (block[at + 8] & ~ninth_byte(mask, offset)) | ninth_byte(word, offset)
+  }
+}
+
 // Each window has to start inside the block. Any bits past its end are read as zeros.
 pub simd fn Windows.gather(self, block: [u8], edit words: [u64]) {
+  hint.no_inline()
   roomy = @count_with_room(block.size, words.size)
   if @are_on_bytes() {
     var at = @first_bit >> 3
@@ -19,9 +40,7 @@ pub simd fn Windows.gather(self, block: [u8], edit words: [u64]) {
   } else {
     var bit = @first_bit
     for edit word in words[..roomy] {
-      // The two loads overlap, and agree where they do.
-      at = bit >> 3
-      word = (block.load_le64(at) >> (bit & 7)) | (block.load_le64(at + 1) <<% (8 - (bit & 7)))
+      word = window_at(block, bit)
       bit += @stride
     }
   }
@@ -36,6 +55,7 @@ pub simd fn Windows.gather(self, block: [u8], edit words: [u64]) {
 // Replaces the bits of the mask in each window, and leaves the rest of the block as it was. The
 // words can't have bits outside the mask. No two windows' masks may meet, or pass the block's end.
 pub simd fn Windows.scatter(self, words: [u64], mask: u64, edit block: [u8]) {
+  hint.no_inline()
   roomy = @count_with_room(block.size, words.size)
 
   // A load stalls if it overlaps part of a recent store, which made small frames eight times
@@ -74,6 +94,12 @@ pub simd fn Windows.scatter(self, words: [u64], mask: u64, edit block: [u8]) {
       bytes >>= 8
     }
   }
+}
+
+// Reads nine bytes, by two loads that overlap and agree where they do.
+inline fn window_at(block: [u8], bit: Size) -> u64 {
+  at = bit >> 3
+  (block.load_le64(at) >> (bit & 7)) | (block.load_le64(at + 1) <<% (8 - (bit & 7)))
 }
 
 // Returns the bits that shifting a word left by the phase would push out of it.

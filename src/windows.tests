@@ -33,3 +33,19 @@ test "scattering changes only the masked bits, and gathering reads them back" {
     }
   }
 }
+
+test "one window is read and written as it is among many, even at the end of a block" {
+  var rng = random.new(1)
+  for first_bit in 0..128 {
+    windows = Windows { first_bit, stride: 64 }
+    mask = u64.max_value() >> max(0, first_bit - 64)
+    word = any_bytes(edit rng, 8).load_le64(0) & mask
+    var block = any_bytes(edit rng, 16), expected = copy block, gathered = [u64(0)]
+    windows.gather(block, edit gathered)
+    expect windows.read_first(block) == gathered[0]
+
+    windows.scatter([word], mask, edit expected)
+    windows.write_first(word, mask, edit block)
+    expect block == expected
+  }
+}
