@@ -301,7 +301,13 @@ pub simd fn Outputs.too_large(self) -> List<TooLarge> {
     for at in 0..writer.drives.count {
       value = @value_at(writer.first_value + at)
       if signal.lowest() <= value <= signal.highest() { continue }
-      report = TooLarge { group, name: signal.name, drive: writer.drives.first + at, value }
+      report = TooLarge {
+        group: @plan.group_names[group],
+        name: signal.name,
+        drive: writer.drives.first + at,
+        value,
+      }
+
       found.push((signal.position, report))
     }
   }

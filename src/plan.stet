@@ -51,7 +51,7 @@ pub data Column {
 pub data Slot { drives: Drives, start: Size, offset: Offset, bits: SlotBits }
 
 pub data Mapping {
-  group: Text,
+  group: Size,  // The group's index in the wiring list.
   signal: Signal,
   slot: Slot,
   first_value: Size,  // The index of the first drive's value among the Ints.
@@ -60,7 +60,8 @@ pub data Mapping {
 pub data Plan {
   columns: List<Column> = [],
   mappings: List<Mapping> = [],
-  indexes: Map<(Text, Text), Size> = Map(),  // Finds a mapping by its group and signal.
+  by_name: List<Int> = [],  // The mappings' indexes, in the order of their groups and names.
+  group_names: List<Text> = [],
   drive_count: Size = 0,
   block_bits: Size = 0,
   word_count: Size = 0,
@@ -84,8 +85,9 @@ ShortBlock is Shown {
 
 // The groups must have passed wiring.check.
 pub fn Plan.new(groups: [Group], direction: Direction) -> Plan {
-  var plan = Plan {}
-  for group in groups {
+  var plan = Plan { group_names: groups.map(group => group.name) }
+  plan.mappings.reserve_exact(groups.sum(group => group.frame(direction).signals.size))
+  for index, group in groups {
     frame = group.frame(direction)
     drives = Drives { first: plan.drive_count, count: group.drives }
     signals = frame.signals.sorted_by(signal => signal.position)
@@ -97,7 +99,7 @@ pub fn Plan.new(groups: [Group], direction: Direction) -> Plan {
       origin = window_start(plan.block_bits, signals[done]) - plan.block_bits
       end = done + count_that_fit(signals[done..], origin)
       windows = Windows { first_bit: plan.block_bits + origin, stride: frame.bits }
-      plan.add_column(group.name, drives, windows, signals[done..end], origin)
+      plan.add_column(index, drives, windows, signals[done..end], origin)
       done = end
     }
 
@@ -107,9 +109,12 @@ pub fn Plan.new(groups: [Group], direction: Direction) -> Plan {
 
   for edit column in plan.columns {
     if direction is :output { column.shifts = column.shifts.map(Shift.reversed) }
+    column.shifts.shrink_to_fit()
     column.shuffles = shuffles_for(column, direction)
   }
 
+  plan.columns.shrink_to_fit()
+  plan.by_name = plan.mappings.sorted_indexes((a, b) => plan.name_of(a) < plan.name_of(b))
   plan
 }
 
@@ -124,7 +129,7 @@ fn shuffles_for(column: Column, direction: Direction) -> Shuffles? {
 // The origin is where the window starts in the frame. It's negative if that's in the frame before.
 fn Plan.add_column(
   edit self,
-  group: Str,
+  group: Size,
   drives: Drives,
   windows: Windows,
   signals: [Signal],
@@ -156,7 +161,6 @@ fn Plan.add_column(
       column.top_bits |= u64(1) << (offset + bits - 1)
     }
 
-    @indexes[(group, signal.name)] = @mappings.size
     @mappings.push(Mapping {
       group,
       signal,
@@ -258,13 +262,22 @@ pub fn Slot.word(self, drive: Int) -> Size {
 
 // Returns the index of a signal's mapping.
 pub fn Plan.find(self, group: Str, name: Str) -> Size fails UnknownSignal {
-  @indexes.get((group, name)) else fail UnknownSignal { group, name }
+  at = @by_name.partition_point(index => @name_of(@mappings[index]) < (group, name))
+  if @by_name.get(at) is some(index) and @name_of(@mappings[index]) == (group, name) {
+    return index
+  }
+
+  fail UnknownSignal { group, name }
+}
+
+fn Plan.name_of(self, mapping: Mapping) -> (Str, Str) {
+  (@group_names[mapping.group], mapping.signal.name)
 }
 
 // Returns aligned values in which every signal is at its safe value.
 pub fn Plan.safe_words(self) -> List<u64> {
   var words = List<u64>()
-  words.reserve(@word_count)
+  words.reserve_exact(@word_count)
   for column in @columns { words.grow_by(column.room, column.safe_word) }
   words
 }
@@ -272,7 +285,7 @@ pub fn Plan.safe_words(self) -> List<u64> {
 // The same for the Ints. Each has the low 64 bits of its value.
 pub fn Plan.safe_values(self) -> List<Int> {
   var values = List<Int>()
-  values.reserve(@value_count)
+  values.reserve_exact(@value_count)
   for mapping in @mappings {
     values.grow_by(mapping.slot.drives.room(), Int.wrap(mapping.signal.safe))
   }
