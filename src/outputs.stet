@@ -161,8 +161,8 @@ pub fn Outputs.drive_count(self) -> Size { @faults.size - lanes }
 // too large, which `too_large` lists. If the block is too short, it isn't changed.
 pub simd fn Outputs.pack(edit self, edit block: [u8]) -> Int fails ShortBlock {
   claim never allocates
-  tested claim fails == ((old block).size < (old self).block_size())
-  tested claim if fails { block == old block }
+  claim fails == ((old block).size < (old self).block_size())
+  claim if fails { block == old block }
 
   simd512.enable()
   @plan.check_size(block)

@@ -44,7 +44,7 @@ test "a name that isn't wired is refused" {
 test "a drive outside the signal's group can't be read" {
   inputs = two_axes()
   speed = inputs.find("axes", "speed")
-  drive = each(-1, 2)
+  drive = each(-1, 2, Int.min_value(), Int.max_value())
   sim.allow_panics(1)
   expect tasks.isolated(() => inputs.get(speed, drive)) fails tasks.StopReport { .. }
 }

@@ -114,7 +114,7 @@ test "a faulty drive gets safe values until its fault is cleared" {
 }
 
 test "a drive that doesn't exist can't be marked as faulty" {
-  drive = each(-1, 2)
+  drive = each(-1, 2, Int.min_value(), Int.max_value())
   sim.allow_panics(1)
   expect tasks.isolated(() => {
     var outputs = two_axes()
@@ -129,7 +129,7 @@ test "a short block isn't changed" {
 }
 
 test "a drive outside the signal's group can't be set" {
-  drive = each(-1, 2)
+  drive = each(-1, 2, Int.min_value(), Int.max_value())
   sim.allow_panics(1)
   expect tasks.isolated(() => {
     var outputs = two_axes()
