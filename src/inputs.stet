@@ -1,6 +1,5 @@
 // Unpacks the block that the drives send into aligned values.
 
-import cpu/simd512
 import ./plan {
   Column, Mapping, Offset, Plan, ShortBlock, Slot, UnknownSignal, low_bits, most_at_once,
 }
@@ -72,7 +71,6 @@ pub simd fn Inputs.unpack(edit self, block: [u8]) fails ShortBlock {
   claim fails == (block.size < (old self).block_size())
   claim if fails { @words == old @words and @values == old @values }
 
-  simd512.enable()
   @plan.check_size(block)
 
   // A block that's too short to shuffle is read from a longer copy.

@@ -1,7 +1,5 @@
 // Packs the controller's aligned values into the block that's sent to the drives.
 
-import hint
-import cpu/simd512
 import ./plan {
   Column, Drives, Mapping, Offset, Plan, ShortBlock, UnknownSignal, low_bits, most_at_once,
 }
@@ -97,17 +95,16 @@ pub inline fn Outputs.set(edit self, output: Output, drive: Int, value: Int) {
   if at < u64(writer.quick_count) {
     @values[writer.first_value + Int(at)] = value
   } else {
-    hint.cold_path()
     @set_wide(output, drive, value)
   }
 }
 
 // The same as `set`, for a value that may not fit an Int, as an unsigned 64-bit signal's may not.
-pub fn Outputs.set_wide(edit self, output: Output, drive: Int, value: i128) {
+// It's marked simd so that it isn't inlined into every call of `set`.
+pub simd fn Outputs.set_wide(edit self, output: Output, drive: Int, value: i128) {
   require @drives(output).has(drive)
   claim never allocates
 
-  hint.no_inline()
   edit writer = @writers[output.index]
   index = writer.first_value + (drive - writer.drives.first)
   @values[index] = Int.wrap(value)
@@ -129,7 +126,6 @@ pub inline fn Outputs.set_all(edit self, output: Output, values: [Int]) {
   end = writer.first_value + values.size
   @values[writer.first_value..end].copy_from(values)
   if writer.wide_count > 0 {
-    hint.cold_path()
     @excess[writer.first_value..end].fill(0)
     writer.wide_count = 0
     writer.quick_count = values.size
@@ -164,7 +160,6 @@ pub simd fn Outputs.pack(edit self, edit block: [u8]) -> Int fails ShortBlock {
   claim fails == ((old block).size < (old self).block_size())
   claim if fails { block == old block }
 
-  simd512.enable()
   @plan.check_size(block)
 
   // A block that's too short to shuffle is packed in a longer copy.
@@ -200,7 +195,6 @@ inline fn Outputs.pack_one(self, column: Column, edit block: [u8]) -> Int {
   }
 
   if doubt != 0 {
-    hint.cold_path()
     word[0] = column.safe_word
     misfits = @check_words(column, 0, edit word)
   }
@@ -235,7 +229,6 @@ inline fn Outputs.pack_drives<n>(self, column: Column, at: Size, edit block: [u8
   }
 
   if any_spilled != 0 or wide_count != 0 {
-    hint.cold_path()
     var checked = [column.safe_word; n]
     misfits = @check_words(column, at, edit checked[..count])
     for k in 0..n { word[k] = checked[k] }
@@ -262,7 +255,6 @@ inline fn Outputs.pack_drives<n>(self, column: Column, at: Size, edit block: [u8
 
 // Starting from safe words, puts in each value that fits, and returns how many don't.
 fn Outputs.check_words(self, column: Column, at: Size, edit words: [u64]) -> Int {
-  hint.no_inline()
   var misfits = 0
   for mapping in @plan.mappings[column.first_mapping..column.end_mapping] {
     Mapping { signal, slot, first_value, .. } = mapping

@@ -1,4 +1,3 @@
-import arrays
 import random
 import /tests/machines { any_bytes }
 
@@ -47,7 +46,8 @@ test "shuffles write what taking each window by itself does" {
     if count > lanes {
       shuffles.write<32>(words, 0, count, edit block)
     } else {
-      row: [u64; lanes] = arrays.filled_by(k => words[k])
+      var row = [u64(0); lanes]
+      row.copy_from(words[..lanes])
       shuffles.write<lanes>(row, 0, count, edit block)
     }
 

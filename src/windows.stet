@@ -1,7 +1,5 @@
 // Copies evenly spaced windows of 64 bits between a packed block and a list of words.
 
-import hint
-
 // The first window starts at first_bit of the block, and the others follow at the stride.
 pub data Windows { first_bit: Size, stride: Size }
 
@@ -29,7 +27,6 @@ pub inline fn Windows.write_first(self, word: u64, mask: u64, edit block: [u8]) 
 
 // Each window has to start inside the block. Any bits past its end are read as zeros.
 pub simd fn Windows.gather(self, block: [u8], edit words: [u64]) {
-  hint.no_inline()
   roomy = @count_with_room(block.size, words.size)
   if @are_on_bytes() {
     var at = @first_bit >> 3
@@ -55,7 +52,6 @@ pub simd fn Windows.gather(self, block: [u8], edit words: [u64]) {
 // Replaces the bits of the mask in each window, and leaves the rest of the block as it was. The
 // words can't have bits outside the mask. No two windows' masks may meet, or pass the block's end.
 pub simd fn Windows.scatter(self, words: [u64], mask: u64, edit block: [u8]) {
-  hint.no_inline()
   roomy = @count_with_room(block.size, words.size)
 
   // A load stalls if it overlaps part of a recent store, which made small frames eight times
