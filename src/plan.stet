@@ -60,7 +60,7 @@ pub data Mapping {
 pub data Plan {
   columns: List<Column> = [],
   mappings: List<Mapping> = [],
-  by_name: List<Int> = [],  // The mappings' indexes, in the order of their groups and names.
+  by_name: List<Size> = [],  // The mappings' indexes, in the order of their groups and names.
   group_names: List<Text> = [],
   drive_count: Size = 0,
   block_bits: Size = 0,
@@ -114,8 +114,18 @@ pub fn Plan.new(groups: [Group], direction: Direction) -> Plan {
   }
 
   plan.columns.shrink_to_fit()
-  plan.by_name = plan.mappings.sorted_indexes((a, b) => plan.name_of(a) < plan.name_of(b))
+  plan.by_name = plan.indexes_by_name()
   plan
+}
+
+// A heap sorts with 40 KB less machine code than `sorted_indexes`.
+fn Plan.indexes_by_name(self) -> List<Size> {
+  var heap = Heap<Size>()
+  for index in 0..@mappings.size { heap.push(index, (a, b) => @name_of(a) < @name_of(b)) }
+  List.filled_by(
+    @mappings.size,
+    _ => heap.pop((a, b) => @name_of(a) < @name_of(b)) else panic("each index was pushed"),
+  )
 }
 
 fn shuffles_for(column: Column, direction: Direction) -> Shuffles? {
@@ -262,15 +272,14 @@ pub fn Slot.word(self, drive: Int) -> Size {
 
 // Returns the index of a signal's mapping.
 pub fn Plan.find(self, group: Str, name: Str) -> Size fails UnknownSignal {
-  at = @by_name.partition_point(index => @name_of(@mappings[index]) < (group, name))
-  if @by_name.get(at) is some(index) and @name_of(@mappings[index]) == (group, name) {
-    return index
-  }
+  at = @by_name.partition_point(index => @name_of(index) < (group, name))
+  if @by_name.get(at) is some(index) and @name_of(index) == (group, name) { return index }
 
   fail UnknownSignal { group, name }
 }
 
-fn Plan.name_of(self, mapping: Mapping) -> (Str, Str) {
+fn Plan.name_of(self, index: Size) -> (Str, Str) {
+  mapping = @mappings[index]
   (@group_names[mapping.group], mapping.signal.name)
 }
 
