@@ -64,6 +64,23 @@ test "setting all the drives at once replaces only the values that are too large
   expect frames(edit outputs) == (0x7f1, 0x801, 0)
 }
 
+test "a lone value that's too large is noticed, whichever drive has it" {
+  frame = Frame { bits: 16, signals: [signal("low", 0, 8, safe: 9), signal("high", 8, 8, :signed)] }
+  drives = each(1, 5, 12, 20, 61)
+  var outputs = signalmap.compile([Group { name: "axes", drives, outputs: frame }]).outputs
+  low = outputs.find("axes", "low")
+  var block = List.filled(2 * drives, u8(0xff))
+  for bad in 0..drives {
+    outputs.set_all(low, List.filled_by(drives, drive => if drive == bad { 256 } else { 255 }))
+    expect outputs.pack(edit block) == 1
+    for drive in 0..drives {
+      expect block.load_le16(2 * drive) == if drive == bad { 9 } else { 255 }
+    }
+
+    expect outputs.too_large() == [TooLarge { group: "axes", name: "low", drive: bad, value: 256 }]
+  }
+}
+
 test "an unsigned 64-bit output holds values that aren't Ints, and refuses negative ones" {
   top = i128(u64.max_value())
   frame = Frame { bits: 64, signals: [signal("time", 0, 64, safe: top - 1)] }
