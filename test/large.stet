@@ -48,4 +48,10 @@ fn main() {
   echo(drives: 100_003, signal_count: 12, gap: 1)
   echo(drives: 1_000_003, signal_count: 1, gap: 0)
   echo(drives: 3, signal_count: 100_000, gap: 1)
+  echo(drives: 1, signal_count: 100_000, gap: 1)
+
+  // Other tests run vector code a lane at a time, so try each of its paths as it's really built.
+  for drives in 1..=70 {
+    for signal_count in [1, 2, 5, 30] { echo(drives, signal_count, gap: drives % 3) }
+  }
 }

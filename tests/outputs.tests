@@ -81,6 +81,16 @@ test "a lone value that's too large is noticed, whichever drive has it" {
   }
 }
 
+test "a value is too large even if its low 64 bits would fit, in a group of any size" {
+  frame = Frame { bits: 8, signals: [signal("step", 0, 8, safe: 9)] }
+  drives = each(1, 2, 33)
+  var outputs = signalmap.compile([Group { name: "valves", drives, outputs: frame }]).outputs
+  outputs.set_wide(outputs.find("valves", "step"), drives - 1, (i128(1) << 64) + 5)
+  var block = List.filled(drives, u8(0))
+  expect outputs.pack(edit block) == 1
+  expect block.all(byte => byte == 9)
+}
+
 test "an unsigned 64-bit output holds values that aren't Ints, and refuses negative ones" {
   top = i128(u64.max_value())
   frame = Frame { bits: 64, signals: [signal("time", 0, 64, safe: top - 1)] }
