@@ -1,4 +1,5 @@
-// Copies evenly spaced windows of 64 bits between a packed block and a list of words.
+// Copies evenly spaced windows of 64 bits between a packed block and a list of words, one at a
+// time. Most groups of drives take the quicker way in shuffles.stet instead.
 
 // The first window starts at first_bit of the block, and the others follow at the stride.
 pub data Windows { first_bit: Size, stride: Size }
@@ -53,30 +54,20 @@ pub simd fn Windows.gather(self, block: [u8], edit words: [u64]) {
 // words can't have bits outside the mask. No two windows' masks may meet, or pass the block's end.
 pub simd fn Windows.scatter(self, words: [u64], mask: u64, edit block: [u8]) {
   roomy = @count_with_room(block.size, words.size)
-
-  // A load stalls if it overlaps part of a recent store, which made small frames eight times
-  // slower. So each pass only visits windows that are too far apart to touch the same byte.
-  reach = if @are_on_bytes() { 64 } else { 72 }
-  passes = if @stride >= reach { 1 } else { reach.ceil_div(@stride) }
-  for pass in 0..min(passes, roomy) {
-    var bit = @first_bit + pass * @stride, i = pass
-    step = passes * @stride
-    if @are_on_bytes() {
-      var at = bit >> 3
-      while i < roomy {
-        block.store_le64(at, (block.load_le64(at) & ~mask) | words[i])
-        at += step >> 3
-        i += passes
-      }
-    } else {
-      while i < roomy {
-        at = bit >> 3
-        phase = bit & 7
-        block.store_le64(at, (block.load_le64(at) & ~(mask <<% phase)) | (words[i] <<% phase))
-        block[at + 8] = (block[at + 8] & ~ninth_byte(mask, phase)) | ninth_byte(words[i], phase)
-        bit += step
-        i += passes
-      }
+  if @are_on_bytes() {
+    var at = @first_bit >> 3
+    for word in words[..roomy] {
+      block.store_le64(at, (block.load_le64(at) & ~mask) | word)
+      at += @stride >> 3
+    }
+  } else {
+    var bit = @first_bit
+    for word in words[..roomy] {
+      at = bit >> 3
+      phase = bit & 7
+      block.store_le64(at, (block.load_le64(at) & ~(mask <<% phase)) | (word <<% phase))
+      block[at + 8] = (block[at + 8] & ~ninth_byte(mask, phase)) | ninth_byte(word, phase)
+      bit += @stride
     }
   }
 
