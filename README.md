@@ -70,19 +70,32 @@ Every signal starts at its safe value, and an output keeps its value until it's 
 and `pack` fail on a block that's too short. Naming a drive that doesn't have the signal panics.
 
 ## Speed
-These times are from one core of a Xeon server with AVX-512. With only AVX2, unpacking and packing
-take about 1.6 times as long. Each drive has 12 signals in 128 bits, each way, and a whole cycle
-unpacks, copies every value by `get_all` and `set_all`, and packs. To time your own machine, run
-`stet build bench/main.stet -o tmp/bench && tmp/bench`.
+These are the best of many runs on one core of a shared Xeon server with AVX-512, where a typical
+run took up to twice as long. bench/line.stet is a production line of 127 drives in five groups,
+whose controller reads 1,207 inputs, sets 856 outputs and marks every drive's fault on each cycle.
+Its mapper holds 47 KB.
+
+| The controller takes | Whole cycle | With only AVX2 |
+|-|-:|-:|
+| One value at a time | 2.2 µs | 3.6 µs |
+| A signal for a whole group at once | 0.9 µs | 2.5 µs |
+
+In bench/main.stet each drive has 12 signals in 128 bits, each way, and a whole cycle unpacks,
+copies every value by `get_all` and `set_all`, and packs.
 
 | Drives | Unpack | Pack | Whole cycle | Unpack, a bit at a time |
 |-:|-:|-:|-:|-:|
-| 8 | 42 ns | 68 ns | 0.28 µs | 2.3 µs |
-| 64 | 0.19 µs | 0.27 µs | 0.92 µs | 18 µs |
-| 1,000 | 2.6 µs | 3.7 µs | 13 µs | 290 µs |
+| 8 | 53 ns | 65 ns | 0.24 µs | 2.3 µs |
+| 64 | 0.15 µs | 0.19 µs | 0.53 µs | 18 µs |
+| 1,000 | 3.4 µs | 3.3 µs | 10 µs | 290 µs |
 
-Unpacking and packing take twice as long if frames aren't whole bytes. The top of src/plan.stet
-explains how the shifts are chosen.
+To time your own machine, run `stet build bench/line.stet -o tmp/line && tmp/line single 1000000`,
+and again with `grouped`, or `stet build bench/main.stet -o tmp/bench && tmp/bench`.
+
+`unpack` and `pack` do the work for every signal, so `get` and `set` are little more than a load and
+a store. They're somewhat slower on frames of over 256 bits, and `pack` is while an output is too
+large. `too_large()` looks at every output, so call it only when `pack` has counted some. The top of
+src/plan.stet explains how the shifts are chosen.
 
 ## What's proved and what's tested
 Proved:
@@ -93,8 +106,8 @@ Proved:
   aligned inputs or the block as they were. That `block_size()` is right is only tested.
 - `unpack`, `pack`, `set_faulty`, and each form of `get` and `set` never allocate memory.
 
-Tested against a version that copies one bit at a time, on random machines, and at every width and
-every bit of a byte:
+Tested against a version that copies one bit at a time, on random machines, on the production line,
+and at every width and every bit of a byte:
 - Unpacking and packing give the same values and bits, and unmapped bits keep their values.
 - Faulty drives get safe values, and outputs that are too large are replaced and reported.
 

@@ -79,7 +79,8 @@ pub simd fn Inputs.unpack(edit self, block: [u8]) fails ShortBlock {
   if size < piece { padded[..size].copy_from(block[..size]) }
   used = if size < piece { padded[..] } else { block[..size] }
 
-  // A vector load would stall on words that were just stored singly, so these are separate passes.
+  // Frames that are too long to shuffle are gathered a window at a time. A vector load would stall
+  // on words that were just stored singly, so that has a pass of its own.
   for column in @plan.columns {
     if column.shuffles is not none or column.room == 1 { continue }
     column.windows.gather(used, edit @words[column.start..column.start + column.drives.count])
@@ -99,6 +100,7 @@ pub simd fn Inputs.unpack(edit self, block: [u8]) fails ShortBlock {
   }
 }
 
+// The same as `unpack_drives`, for a column that has one drive.
 inline fn unpack_one(
   column: Column,
   readers: [Reader],
@@ -138,6 +140,7 @@ inline fn unpack_drives<n>(
 
   for k in 0..n { aligned[k] = word[k] }
 
+  // Columns of flags are common, and have no signs to extend.
   if column.signs == 0 {
     for reader in readers {
       edit row = values[reader.first_value + at..reader.first_value + at + n]

@@ -208,7 +208,8 @@ inline fn Outputs.pack_one(self, column: Column, edit block: [u8]) -> Int {
 inline fn Outputs.pack_drives<n>(self, column: Column, at: Size, edit block: [u8]) -> Int {
   count = min(n, column.drives.count - at)
 
-  // Put each value in its slot, supposing that they all fit.
+  // Put each value in its slot, supposing that they all fit. A raised value is the field's bits,
+  // with its sign bit flipped, so each word starts with the bits that flip those back.
   var word = [column.signs; n], spilled = [u64(0); lanes], wide_count = 0
   for writer in @writers[column.first_mapping..column.end_mapping] {
     row = @values[writer.first_value + at..writer.first_value + at + n]

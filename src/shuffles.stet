@@ -13,6 +13,7 @@ pub const lanes = 8   // How many windows one vector holds.
 pub const piece = 64  // How many bytes of the block one shuffle covers. The block can't be shorter.
 
 // Shuffles are quicker than taking each window by itself, for frames of up to this many bits.
+// That takes AVX-512, whose shuffle is one instruction. With AVX2 alone they're somewhat slower.
 pub const longest_frame = 256
 
 // The number of a byte or a drive. A wiring list can't have any larger.
