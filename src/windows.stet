@@ -8,16 +8,20 @@ pub inline fn Windows.skip(self, count: Size) -> Windows {
   Windows { first_bit: @first_bit + count * @stride, stride: @stride }
 }
 
-// The same as `gather`, for the first window alone. The block has to have at least eight bytes.
+// The same as `gather`, for the first window alone.
 pub inline fn Windows.read_first(self, block: [u8]) -> u64 {
+  require block.size >= 8, @start_inside(block.size, 1)
+
   at = @first_bit >> 3
   if at + 9 <= block.size { return window_at(block, @first_bit) }
   last = block.size - 8
   block.load_le64(last) >> (@first_bit - 8 * last)
 }
 
-// The same as `scatter`, for the first window alone. The block has to have at least eight bytes.
+// The same as `scatter`, for the first window alone.
 pub inline fn Windows.write_first(self, word: u64, mask: u64, edit block: [u8]) {
+  require block.size >= 8, @start_inside(block.size, 1)
+
   at = min(@first_bit >> 3, block.size - 8)
   offset = @first_bit - 8 * at
   block.store_le64(at, (block.load_le64(at) & ~(mask <<% offset)) | (word <<% offset))
@@ -26,8 +30,10 @@ pub inline fn Windows.write_first(self, word: u64, mask: u64, edit block: [u8]) 
   }
 }
 
-// Each window has to start inside the block. Any bits past its end are read as zeros.
+// Any bits past the end of the block are read as zeros.
 pub simd fn Windows.gather(self, block: [u8], edit words: [u64]) {
+  require @start_inside(block.size, words.size)
+
   roomy = @count_with_room(block.size, words.size)
   if @are_on_bytes() {
     var at = @first_bit >> 3
@@ -53,6 +59,8 @@ pub simd fn Windows.gather(self, block: [u8], edit words: [u64]) {
 // Replaces the bits of the mask in each window, and leaves the rest of the block as it was. The
 // words can't have bits outside the mask. No two windows' masks may meet, or pass the block's end.
 pub simd fn Windows.scatter(self, words: [u64], mask: u64, edit block: [u8]) {
+  require @start_inside(block.size, words.size)
+
   roomy = @count_with_room(block.size, words.size)
   if @are_on_bytes() {
     var at = @first_bit >> 3
@@ -94,6 +102,10 @@ inline fn ninth_byte(word: u64, phase: Int) -> u8 {
   require 0 <= phase < 8
 
   u8(word >> 56 >> (8 - phase))
+}
+
+pub inline fn Windows.start_inside(self, block_size: Size, count: Size) -> Bool {
+  count == 0 or i128(@first_bit) + i128(count - 1) * @stride < 8 * block_size
 }
 
 inline fn Windows.are_on_bytes(self) -> Bool { (@first_bit | @stride) & 7 == 0 }
