@@ -5,14 +5,15 @@ import signalmap { Frame, Group, Signal }
 
 // Every third drive is faulty, and every signal is followed by `gap` unmapped bits.
 fn echo(drives: Int, signal_count: Int, gap: Int) {
-  var rng = random.new(1), frame = Frame {}, is_mapped = List<Bool>()
+  var rng = random.new(1), frame = Frame {}, signal_at = List<Int?>()
   for i in 0..signal_count {
     width = 1 + rng.below(if i % 2 == 0 { 8 } else { 63 })
     sign = signalmap.Sign.all[rng.below(2)]
-    frame.signals.push(Signal { name: "{i}", position: frame.bits, width, sign, safe: 0 })
+    safe = rng.below(1 << (width - 1)) - if sign is :signed { 1 << (width - 1) } else { 0 }
+    frame.signals.push(Signal { name: "{i}", position: frame.bits, width, sign, safe })
     frame.bits += width + gap
-    is_mapped.grow_by(width, true)
-    is_mapped.grow_by(gap, false)
+    signal_at.grow_by(width, i)
+    signal_at.grow_by(gap, none)
   }
 
   var mapper = signalmap.compile([Group { name: "g", drives, inputs: frame, outputs: frame }])
@@ -27,18 +28,35 @@ fn echo(drives: Int, signal_count: Int, gap: Int) {
 
   for drive in 2..drives by 3 { mapper.outputs.set_faulty(drive, true) }
   before = List.filled_by(received.size, _ => u8(rng.below(256)))
-  var sent = copy before
-  if mapper.outputs.pack(edit sent) != 0 { panic("a value that was read didn't fit") }
 
-  for bit in 0..sent.size * 8 {
-    drive = bit / frame.bits
-    expected = if drive >= drives or not is_mapped[bit % frame.bits] {
-      is_set(before, bit)
-    } else {
-      drive % 3 != 2 and is_set(received, bit)
+  // The second time, the first signal is too large for one drive.
+  for bad_drive in [none, some(rng.below(drives))] {
+    if bad_drive is some(drive) {
+      mapper.outputs.set(mapper.outputs.find("g", "0"), drive, 256)
     }
 
-    if is_set(sent, bit) != expected { panic("a bit was sent wrongly") }
+    var sent = copy before
+    misfits = mapper.outputs.pack(edit sent)
+    if misfits != Int(bad_drive is not none) or mapper.outputs.too_large().size != misfits {
+      panic("the values that are too large were miscounted")
+    }
+
+    for bit in 0..sent.size * 8 {
+      (drive, position) = (bit / frame.bits, bit % frame.bits)
+      expected = if drive < drives and signal_at[position] is some(i) {
+        signal = frame.signals[i]
+        is_safe = drive % 3 == 2 or (i == 0 and bad_drive == drive)
+        if is_safe {
+          (signal.safe >> (position - signal.position)) & 1 == 1
+        } else {
+          is_set(received, bit)
+        }
+      } else {
+        is_set(before, bit)
+      }
+
+      if is_set(sent, bit) != expected { panic("a bit was sent wrongly") }
+    }
   }
 }
 
@@ -50,7 +68,7 @@ fn main() {
   echo(drives: 3, signal_count: 100_000, gap: 1)
   echo(drives: 1, signal_count: 100_000, gap: 1)
 
-  // Other tests run vector code a lane at a time, so try each of its paths as it's really built.
+  // These take each path of the vector code, for processors.sh.
   for drives in 1..=70 {
     for signal_count in [1, 2, 5, 30] { echo(drives, signal_count, gap: drives % 3) }
   }
