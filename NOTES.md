@@ -27,6 +27,4 @@
 - Reports are listed by drive, and then by position in the frame.
 - A block may be longer than the wiring needs. The extra bytes are ignored, and never changed.
 - Group names are distinct, and so are the names in one frame. An input and an output may share one.
-- An `Input` or `Output` belongs to the mapper that found it. After compiling a different wiring
-  list, find each signal again.
 - A machine can't have over 2^48 drives, or a block over 2^48 bits.

@@ -69,6 +69,9 @@ mistake, `compile` fails with a `WiringError` that names it.
 Every signal starts at its safe value, and an output keeps its value until it's set again. `unpack`
 and `pack` fail on a block that's too short. Naming a drive that doesn't have the signal panics.
 
+An `Input` or `Output` belongs to the wiring list that it was found in, and using it with a mapper
+of any other list panics. So after compiling a changed list, find each signal again.
+
 ## Speed
 These are the best of many runs on one core of a shared Xeon server with AVX-512, where a typical
 run took up to twice as long. bench/line.stet is a production line of 127 drives in five groups,

@@ -1,16 +1,17 @@
 // Unpacks the block that the drives send into aligned values.
 
 import ./plan {
-  Column, Mapping, Offset, Plan, ShortBlock, Slot, UnknownSignal, low_bits, most_at_once,
+  Column, Key, Mapping, Offset, Plan, ShortBlock, Slot, UnknownSignal, low_bits, most_at_once,
+  wrong_mapper,
 }
 import ./shuffles { piece }
 import ./wiring { Group }
 
-// One input signal of a group of drives. It only has a meaning for the Inputs that gave it out.
+// One input signal of a group of drives. Using it with a different wiring list panics.
 // It says where the values are, so that reading one doesn't start with a lookup.
 pub type Input {
   slot: Slot,
-  first_value: Size,
+  first_value: Key,
   fits_int: Bool,
   // The number of drives, or 0 if the signal doesn't fit an Int, so that `get` tests both at once.
   int_count: Size,
@@ -56,7 +57,12 @@ pub fn plan_inputs(groups: [Group]) -> Inputs {
 pub fn Inputs.find(self, group: Str, name: Str) -> Input fails UnknownSignal {
   Mapping { signal, slot, first_value, .. } = @plan.mappings[@plan.find(group, name)]
   fits_int = signal.sign is :signed or signal.width < 64
-  Input { slot, first_value, fits_int, int_count: if fits_int { slot.drives.count } else { 0 } }
+  Input {
+    slot,
+    first_value: @plan.key_of(first_value),
+    fits_int,
+    int_count: if fits_int { slot.drives.count } else { 0 },
+  }
 }
 
 // How many bytes of a block `unpack` reads. It ignores any after those.
@@ -171,7 +177,7 @@ pub inline fn Inputs.get(self, input: Input, drive: Int) -> Int {
     if input.fits_int { panic("the drive isn't in the signal's group") } else { panic(needs_wide) }
   }
 
-  @values[input.first_value + Int(at)]
+  @values.get(@plan.index_of(input.first_value) +% Int(at)) else wrong_mapper()
 }
 
 const needs_wide = "an unsigned 64-bit signal doesn't fit an Int, so read it with get_wide"
@@ -181,7 +187,7 @@ pub fn Inputs.get_wide(self, input: Input, drive: Int) -> i128 {
   require @slot(input).drives.has(drive)
   claim never allocates
 
-  value = @values[input.first_value + (drive - input.slot.drives.first)]
+  value = @values[@plan.index_of(input.first_value) + (drive - input.slot.drives.first)]
   if input.fits_int { i128(value) } else { i128(u64.wrap(value)) }
 }
 
@@ -192,7 +198,7 @@ pub inline fn Inputs.get_all(self, input: Input, edit values: [Int]) {
   claim never allocates
 
   if not input.fits_int { panic(needs_wide) }
-  values.copy_from(@values[input.first_value..input.first_value + values.size])
+  values.copy_from(@values[@plan.index_of(input.first_value)..][..values.size])
 }
 
 // The aligned values themselves, for a controller that reads them in place or shares them.
@@ -200,4 +206,8 @@ pub inline fn Inputs.get_all(self, input: Input, edit values: [Int]) {
 pub fn Inputs.aligned(self) -> [u64] { @words }
 
 // Says where a signal is in `aligned`, and which drives have it.
-pub fn Inputs.slot(self, input: Input) -> Slot { input.slot }
+pub inline fn Inputs.slot(self, input: Input) -> Slot {
+  first = @plan.index_of(input.first_value)
+  if not 0 <= first <= @values.size - input.slot.drives.count { wrong_mapper() }
+  input.slot
+}

@@ -1,13 +1,14 @@
 // Packs the controller's aligned values into the block that's sent to the drives.
 
 import ./plan {
-  Column, Drives, Mapping, Offset, Plan, ShortBlock, UnknownSignal, low_bits, most_at_once,
+  Column, Drives, Key, Mapping, Offset, Plan, ShortBlock, UnknownSignal, low_bits, most_at_once,
+  wrong_mapper,
 }
 import ./shuffles { lanes, piece }
 import ./wiring { Group }
 
-// One output signal of a group of drives. It only has a meaning for the Outputs that gave it out.
-pub type Output { index: Size }
+// One output signal of a group of drives. Using it with a different wiring list panics.
+pub type Output { key: Key }
 
 // A value that didn't fit its field, so that the signal's safe value is being sent in its place.
 pub data TooLarge { group: Text, name: Text, drive: Int, value: i128 }
@@ -75,7 +76,13 @@ pub fn plan_outputs(groups: [Group]) -> Outputs {
 
 // Looks a signal up by name. Do this once, before the first cycle.
 pub fn Outputs.find(self, group: Str, name: Str) -> Output fails UnknownSignal {
-  Output { index: @plan.find(group, name) }
+  Output { key: @plan.key_of(@plan.find(group, name)) }
+}
+
+inline fn Outputs.index_of(self, output: Output) -> Size {
+  index = @plan.index_of(output.key)
+  if not 0 <= index < @writers.size { wrong_mapper() }
+  index
 }
 
 // How many bytes of a block `pack` needs. It leaves any after those alone.
@@ -90,7 +97,7 @@ pub fn Outputs.shift_count(self) -> Int { @plan.shift_count() }
 pub inline fn Outputs.set(edit self, output: Output, drive: Int, value: Int) {
   claim never allocates
 
-  writer = @writers[output.index]
+  writer = @writers[@index_of(output)]
   at = u64.wrap(drive -% writer.drives.first)  // A drive before the first wraps to a huge number.
   if at < u64(writer.quick_count) {
     @values[writer.first_value + Int(at)] = value
@@ -105,7 +112,7 @@ pub simd fn Outputs.set_wide(edit self, output: Output, drive: Int, value: i128)
   require @drives(output).has(drive)
   claim never allocates
 
-  edit writer = @writers[output.index]
+  edit writer = @writers[@index_of(output)]
   index = writer.first_value + (drive - writer.drives.first)
   @values[index] = Int.wrap(value)
   excess = Int(value >> 64) ^ (Int.wrap(value) >> 63)
@@ -122,7 +129,7 @@ pub inline fn Outputs.set_all(edit self, output: Output, values: [Int]) {
   require values.size == @drives(output).count
   claim never allocates
 
-  edit writer = @writers[output.index]
+  edit writer = @writers[@index_of(output)]
   end = writer.first_value + values.size
   @values[writer.first_value..end].copy_from(values)
   if writer.wide_count > 0 {
@@ -133,7 +140,7 @@ pub inline fn Outputs.set_all(edit self, output: Output, values: [Int]) {
 }
 
 // Says which drives have a signal.
-pub fn Outputs.drives(self, output: Output) -> Drives { @writers[output.index].drives }
+pub fn Outputs.drives(self, output: Output) -> Drives { @writers[@index_of(output)].drives }
 
 // Marks a drive as faulty, or clears the mark. While it's faulty, it's sent only safe values. Its
 // own values are kept, and are sent again once the mark is cleared.

@@ -58,6 +58,7 @@ pub data Mapping {
 }
 
 pub data Plan {
+  fingerprint: u64,
   columns: List<Column> = [],
   mappings: List<Mapping> = [],
   by_name: List<Size> = [],  // The mappings' indexes, in the order of their groups and names.
@@ -85,7 +86,11 @@ ShortBlock is Shown {
 
 // The groups must have passed wiring.check.
 pub fn Plan.new(groups: [Group], direction: Direction) -> Plan {
-  var plan = Plan { group_names: groups.map(group => group.name) }
+  var plan = Plan {
+    fingerprint: wiring.fingerprint(groups),
+    group_names: groups.map(group => group.name),
+  }
+
   plan.mappings.reserve_exact(groups.sum(group => group.frame(direction).signals.size))
   for index, group in groups {
     frame = group.frame(direction)
@@ -301,6 +306,17 @@ pub fn Plan.safe_values(self) -> List<Int> {
 
   values
 }
+
+// A Key is an index that's handed to the controller. It's offset by the fingerprint, so to the plan
+// of any other wiring list it stands for an index that's far out of range. The test of the range,
+// which is needed anyway, then catches it.
+pub type Key = distinct u64
+
+pub fn Plan.key_of(self, index: Size) -> Key { Key(u64(index) +% @fingerprint) }
+
+pub inline fn Plan.index_of(self, key: Key) -> Int { Int.wrap(u64(key) -% @fingerprint) }
+
+pub fn wrong_mapper() -> never { panic("the signal was found in a different wiring list") }
 
 pub fn Plan.check_size(self, block: [u8]) fails ShortBlock {
   if block.size < @block_size() { fail ShortBlock { size: block.size, needed: @block_size() } }

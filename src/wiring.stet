@@ -1,5 +1,7 @@
 // The wiring list that an engineer writes, and the checks that it has to pass.
 
+import fnv
+
 // The most bits that a block can have, and the most drives. No list can be longer than this.
 pub const max_size = 1 << 48
 
@@ -74,6 +76,28 @@ pub fn Signal.highest(self) -> i128 {
   require 1 <= @width <= 64
 
   (i128(1) << if @sign is :signed { @width - 1 } else { @width }) - 1
+}
+
+// A hash of the whole list, by which a mapper recognizes the signals that it has given out.
+pub fn fingerprint(groups: [Group]) -> u64 {
+  var hash = u64(0)
+  for group in groups {
+    mix(edit hash, group.name, [group.drives])
+    for direction in Direction.all {
+      frame = group.frame(direction)
+      mix(edit hash, "", [frame.bits, frame.signals.size])
+      for Signal { name, position, width, sign, safe } in frame.signals {
+        mix(edit hash, name, [position, width, Int(sign), Int.wrap(safe)])
+      }
+    }
+  }
+
+  hash
+}
+
+fn mix(edit hash: u64, name: Str, numbers: [Int]) {
+  hash = fnv.hash_64(name, fnv.hash_64(u64(name.size).le_bytes(), hash))
+  for number in numbers { hash = fnv.hash_64(u64.wrap(number).le_bytes(), hash) }
 }
 
 // Fails with the first mistake that it finds.

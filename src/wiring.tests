@@ -85,6 +85,35 @@ test "sizes that are negative or too big to address are refused" {
   expect check([huge]) fails :too_big("a")
 }
 
+test "any one change to a wiring list changes its fingerprint" {
+  field = signal("a", 0, 8)
+  frame = Frame { bits: 16, signals: [field] }
+  group = Group { name: "axes", drives: 2, inputs: frame }
+  var lists: List<List<Group>> = [
+    [],
+    [group],
+    [group, Group { name: "spare", drives: 1 }],
+    [Group { name: "spare", drives: 1 }, group],
+    [Group { ..group, name: "axis" }],
+    [Group { ..group, drives: 3 }],
+    [Group { ..group, inputs: Frame { ..frame, bits: 17 } }],
+    [Group { ..group, inputs: Frame {}, outputs: frame }],
+    [Group { ..group, outputs: frame }],
+  ]
+
+  for changed in [
+    Signal { ..field, name: "b" },
+    Signal { ..field, position: 1 },
+    Signal { ..field, width: 7 },
+    Signal { ..field, sign: :signed },
+    Signal { ..field, safe: 1 },
+  ] {
+    lists.push([Group { ..group, inputs: Frame { ..frame, signals: [changed] } }])
+  }
+
+  expect Set.of(lists.map(groups => fingerprint(groups))).size == lists.size
+}
+
 test "an error says where the mistake is" {
   error = WiringError.bad_frame("axes", :output, :overlap("torque", "brake"))
   expect "{error}" == "in the output frame of axes, torque and brake claim the same bit"

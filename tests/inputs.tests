@@ -49,6 +49,28 @@ test "a drive outside the signal's group can't be read" {
   expect tasks.isolated(() => inputs.get(speed, drive)) fails tasks.StopReport { .. }
 }
 
+test "an input from a different wiring list is refused" {
+  frame = Frame { bits: 12, signals: [signal("error", 0, 12)] }
+  other = signalmap.compile([Group { name: "axes", drives: 2, inputs: frame }]).inputs
+  error = other.find("axes", "error")
+  inputs = two_axes()
+  call = each(0..4)
+  sim.allow_panics(1)
+  expect tasks.isolated(() => {
+    var column = [0, 0]
+    match call {
+      0 => _ = inputs.get(error, 0)
+      1 => _ = inputs.get_wide(error, 0)
+      2 => inputs.get_all(error, edit column)
+      else => _ = inputs.slot(error)
+    }
+  }) fails tasks.StopReport { .. }
+}
+
+test "an input serves any mapper of the same wiring list" {
+  expect two_axes().get(two_axes().find("axes", "speed"), 1) == -7
+}
+
 test "an unsigned 64-bit signal is never read as a negative Int" {
   frame = Frame { bits: 64, signals: [signal("time", 0, 64)] }
   var inputs = signalmap.compile([Group { name: "clock", drives: 1, inputs: frame }]).inputs

@@ -164,6 +164,29 @@ test "a drive outside the signal's group can't be set" {
   }) fails tasks.StopReport { .. }
 }
 
+test "an output from a different wiring list is refused" {
+  frame = Frame { bits: 12, signals: [signal("speed", 0, 12)] }
+  other = signalmap.compile([Group { name: "axes", drives: 2, outputs: frame }]).outputs
+  speed = other.find("axes", "speed")
+  call = each(0..4)
+  sim.allow_panics(1)
+  expect tasks.isolated(() => {
+    var outputs = two_axes()
+    match call {
+      0 => outputs.set(speed, 0, 1)
+      1 => outputs.set_wide(speed, 0, 1)
+      2 => outputs.set_all(speed, [1, 1])
+      else => _ = outputs.drives(speed)
+    }
+  }) fails tasks.StopReport { .. }
+}
+
+test "an output serves any mapper of the same wiring list" {
+  var outputs = two_axes()
+  outputs.set(two_axes().find("axes", "torque"), 1, 0x35)
+  expect frames(edit outputs) == (0xff1, 0x351, 0)
+}
+
 test "a wiring list whose outputs share a bit isn't compiled" {
   frame = Frame { bits: 16, signals: [signal("torque", 0, 12), signal("brake", 11, 1)] }
   groups = [Group { name: "axes", drives: 1, outputs: frame }]
