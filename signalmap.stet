@@ -31,13 +31,7 @@ pub data Mapper { inputs: Inputs, outputs: Outputs }
 
 // Checks a wiring list and builds its plans. The groups are in the order of their frames.
 pub fn compile(groups: [Group]) -> Mapper fails WiringError {
-  claim if succeeds {
-    every group in groups {
-      wiring.share_no_bit(group.outputs.signals)
-        and wiring.is_sound(group.inputs)
-        and wiring.is_sound(group.outputs)
-    }
-  }
+  claim succeeds == wiring.is_valid(groups)
 
   wiring.check(groups)
   Mapper { inputs: inputs.plan_inputs(groups), outputs: outputs.plan_outputs(groups) }

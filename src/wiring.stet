@@ -102,16 +102,23 @@ fn mix(edit hash: u64, name: Str, numbers: [Int]) {
 
 // Fails with the first mistake that it finds.
 pub fn check(groups: [Group]) fails WiringError {
-  claim if succeeds {
-    every group in groups { share_no_bit(group.outputs.signals) }
-  }
-
-  claim if succeeds {
-    every group in groups { is_sound(group.inputs) and is_sound(group.outputs) }
-  }
+  claim succeeds == is_valid(groups)
 
   var names = Set<Str>(), drives = i128(0), input_bits = i128(0), output_bits = i128(0)
-  for group in groups {
+  for at, group in groups {
+    invariant every name: Text {
+      names.has(name) == any i in 0..at { groups[i].name == name }
+    }
+
+    invariant drives == first_drive(groups, at)
+    invariant input_bits == first_bit(groups, at, :input)
+    invariant output_bits == first_bit(groups, at, :output)
+    invariant 0 <= drives <= max_size
+      and 0 <= input_bits <= max_size
+      and 0 <= output_bits <= max_size
+    invariant every i in 0..at { is_valid_at(groups, i) }
+
+    prove if is_valid(groups) { is_valid_at(groups, at) }
     if names.has(group.name) { fail :repeated_group(group.name) }
     names.add(group.name)
     check_group(group)
@@ -124,6 +131,8 @@ pub fn check(groups: [Group]) fails WiringError {
 }
 
 fn check_group(group: Group) fails WiringError {
+  claim succeeds == is_valid_group(group)
+
   if group.drives < 0 { fail :negative_drives(group.name) }
   if max(group.inputs.bits, group.outputs.bits) > max_size { fail :too_big(group.name) }
   check_frame(group.inputs) catch mistake { fail :bad_frame(group.name, :input, mistake) }
@@ -136,11 +145,15 @@ fn check_group(group: Group) fails WiringError {
 }
 
 fn check_frame(frame: Frame) fails Mistake {
-  claim if succeeds { is_sound(frame) }
+  claim succeeds == (is_sound(frame) and has_distinct_names(frame.signals))
 
   if frame.bits < 0 { fail :negative_size }
   var names = Set<Str>()
-  for signal in frame.signals {
+  for at, signal in frame.signals {
+    invariant every name: Text {
+      names.has(name) == any i in 0..at { frame.signals[i].name == name }
+    }
+
     if not (1 <= signal.width <= 64) { fail :bad_width(signal.name) }
     if not (0 <= signal.position <= frame.bits - signal.width) { fail :outside_frame(signal.name) }
     if not (signal.lowest() <= signal.safe <= signal.highest()) {
@@ -154,7 +167,10 @@ fn check_frame(frame: Frame) fails Mistake {
 
 // Returns two signals that claim the same bit, if there are any.
 fn find_overlap(signals: [Signal]) -> (Signal, Signal)? {
-  require every signal in signals { 0 <= signal.position <= max_size and 1 <= signal.width <= 64 }
+  proved require every signal in signals {
+    0 <= signal.position <= max_size and 1 <= signal.width <= 64
+  }
+
   claim (result is none) == share_no_bit(signals)
 
   sorted = signals.sorted_by(signal => signal.position)
@@ -165,6 +181,50 @@ fn find_overlap(signals: [Signal]) -> (Signal, Signal)? {
   }
 
   none
+}
+
+// Whether a wiring list follows all the rules.
+pub spec fn is_valid(groups: [Group]) -> Bool {
+  every at in 0..groups.size { is_valid_at(groups, at) }
+}
+
+// The group is valid, has a name of its own, and doesn't take the machine past its limits.
+pub spec fn is_valid_at(groups: [Group], at: Int) -> Bool {
+  0 <= at < groups.size
+    and is_valid_group(groups[at])
+    and (every i in 0..at { groups[i].name != groups[at].name })
+    and first_drive(groups, at + 1) <= max_size
+    and first_bit(groups, at + 1, :input) <= max_size
+    and first_bit(groups, at + 1, :output) <= max_size
+}
+
+pub spec fn is_valid_group(group: Group) -> Bool {
+  group.drives >= 0
+    and group.inputs.bits <= max_size
+    and group.outputs.bits <= max_size
+    and is_sound(group.inputs)
+    and has_distinct_names(group.inputs.signals)
+    and is_sound(group.outputs)
+    and has_distinct_names(group.outputs.signals)
+    and share_no_bit(group.outputs.signals)
+}
+
+// The number of a group's first drive. Past the last group, it's the number of drives.
+pub spec fn first_drive(groups: [Group], at: Int) -> Int {
+  if 0 < at <= groups.size { first_drive(groups, at - 1) + groups[at - 1].drives } else { 0 }
+}
+
+// The bit of the block at which a group's frames start. Past the last group, it's where they end.
+pub spec fn first_bit(groups: [Group], at: Int, direction: Direction) -> Int {
+  if not 0 < at <= groups.size { return 0 }
+  before = groups[at - 1]
+  first_bit(groups, at - 1, direction) + before.drives * before.frame(direction).bits
+}
+
+spec fn has_distinct_names(signals: [Signal]) -> Bool {
+  every j in 0..signals.size {
+    every i in 0..j { signals[i].name != signals[j].name }
+  }
 }
 
 pub spec fn share_no_bit(signals: [Signal]) -> Bool {
@@ -187,7 +247,7 @@ pub spec fn is_sound(frame: Frame) -> Bool {
   }
 }
 
-spec fn can_hold(signal: Signal, value: Int) -> Bool {
+pub spec fn can_hold(signal: Signal, value: Int) -> Bool {
   if not (1 <= signal.width <= 64) { return false }
   values = 1 << signal.width
   if signal.sign is :signed { -values <= 2 * value < values } else { 0 <= value < values }
