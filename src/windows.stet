@@ -1,8 +1,13 @@
 // Copies evenly spaced windows of 64 bits between a packed block and a list of words, one at a
 // time. Most groups of drives take the quicker way in shuffles.stet instead.
 
+import ./bits { bit_at, is_window }
+
 // The first window starts at first_bit of the block, and the others follow at the stride.
 pub data Windows { first_bit: Size, stride: Size }
+
+// The bit of the block at which a window starts.
+pub spec fn Windows.start(self, index: Int) -> Int { @first_bit + index * @stride }
 
 pub inline fn Windows.skip(self, count: Size) -> Windows {
   Windows { first_bit: @first_bit + count * @stride, stride: @stride }
@@ -11,10 +16,13 @@ pub inline fn Windows.skip(self, count: Size) -> Windows {
 // The same as `gather`, for the first window alone.
 pub inline fn Windows.read_first(self, block: [u8]) -> u64 {
   require block.size >= 8, @start_inside(block.size, 1)
+  claim is_window(block, @first_bit, result)
 
   at = @first_bit >> 3
   if at + 9 <= block.size { return window_at(block, @first_bit) }
   last = block.size - 8
+  proof bits.bits_of_load(block, last)
+  proof bits.bits_of_shifts(block.load_le64(last), @first_bit - 8 * last)
   block.load_le64(last) >> (@first_bit - 8 * last)
 }
 
@@ -33,26 +41,35 @@ pub inline fn Windows.write_first(self, word: u64, mask: u64, edit block: [u8]) 
 // Any bits past the end of the block are read as zeros.
 pub simd fn Windows.gather(self, block: [u8], edit words: [u64]) {
   require @start_inside(block.size, words.size)
+  claim every i in 0..words.size { is_window(block, @start(i), words[i]) }
 
   roomy = @count_with_room(block.size, words.size)
   if @are_on_bytes() {
     var at = @first_bit >> 3
-    for edit word in words[..roomy] {
-      word = block.load_le64(at)
+    for i in 0..roomy {
+      invariant 8 * at == @start(i)
+      invariant every j in 0..i { is_window(block, @start(j), words[j]) }
+
+      proof bits.bits_of_load(block, at)
+      words[i] = block.load_le64(at)
       at += @stride >> 3
     }
   } else {
     var bit = @first_bit
-    for edit word in words[..roomy] {
-      word = window_at(block, bit)
+    for i in 0..roomy {
+      invariant bit == @start(i)
+      invariant every j in 0..i { is_window(block, @start(j), words[j]) }
+
+      words[i] = window_at(block, bit)
       bit += @stride
     }
   }
 
   // The rest start within eight bytes of the end, so they have no ninth byte.
   for i in roomy..words.size {
-    bit = @first_bit + i * @stride
-    words[i] = block[bit >> 3..].load_le64_padded() >> (bit & 7)
+    invariant every j in 0..i { is_window(block, @start(j), words[j]) }
+
+    words[i] = last_window_at(block, @first_bit + i * @stride)
   }
 }
 
@@ -93,8 +110,35 @@ pub simd fn Windows.scatter(self, words: [u64], mask: u64, edit block: [u8]) {
 
 // Reads nine bytes, by two loads that overlap and agree where they do.
 inline fn window_at(block: [u8], bit: Size) -> u64 {
+  proved require bit / 8 + 9 <= block.size
+  claim is_window(block, bit, result)
+
   at = bit >> 3
-  (block.load_le64(at) >> (bit & 7)) | (block.load_le64(at + 1) <<% (8 - (bit & 7)))
+  (low, high) = (block.load_le64(at), block.load_le64(at + 1))
+  proof {
+    bits.bits_of_load(block, at)
+    bits.bits_of_load(block, at + 1)
+    bits.bits_of_shifts(low, bit & 7)
+    bits.bits_of_shifts(high, 8 - (bit & 7))
+    bits.bits_of_logic(low >> (bit & 7), high <<% (8 - (bit & 7)))
+  }
+
+  (low >> (bit & 7)) | (high <<% (8 - (bit & 7)))
+}
+
+inline fn last_window_at(block: [u8], bit: Size) -> u64 {
+  proved require block.size - 9 < bit / 8 < block.size
+  claim is_window(block, bit, result)
+
+  word = block[bit >> 3..].load_le64_padded()
+  prove every k in 0..64 { has_bit(word, k) == bit_at(block, 8 * (bit >> 3) + k) } by {
+    prove u8.wrap(word >> (8 * (k / 8))) == (block.get((bit >> 3) + k / 8) else 0)
+    prove has_bit(word, k) == has_bit(u8.wrap(word >> (8 * (k / 8))), k % 8)
+    unfold bit_at(block, 8 * (bit >> 3) + k)
+  }
+
+  proof bits.bits_of_shifts(word, bit & 7)
+  word >> (bit & 7)
 }
 
 // Returns the bits that shifting a word left by the phase would push out of it.
@@ -112,6 +156,9 @@ inline fn Windows.are_on_bytes(self) -> Bool { (@first_bit | @stride) & 7 == 0 }
 
 // Counts the first windows that have nine bytes of the block, which is the most that one can touch.
 inline fn Windows.count_with_room(self, block_size: Size, count: Size) -> Size {
+  claim result <= count
+  claim every i in 0..count { (i < result) == (@start(i) / 8 + 9 <= block_size) }
+
   var roomy = count
   while roomy > 0 and ((@first_bit + (roomy - 1) * @stride) >> 3) + 9 > block_size { roomy -= 1 }
   roomy

@@ -1,0 +1,41 @@
+// The words that claims use for the bits of a block, and some facts about bits. None of it is
+// built.
+
+// Bit 0 is the lowest bit of the first byte. Any bit outside the block counts as clear.
+pub spec fn bit_at(block: [u8], bit: Int) -> Bool {
+  opaque
+  0 <= bit < 8 * block.size and (block[bit / 8] >> (bit % 8)) & 1 == 1
+}
+
+// Whether the word is the 64 bits of the block from `start`.
+pub spec fn is_window(block: [u8], start: Int, word: u64) -> Bool {
+  every k in 0..64 { has_bit(word, k) == bit_at(block, start + k) }
+}
+
+pub proof fn bits_of_logic(a: u64, b: u64) {
+  claim every k in 0..64 { has_bit(a & b, k) == (has_bit(a, k) and has_bit(b, k)) }
+  claim every k in 0..64 { has_bit(a | b, k) == (has_bit(a, k) or has_bit(b, k)) }
+  claim every k in 0..64 { has_bit(a ^ b, k) == (has_bit(a, k) != has_bit(b, k)) }
+  claim every k in 0..64 { has_bit(a & ~b, k) == (has_bit(a, k) and not has_bit(b, k)) }
+}
+
+pub proof fn bits_of_shifts(word: u64, count: Int) {
+  require 0 <= count < 64
+  claim every k in 0..64 { has_bit(word >> count, k) == has_bit(word, k + count) }
+  claim every k in 0..64 { has_bit(word <<% count, k) == has_bit(word, k - count) }
+}
+
+pub proof fn bits_of_load(block: [u8], at: Int) {
+  require 0 <= at, at + 8 <= block.size
+  claim every k in 0..64 { has_bit(block.load_le64(at), k) == bit_at(block, 8 * at + k) }
+}
+
+pub proof fn bits_of_byte(block: [u8], at: Int) {
+  require 0 <= at < block.size
+  claim every k in 0..8 { has_bit(block[at], k) == bit_at(block, 8 * at + k) }
+}
+
+pub proof fn outside_is_clear(block: [u8], bit: Int) {
+  about bit_at(block, bit)
+  claim if bit_at(block, bit) { 0 <= bit < 8 * block.size }
+}
