@@ -12,6 +12,28 @@ pub spec fn is_window(block: [u8], start: Int, word: u64) -> Bool {
   every k in 0..64 { has_bit(word, k) == bit_at(block, start + k) }
 }
 
+// Whether the word and the 64 bits of the block from `start` agree on the bits of the mask.
+pub spec fn has_window(block: [u8], start: Int, mask: u64, word: u64) -> Bool {
+  every k in 0..64 {
+    if has_bit(mask, k) { has_bit(word, k) == bit_at(block, start + k) }
+  }
+}
+
+// Whether `after` is `before` with some bits copied from `goal`. Code that only changes a block in
+// this way can't spoil a bit that's already right, whatever order it writes in.
+pub spec fn moves_toward(goal: [u8], before: [u8], after: [u8]) -> Bool {
+  after.size == before.size and every bit in 0..8 * after.size {
+    bit_at(after, bit) == bit_at(before, bit) or bit_at(after, bit) == bit_at(goal, bit)
+  }
+}
+
+// Whether the block agrees with `goal` on the bits of the mask, in the 64 bits from `start`.
+pub spec fn has_reached(goal: [u8], block: [u8], start: Int, mask: u64) -> Bool {
+  every k in 0..64 {
+    if has_bit(mask, k) { bit_at(block, start + k) == bit_at(goal, start + k) }
+  }
+}
+
 pub proof fn bits_of_logic(a: u64, b: u64) {
   claim every k in 0..64 { has_bit(a & b, k) == (has_bit(a, k) and has_bit(b, k)) }
   claim every k in 0..64 { has_bit(a | b, k) == (has_bit(a, k) or has_bit(b, k)) }

@@ -1,0 +1,51 @@
+part of windows
+
+pub proof fn copies_one_more(
+  windows: Windows,
+  words: [u64],
+  mask: u64,
+  i: Int,
+  first: [u8],
+  before: [u8],
+  after: [u8],
+) {
+  require 0 <= i < words.size, is_written(before, after, windows.start(i), mask, words[i])
+  claim every goal: List<u8> {
+    if goal.size == after.size
+        and windows.are_in(goal, words, mask)
+        and windows.are_copied(goal, first, before, i, mask) {
+      windows.are_copied(goal, first, after, i + 1, mask)
+    }
+  }
+}
+
+proof fn bits_of_merge(loaded: u64, word: u64, mask: u64, offset: Int) {
+  require 0 <= offset < 64
+  claim if word & ~mask == 0 {
+    every k in 0..64 {
+      has_bit((loaded & ~(mask <<% offset)) | (word <<% offset), k)
+        == if has_bit(mask, k - offset) { has_bit(word, k - offset) } else { has_bit(loaded, k) }
+    }
+  }
+
+  bits.bits_of_logic(word, mask)
+  bits.bits_of_shifts(word, offset)
+  bits.bits_of_shifts(mask, offset)
+  bits.bits_of_logic(loaded, mask <<% offset)
+  bits.bits_of_logic(loaded & ~(mask <<% offset), word <<% offset)
+}
+
+proof fn bits_of_ninth_byte(word: u64, phase: Int) {
+  require 0 <= phase < 8
+  claim every k in 0..64 {
+    has_bit(ninth_byte(word, phase), k) == has_bit(word, k + 64 - phase)
+  }
+}
+
+proof fn bits_of_shifted_byte(word: u64, phase: Int, skipped: Int) {
+  require 0 <= phase < 8, 0 <= skipped <= 56
+  claim every k in 0..64 {
+    has_bit(u8.wrap((word <<% phase) >> skipped), k)
+      == (k < 8 and has_bit(word, k + skipped - phase))
+  }
+}
