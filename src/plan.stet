@@ -12,7 +12,7 @@
 // out of slots. So each signal also has an Int for each drive, and a vector of those is moved
 // between the Ints and the slots at once.
 
-import ./shuffles { Shuffles, lanes, longest_frame }
+import ./shuffles { Selection, Shuffles, lanes, longest_frame }
 import ./windows { Windows }
 import ./wiring { Direction, Group, Signal }
 
@@ -136,8 +136,8 @@ fn Plan.indexes_by_name(self) -> List<Size> {
 fn shuffles_for(column: Column, direction: Direction) -> Shuffles? {
   if column.drives.count < 2 or column.windows.stride > longest_frame { return none }
   match direction {
-    :input => Shuffles.for_reading(column.windows, column.drives.count, column.field_bits)
-    :output => Shuffles.for_writing(column.windows, column.drives.count, column.field_bits)
+    :input => Shuffles.for_reading(column.selection())
+    :output => Shuffles.for_writing(column.selection())
   }
 }
 
@@ -188,6 +188,11 @@ fn Plan.add_column(
 
   @word_count += column.room
   @columns.push(column)
+}
+
+// The bits of the block that belong to the column's signals.
+pub fn Column.selection(self) -> Selection {
+  Selection { windows: @windows, count: @drives.count, mask: @field_bits }
 }
 
 fn Column.add_field(edit self, field: u64, distance: Offset) {

@@ -6,6 +6,8 @@
 // byte that it starts at. That lines its bytes up with the block's, and brings the bits of its
 // ninth byte, if it has one, around to the free end of its first.
 
+part proofs/shuffles
+
 import ./windows { Windows }
 import ./wiring { max_size }
 
@@ -20,66 +22,123 @@ pub const longest_frame = 256
 type Index = Int where 0 <= it <= max_size
 type RowSize = Int where 0 <= it <= longest_frame
 
+// The bits of the mask, in each of the first `count` windows.
+pub data Selection { windows: Windows, count: Size, mask: u64 }
+
 // Byte k of the result is byte `picks[k]` of the source, and only the bits of `masks[k]` count.
 // For the first row, the piece of the block starts at byte `start`.
 type Shuffle { picks: [u8; piece], masks: [u8; piece], start: Index }
 
-pub type Shuffles { list: List<Shuffle>, phases: [u8; lanes], row_size: RowSize }
+pub type Shuffles {
+  list: List<Shuffle>,
+  phases: [u8; lanes],
+  row_size: RowSize,
+  pub readonly selection: ProofOnly<Selection>,
+}
 
 // Some bits that are in one byte of the block, and in one byte of the vector.
 data Part { in_block: Size, in_vector: Size, bits: u8 }
 
-// Plans to read the bits of the mask from each of `count` windows.
-pub fn Shuffles.for_reading(windows: Windows, count: Size, mask: u64) -> Shuffles {
+// Plans to read the selected bits.
+pub fn Shuffles.for_reading(selection: Selection) -> Shuffles {
+  claim result.selection == selection and result.can_read()
+
   var list = List<Shuffle>()
-  for part in parts(windows, count, mask) {
+  all = parts(selection)
+  for done, part in all {
+    invariant every shuffle in list { shuffle.only_reads(selection) }
+    invariant every i in 0..done {
+      any shuffle in list { shuffle.reads(all[i].in_block, all[i].in_vector) }
+    }
+
+    spec before = list
     index = list.find_where(
-      it => part.in_block - it.start < piece and it.masks[part.in_vector] == 0
+      it => 0 <= part.in_block - it.start < piece and it.masks[part.in_vector] == 0
     ) else list.size
     if index == list.size { list.push(empty_shuffle(part.in_block)) }
     edit shuffle = list[index]
     shuffle.picks[part.in_vector] = u8(part.in_block - shuffle.start)
     shuffle.masks[part.in_vector] = part.bits
+    prove list[index].reads(part.in_block, part.in_vector)
+    prove every s in 0..before.size {
+      every i in 0..done {
+        if before[s].reads(all[i].in_block, all[i].in_vector) {
+          list[s].reads(all[i].in_block, all[i].in_vector)
+        }
+      }
+    }
   }
 
-  Shuffles(list, windows)
+  Shuffles(list, selection)
 }
 
-// Plans to write the bits of the mask in each of `count` windows.
-pub fn Shuffles.for_writing(windows: Windows, count: Size, mask: u64) -> Shuffles {
+// Plans to write the selected bits.
+pub fn Shuffles.for_writing(selection: Selection) -> Shuffles {
+  require selection.windows.stride > 0
+  claim result.selection == selection and result.can_write()
+
   // `write` depends on a shuffle never changing a byte of the piece that it has for the next row.
-  reach = min(piece, windows.stride)
+  reach = min(piece, selection.windows.stride)
   var list = List<Shuffle>()
-  for part in parts(windows, count, mask) {
+  all = parts(selection)
+  for done, part in all {
+    invariant every shuffle in list { shuffle.only_writes(selection) }
+    invariant every i in 0..done {
+      any shuffle in list { shuffle.writes(all[i].in_block, all[i].in_vector / 8) }
+    }
+
+    spec before = list
     index = list.find_where(
-      it => part.in_block - it.start < reach and it.masks[part.in_block - it.start] == 0
+      it => 0 <= part.in_block - it.start < reach and it.masks[part.in_block - it.start] == 0
     ) else list.size
     if index == list.size { list.push(empty_shuffle(part.in_block)) }
     edit shuffle = list[index]
     shuffle.picks[part.in_block - shuffle.start] = u8(part.in_vector)
     shuffle.masks[part.in_block - shuffle.start] = part.bits
+    prove list[index].writes(part.in_block, part.in_vector / 8)
+    prove every s in 0..before.size {
+      every i in 0..done {
+        if before[s].writes(all[i].in_block, all[i].in_vector / 8) {
+          list[s].writes(all[i].in_block, all[i].in_vector / 8)
+        }
+      }
+    }
   }
 
-  Shuffles(list, windows)
+  Shuffles(list, selection)
 }
 
-fn Shuffles.new(list: [Shuffle], windows: Windows) -> Shuffles {
+fn Shuffles.new(list: [Shuffle], selection: Selection) -> Shuffles {
+  claim result.list == list and result.selection == selection and result.has_layout()
+
   var phases = [u8(0); lanes]
-  for k in 0..lanes { phases[k] = u8(windows.skip(k).first_bit % 8) }
-  Shuffles { list, phases, row_size: windows.stride }
+  for k in 0..lanes { phases[k] = u8(selection.windows.skip(k).first_bit % 8) }
+  Shuffles { list, phases, row_size: selection.windows.stride, selection: proof_only(selection) }
 }
 
 fn empty_shuffle(start: Size) -> Shuffle { Shuffle { picks: [0; piece], masks: [0; piece], start } }
 
 // Splits the first row's masked bits into parts, in the order of the block, since one
 // window's masked bits all come before the next one's.
-fn parts(windows: Windows, count: Size, mask: u64) -> List<Part> {
+fn parts(selection: Selection) -> List<Part> {
+  claim selection.is_split_into(result)
+
+  Selection { windows, count, mask } = selection
   var found = List<Part>()
   for k in 0..min(count, lanes) {
+    invariant every part in found { selection.is_part(part.in_block, part.in_vector, part.bits) }
+    invariant every lane in 0..k { selection.has_lane(found, lane, 64) }
+
     first_bit = windows.skip(k).first_bit
-    for i in 0..=8 {
+    for i in 0..9 {
+      invariant every part in found { selection.is_part(part.in_block, part.in_vector, part.bits) }
+      invariant every lane in 0..k { selection.has_lane(found, lane, 64) }
+      invariant selection.has_lane(found, k, 8 * i - first_bit % 8)
+
       bits = u8.wrap((i128(mask) << (first_bit % 8)) >> (8 * i))
+      proof bits_of_part(mask, first_bit % 8, i)
       if bits != 0 {
+        prove selection.is_part(first_bit / 8 + i, 8 * k + i % 8, bits)
         found.push(Part { in_block: first_bit / 8 + i, in_vector: 8 * k + i % 8, bits })
       }
     }

@@ -29,7 +29,7 @@ test "shuffles read what taking each window by itself does" {
     block = any_bytes(edit rng, block_size)
     var expected = List.filled(count, u64(0)), found = [u64(0); 32]
     windows.gather(block, edit expected)
-    Shuffles.for_reading(windows, count, mask).read<32>(block, 0, edit found)
+    Shuffles.for_reading(Selection { windows, count, mask }).read<32>(block, 0, edit found)
     expect found[..count] == expected.map(window => window & mask)
   }
 }
@@ -42,7 +42,7 @@ test "shuffles write what taking each window by itself does" {
     var expected = copy block
     windows.scatter(words[..count], mask, edit expected)
 
-    shuffles = Shuffles.for_writing(windows, count, mask)
+    shuffles = Shuffles.for_writing(Selection { windows, count, mask })
     if count > lanes {
       shuffles.write<32>(words, 0, count, edit block)
     } else {
