@@ -47,6 +47,17 @@ pub proof fn bits_of_shifts(word: u64, count: Int) {
   claim every k in 0..64 { has_bit(word <<% count, k) == has_bit(word, k - count) }
 }
 
+pub proof fn bits_of_rotations(word: u64, count: Int) {
+  require 0 <= count < 64
+  claim every k in 0..64 {
+    has_bit(word.rotate_right(count), k) == has_bit(word, (k + count) % 64)
+  }
+
+  claim every k in 0..64 {
+    has_bit(word.rotate_left(count), k) == has_bit(word, (k + 64 - count) % 64)
+  }
+}
+
 pub proof fn bits_of_load(block: [u8], at: Int) {
   require 0 <= at, at + 8 <= block.size
   claim every k in 0..64 { has_bit(block.load_le64(at), k) == bit_at(block, 8 * at + k) }

@@ -8,6 +8,7 @@
 
 part proofs/shuffles
 
+import ./bits { bit_at, has_window }
 import ./windows { Windows }
 import ./wiring { max_size }
 
@@ -24,6 +25,14 @@ type RowSize = Int where 0 <= it <= longest_frame
 
 // The bits of the mask, in each of the first `count` windows.
 pub data Selection { windows: Windows, count: Size, mask: u64 }
+
+pub spec fn Selection.is_inside(self, block_size: Int) -> Bool {
+  every i in 0..@count {
+    every k in 0..64 {
+      if has_bit(@mask, k) { @windows.start(i) + k < 8 * block_size }
+    }
+  }
+}
 
 // Byte k of the result is byte `picks[k]` of the source, and only the bits of `masks[k]` count.
 // For the first row, the piece of the block starts at byte `start`.
@@ -151,36 +160,88 @@ fn parts(selection: Selection) -> List<Part> {
 // last of the plan's windows have no meaning.
 pub inline fn Shuffles.read<n>(self, block: [u8], at: Index, edit windows: [u64; n]) {
   require block.size >= piece
+  proved require @can_read(), @selection.is_inside(block.size), at % lanes == 0
+  claim every i in 0..min(n, @selection.count - at) {
+    has_window(block, @selection.windows.start(at + i), @selection.mask, windows[i])
+  }
 
-  last_start = block.size - piece
   skipped = at / lanes * @row_size
   for k in 0..n { windows[k] = 0 }
-  for shuffle in @list {
-    for row in 0..n / lanes {
-      start = shuffle.start + skipped + row * @row_size
-      var source = [u8(0); piece], picked = [u8(0); piece]
-      if start <= last_start {
-        bytes = block[start..start + piece]
-        for k in 0..piece { source[k] = bytes[k] }
-        for k in 0..piece { picked[k] = source[Int(shuffle.picks[k] & 63)] }
-      } else {
-        // This piece would pass the end of the block, so take the last one, and pick further on.
-        bytes = block[last_start..]
-        back = u8.wrap(start - last_start)
-        for k in 0..piece { source[k] = bytes[k] }
-        for k in 0..piece { picked[k] = source[Int((shuffle.picks[k] +% back) & 63)] }
-      }
+  prove every i in 0..n { @has_read(block, at + i, 0, windows[i]) } by {
+    reads_nothing_at_first(self, block, at + i)
+  }
 
+  for done, shuffle in @list {
+    invariant every i in 0..n { @has_read(block, at + i, done, windows[i]) }
+
+    for row in 0..n / lanes {
+      invariant every i in 0..lanes * row { @has_read(block, at + i, done + 1, windows[i]) }
+      invariant every i in lanes * row..n { @has_read(block, at + i, done, windows[i]) }
+
+      var picked = [u8(0); piece]
+      shuffle.pick(block, shuffle.start + skipped + row * @row_size, edit picked)
+      prove skipped + row * @row_size == (at / lanes + row) * @row_size
       for k in 0..lanes {
+        invariant every i in 0..lanes * row + k { @has_read(block, at + i, done + 1, windows[i]) }
+        invariant every i in lanes * row + k..n { @has_read(block, at + i, done, windows[i]) }
+
+        proof reads_one_more(
+          self,
+          block,
+          at / lanes + row,
+          k,
+          done,
+          picked,
+          windows[lanes * row + k],
+        )
         windows[lanes * row + k] |= picked.load_le64(8 * k) & shuffle.masks.load_le64(8 * k)
       }
     }
   }
 
+  spec rotated = windows
   for row in 0..n / lanes {
+    invariant every i in 0..lanes * row {
+      windows[i] == rotated[i].rotate_right(@phases[i % lanes])
+    }
+
+    invariant every i in lanes * row..n { windows[i] == rotated[i] }
+
     for k in 0..lanes {
+      invariant every i in 0..lanes * row + k {
+        windows[i] == rotated[i].rotate_right(@phases[i % lanes])
+      }
+
+      invariant every i in lanes * row + k..n { windows[i] == rotated[i] }
+
       windows[lanes * row + k] = windows[lanes * row + k].rotate_right(@phases[k])
     }
+  }
+
+  prove every i in 0..min(n, @selection.count - at) {
+    has_window(block, @selection.windows.start(at + i), @selection.mask, windows[i])
+  } by {
+    reads_whole_window(self, block, at + i, rotated[i])
+  }
+}
+
+// Shuffles the piece of the block that's at `start`.
+inline fn Shuffle.pick(self, block: [u8], start: Size, edit picked: [u8; piece]) {
+  require block.size >= piece
+  claim @is_picked(block, start, picked)
+
+  last_start = block.size - piece
+  var source = [u8(0); piece]
+  if start <= last_start {
+    bytes = block[start..start + piece]
+    for k in 0..piece { source[k] = bytes[k] }
+    for k in 0..piece { picked[k] = source[Int(@picks[k] & 63)] }
+  } else {
+    // This piece would pass the end of the block, so take the last one, and pick further on.
+    bytes = block[last_start..]
+    back = u8.wrap(start - last_start)
+    for k in 0..piece { source[k] = bytes[k] }
+    for k in 0..piece { picked[k] = source[Int((@picks[k] +% back) & 63)] }
   }
 }
 

@@ -103,3 +103,162 @@ proof fn bits_of_part(mask: u64, phase: Int, i: Int) {
     has_bit(u8.wrap((i128(mask) << phase) >> (8 * i)), j) == has_bit(mask, 8 * i + j - phase)
   }
 }
+
+// Each row of windows is a whole number of bytes after the one before.
+proof fn rows_repeat(windows: Windows, row: Int, lane: Int) {
+  claim windows.start(lanes * row + lane) == windows.start(lane) + 8 * (row * windows.stride)
+}
+
+// Whether `picked` has the byte for each pick that's inside the block.
+spec fn Shuffle.is_picked(self, block: [u8], start: Int, picked: [u8]) -> Bool {
+  start >= 0 and picked.size == piece and every k in 0..piece {
+    if @picks[k] < piece and start + @picks[k] < block.size {
+      picked[k] == block[start + @picks[k]]
+    }
+  }
+}
+
+// Whether a word has those selected bits of a window that the first `done` shuffles read, rotated
+// by its phase, and has none of the other selected bits.
+spec fn Shuffles.has_read(self, block: [u8], index: Int, done: Int, word: u64) -> Bool {
+  opaque
+  start = @selection.windows.start(index)
+  0 <= index
+    and done <= @list.size
+    and (index >= @selection.count or every k in 0..64 {
+      if has_bit(@selection.mask, k) {
+        has_bit(word, (k + start % 8) % 64)
+          == (bit_at(block, start + k) and any s in 0..done {
+            bit_at(@list[s].masks, 64 * (index % lanes) + (k + start % 8) % 64)
+          })
+      }
+    })
+}
+
+proof fn reads_nothing_at_first(shuffles: Shuffles, block: [u8], index: Int) {
+  require index >= 0
+  claim shuffles.has_read(block, index, 0, 0)
+
+  unfold shuffles.has_read(block, index, 0, 0)
+}
+
+// A bit that a shuffle reads is the one that its window has at that place.
+proof fn picks_right_bit(
+  selection: Selection,
+  shuffle: Shuffle,
+  block: [u8],
+  row: Int,
+  lane: Int,
+  k: Int,
+  picked: [u8],
+) {
+  spec start = selection.windows.start(lanes * row + lane)
+  spec place = 64 * lane + (k + start % 8) % 64
+
+  require row >= 0, 0 <= lane < lanes, 0 <= k < 64, start + k < 8 * block.size
+  require shuffle.only_reads(selection), bit_at(shuffle.masks, place)
+  require shuffle.is_picked(block, shuffle.start + row * selection.windows.stride, picked)
+
+  claim bit_at(picked, place) == bit_at(block, start + k)
+
+  rows_repeat(selection.windows, row, lane)
+  byte = place / 8
+  bits.bits_of_byte(shuffle.masks, byte)
+  prove has_bit(shuffle.masks[byte], place % 8)
+  in_block = shuffle.start + shuffle.picks[byte]
+  prove selection.is_part(in_block, byte, shuffle.masks[byte])
+  prove has_bit(selection.mask, 8 * in_block + place % 8 - selection.windows.start(lane))
+  prove 8 * in_block + place % 8 == selection.windows.start(lane) + k
+  bits.bits_of_byte(picked, byte)
+  bits.bits_of_byte(block, in_block + row * selection.windows.stride)
+}
+
+proof fn reads_one_more(
+  shuffles: Shuffles,
+  block: [u8],
+  row: Int,
+  lane: Int,
+  done: Int,
+  picked: [u8],
+  word: u64,
+) {
+  spec index = lanes * row + lane
+  spec selection = shuffles.selection
+
+  require row >= 0, 0 <= lane < lanes, 0 <= done < shuffles.list.size
+  require shuffles.can_read(), selection.is_inside(block.size)
+  require shuffles.list[done].is_picked(
+    block,
+    shuffles.list[done].start + row * shuffles.row_size,
+    picked,
+  )
+  require shuffles.has_read(block, index, done, word)
+
+  spec masks = shuffles.list[done].masks
+  spec more = picked.load_le64(8 * lane) & masks.load_le64(8 * lane)
+  claim shuffles.has_read(block, index, done + 1, word | more)
+
+  unfold shuffles.can_read()
+  unfold shuffles.has_read(block, index, done, word)
+  unfold shuffles.has_read(block, index, done + 1, word | more)
+  if index < selection.count {
+    start = selection.windows.start(index)
+    bits.bits_of_load(picked, 8 * lane)
+    bits.bits_of_load(masks, 8 * lane)
+    bits.bits_of_logic(picked.load_le64(8 * lane), masks.load_le64(8 * lane))
+    bits.bits_of_logic(word, more)
+    prove every k in 0..64 {
+      if has_bit(selection.mask, k) and bit_at(masks, 64 * lane + (k + start % 8) % 64) {
+        bit_at(picked, 64 * lane + (k + start % 8) % 64) == bit_at(block, start + k)
+      }
+    } by {
+      picks_right_bit(selection, shuffles.list[done], block, row, lane, k, picked)
+    }
+  }
+}
+
+// Each selected bit is read by some shuffle.
+proof fn reads_the_bit(shuffles: Shuffles, lane: Int, k: Int) {
+  spec start = shuffles.selection.windows.start(lane)
+  spec place = 64 * lane + (k + start % 8) % 64
+
+  require shuffles.can_read(),
+    0 <= lane < min(shuffles.selection.count, lanes),
+    has_bit(shuffles.selection.mask, k)
+
+  claim any s in 0..shuffles.list.size { bit_at(shuffles.list[s].masks, place) }
+
+  unfold shuffles.can_read()
+  byte = shuffles.selection.vector_byte(lane, k)
+  prove byte == place / 8 and (start + k) % 8 == place % 8
+  prove every s in 0..shuffles.list.size {
+    if shuffles.list[s].reads((start + k) / 8, byte) { bit_at(shuffles.list[s].masks, place) }
+  } by {
+    bits.bits_of_byte(shuffles.list[s].masks, byte)
+    prove shuffles.selection.is_part((start + k) / 8, byte, shuffles.list[s].masks[byte])
+    prove has_bit(shuffles.list[s].masks[byte], place % 8)
+  }
+}
+
+proof fn reads_whole_window(shuffles: Shuffles, block: [u8], index: Int, word: u64) {
+  spec selection = shuffles.selection
+  spec start = selection.windows.start(index)
+
+  require shuffles.can_read(), 0 <= index < selection.count
+  require shuffles.has_read(block, index, shuffles.list.size, word)
+
+  claim has_window(block, start, selection.mask, word.rotate_right(shuffles.phases[index % lanes]))
+
+  unfold shuffles.has_read(block, index, shuffles.list.size, word)
+  prove shuffles.has_layout() by { unfold shuffles.can_read() }
+  rows_repeat(selection.windows, index / lanes, index % lanes)
+  prove shuffles.phases[index % lanes] == start % 8
+  bits.bits_of_rotations(word, start % 8)
+  prove every k in 0..64 {
+    if has_bit(selection.mask, k) {
+      has_bit(word, (k + start % 8) % 64) == bit_at(block, start + k)
+    }
+  } by {
+    reads_the_bit(shuffles, index % lanes, k)
+  }
+}
