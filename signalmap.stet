@@ -2,6 +2,7 @@
 
 pub module
 
+import ./src/columns
 import ./src/inputs
 import ./src/outputs
 import ./src/plan
@@ -20,10 +21,10 @@ pub type Input = inputs.Input
 pub type Outputs = outputs.Outputs
 pub type Output = outputs.Output
 pub type TooLarge = outputs.TooLarge
-pub type Drives = plan.Drives
-pub type Slot = plan.Slot
-pub type SlotBits = plan.SlotBits
-pub type Offset = plan.Offset
+pub type Drives = columns.Drives
+pub type Slot = columns.Slot
+pub type SlotBits = columns.SlotBits
+pub type Offset = columns.Offset
 pub type UnknownSignal = plan.UnknownSignal
 pub type ShortBlock = plan.ShortBlock
 

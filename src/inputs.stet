@@ -1,9 +1,7 @@
 // Unpacks the block that the drives send into aligned values.
 
-import ./plan {
-  Column, Key, Mapping, Offset, Plan, ShortBlock, Slot, UnknownSignal, low_bits, most_at_once,
-  wrong_mapper,
-}
+import ./columns { Column, Mapping, Offset, Slot, low_bits }
+import ./plan { Key, Plan, ShortBlock, UnknownSignal, most_at_once, wrong_mapper }
 import ./shuffles { piece }
 import ./wiring { Group }
 

@@ -1,9 +1,7 @@
 // Packs the controller's aligned values into the block that's sent to the drives.
 
-import ./plan {
-  Column, Drives, Key, Mapping, Offset, Plan, ShortBlock, UnknownSignal, low_bits, most_at_once,
-  wrong_mapper,
-}
+import ./columns { Column, Drives, Mapping, Offset, low_bits }
+import ./plan { Key, Plan, ShortBlock, UnknownSignal, most_at_once, wrong_mapper }
 import ./shuffles { lanes, piece }
 import ./wiring { Group }
 

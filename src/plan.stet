@@ -12,52 +12,15 @@
 // out of slots. So each signal also has an Int for each drive, and a vector of those is moved
 // between the Ints and the slots at once.
 
-import ./shuffles { Selection, Shuffles, lanes, longest_frame }
+import ./columns { Column, Drives, Mapping, slot_bits }
 import ./windows { Windows }
 import ./wiring { Direction, Group, Signal }
 
 // Up to four vectors are handled together, so that they share the loads of the plan's constants.
 pub const most_at_once = 32
 
-pub type Offset = Int where 0 <= it < 64
-pub type SlotBits = Int where it is 8 | 16 | 32 | 64
-
-// Rotating left by the distance takes some signals to the bits of the mask. That's from a window to
-// their slots for inputs, and the other way for outputs.
-pub data Shift { mask: u64, distance: Offset }
-
-// A run of drives, which are numbered from 0 through all the groups of the wiring list.
-pub data Drives { first: Size, count: Size }
-
-pub data Column {
-  drives: Drives,
-  windows: Windows,
-  shuffles: Shuffles? = none,  // A quicker way to reach the windows, if there is one.
-  start: Size,  // The index of the first drive's word among the aligned values.
-  room: Size,  // The number of drives, and the padding that fills their last vector.
-  first_mapping: Size,
-  end_mapping: Size,
-  shifts: List<Shift>,
-  field_bits: u64 = 0,  // The bits of the window that belong to its signals.
-  signs: u64 = 0,       // The sign bit of each signed signal, in the word.
-  // For each signed signal that's narrower than its slot, its sign bit and the slot's top bit.
-  sign_bits: u64 = 0,
-  top_bits: u64 = 0,
-  safe_word: u64 = 0,
-}
-
-// Drive `drives.first + i` has its value in word `start + i`, from the bit `offset` up. The offset
-// is a multiple of `bits`.
-pub data Slot { drives: Drives, start: Size, offset: Offset, bits: SlotBits }
-
-pub data Mapping {
-  group: Size,  // The group's index in the wiring list.
-  signal: Signal,
-  slot: Slot,
-  first_value: Size,  // The index of the first drive's value among the Ints.
-}
-
 pub data Plan {
+  direction: Direction,
   fingerprint: u64,
   columns: List<Column> = [],
   mappings: List<Mapping> = [],
@@ -87,6 +50,7 @@ ShortBlock is Shown {
 // The groups must have passed wiring.check.
 pub fn Plan.new(groups: [Group], direction: Direction) -> Plan {
   var plan = Plan {
+    direction,
     fingerprint: wiring.fingerprint(groups),
     group_names: groups.map(group => group.name),
   }
@@ -112,12 +76,6 @@ pub fn Plan.new(groups: [Group], direction: Direction) -> Plan {
     plan.block_bits += group.drives * frame.bits
   }
 
-  for edit column in plan.columns {
-    if direction is :output { column.shifts = column.shifts.map(Shift.reversed) }
-    column.shifts.shrink_to_fit()
-    column.shuffles = shuffles_for(column, direction)
-  }
-
   plan.columns.shrink_to_fit()
   plan.by_name = plan.indexes_by_name()
   plan
@@ -131,14 +89,6 @@ fn Plan.indexes_by_name(self) -> List<Size> {
     @mappings.size,
     _ => heap.pop((a, b) => @name_of(a) < @name_of(b)) else panic("each index was pushed"),
   )
-}
-
-fn shuffles_for(column: Column, direction: Direction) -> Shuffles? {
-  if column.drives.count < 2 or column.windows.stride > longest_frame { return none }
-  match direction {
-    :input => Shuffles.for_reading(column.selection())
-    :output => Shuffles.for_writing(column.selection())
-  }
 }
 
 // The origin is where the window starts in the frame. It's negative if that's in the frame before.
@@ -157,66 +107,13 @@ fn Plan.add_column(
     room: drives.room(),
     first_mapping: @mappings.size,
     end_mapping: @mappings.size + signals.size,
-    shifts: [],
   }
 
-  var taken = u64(0)
-
-  // Smaller slots come later, so they can't break up the room that a larger one needs.
-  for signal in signals.sorted_by(signal => -slot_bits(signal)) {
-    from: Offset = signal.position - origin
-    bits = slot_bits(signal)
-    offset = choose_slot(from, bits, taken, column.shifts)
-    taken |= low_bits(bits) << offset
-    column.add_field(low_bits(signal.width) << from, distance(from, offset))
-    column.safe_word |= (u64.wrap(signal.safe) & low_bits(bits)) << offset
-    if signal.sign is :signed { column.signs |= u64(1) << (offset + signal.width - 1) }
-    if signal.sign is :signed and signal.width < bits {
-      column.sign_bits |= u64(1) << (offset + signal.width - 1)
-      column.top_bits |= u64(1) << (offset + bits - 1)
-    }
-
-    @mappings.push(Mapping {
-      group,
-      signal,
-      slot: Slot { drives, start: column.start, offset, bits },
-      first_value: @value_count,
-    })
-
-    @value_count += column.room
-  }
-
+  @mappings.append(column.lay_out(group, signals, origin, @value_count))
+  column.finish(@direction)
+  @value_count += signals.size * column.room
   @word_count += column.room
   @columns.push(column)
-}
-
-// The bits of the block that belong to the column's signals.
-pub fn Column.selection(self) -> Selection {
-  Selection { windows: @windows, count: @drives.count, mask: @field_bits }
-}
-
-fn Column.add_field(edit self, field: u64, distance: Offset) {
-  @field_bits |= field
-  mask = field.rotate_left(distance)
-  if edit @shifts.first_where(shift => shift.distance == distance) is some(shift) {
-    shift.mask |= mask
-  } else {
-    @shifts.push(Shift { mask, distance })
-  }
-}
-
-fn Shift.reversed(self) -> Shift {
-  Shift { mask: @mask.rotate_right(@distance), distance: distance(@distance, 0) }
-}
-
-// Applies the column's shifts to n drives.
-pub inline fn Column.shift<n>(self, from: [u64; n]) -> [u64; n] {
-  var to = [u64(0); n]
-  for shift in @shifts {
-    for k in 0..n { to[k] |= from[k].rotate_left(shift.distance) & shift.mask }
-  }
-
-  to
 }
 
 // Returns the bit of the block at which a signal's window starts. A window is quicker to read if it
@@ -240,44 +137,6 @@ fn count_that_fit(signals: [Signal], origin: Int) -> Size {
   }
 
   signals.size
-}
-
-// Returns a free slot, and if it can, one that an existing shift reaches.
-fn choose_slot(from: Offset, bits: SlotBits, taken: u64, shifts: [Shift]) -> Offset {
-  free = List.filled_by(64 / bits, i => i * bits).filter(at => (taken >> at) & low_bits(bits) == 0)
-  shared = free.first_where(at => shifts.any(shift => shift.distance == distance(from, at)))
-  shared else free.first() else panic("a word's slots add up to at most 64 bits")
-}
-
-fn distance(from: Offset, to: Offset) -> Offset { (to - from).floor_mod(64) }
-
-fn slot_bits(signal: Signal) -> SlotBits {
-  match signal.width {
-    1..=8 => 8
-    9..=16 => 16
-    17..=32 => 32
-    else => 64
-  }
-}
-
-pub fn low_bits(count: Int) -> u64 {
-  require 1 <= count <= 64
-
-  u64.max_value() >> (64 - count)
-}
-
-pub fn Drives.has(self, drive: Int) -> Bool { @first <= drive < @first + @count }
-
-// A drive that's alone in its group is handled without vectors.
-fn Drives.room(self) -> Size {
-  if @count == 1 { 1 } else { @count.round_up(lanes) }
-}
-
-// Returns the index of a drive's word among the aligned values.
-pub fn Slot.word(self, drive: Int) -> Size {
-  require @drives.has(drive)
-
-  @start + (drive - @drives.first)
 }
 
 // Returns the index of a signal's mapping.

@@ -1,4 +1,5 @@
 import random
+import ./columns { Shift }
 import ./wiring { Frame }
 import /tests/machines { any_machine, signal }
 
