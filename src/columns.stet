@@ -1,6 +1,9 @@
 // Lays out the signals of one window in one word, and finds the masked shifts that move them. The
 // top of plan.stet explains the terms.
 
+part proofs/columns
+
+import ./bits
 import ./shuffles { Selection, Shuffles, lanes, longest_frame }
 import ./windows { Windows }
 import ./wiring { Direction, Signal }
@@ -30,6 +33,9 @@ pub data Column {
   sign_bits: u64 = 0,
   top_bits: u64 = 0,
   safe_word: u64 = 0,
+  // Where the window starts in the frame. It's negative if that's in the frame before.
+  origin: ProofOnly<Int>,
+  mappings: ProofOnly<List<Mapping>> = proof_only([]),
 }
 
 // Drive `drives.first + i` has its value in word `start + i`, from the bit `offset` up. The offset
@@ -43,8 +49,14 @@ pub data Mapping {
   first_value: Size,  // The index of the first drive's value among the Ints.
 }
 
-// Gives each signal a slot of an empty column, and returns their mappings. The origin is where the
-// window starts in the frame.
+// Whether the signals all fit in the window at the origin, and their slots fit in one word.
+pub spec fn fit_in_column(signals: [Signal], origin: Int) -> Bool {
+  signals.sum(signal => slot_bits(signal)) <= 64 and every signal in signals {
+    1 <= signal.width and origin <= signal.position <= origin + 64 - signal.width
+  }
+}
+
+// Gives each signal a slot of an empty column, and returns their mappings.
 pub fn Column.lay_out(
   edit self,
   group: Size,
@@ -52,21 +64,59 @@ pub fn Column.lay_out(
   origin: Int,
   first_value: Size,
 ) -> List<Mapping> {
+  proved require @origin == origin,
+    fit_in_column(signals, origin),
+    first_value + 8 * @room <= 1 << 56
+  proved require @mappings == []
+    and @shifts == []
+    and @field_bits | @signs | @sign_bits | @top_bits | @safe_word == 0
+  claim result == @mappings and @is_laid_out(:input)
+  claim is_permutation(result.map(mapping => mapping.signal), signals)
+  claim every i, mapping in result {
+    mapping.group == group and mapping.first_value == first_value + i * @room
+  }
+
   var mappings = List<Mapping>(), taken = u64(0)
+  prove @is_laid_out(:input) by { unfold @is_laid_out(:input) }
 
   // Smaller slots come later, so they can't break up the room that a larger one needs.
-  for i, signal in signals.sorted_by(signal => -slot_bits(signal)) {
-    from: Offset = signal.position - origin
-    bits = slot_bits(signal)
-    offset = choose_slot(from, bits, taken, @shifts)
-    taken |= low_bits(bits) << offset
-    mapping = Mapping {
-      group,
-      signal,
-      slot: Slot { drives: @drives, start: @start, offset, bits },
-      first_value: first_value + i * @room,
+  sorted = signals.sorted_by(signal => -slot_bits(signal))
+  prove sorted.sum(signal => slot_bits(signal)) <= 64
+  for i, signal in sorted {
+    invariant mappings == @mappings and @is_laid_out(:input)
+    invariant mappings.map(mapping => mapping.signal) == sorted[..i]
+    invariant every j, mapping in mappings {
+      mapping.group == group and mapping.first_value == first_value + j * @room
     }
 
+    invariant taken.count_ones() == sorted[..i].sum(it => slot_bits(it))
+      and taken.count_ones() >= 8 * i
+    invariant if i < sorted.size { is_whole(taken, slot_bits(sorted[i])) }
+    invariant every mapping in mappings {
+      every k in 0..64 {
+        if mapping.slot.has_bit(k) { has_bit(taken, k) }
+      }
+    }
+
+    from: Offset = signal.position - origin
+    bits = slot_bits(signal)
+    prove sorted[..i + 1].sum(it => slot_bits(it)) <= 64
+    prove taken.count_ones() + bits <= 64
+    offset = choose_slot(from, bits, taken, @shifts)
+    proof takes_a_slot(taken, bits, offset)
+    slot = Slot { drives: @drives, start: @start, offset, bits }
+    prove every earlier in mappings { earlier.slot.is_apart_from(slot) } by {
+      prove not (earlier.slot.has_bit(max(offset, earlier.slot.offset))
+        and has_bit(taken, max(offset, earlier.slot.offset))
+        and slot.has_bit(max(offset, earlier.slot.offset)))
+    }
+
+    taken |= low_bits(bits) <<% offset
+    proof if i + 1 < sorted.size {
+      smaller_runs_are_whole(taken, bits, slot_bits(sorted[i + 1]))
+    }
+
+    mapping = Mapping { group, signal, slot, first_value: first_value + i * @room }
     @add(mapping, from)
     mappings.push(mapping)
   }
@@ -75,24 +125,86 @@ pub fn Column.lay_out(
 }
 
 fn Column.add(edit self, mapping: Mapping, from: Offset) {
+  proved require @is_laid_out(:input), @has_room_for(mapping), from == @from(mapping)
+  proved require every earlier in @mappings { earlier.slot.is_apart_from(mapping.slot) }
+  claim @mappings == old @mappings + [mapping] and @is_laid_out(:input)
+
+  proof unfold @is_laid_out(:input)
   Mapping { signal, slot, .. } = mapping
-  field = low_bits(signal.width) << from
+  field = low_bits(signal.width) <<% from
+  mask = field.rotate_left(distance(from, slot.offset))
+  proof bits_of_mask(signal.width, from)
+  prove every k in 0..64 {
+    has_bit(mask, k) == (slot.offset <= k < slot.offset + signal.width)
+  } by {
+    bits.bits_of_rotations(field, distance(from, slot.offset))
+  }
+
+  add_shift(edit @shifts, mask, distance(from, slot.offset))
+  proof bits.bits_of_logic(@field_bits, field)
   @field_bits |= field
-  add_shift(
-    edit @shifts,
-    field.rotate_left(distance(from, slot.offset)),
-    distance(from, slot.offset),
-  )
-  @safe_word |= (u64.wrap(signal.safe) & low_bits(slot.bits)) << slot.offset
-  if signal.sign is :signed { @signs |= u64(1) << (slot.offset + signal.width - 1) }
+  @safe_word = slot.added_to(@safe_word, u64.wrap(signal.safe))
+  if signal.sign is :signed { set_bit(edit @signs, slot.offset + signal.width - 1) }
   if signal.sign is :signed and signal.width < slot.bits {
-    @sign_bits |= u64(1) << (slot.offset + signal.width - 1)
-    @top_bits |= u64(1) << (slot.offset + slot.bits - 1)
+    set_bit(edit @sign_bits, slot.offset + signal.width - 1)
+    set_bit(edit @top_bits, slot.offset + slot.bits - 1)
+  }
+
+  @mappings = proof_only(@mappings + [mapping])
+  prove @has_slots()
+  prove @has_masks()
+  prove every f in 0..64 {
+    every t in 0..64 {
+      @links(f, t)
+        == ((old self).links(f, t)
+          or (0 <= f - from < signal.width and t - slot.offset == f - from))
+    }
+  }
+
+  prove @has_shifts(:input)
+  proof unfold @is_laid_out(:input)
+}
+
+fn set_bit(edit word: u64, bit: Offset) {
+  claim every k in 0..64 { has_bit(word, k) == (has_bit(old word, k) or k == bit) }
+
+  word |= u64(1) << bit
+}
+
+// Sets the bits of the value in the slot.
+pub inline fn Slot.added_to(self, word: u64, value: u64) -> u64 {
+  claim every k in 0..64 {
+    has_bit(result, k) == (has_bit(word, k) or (@has_bit(k) and has_bit(value, k - @offset)))
+  }
+
+  proof {
+    bits_of_mask(@bits, 0)
+    bits.bits_of_logic(value, low_bits(@bits))
+    bits.bits_of_shifts(value & low_bits(@bits), @offset)
+    bits.bits_of_logic(word, (value & low_bits(@bits)) <<% @offset)
+  }
+
+  word | ((value & low_bits(@bits)) <<% @offset)
+}
+
+// Signals that move by the same distance share one shift.
+pub spec fn share_no_distance(shifts: [Shift]) -> Bool {
+  every j in 0..shifts.size {
+    every i in 0..j { shifts[i].distance != shifts[j].distance }
   }
 }
 
 fn add_shift(edit shifts: List<Shift>, mask: u64, distance: Offset) {
+  claim if share_no_distance(old shifts) { share_no_distance(shifts) }
+  claim every from in 0..64 {
+    every to in 0..64 {
+      moves(shifts, from, to)
+        == (moves(old shifts, from, to) or Shift { mask, distance }.moves(from, to))
+    }
+  }
+
   if shifts.find_where(shift => shift.distance == distance) is some(index) {
+    proof bits.bits_of_logic(shifts[index].mask, mask)
     shifts[index].mask |= mask
   } else {
     shifts.push(Shift { mask, distance })
@@ -101,12 +213,26 @@ fn add_shift(edit shifts: List<Shift>, mask: u64, distance: Offset) {
 
 // Turns the shifts around if they're for outputs, and plans shuffles if they'd be quicker.
 pub fn Column.finish(edit self, direction: Direction) {
-  if direction is :output { @shifts = @shifts.map(Shift.reversed) }
+  proved require @is_laid_out(:input), @windows.stride > 0, @shuffles is none
+  claim @is_laid_out(direction) and @has_shuffles(direction)
+
+  proof unfold @is_laid_out(:input)
+  if direction is :output { @shifts = reversed(@shifts) }
   @shifts.shrink_to_fit()
+  prove @has_shifts(direction)
   if @drives.count < 2 or @windows.stride > longest_frame { return }
   @shuffles = match direction {
     :input => Shuffles.for_reading(@selection())
     :output => Shuffles.for_writing(@selection())
+  }
+}
+
+pub spec fn Column.has_shuffles(self, direction: Direction) -> Bool {
+  if @shuffles is some(shuffles) {
+    shuffles.selection == @selection()
+      and if direction is :input { shuffles.can_read() } else { shuffles.can_write() }
+  } else {
+    true
   }
 }
 
@@ -115,7 +241,22 @@ pub fn Column.selection(self) -> Selection {
   Selection { windows: @windows, count: @drives.count, mask: @field_bits }
 }
 
+fn reversed(shifts: [Shift]) -> List<Shift> {
+  claim if share_no_distance(shifts) { share_no_distance(result) }
+  claim every from in 0..64 {
+    every to in 0..64 { moves(result, to, from) == moves(shifts, from, to) }
+  }
+
+  shifts.map(Shift.reversed)
+}
+
 fn Shift.reversed(self) -> Shift {
+  claim result.distance == (64 - @distance) % 64
+  claim every from in 0..64 {
+    every to in 0..64 { result.moves(to, from) == @moves(from, to) }
+  }
+
+  proof bits.bits_of_rotations(@mask, @distance)
   Shift { mask: @mask.rotate_right(@distance), distance: distance(@distance, 0) }
 }
 
@@ -131,6 +272,11 @@ pub inline fn Column.shift<n>(self, from: [u64; n]) -> [u64; n] {
 
 // Returns a free slot, and if it can, one that an existing shift reaches.
 fn choose_slot(from: Offset, bits: SlotBits, taken: u64, shifts: [Shift]) -> Offset {
+  proved require is_whole(taken, bits), taken != u64.max_value()
+  claim result % bits == 0 and result + bits <= 64 and (taken >> result) & low_bits(bits) == 0
+  claim never panics
+
+  proof some_slot_is_free(taken, bits)
   free = List.filled_by(64 / bits, i => i * bits).filter(at => (taken >> at) & low_bits(bits) == 0)
   shared = free.first_where(at => shifts.any(shift => shift.distance == distance(from, at)))
   shared else free.first() else panic("a word's slots add up to at most 64 bits")

@@ -107,6 +107,7 @@ fn Plan.add_column(
     room: drives.room(),
     first_mapping: @mappings.size,
     end_mapping: @mappings.size + signals.size,
+    origin: proof_only(origin),
   }
 
   @mappings.append(column.lay_out(group, signals, origin, @value_count))
