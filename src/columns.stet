@@ -71,7 +71,21 @@ pub fn Column.lay_out(
     and @shifts == []
     and @field_bits | @signs | @sign_bits | @top_bits | @safe_word == 0
   claim result == @mappings and @is_laid_out(:input)
-  claim is_permutation(result.map(mapping => mapping.signal), signals)
+  claim result.size == signals.size <= 8
+  claim every mapping in result {
+    signals.has(mapping.signal) and mapping.slot.drives == @drives
+  }
+
+  claim every signal in signals {
+    any mapping in result { mapping.signal == signal }
+  }
+
+  claim if wiring.has_distinct_names(signals) {
+    every j in 0..result.size {
+      every i in 0..j { result[i].signal.name != result[j].signal.name }
+    }
+  }
+
   claim every i, mapping in result {
     mapping.group == group and mapping.first_value == first_value + i * @room
   }
@@ -82,9 +96,14 @@ pub fn Column.lay_out(
   // Smaller slots come later, so they can't break up the room that a larger one needs.
   sorted = signals.sorted_by(signal => -slot_bits(signal))
   prove sorted.sum(signal => slot_bits(signal)) <= 64
+  prove if wiring.has_distinct_names(signals) { wiring.has_distinct_names(sorted) }
   for i, signal in sorted {
     invariant mappings == @mappings and @is_laid_out(:input)
-    invariant mappings.map(mapping => mapping.signal) == sorted[..i]
+    invariant mappings.size == i
+    invariant every j in 0..i {
+      mappings[j].signal == sorted[j] and mappings[j].slot.drives == @drives
+    }
+
     invariant every j, mapping in mappings {
       mapping.group == group and mapping.first_value == first_value + j * @room
     }
@@ -303,8 +322,16 @@ pub fn Drives.has(self, drive: Int) -> Bool { @first <= drive < @first + @count 
 
 // A drive that's alone in its group is handled without vectors.
 pub fn Drives.room(self) -> Size {
+  claim result == @padded_count()
+
   if @count == 1 { 1 } else { @count.round_up(lanes) }
 }
+
+pub spec fn Drives.padded_count(self) -> Int {
+  if @count == 1 { 1 } else { (@count + lanes - 1) / lanes * lanes }
+}
+
+pub spec fn Mapping.end_value(self) -> Int { @first_value + @slot.drives.padded_count() }
 
 // Returns the index of a drive's word among the aligned values.
 pub fn Slot.word(self, drive: Int) -> Size {

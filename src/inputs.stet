@@ -40,8 +40,9 @@ pub type Inputs {
   values: List<Int>,  // What each slot of the words holds, extended to 64 bits.
 }
 
-// The groups must have passed wiring.check.
 pub fn plan_inputs(groups: [Group]) -> Inputs {
+  proved require wiring.is_valid(groups)
+
   compiled = Plan(groups, :input)
   Inputs {
     readers: compiled.mappings.map(Reader.new),

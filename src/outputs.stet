@@ -57,8 +57,9 @@ pub type Outputs {
   faults: List<i8>,
 }
 
-// The groups must have passed wiring.check.
 pub fn plan_outputs(groups: [Group]) -> Outputs {
+  proved require wiring.is_valid(groups)
+
   compiled = Plan(groups, :output)
   writers = compiled.mappings.map(Writer.new)
   var excess = List.filled(compiled.value_count, 0)

@@ -12,14 +12,19 @@
 // out of slots. So each signal also has an Int for each drive, and a vector of those is moved
 // between the Ints and the slots at once.
 
-import ./columns { Column, Drives, Mapping, slot_bits }
+part proofs/plan
+
+import ./columns { Column, Drives, Mapping, fit_in_column, slot_bits }
 import ./windows { Windows }
-import ./wiring { Direction, Group, Signal }
+import ./wiring {
+  Direction, Frame, Group, Signal, first_bit, first_drive, has_distinct_names, max_size,
+}
 
 // Up to four vectors are handled together, so that they share the loads of the plan's constants.
 pub const most_at_once = 32
 
 pub data Plan {
+  groups: ProofOnly<List<Group>>,
   direction: Direction,
   fingerprint: u64,
   columns: List<Column> = [],
@@ -47,9 +52,12 @@ ShortBlock is Shown {
   }
 }
 
-// The groups must have passed wiring.check.
 pub fn Plan.new(groups: [Group], direction: Direction) -> Plan {
+  proved require wiring.is_valid(groups)
+  claim result.groups == groups and result.direction == direction and result.is_valid()
+
   var plan = Plan {
+    groups: proof_only(groups),
     direction,
     fingerprint: wiring.fingerprint(groups),
     group_names: groups.map(group => group.name),
@@ -57,21 +65,14 @@ pub fn Plan.new(groups: [Group], direction: Direction) -> Plan {
 
   plan.mappings.reserve_exact(groups.sum(group => group.frame(direction).signals.size))
   for index, group in groups {
+    invariant plan.has_columns() and plan.has_mappings() and plan.maps_groups(index)
+    invariant every mapping in plan.mappings { mapping.group < index }
+    invariant plan.drive_count == first_drive(groups, index) and plan.drive_count <= max_size
+    invariant plan.block_bits == first_bit(groups, index, direction) and plan.block_bits <= max_size
+
+    prove wiring.is_valid_at(groups, index)
     frame = group.frame(direction)
-    drives = Drives { first: plan.drive_count, count: group.drives }
-    signals = frame.signals.sorted_by(signal => signal.position)
-
-    var done: Size = 0
-    while done < signals.size {
-      decreases signals.size - done
-
-      origin = window_start(plan.block_bits, signals[done]) - plan.block_bits
-      end = done + count_that_fit(signals[done..], origin)
-      windows = Windows { first_bit: plan.block_bits + origin, stride: frame.bits }
-      plan.add_column(index, drives, windows, signals[done..end], origin)
-      done = end
-    }
-
+    plan.add_frame(index, Drives { first: plan.drive_count, count: group.drives }, frame)
     plan.drive_count += group.drives
     plan.block_bits += group.drives * frame.bits
   }
@@ -81,8 +82,46 @@ pub fn Plan.new(groups: [Group], direction: Direction) -> Plan {
   plan
 }
 
+// Whether the next columns to add are for these drives, which have this frame.
+spec fn Plan.is_at(self, group: Int, drives: Drives, frame: Frame) -> Bool {
+  0 <= group < @groups.size
+    and frame == @groups[group].frame(@direction)
+    and wiring.is_sound(frame)
+    and has_distinct_names(frame.signals)
+    and frame.bits <= max_size
+    and drives.first == first_drive(@groups, group)
+    and drives.count == @groups[group].drives
+    and drives.count <= max_size
+    and @block_bits == first_bit(@groups, group, @direction)
+    and @block_bits <= max_size
+}
+
+fn Plan.add_frame(edit self, group: Size, drives: Drives, frame: Frame) {
+  proved require @has_columns(), @has_mappings(), @is_at(group, drives, frame)
+  proved require every mapping in @mappings { mapping.group < group }
+  claim @has_columns() and @has_mappings()
+  claim is_extended_by(old @mappings, @mappings, group, frame.signals)
+
+  signals = frame.signals.sorted_by(signal => signal.position)
+  prove has_distinct_names(signals)
+  prove every signal in signals { frame.signals.has(signal) }
+  var done: Size = 0
+  while done < signals.size {
+    invariant done <= signals.size and @has_columns() and @has_mappings()
+    invariant is_extended_by(old @mappings, @mappings, group, signals[..done])
+    decreases signals.size - done
+
+    origin = window_start(@block_bits, signals[done]) - @block_bits
+    end = done + count_that_fit(signals[done..], origin)
+    @add_column(group, drives, frame, signals[done..end], origin)
+    done = end
+  }
+}
+
 // A heap sorts with 40 KB less machine code than `sorted_indexes`.
 fn Plan.indexes_by_name(self) -> List<Size> {
+  claim every index in result { index < @mappings.size }
+
   var heap = Heap<Size>()
   for index in 0..@mappings.size { heap.push(index, (a, b) => @name_of(a) < @name_of(b)) }
   List.filled_by(
@@ -91,18 +130,27 @@ fn Plan.indexes_by_name(self) -> List<Size> {
   )
 }
 
-// The origin is where the window starts in the frame. It's negative if that's in the frame before.
 fn Plan.add_column(
   edit self,
   group: Size,
   drives: Drives,
-  windows: Windows,
+  frame: Frame,
   signals: [Signal],
   origin: Int,
 ) {
+  proved require @has_columns(), @has_mappings(), @is_at(group, drives, frame)
+  proved require signals.size > 0, fit_in_column(signals, origin), @block_bits + origin >= 0
+  proved require has_distinct_names(signals), every signal in signals { frame.signals.has(signal) }
+  proved require every mapping in @mappings {
+    mapping.group != group or every signal in signals { signal.name != mapping.signal.name }
+  }
+
+  claim @has_columns() and @has_mappings()
+  claim is_extended_by(old @mappings, @mappings, group, signals)
+
   var column = Column {
     drives,
-    windows,
+    windows: Windows { first_bit: @block_bits + origin, stride: frame.bits },
     start: @word_count,
     room: drives.room(),
     first_mapping: @mappings.size,
@@ -110,10 +158,27 @@ fn Plan.add_column(
     origin: proof_only(origin),
   }
 
-  @mappings.append(column.lay_out(group, signals, origin, @value_count))
+  mappings = column.lay_out(group, signals, origin, @value_count)
   column.finish(@direction)
-  @value_count += signals.size * column.room
+  prove is_planned(@groups, @direction, column) by {
+    unfold is_planned(@groups, @direction, column)
+  }
+
+  prove every i, mapping in mappings { mapping.end_value() == @value_count + (i + 1) * column.room }
+  prove every j in 0..mappings.size {
+    every i in 0..j { comes_before(mappings[i], mappings[j]) }
+  }
+
+  prove every mapping in mappings {
+    is_listed(@groups, @direction, mapping)
+      and @value_count <= mapping.first_value
+      and mapping.end_value() <= @value_count + mappings.size * column.room
+  }
+
+  @value_count += mappings.size * column.room
+  if @value_count > max_size { out_of_memory() }
   @word_count += column.room
+  @mappings.append(mappings)
   @columns.push(column)
 }
 
@@ -128,10 +193,18 @@ fn window_start(frame_start: Size, signal: Signal) -> Int {
 // very first always does, since the window was chosen for it.
 fn count_that_fit(signals: [Signal], origin: Int) -> Size {
   require not signals.is_empty()
-  claim 1 <= result <= signals.size
+  proved require every signal in signals {
+    1 <= signal.width <= 64 and origin <= signal.position <= max_size
+  }
+
+  proved require signals[0].position + signals[0].width <= origin + 64, -8 <= origin
+  claim 1 <= result <= signals.size and fit_in_column(signals[..result], origin)
 
   var used: Int = slot_bits(signals[0])
   for i in 1..signals.size {
+    invariant used == signals[..i].sum(signal => slot_bits(signal))
+      and fit_in_column(signals[..i], origin)
+
     signal = signals[i]
     used += slot_bits(signal)
     if used > 64 or signal.position + signal.width > origin + 64 { return i }
@@ -155,17 +228,46 @@ fn Plan.name_of(self, index: Size) -> (Str, Str) {
 
 // Returns aligned values in which every signal is at its safe value.
 pub fn Plan.safe_words(self) -> List<u64> {
+  proved require @is_valid()
+  claim result.size == @word_count
+  claim every column in @columns {
+    every i in column.start..column.start + column.room { result.get(i) == column.safe_word }
+  }
+
+  proof unfold @is_valid()
   var words = List<u64>()
   words.reserve_exact(@word_count)
-  for column in @columns { words.grow_by(column.room, column.safe_word) }
+  for c, column in @columns {
+    invariant words.size == words_before(@columns, c)
+    invariant every done in @columns[..c] {
+      every i in done.start..done.start + done.room { words.get(i) == done.safe_word }
+    }
+
+    words.grow_by(column.room, column.safe_word)
+  }
+
   words
 }
 
 // The same for the Ints. Each has the low 64 bits of its value.
 pub fn Plan.safe_values(self) -> List<Int> {
+  proved require @is_valid()
+  claim result.size == @value_count
+  claim every mapping in @mappings {
+    every i in mapping.first_value..mapping.end_value() {
+      result.get(i) == Int.wrap(mapping.signal.safe)
+    }
+  }
+
+  proof unfold @is_valid()
   var values = List<Int>()
   values.reserve_exact(@value_count)
-  for mapping in @mappings {
+  for m, mapping in @mappings {
+    invariant values.size == values_before(@mappings, m)
+    invariant every done in @mappings[..m] {
+      every i in done.first_value..done.end_value() { values.get(i) == Int.wrap(done.signal.safe) }
+    }
+
     values.grow_by(mapping.slot.drives.room(), Int.wrap(mapping.signal.safe))
   }
 

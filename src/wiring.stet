@@ -221,7 +221,7 @@ pub spec fn first_bit(groups: [Group], at: Int, direction: Direction) -> Int {
   first_bit(groups, at - 1, direction) + before.drives * before.frame(direction).bits
 }
 
-spec fn has_distinct_names(signals: [Signal]) -> Bool {
+pub spec fn has_distinct_names(signals: [Signal]) -> Bool {
   every j in 0..signals.size {
     every i in 0..j { signals[i].name != signals[j].name }
   }
