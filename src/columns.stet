@@ -281,8 +281,12 @@ fn Shift.reversed(self) -> Shift {
 
 // Applies the column's shifts to n drives.
 pub inline fn Column.shift<n>(self, from: [u64; n]) -> [u64; n] {
+  claim every k in 0..n { result[k] == shifted(@shifts, from[k]) }
+
   var to = [u64(0); n]
-  for shift in @shifts {
+  for done, shift in @shifts {
+    invariant every k in 0..n { to[k] == shifted(@shifts[..done], from[k]) }
+
     for k in 0..n { to[k] |= from[k].rotate_left(shift.distance) & shift.mask }
   }
 

@@ -1,9 +1,12 @@
 // Unpacks the block that the drives send into aligned values.
 
-import ./columns { Column, Mapping, Offset, Slot, low_bits }
+part proofs/inputs
+
+import ./bits { bit_at, has_window }
+import ./columns { Column, Mapping, Offset, Slot, SlotBits, low_bits, shifted }
 import ./plan { Key, Plan, ShortBlock, UnknownSignal, most_at_once, wrong_mapper }
 import ./shuffles { piece }
-import ./wiring { Group }
+import ./wiring { Group, Signal, can_hold, has_value }
 
 // One input signal of a group of drives. Using it with a different wiring list panics.
 // It says where the values are, so that reading one doesn't start with a lookup.

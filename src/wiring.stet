@@ -1,6 +1,7 @@
 // The wiring list that an engineer writes, and the checks that it has to pass.
 
 import fnv
+import ./bits { bit_at }
 
 // The most bits that a block can have, and the most drives. No list can be longer than this.
 pub const max_size = 1 << 48
@@ -251,4 +252,27 @@ pub spec fn can_hold(signal: Signal, value: Int) -> Bool {
   if not (1 <= signal.width <= 64) { return false }
   values = 1 << signal.width
   if signal.sign is :signed { -values <= 2 * value < values } else { 0 <= value < values }
+}
+
+// The bit of the block at which a signal starts, for one of its group's drives.
+pub spec fn start_of(
+  groups: [Group],
+  direction: Direction,
+  group: Int,
+  signal: Signal,
+  drive: Int,
+) -> Int {
+  require 0 <= group < groups.size
+
+  frames_before = drive - first_drive(groups, group)
+  first_bit(groups, group, direction)
+    + frames_before * groups[group].frame(direction).bits
+    + signal.position
+}
+
+// Whether the value fits the signal, and each of its bits is in the block, lowest first from
+// `start`.
+pub spec fn has_value(block: [u8], start: Int, signal: Signal, value: Int) -> Bool {
+  can_hold(signal, value)
+    and every k in 0..signal.width { bit_at(block, start + k) == has_bit(u64.wrap(value), k) }
 }

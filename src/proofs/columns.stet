@@ -132,3 +132,139 @@ pub proof fn bits_of_mask(count: Int, offset: Int) {
 
   claim every k in 0..64 { has_bit(low_bits(count), k) == (k < count) }
 }
+
+// What the shifts make of a word.
+pub spec fn shifted(shifts: [Shift], word: u64) -> u64 {
+  last = shifts.last() else return 0
+  shifted(shifts[..shifts.size - 1], word) | (word.rotate_left(last.distance) & last.mask)
+}
+
+pub proof fn bit_of_shifted(shifts: [Shift], word: u64, to: Int) {
+  require 0 <= to < 64
+  claim has_bit(shifted(shifts, word), to)
+    == any from in 0..64 { moves(shifts, from, to) and has_bit(word, from) }
+
+  if shifts.last() is some(last) {
+    rest = shifts[..shifts.size - 1]
+    bit_of_shifted(rest, word, to)
+    bits.bits_of_rotations(word, last.distance)
+    bits.bits_of_logic(word.rotate_left(last.distance), last.mask)
+    bits.bits_of_logic(shifted(rest, word), word.rotate_left(last.distance) & last.mask)
+    prove every from in 0..64 {
+      moves(shifts, from, to) == (moves(rest, from, to) or last.moves(from, to))
+    }
+
+    prove last.moves((to + 64 - last.distance) % 64, to) == has_bit(last.mask, to)
+  }
+}
+
+// No other signal's slot has a bit of this one's.
+proof fn slot_is_alone(column: Column, mapping: Mapping) {
+  require column.has_slots(), column.mappings.has(mapping)
+  claim every other in column.mappings {
+    other == mapping or other.slot.is_apart_from(mapping.slot)
+  }
+}
+
+// What each of the column's masks has in one signal's slot.
+pub proof fn masks_of_slot(column: Column, direction: Direction, mapping: Mapping) {
+  require column.is_laid_out(direction), column.mappings.has(mapping)
+
+  spec offset = mapping.slot.offset
+  spec size = mapping.slot.bits
+  claim column.has_room_for(mapping)
+  claim every k in 0..mapping.signal.width { has_bit(column.field_bits, column.from(mapping) + k) }
+  claim every k in 0..size {
+    has_bit(column.signs, offset + k) == mapping.has_sign_at(offset + k)
+  }
+
+  claim every k in 0..size {
+    has_bit(column.sign_bits, offset + k)
+      == (mapping.is_extended() and k == mapping.signal.width - 1)
+  }
+
+  claim every k in 0..size {
+    has_bit(column.top_bits, offset + k) == (mapping.is_extended() and k == size - 1)
+  }
+
+  claim every k in 0..size {
+    has_bit(column.safe_word, offset + k) == has_bit(u64.wrap(mapping.signal.safe), k)
+  }
+
+  unfold column.is_laid_out(direction)
+  slot_is_alone(column, mapping)
+}
+
+// An input's slot gets the bits of its field, and zeros above them.
+pub proof fn shifts_fill_slot(column: Column, mapping: Mapping, window: u64, k: Int) {
+  require column.is_laid_out(:input), column.mappings.has(mapping), 0 <= k < mapping.slot.bits
+  claim has_bit(shifted(column.shifts, window), mapping.slot.offset + k)
+    == (k < mapping.signal.width and has_bit(window, column.from(mapping) + k))
+
+  unfold column.is_laid_out(:input)
+  slot_is_alone(column, mapping)
+  to = mapping.slot.offset + k
+  bit_of_shifted(column.shifts, window, to)
+  prove every from in 0..64 {
+    column.links(from, to) == (k < mapping.signal.width and from == column.from(mapping) + k)
+  }
+
+  prove if k < mapping.signal.width { moves(column.shifts, column.from(mapping) + k, to) }
+}
+
+// Below any slot, each sign bit has a top bit above it.
+pub proof fn signs_stay_below(column: Column, mapping: Mapping) {
+  require column.is_laid_out(:input), column.mappings.has(mapping)
+
+  spec below = (u64(1) << mapping.slot.offset) - 1
+  claim column.sign_bits & u64(below) <= column.top_bits & u64(below)
+
+  prove every bit in 0..mapping.slot.offset {
+    if has_bit(column.sign_bits, bit) { has_bit_between(column.top_bits, bit, mapping.slot.offset) }
+  } by {
+    sign_has_top(column, mapping, bit)
+  }
+
+  higher_bits_win(column.sign_bits, column.top_bits, mapping.slot.offset)
+}
+
+spec fn has_bit_between(word: u64, low: Int, high: Int) -> Bool {
+  any bit in low + 1..high { has_bit(word, bit) }
+}
+
+proof fn sign_has_top(column: Column, mapping: Mapping, bit: Int) {
+  require column.is_laid_out(:input), column.mappings.has(mapping)
+  require bit < mapping.slot.offset, has_bit(column.sign_bits, bit)
+  claim has_bit_between(column.top_bits, bit, mapping.slot.offset)
+
+  unfold column.is_laid_out(:input)
+  slot_is_alone(column, mapping)
+  if column.mappings.first_where(it => it.is_extended() and it.has_sign_at(bit)) is some(other) {
+    top = other.slot.offset + other.slot.bits - 1
+    prove bit < top < mapping.slot.offset and has_bit(column.top_bits, top)
+  }
+}
+
+proof fn higher_bits_win(low: u64, high: u64, end: Offset) {
+  require every bit in 0..end {
+    if has_bit(low, bit) { has_bit_between(high, bit, end) }
+  }
+
+  spec below = u64((u64(1) << end) - 1)
+  claim low & below <= high & below
+
+  if low & below != 0 {
+    highest = (low & below).bit_width() - 1
+    prove has_bit(low, highest) and highest < end by bits
+    prove every top in highest + 1..end {
+      if has_bit(high, top) { low & below <= high & below }
+    } by {
+      higher_bit_wins(low & below, high, top, end)
+    }
+  }
+}
+
+proof fn higher_bit_wins(low: u64, high: u64, bit: Int, end: Int) {
+  require low.bit_width() <= bit < end < 64, has_bit(high, bit)
+  claim low <= high & u64((u64(1) << end) - 1)
+}

@@ -100,13 +100,7 @@ pub spec fn words_before(columns: [Column], index: Int) -> Int {
   if 0 < index <= columns.size { columns[index - 1].start + columns[index - 1].room } else { 0 }
 }
 
-// Whether the mappings of one group are those of just these signals, and no later group has any.
-spec fn maps_just(mappings: [Mapping], group: Int, signals: [Signal]) -> Bool {
-  (every mapping in mappings {
-    mapping.group < group or (mapping.group == group and signals.has(mapping.signal))
-  }) and every signal in signals { is_mapped(mappings, group, signal) }
-}
-
+// Whether `after` has the mappings of `before`, and then those of these signals of the group.
 spec fn is_extended_by(before: [Mapping], after: [Mapping], group: Int, signals: [Signal]) -> Bool {
   before.size <= after.size
     and after[..before.size] == before
