@@ -72,3 +72,17 @@ pub proof fn outside_is_clear(block: [u8], bit: Int) {
   about bit_at(block, bit)
   claim if bit_at(block, bit) { 0 <= bit < 8 * block.size }
 }
+
+pub proof fn same_bytes_have_same_bits(a: [u8], b: [u8], size: Int) {
+  require 0 <= size <= min(a.size, b.size), a[..size] == b[..size]
+  claim every bit in 0..8 * size { bit_at(a, bit) == bit_at(b, bit) } by {
+    prove a[..size][bit / 8] == b[..size][bit / 8]
+    unfold bit_at(a, bit)
+    unfold bit_at(b, bit)
+  }
+}
+
+pub proof fn same_bits_are_equal(a: u64, b: u64) {
+  require every k in 0..64 { has_bit(a, k) == has_bit(b, k) }
+  claim a == b by bits
+}

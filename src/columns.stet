@@ -6,7 +6,7 @@ part proofs/columns
 import ./bits
 import ./shuffles { Selection, Shuffles, lanes, longest_frame }
 import ./windows { Windows }
-import ./wiring { Direction, Signal }
+import ./wiring { Direction, Signal, max_size }
 
 pub type Offset = Int where 0 <= it < 64
 pub type SlotBits = Int where it is 8 | 16 | 32 | 64

@@ -2,10 +2,10 @@
 
 part proofs/inputs
 
-import ./bits { bit_at, has_window }
+import ./bits { has_window, is_window }
 import ./columns { Column, Mapping, Offset, Slot, SlotBits, low_bits, shifted }
 import ./plan { Key, Plan, ShortBlock, UnknownSignal, most_at_once, wrong_mapper }
-import ./shuffles { piece }
+import ./shuffles { lanes, piece }
 import ./wiring { Group, Signal, can_hold, has_value }
 
 // One input signal of a group of drives. Using it with a different wiring list panics.
@@ -42,11 +42,15 @@ pub type Inputs {
   words: List<u64>,
   values: List<Int>,  // What each slot of the words holds, extended to 64 bits.
 }
+  claim @plan.is_valid() and @plan.direction is :input and are_readers_of(@readers, @plan.mappings)
+  claim @words.size == @plan.word_count and @values.size == @plan.value_count
+  claim every mapping in @plan.mappings { is_in_step(mapping, @words, @values) }
 
 pub fn plan_inputs(groups: [Group]) -> Inputs {
   proved require wiring.is_valid(groups)
 
   compiled = Plan(groups, :input)
+  proof safe_values_are_in_step(compiled, compiled.safe_words(), compiled.safe_values())
   Inputs {
     readers: compiled.mappings.map(Reader.new),
     words: compiled.safe_words(),
@@ -87,23 +91,83 @@ pub simd fn Inputs.unpack(edit self, block: [u8]) fails ShortBlock {
   if size < piece { padded[..size].copy_from(block[..size]) }
   used = if size < piece { padded[..] } else { block[..size] }
 
+  unpack_columns(@plan, @readers, used, edit @words, edit @values)
+  proof columns_give_signals(@plan, used, @words, @values)
+  prove used[..size] == block[..size]
+  prove every mapping in @plan.mappings { is_from(@plan, mapping, block, @values) } by {
+    spare_bytes_are_ignored(@plan, mapping, used, block, @values)
+  }
+}
+
+inline fn unpack_columns(
+  compiled: Plan,
+  readers: [Reader],
+  block: [u8],
+  edit words: [u64],
+  edit values: [Int],
+) {
+  proved require compiled.is_valid(),
+    compiled.direction is :input,
+    are_readers_of(readers, compiled.mappings)
+  proved require words.size == compiled.word_count, values.size == compiled.value_count
+  proved require block.size >= max(piece, compiled.block_size())
+  claim every column in compiled.columns { is_unpacked(column, block, words, values, column.room) }
+
+  proof plan.valid_plan_can_run(compiled, block.size)
+
   // Frames that are too long to shuffle are gathered a window at a time. A vector load would stall
   // on words that were just stored singly, so that has a pass of its own.
-  for column in @plan.columns {
+  for c, column in compiled.columns {
+    invariant every i in 0..c { is_gathered(compiled.columns[i], block, words, 0) }
+
     if column.shuffles is not none or column.room == 1 { continue }
-    column.windows.gather(used, edit @words[column.start..column.start + column.drives.count])
+    column.windows.gather(block, edit words[column.start..column.start + column.drives.count])
   }
 
-  for column in @plan.columns {
-    readers = @readers[column.first_mapping..column.end_mapping]
-    for at in 0..column.room by most_at_once {
-      match column.room - at {
-        1 => unpack_one(column, readers, used, edit @words, edit @values)
-        8 => unpack_drives<8>(column, readers, used, at, edit @words, edit @values)
-        16 => unpack_drives<16>(column, readers, used, at, edit @words, edit @values)
-        24 => unpack_drives<24>(column, readers, used, at, edit @words, edit @values)
-        else => unpack_drives<most_at_once>(column, readers, used, at, edit @words, edit @values)
-      }
+  for c, column in compiled.columns {
+    invariant every i in 0..c {
+      is_unpacked(compiled.columns[i], block, words, values, compiled.columns[i].room)
+    }
+
+    invariant every i in c..compiled.columns.size {
+      is_gathered(compiled.columns[i], block, words, 0)
+    }
+
+    unpack_column(
+      column,
+      readers[column.first_mapping..column.end_mapping],
+      block,
+      edit words,
+      edit values,
+    )
+  }
+}
+
+inline fn unpack_column(
+  column: Column,
+  readers: [Reader],
+  block: [u8],
+  edit words: [u64],
+  edit values: [Int],
+) {
+  proved require can_unpack(column, readers, block, words.size, values.size),
+    is_gathered(column, block, words, 0)
+  claim is_unpacked(column, block, words, values, column.room)
+  claim is_same_outside(old words, words, column.start, column.start + column.room)
+  claim is_same_outside(old values, values, column.first_value(), column.end_value())
+
+  for at in 0..column.room by most_at_once {
+    invariant is_unpacked(column, block, words, values, at)
+      and is_gathered(column, block, words, at)
+    invariant is_same_outside(old words, words, column.start, column.start + column.room)
+    invariant is_same_outside(old values, values, column.first_value(), column.end_value())
+
+    match column.room - at {
+      1 => unpack_one(column, readers, block, edit words, edit values)
+      8 => unpack_drives<8>(column, readers, block, at, edit words, edit values)
+      16 => unpack_drives<16>(column, readers, block, at, edit words, edit values)
+      24 => unpack_drives<24>(column, readers, block, at, edit words, edit values)
+      else => unpack_drives<most_at_once>(column, readers, block, at, edit words, edit values)
     }
   }
 }
@@ -116,10 +180,21 @@ inline fn unpack_one(
   edit words: [u64],
   edit values: [Int],
 ) {
+  proved require can_unpack(column, readers, block, words.size, values.size), column.room == 1
+  claim is_unpacked(column, block, words, values, 1)
+  claim is_same_outside(old words, words, column.start, column.start + 1)
+  claim is_same_outside(old values, values, column.first_value(), column.end_value())
+
   window = column.windows.read_first(block)
   word = extend_signs(column.shift<1>([window])[0], column.sign_bits, column.top_bits)
+  proof window_gives_word(column, block, 0, window)
   words[column.start] = word
-  for reader in readers { values[reader.first_value] = reader.value_in(word) }
+  for done, reader in readers {
+    invariant every j in 0..done { values[readers[j].first_value] == readers[j].value_in(word) }
+    invariant is_same_outside(old values, values, column.first_value(), column.end_value())
+
+    values[reader.first_value] = reader.value_in(word)
+  }
 }
 
 // Turns the windows of n of a column's drives into words of aligned values, and those into Ints.
@@ -131,6 +206,14 @@ inline fn unpack_drives<n>(
   edit words: [u64],
   edit values: [Int],
 ) {
+  proved require can_unpack(column, readers, block, words.size, values.size)
+  proved require at % lanes == 0, at + n <= column.room
+  proved require is_unpacked(column, block, words, values, at),
+    is_gathered(column, block, words, at)
+  claim is_unpacked(column, block, words, values, at + n)
+  claim is_same_outside(old words, words, column.start + at, column.start + at + n)
+  claim is_same_outside(old values, values, column.first_value(), column.end_value())
+
   edit aligned = words[column.start + at..column.start + at + n]
   var window = [u64(0); n]
   if column.shuffles is some(shuffles) {
@@ -139,25 +222,66 @@ inline fn unpack_drives<n>(
     for k in 0..n { window[k] = aligned[k] }
   }
 
+  word = words_for<n>(column, window)
+  prove every k in 0..min(n, column.drives.count - at) {
+    is_word_for(column, block, at + k, word[k])
+  } by {
+    window_gives_word(column, block, at + k, window[k])
+  }
+
+  for k in 0..n { aligned[k] = word[k] }
+  store_values<n>(column, readers, at, word, edit values)
+}
+
+inline fn words_for<n>(column: Column, window: [u64; n]) -> [u64; n] {
+  proved require column.is_laid_out(:input)
+  claim every k in 0..n { result[k] == word_for(column, window[k]) }
+
   var word = column.shift<n>(window)
   if column.sign_bits != 0 {
     for k in 0..n {
       word[k] = extend_signs(word[k], column.sign_bits, column.top_bits)
     }
+  } else {
+    proof no_signs_to_extend(column)
   }
 
-  for k in 0..n { aligned[k] = word[k] }
+  word
+}
+
+// Stores the Ints of n drives, from the one at `at`.
+inline fn store_values<n>(
+  column: Column,
+  readers: [Reader],
+  at: Size,
+  word: [u64; n],
+  edit values: [Int],
+) {
+  proved require column.is_laid_out(:input),
+    column.has_rows(),
+    are_readers_of(readers, column.mappings)
+  proved require at + n <= column.room, column.end_value() <= values.size
+  claim are_stored(column, readers.size, at, word, old values, values)
 
   // Columns of flags are common, and have no signs to extend.
   if column.signs == 0 {
-    for reader in readers {
+    for done, reader in readers {
+      invariant are_stored(column, done, at, word, old values, values)
+
+      spec before = values
+      proof no_sign_to_read(column, column.mappings[done])
       edit row = values[reader.first_value + at..reader.first_value + at + n]
       for k in 0..n { row[k] = Int.wrap((word[k] >> reader.offset) & reader.mask) }
+      proof stores_one_more(column, done, at, word, old values, before, values)
     }
   } else {
-    for reader in readers {
+    for done, reader in readers {
+      invariant are_stored(column, done, at, word, old values, values)
+
+      spec before = values
       edit row = values[reader.first_value + at..reader.first_value + at + n]
       for k in 0..n { row[k] = reader.value_in(word[k]) }
+      proof stores_one_more(column, done, at, word, old values, before, values)
     }
   }
 }

@@ -276,3 +276,15 @@ pub spec fn has_value(block: [u8], start: Int, signal: Signal, value: Int) -> Bo
   can_hold(signal, value)
     and every k in 0..signal.width { bit_at(block, start + k) == has_bit(u64.wrap(value), k) }
 }
+
+pub proof fn groups_are_in_order(groups: [Group], direction: Direction, first: Int, second: Int) {
+  require is_valid(groups), 0 <= first <= second <= groups.size
+  decreases second
+  claim first_drive(groups, first) <= first_drive(groups, second)
+  claim first_bit(groups, first, direction) <= first_bit(groups, second, direction)
+
+  if first < second {
+    prove is_valid_at(groups, second - 1)
+    groups_are_in_order(groups, direction, first, second - 1)
+  }
+}

@@ -268,3 +268,39 @@ proof fn higher_bit_wins(low: u64, high: u64, bit: Int, end: Int) {
   require low.bit_width() <= bit < end < 64, has_bit(high, bit)
   claim low <= high & u64((u64(1) << end) - 1)
 }
+
+// The column's Ints are those from `first_value` up to `end_value`.
+pub spec fn Column.first_value(self) -> Int {
+  if @mappings.size > 0 { @mappings[0].first_value } else { 0 }
+}
+
+pub spec fn Column.end_value(self) -> Int {
+  if @mappings.size > 0 { @mappings[@mappings.size - 1].first_value + @room } else { 0 }
+}
+
+pub spec fn Column.comes_before(self, other: Column) -> Bool {
+  @start + @room <= other.start and @end_value() <= other.first_value()
+}
+
+// Each signal has a row of the column's Ints to itself.
+pub spec fn Column.has_rows(self) -> Bool {
+  @mappings.size > 0
+    and (every mapping in @mappings {
+      @first_value() <= mapping.first_value and mapping.first_value + @room <= @end_value()
+    })
+    and every j in 0..@mappings.size {
+      every i in 0..j { @mappings[i].first_value + @room <= @mappings[j].first_value }
+    }
+}
+
+// What a cycle relies on about a column, in a block of this size.
+pub spec fn Column.can_run(self, direction: Direction, block_size: Int) -> Bool {
+  @is_laid_out(direction)
+    and @has_shuffles(direction)
+    and @has_rows()
+    and @room == @drives.padded_count()
+    and @room <= max_size
+    and @end_value() <= max_size
+    and @selection().is_inside(block_size)
+    and (@drives.count == 0 or @windows.start(@drives.count - 1) < 8 * block_size)
+}

@@ -178,3 +178,275 @@ proof fn window_gives_value(
   extended_value_fits(mapping.signal, stored)
   prove u64.wrap(widened(mapping.signal, stored)) == u64.wrap(stored)
 }
+
+// Whether the word is what some window becomes that has the fields of the column's drive `i`.
+spec fn is_word_for(column: Column, block: [u8], i: Int, word: u64) -> Bool {
+  opaque
+  any window: u64 {
+    has_window(block, column.windows.start(i), column.field_bits, window)
+      and word == word_for(column, window)
+  }
+}
+
+proof fn window_gives_word(column: Column, block: [u8], i: Int, window: u64) {
+  require has_window(block, column.windows.start(i), column.field_bits, window)
+  claim is_word_for(column, block, i, word_for(column, window))
+
+  unfold is_word_for(column, block, i, word_for(column, window))
+}
+
+// Whether the column's first drives have their words, and the Ints that go with those.
+spec fn is_unpacked(column: Column, block: [u8], words: [u64], values: [Int], count: Int) -> Bool {
+  column.start + column.room <= words.size
+    and every i in 0..min(min(count, column.drives.count), column.room) {
+      is_word_for(column, block, i, words[column.start + i]) and every mapping in column.mappings {
+        values.get(mapping.first_value + i) == Reader.new(mapping).value_in(words[column.start + i])
+      }
+    }
+}
+
+// Whether the windows from drive `from` on are waiting in the column's words, if it needs them.
+spec fn is_gathered(column: Column, block: [u8], words: [u64], from: Int) -> Bool {
+  column.shuffles is not none or column.room == 1 or every i in from..column.drives.count {
+    words.get(column.start + i) is some(word) and is_window(block, column.windows.start(i), word)
+  }
+}
+
+spec fn can_unpack(
+  column: Column,
+  readers: [Reader],
+  block: [u8],
+  word_count: Int,
+  value_count: Int,
+) -> Bool {
+  block.size >= piece
+    and column.can_run(:input, block.size)
+    and column.start + column.room <= word_count
+    and column.end_value() <= value_count
+    and are_readers_of(readers, column.mappings)
+}
+
+spec fn are_readers_of(readers: [Reader], mappings: [Mapping]) -> Bool {
+  readers.size == mappings.size
+    and every i in 0..readers.size { readers[i] == Reader.new(mappings[i]) }
+}
+
+// Whether nothing has changed outside `from..to`.
+spec fn is_same_outside<T: Exact>(before: [T], after: [T], from: Int, to: Int) -> Bool {
+  after.size == before.size
+    and every i in 0..after.size { from <= i < to or identical(after[i], before[i]) }
+}
+
+// Whether each of a signal's Ints is what its slot holds.
+spec fn is_in_step(mapping: Mapping, words: [u64], values: [Int]) -> Bool {
+  mapping.slot.start + mapping.slot.drives.count <= words.size
+    and mapping.first_value + mapping.slot.drives.count <= values.size
+    and every i in 0..mapping.slot.drives.count {
+      values[mapping.first_value + i] == Reader.new(mapping).value_in(words[mapping.slot.start + i])
+    }
+}
+
+// Whether each of a signal's Ints is what the block has for that drive.
+spec fn is_from(plan: Plan, mapping: Mapping, block: [u8], values: [Int]) -> Bool {
+  every i in 0..mapping.slot.drives.count {
+    values.get(mapping.first_value + i) is some(stored)
+      and has_value(
+        block,
+        plan.start_of(mapping, mapping.slot.drives.first + i),
+        mapping.signal,
+        widened(mapping.signal, stored),
+      )
+  }
+}
+
+proof fn word_gives_value(column: Column, mapping: Mapping, block: [u8], i: Int, word: u64) {
+  require column.is_laid_out(:input),
+    column.mappings.has(mapping),
+    is_word_for(column, block, i, word)
+
+  spec start = column.windows.start(i)
+  spec value = widened(mapping.signal, Reader.new(mapping).value_in(word))
+  claim has_value(block, start + column.from(mapping), mapping.signal, value)
+
+  unfold is_word_for(column, block, i, word)
+  prove every window: u64 {
+    if has_window(block, start, column.field_bits, window) and word == word_for(column, window) {
+      has_value(block, start + column.from(mapping), mapping.signal, value)
+    }
+  } by {
+    window_gives_value(column, mapping, Reader.new(mapping), block, start, window)
+  }
+}
+
+proof fn column_gives_signal(
+  compiled: Plan,
+  column: Column,
+  mapping: Mapping,
+  block: [u8],
+  words: [u64],
+  values: [Int],
+) {
+  require compiled.is_valid(), compiled.direction is :input, values.size == compiled.value_count
+  require compiled.columns.has(column), column.mappings.has(mapping)
+  require is_unpacked(column, block, words, values, column.room)
+  claim is_in_step(mapping, words, values) and is_from(compiled, mapping, block, values)
+
+  plan.column_has_mapping(compiled, column, mapping)
+  plan.mapping_is_inside(compiled, mapping)
+  prove every i in 0..column.drives.count {
+    has_value(
+      block,
+      column.windows.start(i) + column.from(mapping),
+      mapping.signal,
+      widened(mapping.signal, values[mapping.first_value + i]),
+    )
+  } by {
+    word_gives_value(column, mapping, block, i, words[column.start + i])
+  }
+}
+
+proof fn columns_give_signals(compiled: Plan, block: [u8], words: [u64], values: [Int]) {
+  require compiled.is_valid(), compiled.direction is :input, values.size == compiled.value_count
+  require every column in compiled.columns {
+    is_unpacked(column, block, words, values, column.room)
+  }
+
+  claim every m, mapping in compiled.mappings {
+    is_in_step(mapping, words, values) and is_from(compiled, mapping, block, values)
+  } by {
+    plan.mapping_has_column(compiled, m)
+    if compiled.columns.first_where(it => it.mappings.has(mapping)) is some(column) {
+      column_gives_signal(compiled, column, mapping, block, words, values)
+    }
+  }
+}
+
+// The bytes after the wiring's make no difference.
+proof fn spare_bytes_are_ignored(
+  compiled: Plan,
+  mapping: Mapping,
+  used: [u8],
+  block: [u8],
+  values: [Int],
+) {
+  require compiled.is_valid(),
+    compiled.mappings.has(mapping),
+    is_from(compiled, mapping, used, values)
+
+  spec size = compiled.block_size()
+
+  require size <= min(used.size, block.size), used[..size] == block[..size]
+
+  claim is_from(compiled, mapping, block, values)
+
+  plan.mapping_is_inside(compiled, mapping)
+  bits.same_bytes_have_same_bits(used, block, size)
+}
+
+// A column's safe word has each signal's safe value.
+proof fn safe_word_gives_value(column: Column, mapping: Mapping) {
+  require column.is_laid_out(:input),
+    column.mappings.has(mapping),
+    can_hold(mapping.signal, mapping.signal.safe)
+
+  spec safe = Int.wrap(mapping.signal.safe)
+  claim Reader.new(mapping).value_in(column.safe_word) == safe
+
+  columns.masks_of_slot(column, :input, mapping)
+  safe_value_is_stored(mapping.signal)
+  extended_value_fits(mapping.signal, safe)
+  bits_of_value(Reader.new(mapping), mapping, column.safe_word)
+  bits.same_bits_are_equal(u64.wrap(Reader.new(mapping).value_in(column.safe_word)), u64.wrap(safe))
+}
+
+proof fn safe_value_is_stored(signal: Signal) {
+  require can_hold(signal, signal.safe)
+  claim widened(signal, Int.wrap(signal.safe)) == signal.safe
+}
+
+proof fn safe_values_are_in_step(compiled: Plan, words: [u64], values: [Int]) {
+  require compiled.is_valid(), compiled.direction is :input
+  require words == compiled.safe_words(), values == compiled.safe_values()
+  claim every m, mapping in compiled.mappings { is_in_step(mapping, words, values) } by {
+    plan.mapping_has_column(compiled, m)
+    plan.mapping_is_inside(compiled, mapping)
+    plan.valid_plan_can_run(compiled, compiled.block_size())
+    if compiled.columns.first_where(it => it.mappings.has(mapping)) is some(column) {
+      plan.column_has_mapping(compiled, column, mapping)
+      safe_word_gives_value(column, mapping)
+    }
+  }
+}
+
+// Whether the first signals have the Ints of these words from drive `at` on. Those of earlier
+// drives and of other columns haven't changed.
+spec fn are_stored(
+  column: Column,
+  count: Int,
+  at: Int,
+  words: [u64],
+  before: [Int],
+  after: [Int],
+) -> Bool {
+  count <= column.mappings.size
+    and is_same_outside(before, after, column.first_value(), column.end_value())
+    and (every mapping in column.mappings {
+      every i in 0..at {
+        after.get(mapping.first_value + i) == before.get(mapping.first_value + i)
+      }
+    })
+    and every j in 0..count {
+      every k in 0..words.size {
+        after.get(column.mappings[j].first_value + at + k)
+          == Reader.new(column.mappings[j]).value_in(words[k])
+      }
+    }
+}
+
+proof fn stores_one_more(
+  column: Column,
+  done: Int,
+  at: Int,
+  words: [u64],
+  first: [Int],
+  before: [Int],
+  after: [Int],
+) {
+  require column.has_rows(),
+    0 <= done < column.mappings.size,
+    0 <= at,
+    at + words.size <= column.room
+
+  spec start = column.mappings[done].first_value + at
+
+  require are_stored(column, done, at, words, first, before),
+    is_same_outside(before, after, start, start + words.size)
+  require every k in 0..words.size {
+    after.get(start + k) == Reader.new(column.mappings[done]).value_in(words[k])
+  }
+
+  claim are_stored(column, done + 1, at, words, first, after)
+}
+
+proof fn no_signs_to_extend(column: Column) {
+  require column.is_laid_out(:input), column.sign_bits == 0
+  claim every word: u64 {
+    extend_signs(word, column.sign_bits, column.top_bits) == word
+  }
+
+  prove every mapping in column.mappings { not mapping.is_extended() } by {
+    columns.masks_of_slot(column, :input, mapping)
+    prove not has_bit(column.sign_bits, mapping.slot.offset + (mapping.signal.width - 1))
+  }
+
+  unfold column.is_laid_out(:input)
+  bits.same_bits_are_equal(column.top_bits, 0)
+}
+
+proof fn no_sign_to_read(column: Column, mapping: Mapping) {
+  require column.is_laid_out(:input), column.mappings.has(mapping), column.signs == 0
+  claim Reader.new(mapping).sign_bit == 0
+
+  columns.masks_of_slot(column, :input, mapping)
+  prove not has_bit(column.signs, mapping.slot.offset + (mapping.signal.width - 1))
+}

@@ -109,3 +109,136 @@ spec fn is_extended_by(before: [Mapping], after: [Mapping], group: Int, signals:
     })
     and every signal in signals { is_mapped(after, group, signal) }
 }
+
+// The bit of the block at which one of a signal's drives has it.
+pub spec fn Plan.start_of(self, mapping: Mapping, drive: Int) -> Int {
+  if mapping.group >= @groups.size { return 0 }
+  wiring.start_of(@groups, @direction, mapping.group, mapping.signal, drive)
+}
+
+// What a cycle relies on about all the columns, in a block of this size.
+pub spec fn Plan.can_run(self, block_size: Int) -> Bool {
+  (every column in @columns {
+    column.can_run(@direction, block_size)
+      and has_same_mappings(@mappings, column)
+      and column.start + column.room <= @word_count
+      and column.end_value() <= @value_count
+      and column.drives.first + column.drives.count <= @drive_count
+  })
+    and every j in 0..@columns.size {
+      every i in 0..j { @columns[i].comes_before(@columns[j]) }
+    }
+}
+
+pub proof fn valid_plan_can_run(plan: Plan, block_size: Int) {
+  require plan.is_valid(), 8 * block_size >= plan.block_bits
+  claim plan.can_run(block_size)
+
+  unfold plan.is_valid()
+  prove every column in plan.columns {
+    column.can_run(plan.direction, block_size)
+      and column.end_value() <= plan.value_count
+      and column.drives.first + column.drives.count <= plan.drive_count
+  } by {
+    column_can_run(plan, column, block_size)
+  }
+
+  prove every j in 0..plan.columns.size {
+    every i in 0..j { plan.columns[i].comes_before(plan.columns[j]) }
+  } by {
+    columns_are_in_order(plan, i, j)
+  }
+}
+
+proof fn columns_are_in_order(plan: Plan, i: Int, j: Int) {
+  require plan.is_valid(), 0 <= i < j < plan.columns.size
+  claim plan.columns[i].comes_before(plan.columns[j])
+
+  unfold plan.is_valid()
+  prove every c in i + 1..j + 1 { plan.columns[i].end_mapping <= plan.columns[c].first_mapping }
+  last = plan.mappings[plan.columns[i].end_mapping - 1]
+  prove last == plan.columns[i].mappings[plan.columns[i].mappings.size - 1]
+  column_has_mapping(plan, plan.columns[i], last)
+  prove comes_before(last, plan.mappings[plan.columns[j].first_mapping])
+}
+
+// How a column and one of its mappings are related to the wiring list.
+pub proof fn column_has_mapping(plan: Plan, column: Column, mapping: Mapping) {
+  require plan.is_valid(), plan.columns.has(column), column.mappings.has(mapping)
+  claim plan.mappings.has(mapping) and is_listed(plan.groups, plan.direction, mapping)
+  claim column.is_laid_out(plan.direction) and column.has_room_for(mapping)
+  claim column.room == column.drives.padded_count()
+  claim every i in 0..column.drives.count {
+    column.windows.start(i) + column.from(mapping)
+      == plan.start_of(mapping, column.drives.first + i)
+  }
+
+  unfold plan.is_valid()
+  unfold is_planned(plan.groups, plan.direction, column)
+  columns.masks_of_slot(column, plan.direction, mapping)
+}
+
+// Each mapping is in some column.
+pub proof fn mapping_has_column(plan: Plan, index: Int) {
+  require plan.is_valid(), 0 <= index < plan.mappings.size
+  claim any column in plan.columns { column.mappings.has(plan.mappings[index]) }
+
+  unfold plan.is_valid()
+  prove every c in 0..plan.columns.size + 1 {
+    index >= mappings_before(plan.columns, c)
+      or any column in plan.columns { column.first_mapping <= index < column.end_mapping }
+  }
+
+  prove every column in plan.columns {
+    if column.first_mapping <= index < column.end_mapping {
+      column.mappings[index - column.first_mapping] == plan.mappings[index]
+    }
+  }
+}
+
+// A signal is inside the block, and its drives are among the machine's.
+pub proof fn mapping_is_inside(plan: Plan, mapping: Mapping) {
+  require plan.is_valid(), plan.mappings.has(mapping)
+
+  spec drives = mapping.slot.drives
+  claim is_listed(plan.groups, plan.direction, mapping) and mapping.end_value() <= plan.value_count
+  claim 1 <= mapping.signal.width <= 64 and wiring.can_hold(mapping.signal, mapping.signal.safe)
+  claim drives.first + drives.count <= plan.drive_count
+  claim every drive in drives.first..drives.first + drives.count {
+    0 <= plan.start_of(mapping, drive) <= plan.block_bits - mapping.signal.width
+  }
+
+  unfold plan.is_valid()
+  prove wiring.is_valid_at(plan.groups, mapping.group)
+  wiring.groups_are_in_order(plan.groups, plan.direction, mapping.group + 1, plan.groups.size)
+  wiring.groups_are_in_order(plan.groups, plan.direction, 0, mapping.group)
+}
+
+proof fn column_can_run(plan: Plan, column: Column, block_size: Int) {
+  require plan.is_valid(), 8 * block_size >= plan.block_bits, plan.columns.has(column)
+  claim column.can_run(plan.direction, block_size) and column.end_value() <= plan.value_count
+  claim column.drives.first + column.drives.count <= plan.drive_count
+
+  unfold plan.is_valid()
+  unfold is_planned(plan.groups, plan.direction, column)
+  prove every mapping in column.mappings {
+    column.has_room_for(mapping)
+      and mapping.end_value() <= plan.value_count
+      and column.drives.first + column.drives.count <= plan.drive_count
+      and every i in 0..column.drives.count {
+        column.windows.start(i) + column.from(mapping) + mapping.signal.width <= plan.block_bits
+      }
+  } by {
+    column_has_mapping(plan, column, mapping)
+    mapping_is_inside(plan, mapping)
+  }
+
+  prove column.has_room_for(column.mappings[0])
+  prove column.has_masks() by { unfold column.is_laid_out(plan.direction) }
+  prove column.selection().is_inside(block_size)
+  prove every j in 0..column.mappings.size {
+    column.mappings[j] == plan.mappings[column.first_mapping + j]
+  }
+
+  prove column.has_rows()
+}
