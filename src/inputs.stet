@@ -16,7 +16,13 @@ pub type Input {
   fits_int: Bool,
   // The number of drives, or 0 if the signal doesn't fit an Int, so that `get` tests both at once.
   int_count: Size,
+  mapping: ProofOnly<Mapping>,
 }
+
+// The index of the input's group in the wiring list.
+pub spec fn Input.group(self) -> Int { @mapping.group }
+
+pub spec fn Input.signal(self) -> Signal { @mapping.signal }
 
 // What it takes to read one signal's slot, worked out in advance. The masks are for a value that
 // has been shifted down to bit 0, and an unsigned signal has no sign bit.
@@ -46,11 +52,41 @@ pub type Inputs {
   claim @words.size == @plan.word_count and @values.size == @plan.value_count
   claim every mapping in @plan.mappings { is_in_step(mapping, @words, @values) }
 
+// The wiring list that was compiled.
+pub spec fn Inputs.groups(self) -> [Group] { @plan.groups }
+
+// Whether the input is one that `find` gives for this wiring list.
+pub spec fn Inputs.has(self, input: Input) -> Bool {
+  Mapping { signal, slot, first_value, group } = input.mapping
+  @plan.mappings.has(input.mapping)
+    and group < @groups().size
+    and input.slot == slot
+    and input.first_value == @plan.key_of(first_value)
+    and input.fits_int == (signal.sign is :signed or signal.width < 64)
+    and input.int_count == if input.fits_int { slot.drives.count } else { 0 }
+}
+
+// Whether the input is one of this wiring list's, and the drive is in its group.
+pub spec fn Inputs.has_drive(self, input: Input, drive: Int) -> Bool {
+  @has(input) and wiring.is_in_group(@groups(), input.group(), drive)
+}
+
 pub fn plan_inputs(groups: [Group]) -> Inputs {
   proved require wiring.is_valid(groups)
+  claim result.groups() == groups
+  claim every input: Input, drive: Int {
+    if result.has_drive(input, drive) { result.value(input, drive) == input.signal().safe }
+  }
 
   compiled = Plan(groups, :input)
+  proof plan.mappings_are_listed(compiled)
   proof safe_values_are_in_step(compiled, compiled.safe_words(), compiled.safe_values())
+  prove every mapping in compiled.mappings {
+    widened(mapping.signal, Int.wrap(mapping.signal.safe)) == mapping.signal.safe
+  } by {
+    safe_value_is_stored(mapping.signal)
+  }
+
   Inputs {
     readers: compiled.mappings.map(Reader.new),
     words: compiled.safe_words(),
@@ -61,18 +97,31 @@ pub fn plan_inputs(groups: [Group]) -> Inputs {
 
 // Looks a signal up by name. Do this once, before the first cycle.
 pub fn Inputs.find(self, group: Str, name: Str) -> Input fails UnknownSignal {
-  Mapping { signal, slot, first_value, .. } = @plan.mappings[@plan.find(group, name)]
+  claim if succeeds {
+    @has(result)
+      and wiring.is_named(@groups(), :input, result.group(), result.signal(), group, name)
+  }
+
+  proof plan.mappings_are_listed(@plan)
+  mapping = @plan.mappings[@plan.find(group, name)]
+  Mapping { signal, slot, first_value, .. } = mapping
   fits_int = signal.sign is :signed or signal.width < 64
   Input {
     slot,
     first_value: @plan.key_of(first_value),
     fits_int,
     int_count: if fits_int { slot.drives.count } else { 0 },
+    mapping: proof_only(mapping),
   }
 }
 
 // How many bytes of a block `unpack` reads. It ignores any after those.
-pub fn Inputs.block_size(self) -> Size { @plan.block_size() }
+pub fn Inputs.block_size(self) -> Size {
+  claim result == wiring.block_size(@groups(), :input)
+
+  proof unfold @plan.is_valid()
+  @plan.block_size()
+}
 
 // How many masked shifts it takes to unpack one drive of each group.
 pub fn Inputs.shift_count(self) -> Int { @plan.shift_count() }
@@ -83,6 +132,19 @@ pub simd fn Inputs.unpack(edit self, block: [u8]) fails ShortBlock {
   claim fails == (block.size < (old self).block_size())
   claim if fails { @words == old @words and @values == old @values }
 
+  // Each value is what copying its signal's bits one at a time would give.
+  claim every input: Input, drive: Int {
+    if succeeds and @has_drive(input, drive) {
+      has_value(
+        block,
+        wiring.start_of(@groups(), :input, input.group(), input.signal(), drive),
+        input.signal(),
+        @value(input, drive),
+      )
+    }
+  }
+
+  proof plan.mappings_are_listed(@plan)
   @plan.check_size(block)
 
   // A block that's too short to shuffle is read from a longer copy.
@@ -292,10 +354,19 @@ inline fn extend_signs(word: u64, sign_bits: u64, top_bits: u64) -> u64 {
   (((word ^ sign_bits) | top_bits) -% sign_bits) ^ top_bits
 }
 
+// A drive's value, as each form of `get` returns it.
+pub spec fn Inputs.value(self, input: Input, drive: Int) -> Int {
+  stored = @values.get(input.mapping.first_value + drive - input.slot.drives.first) else 0
+  widened(input.signal(), stored)
+}
+
 // Returns a drive's value from the last block, or the safe value if none has been unpacked yet.
 // The drive has to be in the signal's group. An unsigned 64-bit signal needs `get_wide`.
 pub inline fn Inputs.get(self, input: Input, drive: Int) -> Int {
   claim never allocates
+  claim if @has(input) { @has_drive(input, drive) and result == @value(input, drive) }
+
+  proof plan.mappings_are_listed(@plan)
 
   // A drive before the first wraps to a huge number.
   at = u64.wrap(drive -% input.slot.drives.first)
@@ -312,7 +383,9 @@ const needs_wide = "an unsigned 64-bit signal doesn't fit an Int, so read it wit
 pub fn Inputs.get_wide(self, input: Input, drive: Int) -> i128 {
   require @slot(input).drives.has(drive)
   claim never allocates
+  claim if @has(input) { @has_drive(input, drive) and result == @value(input, drive) }
 
+  proof plan.mappings_are_listed(@plan)
   value = @values[@plan.index_of(input.first_value) + (drive - input.slot.drives.first)]
   if input.fits_int { i128(value) } else { i128(u64.wrap(value)) }
 }
@@ -322,6 +395,9 @@ pub fn Inputs.get_wide(self, input: Input, drive: Int) -> i128 {
 pub inline fn Inputs.get_all(self, input: Input, edit values: [Int]) {
   require values.size == @slot(input).drives.count
   claim never allocates
+  claim if @has(input) {
+    every i, value in values { value == @value(input, @slot(input).drives.first + i) }
+  }
 
   if not input.fits_int { panic(needs_wide) }
   values.copy_from(@values[@plan.index_of(input.first_value)..][..values.size])
@@ -333,6 +409,25 @@ pub fn Inputs.aligned(self) -> [u64] { @words }
 
 // Says where a signal is in `aligned`, and which drives have it.
 pub inline fn Inputs.slot(self, input: Input) -> Slot {
+  claim every drive: Int {
+    if @has(input) { result.drives.has(drive) == @has_drive(input, drive) }
+  }
+
+  // The slot has the same value as `get` returns.
+  claim every drive: Int {
+    if @has_drive(input, drive) {
+      every k in 0..result.bits {
+        has_bit(@aligned()[result.word(drive)], result.offset + k)
+          == has_bit(u64.wrap(@value(input, drive)), k)
+      }
+    }
+  } by {
+    word = @words[result.word(drive)]
+    bits_of_value(Reader.new(input.mapping), input.mapping, word)
+    prove u64.wrap(@value(input, drive)) == u64.wrap(Reader.new(input.mapping).value_in(word))
+  }
+
+  proof plan.mappings_are_listed(@plan)
   first = @plan.index_of(input.first_value)
   if not 0 <= first <= @values.size - input.slot.drives.count { wrong_mapper() }
   input.slot

@@ -215,6 +215,20 @@ fn count_that_fit(signals: [Signal], origin: Int) -> Size {
 
 // Returns the index of a signal's mapping.
 pub fn Plan.find(self, group: Str, name: Str) -> Size fails UnknownSignal {
+  proved require @is_valid()
+  claim if succeeds {
+    result < @mappings.size
+      and wiring.is_named(
+        @groups,
+        @direction,
+        @mappings[result].group,
+        @mappings[result].signal,
+        group,
+        name,
+      )
+  }
+
+  proof unfold @is_valid()
   at = @by_name.partition_point(index => @name_of(index) < (group, name))
   if @by_name.get(at) is some(index) and @name_of(index) == (group, name) { return index }
 

@@ -254,6 +254,30 @@ pub spec fn can_hold(signal: Signal, value: Int) -> Bool {
   if signal.sign is :signed { -values <= 2 * value < values } else { 0 <= value < values }
 }
 
+pub spec fn is_in_group(groups: [Group], group: Int, drive: Int) -> Bool {
+  first_drive(groups, group) <= drive < first_drive(groups, group + 1)
+}
+
+// How many bytes it takes to hold all the frames.
+pub spec fn block_size(groups: [Group], direction: Direction) -> Int {
+  (first_bit(groups, groups.size, direction) + 7) / 8
+}
+
+// Whether this is the signal that the wiring list has by these names.
+pub spec fn is_named(
+  groups: [Group],
+  direction: Direction,
+  group: Int,
+  signal: Signal,
+  group_name: Str,
+  name: Str,
+) -> Bool {
+  0 <= group < groups.size
+    and groups[group].name == group_name
+    and groups[group].frame(direction).signals.has(signal)
+    and signal.name == name
+}
+
 // The bit of the block at which a signal starts, for one of its group's drives.
 pub spec fn start_of(
   groups: [Group],

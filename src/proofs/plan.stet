@@ -242,3 +242,22 @@ proof fn column_can_run(plan: Plan, column: Column, block_size: Int) {
 
   prove column.has_rows()
 }
+
+pub proof fn mappings_are_listed(plan: Plan) {
+  require plan.is_valid()
+  claim plan.drive_count <= max_size
+    and plan.block_bits <= max_size
+    and plan.value_count <= max_size
+  claim every mapping in plan.mappings {
+    is_listed(plan.groups, plan.direction, mapping)
+      and mapping.end_value() <= plan.value_count
+      and wiring.can_hold(mapping.signal, mapping.signal.safe)
+      and mapping.slot.drives.first + mapping.slot.drives.count
+        == first_drive(plan.groups, mapping.group + 1)
+      and mapping.slot.drives.first + mapping.slot.drives.count <= plan.drive_count
+  } by {
+    mapping_is_inside(plan, mapping)
+  }
+
+  unfold plan.is_valid()
+}
