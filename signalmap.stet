@@ -33,7 +33,9 @@ pub data Mapper { inputs: Inputs, outputs: Outputs }
 // Checks a wiring list and builds its plans. The groups are in the order of their frames.
 pub fn compile(groups: [Group]) -> Mapper fails WiringError {
   claim succeeds == wiring.is_valid(groups)
-  claim if succeeds { result.inputs.groups() == groups }
+  claim if succeeds {
+    result.inputs.groups() == groups and result.outputs.groups() == groups
+  }
 
   wiring.check(groups)
   Mapper { inputs: inputs.plan_inputs(groups), outputs: outputs.plan_outputs(groups) }

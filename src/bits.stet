@@ -86,3 +86,9 @@ pub proof fn same_bits_are_equal(a: u64, b: u64) {
   require every k in 0..64 { has_bit(a, k) == has_bit(b, k) }
   claim a == b by bits
 }
+
+// Whether nothing has changed outside `from..to`.
+pub spec fn is_same_outside<T: Exact>(before: [T], after: [T], from: Int, to: Int) -> Bool {
+  after.size == before.size
+    and every i in 0..after.size { from <= i < to or identical(after[i], before[i]) }
+}

@@ -2,7 +2,7 @@
 
 part proofs/inputs
 
-import ./bits { has_window, is_window }
+import ./bits { has_window, is_same_outside, is_window }
 import ./columns { Column, Mapping, Offset, Slot, SlotBits, low_bits, shifted }
 import ./plan { Key, Plan, ShortBlock, UnknownSignal, most_at_once, wrong_mapper }
 import ./shuffles { lanes, piece }

@@ -1,9 +1,12 @@
 // Packs the controller's aligned values into the block that's sent to the drives.
 
+part proofs/outputs
+
+import ./bits { is_same_outside }
 import ./columns { Column, Drives, Mapping, Offset, low_bits }
 import ./plan { Key, Plan, ShortBlock, UnknownSignal, most_at_once, wrong_mapper }
 import ./shuffles { lanes, piece }
-import ./wiring { Group }
+import ./wiring { Group, Signal, can_hold }
 
 // One output signal of a group of drives. Using it with a different wiring list panics.
 pub type Output { key: Key }
@@ -31,8 +34,10 @@ type Writer {
 }
 
 fn Writer.new(mapping: Mapping) -> Writer {
+  proved require 1 <= mapping.signal.width <= 64
+
   Mapping { signal, slot, first_value, .. } = mapping
-  wide_count = if signal.safe > Int.max_value() { slot.drives.count } else { 0 }
+  wide_count = if safe_excess(signal) != 0 { slot.drives.count } else { 0 }
   Writer {
     drives: slot.drives,
     first_value,
@@ -56,16 +61,89 @@ pub type Outputs {
   // For each drive, all ones if it's faulty and otherwise zero. It's padded for the last vector.
   faults: List<i8>,
 }
+  claim @plan.is_valid()
+    and @plan.direction is :output
+    and are_writers_of(@writers, @plan.mappings, @excess)
+  claim @values.size == @plan.value_count and @excess.size == @plan.value_count
+  claim @faults.size == @plan.drive_count + lanes and every fault in @faults { fault is 0 | -1 }
+  claim every method { identical(@plan, old @plan) }
+
+// The wiring list that was compiled.
+pub spec fn Outputs.groups(self) -> [Group] { @plan.groups }
+
+// Whether the output is one that `find` gives for this wiring list.
+pub spec fn Outputs.has(self, output: Output) -> Bool {
+  0 <= @plan.index_of(output.key) < @plan.mappings.size and @mapping(output).group < @groups().size
+}
+
+spec fn Outputs.mapping(self, output: Output) -> Mapping {
+  require 0 <= @plan.index_of(output.key) < @plan.mappings.size
+
+  @plan.mappings[@plan.index_of(output.key)]
+}
+
+// The index of the output's group in the wiring list.
+pub spec fn Outputs.group(self, output: Output) -> Int {
+  require @has(output)
+
+  @mapping(output).group
+}
+
+pub spec fn Outputs.signal(self, output: Output) -> Signal {
+  require @has(output)
+
+  @mapping(output).signal
+}
+
+// Whether the output is one of this wiring list's, and the drive is in its group.
+pub spec fn Outputs.has_drive(self, output: Output, drive: Int) -> Bool {
+  @has(output) and wiring.is_in_group(@groups(), @group(output), drive)
+}
+
+// The value that was last set for a drive, whether or not it fits.
+pub spec fn Outputs.value(self, output: Output, drive: Int) -> Int {
+  require @has(output)
+
+  @stored(@mapping(output).first_value + drive - @mapping(output).slot.drives.first)
+}
+
+spec fn Outputs.stored(self, index: Int) -> Int {
+  joined(@values.get(index) else 0, @excess.get(index) else 0)
+}
+
+// Whether all the values and faults are as they were, apart from one output's on some drives.
+spec fn Outputs.only_changed(self, before: Outputs, output: Output, from: Int, to: Int) -> Bool {
+  @faults == before.faults and every other: Output, drive: Int {
+    if @has_drive(other, drive) and not (other == output and from <= drive < to) {
+      before.has(other) and @value(other, drive) == before.value(other, drive)
+    }
+  }
+}
 
 pub fn plan_outputs(groups: [Group]) -> Outputs {
   proved require wiring.is_valid(groups)
+  claim result.groups() == groups
+  claim every drive in 0..result.drive_count() { not result.is_faulty(drive) }
+  claim every output: Output, drive: Int {
+    if result.has_drive(output, drive) { result.value(output, drive) == result.signal(output).safe }
+  }
 
   compiled = Plan(groups, :output)
-  writers = compiled.mappings.map(Writer.new)
-  var excess = List.filled(compiled.value_count, 0)
-  for writer in writers { excess[writer.first_value..][..writer.wide_count].fill(-1) }
+  proof plan.mappings_are_listed(compiled)
+  prove every mapping in compiled.mappings {
+    joined(Int.wrap(mapping.signal.safe), safe_excess(mapping.signal)) == mapping.signal.safe
+  } by {
+    safe_value_joins(mapping.signal)
+  }
+
+  excess = safe_excesses(compiled)
+  prove every mapping in compiled.mappings { Writer.new(mapping).is_for(mapping, excess) } by {
+    row = excess[mapping.first_value..mapping.first_value + mapping.slot.drives.count]
+    prove every it in row { it == safe_excess(mapping.signal) }
+  }
+
   Outputs {
-    writers,
+    writers: compiled.mappings.map(Writer.new),
     values: compiled.safe_values(),
     excess,
     faults: List.filled(compiled.drive_count + lanes, i8(0)),
@@ -73,8 +151,40 @@ pub fn plan_outputs(groups: [Group]) -> Outputs {
   }
 }
 
+fn safe_excess(signal: Signal) -> Int {
+  if signal.safe > Int.max_value() { -1 } else { 0 }
+}
+
+fn safe_excesses(compiled: Plan) -> List<Int> {
+  proved require compiled.is_valid()
+  claim result.size == compiled.value_count
+  claim every mapping in compiled.mappings {
+    every i in mapping.first_value..mapping.end_value() {
+      result.get(i) == safe_excess(mapping.signal)
+    }
+  }
+
+  proof plan.mappings_are_listed(compiled)
+  proof plan.mappings_are_apart(compiled)
+  var excess = List.filled(compiled.value_count, 0)
+  for m, mapping in compiled.mappings {
+    invariant every done in compiled.mappings[..m] {
+      every i in done.first_value..done.end_value() { excess.get(i) == safe_excess(done.signal) }
+    }
+
+    excess[mapping.first_value..][..mapping.slot.drives.room()].fill(safe_excess(mapping.signal))
+  }
+
+  excess
+}
+
 // Looks a signal up by name. Do this once, before the first cycle.
 pub fn Outputs.find(self, group: Str, name: Str) -> Output fails UnknownSignal {
+  claim if succeeds {
+    @has(result)
+      and wiring.is_named(@groups(), :output, @group(result), @signal(result), group, name)
+  }
+
   Output { key: @plan.key_of(@plan.find(group, name)) }
 }
 
@@ -85,7 +195,12 @@ inline fn Outputs.index_of(self, output: Output) -> Size {
 }
 
 // How many bytes of a block `pack` needs. It leaves any after those alone.
-pub fn Outputs.block_size(self) -> Size { @plan.block_size() }
+pub fn Outputs.block_size(self) -> Size {
+  claim result == wiring.block_size(@groups(), :output)
+
+  proof unfold @plan.is_valid()
+  @plan.block_size()
+}
 
 // How many masked shifts it takes to pack one drive of each group.
 pub fn Outputs.shift_count(self) -> Int { @plan.shift_count() }
@@ -95,7 +210,11 @@ pub fn Outputs.shift_count(self) -> Int { @plan.shift_count() }
 // isn't a failure, since one bad value mustn't keep the other drives from getting theirs.
 pub inline fn Outputs.set(edit self, output: Output, drive: Int, value: Int) {
   claim never allocates
+  claim @has_drive(output, drive) and @value(output, drive) == value
+  claim @only_changed(old self, output, drive, drive + 1)
 
+  proof plan.mappings_are_listed(@plan)
+  proof plan.mappings_are_apart(@plan)
   writer = @writers[@index_of(output)]
   at = u64.wrap(drive -% writer.drives.first)  // A drive before the first wraps to a huge number.
   if at < u64(writer.quick_count) {
@@ -110,7 +229,12 @@ pub inline fn Outputs.set(edit self, output: Output, drive: Int, value: Int) {
 pub simd fn Outputs.set_wide(edit self, output: Output, drive: Int, value: i128) {
   require @drives(output).has(drive)
   claim never allocates
+  claim @has_drive(output, drive) and @value(output, drive) == value
+  claim @only_changed(old self, output, drive, drive + 1)
 
+  proof plan.mappings_are_listed(@plan)
+  proof plan.mappings_are_apart(@plan)
+  proof halves_join(value)
   edit writer = @writers[@index_of(output)]
   index = writer.first_value + (drive - writer.drives.first)
   @values[index] = Int.wrap(value)
@@ -120,6 +244,14 @@ pub simd fn Outputs.set_wide(edit self, output: Output, drive: Int, value: i128)
     writer.quick_count = if writer.wide_count == 0 { writer.drives.count } else { 0 }
     @excess[index] = excess
   }
+
+  proof other_writers_are_kept(
+    @plan,
+    @plan.index_of(output.key),
+    old @writers,
+    old @excess,
+    @excess,
+  )
 }
 
 // The same as `set`, for all the drives of the signal's group at once, which is several times
@@ -127,7 +259,12 @@ pub simd fn Outputs.set_wide(edit self, output: Output, drive: Int, value: i128)
 pub inline fn Outputs.set_all(edit self, output: Output, values: [Int]) {
   require values.size == @drives(output).count
   claim never allocates
+  claim @has(output)
+    and every i, value in values { @value(output, @drives(output).first + i) == value }
+  claim @only_changed(old self, output, 0, @drive_count())
 
+  proof plan.mappings_are_listed(@plan)
+  proof plan.mappings_are_apart(@plan)
   edit writer = @writers[@index_of(output)]
   end = writer.first_value + values.size
   @values[writer.first_value..end].copy_from(values)
@@ -136,16 +273,34 @@ pub inline fn Outputs.set_all(edit self, output: Output, values: [Int]) {
     writer.wide_count = 0
     writer.quick_count = values.size
   }
+
+  proof other_writers_are_kept(
+    @plan,
+    @plan.index_of(output.key),
+    old @writers,
+    old @excess,
+    @excess,
+  )
 }
 
 // Says which drives have a signal.
-pub fn Outputs.drives(self, output: Output) -> Drives { @writers[@index_of(output)].drives }
+pub fn Outputs.drives(self, output: Output) -> Drives {
+  claim every drive: Int { result.has(drive) == @has_drive(output, drive) }
+
+  proof plan.mappings_are_listed(@plan)
+  @writers[@index_of(output)].drives
+}
 
 // Marks a drive as faulty, or clears the mark. While it's faulty, it's sent only safe values. Its
 // own values are kept, and are sent again once the mark is cleared.
 pub fn Outputs.set_faulty(edit self, drive: Int, is_faulty: Bool) {
   require 0 <= drive < @drive_count()
   claim never allocates
+  claim every other in 0..@drive_count() {
+    @is_faulty(other) == if other == drive { is_faulty } else { (old self).is_faulty(other) }
+  }
+
+  claim @values == old @values and @excess == old @excess
 
   @faults[drive] = if is_faulty { -1 } else { 0 }
 }
@@ -157,7 +312,12 @@ pub fn Outputs.is_faulty(self, drive: Int) -> Bool {
 }
 
 // How many drives there are in all the groups.
-pub fn Outputs.drive_count(self) -> Size { @faults.size - lanes }
+pub fn Outputs.drive_count(self) -> Size {
+  claim result == wiring.first_drive(@groups(), @groups().size)
+
+  proof unfold @plan.is_valid()
+  @faults.size - lanes
+}
 
 // Writes every output into a block, and leaves its other bits alone. Returns how many outputs are
 // too large, which `too_large` lists. If the block is too short, it isn't changed.
@@ -281,7 +441,11 @@ fn Outputs.check_words(self, column: Column, at: Size, edit words: [u64]) -> Int
 }
 
 fn Outputs.value_at(self, index: Size) -> i128 {
-  i128(@values[index]) ^ (i128(@excess[index]) << 64)
+  claim result == @stored(index)
+
+  (low, excess) = (@values[index], @excess[index])
+  proof unfold joined(low, excess)
+  (i128(excess ^ (low >> 63)) << 64) + u64.wrap(low)
 }
 
 // Lists the outputs whose latest value is too large, in the order of their bits in the block.

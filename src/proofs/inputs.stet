@@ -231,12 +231,6 @@ spec fn are_readers_of(readers: [Reader], mappings: [Mapping]) -> Bool {
     and every i in 0..readers.size { readers[i] == Reader.new(mappings[i]) }
 }
 
-// Whether nothing has changed outside `from..to`.
-spec fn is_same_outside<T: Exact>(before: [T], after: [T], from: Int, to: Int) -> Bool {
-  after.size == before.size
-    and every i in 0..after.size { from <= i < to or identical(after[i], before[i]) }
-}
-
 // Whether each of a signal's Ints is what its slot holds.
 spec fn is_in_step(mapping: Mapping, words: [u64], values: [Int]) -> Bool {
   mapping.slot.start + mapping.slot.drives.count <= words.size

@@ -261,3 +261,12 @@ pub proof fn mappings_are_listed(plan: Plan) {
 
   unfold plan.is_valid()
 }
+
+pub proof fn mappings_are_apart(plan: Plan) {
+  require plan.is_valid()
+  claim every j in 0..plan.mappings.size {
+    every i in 0..j { comes_before(plan.mappings[i], plan.mappings[j]) }
+  }
+
+  unfold plan.is_valid()
+}
