@@ -63,6 +63,15 @@ pub proof fn bits_of_load(block: [u8], at: Int) {
   claim every k in 0..64 { has_bit(block.load_le64(at), k) == bit_at(block, 8 * at + k) }
 }
 
+pub proof fn bits_of_stored(block: [u8], at: Int, word: u64) {
+  require has_le64(block, at, word)
+  claim every k in 0..64 { has_bit(word, k) == bit_at(block, 8 * at + k) }
+
+  prove block.load_le64(at) == word
+
+  bits_of_load(block, at)
+}
+
 pub proof fn bits_of_byte(block: [u8], at: Int) {
   require 0 <= at < block.size
   claim every k in 0..8 { has_bit(block[at], k) == bit_at(block, 8 * at + k) }

@@ -8,7 +8,7 @@
 
 part proofs/shuffles
 
-import ./bits { bit_at, has_window }
+import ./bits { bit_at, has_reached, has_window, is_same_outside, moves_toward }
 import ./windows { Windows }
 import ./wiring { max_size }
 
@@ -249,59 +249,210 @@ inline fn Shuffle.pick(self, block: [u8], start: Size, edit picked: [u8; piece])
 // Both n and `at` are multiples of eight, and only the last row can have fewer than eight windows.
 pub inline fn Shuffles.write<n>(self, windows: [u64; n], at: Index, count: Size, edit block: [u8]) {
   require block.size >= piece, n - lanes < count <= n
+  proved require @can_write(), @selection.is_inside(block.size)
+  proved require at % lanes == 0, at + count <= @selection.count
+  claim every goal: List<u8> {
+    if goal.size == block.size and @selection.is_in(goal, at, count, windows) {
+      moves_toward(goal, old block, block) and every i in 0..count {
+        has_reached(goal, block, @selection.windows.start(at + i), @selection.mask)
+      }
+    }
+  } by {
+    prove every i in 0..count {
+      if @has_written(goal, block, at, count, @list.size) {
+        has_reached(goal, block, @selection.windows.start(at + i), @selection.mask)
+      }
+    } by {
+      writes_whole_window(self, goal, block, at, count, i)
+    }
+  }
+
+  prove @has_layout() and every shuffle in @list { shuffle.only_writes(@selection) } by {
+    unfold @can_write()
+  }
 
   var sources = [[u8(0); piece]; n / lanes]
   for row in 0..n / lanes {
-    for k in 0..lanes {
-      sources[row].store_le64(8 * k, windows[lanes * row + k].rotate_left(@phases[k]))
-    }
+    invariant every done in 0..row { @is_lined_up(windows, done, sources[done]) }
+
+    @line_up<n>(windows, row, edit sources[row])
   }
 
-  last_start = block.size - piece
-  skipped = at / lanes * @row_size
-  bytes_in_last = u8(8 * (count + lanes - n))
-  for shuffle in @list {
-    var masks = [[u8(0); piece]; n / lanes], picked = [[u8(0); piece]; n / lanes]
-    for row in 0..n / lanes {
-      for k in 0..piece {
-        picked[row][k] = sources[row][Int(shuffle.picks[k] & 63)]
-        is_present = row < n / lanes - 1 or shuffle.picks[k] < bytes_in_last
-        masks[row][k] = if is_present { shuffle.masks[k] } else { 0 }
+  for done, shuffle in @list {
+    invariant every goal: List<u8> {
+      if goal.size == block.size and @selection.is_in(goal, at, count, windows) {
+        moves_toward(goal, old block, block) and @has_written(goal, block, at, count, done)
       }
     }
 
-    first = shuffle.start + skipped
-    if first + (n / lanes - 1) * @row_size <= last_start {
-      // The pieces may overlap, and a load stalls on part of a recent store. So load them all
-      // first.
-      var merged = [[u8(0); piece]; n / lanes]
-      for row in 0..n / lanes {
-        bytes = block[first + row * @row_size..][..piece]
-        for k in 0..piece {
-          merged[row][k] = (bytes[k] & ~masks[row][k]) | (picked[row][k] & masks[row][k])
-        }
+    var masks = [[u8(0); piece]; n / lanes], picked = [[u8(0); piece]; n / lanes]
+    for row in 0..n / lanes {
+      invariant every r in 0..row {
+        shuffle.is_applied(sources[r], count - lanes * r, picked[r], masks[r])
       }
 
-      for row in 0..n / lanes {
-        edit bytes = block[first + row * @row_size..][..piece]
-        for k in 0..piece { bytes[k] = merged[row][k] }
-      }
-    } else {
-      // A piece that would pass the end of the block is moved back, and its bytes are moved on.
-      for row in 0..n / lanes {
-        wanted = first + row * @row_size
-        start = min(wanted, last_start)
-        back = u8.wrap(wanted - start)
-        var moved = [u8(0); piece], mask = [u8(0); piece]
-        for k in 0..piece {
-          from = Int((u8(k) -% back) & 63)
-          moved[k] = picked[row][from]
-          mask[k] = masks[row][from]
-        }
+      shuffle.apply(
+        sources[row],
+        row == n / lanes - 1,
+        count - lanes * row,
+        edit picked[row],
+        edit masks[row],
+      )
+    }
 
-        edit bytes = block[start..start + piece]
-        for k in 0..piece { bytes[k] = (bytes[k] & ~mask[k]) | (moved[k] & mask[k]) }
+    first = shuffle.start + at / lanes * @row_size
+    proof pieces_are_right(self, shuffle, at, count, windows, sources, picked, masks, block.size)
+    spec before = block
+    merge_pieces<n / lanes>(picked, masks, first, @row_size, edit block)
+    prove every goal: List<u8> {
+      if goal.size == block.size and @selection.is_in(goal, at, count, windows) {
+        moves_toward(goal, old block, block) and @has_written(goal, block, at, count, done + 1)
       }
+    } by {
+      prove moves_toward(goal, before, block)
+      writes_one_more(self, done, at, count, sources, picked, masks, goal, before, block)
     }
   }
 }
+
+// Stores a row of windows as bytes that are lined up with the block's.
+inline fn Shuffles.line_up<n>(self, windows: [u64; n], row: Size, edit source: [u8; piece]) {
+  require row < n / lanes
+  claim @is_lined_up(windows, row, source)
+
+  for k in 0..lanes {
+    invariant every j in 0..k {
+      has_le64(source, 8 * j, windows[lanes * row + j].rotate_left(@phases[j]))
+    }
+
+    source.store_le64(8 * k, windows[lanes * row + k].rotate_left(@phases[k]))
+  }
+}
+
+// Shuffles a row's bytes into a piece. Only the last row can be missing some of its windows.
+inline fn Shuffle.apply(
+  self,
+  source: [u8; piece],
+  is_last: Bool,
+  count: Int,
+  edit picked: [u8; piece],
+  edit masks: [u8; piece],
+) {
+  proved require if is_last { 0 < count <= lanes } else { count >= lanes }
+  proved require every k in 0..piece { @masks[k] == 0 or @picks[k] < piece }
+  claim @is_applied(source, count, picked, masks)
+
+  for k in 0..piece {
+    picked[k] = source[Int(@picks[k] & 63)]
+    is_present = not is_last or @picks[k] < u8.wrap(8 * count)
+    masks[k] = if is_present { @masks[k] } else { 0 }
+  }
+}
+
+// Puts the masked bits of each row's piece in the block. The first piece is at byte `first`.
+inline fn merge_pieces<rows>(
+  picked: [[u8; piece]; rows],
+  masks: [[u8; piece]; rows],
+  first: Size,
+  row_size: RowSize,
+  edit block: [u8],
+) {
+  require block.size >= piece
+  proved require every row in 0..rows {
+    stays_in_row(masks[row], first + row * row_size, row_size, block.size)
+  }
+
+  claim are_merged(old block, block, first, row_size, picked, masks, rows)
+
+  if first + (rows - 1) * row_size <= block.size - piece {
+    // The pieces may overlap, and a load stalls on part of a recent store. So load them all first.
+    var merged = [[u8(0); piece]; rows]
+    for row in 0..rows {
+      invariant every r in 0..row {
+        is_prepared(block, first + r * row_size, picked[r], masks[r], merged[r])
+      }
+
+      merge_piece(block, first + row * row_size, picked[row], masks[row], edit merged[row])
+    }
+
+    for row in 0..rows {
+      invariant are_merged(old block, block, first, row_size, picked, masks, row)
+      invariant is_same_outside(old block, block, 0, first + row * row_size)
+
+      spec before = block
+      start = first + row * row_size
+      store_piece(merged[row], start, edit block)
+      proof stores_prepared(
+        old block,
+        before,
+        block,
+        start,
+        row_size,
+        picked[row],
+        masks[row],
+        merged[row],
+      )
+      proof merges_one_more(old block, before, block, first, row_size, picked, masks, row)
+    }
+  } else {
+    for row in 0..rows {
+      invariant are_merged(old block, block, first, row_size, picked, masks, row)
+
+      spec before = block
+      merge_near_end(picked[row], masks[row], first + row * row_size, edit block)
+      proof merges_one_more(old block, before, block, first, row_size, picked, masks, row)
+    }
+  }
+}
+
+inline fn merge_piece(
+  block: [u8],
+  start: Size,
+  picked: [u8; piece],
+  masks: [u8; piece],
+  edit merged: [u8; piece],
+) {
+  proved require start + piece <= block.size
+  claim is_prepared(block, start, picked, masks, merged)
+
+  bytes = block[start..][..piece]
+  for k in 0..piece { merged[k] = merge(bytes[k], picked[k], masks[k]) }
+}
+
+inline fn store_piece(bytes: [u8; piece], start: Size, edit block: [u8]) {
+  proved require start + piece <= block.size
+  claim is_stored(old block, block, start, bytes)
+
+  edit place = block[start..][..piece]
+  for k in 0..piece { place[k] = bytes[k] }
+}
+
+// A piece that would pass the end of the block is moved back, and its bytes are moved on.
+inline fn merge_near_end(picked: [u8; piece], masks: [u8; piece], wanted: Size, edit block: [u8]) {
+  require block.size >= piece
+  proved require every k in 0..piece { masks[k] == 0 or wanted + k < block.size }
+  claim is_merged(old block, block, wanted, picked, masks)
+
+  start = min(wanted, block.size - piece)
+  back = u8.wrap(wanted - start)
+  var moved = [u8(0); piece], mask = [u8(0); piece]
+  for k in 0..piece {
+    invariant every j in 0..k {
+      if start + j < wanted {
+        mask[j] == 0
+      } else {
+        mask[j] == masks[start + j - wanted] and moved[j] == picked[start + j - wanted]
+      }
+    }
+
+    from = Int((u8(k) -% back) & 63)
+    prove from == (k + start - wanted).floor_mod(64)
+    moved[k] = picked[from]
+    mask[k] = masks[from]
+  }
+
+  edit bytes = block[start..start + piece]
+  for k in 0..piece { bytes[k] = merge(bytes[k], moved[k], mask[k]) }
+}
+
+inline fn merge(kept: u8, picked: u8, mask: u8) -> u8 { (kept & ~mask) | (picked & mask) }
