@@ -3,7 +3,7 @@
 
 part proofs/columns
 
-import ./bits
+import ./bits { bit_at, has_window }
 import ./shuffles { Selection, Shuffles, lanes, longest_frame }
 import ./windows { Windows }
 import ./wiring { Direction, Signal, max_size }
@@ -191,7 +191,7 @@ fn set_bit(edit word: u64, bit: Offset) {
 }
 
 // Sets the bits of the value in the slot.
-pub inline fn Slot.added_to(self, word: u64, value: u64) -> u64 {
+inline fn Slot.added_to(self, word: u64, value: u64) -> u64 {
   claim every k in 0..64 {
     has_bit(result, k) == (has_bit(word, k) or (@has_bit(k) and has_bit(value, k - @offset)))
   }
@@ -204,6 +204,21 @@ pub inline fn Slot.added_to(self, word: u64, value: u64) -> u64 {
   }
 
   word | ((value & low_bits(@bits)) <<% @offset)
+}
+
+// Puts a value in the slot, in place of what it had.
+pub inline fn Slot.replace(self, edit word: u64, value: u64) {
+  claim @is_replaced(old word, word, value)
+
+  proof bits_of_mask(@bits, @offset)
+  proof bits.bits_of_logic(word, low_bits(@bits) <<% @offset)
+  word = @added_to(word & ~(low_bits(@bits) <<% @offset), value)
+}
+
+pub spec fn Slot.is_replaced(self, before: u64, after: u64, value: u64) -> Bool {
+  every k in 0..64 {
+    has_bit(after, k) == if @has_bit(k) { has_bit(value, k - @offset) } else { has_bit(before, k) }
+  }
 }
 
 // Signals that move by the same distance share one shift.

@@ -1,6 +1,6 @@
 // Packs the controller's aligned values into the block that's sent to the drives.
 
-part proofs/outputs
+part proofs/outputs, proofs/words
 
 import ./bits { is_same_outside }
 import ./columns { Column, Drives, Mapping, Offset, low_bits }
@@ -353,18 +353,8 @@ pub simd fn Outputs.pack(edit self, edit block: [u8]) -> Int fails ShortBlock {
 
 // Packs a column that has one drive, and returns how many of its values don't fit.
 inline fn Outputs.pack_one(self, column: Column, edit block: [u8]) -> Int {
-  var word = [column.signs], doubt = u64(0), misfits = 0
-  for writer in @writers[column.first_mapping..column.end_mapping] {
-    raised = writer.raised(@values[writer.first_value])
-    word[0] ^= raised <<% writer.offset
-    doubt |= (raised & writer.outside) | u64(writer.wide_count)
-  }
-
-  if doubt != 0 {
-    word[0] = column.safe_word
-    misfits = @check_words(column, 0, edit word)
-  }
-
+  var word = [u64(0)]
+  misfits = @fill_one(column, edit word)
   if @faults[column.drives.first] != 0 { word[0] = column.safe_word }
   column.windows.write_first(column.shift<1>(word)[0], column.field_bits, edit block)
   misfits
@@ -374,32 +364,8 @@ inline fn Outputs.pack_one(self, column: Column, edit block: [u8]) -> Int {
 inline fn Outputs.pack_drives<n>(self, column: Column, at: Size, edit block: [u8]) -> Int {
   count = min(n, column.drives.count - at)
 
-  // Put each value in its slot, supposing that they all fit. A raised value is the field's bits,
-  // with its sign bit flipped, so each word starts with the bits that flip those back.
-  var word = [column.signs; n], spilled = [u64(0); lanes], wide_count = 0
-  for writer in @writers[column.first_mapping..column.end_mapping] {
-    row = @values[writer.first_value + at..writer.first_value + at + n]
-    var raised = [u64(0); n], seen = [u64(0); lanes]
-    for k in 0..n { raised[k] = writer.raised(row[k]) }
-    for k in 0..n { word[k] ^= raised[k] <<% writer.offset }
-    for r in 0..n / lanes {
-      for k in 0..lanes { seen[k] |= raised[lanes * r + k] }
-    }
-
-    for k in 0..lanes { spilled[k] |= seen[k] & writer.outside }
-    wide_count |= writer.wide_count
-  }
-
-  var any_spilled = u8(0), misfits = 0
-  for k in 0..lanes {
-    any_spilled |= if spilled[k] != 0 { u8(1) << k } else { 0 }
-  }
-
-  if any_spilled != 0 or wide_count != 0 {
-    var checked = [column.safe_word; n]
-    misfits = @check_words(column, at, edit checked[..count])
-    for k in 0..n { word[k] = checked[k] }
-  }
+  var word = [u64(0); n]
+  misfits = @fill_words<n>(column, at, count, edit word)
 
   // A faulty drive's word is swapped without a branch, so a fault doesn't change a cycle's time.
   faults = @faults[column.drives.first + at..column.drives.first + at + n]
@@ -420,20 +386,155 @@ inline fn Outputs.pack_drives<n>(self, column: Column, at: Size, edit block: [u8
   misfits
 }
 
+// The same as `fill_words`, for a column that has one drive.
+inline fn Outputs.fill_one(self, column: Column, edit word: [u64; 1]) -> Int {
+  proved require @has_column(column), column.drives.count == 1
+  claim @is_checked(column, 0, word[0]) and result == @misfits_between(column, 0, 1)
+
+  proof starts_with_signs(self, column)
+  word[0] = column.signs
+  var doubt = u64(0)
+  for done, writer in @writers[column.first_mapping..column.end_mapping] {
+    invariant if doubt == 0 { @is_filled(column, done, 0, word[0]) }
+
+    raised = writer.raised(@values[writer.first_value])
+    doubt |= (raised & writer.outside) | u64(writer.wide_count)
+    proof if doubt == 0 { fills_one_more(self, column, done, 0, word[0]) }
+    word[0] ^= raised <<% writer.offset
+  }
+
+  if doubt == 0 {
+    proof filled_words_are_checked(self, column, 0, 1, word)
+    return 0
+  }
+
+  word[0] = column.safe_word
+  @check_words(column, 0, edit word)
+}
+
+// Makes the words of `count` drives, with a safe value in place of each one that doesn't fit.
+// Returns how many don't.
+inline fn Outputs.fill_words<n>(
+  self,
+  column: Column,
+  at: Size,
+  count: Size,
+  edit word: [u64; n],
+) -> Int {
+  proved require @has_column(column),
+    at + n <= column.room,
+    count == min(n, column.drives.count - at)
+  claim every k in 0..count { @is_checked(column, at + k, word[k]) }
+  claim result == @misfits_between(column, at, at + count)
+
+  // Put each value in its slot, supposing that they all fit. A raised value is the field's bits,
+  // with its sign bit flipped, so each word starts with the bits that flip those back.
+  proof starts_with_signs(self, column)
+  for k in 0..n { word[k] = column.signs }
+  var spilled = [u64(0); lanes], wide_count = 0
+  for done, writer in @writers[column.first_mapping..column.end_mapping] {
+    invariant wide_count >= 0
+    invariant every k in 0..count {
+      if wide_count == 0 and spilled[k % lanes] == 0 { @is_filled(column, done, at + k, word[k]) }
+    }
+
+    spec before = word
+    row = @values[writer.first_value + at..writer.first_value + at + n]
+    writer.fill_slots<n>(row, edit word, edit spilled)
+    wide_count |= writer.wide_count
+    prove every k in 0..count {
+      if wide_count == 0 and spilled[k % lanes] == 0 {
+        @is_filled(column, done + 1, at + k, word[k])
+      }
+    } by {
+      fills_one_more(self, column, done, at + k, before[k])
+    }
+  }
+
+  if has_any_bit(spilled) or wide_count != 0 {
+    var checked = [column.safe_word; n]
+    misfits = @check_words(column, at, edit checked[..count])
+    for k in 0..n { word[k] = checked[k] }
+    return misfits
+  }
+
+  proof filled_words_are_checked(self, column, at, count, word)
+  0
+}
+
+// Puts a row of one signal's values in their slots, and adds to `spilled` any bits that don't fit.
+inline fn Writer.fill_slots<n>(self, row: [Int], edit word: [u64; n], edit spilled: [u64; lanes]) {
+  require row.size == n
+  claim every k in 0..n { word[k] == (old word)[k] ^ (@raised(row[k]) <<% @offset) }
+  claim every k in 0..n {
+    if spilled[k % lanes] == 0 {
+      (old spilled)[k % lanes] == 0 and @raised(row[k]) & @outside == 0
+    }
+  }
+
+  var raised = [u64(0); n], seen = [u64(0); lanes]
+  for k in 0..n { raised[k] = @raised(row[k]) }
+  for k in 0..n { word[k] ^= raised[k] <<% @offset }
+  for r in 0..n / lanes {
+    invariant every i in 0..lanes * r {
+      if seen[i % lanes] & @outside == 0 { raised[i] & @outside == 0 }
+    }
+
+    for k in 0..lanes {
+      invariant every i in 0..lanes * r + k {
+        if seen[i % lanes] & @outside == 0 { raised[i] & @outside == 0 }
+      }
+
+      seen[k] |= raised[lanes * r + k]
+    }
+  }
+
+  for k in 0..lanes { spilled[k] |= seen[k] & @outside }
+}
+
+inline fn has_any_bit(words: [u64; lanes]) -> Bool {
+  claim result == any word in words { word != 0 }
+
+  var found = u8(0)
+  for k in 0..lanes {
+    invariant (found != 0) == any i in 0..k { words[i] != 0 }
+
+    found |= if words[k] != 0 { u8(1) << k } else { 0 }
+  }
+
+  found != 0
+}
+
 // Starting from safe words, puts in each value that fits, and returns how many don't.
 fn Outputs.check_words(self, column: Column, at: Size, edit words: [u64]) -> Int {
+  proved require @has_column(column), at + words.size <= column.drives.count
+  proved require every word in words { word == column.safe_word }
+  claim every i, word in words { @is_checked(column, at + i, word) }
+  claim result == @misfits_between(column, at, at + words.size)
+
+  proof safe_word_has_safe_values(column)
   var misfits = 0
-  for mapping in @plan.mappings[column.first_mapping..column.end_mapping] {
-    Mapping { signal, slot, first_value, .. } = mapping
-    (lowest, highest) = (signal.lowest(), signal.highest())
-    mask = low_bits(slot.bits) << slot.offset
-    for i, edit word in words {
-      value = @value_at(first_value + at + i)
-      if lowest <= value <= highest {
-        word = (word & ~mask) | ((u64.wrap(value) <<% slot.offset) & mask)
+  for done, mapping in @plan.mappings[column.first_mapping..column.end_mapping] {
+    invariant every i, word in words { @is_checked_up_to(column, done, at + i, word) }
+    invariant misfits
+      == @misfits_of(column.mappings, done, at + words.size)
+        - @misfits_of(column.mappings, done, at)
+
+    spec earlier = misfits
+    for i in 0..words.size {
+      invariant every j in 0..i { @is_checked_up_to(column, done + 1, at + j, words[j]) }
+      invariant every j in i..words.size { @is_checked_up_to(column, done, at + j, words[j]) }
+      invariant misfits == earlier + @misfits(mapping, at + i) - @misfits(mapping, at)
+
+      spec before = words[i]
+      value = @value_at(mapping.first_value + at + i)
+      if mapping.signal.fits(value) {
+        mapping.slot.replace(edit words[i], u64.wrap(value))
       } else {
         misfits += 1
       }
+
+      proof checks_one_more(self, column, done, at + i, before, words[i])
     }
   }
 
@@ -463,7 +564,7 @@ pub simd fn Outputs.too_large(self) -> List<TooLarge> {
     Mapping { group, signal, .. } = @plan.mappings[index]
     for at in 0..writer.drives.count {
       value = @value_at(writer.first_value + at)
-      if signal.lowest() <= value <= signal.highest() { continue }
+      if signal.fits(value) { continue }
       report = TooLarge {
         group: @plan.group_names[group],
         name: signal.name,

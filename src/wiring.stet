@@ -67,6 +67,14 @@ pub fn Group.frame(self, direction: Direction) -> read Frame {
   }
 }
 
+// Whether a value is in the range of the signal's field.
+pub inline fn Signal.fits(self, value: i128) -> Bool {
+  require 1 <= @width <= 64
+  claim result == can_hold(self, value)
+
+  @lowest() <= value <= @highest()
+}
+
 pub fn Signal.lowest(self) -> i128 {
   require 1 <= @width <= 64
 
@@ -157,9 +165,7 @@ fn check_frame(frame: Frame) fails Mistake {
 
     if not (1 <= signal.width <= 64) { fail :bad_width(signal.name) }
     if not (0 <= signal.position <= frame.bits - signal.width) { fail :outside_frame(signal.name) }
-    if not (signal.lowest() <= signal.safe <= signal.highest()) {
-      fail :bad_safe_value(signal.name)
-    }
+    if not signal.fits(signal.safe) { fail :bad_safe_value(signal.name) }
 
     if names.has(signal.name) { fail :repeated_name(signal.name) }
     names.add(signal.name)
@@ -311,4 +317,60 @@ pub proof fn groups_are_in_order(groups: [Group], direction: Direction, first: I
     prove is_valid_at(groups, second - 1)
     groups_are_in_order(groups, direction, first, second - 1)
   }
+}
+
+// Whether the signal is in the group's frame, and the drive is in the group.
+pub spec fn is_wired(
+  groups: [Group],
+  direction: Direction,
+  group: Int,
+  signal: Signal,
+  drive: Int,
+) -> Bool {
+  0 <= group < groups.size
+    and groups[group].frame(direction).signals.has(signal)
+    and is_in_group(groups, group, drive)
+}
+
+// Whether one drive's output claims a bit of the block.
+pub spec fn claims_bit(groups: [Group], group: Int, signal: Signal, drive: Int, bit: Int) -> Bool {
+  is_wired(groups, :output, group, signal, drive)
+    and 0 <= bit - start_of(groups, :output, group, signal, drive) < signal.width
+}
+
+// Whether any output claims a bit of the block.
+pub spec fn is_mapped(groups: [Group], bit: Int) -> Bool {
+  any group in 0..groups.size {
+    any signal in groups[group].outputs.signals {
+      any drive in first_drive(groups, group)..first_drive(groups, group + 1) {
+        claims_bit(groups, group, signal, drive, bit)
+      }
+    }
+  }
+}
+
+// In a valid list, two outputs never claim the same bit of the block, whichever drives have them.
+pub proof fn no_bit_is_claimed_twice(
+  groups: [Group],
+  bit: Int,
+  group: Int,
+  signal: Signal,
+  drive: Int,
+  other_group: Int,
+  other_signal: Signal,
+  other_drive: Int,
+) {
+  require is_valid(groups)
+  require claims_bit(groups, group, signal, drive, bit),
+    claims_bit(groups, other_group, other_signal, other_drive, bit)
+  claim group == other_group and signal == other_signal and drive == other_drive
+
+  prove is_valid_at(groups, group) and is_valid_at(groups, other_group)
+  prove first_bit(groups, group, :output) <= bit < first_bit(groups, group + 1, :output)
+  prove first_bit(groups, other_group, :output) <= bit < first_bit(groups, other_group + 1, :output)
+
+  if group < other_group { groups_are_in_order(groups, :output, group + 1, other_group) }
+  if other_group < group { groups_are_in_order(groups, :output, other_group + 1, group) }
+  prove group == other_group
+  prove drive == other_drive
 }

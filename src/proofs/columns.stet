@@ -304,3 +304,64 @@ pub spec fn Column.can_run(self, direction: Direction, block_size: Int) -> Bool 
     and @selection().is_inside(block_size)
     and (@drives.count == 0 or @windows.start(@drives.count - 1) < 8 * block_size)
 }
+
+// Whether a word has a value's bits in the part of the slot that's sent.
+pub spec fn Mapping.is_in(self, word: u64, value: Int) -> Bool {
+  every k in 0..@signal.width {
+    has_bit(word, @slot.offset + k) == has_bit(u64.wrap(value), k)
+  }
+}
+
+// The shifts of an output column give nothing outside its fields.
+pub proof fn shifts_stay_in_fields(column: Column, word: u64) {
+  require column.is_laid_out(:output)
+
+  spec window = shifted(column.shifts, word)
+  claim window & ~column.field_bits == 0
+
+  unfold column.is_laid_out(:output)
+  prove every k in 0..64 {
+    if has_bit(window, k) { has_bit(column.field_bits, k) }
+  } by {
+    bit_of_shifted(column.shifts, word, k)
+  }
+
+  bits.bits_of_logic(window, column.field_bits)
+  bits.same_bits_are_equal(window & ~column.field_bits, 0)
+}
+
+// If a block has what each slot of a word has, then it has the window that the shifts give.
+pub proof fn shifts_fill_window(column: Column, word: u64, block: [u8], start: Int) {
+  require column.is_laid_out(:output)
+  require every mapping in column.mappings {
+    every k in 0..mapping.signal.width {
+      has_bit(word, mapping.slot.offset + k) == bit_at(block, start + column.from(mapping) + k)
+    }
+  }
+
+  spec window = shifted(column.shifts, word)
+  claim has_window(block, start, column.field_bits, window)
+
+  unfold column.is_laid_out(:output)
+  prove every k in 0..64 {
+    if has_bit(column.field_bits, k) { has_bit(window, k) == bit_at(block, start + k) }
+  } by {
+    bit_of_shifted(column.shifts, word, k)
+    prove every from in 0..64 {
+      if column.links(k, from) { has_bit(word, from) == bit_at(block, start + k) }
+    }
+
+    if column.mappings.first_where(it => 0 <= k - column.from(it) < it.signal.width)
+        is some(mapping) {
+      from = mapping.slot.offset + k - column.from(mapping)
+      prove column.links(k, from) and moves(column.shifts, from, k)
+    }
+  }
+}
+
+pub proof fn slots_are_apart(column: Column, direction: Direction) {
+  require column.is_laid_out(direction)
+  claim column.has_slots()
+
+  unfold column.is_laid_out(direction)
+}
