@@ -101,3 +101,20 @@ pub spec fn is_same_outside<T: Exact>(before: [T], after: [T], from: Int, to: In
   after.size == before.size
     and every i in 0..after.size { from <= i < to or identical(after[i], before[i]) }
 }
+
+// The block with one bit set or cleared.
+pub spec fn with_bit(block: [u8], bit: Int, is_set: Bool) -> [u8] {
+  opaque
+
+  require 0 <= bit < 8 * block.size
+  claim result.size == block.size
+  claim every other in 0..8 * block.size {
+    bit_at(result, other) == if other == bit { is_set } else { bit_at(block, other) }
+  } by {
+    unfold bit_at(result, other)
+    unfold bit_at(block, other)
+  }
+
+  mask = u8(1) <<% (bit % 8)
+  block.with_item_at(bit / 8, if is_set { block[bit / 8] | mask } else { block[bit / 8] & ~mask })
+}

@@ -1,12 +1,12 @@
 // Packs the controller's aligned values into the block that's sent to the drives.
 
-part proofs/outputs, proofs/words
+part proofs/outputs, proofs/words, proofs/blocks
 
-import ./bits { is_same_outside }
-import ./columns { Column, Drives, Mapping, Offset, low_bits }
+import ./bits { bit_at, has_reached, has_window, is_same_outside, moves_toward }
+import ./columns { Column, Drives, Mapping, Offset, low_bits, shifted }
 import ./plan { Key, Plan, ShortBlock, UnknownSignal, most_at_once, wrong_mapper }
 import ./shuffles { lanes, piece }
-import ./wiring { Group, Signal, can_hold }
+import ./wiring { Group, Signal, can_hold, has_value }
 
 // One output signal of a group of drives. Using it with a different wiring list panics.
 pub type Output { key: Key }
@@ -319,71 +319,210 @@ pub fn Outputs.drive_count(self) -> Size {
   @faults.size - lanes
 }
 
+// What a drive is sent: the value that was set, unless that's too large or the drive is faulty.
+pub spec fn Outputs.value_to_send(self, output: Output, drive: Int) -> Int {
+  require @has(output), 0 <= drive < @drive_count()
+
+  signal = @signal(output)
+  value = @value(output, drive)
+  if @is_faulty(drive) or not can_hold(signal, value) { signal.safe } else { value }
+}
+
+// How many values don't fit their fields, over all the outputs and their drives.
+pub spec fn Outputs.too_large_count(self) -> Int { @misfits_before(@plan.mappings.size) }
+
 // Writes every output into a block, and leaves its other bits alone. Returns how many outputs are
 // too large, which `too_large` lists. If the block is too short, it isn't changed.
 pub simd fn Outputs.pack(edit self, edit block: [u8]) -> Int fails ShortBlock {
   claim never allocates
   claim fails == ((old block).size < (old self).block_size())
   claim if fails { block == old block }
+  claim identical(self, old self)
 
+  // Each field gets what copying its value one bit at a time would give it.
+  claim every output: Output, drive: Int {
+    if succeeds and @has_drive(output, drive) {
+      has_value(
+        block,
+        wiring.start_of(@groups(), :output, @group(output), @signal(output), drive),
+        @signal(output),
+        @value_to_send(output, drive),
+      )
+    }
+  }
+
+  // Every other bit keeps its value.
+  claim every bit in 0..8 * block.size {
+    wiring.is_mapped(@groups(), bit) or bit_at(block, bit) == bit_at(old block, bit)
+  }
+
+  claim if succeeds { result == @too_large_count() }
+
+  proof plan.mappings_are_listed(@plan)
   @plan.check_size(block)
+  @pack_padded(edit block)
+}
 
-  // A block that's too short to shuffle is packed in a longer copy.
+// A block that's too short to shuffle is packed in a longer copy.
+inline fn Outputs.pack_padded(self, edit block: [u8]) -> Int {
+  proved require block.size >= @plan.block_size()
+  claim @is_packed(old block, block) and result == @too_large_count()
+
   size = @plan.block_size()
   var padded = [u8(0); piece]
   if size < piece { padded[..size].copy_from(block[..size]) }
   edit used = if size < piece { padded[..] } else { block[..size] }
+  spec before = used
+  misfits = @pack_columns(edit used)
+  spec after = used
+  if size < piece { block[..size].copy_from(padded[..size]) }
+  proof spare_bytes_are_kept(self, old block, block, before, after)
+  misfits
+}
 
-  var misfits = 0
-  for column in @plan.columns {
-    for at in 0..column.room by most_at_once {
-      misfits += match column.room - at {
-        1 => @pack_one(column, edit used)
-        8 => @pack_drives<8>(column, at, edit used)
-        16 => @pack_drives<16>(column, at, edit used)
-        24 => @pack_drives<24>(column, at, edit used)
-        else => @pack_drives<most_at_once>(column, at, edit used)
-      }
-    }
+inline fn Outputs.pack_columns(self, edit block: [u8]) -> Int {
+  proved require block.size >= max(piece, @plan.block_size())
+  claim @is_packed(old block, block) and result == @too_large_count()
+
+  spec goal = @goal(block)
+  proof {
+    plan.valid_plan_can_run(@plan, block.size)
+    goal_is_packed(self, block)
+    packed_block_is_goal(self, block, goal)
   }
 
-  if size < piece { block[..size].copy_from(padded[..size]) }
+  var misfits = 0
+  for c, column in @plan.columns {
+    invariant moves_toward(goal, old block, block)
+    invariant every i in 0..c { is_reached(@plan.columns[i], goal, block) }
+    invariant misfits == @misfits_before(plan.mappings_before(@plan.columns, c))
+
+    spec before = block
+    proof column_adds_misfits(self, column)
+    misfits += @pack_column(column, edit block)
+    prove moves_toward(goal, before, block) and is_reached(column, goal, block)
+  }
+
+  proof reached_goal_is_packed(self, old block, goal, block)
+  misfits
+}
+
+inline fn Outputs.pack_column(self, column: Column, edit block: [u8]) -> Int {
+  proved require @can_pack(column, block.size)
+  claim @is_copied(column, 0, column.drives.count, old block, block)
+  claim result == @misfits_between(column, 0, column.drives.count)
+
+  var misfits = 0
+  for at in 0..column.room by most_at_once {
+    invariant @is_copied(column, 0, at, old block, block)
+      and misfits == @misfits_between(column, 0, at)
+
+    spec before = block
+    misfits += match column.room - at {
+      1 => @pack_one(column, edit block)
+      8 => @pack_drives<8>(column, at, edit block)
+      16 => @pack_drives<16>(column, at, edit block)
+      24 => @pack_drives<24>(column, at, edit block)
+      else => @pack_drives<most_at_once>(column, at, edit block)
+    }
+
+    proof copies_more(
+      self,
+      column,
+      at,
+      min(at + most_at_once, column.drives.count),
+      old block,
+      before,
+      block,
+    )
+  }
+
   misfits
 }
 
 // Packs a column that has one drive, and returns how many of its values don't fit.
 inline fn Outputs.pack_one(self, column: Column, edit block: [u8]) -> Int {
+  proved require @can_pack(column, block.size), column.drives.count == 1
+  claim @is_copied(column, 0, 1, old block, block) and result == @misfits_between(column, 0, 1)
+
   var word = [u64(0)]
   misfits = @fill_one(column, edit word)
+  spec checked = word[0]
   if @faults[column.drives.first] != 0 { word[0] = column.safe_word }
+  proof word_gives_window(self, column, 0, checked, word[0])
   column.windows.write_first(column.shift<1>(word)[0], column.field_bits, edit block)
   misfits
 }
 
 // Packs n of a column's drives, or as many as are left. Returns how many values don't fit.
 inline fn Outputs.pack_drives<n>(self, column: Column, at: Size, edit block: [u8]) -> Int {
-  count = min(n, column.drives.count - at)
+  proved require @can_pack(column, block.size), at % lanes == 0, at + n <= column.room
+  spec end = min(at + n, column.drives.count)
+  claim @is_copied(column, at, end, old block, block)
+    and result == @misfits_between(column, at, end)
 
+  count = min(n, column.drives.count - at)
   var word = [u64(0); n]
   misfits = @fill_words<n>(column, at, count, edit word)
 
-  // A faulty drive's word is swapped without a branch, so a fault doesn't change a cycle's time.
+  spec checked = word
   faults = @faults[column.drives.first + at..column.drives.first + at + n]
-  for k in 0..n {
-    fault = u64.wrap(Int(faults[k]))
-    word[k] = (word[k] & ~fault) | (column.safe_word & fault)
+  replace_faulty<n>(faults, column.safe_word, edit word)
+  window = column.shift<n>(word)
+  prove every k in 0..count { @is_window_for(column, at + k, window[k]) } by {
+    word_gives_window(self, column, at + k, checked[k], word[k])
   }
 
-  window = column.shift<n>(word)
+  @write_windows<n>(column, at, count, window, edit block)
+  misfits
+}
+
+// A faulty drive's word is swapped without a branch, so a fault doesn't change a cycle's time.
+inline fn replace_faulty<n>(faults: [i8], safe_word: u64, edit word: [u64; n]) {
+  require faults.size == n
+  proved require every fault in faults { fault is 0 | -1 }
+  claim every k in 0..n {
+    word[k] == if faults[k] == 0 { (old word)[k] } else { safe_word }
+  }
+
+  for k in 0..n {
+    fault = u64.wrap(Int(faults[k]))
+    word[k] = (word[k] & ~fault) | (safe_word & fault)
+  }
+}
+
+// Writes the first `count` of n windows, from the one at `at`.
+inline fn Outputs.write_windows<n>(
+  self,
+  column: Column,
+  at: Size,
+  count: Size,
+  window: [u64; n],
+  edit block: [u8],
+) {
+  proved require @can_pack(column, block.size),
+    at % lanes == 0,
+    n - lanes < count <= n,
+    at + count <= column.drives.count
+  proved require every k in 0..count { @is_window_for(column, at + k, window[k]) }
+  claim @is_copied(column, at, at + count, old block, block)
+
   if column.shuffles is some(shuffles) {
     shuffles.write<n>(window, at, count, edit block)
+    prove every goal: List<u8> {
+      if @is_goal(column, goal) { column.selection().is_in(goal, at, count, window) }
+    }
   } else {
     var packed = [u64(0); n]
     for k in 0..n { packed[k] = window[k] }
-    column.windows.skip(at).scatter(packed[..count], column.field_bits, edit block)
-  }
+    windows = column.windows.skip(at)
+    prove every i in at..at + count { windows.start(i - at) == column.windows.start(i) }
+    prove every goal: List<u8> {
+      if @is_goal(column, goal) { windows.are_in(goal, packed[..count], column.field_bits) }
+    }
 
-  misfits
+    windows.scatter(packed[..count], column.field_bits, edit block)
+  }
 }
 
 // The same as `fill_words`, for a column that has one drive.

@@ -297,6 +297,7 @@ pub spec fn Column.has_rows(self) -> Bool {
 pub spec fn Column.can_run(self, direction: Direction, block_size: Int) -> Bool {
   @is_laid_out(direction)
     and @has_shuffles(direction)
+    and @has_slots()
     and @has_rows()
     and @room == @drives.padded_count()
     and @room <= max_size
@@ -357,11 +358,4 @@ pub proof fn shifts_fill_window(column: Column, word: u64, block: [u8], start: I
       prove column.links(k, from) and moves(column.shifts, from, k)
     }
   }
-}
-
-pub proof fn slots_are_apart(column: Column, direction: Direction) {
-  require column.is_laid_out(direction)
-  claim column.has_slots()
-
-  unfold column.is_laid_out(direction)
 }

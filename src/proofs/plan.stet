@@ -118,13 +118,15 @@ pub spec fn Plan.start_of(self, mapping: Mapping, drive: Int) -> Int {
 
 // What a cycle relies on about all the columns, in a block of this size.
 pub spec fn Plan.can_run(self, block_size: Int) -> Bool {
-  (every column in @columns {
-    column.can_run(@direction, block_size)
-      and has_same_mappings(@mappings, column)
-      and column.start + column.room <= @word_count
-      and column.end_value() <= @value_count
-      and column.drives.first + column.drives.count <= @drive_count
-  })
+  @mappings.size == mappings_before(@columns, @columns.size)
+    and (every c, column in @columns {
+      column.first_mapping == mappings_before(@columns, c)
+        and column.can_run(@direction, block_size)
+        and has_same_mappings(@mappings, column)
+        and column.start + column.room <= @word_count
+        and column.end_value() <= @value_count
+        and column.drives.first + column.drives.count <= @drive_count
+    })
     and every j in 0..@columns.size {
       every i in 0..j { @columns[i].comes_before(@columns[j]) }
     }
@@ -234,7 +236,7 @@ proof fn column_can_run(plan: Plan, column: Column, block_size: Int) {
   }
 
   prove column.has_room_for(column.mappings[0])
-  prove column.has_masks() by { unfold column.is_laid_out(plan.direction) }
+  prove column.has_masks() and column.has_slots() by { unfold column.is_laid_out(plan.direction) }
   prove column.selection().is_inside(block_size)
   prove every j in 0..column.mappings.size {
     column.mappings[j] == plan.mappings[column.first_mapping + j]
@@ -269,4 +271,70 @@ pub proof fn mappings_are_apart(plan: Plan) {
   }
 
   unfold plan.is_valid()
+}
+
+// Whether a signal's drive `i`, counting from its group's first, has a bit of the block.
+pub spec fn Plan.claims_bit(self, index: Int, i: Int, bit: Int) -> Bool {
+  0 <= index < @mappings.size
+    and 0 <= i < @mappings[index].slot.drives.count
+    and 0
+      <= bit - @start_of(@mappings[index], @mappings[index].slot.drives.first + i)
+      < @mappings[index].signal.width
+}
+
+pub proof fn claimed_bit_is_mapped(plan: Plan, index: Int, i: Int, bit: Int) {
+  require plan.is_valid(), plan.direction is :output, plan.claims_bit(index, i, bit)
+
+  spec mapping = plan.mappings[index]
+  claim wiring.claims_bit(
+    plan.groups,
+    mapping.group,
+    mapping.signal,
+    mapping.slot.drives.first + i,
+    bit,
+  )
+  claim wiring.is_mapped(plan.groups, bit)
+
+  mappings_are_listed(plan)
+  prove wiring.claims_bit(
+    plan.groups,
+    mapping.group,
+    mapping.signal,
+    mapping.slot.drives.first + i,
+    bit,
+  )
+}
+
+pub proof fn no_bit_is_claimed_twice(
+  plan: Plan,
+  bit: Int,
+  index: Int,
+  i: Int,
+  other_index: Int,
+  j: Int,
+) {
+  require plan.is_valid(),
+    plan.direction is :output,
+    plan.claims_bit(index, i, bit),
+    plan.claims_bit(other_index, j, bit)
+  claim index == other_index and i == j
+
+  prove wiring.is_valid(plan.groups) by { unfold plan.is_valid() }
+
+  mappings_are_listed(plan)
+  mappings_are_apart(plan)
+  claimed_bit_is_mapped(plan, index, i, bit)
+  claimed_bit_is_mapped(plan, other_index, j, bit)
+  a = plan.mappings[index]
+  b = plan.mappings[other_index]
+  wiring.no_bit_is_claimed_twice(
+    plan.groups,
+    bit,
+    a.group,
+    a.signal,
+    a.slot.drives.first + i,
+    b.group,
+    b.signal,
+    b.slot.drives.first + j,
+  )
 }
