@@ -688,33 +688,98 @@ fn Outputs.value_at(self, index: Size) -> i128 {
   (i128(excess ^ (low >> 63)) << 64) + u64.wrap(low)
 }
 
+// Whether a report is about this output and drive, and their value is too large.
+pub spec fn Outputs.is_report_of(self, report: TooLarge, output: Output, drive: Int) -> Bool {
+  @has_drive(output, drive)
+    and not can_hold(@signal(output), @value(output, drive))
+    and report.group == @groups()[@group(output)].name
+    and report.name == @signal(output).name
+    and report.drive == drive
+    and report.value == @value(output, drive)
+}
+
 // Lists the outputs whose latest value is too large, in the order of their bits in the block.
 // Unlike the other calls of a cycle, this allocates, unless there are none.
 pub simd fn Outputs.too_large(self) -> List<TooLarge> {
-  var found = List<(Int, TooLarge)>()
-  for index, writer in @writers {
-    var raised = u64(0)
-    for value in @values[writer.first_value..][..writer.drives.count] {
-      raised |= writer.raised(value)
-    }
-
-    if raised & writer.outside == 0 and writer.wide_count == 0 { continue }
-
-    Mapping { group, signal, .. } = @plan.mappings[index]
-    for at in 0..writer.drives.count {
-      value = @value_at(writer.first_value + at)
-      if signal.fits(value) { continue }
-      report = TooLarge {
-        group: @plan.group_names[group],
-        name: signal.name,
-        drive: writer.drives.first + at,
-        value,
-      }
-
-      found.push((signal.position, report))
+  claim result.size == @too_large_count()
+  claim every output: Output, drive: Int {
+    if @has_drive(output, drive) and not can_hold(@signal(output), @value(output, drive)) {
+      any report in result { @is_report_of(report, output, drive) }
     }
   }
 
+  claim every report in result { @is_true(report) }
+
+  proof plan.mappings_are_listed(@plan)
+  var found = List<(Int, TooLarge)>()
+  for index in 0..@writers.size {
+    invariant found.size == @misfits_before(index)
+      and every (_, report) in found { @is_true(report) }
+    invariant every m in 0..index {
+      @are_reported(@plan.mappings[m], @plan.mappings[m].slot.drives.count, found)
+    }
+
+    if not @all_fit_quickly(index) { @add_reports(index, edit found) }
+  }
+
+  spec unsorted = found
   found.sort_by(((position, report)) => (report.drive, position))
-  found.map(((_, report)) => report)
+  reports = found.map(((_, report)) => report)
+  prove every (_, report) in unsorted { reports.has(report) }
+  reports
+}
+
+// The quick check, for all of one signal's drives.
+inline fn Outputs.all_fit_quickly(self, index: Size) -> Bool {
+  proved require index < @writers.size
+  spec mapping = @plan.mappings[index]
+  claim if result {
+    @misfits(mapping, mapping.slot.drives.count) == 0
+      and every i in 0..mapping.slot.drives.count { @fits(mapping, i) }
+  }
+
+  writer = @writers[index]
+  var raised = u64(0)
+  for done, value in @values[writer.first_value..][..writer.drives.count] {
+    invariant if raised & writer.outside == 0 and writer.wide_count == 0 {
+      @misfits(mapping, done) == 0 and every i in 0..done { @fits(mapping, i) }
+    }
+
+    proof quick_check_is_exact(writer, mapping, value)
+    proof if writer.wide_count == 0 { values_are_ints(self, index, done) }
+    raised |= writer.raised(value)
+  }
+
+  raised & writer.outside == 0 and writer.wide_count == 0
+}
+
+// Adds one signal's reports, each with the signal's position.
+fn Outputs.add_reports(self, index: Size, edit found: List<(Int, TooLarge)>) {
+  proved require index < @writers.size
+  spec mapping = @plan.mappings[index]
+  claim @are_added(mapping, mapping.slot.drives.count, old found, found)
+
+  proof plan.mappings_are_listed(@plan)
+  Mapping { group, signal, slot, first_value } = @plan.mappings[index]
+  for at in 0..slot.drives.count {
+    invariant @are_added(mapping, at, old found, found)
+
+    value = @value_at(first_value + at)
+    if signal.fits(value) { continue }
+    report = TooLarge {
+      group: @plan.group_names[group],
+      name: signal.name,
+      drive: slot.drives.first + at,
+      value,
+    }
+
+    prove @is_report_of(report, Output { key: @plan.key_of(index) }, report.drive)
+    prove @describes(report, mapping, at)
+    found.push((signal.position, report))
+  }
+}
+
+// Whether a report is about some value that's too large.
+pub spec fn Outputs.is_true(self, report: TooLarge) -> Bool {
+  any output: Output { @is_report_of(report, output, report.drive) }
 }

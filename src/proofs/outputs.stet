@@ -79,3 +79,32 @@ proof fn other_writers_are_kept(
     prove m == index or after[start..end] == before[start..end]
   }
 }
+
+spec fn Outputs.describes(self, report: TooLarge, mapping: Mapping, i: Int) -> Bool {
+  mapping.group < @groups().size
+    and report.group == @groups()[mapping.group].name
+    and report.name == mapping.signal.name
+    and report.drive == mapping.slot.drives.first + i
+    and report.value == @stored(mapping.first_value + i)
+}
+
+// Whether each of the signal's first drives whose value doesn't fit has a report.
+spec fn Outputs.are_reported(self, mapping: Mapping, count: Int, found: [(Int, TooLarge)]) -> Bool {
+  every i in 0..count {
+    @fits(mapping, i) or any (_, report) in found { @describes(report, mapping, i) }
+  }
+}
+
+// Whether `after` is `before` with just those reports added.
+spec fn Outputs.are_added(
+  self,
+  mapping: Mapping,
+  count: Int,
+  before: [(Int, TooLarge)],
+  after: [(Int, TooLarge)],
+) -> Bool {
+  after.size == before.size + @misfits(mapping, count)
+    and after[..before.size] == before
+    and (every i in before.size..after.size { @is_true(after[i].1) })
+    and @are_reported(mapping, count, after)
+}

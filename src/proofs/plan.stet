@@ -250,6 +250,8 @@ pub proof fn mappings_are_listed(plan: Plan) {
   claim plan.drive_count <= max_size
     and plan.block_bits <= max_size
     and plan.value_count <= max_size
+  claim plan.group_names.size == plan.groups.size
+  claim every g in 0..plan.groups.size { plan.group_names[g] == plan.groups[g].name }
   claim every mapping in plan.mappings {
     is_listed(plan.groups, plan.direction, mapping)
       and mapping.end_value() <= plan.value_count
