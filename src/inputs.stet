@@ -97,6 +97,7 @@ pub fn plan_inputs(groups: [Group]) -> Inputs {
 
 // Looks a signal up by name. Do this once, before the first cycle.
 pub fn Inputs.find(self, group: Str, name: Str) -> Input fails UnknownSignal {
+  claim succeeds == wiring.has_name(@groups(), :input, group, name)
   claim if succeeds {
     @has(result)
       and wiring.is_named(@groups(), :input, result.group(), result.signal(), group, name)

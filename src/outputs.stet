@@ -180,6 +180,7 @@ fn safe_excesses(compiled: Plan) -> List<Int> {
 
 // Looks a signal up by name. Do this once, before the first cycle.
 pub fn Outputs.find(self, group: Str, name: Str) -> Output fails UnknownSignal {
+  claim succeeds == wiring.has_name(@groups(), :output, group, name)
   claim if succeeds {
     @has(result)
       and wiring.is_named(@groups(), :output, @group(result), @signal(result), group, name)

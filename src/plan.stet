@@ -120,14 +120,40 @@ fn Plan.add_frame(edit self, group: Size, drives: Drives, frame: Frame) {
 
 // A heap sorts with 40 KB less machine code than `sorted_indexes`.
 fn Plan.indexes_by_name(self) -> List<Size> {
-  claim every index in result { index < @mappings.size }
+  proved require every mapping in @mappings { mapping.group < @group_names.size }
+  claim @is_in_name_order(result)
 
   var heap = Heap<Size>()
-  for index in 0..@mappings.size { heap.push(index, (a, b) => @name_of(a) < @name_of(b)) }
-  List.filled_by(
-    @mappings.size,
-    _ => heap.pop((a, b) => @name_of(a) < @name_of(b)) else panic("each index was pushed"),
-  )
+  for index in 0..@mappings.size {
+    invariant is_permutation(heap.items(), range_list(0, index))
+    invariant is_heap(heap.items(), (a, b) => @is_named_before(a, b))
+
+    heap.push(index, (a, b) => @is_named_before(a, b))
+  }
+
+  var indexes = List<Size>()
+  indexes.reserve_exact(@mappings.size)
+  while heap.pop((a, b) => @is_named_before(a, b)) is some(index) {
+    invariant is_permutation(indexes + heap.items(), range_list(0, @mappings.size))
+    invariant is_heap(heap.items(), (a, b) => @is_named_before(a, b))
+    invariant every done in indexes {
+      every left in heap.items() { not @is_named_before(left, done) }
+    }
+
+    invariant every j in 0..indexes.size {
+      every i in 0..j { not @is_named_before(indexes[j], indexes[i]) }
+    }
+
+    indexes.push(index)
+  }
+
+  indexes
+}
+
+fn Plan.is_named_before(self, a: Size, b: Size) -> Bool {
+  require a < @mappings.size, b < @mappings.size
+
+  @name_of(a) < @name_of(b)
 }
 
 fn Plan.add_column(
@@ -228,10 +254,15 @@ pub fn Plan.find(self, group: Str, name: Str) -> Size fails UnknownSignal {
       )
   }
 
+  claim succeeds == wiring.has_name(@groups, @direction, group, name)
+
   proof unfold @is_valid()
+  prove @by_name.is_partitioned(index => @name_of(index) < (group, name))
   at = @by_name.partition_point(index => @name_of(index) < (group, name))
   if @by_name.get(at) is some(index) and @name_of(index) == (group, name) { return index }
 
+  prove every index in @by_name { @name_of(index) != (group, name) }
+  prove every index in 0..@mappings.size { @name_of(index) != (group, name) }
   fail UnknownSignal { group, name }
 }
 

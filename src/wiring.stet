@@ -269,6 +269,13 @@ pub spec fn block_size(groups: [Group], direction: Direction) -> Int {
   (first_bit(groups, groups.size, direction) + 7) / 8
 }
 
+pub spec fn has_name(groups: [Group], direction: Direction, group_name: Str, name: Str) -> Bool {
+  any group in groups {
+    group.name == group_name
+      and any signal in group.frame(direction).signals { signal.name == name }
+  }
+}
+
 // Whether this is the signal that the wiring list has by these names.
 pub spec fn is_named(
   groups: [Group],

@@ -13,7 +13,17 @@ pub spec fn Plan.is_valid(self) -> Bool {
     and @block_bits <= max_size
     and @group_names.size == @groups.size
     and (every g in 0..@groups.size { @group_names[g] == @groups[g].name })
-    and every index in @by_name { index < @mappings.size }
+    and @is_in_name_order(@by_name)
+}
+
+// Whether these are all the mappings' indexes, in the order of their groups and names.
+pub spec fn Plan.is_in_name_order(self, indexes: [Size]) -> Bool {
+  (every mapping in @mappings { mapping.group < @group_names.size })
+    and (every index in indexes { index < @mappings.size })
+    and (every index in 0..@mappings.size { indexes.has(index) })
+    and every j in 0..indexes.size {
+      every i in 0..j { not (@name_of(indexes[j]) < @name_of(indexes[i])) }
+    }
 }
 
 // Whether each signal of the first groups has a mapping.
