@@ -2,6 +2,9 @@
 
 pub module
 
+// A guard that failed would stop a controller in the middle of a cycle, so each has to be proved.
+must only panic explicitly
+
 import ./src/columns
 import ./src/inputs
 import ./src/outputs
@@ -32,6 +35,8 @@ pub data Mapper { inputs: Inputs, outputs: Outputs }
 
 // Checks a wiring list and builds its plans. The groups are in the order of their frames.
 pub fn compile(groups: [Group]) -> Mapper fails WiringError {
+  claim never panics
+  claim terminates
   claim succeeds == wiring.is_valid(groups)
   claim if succeeds {
     result.inputs.groups() == groups and result.outputs.groups() == groups

@@ -229,6 +229,7 @@ pub spec fn share_no_distance(shifts: [Shift]) -> Bool {
 }
 
 fn add_shift(edit shifts: List<Shift>, mask: u64, distance: Offset) {
+  claim shifts.size <= old shifts.size + 1
   claim if share_no_distance(old shifts) { share_no_distance(shifts) }
   claim every from in 0..64 {
     every to in 0..64 {
@@ -247,7 +248,10 @@ fn add_shift(edit shifts: List<Shift>, mask: u64, distance: Offset) {
 
 // Turns the shifts around if they're for outputs, and plans shuffles if they'd be quicker.
 pub fn Column.finish(edit self, direction: Direction) {
-  proved require @is_laid_out(:input), @windows.stride > 0, @shuffles is none
+  proved require @is_laid_out(:input),
+    @windows.stride > 0,
+    @windows.first_bit <= 2 * max_size,
+    @shuffles is none
   claim @is_laid_out(direction) and @has_shuffles(direction)
 
   proof unfold @is_laid_out(:input)
@@ -276,6 +280,7 @@ pub fn Column.selection(self) -> Selection {
 }
 
 fn reversed(shifts: [Shift]) -> List<Shift> {
+  claim result.size == shifts.size
   claim if share_no_distance(shifts) { share_no_distance(result) }
   claim every from in 0..64 {
     every to in 0..64 { moves(result, to, from) == moves(shifts, from, to) }
@@ -353,7 +358,7 @@ pub spec fn Drives.padded_count(self) -> Int {
 pub spec fn Mapping.end_value(self) -> Int { @first_value + @slot.drives.padded_count() }
 
 // Returns the index of a drive's word among the aligned values.
-pub fn Slot.word(self, drive: Int) -> Size {
+pub fn Slot.word(self, drive: Int) -> Int {
   require @drives.has(drive)
 
   @start + (drive - @drives.first)

@@ -130,6 +130,8 @@ pub fn Inputs.shift_count(self) -> Int { @plan.shift_count() }
 // Updates every value from a block. If the block is too short, the values stay as they were.
 pub simd fn Inputs.unpack(edit self, block: [u8]) fails ShortBlock {
   claim never allocates
+  claim never panics
+  claim terminates
   claim fails == (block.size < (old self).block_size())
   claim if fails { @words == old @words and @values == old @values }
 

@@ -6,7 +6,7 @@ import ./bits { bit_at, has_reached, has_window, is_same_outside, moves_toward }
 import ./columns { Column, Drives, Mapping, Offset, low_bits, shifted }
 import ./plan { Key, Plan, ShortBlock, UnknownSignal, most_at_once, wrong_mapper }
 import ./shuffles { lanes, piece }
-import ./wiring { Group, Signal, can_hold, has_value }
+import ./wiring { Group, Signal, can_hold, has_value, max_size }
 
 // One output signal of a group of drives. Using it with a different wiring list panics.
 pub type Output { key: Key }
@@ -228,7 +228,6 @@ pub inline fn Outputs.set(edit self, output: Output, drive: Int, value: Int) {
 // The same as `set`, for a value that may not fit an Int, as an unsigned 64-bit signal's may not.
 // It's marked simd so that it isn't inlined into every call of `set`.
 pub simd fn Outputs.set_wide(edit self, output: Output, drive: Int, value: i128) {
-  require @drives(output).has(drive)
   claim never allocates
   claim @has_drive(output, drive) and @value(output, drive) == value
   claim @only_changed(old self, output, drive, drive + 1)
@@ -237,6 +236,7 @@ pub simd fn Outputs.set_wide(edit self, output: Output, drive: Int, value: i128)
   proof plan.mappings_are_apart(@plan)
   proof halves_join(value)
   edit writer = @writers[@index_of(output)]
+  if not writer.drives.has(drive) { panic("the drive isn't in the signal's group") }
   index = writer.first_value + (drive - writer.drives.first)
   @values[index] = Int.wrap(value)
   excess = Int(value >> 64) ^ (Int.wrap(value) >> 63)
@@ -336,6 +336,8 @@ pub spec fn Outputs.too_large_count(self) -> Int { @misfits_before(@plan.mapping
 // too large, which `too_large` lists. If the block is too short, it isn't changed.
 pub simd fn Outputs.pack(edit self, edit block: [u8]) -> Int fails ShortBlock {
   claim never allocates
+  claim never panics
+  claim terminates
   claim fails == ((old block).size < (old self).block_size())
   claim if fails { block == old block }
   claim identical(self, old self)
@@ -400,6 +402,7 @@ inline fn Outputs.pack_columns(self, edit block: [u8]) -> Int {
 
     spec before = block
     proof column_adds_misfits(self, column)
+    proof misfits_are_bounded(self, column.end_mapping)
     misfits += @pack_column(column, edit block)
     prove moves_toward(goal, before, block) and is_reached(column, goal, block)
   }
@@ -682,6 +685,7 @@ fn Outputs.check_words(self, column: Column, at: Size, edit words: [u64]) -> Int
 }
 
 fn Outputs.value_at(self, index: Size) -> i128 {
+  proved require index < @values.size
   claim result == @stored(index)
 
   (low, excess) = (@values[index], @excess[index])
@@ -702,6 +706,7 @@ pub spec fn Outputs.is_report_of(self, report: TooLarge, output: Output, drive: 
 // Lists the outputs whose latest value is too large, in the order of their bits in the block.
 // Unlike the other calls of a cycle, this allocates, unless there are none.
 pub simd fn Outputs.too_large(self) -> List<TooLarge> {
+  claim never panics
   claim result.size == @too_large_count()
   claim every output: Output, drive: Int {
     if @has_drive(output, drive) and not can_hold(@signal(output), @value(output, drive)) {

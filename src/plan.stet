@@ -63,7 +63,7 @@ pub fn Plan.new(groups: [Group], direction: Direction) -> Plan {
     group_names: groups.map(group => group.name),
   }
 
-  plan.mappings.reserve_exact(groups.sum(group => group.frame(direction).signals.size))
+  plan.mappings.reserve_exact(signal_count(groups, direction))
   for index, group in groups {
     invariant plan.has_columns() and plan.has_mappings() and plan.maps_groups(index)
     invariant every mapping in plan.mappings { mapping.group < index }
@@ -80,6 +80,18 @@ pub fn Plan.new(groups: [Group], direction: Direction) -> Plan {
   plan.columns.shrink_to_fit()
   plan.by_name = plan.indexes_by_name()
   plan
+}
+
+fn signal_count(groups: [Group], direction: Direction) -> Size {
+  var count: Size = 0
+  for group in groups {
+    invariant count <= max_size
+
+    count += group.frame(direction).signals.size
+    if count > max_size { out_of_memory() }
+  }
+
+  count
 }
 
 // Whether the next columns to add are for these drives, which have this frame.
@@ -118,42 +130,53 @@ fn Plan.add_frame(edit self, group: Size, drives: Drives, frame: Frame) {
   }
 }
 
+data Entry { name: (Str, Str), index: Size }
+
+fn is_named_before(a: Entry, b: Entry) -> Bool { a.name < b.name }
+
 // A heap sorts with 40 KB less machine code than `sorted_indexes`.
 fn Plan.indexes_by_name(self) -> List<Size> {
   proved require every mapping in @mappings { mapping.group < @group_names.size }
   claim @is_in_name_order(result)
 
-  var heap = Heap<Size>()
+  var heap = Heap<Entry>()
   for index in 0..@mappings.size {
-    invariant is_permutation(heap.items(), range_list(0, index))
-    invariant is_heap(heap.items(), (a, b) => @is_named_before(a, b))
+    invariant heap.items().size == index
+      and @are_entries(heap.items())
+      and is_heap(heap.items(), is_named_before)
+    invariant every i in 0..index {
+      any entry in heap.items() { entry.index == i }
+    }
 
-    heap.push(index, (a, b) => @is_named_before(a, b))
+    entry = Entry { name: @name_of(index), index }
+    proof names_have_an_order(heap.items() + [entry])
+    heap.push(entry, is_named_before)
   }
 
   var indexes = List<Size>()
   indexes.reserve_exact(@mappings.size)
-  while heap.pop((a, b) => @is_named_before(a, b)) is some(index) {
-    invariant is_permutation(indexes + heap.items(), range_list(0, @mappings.size))
-    invariant is_heap(heap.items(), (a, b) => @is_named_before(a, b))
+  loop {
+    invariant @are_entries(heap.items()) and is_heap(heap.items(), is_named_before)
+    invariant indexes.size + heap.items().size == @mappings.size
+    invariant every i in 0..@mappings.size {
+      indexes.has(i) or any entry in heap.items() { entry.index == i }
+    }
+
+    invariant @is_sorted_by_name(indexes)
     invariant every done in indexes {
-      every left in heap.items() { not @is_named_before(left, done) }
+      every left in heap.items() { not (left.name < @name_of(done)) }
     }
 
-    invariant every j in 0..indexes.size {
-      every i in 0..j { not @is_named_before(indexes[j], indexes[i]) }
-    }
+    decreases heap.items().size
 
-    indexes.push(index)
+    proof names_have_an_order(heap.items())
+    spec before = heap.items()
+    first = heap.pop(is_named_before) else return indexes
+    prove before.has(first)
+      and every left in heap.items() { before.has(left) and not (left.name < first.name) }
+    prove every entry in before { entry == first or heap.items().has(entry) }
+    indexes.push(first.index)
   }
-
-  indexes
-}
-
-fn Plan.is_named_before(self, a: Size, b: Size) -> Bool {
-  require a < @mappings.size, b < @mappings.size
-
-  @name_of(a) < @name_of(b)
 }
 
 fn Plan.add_column(
@@ -211,6 +234,8 @@ fn Plan.add_column(
 // Returns the bit of the block at which a signal's window starts. A window is quicker to read if it
 // starts on a byte, but then a signal of over 57 bits may not fit.
 fn window_start(frame_start: Size, signal: Signal) -> Int {
+  require 0 <= signal.position <= max_size, 1 <= signal.width <= 64
+
   bit = frame_start + signal.position
   if bit % 8 + signal.width <= 64 { bit - bit % 8 } else { bit }
 }
@@ -267,6 +292,8 @@ pub fn Plan.find(self, group: Str, name: Str) -> Size fails UnknownSignal {
 }
 
 fn Plan.name_of(self, index: Size) -> (Str, Str) {
+  require index < @mappings.size and @mappings[index].group < @group_names.size
+
   mapping = @mappings[index]
   (@group_names[mapping.group], mapping.signal.name)
 }
@@ -337,4 +364,22 @@ pub fn Plan.check_size(self, block: [u8]) fails ShortBlock {
 pub fn Plan.block_size(self) -> Size { @block_bits.ceil_div(8) }
 
 // Counts the masked shifts for one drive of each group.
-pub fn Plan.shift_count(self) -> Int { @columns.sum(column => column.shifts.size) }
+pub fn Plan.shift_count(self) -> Int {
+  proved require @is_valid()
+  claim result <= @mappings.size
+
+  proof unfold @is_valid()
+  var count = 0
+  for c, column in @columns {
+    invariant 0 <= count <= mappings_before(@columns, c)
+
+    prove column.shifts.size <= column.mappings.size by {
+      unfold is_planned(@groups, @direction, column)
+      unfold column.is_laid_out(@direction)
+    }
+
+    count += column.shifts.size
+  }
+
+  count
+}

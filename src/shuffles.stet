@@ -26,6 +26,10 @@ type RowSize = Int where 0 <= it <= longest_frame
 // The bits of the mask, in each of the first `count` windows.
 pub data Selection { windows: Windows, count: Size, mask: u64 }
 
+fn Selection.can_shuffle(self) -> Bool {
+  0 < @windows.stride <= longest_frame and @windows.first_bit <= 2 * max_size
+}
+
 pub spec fn Selection.is_inside(self, block_size: Int) -> Bool {
   every i in 0..@count {
     every k in 0..64 {
@@ -50,6 +54,7 @@ data Part { in_block: Size, in_vector: Size, bits: u8 }
 
 // Plans to read the selected bits.
 pub fn Shuffles.for_reading(selection: Selection) -> Shuffles {
+  require selection.can_shuffle()
   claim result.selection == selection and result.can_read()
 
   var list = List<Shuffle>()
@@ -83,7 +88,7 @@ pub fn Shuffles.for_reading(selection: Selection) -> Shuffles {
 
 // Plans to write the selected bits.
 pub fn Shuffles.for_writing(selection: Selection) -> Shuffles {
-  require selection.windows.stride > 0
+  require selection.can_shuffle()
   claim result.selection == selection and result.can_write()
 
   // `write` depends on a shuffle never changing a byte of the piece that it has for the next row.
@@ -118,6 +123,7 @@ pub fn Shuffles.for_writing(selection: Selection) -> Shuffles {
 }
 
 fn Shuffles.new(list: [Shuffle], selection: Selection) -> Shuffles {
+  require selection.can_shuffle()
   claim result.list == list and result.selection == selection and result.has_layout()
 
   var phases = [u8(0); lanes]
@@ -125,11 +131,14 @@ fn Shuffles.new(list: [Shuffle], selection: Selection) -> Shuffles {
   Shuffles { list, phases, row_size: selection.windows.stride, selection: proof_only(selection) }
 }
 
-fn empty_shuffle(start: Size) -> Shuffle { Shuffle { picks: [0; piece], masks: [0; piece], start } }
+fn empty_shuffle(start: Index) -> Shuffle {
+  Shuffle { picks: [0; piece], masks: [0; piece], start }
+}
 
 // Splits the first row's masked bits into parts, in the order of the block, since one
 // window's masked bits all come before the next one's.
 fn parts(selection: Selection) -> List<Part> {
+  require selection.can_shuffle()
   claim selection.is_split_into(result)
 
   Selection { windows, count, mask } = selection

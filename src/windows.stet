@@ -30,6 +30,8 @@ pub spec fn Windows.are_copied(
 }
 
 pub inline fn Windows.skip(self, count: Size) -> Windows {
+  require @first_bit + count * @stride <= 1 << 56
+
   Windows { first_bit: @first_bit + count * @stride, stride: @stride }
 }
 
@@ -49,6 +51,10 @@ pub inline fn Windows.read_first(self, block: [u8]) -> u64 {
 // The same as `scatter`, for the first window alone.
 pub inline fn Windows.write_first(self, word: u64, mask: u64, edit block: [u8]) {
   require block.size >= 8, @start_inside(block.size, 1)
+  proved require every k in 0..64 {
+    if has_bit(mask, k) { @first_bit + k < 8 * block.size }
+  }
+
   claim if word & ~mask == 0 { is_written(old block, block, @first_bit, mask, word) }
 
   at = min(@first_bit >> 3, block.size - 8)
@@ -56,7 +62,10 @@ pub inline fn Windows.write_first(self, word: u64, mask: u64, edit block: [u8]) 
   write_eight_bytes(edit block, at, offset, word, mask)
   if offset < 8 {
     proof bits_of_ninth_byte(mask, offset)
-    if ninth_byte(mask, offset) != 0 { write_ninth_byte(edit block, at, offset, word, mask) }
+    if ninth_byte(mask, offset) != 0 {
+      prove has_bit(ninth_byte(mask, offset), ninth_byte(mask, offset).trailing_zeros())
+      write_ninth_byte(edit block, at, offset, word, mask)
+    }
   }
 }
 
@@ -77,7 +86,7 @@ pub simd fn Windows.gather(self, block: [u8], edit words: [u64]) {
       at += @stride >> 3
     }
   } else {
-    var bit = @first_bit
+    var bit: Int = @first_bit
     for i in 0..roomy {
       invariant bit == @start(i)
       invariant every j in 0..i { is_window(block, @start(j), words[j]) }
@@ -126,7 +135,7 @@ pub simd fn Windows.scatter(self, words: [u64], mask: u64, edit block: [u8]) {
       at += @stride >> 3
     }
   } else {
-    var bit = @first_bit
+    var bit: Int = @first_bit
     for i, word in words[..roomy] {
       invariant bit == @start(i)
       invariant every goal: List<u8> {
@@ -216,7 +225,7 @@ inline fn write_eight_bytes(edit block: [u8], at: Size, offset: Int, word: u64, 
 }
 
 inline fn write_ninth_byte(edit block: [u8], at: Size, phase: Int, word: u64, mask: u64) {
-  require at + 9 <= block.size, 0 <= phase < 8
+  proved require at + 9 <= block.size, 0 <= phase < 8
   claim if word & ~mask == 0 {
     is_written_between(old block, block, 8 * at + phase, mask, word, 8 * at + 64, 8 * at + 72)
   }

@@ -296,6 +296,8 @@ proof fn spare_bytes_are_kept(
 
 // How many values of the first signals don't fit.
 spec fn Outputs.misfits_before(self, end: Int) -> Int {
+  claim result >= 0
+
   if not 0 < end <= @plan.mappings.size { return 0 }
   last = @plan.mappings[end - 1]
   @misfits_before(end - 1) + @misfits(last, last.slot.drives.count)
@@ -316,4 +318,12 @@ proof fn column_adds_misfits(outputs: Outputs, column: Column) {
       == outputs.misfits_before(column.first_mapping)
         + outputs.misfits_of(column.mappings, done, column.drives.count)
   }
+}
+
+proof fn misfits_are_bounded(outputs: Outputs, end: Int) {
+  require 0 <= end <= outputs.plan.mappings.size
+  claim outputs.misfits_before(end) <= plan.values_before(outputs.plan.mappings, end) <= max_size
+
+  unfold outputs.plan.is_valid()
+  if end > 0 { misfits_are_bounded(outputs, end - 1) }
 }

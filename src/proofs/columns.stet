@@ -89,7 +89,11 @@ pub spec fn Column.has_slots(self) -> Bool {
 
 pub spec fn Column.is_laid_out(self, direction: Direction) -> Bool {
   opaque
-  @has_slots() and @has_masks() and @has_shifts(direction) and share_no_distance(@shifts)
+  @has_slots()
+    and @has_masks()
+    and @has_shifts(direction)
+    and share_no_distance(@shifts)
+    and @shifts.size <= @mappings.size
 }
 
 // Whether each aligned run of this many bits is either all taken or all free.
@@ -284,7 +288,7 @@ pub spec fn Column.comes_before(self, other: Column) -> Bool {
 
 // Each signal has a row of the column's Ints to itself.
 pub spec fn Column.has_rows(self) -> Bool {
-  @mappings.size > 0
+  0 < @mappings.size <= 8
     and (every mapping in @mappings {
       @first_value() <= mapping.first_value and mapping.first_value + @room <= @end_value()
     })

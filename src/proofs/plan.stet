@@ -18,12 +18,27 @@ pub spec fn Plan.is_valid(self) -> Bool {
 
 // Whether these are all the mappings' indexes, in the order of their groups and names.
 pub spec fn Plan.is_in_name_order(self, indexes: [Size]) -> Bool {
-  (every mapping in @mappings { mapping.group < @group_names.size })
-    and (every index in indexes { index < @mappings.size })
-    and (every index in 0..@mappings.size { indexes.has(index) })
-    and every j in 0..indexes.size {
-      every i in 0..j { not (@name_of(indexes[j]) < @name_of(indexes[i])) }
-    }
+  @is_sorted_by_name(indexes) and every index in 0..@mappings.size { indexes.has(index) }
+}
+
+spec fn Plan.is_sorted_by_name(self, indexes: [Size]) -> Bool {
+  (every index in indexes { @has_name(index) }) and every j in 0..indexes.size {
+    every i in 0..j { not (@name_of(indexes[j]) < @name_of(indexes[i])) }
+  }
+}
+
+spec fn Plan.has_name(self, index: Size) -> Bool {
+  index < @mappings.size and @mappings[index].group < @group_names.size
+}
+
+spec fn Plan.are_entries(self, entries: [Entry]) -> Bool {
+  every entry in entries {
+    @has_name(entry.index) and entry.name == @name_of(entry.index)
+  }
+}
+
+proof fn names_have_an_order(entries: [Entry]) {
+  claim is_strict_weak_order(entries, is_named_before)
 }
 
 // Whether each signal of the first groups has a mapping.
@@ -90,6 +105,7 @@ pub spec fn is_planned(groups: [Group], direction: Direction, column: Column) ->
   column.is_laid_out(direction)
     and column.has_shuffles(direction)
     and column.room == column.drives.padded_count()
+    and column.mappings.size <= 8
     and every mapping in column.mappings {
       mapping.group < groups.size
         and column.windows.first_bit == first_bit(groups, mapping.group, direction) + column.origin

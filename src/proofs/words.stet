@@ -23,6 +23,8 @@ spec fn Outputs.misfits(self, mapping: Mapping, count: Int) -> Int {
 
 // The same for the first `done` of some signals.
 spec fn Outputs.misfits_of(self, mappings: [Mapping], done: Int, count: Int) -> Int {
+  claim 0 <= result <= max(done, 0) * max(count, 0)
+
   if not 0 < done <= mappings.size { return 0 }
   @misfits_of(mappings, done - 1, count) + @misfits(mappings[done - 1], count)
 }
