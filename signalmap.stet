@@ -42,6 +42,8 @@ pub fn compile(groups: [Group]) -> Mapper fails WiringError {
     result.inputs.groups() == groups and result.outputs.groups() == groups
   }
 
+  claim if succeeds { result.inputs.is_fresh() and result.outputs.is_fresh() }
+
   wiring.check(groups)
   Mapper { inputs: inputs.plan_inputs(groups), outputs: outputs.plan_outputs(groups) }
 }

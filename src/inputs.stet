@@ -51,6 +51,7 @@ pub type Inputs {
   claim @plan.is_valid() and @plan.direction is :input and are_readers_of(@readers, @plan.mappings)
   claim @words.size == @plan.word_count and @values.size == @plan.value_count
   claim every mapping in @plan.mappings { is_in_step(mapping, @words, @values) }
+  claim every method { identical(@plan, old @plan) }
 
 // The wiring list that was compiled.
 pub spec fn Inputs.groups(self) -> [Group] { @plan.groups }
@@ -71,12 +72,16 @@ pub spec fn Inputs.has_drive(self, input: Input, drive: Int) -> Bool {
   @has(input) and wiring.is_in_group(@groups(), input.group(), drive)
 }
 
+// Whether every value is its signal's safe value.
+pub spec fn Inputs.is_fresh(self) -> Bool {
+  every input: Input, drive: Int {
+    if @has_drive(input, drive) { @value(input, drive) == input.signal().safe }
+  }
+}
+
 pub fn plan_inputs(groups: [Group]) -> Inputs {
   proved require wiring.is_valid(groups)
-  claim result.groups() == groups
-  claim every input: Input, drive: Int {
-    if result.has_drive(input, drive) { result.value(input, drive) == input.signal().safe }
-  }
+  claim result.groups() == groups and result.is_fresh()
 
   compiled = Plan(groups, :input)
   proof plan.mappings_are_listed(compiled)

@@ -120,13 +120,17 @@ spec fn Outputs.only_changed(self, before: Outputs, output: Output, from: Int, t
   }
 }
 
+// Whether every value is its signal's safe value, and no drive is faulty.
+pub spec fn Outputs.is_fresh(self) -> Bool {
+  (every drive in 0..@drive_count() { not @is_faulty(drive) })
+    and every output: Output, drive: Int {
+      if @has_drive(output, drive) { @value(output, drive) == @signal(output).safe }
+    }
+}
+
 pub fn plan_outputs(groups: [Group]) -> Outputs {
   proved require wiring.is_valid(groups)
-  claim result.groups() == groups
-  claim every drive in 0..result.drive_count() { not result.is_faulty(drive) }
-  claim every output: Output, drive: Int {
-    if result.has_drive(output, drive) { result.value(output, drive) == result.signal(output).safe }
-  }
+  claim result.groups() == groups and result.is_fresh()
 
   compiled = Plan(groups, :output)
   proof plan.mappings_are_listed(compiled)
@@ -226,17 +230,30 @@ pub inline fn Outputs.set(edit self, output: Output, drive: Int, value: Int) {
 }
 
 // The same as `set`, for a value that may not fit an Int, as an unsigned 64-bit signal's may not.
-// It's marked simd so that it isn't inlined into every call of `set`.
-pub simd fn Outputs.set_wide(edit self, output: Output, drive: Int, value: i128) {
+pub inline fn Outputs.set_wide(edit self, output: Output, drive: Int, value: i128) {
   claim never allocates
   claim @has_drive(output, drive) and @value(output, drive) == value
+  claim @only_changed(old self, output, drive, drive + 1)
+
+  drives = @drives(output)
+  if u64.wrap(drive -% drives.first) >= u64(drives.count) {
+    panic("the drive isn't in the signal's group")
+  }
+
+  @store_wide(output, drive, value)
+}
+
+// It's marked simd so that it isn't inlined into every call of `set`.
+simd fn Outputs.store_wide(edit self, output: Output, drive: Int, value: i128) {
+  proved require @has_drive(output, drive)
+  claim never panics
+  claim @has(output) and @value(output, drive) == value
   claim @only_changed(old self, output, drive, drive + 1)
 
   proof plan.mappings_are_listed(@plan)
   proof plan.mappings_are_apart(@plan)
   proof halves_join(value)
   edit writer = @writers[@index_of(output)]
-  if not writer.drives.has(drive) { panic("the drive isn't in the signal's group") }
   index = writer.first_value + (drive - writer.drives.first)
   @values[index] = Int.wrap(value)
   excess = Int(value >> 64) ^ (Int.wrap(value) >> 63)
@@ -285,7 +302,7 @@ pub inline fn Outputs.set_all(edit self, output: Output, values: [Int]) {
 }
 
 // Says which drives have a signal.
-pub fn Outputs.drives(self, output: Output) -> Drives {
+pub inline fn Outputs.drives(self, output: Output) -> Drives {
   claim every drive: Int { result.has(drive) == @has_drive(output, drive) }
 
   proof plan.mappings_are_listed(@plan)
@@ -671,12 +688,9 @@ fn Outputs.check_words(self, column: Column, at: Size, edit words: [u64]) -> Int
 
       spec before = words[i]
       value = @value_at(mapping.first_value + at + i)
-      if mapping.signal.fits(value) {
-        mapping.slot.replace(edit words[i], u64.wrap(value))
-      } else {
-        misfits += 1
-      }
-
+      does_fit = mapping.signal.fits(value)
+      if does_fit { mapping.slot.replace(edit words[i], u64.wrap(value)) }
+      misfits += Int(not does_fit)
       proof checks_one_more(self, column, done, at + i, before, words[i])
     }
   }

@@ -167,7 +167,7 @@ fn Plan.indexes_by_name(self) -> List<Size> {
       every left in heap.items() { not (left.name < @name_of(done)) }
     }
 
-    decreases heap.items().size
+    decreases heap.size
 
     proof names_have_an_order(heap.items())
     spec before = heap.items()
