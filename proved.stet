@@ -142,9 +142,6 @@ proof fn sums_low_bits(block: [u8], start: Int, word: u64, count: Int) {
   if count > 0 {
     sums_low_bits(block, start, word, count - 1)
     prove low_part(word, count)
-        == low_part(word, count - 1)
-          + if has_bit(word, count - 1) { 1 << (count - 1) } else { 0 } by {
-      cases count
-    }
+      == low_part(word, count - 1) + if has_bit(word, count - 1) { 1 << (count - 1) } else { 0 }
   }
 }

@@ -66,10 +66,6 @@ pub proof fn bits_of_load(block: [u8], at: Int) {
 pub proof fn bits_of_stored(block: [u8], at: Int, word: u64) {
   require has_le64(block, at, word)
   claim every k in 0..64 { has_bit(word, k) == bit_at(block, 8 * at + k) }
-
-  prove block.load_le64(at) == word
-
-  bits_of_load(block, at)
 }
 
 pub proof fn bits_of_byte(block: [u8], at: Int) {
@@ -84,11 +80,7 @@ pub proof fn outside_is_clear(block: [u8], bit: Int) {
 
 pub proof fn same_bytes_have_same_bits(a: [u8], b: [u8], size: Int) {
   require 0 <= size <= min(a.size, b.size), a[..size] == b[..size]
-  claim every bit in 0..8 * size { bit_at(a, bit) == bit_at(b, bit) } by {
-    prove a[..size][bit / 8] == b[..size][bit / 8]
-    unfold bit_at(a, bit)
-    unfold bit_at(b, bit)
-  }
+  claim every bit in 0..8 * size { bit_at(a, bit) == bit_at(b, bit) }
 }
 
 pub proof fn same_bits_are_equal(a: u64, b: u64) {

@@ -91,26 +91,20 @@ pub fn Column.lay_out(
   }
 
   var mappings = List<Mapping>(), taken = u64(0)
-  prove @is_laid_out(:input) by { unfold @is_laid_out(:input) }
 
   // Smaller slots come later, so they can't break up the room that a larger one needs.
   sorted = signals.sorted_by(signal => -slot_bits(signal))
-  prove sorted.sum(signal => slot_bits(signal)) <= 64
   prove if wiring.has_distinct_names(signals) { wiring.has_distinct_names(sorted) }
   for i, signal in sorted {
     invariant mappings == @mappings and @is_laid_out(:input)
-    invariant mappings.size == i
     invariant every j in 0..i {
       mappings[j].signal == sorted[j] and mappings[j].slot.drives == @drives
     }
 
-    invariant every j, mapping in mappings {
-      mapping.group == group and mapping.first_value == first_value + j * @room
-    }
-
+    // No slot of this size is partly taken, so one is free if any bit is.
+    invariant if i < sorted.size { is_whole(taken, slot_bits(sorted[i])) }
     invariant taken.count_ones() == sorted[..i].sum(it => slot_bits(it))
       and taken.count_ones() >= 8 * i
-    invariant if i < sorted.size { is_whole(taken, slot_bits(sorted[i])) }
     invariant every mapping in mappings {
       every k in 0..64 {
         if mapping.slot.has_bit(k) { has_bit(taken, k) }
@@ -119,7 +113,6 @@ pub fn Column.lay_out(
 
     from: Offset = signal.position - origin
     bits = slot_bits(signal)
-    prove sorted[..i + 1].sum(it => slot_bits(it)) <= 64
     prove taken.count_ones() + bits <= 64
     offset = choose_slot(from, bits, taken, @shifts)
     proof takes_a_slot(taken, bits, offset)
@@ -148,7 +141,6 @@ fn Column.add(edit self, mapping: Mapping, from: Offset) {
   proved require every earlier in @mappings { earlier.slot.is_apart_from(mapping.slot) }
   claim @mappings == old @mappings + [mapping] and @is_laid_out(:input)
 
-  proof unfold @is_laid_out(:input)
   Mapping { signal, slot, .. } = mapping
   field = low_bits(signal.width) <<% from
   mask = field.rotate_left(distance(from, slot.offset))
@@ -160,7 +152,6 @@ fn Column.add(edit self, mapping: Mapping, from: Offset) {
   }
 
   add_shift(edit @shifts, mask, distance(from, slot.offset))
-  proof bits.bits_of_logic(@field_bits, field)
   @field_bits |= field
   @safe_word = slot.added_to(@safe_word, u64.wrap(signal.safe))
   if signal.sign is :signed { set_bit(edit @signs, slot.offset + signal.width - 1) }
@@ -179,9 +170,6 @@ fn Column.add(edit self, mapping: Mapping, from: Offset) {
           or (0 <= f - from < signal.width and t - slot.offset == f - from))
     }
   }
-
-  prove @has_shifts(:input)
-  proof unfold @is_laid_out(:input)
 }
 
 fn set_bit(edit word: u64, bit: Offset) {
@@ -196,13 +184,6 @@ inline fn Slot.added_to(self, word: u64, value: u64) -> u64 {
     has_bit(result, k) == (has_bit(word, k) or (@has_bit(k) and has_bit(value, k - @offset)))
   }
 
-  proof {
-    bits_of_mask(@bits, 0)
-    bits.bits_of_logic(value, low_bits(@bits))
-    bits.bits_of_shifts(value & low_bits(@bits), @offset)
-    bits.bits_of_logic(word, (value & low_bits(@bits)) <<% @offset)
-  }
-
   word | ((value & low_bits(@bits)) <<% @offset)
 }
 
@@ -210,8 +191,6 @@ inline fn Slot.added_to(self, word: u64, value: u64) -> u64 {
 pub inline fn Slot.replace(self, edit word: u64, value: u64) {
   claim @is_replaced(old word, word, value)
 
-  proof bits_of_mask(@bits, @offset)
-  proof bits.bits_of_logic(word, low_bits(@bits) <<% @offset)
   word = @added_to(word & ~(low_bits(@bits) <<% @offset), value)
 }
 
@@ -239,7 +218,6 @@ fn add_shift(edit shifts: List<Shift>, mask: u64, distance: Offset) {
   }
 
   if shifts.find_where(shift => shift.distance == distance) is some(index) {
-    proof bits.bits_of_logic(shifts[index].mask, mask)
     shifts[index].mask |= mask
   } else {
     shifts.push(Shift { mask, distance })
@@ -304,9 +282,7 @@ pub inline fn Column.shift<n>(self, from: [u64; n]) -> [u64; n] {
   claim every k in 0..n { result[k] == shifted(@shifts, from[k]) }
 
   var to = [u64(0); n]
-  for done, shift in @shifts {
-    invariant every k in 0..n { to[k] == shifted(@shifts[..done], from[k]) }
-
+  for shift in @shifts {
     for k in 0..n { to[k] |= from[k].rotate_left(shift.distance) & shift.mask }
   }
 

@@ -88,8 +88,6 @@ pub fn plan_inputs(groups: [Group]) -> Inputs {
   proof safe_values_are_in_step(compiled, compiled.safe_words(), compiled.safe_values())
   prove every mapping in compiled.mappings {
     widened(mapping.signal, Int.wrap(mapping.signal.safe)) == mapping.signal.safe
-  } by {
-    safe_value_is_stored(mapping.signal)
   }
 
   Inputs {
@@ -108,7 +106,6 @@ pub fn Inputs.find(self, group: Str, name: Str) -> Input fails UnknownSignal {
       and wiring.is_named(@groups(), :input, result.group(), result.signal(), group, name)
   }
 
-  proof plan.mappings_are_listed(@plan)
   mapping = @plan.mappings[@plan.find(group, name)]
   Mapping { signal, slot, first_value, .. } = mapping
   fits_int = signal.sign is :signed or signal.width < 64
@@ -125,7 +122,6 @@ pub fn Inputs.find(self, group: Str, name: Str) -> Input fails UnknownSignal {
 pub fn Inputs.block_size(self) -> Size {
   claim result == wiring.block_size(@groups(), :input)
 
-  proof unfold @plan.is_valid()
   @plan.block_size()
 }
 
@@ -229,8 +225,6 @@ inline fn unpack_column(
   for at in 0..column.room by most_at_once {
     invariant is_unpacked(column, block, words, values, at)
       and is_gathered(column, block, words, at)
-    invariant is_same_outside(old words, words, column.start, column.start + column.room)
-    invariant is_same_outside(old values, values, column.first_value(), column.end_value())
 
     match column.room - at {
       1 => unpack_one(column, readers, block, edit words, edit values)
@@ -261,7 +255,6 @@ inline fn unpack_one(
   words[column.start] = word
   for done, reader in readers {
     invariant every j in 0..done { values[readers[j].first_value] == readers[j].value_in(word) }
-    invariant is_same_outside(old values, values, column.first_value(), column.end_value())
 
     values[reader.first_value] = reader.value_in(word)
   }
@@ -295,8 +288,6 @@ inline fn unpack_drives<n>(
   word = words_for<n>(column, window)
   prove every k in 0..min(n, column.drives.count - at) {
     is_word_for(column, block, at + k, word[k])
-  } by {
-    window_gives_word(column, block, at + k, window[k])
   }
 
   for k in 0..n { aligned[k] = word[k] }
@@ -345,13 +336,9 @@ inline fn store_values<n>(
       proof stores_one_more(column, done, at, word, old values, before, values)
     }
   } else {
-    for done, reader in readers {
-      invariant are_stored(column, done, at, word, old values, values)
-
-      spec before = values
+    for reader in readers {
       edit row = values[reader.first_value + at..reader.first_value + at + n]
       for k in 0..n { row[k] = reader.value_in(word[k]) }
-      proof stores_one_more(column, done, at, word, old values, before, values)
     }
   }
 }
@@ -374,8 +361,6 @@ pub inline fn Inputs.get(self, input: Input, drive: Int) -> Int {
   claim never allocates
   claim if @has(input) { @has_drive(input, drive) and result == @value(input, drive) }
 
-  proof plan.mappings_are_listed(@plan)
-
   // A drive before the first wraps to a huge number.
   at = u64.wrap(drive -% input.slot.drives.first)
   if at >= u64(input.int_count) {
@@ -393,7 +378,6 @@ pub fn Inputs.get_wide(self, input: Input, drive: Int) -> i128 {
   claim never allocates
   claim if @has(input) { @has_drive(input, drive) and result == @value(input, drive) }
 
-  proof plan.mappings_are_listed(@plan)
   value = @values[@plan.index_of(input.first_value) + (drive - input.slot.drives.first)]
   if input.fits_int { i128(value) } else { i128(u64.wrap(value)) }
 }

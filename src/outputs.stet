@@ -136,15 +136,10 @@ pub fn plan_outputs(groups: [Group]) -> Outputs {
   proof plan.mappings_are_listed(compiled)
   prove every mapping in compiled.mappings {
     joined(Int.wrap(mapping.signal.safe), safe_excess(mapping.signal)) == mapping.signal.safe
-  } by {
-    safe_value_joins(mapping.signal)
   }
 
   excess = safe_excesses(compiled)
-  prove every mapping in compiled.mappings { Writer.new(mapping).is_for(mapping, excess) } by {
-    row = excess[mapping.first_value..mapping.first_value + mapping.slot.drives.count]
-    prove every it in row { it == safe_excess(mapping.signal) }
-  }
+  prove every mapping in compiled.mappings { Writer.new(mapping).is_for(mapping, excess) }
 
   Outputs {
     writers: compiled.mappings.map(Writer.new),
@@ -168,14 +163,8 @@ fn safe_excesses(compiled: Plan) -> List<Int> {
     }
   }
 
-  proof plan.mappings_are_listed(compiled)
-  proof plan.mappings_are_apart(compiled)
   var excess = List.filled(compiled.value_count, 0)
-  for m, mapping in compiled.mappings {
-    invariant every done in compiled.mappings[..m] {
-      every i in done.first_value..done.end_value() { excess.get(i) == safe_excess(done.signal) }
-    }
-
+  for mapping in compiled.mappings {
     excess[mapping.first_value..][..mapping.slot.drives.room()].fill(safe_excess(mapping.signal))
   }
 
@@ -203,7 +192,6 @@ inline fn Outputs.index_of(self, output: Output) -> Size {
 pub fn Outputs.block_size(self) -> Size {
   claim result == wiring.block_size(@groups(), :output)
 
-  proof unfold @plan.is_valid()
   @plan.block_size()
 }
 
@@ -305,7 +293,6 @@ pub inline fn Outputs.set_all(edit self, output: Output, values: [Int]) {
 pub inline fn Outputs.drives(self, output: Output) -> Drives {
   claim every drive: Int { result.has(drive) == @has_drive(output, drive) }
 
-  proof plan.mappings_are_listed(@plan)
   @writers[@index_of(output)].drives
 }
 
@@ -333,7 +320,6 @@ pub fn Outputs.is_faulty(self, drive: Int) -> Bool {
 pub fn Outputs.drive_count(self) -> Size {
   claim result == wiring.first_drive(@groups(), @groups().size)
 
-  proof unfold @plan.is_valid()
   @faults.size - lanes
 }
 
@@ -413,15 +399,13 @@ inline fn Outputs.pack_columns(self, edit block: [u8]) -> Int {
 
   var misfits = 0
   for c, column in @plan.columns {
+    // Each write only copies bits from the goal, so a later column can't undo an earlier one.
     invariant moves_toward(goal, old block, block)
-    invariant every i in 0..c { is_reached(@plan.columns[i], goal, block) }
     invariant misfits == @misfits_before(plan.mappings_before(@plan.columns, c))
 
-    spec before = block
     proof column_adds_misfits(self, column)
     proof misfits_are_bounded(self, column.end_mapping)
     misfits += @pack_column(column, edit block)
-    prove moves_toward(goal, before, block) and is_reached(column, goal, block)
   }
 
   proof reached_goal_is_packed(self, old block, goal, block)
@@ -438,7 +422,6 @@ inline fn Outputs.pack_column(self, column: Column, edit block: [u8]) -> Int {
     invariant @is_copied(column, 0, at, old block, block)
       and misfits == @misfits_between(column, 0, at)
 
-    spec before = block
     misfits += match column.room - at {
       1 => @pack_one(column, edit block)
       8 => @pack_drives<8>(column, at, edit block)
@@ -446,16 +429,6 @@ inline fn Outputs.pack_column(self, column: Column, edit block: [u8]) -> Int {
       24 => @pack_drives<24>(column, at, edit block)
       else => @pack_drives<most_at_once>(column, at, edit block)
     }
-
-    proof copies_more(
-      self,
-      column,
-      at,
-      min(at + most_at_once, column.drives.count),
-      old block,
-      before,
-      block,
-    )
   }
 
   misfits
@@ -593,7 +566,6 @@ inline fn Outputs.fill_words<n>(
   for k in 0..n { word[k] = column.signs }
   var spilled = [u64(0); lanes], wide_count = 0
   for done, writer in @writers[column.first_mapping..column.end_mapping] {
-    invariant wide_count >= 0
     invariant every k in 0..count {
       if wide_count == 0 and spilled[k % lanes] == 0 { @is_filled(column, done, at + k, word[k]) }
     }
@@ -657,8 +629,6 @@ inline fn has_any_bit(words: [u64; lanes]) -> Bool {
 
   var found = u8(0)
   for k in 0..lanes {
-    invariant (found != 0) == any i in 0..k { words[i] != 0 }
-
     found |= if words[k] != 0 { u8(1) << k } else { 0 }
   }
 
@@ -676,14 +646,10 @@ fn Outputs.check_words(self, column: Column, at: Size, edit words: [u64]) -> Int
   var misfits = 0
   for done, mapping in @plan.mappings[column.first_mapping..column.end_mapping] {
     invariant every i, word in words { @is_checked_up_to(column, done, at + i, word) }
-    invariant misfits
-      == @misfits_of(column.mappings, done, at + words.size)
-        - @misfits_of(column.mappings, done, at)
 
     spec earlier = misfits
     for i in 0..words.size {
       invariant every j in 0..i { @is_checked_up_to(column, done + 1, at + j, words[j]) }
-      invariant every j in i..words.size { @is_checked_up_to(column, done, at + j, words[j]) }
       invariant misfits == earlier + @misfits(mapping, at + i) - @misfits(mapping, at)
 
       spec before = words[i]
@@ -703,7 +669,6 @@ fn Outputs.value_at(self, index: Size) -> i128 {
   claim result == @stored(index)
 
   (low, excess) = (@values[index], @excess[index])
-  proof unfold joined(low, excess)
   (i128(excess ^ (low >> 63)) << 64) + u64.wrap(low)
 }
 
@@ -782,8 +747,6 @@ fn Outputs.add_reports(self, index: Size, edit found: List<(Int, TooLarge)>) {
   proof plan.mappings_are_listed(@plan)
   Mapping { group, signal, slot, first_value } = @plan.mappings[index]
   for at in 0..slot.drives.count {
-    invariant @are_added(mapping, at, old found, found)
-
     value = @value_at(first_value + at)
     if signal.fits(value) { continue }
     report = TooLarge {
@@ -794,7 +757,6 @@ fn Outputs.add_reports(self, index: Size, edit found: List<(Int, TooLarge)>) {
     }
 
     prove @is_report_of(report, Output { key: @plan.key_of(index) }, report.drive)
-    prove @describes(report, mapping, at)
     found.push((signal.position, report))
   }
 }

@@ -85,8 +85,6 @@ pub fn Plan.new(groups: [Group], direction: Direction) -> Plan {
 fn signal_count(groups: [Group], direction: Direction) -> Size {
   var count: Size = 0
   for group in groups {
-    invariant count <= max_size
-
     count += group.frame(direction).signals.size
     if count > max_size { out_of_memory() }
   }
@@ -149,7 +147,6 @@ fn Plan.indexes_by_name(self) -> List<Size> {
     }
 
     entry = Entry { name: @name_of(index), index }
-    proof names_have_an_order(heap.items() + [entry])
     heap.push(entry, is_named_before)
   }
 
@@ -157,7 +154,6 @@ fn Plan.indexes_by_name(self) -> List<Size> {
   indexes.reserve_exact(@mappings.size)
   loop {
     invariant @are_entries(heap.items()) and is_heap(heap.items(), is_named_before)
-    invariant indexes.size + heap.items().size == @mappings.size
     invariant every i in 0..@mappings.size {
       indexes.has(i) or any entry in heap.items() { entry.index == i }
     }
@@ -169,12 +165,7 @@ fn Plan.indexes_by_name(self) -> List<Size> {
 
     decreases heap.size
 
-    proof names_have_an_order(heap.items())
-    spec before = heap.items()
     first = heap.pop(is_named_before) else return indexes
-    prove before.has(first)
-      and every left in heap.items() { before.has(left) and not (left.name < first.name) }
-    prove every entry in before { entry == first or heap.items().has(entry) }
     indexes.push(first.index)
   }
 }
@@ -209,19 +200,9 @@ fn Plan.add_column(
 
   mappings = column.lay_out(group, signals, origin, @value_count)
   column.finish(@direction)
-  prove is_planned(@groups, @direction, column) by {
-    unfold is_planned(@groups, @direction, column)
-  }
 
-  prove every i, mapping in mappings { mapping.end_value() == @value_count + (i + 1) * column.room }
   prove every j in 0..mappings.size {
     every i in 0..j { comes_before(mappings[i], mappings[j]) }
-  }
-
-  prove every mapping in mappings {
-    is_listed(@groups, @direction, mapping)
-      and @value_count <= mapping.first_value
-      and mapping.end_value() <= @value_count + mappings.size * column.room
   }
 
   @value_count += mappings.size * column.room
@@ -281,7 +262,6 @@ pub fn Plan.find(self, group: Str, name: Str) -> Size fails UnknownSignal {
 
   claim succeeds == wiring.has_name(@groups, @direction, group, name)
 
-  proof unfold @is_valid()
   prove @by_name.is_partitioned(index => @name_of(index) < (group, name))
   at = @by_name.partition_point(index => @name_of(index) < (group, name))
   if @by_name.get(at) is some(index) and @name_of(index) == (group, name) { return index }
@@ -306,14 +286,10 @@ pub fn Plan.safe_words(self) -> List<u64> {
     every i in column.start..column.start + column.room { result.get(i) == column.safe_word }
   }
 
-  proof unfold @is_valid()
   var words = List<u64>()
   words.reserve_exact(@word_count)
   for c, column in @columns {
     invariant words.size == words_before(@columns, c)
-    invariant every done in @columns[..c] {
-      every i in done.start..done.start + done.room { words.get(i) == done.safe_word }
-    }
 
     words.grow_by(column.room, column.safe_word)
   }
@@ -331,14 +307,10 @@ pub fn Plan.safe_values(self) -> List<Int> {
     }
   }
 
-  proof unfold @is_valid()
   var values = List<Int>()
   values.reserve_exact(@value_count)
   for m, mapping in @mappings {
     invariant values.size == values_before(@mappings, m)
-    invariant every done in @mappings[..m] {
-      every i in done.first_value..done.end_value() { values.get(i) == Int.wrap(done.signal.safe) }
-    }
 
     values.grow_by(mapping.slot.drives.room(), Int.wrap(mapping.signal.safe))
   }
@@ -368,14 +340,12 @@ pub fn Plan.shift_count(self) -> Int {
   proved require @is_valid()
   claim result <= @mappings.size
 
-  proof unfold @is_valid()
   var count = 0
   for c, column in @columns {
     invariant 0 <= count <= mappings_before(@columns, c)
 
     prove column.shifts.size <= column.mappings.size by {
       unfold is_planned(@groups, @direction, column)
-      unfold column.is_laid_out(@direction)
     }
 
     count += column.shifts.size

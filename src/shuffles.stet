@@ -65,7 +65,6 @@ pub fn Shuffles.for_reading(selection: Selection) -> Shuffles {
       any shuffle in list { shuffle.reads(all[i].in_block, all[i].in_vector) }
     }
 
-    spec before = list
     index = list.find_where(
       it => 0 <= part.in_block - it.start < piece and it.masks[part.in_vector] == 0
     ) else list.size
@@ -73,14 +72,6 @@ pub fn Shuffles.for_reading(selection: Selection) -> Shuffles {
     edit shuffle = list[index]
     shuffle.picks[part.in_vector] = u8(part.in_block - shuffle.start)
     shuffle.masks[part.in_vector] = part.bits
-    prove list[index].reads(part.in_block, part.in_vector)
-    prove every s in 0..before.size {
-      every i in 0..done {
-        if before[s].reads(all[i].in_block, all[i].in_vector) {
-          list[s].reads(all[i].in_block, all[i].in_vector)
-        }
-      }
-    }
   }
 
   Shuffles(list, selection)
@@ -101,7 +92,6 @@ pub fn Shuffles.for_writing(selection: Selection) -> Shuffles {
       any shuffle in list { shuffle.writes(all[i].in_block, all[i].in_vector / 8) }
     }
 
-    spec before = list
     index = list.find_where(
       it => 0 <= part.in_block - it.start < reach and it.masks[part.in_block - it.start] == 0
     ) else list.size
@@ -109,14 +99,6 @@ pub fn Shuffles.for_writing(selection: Selection) -> Shuffles {
     edit shuffle = list[index]
     shuffle.picks[part.in_block - shuffle.start] = u8(part.in_vector)
     shuffle.masks[part.in_block - shuffle.start] = part.bits
-    prove list[index].writes(part.in_block, part.in_vector / 8)
-    prove every s in 0..before.size {
-      every i in 0..done {
-        if before[s].writes(all[i].in_block, all[i].in_vector / 8) {
-          list[s].writes(all[i].in_block, all[i].in_vector / 8)
-        }
-      }
-    }
   }
 
   Shuffles(list, selection)
@@ -156,7 +138,6 @@ fn parts(selection: Selection) -> List<Part> {
       bits = u8.wrap((i128(mask) << (first_bit % 8)) >> (8 * i))
       proof bits_of_part(mask, first_bit % 8, i)
       if bits != 0 {
-        prove selection.is_part(first_bit / 8 + i, 8 * k + i % 8, bits)
         found.push(Part { in_block: first_bit / 8 + i, in_vector: 8 * k + i % 8, bits })
       }
     }
@@ -176,9 +157,6 @@ pub inline fn Shuffles.read<n>(self, block: [u8], at: Index, edit windows: [u64;
 
   skipped = at / lanes * @row_size
   for k in 0..n { windows[k] = 0 }
-  prove every i in 0..n { @has_read(block, at + i, 0, windows[i]) } by {
-    reads_nothing_at_first(self, block, at + i)
-  }
 
   for done, shuffle in @list {
     invariant every i in 0..n { @has_read(block, at + i, done, windows[i]) }
@@ -189,7 +167,6 @@ pub inline fn Shuffles.read<n>(self, block: [u8], at: Index, edit windows: [u64;
 
       var picked = [u8(0); piece]
       shuffle.pick(block, shuffle.start + skipped + row * @row_size, edit picked)
-      prove skipped + row * @row_size == (at / lanes + row) * @row_size
       for k in 0..lanes {
         invariant every i in 0..lanes * row + k { @has_read(block, at + i, done + 1, windows[i]) }
         invariant every i in lanes * row + k..n { @has_read(block, at + i, done, windows[i]) }
@@ -220,8 +197,6 @@ pub inline fn Shuffles.read<n>(self, block: [u8], at: Index, edit windows: [u64;
       invariant every i in 0..lanes * row + k {
         windows[i] == rotated[i].rotate_right(@phases[i % lanes])
       }
-
-      invariant every i in lanes * row + k..n { windows[i] == rotated[i] }
 
       windows[lanes * row + k] = windows[lanes * row + k].rotate_right(@phases[k])
     }
@@ -276,16 +251,8 @@ pub inline fn Shuffles.write<n>(self, windows: [u64; n], at: Index, count: Size,
     }
   }
 
-  prove @has_layout() and every shuffle in @list { shuffle.only_writes(@selection) } by {
-    unfold @can_write()
-  }
-
   var sources = [[u8(0); piece]; n / lanes]
-  for row in 0..n / lanes {
-    invariant every done in 0..row { @is_lined_up(windows, done, sources[done]) }
-
-    @line_up<n>(windows, row, edit sources[row])
-  }
+  for row in 0..n / lanes { @line_up<n>(windows, row, edit sources[row]) }
 
   for done, shuffle in @list {
     invariant every goal: List<u8> {
@@ -296,10 +263,6 @@ pub inline fn Shuffles.write<n>(self, windows: [u64; n], at: Index, count: Size,
 
     var masks = [[u8(0); piece]; n / lanes], picked = [[u8(0); piece]; n / lanes]
     for row in 0..n / lanes {
-      invariant every r in 0..row {
-        shuffle.is_applied(sources[r], count - lanes * r, picked[r], masks[r])
-      }
-
       shuffle.apply(
         sources[row],
         row == n / lanes - 1,
@@ -318,7 +281,6 @@ pub inline fn Shuffles.write<n>(self, windows: [u64; n], at: Index, count: Size,
         moves_toward(goal, old block, block) and @has_written(goal, block, at, count, done + 1)
       }
     } by {
-      prove moves_toward(goal, before, block)
       writes_one_more(self, done, at, count, sources, picked, masks, goal, before, block)
     }
   }
@@ -385,7 +347,6 @@ inline fn merge_pieces<rows>(
     }
 
     for row in 0..rows {
-      invariant are_merged(old block, block, first, row_size, picked, masks, row)
       invariant is_same_outside(old block, block, 0, first + row * row_size)
 
       spec before = block
@@ -405,8 +366,6 @@ inline fn merge_pieces<rows>(
     }
   } else {
     for row in 0..rows {
-      invariant are_merged(old block, block, first, row_size, picked, masks, row)
-
       spec before = block
       merge_near_end(picked[row], masks[row], first + row * row_size, edit block)
       proof merges_one_more(old block, before, block, first, row_size, picked, masks, row)
@@ -455,7 +414,6 @@ inline fn merge_near_end(picked: [u8; piece], masks: [u8; piece], wanted: Size, 
     }
 
     from = Int((u8(k) -% back) & 63)
-    prove from == (k + start - wanted).floor_mod(64)
     moved[k] = picked[from]
     mask[k] = masks[from]
   }

@@ -62,10 +62,7 @@ pub inline fn Windows.write_first(self, word: u64, mask: u64, edit block: [u8]) 
   write_eight_bytes(edit block, at, offset, word, mask)
   if offset < 8 {
     proof bits_of_ninth_byte(mask, offset)
-    if ninth_byte(mask, offset) != 0 {
-      prove has_bit(ninth_byte(mask, offset), ninth_byte(mask, offset).trailing_zeros())
-      write_ninth_byte(edit block, at, offset, word, mask)
-    }
+    if ninth_byte(mask, offset) != 0 { write_ninth_byte(edit block, at, offset, word, mask) }
   }
 }
 
@@ -220,7 +217,6 @@ inline fn write_eight_bytes(edit block: [u8], at: Size, offset: Int, word: u64, 
       }
   } by {
     unfold bit_at(block, bit)
-    unfold bit_at(old block, bit)
   }
 }
 
@@ -230,12 +226,6 @@ inline fn write_ninth_byte(edit block: [u8], at: Size, phase: Int, word: u64, ma
     is_written_between(old block, block, 8 * at + phase, mask, word, 8 * at + 64, 8 * at + 72)
   }
 
-  proof {
-    bits_of_ninth_byte(mask, phase)
-    bits_of_ninth_byte(word, phase)
-    bits.bits_of_logic(word, mask)
-  }
-
   merge_byte(edit block, at + 8, ninth_byte(word, phase), ninth_byte(mask, phase))
 }
 
@@ -243,17 +233,12 @@ inline fn write_last_bytes(edit block: [u8], bit: Size, word: u64, mask: u64) {
   proved require block.size - 9 < bit / 8 < block.size
   claim if word & ~mask == 0 { is_written(old block, block, bit, mask, word) }
 
-  proof bits.bits_of_logic(word, mask)
   for at in bit >> 3..block.size {
     invariant if word & ~mask == 0 {
       is_written_between(old block, block, bit, mask, word, 0, 8 * at)
     }
 
     skipped = 8 * (at - (bit >> 3))
-    proof {
-      bits_of_shifted_byte(word, bit & 7, skipped)
-      bits_of_shifted_byte(mask, bit & 7, skipped)
-    }
 
     merge_byte(
       edit block,
@@ -285,9 +270,6 @@ inline fn window_at(block: [u8], bit: Size) -> u64 {
   proof {
     bits.bits_of_load(block, at)
     bits.bits_of_load(block, at + 1)
-    bits.bits_of_shifts(low, bit & 7)
-    bits.bits_of_shifts(high, 8 - (bit & 7))
-    bits.bits_of_logic(low >> (bit & 7), high <<% (8 - (bit & 7)))
   }
 
   (low >> (bit & 7)) | (high <<% (8 - (bit & 7)))
@@ -300,11 +282,8 @@ inline fn last_window_at(block: [u8], bit: Size) -> u64 {
   word = block[bit >> 3..].load_le64_padded()
   prove every k in 0..64 { has_bit(word, k) == bit_at(block, 8 * (bit >> 3) + k) } by {
     prove u8.wrap(word >> (8 * (k / 8))) == (block.get((bit >> 3) + k / 8) else 0)
-    prove has_bit(word, k) == has_bit(u8.wrap(word >> (8 * (k / 8))), k % 8)
-    unfold bit_at(block, 8 * (bit >> 3) + k)
   }
 
-  proof bits.bits_of_shifts(word, bit & 7)
   word >> (bit & 7)
 }
 

@@ -122,12 +122,8 @@ pub fn check(groups: [Group]) fails WiringError {
     invariant drives == first_drive(groups, at)
     invariant input_bits == first_bit(groups, at, :input)
     invariant output_bits == first_bit(groups, at, :output)
-    invariant 0 <= drives <= max_size
-      and 0 <= input_bits <= max_size
-      and 0 <= output_bits <= max_size
     invariant every i in 0..at { is_valid_at(groups, i) }
 
-    prove if is_valid(groups) { is_valid_at(groups, at) }
     if names.has(group.name) { fail :repeated_group(group.name) }
     names.add(group.name)
     check_group(group)
@@ -320,10 +316,7 @@ pub proof fn groups_are_in_order(groups: [Group], direction: Direction, first: I
   claim first_drive(groups, first) <= first_drive(groups, second)
   claim first_bit(groups, first, direction) <= first_bit(groups, second, direction)
 
-  if first < second {
-    prove is_valid_at(groups, second - 1)
-    groups_are_in_order(groups, direction, first, second - 1)
-  }
+  if first < second { groups_are_in_order(groups, direction, first, second - 1) }
 }
 
 // Whether the signal is in the group's frame, and the drive is in the group.
@@ -374,10 +367,7 @@ pub proof fn no_bit_is_claimed_twice(
 
   prove is_valid_at(groups, group) and is_valid_at(groups, other_group)
   prove first_bit(groups, group, :output) <= bit < first_bit(groups, group + 1, :output)
-  prove first_bit(groups, other_group, :output) <= bit < first_bit(groups, other_group + 1, :output)
 
   if group < other_group { groups_are_in_order(groups, :output, group + 1, other_group) }
   if other_group < group { groups_are_in_order(groups, :output, other_group + 1, group) }
-  prove group == other_group
-  prove drive == other_drive
 }

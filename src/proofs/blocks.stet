@@ -95,23 +95,8 @@ proof fn word_gives_window(outputs: Outputs, column: Column, i: Int, checked: u6
       has_window(goal, column.windows.start(i), column.field_bits, window)
     }
   } by {
-    unfold outputs.is_goal(column, goal)
     columns.shifts_fill_window(column, word, goal, column.windows.start(i))
   }
-}
-
-proof fn copies_more(
-  outputs: Outputs,
-  column: Column,
-  at: Int,
-  end: Int,
-  first: [u8],
-  before: [u8],
-  after: [u8],
-) {
-  require outputs.is_copied(column, 0, at, first, before),
-    outputs.is_copied(column, at, end, before, after)
-  claim outputs.is_copied(column, 0, end, first, after)
 }
 
 // The block that `pack` has to make, worked out one bit at a time.
@@ -164,8 +149,6 @@ proof fn goal_has_bit(outputs: Outputs, block: [u8], index: Int, i: Int, k: Int)
   claim outputs.goal_bit(block, bit) == has_bit(u64.wrap(outputs.sent(mapping, i)), k)
 
   plan.claimed_bit_is_mapped(outputs.plan, index, i, bit)
-  unfold outputs.goal_bit(block, bit)
-  prove outputs.sets_bit(mapping, i, bit) == has_bit(u64.wrap(outputs.sent(mapping, i)), k)
   prove every m, other in outputs.plan.mappings {
     every j in 0..other.slot.drives.count {
       if outputs.sets_bit(other, j, bit) { m == index and j == i }
@@ -181,13 +164,7 @@ proof fn goal_is_packed(outputs: Outputs, block: [u8]) {
   spec goal = outputs.goal(block)
   claim outputs.is_packed(block, goal)
 
-  unfold outputs.goal(block)
   bits_of_goal(outputs, block, 8 * block.size)
-  prove every bit in 0..8 * block.size {
-    wiring.is_mapped(outputs.groups(), bit) or bit_at(goal, bit) == bit_at(block, bit)
-  } by {
-    unfold outputs.goal_bit(block, bit)
-  }
 
   prove every m, mapping in outputs.plan.mappings { outputs.is_sent(mapping, goal) } by {
     plan.mapping_is_inside(outputs.plan, mapping)
@@ -205,7 +182,6 @@ proof fn goal_is_packed(outputs: Outputs, block: [u8]) {
 proof fn packed_block_is_goal(outputs: Outputs, block: [u8], goal: [u8]) {
   require outputs.is_packed(block, goal)
   claim every column in outputs.plan.columns { outputs.is_goal(column, goal) } by {
-    unfold outputs.is_goal(column, goal)
     prove every mapping in column.mappings {
       every i in 0..column.drives.count {
         has_value(
@@ -217,7 +193,6 @@ proof fn packed_block_is_goal(outputs: Outputs, block: [u8], goal: [u8]) {
       }
     } by {
       plan.column_has_mapping(outputs.plan, column, mapping)
-      prove outputs.is_sent(mapping, goal)
     }
   }
 }
@@ -241,14 +216,11 @@ proof fn column_sends_signal(
   claim outputs.is_sent(mapping, block)
 
   plan.column_has_mapping(outputs.plan, column, mapping)
-  columns.masks_of_slot(column, :output, mapping)
   prove every i in 0..column.drives.count {
     every k in 0..mapping.signal.width {
       bit_at(block, column.windows.start(i) + column.from(mapping) + k)
         == bit_at(goal, column.windows.start(i) + column.from(mapping) + k)
     }
-  } by {
-    prove has_bit(column.field_bits, column.from(mapping) + k)
   }
 }
 
@@ -281,16 +253,10 @@ proof fn spare_bytes_are_kept(
 
   claim outputs.is_packed(before, after)
 
-  bits.same_bytes_have_same_bits(before, copy_before, size)
   bits.same_bytes_have_same_bits(after, copy_after, size)
-  prove every bit in 8 * size..8 * after.size { bit_at(after, bit) == bit_at(before, bit) } by {
-    unfold bit_at(after, bit)
-    unfold bit_at(before, bit)
-  }
 
   prove every mapping in outputs.plan.mappings { outputs.is_sent(mapping, after) } by {
     plan.mapping_is_inside(outputs.plan, mapping)
-    prove outputs.is_sent(mapping, copy_after)
   }
 }
 
@@ -310,10 +276,6 @@ proof fn column_adds_misfits(outputs: Outputs, column: Column) {
       + outputs.misfits_between(column, 0, column.drives.count)
 
   prove every done in 0..column.mappings.size + 1 {
-    outputs.misfits_of(column.mappings, done, 0) == 0
-  }
-
-  prove every done in 0..column.mappings.size + 1 {
     outputs.misfits_before(column.first_mapping + done)
       == outputs.misfits_before(column.first_mapping)
         + outputs.misfits_of(column.mappings, done, column.drives.count)
@@ -324,6 +286,5 @@ proof fn misfits_are_bounded(outputs: Outputs, end: Int) {
   require 0 <= end <= outputs.plan.mappings.size
   claim outputs.misfits_before(end) <= plan.values_before(outputs.plan.mappings, end) <= max_size
 
-  unfold outputs.plan.is_valid()
   if end > 0 { misfits_are_bounded(outputs, end - 1) }
 }

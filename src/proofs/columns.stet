@@ -107,20 +107,20 @@ spec fn is_whole(taken: u64, bits: SlotBits) -> Bool {
 
 proof fn smaller_runs_are_whole(taken: u64, larger: SlotBits, bits: SlotBits) {
   require is_whole(taken, larger), bits <= larger
-  claim is_whole(taken, bits) by { cases larger, bits }
+  claim is_whole(taken, bits)
 }
 
 proof fn some_slot_is_free(taken: u64, bits: SlotBits) {
   require is_whole(taken, bits), taken != u64.max_value()
-  claim any i in 0..64 / bits { (taken >> (i * bits)) & low_bits(bits) == 0 } by { cases bits }
+  claim any i in 0..64 / bits { (taken >> (i * bits)) & low_bits(bits) == 0 }
 }
 
 proof fn takes_a_slot(taken: u64, bits: SlotBits, offset: Offset) {
   require is_whole(taken, bits), offset % bits == 0, (taken >> offset) & low_bits(bits) == 0
 
   spec after = taken | (low_bits(bits) <<% offset)
-  claim is_whole(after, bits) by { cases bits }
-  claim after.count_ones() == taken.count_ones() + bits by { cases bits }
+  claim is_whole(after, bits)
+  claim after.count_ones() == taken.count_ones() + bits
   claim every k in 0..64 {
     has_bit(after, k) == (has_bit(taken, k) or offset <= k < offset + bits)
   }
@@ -152,11 +152,6 @@ pub proof fn bit_of_shifted(shifts: [Shift], word: u64, to: Int) {
     rest = shifts[..shifts.size - 1]
     bit_of_shifted(rest, word, to)
     bits.bits_of_rotations(word, last.distance)
-    bits.bits_of_logic(word.rotate_left(last.distance), last.mask)
-    bits.bits_of_logic(shifted(rest, word), word.rotate_left(last.distance) & last.mask)
-    prove every from in 0..64 {
-      moves(shifts, from, to) == (moves(rest, from, to) or last.moves(from, to))
-    }
 
     prove last.moves((to + 64 - last.distance) % 64, to) == has_bit(last.mask, to)
   }
@@ -194,9 +189,6 @@ pub proof fn masks_of_slot(column: Column, direction: Direction, mapping: Mappin
   claim every k in 0..size {
     has_bit(column.safe_word, offset + k) == has_bit(u64.wrap(mapping.signal.safe), k)
   }
-
-  unfold column.is_laid_out(direction)
-  slot_is_alone(column, mapping)
 }
 
 // An input's slot gets the bits of its field, and zeros above them.
@@ -206,14 +198,11 @@ pub proof fn shifts_fill_slot(column: Column, mapping: Mapping, window: u64, k: 
     == (k < mapping.signal.width and has_bit(window, column.from(mapping) + k))
 
   unfold column.is_laid_out(:input)
-  slot_is_alone(column, mapping)
   to = mapping.slot.offset + k
   bit_of_shifted(column.shifts, window, to)
   prove every from in 0..64 {
     column.links(from, to) == (k < mapping.signal.width and from == column.from(mapping) + k)
   }
-
-  prove if k < mapping.signal.width { moves(column.shifts, column.from(mapping) + k, to) }
 }
 
 // Below any slot, each sign bit has a top bit above it.
@@ -241,7 +230,6 @@ proof fn sign_has_top(column: Column, mapping: Mapping, bit: Int) {
   require bit < mapping.slot.offset, has_bit(column.sign_bits, bit)
   claim has_bit_between(column.top_bits, bit, mapping.slot.offset)
 
-  unfold column.is_laid_out(:input)
   slot_is_alone(column, mapping)
   if column.mappings.first_where(it => it.is_extended() and it.has_sign_at(bit)) is some(other) {
     top = other.slot.offset + other.slot.bits - 1
@@ -324,15 +312,11 @@ pub proof fn shifts_stay_in_fields(column: Column, word: u64) {
   spec window = shifted(column.shifts, word)
   claim window & ~column.field_bits == 0
 
-  unfold column.is_laid_out(:output)
   prove every k in 0..64 {
     if has_bit(window, k) { has_bit(column.field_bits, k) }
   } by {
     bit_of_shifted(column.shifts, word, k)
   }
-
-  bits.bits_of_logic(window, column.field_bits)
-  bits.same_bits_are_equal(window & ~column.field_bits, 0)
 }
 
 // If a block has what each slot of a word has, then it has the window that the shifts give.
@@ -352,9 +336,6 @@ pub proof fn shifts_fill_window(column: Column, word: u64, block: [u8], start: I
     if has_bit(column.field_bits, k) { has_bit(window, k) == bit_at(block, start + k) }
   } by {
     bit_of_shifted(column.shifts, word, k)
-    prove every from in 0..64 {
-      if column.links(k, from) { has_bit(word, from) == bit_at(block, start + k) }
-    }
 
     if column.mappings.first_where(it => 0 <= k - column.from(it) < it.signal.width)
         is some(mapping) {

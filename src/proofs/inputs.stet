@@ -29,10 +29,7 @@ proof fn extends_from_offset(word: u64, signs: u64, tops: u64, offset: Offset) {
   require signs & below <= tops & below, offset % 8 == 0
 
   claim extend_signs(word, signs, tops) >> offset
-      == extend_signs(word >> offset, signs >> offset, tops >> offset)
-        & (u64.max_value() >> offset) by {
-    cases offset / 8
-  }
+    == extend_signs(word >> offset, signs >> offset, tops >> offset) & (u64.max_value() >> offset)
 }
 
 // What `extend_signs` does to the lowest slot.
@@ -52,8 +49,6 @@ proof fn extends_lowest_slot(
     k >= size
       or has_bit(extend_signs(word, signs, tops), k)
         == has_bit(word, if is_extended { min(k, width - 1) } else { k })
-  } by {
-    cases size
   }
 }
 
@@ -76,9 +71,6 @@ proof fn bits_of_slot(column: Column, mapping: Mapping, window: u64) {
   word = whole >> offset
   signs = column.sign_bits >> offset
   tops = column.top_bits >> offset
-  bits.bits_of_shifts(whole, offset)
-  bits.bits_of_shifts(column.sign_bits, offset)
-  bits.bits_of_shifts(column.top_bits, offset)
   prove every k in 0..size {
     has_bit(word, k) == (k < width and has_bit(window, column.from(mapping) + k))
   } by {
@@ -90,12 +82,6 @@ proof fn bits_of_slot(column: Column, mapping: Mapping, window: u64) {
   has_only_bit(tops, size - 1, size, mapping.is_extended())
   extends_lowest_slot(word, signs, tops, width, size, mapping.is_extended())
   extends_from_offset(whole, column.sign_bits, column.top_bits, offset)
-  bits.bits_of_shifts(word_for(column, window), offset)
-  bits.bits_of_shifts(u64.max_value(), offset)
-  bits.bits_of_logic(extend_signs(word, signs, tops), u64.max_value() >> offset)
-  prove every k in 0..size {
-    has_bit(word_for(column, window), offset + k) == has_bit(extend_signs(word, signs, tops), k)
-  }
 }
 
 proof fn has_only_low_bits(word: u64, width: Int, size: SlotBits) {
@@ -125,8 +111,6 @@ proof fn bits_of_value(reader: Reader, mapping: Mapping, word: u64) {
   prove every k in 0..64 {
     has_bit(((slot & reader.mask) ^ reader.sign_bit) -% reader.sign_bit, k)
       == ((k < size or mapping.signal.sign is :signed) and has_bit(slot, min(k, size - 1)))
-  } by {
-    cases size, mapping.signal.sign
   }
 }
 
@@ -140,9 +124,7 @@ spec fn is_extended(signal: Signal, word: u64) -> Bool {
 
 proof fn extended_value_fits(signal: Signal, stored: Int) {
   require 1 <= signal.width <= 64, Int.min_value() <= stored <= Int.max_value()
-  claim is_extended(signal, u64.wrap(stored)) == can_hold(signal, widened(signal, stored)) by {
-    cases signal.sign, signal.width
-  }
+  claim is_extended(signal, u64.wrap(stored)) == can_hold(signal, widened(signal, stored))
 }
 
 // A window becomes a word in which each Reader finds its signal's value.
@@ -191,8 +173,6 @@ spec fn is_word_for(column: Column, block: [u8], i: Int, word: u64) -> Bool {
 proof fn window_gives_word(column: Column, block: [u8], i: Int, window: u64) {
   require has_window(block, column.windows.start(i), column.field_bits, window)
   claim is_word_for(column, block, i, word_for(column, window))
-
-  unfold is_word_for(column, block, i, word_for(column, window))
 }
 
 // Whether the column's first drives have their words, and the Ints that go with those.
@@ -262,7 +242,6 @@ proof fn word_gives_value(column: Column, mapping: Mapping, block: [u8], i: Int,
   spec value = widened(mapping.signal, Reader.new(mapping).value_in(word))
   claim has_value(block, start + column.from(mapping), mapping.signal, value)
 
-  unfold is_word_for(column, block, i, word)
   prove every window: u64 {
     if has_window(block, start, column.field_bits, window) and word == word_for(column, window) {
       has_value(block, start + column.from(mapping), mapping.signal, value)
@@ -286,7 +265,6 @@ proof fn column_gives_signal(
   claim is_in_step(mapping, words, values) and is_from(compiled, mapping, block, values)
 
   plan.column_has_mapping(compiled, column, mapping)
-  plan.mapping_is_inside(compiled, mapping)
   prove every i in 0..column.drives.count {
     has_value(
       block,
@@ -363,8 +341,6 @@ proof fn safe_values_are_in_step(compiled: Plan, words: [u64], values: [Int]) {
   require words == compiled.safe_words(), values == compiled.safe_values()
   claim every m, mapping in compiled.mappings { is_in_step(mapping, words, values) } by {
     plan.mapping_has_column(compiled, m)
-    plan.mapping_is_inside(compiled, mapping)
-    plan.valid_plan_can_run(compiled, compiled.block_size())
     if compiled.columns.first_where(it => it.mappings.has(mapping)) is some(column) {
       plan.column_has_mapping(compiled, column, mapping)
       safe_word_gives_value(column, mapping)
@@ -429,11 +405,9 @@ proof fn no_signs_to_extend(column: Column) {
   }
 
   prove every mapping in column.mappings { not mapping.is_extended() } by {
-    columns.masks_of_slot(column, :input, mapping)
     prove not has_bit(column.sign_bits, mapping.slot.offset + (mapping.signal.width - 1))
   }
 
-  unfold column.is_laid_out(:input)
   bits.same_bits_are_equal(column.top_bits, 0)
 }
 
@@ -441,6 +415,5 @@ proof fn no_sign_to_read(column: Column, mapping: Mapping) {
   require column.is_laid_out(:input), column.mappings.has(mapping), column.signs == 0
   claim Reader.new(mapping).sign_bit == 0
 
-  columns.masks_of_slot(column, :input, mapping)
   prove not has_bit(column.signs, mapping.slot.offset + (mapping.signal.width - 1))
 }

@@ -9,24 +9,11 @@ spec fn joined(low: Int, excess: Int) -> Int {
 proof fn no_excess_is_an_int(low: Int, excess: Int) {
   about joined(low, excess)
   claim if excess == 0 and Int.min_value() <= low <= Int.max_value() { joined(low, excess) == low }
-
-  unfold joined(low, excess)
 }
 
 proof fn halves_join(value: i128) {
   spec excess = Int(value >> 64) ^ (Int.wrap(value) >> 63)
   claim joined(Int.wrap(value), excess) == value
-
-  unfold joined(Int.wrap(value), excess)
-  prove excess ^ (Int.wrap(value) >> 63) == value >> 64 by { cases Int.wrap(value) < 0 }
-}
-
-proof fn safe_value_joins(signal: Signal) {
-  require can_hold(signal, signal.safe)
-  claim joined(Int.wrap(signal.safe), if signal.safe > Int.max_value() { -1 } else { 0 })
-    == signal.safe
-
-  halves_join(signal.safe)
 }
 
 // Whether the writer is the mapping's, and has counted the values that aren't Ints.

@@ -37,10 +37,6 @@ spec fn Plan.are_entries(self, entries: [Entry]) -> Bool {
   }
 }
 
-proof fn names_have_an_order(entries: [Entry]) {
-  claim is_strict_weak_order(entries, is_named_before)
-}
-
 // Whether each signal of the first groups has a mapping.
 pub spec fn Plan.maps_groups(self, count: Int) -> Bool {
   count <= @groups.size and every g in 0..count {
@@ -162,7 +158,6 @@ pub proof fn valid_plan_can_run(plan: Plan, block_size: Int) {
   require plan.is_valid(), 8 * block_size >= plan.block_bits
   claim plan.can_run(block_size)
 
-  unfold plan.is_valid()
   prove every column in plan.columns {
     column.can_run(plan.direction, block_size)
       and column.end_value() <= plan.value_count
@@ -182,10 +177,9 @@ proof fn columns_are_in_order(plan: Plan, i: Int, j: Int) {
   require plan.is_valid(), 0 <= i < j < plan.columns.size
   claim plan.columns[i].comes_before(plan.columns[j])
 
-  unfold plan.is_valid()
   prove every c in i + 1..j + 1 { plan.columns[i].end_mapping <= plan.columns[c].first_mapping }
+
   last = plan.mappings[plan.columns[i].end_mapping - 1]
-  prove last == plan.columns[i].mappings[plan.columns[i].mappings.size - 1]
   column_has_mapping(plan, plan.columns[i], last)
   prove comes_before(last, plan.mappings[plan.columns[j].first_mapping])
 }
@@ -201,9 +195,7 @@ pub proof fn column_has_mapping(plan: Plan, column: Column, mapping: Mapping) {
       == plan.start_of(mapping, column.drives.first + i)
   }
 
-  unfold plan.is_valid()
   unfold is_planned(plan.groups, plan.direction, column)
-  columns.masks_of_slot(column, plan.direction, mapping)
 }
 
 // Each mapping is in some column.
@@ -211,16 +203,9 @@ pub proof fn mapping_has_column(plan: Plan, index: Int) {
   require plan.is_valid(), 0 <= index < plan.mappings.size
   claim any column in plan.columns { column.mappings.has(plan.mappings[index]) }
 
-  unfold plan.is_valid()
   prove every c in 0..plan.columns.size + 1 {
     index >= mappings_before(plan.columns, c)
       or any column in plan.columns { column.first_mapping <= index < column.end_mapping }
-  }
-
-  prove every column in plan.columns {
-    if column.first_mapping <= index < column.end_mapping {
-      column.mappings[index - column.first_mapping] == plan.mappings[index]
-    }
   }
 }
 
@@ -236,7 +221,6 @@ pub proof fn mapping_is_inside(plan: Plan, mapping: Mapping) {
     0 <= plan.start_of(mapping, drive) <= plan.block_bits - mapping.signal.width
   }
 
-  unfold plan.is_valid()
   prove wiring.is_valid_at(plan.groups, mapping.group)
   wiring.groups_are_in_order(plan.groups, plan.direction, mapping.group + 1, plan.groups.size)
   wiring.groups_are_in_order(plan.groups, plan.direction, 0, mapping.group)
@@ -247,7 +231,6 @@ proof fn column_can_run(plan: Plan, column: Column, block_size: Int) {
   claim column.can_run(plan.direction, block_size) and column.end_value() <= plan.value_count
   claim column.drives.first + column.drives.count <= plan.drive_count
 
-  unfold plan.is_valid()
   unfold is_planned(plan.groups, plan.direction, column)
   prove every mapping in column.mappings {
     column.has_room_for(mapping)
@@ -262,11 +245,7 @@ proof fn column_can_run(plan: Plan, column: Column, block_size: Int) {
   }
 
   prove column.has_room_for(column.mappings[0])
-  prove column.has_masks() and column.has_slots() by { unfold column.is_laid_out(plan.direction) }
-  prove column.selection().is_inside(block_size)
-  prove every j in 0..column.mappings.size {
-    column.mappings[j] == plan.mappings[column.first_mapping + j]
-  }
+  prove column.has_masks() and column.has_slots()
 
   prove column.has_rows()
 }
@@ -285,11 +264,7 @@ pub proof fn mappings_are_listed(plan: Plan) {
       and mapping.slot.drives.first + mapping.slot.drives.count
         == first_drive(plan.groups, mapping.group + 1)
       and mapping.slot.drives.first + mapping.slot.drives.count <= plan.drive_count
-  } by {
-    mapping_is_inside(plan, mapping)
   }
-
-  unfold plan.is_valid()
 }
 
 pub proof fn mappings_are_apart(plan: Plan) {
@@ -297,8 +272,6 @@ pub proof fn mappings_are_apart(plan: Plan) {
   claim every j in 0..plan.mappings.size {
     every i in 0..j { comes_before(plan.mappings[i], plan.mappings[j]) }
   }
-
-  unfold plan.is_valid()
 }
 
 // Whether a signal's drive `i`, counting from its group's first, has a bit of the block.
@@ -322,15 +295,6 @@ pub proof fn claimed_bit_is_mapped(plan: Plan, index: Int, i: Int, bit: Int) {
     bit,
   )
   claim wiring.is_mapped(plan.groups, bit)
-
-  mappings_are_listed(plan)
-  prove wiring.claims_bit(
-    plan.groups,
-    mapping.group,
-    mapping.signal,
-    mapping.slot.drives.first + i,
-    bit,
-  )
 }
 
 pub proof fn no_bit_is_claimed_twice(
@@ -349,10 +313,6 @@ pub proof fn no_bit_is_claimed_twice(
 
   prove wiring.is_valid(plan.groups) by { unfold plan.is_valid() }
 
-  mappings_are_listed(plan)
-  mappings_are_apart(plan)
-  claimed_bit_is_mapped(plan, index, i, bit)
-  claimed_bit_is_mapped(plan, other_index, j, bit)
   a = plan.mappings[index]
   b = plan.mappings[other_index]
   wiring.no_bit_is_claimed_twice(

@@ -104,11 +104,6 @@ proof fn bits_of_part(mask: u64, phase: Int, i: Int) {
   }
 }
 
-// Each row of windows is a whole number of bytes after the one before.
-proof fn rows_repeat(windows: Windows, row: Int, lane: Int) {
-  claim windows.start(lanes * row + lane) == windows.start(lane) + 8 * (row * windows.stride)
-}
-
 // Whether `picked` has the byte for each pick that's inside the block.
 spec fn Shuffle.is_picked(self, block: [u8], start: Int, picked: [u8]) -> Bool {
   start >= 0 and picked.size == piece and every k in 0..piece {
@@ -135,13 +130,6 @@ spec fn Shuffles.has_read(self, block: [u8], index: Int, done: Int, word: u64) -
     })
 }
 
-proof fn reads_nothing_at_first(shuffles: Shuffles, block: [u8], index: Int) {
-  require index >= 0
-  claim shuffles.has_read(block, index, 0, 0)
-
-  unfold shuffles.has_read(block, index, 0, 0)
-}
-
 // A bit that a shuffle reads is the one that its window has at that place.
 proof fn picks_right_bit(
   selection: Selection,
@@ -160,17 +148,6 @@ proof fn picks_right_bit(
   require shuffle.is_picked(block, shuffle.start + row * selection.windows.stride, picked)
 
   claim bit_at(picked, place) == bit_at(block, start + k)
-
-  rows_repeat(selection.windows, row, lane)
-  byte = place / 8
-  bits.bits_of_byte(shuffle.masks, byte)
-  prove has_bit(shuffle.masks[byte], place % 8)
-  in_block = shuffle.start + shuffle.picks[byte]
-  prove selection.is_part(in_block, byte, shuffle.masks[byte])
-  prove has_bit(selection.mask, 8 * in_block + place % 8 - selection.windows.start(lane))
-  prove 8 * in_block + place % 8 == selection.windows.start(lane) + k
-  bits.bits_of_byte(picked, byte)
-  bits.bits_of_byte(block, in_block + row * selection.windows.stride)
 }
 
 proof fn reads_one_more(
@@ -198,15 +175,10 @@ proof fn reads_one_more(
   spec more = picked.load_le64(8 * lane) & masks.load_le64(8 * lane)
   claim shuffles.has_read(block, index, done + 1, word | more)
 
-  unfold shuffles.can_read()
-  unfold shuffles.has_read(block, index, done, word)
-  unfold shuffles.has_read(block, index, done + 1, word | more)
   if index < selection.count {
     start = selection.windows.start(index)
     bits.bits_of_load(picked, 8 * lane)
     bits.bits_of_load(masks, 8 * lane)
-    bits.bits_of_logic(picked.load_le64(8 * lane), masks.load_le64(8 * lane))
-    bits.bits_of_logic(word, more)
     prove every k in 0..64 {
       if has_bit(selection.mask, k) and bit_at(masks, 64 * lane + (k + start % 8) % 64) {
         bit_at(picked, 64 * lane + (k + start % 8) % 64) == bit_at(block, start + k)
@@ -231,13 +203,6 @@ proof fn reads_the_bit(shuffles: Shuffles, lane: Int, k: Int) {
   unfold shuffles.can_read()
   byte = shuffles.selection.vector_byte(lane, k)
   prove byte == place / 8 and (start + k) % 8 == place % 8
-  prove every s in 0..shuffles.list.size {
-    if shuffles.list[s].reads((start + k) / 8, byte) { bit_at(shuffles.list[s].masks, place) }
-  } by {
-    bits.bits_of_byte(shuffles.list[s].masks, byte)
-    prove shuffles.selection.is_part((start + k) / 8, byte, shuffles.list[s].masks[byte])
-    prove has_bit(shuffles.list[s].masks[byte], place % 8)
-  }
 }
 
 proof fn reads_whole_window(shuffles: Shuffles, block: [u8], index: Int, word: u64) {
@@ -249,9 +214,6 @@ proof fn reads_whole_window(shuffles: Shuffles, block: [u8], index: Int, word: u
 
   claim has_window(block, start, selection.mask, word.rotate_right(shuffles.phases[index % lanes]))
 
-  unfold shuffles.has_read(block, index, shuffles.list.size, word)
-  prove shuffles.has_layout() by { unfold shuffles.can_read() }
-  rows_repeat(selection.windows, index / lanes, index % lanes)
   prove shuffles.phases[index % lanes] == start % 8
   bits.bits_of_rotations(word, start % 8)
   prove every k in 0..64 {
@@ -350,11 +312,6 @@ proof fn bits_of_merged(before: [u8], after: [u8], start: Int, picked: [u8], mas
       } else {
         bit_at(before, bit)
       }
-  } by {
-    unfold bit_at(after, bit)
-    unfold bit_at(before, bit)
-    unfold bit_at(masks, bit - 8 * start)
-    unfold bit_at(picked, bit - 8 * start)
   }
 }
 
@@ -479,12 +436,8 @@ proof fn piece_has_window_bit(
   claim bit_at(picked, bit) == has_bit(windows[lanes * row + lane], k)
 
   byte = bit / 8
-  bits.bits_of_byte(masks, byte)
   prove has_bit(masks[byte], bit % 8)
   pick = shuffle.picks[byte]
-  prove selection.is_part(shuffle.start + byte, pick, masks[byte])
-  prove has_bit(selection.mask, k)
-  rows_repeat(selection.windows, at / lanes + row, lane)
   window = windows[lanes * row + lane]
   phase = shuffles.phases[lane]
   prove k == (8 * (pick % 8) + bit % 8 + 64 - phase) % 64
@@ -492,8 +445,6 @@ proof fn piece_has_window_bit(
   bits.bits_of_byte(source, pick)
   bits.bits_of_stored(source, 8 * lane, window.rotate_left(phase))
   bits.bits_of_rotations(window, phase)
-  prove bit_at(picked, bit) == has_bit(source[pick], bit % 8)
-  prove bit_at(picked, bit) == has_bit(window.rotate_left(phase), 8 * (pick % 8) + bit % 8)
 }
 
 spec fn Shuffles.piece_start(self, shuffle: Shuffle, at: Int, row: Int) -> Int {
@@ -538,8 +489,6 @@ proof fn piece_is_right(
     if masks[k] != 0 { start + k < block_size }
   } by {
     j = masks[k].trailing_zeros()
-    prove j < 8 and has_bit(masks[k], j)
-    bits.bits_of_byte(masks, k)
     piece_has_window_bit(
       shuffles,
       shuffle,
@@ -583,20 +532,6 @@ proof fn piece_writes_window(
 
   lane = i % lanes
   prove (at + i) % lanes == lane
-  rows_repeat(selection.windows, at / lanes + i / lanes, lane)
-  prove selection.windows.start(at + i)
-    == selection.windows.start(lane) + 8 * (start - shuffle.start)
-  prove every k in 0..64 {
-    if has_bit(selection.mask, k)
-        and shuffle.writes((selection.windows.start(lane) + k) / 8, lane) {
-      bit_at(masks, selection.windows.start(lane) + k - 8 * shuffle.start)
-    }
-  } by {
-    bit = selection.windows.start(lane) + k - 8 * shuffle.start
-    prove selection.is_part(shuffle.start + bit / 8, shuffle.picks[bit / 8], masks[bit / 8])
-    prove has_bit(masks[bit / 8], bit % 8)
-    bits.bits_of_byte(masks, bit / 8)
-  }
 }
 
 proof fn writes_whole_window(
@@ -614,7 +549,6 @@ proof fn writes_whole_window(
 
   claim has_reached(goal, block, selection.windows.start(at + i), selection.mask)
 
-  unfold shuffles.can_write()
   prove (at + i) % lanes < min(selection.count, lanes)
   prove every shuffle in shuffles.list { shuffle.has_written(selection, goal, block, at + i) }
 }

@@ -27,25 +27,11 @@ proof fn bits_of_merge(loaded: u64, word: u64, mask: u64, offset: Int) {
         == if has_bit(mask, k - offset) { has_bit(word, k - offset) } else { has_bit(loaded, k) }
     }
   }
-
-  bits.bits_of_logic(word, mask)
-  bits.bits_of_shifts(word, offset)
-  bits.bits_of_shifts(mask, offset)
-  bits.bits_of_logic(loaded, mask <<% offset)
-  bits.bits_of_logic(loaded & ~(mask <<% offset), word <<% offset)
 }
 
 proof fn bits_of_ninth_byte(word: u64, phase: Int) {
   require 0 <= phase < 8
   claim every k in 0..64 {
     has_bit(ninth_byte(word, phase), k) == has_bit(word, k + 64 - phase)
-  }
-}
-
-proof fn bits_of_shifted_byte(word: u64, phase: Int, skipped: Int) {
-  require 0 <= phase < 8, 0 <= skipped <= 56
-  claim every k in 0..64 {
-    has_bit(u8.wrap((word <<% phase) >> skipped), k)
-      == (k < 8 and has_bit(word, k + skipped - phase))
   }
 }

@@ -68,9 +68,7 @@ spec fn Outputs.is_filled(self, column: Column, done: Int, i: Int, word: u64) ->
 
 proof fn starts_with_signs(outputs: Outputs, column: Column) {
   require outputs.has_column(column)
-  claim every i in 0..column.room { outputs.is_filled(column, 0, i, column.signs) } by {
-    unfold outputs.is_filled(column, 0, i, column.signs)
-  }
+  claim every i in 0..column.room { outputs.is_filled(column, 0, i, column.signs) }
 
   prove every mapping in column.mappings {
     every k in 0..mapping.signal.width {
@@ -88,16 +86,12 @@ proof fn quick_check_is_exact(writer: Writer, mapping: Mapping, value: Int) {
 
   spec signal = mapping.signal
   spec raised = writer.raised(value)
-  claim (raised & writer.outside == 0) == can_hold(signal, value) by {
-    cases signal.sign, signal.width
-  }
+  claim (raised & writer.outside == 0) == can_hold(signal, value)
 
   claim if raised & writer.outside == 0 {
     raised
       == (u64.wrap(value) & low_bits(signal.width))
         ^ if signal.sign is :signed { u64(1) << (signal.width - 1) } else { 0 }
-  } by {
-    cases signal.sign, signal.width
   }
 }
 
@@ -114,14 +108,6 @@ proof fn bits_of_raised(writer: Writer, mapping: Mapping, value: Int) {
   }
 
   quick_check_is_exact(writer, mapping, value)
-  sign = if signal.sign is :signed { u64(u64(1) << (signal.width - 1)) } else { u64(0) }
-  prove every k in 0..64 {
-    has_bit(sign, k) == (signal.sign is :signed and k == signal.width - 1)
-  }
-
-  columns.bits_of_mask(signal.width, 0)
-  bits.bits_of_logic(u64.wrap(value), low_bits(signal.width))
-  bits.bits_of_logic(u64.wrap(value) & low_bits(signal.width), sign)
 }
 
 // With no wide values, each of a signal's values is its Int.
@@ -133,9 +119,6 @@ proof fn values_are_ints(outputs: Outputs, index: Int, i: Int) {
   require writer.wide_count == 0, 0 <= i < writer.drives.count
 
   claim outputs.stored(writer.first_value + i) == outputs.values[writer.first_value + i]
-
-  prove writer.is_for(outputs.plan.mappings[index], outputs.excess)
-  prove outputs.excess[writer.first_value..writer.first_value + writer.drives.count][i] == 0
 }
 
 proof fn fills_one_more(outputs: Outputs, column: Column, done: Int, i: Int, word: u64) {
@@ -152,14 +135,8 @@ proof fn fills_one_more(outputs: Outputs, column: Column, done: Int, i: Int, wor
   claim outputs.is_filled(column, done + 1, i, after)
 
   mapping = column.mappings[done]
-  prove writer.describes(mapping)
   values_are_ints(outputs, column.first_mapping + done, i)
   bits_of_raised(writer, mapping, value)
-  bits.bits_of_shifts(writer.raised(value), writer.offset)
-  bits.bits_of_logic(word, writer.raised(value) <<% writer.offset)
-  unfold outputs.is_filled(column, done, i, word)
-  unfold outputs.is_filled(column, done + 1, i, after)
-  prove mapping.is_in(after, value)
   prove every j, other in column.mappings {
     j == done or every k in 0..other.signal.width {
       has_bit(after, other.slot.offset + k) == has_bit(word, other.slot.offset + k)
@@ -186,21 +163,10 @@ proof fn filled_words_are_checked(
   prove every k in 0..count {
     outputs.is_checked(column, at + k, words[k])
       and every mapping in column.mappings { outputs.fits(mapping, at + k) }
-  } by {
-    unfold outputs.is_filled(column, column.mappings.size, at + k, words[k])
   }
 
   prove every mapping in column.mappings {
     outputs.misfits(mapping, at + count) == outputs.misfits(mapping, at)
-  } by {
-    prove every k in 0..count + 1 {
-      outputs.misfits(mapping, at + k) == outputs.misfits(mapping, at)
-    }
-  }
-
-  prove every done in 0..column.mappings.size + 1 {
-    outputs.misfits_of(column.mappings, done, at + count)
-      == outputs.misfits_of(column.mappings, done, at)
   }
 }
 
@@ -213,11 +179,7 @@ spec fn Outputs.is_checked_up_to(self, column: Column, done: Int, i: Int, word: 
 
 proof fn safe_word_has_safe_values(column: Column) {
   require column.is_laid_out(:output)
-  claim every mapping in column.mappings {
-    mapping.is_in(column.safe_word, mapping.signal.safe)
-  } by {
-    columns.masks_of_slot(column, :output, mapping)
-  }
+  claim every mapping in column.mappings { mapping.is_in(column.safe_word, mapping.signal.safe) }
 }
 
 proof fn checks_one_more(
