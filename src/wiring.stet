@@ -61,6 +61,9 @@ WiringError is Shown {
 }
 
 pub fn Group.frame(self, direction: Direction) -> read Frame {
+  // The rules below use this too, so it has a claim of its own.
+  claim result == if direction is :input { @inputs } else { @outputs }
+
   match direction {
     :input => @inputs
     :output => @outputs

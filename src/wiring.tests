@@ -85,7 +85,8 @@ test "sizes that are negative or too big to address are refused" {
   expect check([huge]) fails :too_big("a")
 }
 
-test "any one change to a wiring list changes its fingerprint" {
+// A Key is only refused if two fingerprints are further apart than a plan has values.
+test "any one change to a wiring list moves its fingerprint a long way" {
   field = signal("a", 0, 8)
   frame = Frame { bits: 16, signals: [field] }
   group = Group { name: "axes", drives: 2, inputs: frame }
@@ -111,7 +112,11 @@ test "any one change to a wiring list changes its fingerprint" {
     lists.push([Group { ..group, inputs: Frame { ..frame, signals: [changed] } }])
   }
 
-  expect Set.of(lists.map(groups => fingerprint(groups))).size == lists.size
+  for i, first in lists {
+    for j, second in lists {
+      expect i == j or fingerprint(first) -% fingerprint(second) > 1 << 48
+    }
+  }
 }
 
 test "an error says where the mistake is" {
