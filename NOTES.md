@@ -18,6 +18,8 @@
 5. Unpacking and packing give what copying one bit at a time would give.
 6. Signals that move by the same distance share one masked shift, if they're in the same 64-bit word.
 7. A cycle never allocates memory, unless it asks for the list of outputs that are too large.
+8. A cycle never panics, unless the controller misuses a call in one of the ways that README.md lists.
+9. An `Input` or `Output` never reads or sets a signal of a different wiring list.
 
 ## Other rules
 - "Too large" means outside the field's range at either end, so a negative value is too large for an
@@ -27,4 +29,6 @@
 - Reports are listed by drive, and then by position in the frame.
 - A block may be longer than the wiring needs. The extra bytes are ignored, and never changed.
 - Group names are distinct, and so are the names in one frame. An input and an output may share one.
-- A machine can't have over 2^48 drives, or a block over 2^48 bits.
+- An `Input` or `Output` works with any mapper of an identical wiring list. Any change to the list,
+  even to another group or to the order of a frame's signals, makes it a different one.
+- A machine can't have over 2^48 drives, or a frame or a block over 2^48 bits.

@@ -50,9 +50,10 @@ then the second's, and so on, with no padding, so a frame needn't be a whole num
 group with no signals stands for bits that belong to something else. Drives are numbered from 0
 through all the groups.
 
-A signal is from 1 to 64 bits wide, and its position counts from the start of its frame. Bit 0 is
-the lowest bit of the first byte. Inputs may share bits, and outputs may not. If the list has a
-mistake, `compile` fails with a `WiringError` that names it.
+A signal is from 1 to 64 bits wide, lies inside its frame, and has a safe value that fits. Its
+position counts from the start of the frame, and bit 0 is the lowest bit of the first byte. Inputs
+may share bits, and outputs may not. If the list has a mistake, `compile` fails with a `WiringError`
+that names it.
 
 ## A cycle
 | Call | What it does |
@@ -76,7 +77,7 @@ of any other list panics. So after compiling a changed list, find each signal ag
 These are the best of many runs on one core of a shared Xeon server with AVX-512, where a typical
 run took up to twice as long. bench/line.stet is a production line of 127 drives in five groups,
 whose controller reads 1,207 inputs, sets 856 outputs and marks every drive's fault on each cycle.
-Its mapper holds 47 KB.
+Its mapper holds about 47 KB.
 
 | The controller takes | Whole cycle | With only AVX2 |
 |-|-:|-:|
@@ -101,19 +102,54 @@ large. `too_large()` looks at every output, so call it only when `pack` has coun
 src/plan.stet explains how the shifts are chosen.
 
 ## What's proved and what's tested
-Proved:
-- `compile` only accepts a list in which no two outputs of a frame claim the same bit, every signal
-  is inside its frame, and every safe value fits its field. That it accepts every such list with
-  distinct names, and keeps different drives' frames apart, is only tested.
-- `unpack` and `pack` fail exactly when the block is shorter than `block_size()`, and then leave the
-  aligned inputs or the block as they were. That `block_size()` is right is only tested.
+These are proved for every wiring list, block and value. They're stated in terms of the wiring list
+and single bits of the block, so they hold whichever way a group is handled: as a lone drive, by
+shuffles or a window at a time, and by the quick or the exact check of a value's fit.
+
+**Compiling**
+- `compile` accepts exactly the lists that follow the rules above and in NOTES.md.
+- No two outputs claim the same bit of the block, whichever drives and groups they belong to.
+- `block_size()` is the fewest bytes that hold all the frames.
+- `find` succeeds for just the names in the list, and gives the signal that has that name.
+- Every signal starts at its safe value, and no drive starts as faulty.
+- No two of a word's masked shifts have the same distance.
+
+**Inputs**
+- After `unpack`, each form of `get` returns what copying the signal's bits one at a time would give.
+- A signal's slot in `aligned()` always agrees with what `get` returns.
+
+**Outputs**
+- `pack` puts in each field the value that was last set. If that's too large, or the drive is marked
+  as faulty, it puts in the safe value.
+- `pack` changes no other bit of the block, and none of the mapper's values or marks.
+- `pack` returns how many values are too large, and `too_large()` lists just those, once each.
+- Each form of `set` changes only the values that it names, and `set_faulty` only that drive's mark.
+
+**A cycle doesn't stop**
+- `unpack` and `pack` fail exactly when the block is shorter than `block_size()`, and then change
+  nothing.
+- `compile`, `unpack` and `pack` always end and never panic, and `too_large()` never panics. Nor does
+  any form of `get` or `set`, or `set_faulty`, unless it's misused in one of the ways below.
 - `unpack`, `pack`, `set_faulty`, and each form of `get` and `set` never allocate memory.
 
-Tested against a version that copies one bit at a time, on random machines, on the production line,
-and at every width and every bit of a byte:
-- Unpacking and packing give the same values and bits, and unmapped bits keep their values.
-- Faulty drives get safe values, and outputs that are too large are replaced and reported.
+The proofs stop at the source code, and don't cover running out of memory. Their terms, such as
+`is_valid`, `start_of` and `has_value`, are at the end of src/wiring.stet. The claims are on the
+public functions and in proved.stet, and src/proofs/ has only their reasons. Check them with a plain
+`stet prove`, since proving one file takes the other files' claims as given.
 
-It's also tested that signals which move by the same distance within a 64-bit word share a shift,
-and that machines of a million drives or 100,000 signals work. Indexes and arithmetic that aren't
-proved safe are checked at run time.
+These misuses are checked at run time, and panic:
+- Naming a drive that doesn't exist or doesn't have the signal.
+- Giving `get_all` or `set_all` the wrong number of values.
+- Reading an unsigned 64-bit signal by `get` or `get_all`.
+- Using an `Input` or `Output` from a different wiring list. Lists are told apart by a 64-bit hash,
+  so this is tested and not proved. It catches an accident, but not a list that's built to collide.
+
+These are only tested:
+- Which mistake a `WiringError` names, the sizes in a `ShortBlock`, and the order of `too_large()`.
+- How signals are split among words and slots, and so what `shift_count()` comes to.
+- The machine code. test/processors.sh checks every bit that the built package sends, for groups of 1
+  to 70 drives, a million drives and 100,000 signals. It does that for the best vectors that the
+  processor has, and again without AVX-512. Nothing runs a build for ARM, or for x86 without AVX2.
+
+The tests also compare unpacking and packing with a separate version that copies one bit at a time,
+on random machines, on the production line, and at every width and every bit of a byte.
