@@ -18,7 +18,7 @@
 5. Unpacking and packing give what copying one bit at a time would give.
 6. Signals that move by the same distance share one masked shift, if they're in the same 64-bit word.
 7. A cycle never allocates memory, unless it asks for the list of outputs that are too large.
-8. A cycle never panics, unless the controller misuses a call in one of the ways that README.md lists.
+8. A cycle never panics, unless a call is misused in one of the ways that README.md lists.
 9. An `Input` or `Output` never reads or sets a signal of a different wiring list.
 
 ## Other rules

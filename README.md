@@ -115,7 +115,7 @@ shuffles or a window at a time, and by the quick or the exact check of a value's
 - No two of a word's masked shifts have the same distance.
 
 **Inputs**
-- After `unpack`, each form of `get` returns what copying the signal's bits one at a time would give.
+- After `unpack`, each form of `get` returns what copying the signal one bit at a time would give.
 - A signal's slot in `aligned()` always agrees with what `get` returns.
 
 **Outputs**
@@ -128,8 +128,8 @@ shuffles or a window at a time, and by the quick or the exact check of a value's
 **A cycle doesn't stop**
 - `unpack` and `pack` fail exactly when the block is shorter than `block_size()`, and then change
   nothing.
-- `compile`, `unpack` and `pack` always end and never panic, and `too_large()` never panics. Nor does
-  any form of `get` or `set`, or `set_faulty`, unless it's misused in one of the ways below.
+- `compile`, `unpack` and `pack` always end and never panic, and `too_large()` never panics. Nor
+  does any form of `get` or `set`, or `set_faulty`, unless it's misused in one of the ways below.
 - `unpack`, `pack`, `set_faulty`, and each form of `get` and `set` never allocate memory.
 
 The proofs stop at the source code, and don't cover running out of memory. Their terms, such as
@@ -147,8 +147,8 @@ These misuses are checked at run time, and panic:
 These are only tested:
 - Which mistake a `WiringError` names, the sizes in a `ShortBlock`, and the order of `too_large()`.
 - How signals are split among words and slots, and so what `shift_count()` comes to.
-- The machine code. test/processors.sh checks every bit that the built package sends, for groups of 1
-  to 70 drives, a million drives and 100,000 signals. It does that for the best vectors that the
+- The machine code. test/processors.sh checks every bit that the built package sends, for groups of
+  1 to 70 drives, a million drives and 100,000 signals. It does that for the best vectors that the
   processor has, and again without AVX-512. Nothing runs a build for ARM, or for x86 without AVX2.
 
 The tests also compare unpacking and packing with a separate version that copies one bit at a time,
