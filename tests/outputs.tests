@@ -181,6 +181,17 @@ test "an output from a different wiring list is refused" {
   }) fails tasks.StopReport { .. }
 }
 
+test "a blank group at the top makes it a different wiring list" {
+  frame = Frame { bits: 12, signals: [signal("speed", 0, 12)] }
+  axes = Group { name: "axes", drives: 2, outputs: frame }
+  speed = signalmap.compile([Group { name: "", drives: 0 }, axes]).outputs.find("axes", "speed")
+  sim.allow_panics(1)
+  expect tasks.isolated(() => {
+    var outputs = signalmap.compile([axes]).outputs
+    outputs.set(speed, 0, 1)
+  }) fails tasks.StopReport { .. }
+}
+
 test "an output serves any mapper of the same wiring list" {
   var outputs = two_axes()
   outputs.set(two_axes().find("axes", "torque"), 1, 0x35)
