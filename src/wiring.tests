@@ -119,6 +119,41 @@ test "any one change to a wiring list moves its fingerprint a long way" {
   }
 }
 
+// Each part of a group has two values here, one of which is blank or zero if it can be.
+fn small_groups() -> List<Group> {
+  (blank, other) = (signal("", 0, 1), signal("a", 1, 1))
+  var frames: List<Frame> = [Frame {}, Frame { bits: 2 }]
+  frames += [blank, other].map(field => Frame { bits: 2, signals: [field] })
+  frames.push(Frame { bits: 2, signals: [blank, other] })
+  frames.push(Frame { bits: 2, signals: [other, blank] })
+
+  var groups = List<Group>()
+  for name in ["", "a"] {
+    for drives in 0..2 {
+      for inputs in frames {
+        for outputs in frames { groups.push(Group { name, drives, inputs, outputs }) }
+      }
+    }
+  }
+
+  groups
+}
+
+test "no two small wiring lists would take each other's signals" {
+  groups = small_groups()
+  var hashes: List<u64> = [fingerprint([])]
+  for first in groups {
+    hashes.push(fingerprint([first]))
+    for second in groups {
+      if second.name != first.name { hashes.push(fingerprint([first, second])) }
+    }
+  }
+
+  // None of these lists has nearly this many values.
+  hashes.sort()
+  for i, hash in hashes { expect hashes[(i + 1) % hashes.size] -% hash > 1 << 24 }
+}
+
 test "an error says where the mistake is" {
   error = WiringError.bad_frame("axes", :output, :overlap("torque", "brake"))
   expect "{error}" == "in the output frame of axes, torque and brake claim the same bit"
