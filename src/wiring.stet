@@ -92,7 +92,7 @@ pub fn Signal.highest(self) -> i128 {
 
 // A hash of the whole list, by which a mapper recognizes the signals that it has given out.
 pub fn fingerprint(groups: [Group]) -> u64 {
-  var hash = u64(0)
+  var hash = fnv.hash_64("")  // FNV's own start. From 0, any leading zeros would leave no trace.
   for group in groups {
     mix(edit hash, group.name, [group.drives])
     for direction in Direction.all {
