@@ -42,6 +42,11 @@ pub data Column {
 // is a multiple of `bits`.
 pub data Slot { drives: Drives, start: Size, offset: Offset, bits: SlotBits }
 
+// Whether the slot is an aligned part of a word, and is wide enough for the signal.
+pub spec fn Slot.has_room_for(self, signal: Signal) -> Bool {
+  1 <= signal.width <= @bits and @offset % @bits == 0 and @offset + @bits <= 64
+}
+
 pub data Mapping {
   group: Size,  // The group's index in the wiring list.
   signal: Signal,

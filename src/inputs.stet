@@ -405,6 +405,8 @@ pub inline fn Inputs.slot(self, input: Input) -> Slot {
     if @has(input) { result.drives.has(drive) == @has_drive(input, drive) }
   }
 
+  claim if @has(input) { result.has_room_for(input.signal()) } by { plan.slots_have_room(@plan) }
+
   // The slot has the same value as `get` returns.
   claim every drive: Int {
     if @has_drive(input, drive) {

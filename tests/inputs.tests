@@ -109,6 +109,7 @@ fn expect_plain_values(groups: [Group], edit rng: random.Rng) {
         expect column[wire.drive - slot.drives.first] == expected
       }
 
+      expect slot.bits >= wire.signal.width and slot.offset % slot.bits == 0
       word = inputs.aligned()[slot.word(wire.drive)]
       modulus = i128(1) << slot.bits
       expect (i128(word >> slot.offset) - expected) % modulus == 0

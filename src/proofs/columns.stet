@@ -15,9 +15,7 @@ pub spec fn Column.from(self, mapping: Mapping) -> Int { mapping.signal.position
 // Whether a signal is inside the window, and fits its slot.
 pub spec fn Column.has_room_for(self, mapping: Mapping) -> Bool {
   Mapping { signal, slot, .. } = mapping
-  1 <= signal.width <= slot.bits
-    and slot.offset % slot.bits == 0
-    and slot.offset + slot.bits <= 64
+  slot.has_room_for(signal)
     and 0 <= @from(mapping) <= 64 - signal.width
     and slot.drives == @drives
     and slot.start == @start

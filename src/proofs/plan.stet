@@ -209,6 +209,18 @@ pub proof fn mapping_has_column(plan: Plan, index: Int) {
   }
 }
 
+pub proof fn slots_have_room(plan: Plan) {
+  require plan.is_valid()
+  claim every i, mapping in plan.mappings { mapping.slot.has_room_for(mapping.signal) } by {
+    mapping_has_column(plan, i)
+    prove every column in plan.columns {
+      if column.mappings.has(mapping) { mapping.slot.has_room_for(mapping.signal) }
+    } by {
+      column_has_mapping(plan, column, mapping)
+    }
+  }
+}
+
 // A signal is inside the block, and its drives are among the machine's.
 pub proof fn mapping_is_inside(plan: Plan, mapping: Mapping) {
   require plan.is_valid(), plan.mappings.has(mapping)
