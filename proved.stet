@@ -3,16 +3,14 @@
 
 import ./signalmap { Input, Inputs, Output, Outputs, Signal }
 import ./src/bits { bit_at }
-import ./src/wiring { can_hold, has_value, start_of }
+import ./src/wiring { can_hold, first_drive, has_value, start_of }
 
 // No form of `get` panics for a signal that was found, and a drive that has it.
-pub fn get_each_way(inputs: Inputs, input: Input, drive: Int, edit values: [Int]) {
-  proved require inputs.has_drive(input, drive), values.size == inputs.slot(input).drives.count
-  proved require input.signal().sign is :signed or input.signal().width < 64
+pub fn get_one(inputs: Inputs, input: Input, drive: Int) -> Int {
+  proved require inputs.has_drive(input, drive), fits_int(input.signal())
   claim never panics
 
-  _ = inputs.get(input, drive)
-  inputs.get_all(input, edit values)
+  inputs.get(input, drive)
 }
 
 pub fn get_any_width(inputs: Inputs, input: Input, drive: Int) -> i128 {
@@ -22,15 +20,39 @@ pub fn get_any_width(inputs: Inputs, input: Input, drive: Int) -> i128 {
   inputs.get_wide(input, drive)
 }
 
-// Nor does any form of `set`, whatever the value, or marking the drive.
-pub fn set_each_way(edit outputs: Outputs, output: Output, drive: Int, value: i128, values: [Int]) {
-  proved require outputs.has_drive(output, drive), values.size == outputs.drives(output).count
+// The group may have any number of drives, even none.
+pub fn get_group(inputs: Inputs, input: Input, edit values: [Int]) {
+  proved require inputs.has(input), fits_int(input.signal())
+  proved require values.size == inputs.groups()[input.group()].drives
+  claim never panics
+
+  inputs.get_all(input, edit values)
+}
+
+spec fn fits_int(signal: Signal) -> Bool { signal.sign is :signed or signal.width < 64 }
+
+// Nor does any form of `set`, whatever the value.
+pub fn set_one(edit outputs: Outputs, output: Output, drive: Int, value: i128) {
+  proved require outputs.has_drive(output, drive)
   claim never panics
 
   outputs.set(output, drive, Int.wrap(value))
   outputs.set_wide(output, drive, value)
+}
+
+pub fn set_group(edit outputs: Outputs, output: Output, values: [Int]) {
+  proved require outputs.has(output), values.size == outputs.groups()[outputs.group(output)].drives
+  claim never panics
+
   outputs.set_all(output, values)
-  outputs.set_faulty(drive, value > 0)
+}
+
+// Nor does marking any drive of the wiring list, even one that has no outputs.
+pub fn mark(edit outputs: Outputs, drive: Int, is_faulty: Bool) {
+  proved require 0 <= drive < first_drive(outputs.groups(), outputs.groups().size)
+  claim never panics
+
+  outputs.set_faulty(drive, is_faulty)
 }
 
 pub type Step =

@@ -49,6 +49,25 @@ test "a drive outside the signal's group can't be read" {
   expect tasks.isolated(() => inputs.get(speed, drive)) fails tasks.StopReport { .. }
 }
 
+test "reading a whole group takes one value for each drive" {
+  inputs = two_axes()
+  size = each(0, 1, 3)
+  sim.allow_panics(1)
+  expect tasks.isolated(() => {
+    var values = List.filled(size, 0)
+    inputs.get_all(inputs.find("axes", "speed"), edit values)
+  }) fails tasks.StopReport { .. }
+}
+
+test "a group with no drives is read as no values" {
+  frame = Frame { bits: 8, signals: [signal("speed", 0, 8)] }
+  inputs = signalmap.compile([Group { name: "spares", drives: 0, inputs: frame }]).inputs
+  speed = inputs.find("spares", "speed")
+  expect inputs.slot(speed).drives.count == 0
+  var values = List<Int>()
+  inputs.get_all(speed, edit values)
+}
+
 test "an input from a different wiring list is refused" {
   frame = Frame { bits: 12, signals: [signal("error", 0, 12)] }
   other = signalmap.compile([Group { name: "axes", drives: 2, inputs: frame }]).inputs

@@ -164,6 +164,15 @@ test "a drive outside the signal's group can't be set" {
   }) fails tasks.StopReport { .. }
 }
 
+test "setting a whole group takes one value for each drive" {
+  size = each(0, 1, 3)
+  sim.allow_panics(1)
+  expect tasks.isolated(() => {
+    var outputs = two_axes()
+    outputs.set_all(outputs.find("axes", "torque"), List.filled(size, 0))
+  }) fails tasks.StopReport { .. }
+}
+
 test "an output from a different wiring list is refused" {
   frame = Frame { bits: 12, signals: [signal("speed", 0, 12)] }
   other = signalmap.compile([Group { name: "axes", drives: 2, outputs: frame }]).outputs
