@@ -166,7 +166,6 @@ fn Column.add(edit self, mapping: Mapping, from: Offset) {
   }
 
   @mappings = proof_only(@mappings + [mapping])
-  prove @has_slots()
   prove @has_masks()
   prove every f in 0..64 {
     every t in 0..64 {

@@ -266,7 +266,6 @@ pub fn Plan.find(self, group: Str, name: Str) -> Size fails UnknownSignal {
   at = @by_name.partition_point(index => @name_of(index) < (group, name))
   if @by_name.get(at) is some(index) and @name_of(index) == (group, name) { return index }
 
-  prove every index in @by_name { @name_of(index) != (group, name) }
   prove every index in 0..@mappings.size { @name_of(index) != (group, name) }
   fail UnknownSignal { group, name }
 }

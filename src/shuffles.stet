@@ -132,7 +132,6 @@ fn parts(selection: Selection) -> List<Part> {
     first_bit = windows.skip(k).first_bit
     for i in 0..9 {
       invariant every part in found { selection.is_part(part.in_block, part.in_vector, part.bits) }
-      invariant every lane in 0..k { selection.has_lane(found, lane, 64) }
       invariant selection.has_lane(found, k, 8 * i - first_bit % 8)
 
       bits = u8.wrap((i128(mask) << (first_bit % 8)) >> (8 * i))
@@ -194,10 +193,6 @@ pub inline fn Shuffles.read<n>(self, block: [u8], at: Index, edit windows: [u64;
     invariant every i in lanes * row..n { windows[i] == rotated[i] }
 
     for k in 0..lanes {
-      invariant every i in 0..lanes * row + k {
-        windows[i] == rotated[i].rotate_right(@phases[i % lanes])
-      }
-
       windows[lanes * row + k] = windows[lanes * row + k].rotate_right(@phases[k])
     }
   }

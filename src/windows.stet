@@ -234,10 +234,6 @@ inline fn write_last_bytes(edit block: [u8], bit: Size, word: u64, mask: u64) {
   claim if word & ~mask == 0 { is_written(old block, block, bit, mask, word) }
 
   for at in bit >> 3..block.size {
-    invariant if word & ~mask == 0 {
-      is_written_between(old block, block, bit, mask, word, 0, 8 * at)
-    }
-
     skipped = 8 * (at - (bit >> 3))
 
     merge_byte(

@@ -150,8 +150,6 @@ pub proof fn bit_of_shifted(shifts: [Shift], word: u64, to: Int) {
     rest = shifts[..shifts.size - 1]
     bit_of_shifted(rest, word, to)
     bits.bits_of_rotations(word, last.distance)
-
-    prove last.moves((to + 64 - last.distance) % 64, to) == has_bit(last.mask, to)
   }
 }
 

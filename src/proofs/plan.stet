@@ -213,11 +213,6 @@ pub proof fn slots_have_room(plan: Plan) {
   require plan.is_valid()
   claim every i, mapping in plan.mappings { mapping.slot.has_room_for(mapping.signal) } by {
     mapping_has_column(plan, i)
-    prove every column in plan.columns {
-      if column.mappings.has(mapping) { mapping.slot.has_room_for(mapping.signal) }
-    } by {
-      column_has_mapping(plan, column, mapping)
-    }
   }
 }
 
@@ -233,7 +228,6 @@ pub proof fn mapping_is_inside(plan: Plan, mapping: Mapping) {
     0 <= plan.start_of(mapping, drive) <= plan.block_bits - mapping.signal.width
   }
 
-  prove wiring.is_valid_at(plan.groups, mapping.group)
   wiring.groups_are_in_order(plan.groups, plan.direction, mapping.group + 1, plan.groups.size)
   wiring.groups_are_in_order(plan.groups, plan.direction, 0, mapping.group)
 }
@@ -322,8 +316,6 @@ pub proof fn no_bit_is_claimed_twice(
     plan.claims_bit(index, i, bit),
     plan.claims_bit(other_index, j, bit)
   claim index == other_index and i == j
-
-  prove wiring.is_valid(plan.groups) by { unfold plan.is_valid() }
 
   a = plan.mappings[index]
   b = plan.mappings[other_index]

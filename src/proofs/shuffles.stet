@@ -529,9 +529,6 @@ proof fn piece_writes_window(
   require has_piece(goal, start, picked, masks), has_piece(block, start, picked, masks)
 
   claim shuffle.has_written(selection, goal, block, at + i)
-
-  lane = i % lanes
-  prove (at + i) % lanes == lane
 }
 
 proof fn writes_whole_window(

@@ -135,7 +135,6 @@ proof fn fills_one_more(outputs: Outputs, column: Column, done: Int, i: Int, wor
   claim outputs.is_filled(column, done + 1, i, after)
 
   mapping = column.mappings[done]
-  values_are_ints(outputs, column.first_mapping + done, i)
   bits_of_raised(writer, mapping, value)
   prove every j, other in column.mappings {
     j == done or every k in 0..other.signal.width {
