@@ -8,6 +8,13 @@
   such as a drive's mode. So a controller should set fresh commands before it clears a fault.
 - **Should a faulty drive's inputs be replaced too?** SPEC.md only speaks of its outputs. Its inputs
   are unpacked as they arrive, so that the controller can read its error code.
+- **Should `compile` refuse a group that has a frame, but no drives and no signals?** It's accepted,
+  and takes up no bits. If it was meant to skip another device's bits, the next group's outputs are
+  written over them. But a list may also use a count of 0 for a device that isn't fitted.
+- **Is there a real limit on the number of drives?** The only one is 2^48, so a count of a trillion
+  ends the program for lack of memory. A lower limit would make that a `WiringError`.
+- **Can a wiring list come from someone who isn't trusted?** It's assumed not. Rule 9 rests on a
+  64-bit hash, and it takes a second to compute a second list that has the same one.
 
 ## Rules that must always hold
 1. Two outputs never claim the same bit.

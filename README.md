@@ -46,9 +46,11 @@ demo/main.stet is a longer example, with two kinds of drive.
 
 ## The wiring list
 A `Group` is a run of identical drives. In each direction, the block has the first group's frames,
-then the second's, and so on, with no padding, so a frame needn't be a whole number of bytes. A
-group with no signals stands for bits that belong to something else. Drives are numbered from 0
-through all the groups.
+then the second's, and so on, with no padding, so a frame needn't be a whole number of bytes. Drives
+are numbered from 0 through all the groups.
+
+To skip bits that belong to something else, use a group with one drive and no signals. That drive
+takes a number like any other. A group with no drives takes up no bits, whatever its frames say.
 
 A signal is from 1 to 64 bits wide, lies inside its frame, and has a safe value that fits. Its
 position counts from the start of the frame, and bit 0 is the lowest bit of the first byte. Inputs
@@ -65,7 +67,7 @@ that names it.
 | `inputs.aligned()`, `inputs.slot(input)` | Lets you read values in place, as aligned integers of 8 to 64 bits |
 | `outputs.set_faulty(drive, is_faulty)` | Sends a drive its safe values for as long as it's marked |
 | `outputs.pack(edit block)` | Writes the outputs, keeps all other bits, and returns how many were too large |
-| `outputs.too_large()` | Lists the values that were replaced by safe ones |
+| `outputs.too_large()` | Lists the values that are too large now, so call it before you set them again |
 
 Every signal starts at its safe value, and an output keeps its value until it's set again. `unpack`
 and `pack` fail on a block that's too short. Naming a drive that doesn't have the signal panics.
@@ -97,9 +99,13 @@ To time your own machine, run `stet build bench/line.stet -o tmp/line && tmp/lin
 and again with `grouped`, or `stet build bench/main.stet -o tmp/bench && tmp/bench`.
 
 `unpack` and `pack` do the work for every signal, so `get` and `set` are little more than a load and
-a store. They're somewhat slower on frames of over 256 bits, and `pack` is while an output is too
-large. `too_large()` looks at every output, so call it only when `pack` has counted some. The top of
-src/plan.stet explains how the shifts are chosen.
+a store. They're somewhat slower on frames of over 256 bits. The top of src/plan.stet explains how
+the shifts are chosen.
+
+Leave time in a cycle for outputs that are too large. On the production line, `pack` takes about 3
+times as long with one of them, and 8 times with all. An unsigned 64-bit output of 2^63 or more
+slows it in the same way, though it fits. `too_large()` looks at every output, so call it only when
+`pack` has counted some.
 
 ## What's proved and what's tested
 These are proved for every wiring list, block and value. They're stated in terms of the wiring list
@@ -116,7 +122,7 @@ shuffles or a window at a time, and by the quick or the exact check of a value's
 
 **Inputs**
 - After `unpack`, each form of `get` returns what copying the signal one bit at a time would give.
-- A signal's slot in `aligned()` always agrees with what `get` returns.
+- A signal's slot in `aligned()` is aligned, and always holds the whole value that `get` returns.
 
 **Outputs**
 - `pack` puts in each field the value that was last set. If that's too large, or the drive is marked
@@ -132,9 +138,12 @@ shuffles or a window at a time, and by the quick or the exact check of a value's
   does any form of `get` or `set`, or `set_faulty`, unless it's misused in one of the ways below.
 - `unpack`, `pack`, `set_faulty`, and each form of `get` and `set` never allocate memory.
 
-The proofs stop at the source code, and don't cover running out of memory. Their terms, such as
-`is_valid`, `start_of` and `has_value`, are at the end of src/wiring.stet. The claims are on the
-public functions and in proved.stet, and src/proofs/ has only their reasons. Check them with a plain
+The proofs stop at the source code, and don't cover running out of memory. A valid list with more
+drives than memory can hold ends the program in `compile`, with no `WiringError`.
+
+The claims are on the public functions and in proved.stet. Their terms, such as `is_valid`,
+`start_of` and `has_value`, are at the end of src/wiring.stet. src/proofs/ has their reasons, along
+with the rule about distances and the count of values that are too large. Check them with a plain
 `stet prove`, since proving one file takes the other files' claims as given.
 
 These misuses are checked at run time, and panic:
