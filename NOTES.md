@@ -1,20 +1,7 @@
 # Notes
 
 ## Open questions
-- **Which way are bits numbered?** SPEC.md doesn't say. Bit 0 is the lowest bit of the first byte,
-  and a signal's lowest bit comes first, as on EtherCAT and CANopen. There are no big-endian signals.
-- **What does a drive get once its fault is cleared?** It gets the values that were last set, even
-  if that was before the fault. Resetting them would silently lose a setting that's made only once,
-  such as a drive's mode. So a controller should set fresh commands before it clears a fault.
-- **Should a faulty drive's inputs be replaced too?** SPEC.md only speaks of its outputs. Its inputs
-  are unpacked as they arrive, so that the controller can read its error code.
-- **Should `compile` refuse a group that has a frame, but no drives and no signals?** It's accepted,
-  and takes up no bits. If it was meant to skip another device's bits, the next group's outputs are
-  written over them. But a list may also use a count of 0 for a device that isn't fitted.
-- **Is there a real limit on the number of drives?** The only one is 2^48, so a count of a trillion
-  ends the program for lack of memory. A lower limit would make that a `WiringError`.
-- **Can a wiring list come from someone who isn't trusted?** It's assumed not. Rule 9 rests on a
-  64-bit hash, and it takes a second to compute a second list that has the same one.
+None.
 
 ## Rules that must always hold
 1. Two outputs never claim the same bit.
@@ -27,8 +14,31 @@
 7. A cycle never allocates memory, unless it asks for the list of outputs that are too large.
 8. A cycle never panics, unless a call is misused in one of the ways that README.md lists.
 9. An `Input` or `Output` never reads or sets a signal of a different wiring list.
+10. A tripped drive is sent only safe values until it's reset, and its trip affects no other drive.
+11. No value that was set for a tripped drive before its reset is sent after it.
+12. No choice or order of calls skips a list's following or tripping unnoticed.
+
+They all hold with every option on. The safe value of an output that follows an input is that drive's
+input in the last block unpacked, or the output's listed safe value until there is one.
 
 ## Other rules
+- A signal's lowest bit comes first. There are no big-endian signals.
+- Clearing a drive's mark resumes the values that were last set, even from before it was marked.
+- A marked or tripped drive's inputs are unpacked as they arrive.
+- A fault input trips its drive when it's nonzero and differs from the block before, or is nonzero
+  in the first block, whatever its safe value is.
+- A miss is a `pack` with no `unpack` since the previous one, or since compiling. Each miss in a row
+  beyond those that a group tolerates trips all its drives. A call that fails counts as neither.
+- Where a group asks for it, a `pack` that finds an output too large trips its drive, even if it's
+  marked. A trip keeps its first cause, and lost blocks come before too large in one `pack`.
+- A reset drops all of a tripped drive's values, and their reports with them. It leaves the mark and
+  the count of misses alone, and does nothing to a drive that isn't tripped.
+- A fault that changes while its drive is tripped doesn't trip it again after the reset.
+- A list that follows or trips has to use the mapper's own `unpack` and `pack`. Those of its
+  `inputs` and `outputs` panic.
+- `compile` refuses a followed or fault input that the group doesn't have, a followed input with a
+  value that the output can't hold, and a negative number of misses. It also refuses an input that
+  follows something, since that would protect nothing.
 - "Too large" means outside the field's range at either end, so a negative value is too large for an
   unsigned field.
 - An output that's too large is reported on every cycle until it's set again, even if its drive is
@@ -39,3 +49,4 @@
 - An `Input` or `Output` works with any mapper of an identical wiring list. Any change to the list,
   even to another group or to the order of a frame's signals, makes it a different one.
 - A machine can't have over 2^48 drives, or a frame or a block over 2^48 bits.
+- A wiring list is trusted not to be built so that its hash matches another's.
