@@ -7,8 +7,10 @@ must only panic explicitly
 
 import ./src/columns
 import ./src/inputs
+import ./src/mapper
 import ./src/outputs
 import ./src/plan
+import ./src/trips
 import ./src/wiring
 
 pub type Sign = wiring.Sign
@@ -19,19 +21,19 @@ pub type Direction = wiring.Direction
 pub type Mistake = wiring.Mistake
 pub type WiringError = wiring.WiringError
 
+pub type Mapper = mapper.Mapper
 pub type Inputs = inputs.Inputs
 pub type Input = inputs.Input
 pub type Outputs = outputs.Outputs
 pub type Output = outputs.Output
 pub type TooLarge = outputs.TooLarge
+pub type TripCause = trips.TripCause
 pub type Drives = columns.Drives
 pub type Slot = columns.Slot
 pub type SlotBits = columns.SlotBits
 pub type Offset = columns.Offset
 pub type UnknownSignal = plan.UnknownSignal
 pub type ShortBlock = plan.ShortBlock
-
-pub data Mapper { inputs: Inputs, outputs: Outputs }
 
 // Checks a wiring list and builds its plans. The groups are in the order of their frames.
 pub fn compile(groups: [Group]) -> Mapper fails WiringError {

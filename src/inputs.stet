@@ -128,17 +128,13 @@ pub fn Inputs.block_size(self) -> Size {
 // How many masked shifts it takes to unpack one drive of each group.
 pub fn Inputs.shift_count(self) -> Int { @plan.shift_count() }
 
-// Updates every value from a block. If the block is too short, the values stay as they were.
-pub simd fn Inputs.unpack(edit self, block: [u8]) fails ShortBlock {
-  claim never allocates
-  claim never panics
-  claim terminates
-  claim fails == (block.size < (old self).block_size())
-  claim if fails { @words == old @words and @values == old @values }
+// Whether the wiring list follows or trips, so that it needs `Mapper.unpack` and `Mapper.pack`.
+pub fn Inputs.needs_mapper(self) -> Bool { @plan.is_protected }
 
-  // Each value is what copying its signal's bits one at a time would give.
-  claim every input: Input, drive: Int {
-    if succeeds and @has_drive(input, drive) {
+// Whether each value is what copying its signal's bits from the block one at a time would give.
+pub spec fn Inputs.are_from(self, block: [u8]) -> Bool {
+  every input: Input, drive: Int {
+    if @has_drive(input, drive) {
       has_value(
         block,
         wiring.start_of(@groups(), :input, input.group(), input.signal(), drive),
@@ -147,6 +143,25 @@ pub simd fn Inputs.unpack(edit self, block: [u8]) fails ShortBlock {
       )
     }
   }
+}
+
+// Updates every value from a block. If the block is too short, the values stay as they were.
+// It panics for a list that follows or trips, whose outputs have to see each block too.
+pub inline fn Inputs.unpack(edit self, block: [u8]) fails ShortBlock {
+  require not @needs_mapper()
+  claim never allocates
+  claim never panics
+  claim terminates
+  claim fails == (block.size < (old self).block_size())
+  claim if fails { @words == old @words and @values == old @values }
+  claim if succeeds { @are_from(block) }
+
+  @read(block)
+}
+
+internal simd fn Inputs.read(edit self, block: [u8]) fails ShortBlock {
+  claim fails == (block.size < (old self).block_size())
+  claim if fails { identical(self, old self) } else { @are_from(block) }
 
   proof plan.mappings_are_listed(@plan)
   @plan.check_size(block)
@@ -164,6 +179,8 @@ pub simd fn Inputs.unpack(edit self, block: [u8]) fails ShortBlock {
     spare_bytes_are_ignored(@plan, mapping, used, block, @values)
   }
 }
+
+internal fn Inputs.fingerprint(self) -> u64 { @plan.fingerprint }
 
 inline fn unpack_columns(
   compiled: Plan,

@@ -6,6 +6,7 @@ import ./bits { bit_at, has_reached, has_window, is_same_outside, moves_toward }
 import ./columns { Column, Drives, Mapping, Offset, low_bits, shifted }
 import ./plan { Key, Plan, ShortBlock, UnknownSignal, most_at_once, wrong_mapper }
 import ./shuffles { lanes, piece }
+import ./trips { TripCause, Trips }
 import ./wiring { Group, Signal, can_hold, has_value, max_size }
 
 // One output signal of a group of drives. Using it with a different wiring list panics.
@@ -60,6 +61,7 @@ pub type Outputs {
   excess: List<Int>,
   // For each drive, all ones if it's faulty and otherwise zero. It's padded for the last vector.
   faults: List<i8>,
+  trips: Trips,
 }
   claim @plan.is_valid()
     and @plan.direction is :output
@@ -146,6 +148,7 @@ pub fn plan_outputs(groups: [Group]) -> Outputs {
     values: compiled.safe_values(),
     excess,
     faults: List.filled(compiled.drive_count + lanes, i8(0)),
+    trips: Trips(groups),
     plan: compiled,
   }
 }
@@ -316,6 +319,28 @@ pub fn Outputs.is_faulty(self, drive: Int) -> Bool {
   @faults[drive] != 0
 }
 
+// Why a drive first tripped, or none if it isn't tripped.
+pub fn Outputs.trip_cause(self, drive: Int) -> TripCause? {
+  require 0 <= drive < @drive_count()
+  claim never allocates
+
+  @trips.causes()[drive]
+}
+
+pub fn Outputs.is_tripped(self, drive: Int) -> Bool {
+  require 0 <= drive < @drive_count()
+  claim never allocates
+
+  @trip_cause(drive) is not none
+}
+
+// How many drives are tripped.
+pub fn Outputs.trip_count(self) -> Size {
+  claim never allocates
+
+  @trips.count()
+}
+
 // How many drives there are in all the groups.
 pub fn Outputs.drive_count(self) -> Size {
   claim result == wiring.first_drive(@groups(), @groups().size)
@@ -323,31 +348,30 @@ pub fn Outputs.drive_count(self) -> Size {
   @faults.size - lanes
 }
 
-// What a drive is sent: the value that was set, unless that's too large or the drive is faulty.
+// What a drive is sent: the value that was set, unless that's too large, or the drive is faulty or
+// tripped.
 pub spec fn Outputs.value_to_send(self, output: Output, drive: Int) -> Int {
   require @has(output), 0 <= drive < @drive_count()
 
   signal = @signal(output)
   value = @value(output, drive)
-  if @is_faulty(drive) or not can_hold(signal, value) { signal.safe } else { value }
+  if @is_faulty(drive) or @is_tripped(drive) or not can_hold(signal, value) {
+    signal.safe
+  } else {
+    value
+  }
 }
 
 // How many values don't fit their fields, over all the outputs and their drives.
 pub spec fn Outputs.too_large_count(self) -> Int { @misfits_before(@plan.mappings.size) }
 
-// Writes every output into a block, and leaves its other bits alone. Returns how many outputs are
-// too large, which `too_large` lists. If the block is too short, it isn't changed.
-pub simd fn Outputs.pack(edit self, edit block: [u8]) -> Int fails ShortBlock {
-  claim never allocates
-  claim never panics
-  claim terminates
-  claim fails == ((old block).size < (old self).block_size())
-  claim if fails { block == old block }
-  claim identical(self, old self)
+// Whether the wiring list follows or trips, so that it needs `Mapper.unpack` and `Mapper.pack`.
+pub fn Outputs.needs_mapper(self) -> Bool { @plan.is_protected }
 
-  // Each field gets what copying its value one bit at a time would give it.
-  claim every output: Output, drive: Int {
-    if succeeds and @has_drive(output, drive) {
+// Whether each field has what copying its value one bit at a time would give it.
+pub spec fn Outputs.are_in(self, block: [u8]) -> Bool {
+  every output: Output, drive: Int {
+    if @has_drive(output, drive) {
       has_value(
         block,
         wiring.start_of(@groups(), :output, @group(output), @signal(output), drive),
@@ -356,16 +380,44 @@ pub simd fn Outputs.pack(edit self, edit block: [u8]) -> Int fails ShortBlock {
       )
     }
   }
+}
 
-  // Every other bit keeps its value.
-  claim every bit in 0..8 * block.size {
-    wiring.is_mapped(@groups(), bit) or bit_at(block, bit) == bit_at(old block, bit)
-  }
+// Writes every output into a block, and leaves its other bits alone. Returns how many outputs are
+// too large, which `too_large` lists. If the block is too short, it isn't changed.
+// It panics for a list that follows or trips, since outputs that are kept apart see no blocks.
+pub inline fn Outputs.pack(edit self, edit block: [u8]) -> Int fails ShortBlock {
+  require not @needs_mapper()
+  claim never allocates
+  claim never panics
+  claim terminates
+  claim fails == ((old block).size < (old self).block_size())
+  claim if fails { block == old block }
+  claim identical(self, old self)
+  claim if succeeds { @are_in(block) and result == @too_large_count() }
+  claim wiring.keeps_unmapped_bits(@groups(), old block, block)
 
-  claim if succeeds { result == @too_large_count() }
+  @plan.check_size(block)
+  @write(edit block)
+}
+
+// Takes note of the block that was just unpacked.
+internal fn Outputs.note_unpack(edit self) { @trips.note_unpack() }
+
+// The same as `pack`, after tripping the drives that this pack trips.
+internal fn Outputs.trip_and_pack(edit self, edit block: [u8]) -> Int fails ShortBlock {
+  @plan.check_size(block)
+  @trips.note_pack()
+  @write(edit block)
+}
+
+internal fn Outputs.fingerprint(self) -> u64 { @plan.fingerprint }
+
+simd fn Outputs.write(self, edit block: [u8]) -> Int {
+  require block.size >= @plan.block_size()
+  claim @are_in(block) and result == @too_large_count()
+  claim wiring.keeps_unmapped_bits(@groups(), old block, block)
 
   proof plan.mappings_are_listed(@plan)
-  @plan.check_size(block)
   @pack_padded(edit block)
 }
 
@@ -443,6 +495,7 @@ inline fn Outputs.pack_one(self, column: Column, edit block: [u8]) -> Int {
   misfits = @fill_one(column, edit word)
   spec checked = word[0]
   if @faults[column.drives.first] != 0 { word[0] = column.safe_word }
+  if @plan.is_protected { @protect<1>(column, 0, edit word) }
   proof word_gives_window(self, column, 0, checked, word[0])
   column.windows.write_first(column.shift<1>(word)[0], column.field_bits, edit block)
   misfits
@@ -462,6 +515,7 @@ inline fn Outputs.pack_drives<n>(self, column: Column, at: Size, edit block: [u8
   spec checked = word
   faults = @faults[column.drives.first + at..column.drives.first + at + n]
   replace_faulty<n>(faults, column.safe_word, edit word)
+  if @plan.is_protected { @protect<n>(column, at, edit word) }
   window = column.shift<n>(word)
   prove every k in 0..count { @is_window_for(column, at + k, window[k]) } by {
     word_gives_window(self, column, at + k, checked[k], word[k])
@@ -482,6 +536,14 @@ inline fn replace_faulty<n>(faults: [i8], safe_word: u64, edit word: [u64; n]) {
   for k in 0..n {
     fault = u64.wrap(Int(faults[k]))
     word[k] = (word[k] & ~fault) | (safe_word & fault)
+  }
+}
+
+// Gives a safe word to each of n drives that's tripped.
+inline fn Outputs.protect<n>(self, column: Column, at: Size, edit word: [u64; n]) {
+  causes = @trips.causes()[column.drives.first + at..column.drives.first + at + n]
+  for k in 0..n {
+    word[k] = if causes[k] is none { word[k] } else { column.safe_word }
   }
 }
 

@@ -16,7 +16,14 @@ pub data Signal { name: Text, position: Int, width: Int, sign: Sign, safe: i128 
 pub data Frame { bits: Int = 0, signals: List<Signal> = [] }
 
 // A run of identical drives. Their frames follow those of the group before, with no padding.
-pub data Group { name: Text, drives: Int, inputs: Frame = Frame {}, outputs: Frame = Frame {} }
+pub data Group {
+  name: Text,
+  drives: Int,
+  inputs: Frame = Frame {},
+  outputs: Frame = Frame {},
+  // A miss is a pack with no unpack since the last. Each one in a row beyond these trips the group.
+  tolerated_misses: Int? = none,
+}
 
 pub type Direction = input | output
 
@@ -35,6 +42,7 @@ pub type WiringError =
   | negative_drives(Text)
   | too_big(Text)
   | bad_frame(Text, Direction, Mistake)
+  | negative_misses(Text)
 
 Mistake is Shown {
   fn text(self) -> Text {
@@ -56,6 +64,7 @@ WiringError is Shown {
       :negative_drives(group) => "{group} has a negative number of drives"
       :too_big(group) => "{group} takes the machine past 2^48 drives, or a block past 2^48 bits"
       :bad_frame(group, direction, mistake) => "in the {direction.name} frame of {group}, {mistake}"
+      :negative_misses(group) => "{group} tolerates a negative number of misses"
     }
   }
 }
@@ -69,6 +78,9 @@ pub fn Group.frame(self, direction: Direction) -> read Frame {
     :output => @outputs
   }
 }
+
+// Whether the group asks for any following or tripping.
+pub fn Group.is_protected(self) -> Bool { @tolerated_misses is not none }
 
 // Whether a value is in the range of the signal's field.
 pub inline fn Signal.fits(self, value: i128) -> Bool {
@@ -95,6 +107,7 @@ pub fn fingerprint(groups: [Group]) -> u64 {
   var hash = fnv.hash_64("")  // FNV's own start. From 0, any leading zeros would leave no trace.
   for group in groups {
     mix(edit hash, group.name, [group.drives])
+    mix(edit hash, "", [group.tolerated_misses else -1])
     for direction in Direction.all {
       frame = group.frame(direction)
       mix(edit hash, "", [frame.bits, frame.signals.size])
@@ -150,6 +163,8 @@ fn check_group(group: Group) fails WiringError {
   if find_overlap(group.outputs.signals) is some((first, second)) {
     fail :bad_frame(group.name, :output, :overlap(first.name, second.name))
   }
+
+  if group.tolerated_misses is some(misses) and misses < 0 { fail :negative_misses(group.name) }
 }
 
 fn check_frame(frame: Frame) fails Mistake {
@@ -213,6 +228,7 @@ pub spec fn is_valid_group(group: Group) -> Bool {
     and is_sound(group.outputs)
     and has_distinct_names(group.outputs.signals)
     and share_no_bit(group.outputs.signals)
+    and not (group.tolerated_misses is some(misses) and misses < 0)
 }
 
 // The number of a group's first drive. Past the last group, it's the number of drives.
@@ -349,6 +365,12 @@ pub spec fn is_mapped(groups: [Group], bit: Int) -> Bool {
         claims_bit(groups, group, signal, drive, bit)
       }
     }
+  }
+}
+
+pub spec fn keeps_unmapped_bits(groups: [Group], before: [u8], after: [u8]) -> Bool {
+  every bit in 0..8 * after.size {
+    is_mapped(groups, bit) or bit_at(after, bit) == bit_at(before, bit)
   }
 }
 

@@ -85,6 +85,13 @@ test "sizes that are negative or too big to address are refused" {
   expect check([huge]) fails :too_big("a")
 }
 
+test "a group can't tolerate a negative number of misses" {
+  check([Group { name: "a", drives: 1, tolerated_misses: each(0, Int.max_value()) }])
+  group = Group { name: "a", drives: 1, tolerated_misses: each(-1, Int.min_value()) }
+  expect check([group]) fails :negative_misses("a")
+  expect "{WiringError.negative_misses("a")}" == "a tolerates a negative number of misses"
+}
+
 // A Key is only refused if two fingerprints are further apart than a plan has values.
 test "any one change to a wiring list moves its fingerprint a long way" {
   field = signal("a", 0, 8)
@@ -100,6 +107,8 @@ test "any one change to a wiring list moves its fingerprint a long way" {
     [Group { ..group, inputs: Frame { ..frame, bits: 17 } }],
     [Group { ..group, inputs: Frame {}, outputs: frame }],
     [Group { ..group, outputs: frame }],
+    [Group { ..group, tolerated_misses: 0 }],
+    [Group { ..group, tolerated_misses: 1 }],
   ]
 
   for changed in [

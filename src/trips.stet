@@ -1,0 +1,57 @@
+// Decides when a drive trips, and keeps the cause until it's reset.
+
+import ./columns { Drives }
+import ./shuffles { lanes }
+import ./wiring { Group }
+
+pub type TripCause = | lost_blocks
+
+// What trips one group's drives.
+type Watch { drives: Drives, tolerated_misses: Int? }
+
+pub type Trips {
+  watches: List<Watch>,  // One for each group.
+  latches: Latches,
+  // Which miss in a row the next pack would be, or 0 if it wouldn't be one.
+  next_miss: u64 = 1,
+}
+
+// For each drive, why it's tripped. It's padded for the last vector.
+type Latches { causes: List<TripCause?>, count: Size = 0 }
+
+fn Latches.trip(edit self, drive: Int, cause: TripCause) {
+  if @causes[drive] is none {
+    @causes[drive] = cause
+    @count += 1
+  }
+}
+
+pub fn Trips.new(groups: [Group]) -> Trips {
+  var watches = List<Watch>(), first: Size = 0
+  for group in groups {
+    drives = Drives { first, count: group.drives }
+    watches.push(Watch { drives, tolerated_misses: group.tolerated_misses })
+    first += group.drives
+  }
+
+  Trips { watches, latches: Latches { causes: List<TripCause?>.filled(first + lanes, none) } }
+}
+
+pub inline fn Trips.causes(self) -> [TripCause?] { @latches.causes }
+
+// How many drives are tripped.
+pub inline fn Trips.count(self) -> Size { @latches.count }
+
+pub fn Trips.note_unpack(edit self) { @next_miss = 0 }
+
+// Trips each group for which this pack is a miss too many.
+pub fn Trips.note_pack(edit self) {
+  for Watch { drives, tolerated_misses } in @watches {
+    if tolerated_misses is some(misses) and i128(@next_miss) > misses {
+      for drive in drives.first..drives.first + drives.count { @latches.trip(drive, :lost_blocks) }
+    }
+  }
+
+  // No group tolerates more than the largest Int, so there's no need to count on from there.
+  if @next_miss <= u64(Int.max_value()) { @next_miss += 1 }
+}

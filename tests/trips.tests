@@ -1,0 +1,112 @@
+import signalmap { Frame, Group, Mapper, ShortBlock, TripCause }
+import sim
+import tasks
+import ./machines { signal }
+
+// Two drives with a byte each way, and no options.
+fn pumps() -> Group {
+  Group {
+    name: "pumps",
+    drives: 2,
+    inputs: Frame { bits: 8, signals: [signal("error", 0, 8, safe: 1)] },
+    outputs: Frame { bits: 8, signals: [signal("flow", 0, 8, safe: 9)] },
+  }
+}
+
+fn set_flow(edit mapper: Mapper, drive: Int, value: i128) {
+  mapper.outputs.set_wide(mapper.outputs.find("pumps", "flow"), drive, value)
+}
+
+// Compiles a group, and sets its flows to 50 and 60.
+fn running(group: Group) -> Mapper {
+  var mapper = signalmap.compile([group])
+  mapper.outputs.set_all(mapper.outputs.find("pumps", "flow"), [50, 60])
+  mapper
+}
+
+fn sent(edit mapper: Mapper) -> List<u8> {
+  var block = List.filled(mapper.outputs.block_size(), u8(0))
+  _ = mapper.pack(edit block)
+  block
+}
+
+fn causes(mapper: Mapper) -> List<TripCause?> {
+  found = List.filled_by(mapper.outputs.drive_count(), drive => mapper.outputs.trip_cause(drive))
+  expect mapper.outputs.trip_count() == found.count(cause => cause is not none)
+  for drive, cause in found {
+    expect mapper.outputs.is_tripped(drive) == (cause is not none)
+  }
+
+  found
+}
+
+test "misses are counted from compiling, and a trip outlasts them" {
+  misses = each(0..3)
+  var mapper = running(Group { ..pumps(), tolerated_misses: misses })
+  for _ in 0..misses { expect sent(edit mapper) == [50, 60] }
+  expect causes(mapper) == [none, none]
+  expect sent(edit mapper) == [9, 9]
+
+  mapper.unpack([3, 4])
+  expect sent(edit mapper) == [9, 9]
+  expect causes(mapper) == [:lost_blocks, :lost_blocks]
+  expect mapper.inputs.get(mapper.inputs.find("pumps", "error"), 1) == 4
+}
+
+test "an unpack restarts the count, and a short block counts as neither call" {
+  var mapper = running(Group { ..pumps(), tolerated_misses: 1 }), short = [u8(0)]
+  for unpacks in 1..4 {
+    for _ in 0..unpacks { mapper.unpack([0, 0]) }
+    for _ in 0..2 {
+      expect sent(edit mapper) == [50, 60]
+      expect mapper.pack(edit short) fails ShortBlock { size: 1, needed: 2 }
+    }
+  }
+
+  expect mapper.unpack(short) fails ShortBlock { size: 1, needed: 2 }
+  expect sent(edit mapper) == [9, 9]
+}
+
+test "each group tolerates its own number of misses" {
+  var mapper = signalmap.compile([
+    Group { ..pumps(), tolerated_misses: each(none, some(1), some(Int.max_value())) },
+    Group { name: "sensor", drives: 1, tolerated_misses: 0 },
+  ])
+
+  _ = sent(edit mapper)
+  expect causes(mapper) == [none, none, :lost_blocks]
+}
+
+fn with_each_option() -> List<Group> { [Group { ..pumps(), tolerated_misses: 5 }] }
+
+test "a list with any option can't be unpacked or packed by half of its mapper" {
+  groups = [Group { ..pumps(), name: "plain" }, each(with_each_option())]
+  is_unpack = each(false, true)
+  sim.allow_panics(1)
+  expect tasks.isolated(() => {
+    var mapper = signalmap.compile(groups), block = [u8(0); 4]
+    if is_unpack { mapper.inputs.unpack(block) } else { _ = mapper.outputs.pack(edit block) }
+  }) fails tasks.StopReport { .. }
+}
+
+test "a mapper that's put together from two wiring lists is refused" {
+  group = each(with_each_option())
+  is_unpack = each(false, true)
+  sim.allow_panics(1)
+  expect tasks.isolated(() => {
+    var mapper = Mapper { inputs: running(pumps()).inputs, outputs: running(group).outputs }
+    if is_unpack { mapper.unpack([0, 0]) } else { _ = sent(edit mapper) }
+  }) fails tasks.StopReport { .. }
+}
+
+test "asking after the trip of a drive that doesn't exist is a misuse" {
+  (drive, call) = (each(-1, 2, Int.min_value(), Int.max_value()), each(0..2))
+  sim.allow_panics(1)
+  expect tasks.isolated(() => {
+    outputs = running(pumps()).outputs
+    match call {
+      0 => _ = outputs.is_tripped(drive)
+      else => _ = outputs.trip_cause(drive)
+    }
+  }) fails tasks.StopReport { .. }
+}
