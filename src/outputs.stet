@@ -406,8 +406,29 @@ internal fn Outputs.note_unpack(edit self) { @trips.note_unpack() }
 // The same as `pack`, after tripping the drives that this pack trips.
 internal fn Outputs.trip_and_pack(edit self, edit block: [u8]) -> Int fails ShortBlock {
   @plan.check_size(block)
-  @trips.note_pack()
+  @trips.note_pack()  // This comes first, since a drive keeps its first cause.
+  if @plan.is_protected { @trip_too_large() }
   @write(edit block)
+}
+
+// This has a pass of its own, since a value in a drive's last column changes what its first is
+// sent.
+simd fn Outputs.trip_too_large(edit self) {
+  for index in 0..@writers.size {
+    if @trips.watches_too_large(@plan.mappings[index].group) and not @all_fit_quickly(index) {
+      @trip_misfits(index)
+    }
+  }
+}
+
+// Trips each drive whose value of one signal is too large.
+fn Outputs.trip_misfits(edit self, index: Size) {
+  Writer { drives, first_value, .. } = @writers[index]
+  for at in 0..drives.count {
+    if not @plan.mappings[index].signal.fits(@value_at(first_value + at)) {
+      @trips.note_too_large(drives.first + at)
+    }
+  }
 }
 
 internal fn Outputs.fingerprint(self) -> u64 { @plan.fingerprint }

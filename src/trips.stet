@@ -4,10 +4,10 @@ import ./columns { Drives }
 import ./shuffles { lanes }
 import ./wiring { Group }
 
-pub type TripCause = | lost_blocks
+pub type TripCause = lost_blocks | too_large
 
 // What trips one group's drives.
-type Watch { drives: Drives, tolerated_misses: Int? }
+type Watch { drives: Drives, tolerated_misses: Int?, trips_on_too_large: Bool }
 
 pub type Trips {
   watches: List<Watch>,  // One for each group.
@@ -30,7 +30,8 @@ pub fn Trips.new(groups: [Group]) -> Trips {
   var watches = List<Watch>(), first: Size = 0
   for group in groups {
     drives = Drives { first, count: group.drives }
-    watches.push(Watch { drives, tolerated_misses: group.tolerated_misses })
+    Group { tolerated_misses, trips_on_too_large, .. } = group
+    watches.push(Watch { drives, tolerated_misses, trips_on_too_large })
     first += group.drives
   }
 
@@ -42,11 +43,17 @@ pub inline fn Trips.causes(self) -> [TripCause?] { @latches.causes }
 // How many drives are tripped.
 pub inline fn Trips.count(self) -> Size { @latches.count }
 
+pub inline fn Trips.watches_too_large(self, group: Size) -> Bool {
+  @watches[group].trips_on_too_large
+}
+
+pub fn Trips.note_too_large(edit self, drive: Int) { @latches.trip(drive, :too_large) }
+
 pub fn Trips.note_unpack(edit self) { @next_miss = 0 }
 
 // Trips each group for which this pack is a miss too many.
 pub fn Trips.note_pack(edit self) {
-  for Watch { drives, tolerated_misses } in @watches {
+  for Watch { drives, tolerated_misses, .. } in @watches {
     if tolerated_misses is some(misses) and i128(@next_miss) > misses {
       for drive in drives.first..drives.first + drives.count { @latches.trip(drive, :lost_blocks) }
     }

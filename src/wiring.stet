@@ -23,6 +23,7 @@ pub data Group {
   outputs: Frame = Frame {},
   // A miss is a pack with no unpack since the last. Each one in a row beyond these trips the group.
   tolerated_misses: Int? = none,
+  trips_on_too_large: Bool = false,
 }
 
 pub type Direction = input | output
@@ -80,7 +81,7 @@ pub fn Group.frame(self, direction: Direction) -> read Frame {
 }
 
 // Whether the group asks for any following or tripping.
-pub fn Group.is_protected(self) -> Bool { @tolerated_misses is not none }
+pub fn Group.is_protected(self) -> Bool { @tolerated_misses is not none or @trips_on_too_large }
 
 // Whether a value is in the range of the signal's field.
 pub inline fn Signal.fits(self, value: i128) -> Bool {
@@ -107,7 +108,7 @@ pub fn fingerprint(groups: [Group]) -> u64 {
   var hash = fnv.hash_64("")  // FNV's own start. From 0, any leading zeros would leave no trace.
   for group in groups {
     mix(edit hash, group.name, [group.drives])
-    mix(edit hash, "", [group.tolerated_misses else -1])
+    mix(edit hash, "", [group.tolerated_misses else -1, Int(group.trips_on_too_large)])
     for direction in Direction.all {
       frame = group.frame(direction)
       mix(edit hash, "", [frame.bits, frame.signals.size])

@@ -109,6 +109,7 @@ test "any one change to a wiring list moves its fingerprint a long way" {
     [Group { ..group, outputs: frame }],
     [Group { ..group, tolerated_misses: 0 }],
     [Group { ..group, tolerated_misses: 1 }],
+    [Group { ..group, trips_on_too_large: true }],
   ]
 
   for changed in [

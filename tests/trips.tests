@@ -77,7 +77,39 @@ test "each group tolerates its own number of misses" {
   expect causes(mapper) == [none, none, :lost_blocks]
 }
 
-fn with_each_option() -> List<Group> { [Group { ..pumps(), tolerated_misses: 5 }] }
+test "a value that's too large trips its own drive, marked or not, and is still reported" {
+  var mapper = running(Group { ..pumps(), trips_on_too_large: true }), block = [u8(0); 2]
+  value = each(i128(256), -1, (i128(1) << 64) + 5)
+  mapper.outputs.set_faulty(1, each(false, true))
+  set_flow(edit mapper, 1, value)
+  expect mapper.pack(edit block) == 1
+  expect mapper.outputs.too_large().map(report => (report.drive, report.value)) == [(1, value)]
+
+  mapper.outputs.set_faulty(1, false)
+  set_flow(edit mapper, 1, 60)
+  expect sent(edit mapper) == [50, 9]
+  expect causes(mapper) == [none, :too_large]
+}
+
+test "a value that's too large trips nothing unless a pack finds it" {
+  var mapper = running(Group { ..pumps(), trips_on_too_large: true }), short = [u8(0)]
+  set_flow(edit mapper, 0, 256)
+  expect mapper.pack(edit short) fails ShortBlock { size: 1, needed: 2 }
+  set_flow(edit mapper, 0, 255)
+  expect sent(edit mapper) == [255, 60]
+}
+
+test "a pack that finds two causes gives lost blocks, and a later one changes no cause" {
+  misses = each(0, 1)
+  var mapper = running(Group { ..pumps(), tolerated_misses: misses, trips_on_too_large: true })
+  set_flow(edit mapper, 0, 256)
+  for _ in 0..2 { _ = sent(edit mapper) }
+  expect causes(mapper) == [if misses == 0 { :lost_blocks } else { :too_large }, :lost_blocks]
+}
+
+fn with_each_option() -> List<Group> {
+  [Group { ..pumps(), tolerated_misses: 5 }, Group { ..pumps(), trips_on_too_large: true }]
+}
 
 test "a list with any option can't be unpacked or packed by half of its mapper" {
   groups = [Group { ..pumps(), name: "plain" }, each(with_each_option())]
