@@ -341,6 +341,28 @@ pub fn Outputs.trip_count(self) -> Size {
   @trips.count()
 }
 
+// Ends a drive's trip, and drops all its values, so each output is sent its safe value until it's
+// set again. It leaves the drive's mark alone, and does nothing if the drive isn't tripped.
+pub fn Outputs.reset(edit self, drive: Int) {
+  require 0 <= drive < @drive_count()
+  claim never allocates
+
+  if not @is_tripped(drive) { return }
+  (first, end) = @writers_of(drive)
+  for index in first..end { @drop_value(index, drive) }
+  @trips.reset(drive)
+}
+
+// Returns the range of the writers that a drive has. They're in the order of their groups.
+fn Outputs.writers_of(self, drive: Int) -> (Size, Size) {
+  first = @writers.partition_point(writer => writer.drives.first + writer.drives.count <= drive)
+  (first, @writers.partition_point(writer => writer.drives.first <= drive))
+}
+
+fn Outputs.drop_value(edit self, index: Size, drive: Int) {
+  @store_wide(Output { key: @plan.key_of(index) }, drive, @plan.mappings[index].signal.safe)
+}
+
 // How many drives there are in all the groups.
 pub fn Outputs.drive_count(self) -> Size {
   claim result == wiring.first_drive(@groups(), @groups().size)

@@ -49,6 +49,11 @@ pub inline fn Trips.watches_too_large(self, group: Size) -> Bool {
 
 pub fn Trips.note_too_large(edit self, drive: Int) { @latches.trip(drive, :too_large) }
 
+pub fn Trips.reset(edit self, drive: Int) {
+  @latches.causes[drive] = none
+  @latches.count -= 1
+}
+
 pub fn Trips.note_unpack(edit self) { @next_miss = 0 }
 
 // Trips each group for which this pack is a miss too many.

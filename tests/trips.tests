@@ -107,6 +107,43 @@ test "a pack that finds two causes gives lost blocks, and a later one changes no
   expect causes(mapper) == [if misses == 0 { :lost_blocks } else { :too_large }, :lost_blocks]
 }
 
+test "a reset drops a tripped drive's values and reports, from before the trip or during it" {
+  var mapper = running(Group { ..pumps(), trips_on_too_large: true })
+  set_flow(edit mapper, 0, each(i128(256), i128.max_value()))
+  _ = sent(edit mapper)
+  if each(false, true) { set_flow(edit mapper, 0, 51) }
+  for drive in 0..2 { mapper.outputs.reset(drive) }
+  expect mapper.outputs.too_large() == []
+  expect sent(edit mapper) == [9, 60]
+  expect causes(mapper) == [none, none]
+
+  set_flow(edit mapper, 0, 52)
+  expect sent(edit mapper) == [52, 60]
+}
+
+test "a reset leaves the mark, and the other groups' values" {
+  var mapper = signalmap.compile([
+    Group { ..pumps(), name: "before", drives: 1 },
+    Group { ..pumps(), name: "not fitted", drives: 0 },
+    Group { ..pumps(), drives: 1, tolerated_misses: 0 },
+    Group { ..pumps(), name: "nor this", drives: 0 },
+    Group { ..pumps(), name: "after", drives: 1 },
+  ])
+
+  for drive, group in ["before", "pumps", "after"] {
+    mapper.outputs.set(mapper.outputs.find(group, "flow"), drive, 50)
+  }
+
+  _ = sent(edit mapper)
+  mapper.outputs.set_faulty(1, true)
+  mapper.outputs.reset(1)
+  expect mapper.outputs.is_faulty(1)
+  mapper.outputs.set_faulty(1, false)
+  mapper.unpack([0, 0, 0])
+  expect sent(edit mapper) == [50, 9, 50]
+  expect causes(mapper) == [none, none, none]
+}
+
 fn with_each_option() -> List<Group> {
   [Group { ..pumps(), tolerated_misses: 5 }, Group { ..pumps(), trips_on_too_large: true }]
 }
@@ -131,14 +168,15 @@ test "a mapper that's put together from two wiring lists is refused" {
   }) fails tasks.StopReport { .. }
 }
 
-test "asking after the trip of a drive that doesn't exist is a misuse" {
-  (drive, call) = (each(-1, 2, Int.min_value(), Int.max_value()), each(0..2))
+test "resetting a drive that doesn't exist, or asking after its trip, is a misuse" {
+  (drive, call) = (each(-1, 2, Int.min_value(), Int.max_value()), each(0..3))
   sim.allow_panics(1)
   expect tasks.isolated(() => {
-    outputs = running(pumps()).outputs
+    var outputs = running(pumps()).outputs
     match call {
       0 => _ = outputs.is_tripped(drive)
-      else => _ = outputs.trip_cause(drive)
+      1 => _ = outputs.trip_cause(drive)
+      else => outputs.reset(drive)
     }
   }) fails tasks.StopReport { .. }
 }
