@@ -47,5 +47,6 @@ pub fn compile(groups: [Group]) -> Mapper fails WiringError {
   claim if succeeds { result.inputs.is_fresh() and result.outputs.is_fresh() }
 
   wiring.check(groups)
-  Mapper { inputs: inputs.plan_inputs(groups), outputs: outputs.plan_outputs(groups) }
+  planned = inputs.plan_inputs(groups)
+  Mapper { outputs: outputs.plan_outputs(groups, planned), inputs: planned }
 }

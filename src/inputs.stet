@@ -118,6 +118,11 @@ pub fn Inputs.find(self, group: Str, name: Str) -> Input fails UnknownSignal {
   }
 }
 
+// The same as `find`, for a name that's known to be in the list.
+internal fn Inputs.find_listed(self, group: Str, name: Str) -> Input {
+  @find(group, name) catch _ { panic("the wiring list was checked") }
+}
+
 // How many bytes of a block `unpack` reads. It ignores any after those.
 pub fn Inputs.block_size(self) -> Size {
   claim result == wiring.block_size(@groups(), :input)
@@ -410,6 +415,12 @@ pub inline fn Inputs.get_all(self, input: Input, edit values: [Int]) {
 
   if not input.fits_int { panic(needs_wide) }
   values.copy_from(@values[@plan.index_of(input.first_value)..][..values.size])
+}
+
+// The low 64 bits of a signal's values, for each of its drives.
+internal inline fn Inputs.row(self, input: Input) -> [Int] {
+  count = @slot(input).drives.count
+  @values[@plan.index_of(input.first_value)..][..count]
 }
 
 // The aligned values themselves, for a controller that reads them in place or shares them.

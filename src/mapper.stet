@@ -6,14 +6,14 @@ import ./plan { ShortBlock }
 
 pub data Mapper { inputs: Inputs, outputs: Outputs }
 
-// Updates every input from a block, for any wiring list. If the block is too short, nothing
-// changes.
+// Updates every input from a block, and trips the drives that have a new fault in it. It serves any
+// wiring list. If the block is too short, nothing changes.
 pub fn Mapper.unpack(edit self, block: [u8]) fails ShortBlock {
   claim never allocates
 
   @check_halves()
   @inputs.read(block)
-  @outputs.note_unpack()
+  @outputs.note_unpack(@inputs)
 }
 
 // Trips the drives that are due to, and then does what `Outputs.pack` does, for any wiring list. If

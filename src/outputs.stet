@@ -4,6 +4,7 @@ part proofs/outputs, proofs/words, proofs/blocks
 
 import ./bits { bit_at, has_reached, has_window, is_same_outside, moves_toward }
 import ./columns { Column, Drives, Mapping, Offset, low_bits, shifted }
+import ./inputs { Inputs }
 import ./plan { Key, Plan, ShortBlock, UnknownSignal, most_at_once, wrong_mapper }
 import ./shuffles { lanes, piece }
 import ./trips { TripCause, Trips }
@@ -130,7 +131,7 @@ pub spec fn Outputs.is_fresh(self) -> Bool {
     }
 }
 
-pub fn plan_outputs(groups: [Group]) -> Outputs {
+pub fn plan_outputs(groups: [Group], inputs: Inputs) -> Outputs {
   proved require wiring.is_valid(groups)
   claim result.groups() == groups and result.is_fresh()
 
@@ -148,7 +149,7 @@ pub fn plan_outputs(groups: [Group]) -> Outputs {
     values: compiled.safe_values(),
     excess,
     faults: List.filled(compiled.drive_count + lanes, i8(0)),
-    trips: Trips(groups),
+    trips: Trips(groups, inputs),
     plan: compiled,
   }
 }
@@ -423,7 +424,7 @@ pub inline fn Outputs.pack(edit self, edit block: [u8]) -> Int fails ShortBlock 
 }
 
 // Takes note of the block that was just unpacked.
-internal fn Outputs.note_unpack(edit self) { @trips.note_unpack() }
+internal fn Outputs.note_unpack(edit self, inputs: Inputs) { @trips.note_unpack(inputs) }
 
 // The same as `pack`, after tripping the drives that this pack trips.
 internal fn Outputs.trip_and_pack(edit self, edit block: [u8]) -> Int fails ShortBlock {

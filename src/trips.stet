@@ -1,13 +1,17 @@
 // Decides when a drive trips, and keeps the cause until it's reset.
 
 import ./columns { Drives }
+import ./inputs { Input, Inputs }
 import ./shuffles { lanes }
 import ./wiring { Group }
 
-pub type TripCause = lost_blocks | too_large
+pub type TripCause = fault | lost_blocks | too_large
 
 // What trips one group's drives.
-type Watch { drives: Drives, tolerated_misses: Int?, trips_on_too_large: Bool }
+type Watch { drives: Drives, fault: Fault?, tolerated_misses: Int?, trips_on_too_large: Bool }
+
+// A fault input, and what each drive had in it in the last block, or zero before the first.
+type Fault { input: Input, last: List<Int> }
 
 pub type Trips {
   watches: List<Watch>,  // One for each group.
@@ -26,12 +30,17 @@ fn Latches.trip(edit self, drive: Int, cause: TripCause) {
   }
 }
 
-pub fn Trips.new(groups: [Group]) -> Trips {
+pub fn Trips.new(groups: [Group], inputs: Inputs) -> Trips {
   var watches = List<Watch>(), first: Size = 0
   for group in groups {
     drives = Drives { first, count: group.drives }
     Group { tolerated_misses, trips_on_too_large, .. } = group
-    watches.push(Watch { drives, tolerated_misses, trips_on_too_large })
+    fault = group.fault_input.map(name => Fault {
+      input: inputs.find_listed(group.name, name),
+      last: List.filled(drives.count, 0),
+    })
+
+    watches.push(Watch { drives, fault, tolerated_misses, trips_on_too_large })
     first += group.drives
   }
 
@@ -54,7 +63,24 @@ pub fn Trips.reset(edit self, drive: Int) {
   @latches.count -= 1
 }
 
-pub fn Trips.note_unpack(edit self) { @next_miss = 0 }
+// Trips each drive that has a new fault in the block that was just unpacked.
+pub simd fn Trips.note_unpack(edit self, inputs: Inputs) {
+  @next_miss = 0
+  for edit watch in @watches {
+    if edit watch.fault is some(fault) {
+      @latches.trip_on_faults(watch.drives.first, inputs.row(fault.input), edit fault.last)
+    }
+  }
+}
+
+inline fn Latches.trip_on_faults(edit self, first_drive: Size, codes: [Int], edit last: [Int]) {
+  if codes == last { return }  // This is the usual case, and is quick to test.
+  for i, code in codes {
+    if code != 0 and code != last[i] { @trip(first_drive + i, :fault) }
+  }
+
+  last.copy_from(codes)
+}
 
 // Trips each group for which this pack is a miss too many.
 pub fn Trips.note_pack(edit self) {

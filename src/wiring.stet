@@ -21,6 +21,8 @@ pub data Group {
   drives: Int,
   inputs: Frame = Frame {},
   outputs: Frame = Frame {},
+  // The name of an input that trips its drive when it changes to anything but zero.
+  fault_input: Text? = none,
   // A miss is a pack with no unpack since the last. Each one in a row beyond these trips the group.
   tolerated_misses: Int? = none,
   trips_on_too_large: Bool = false,
@@ -37,13 +39,14 @@ pub type Mistake =
   | repeated_name(Text)
   | overlap(Text, Text)
 
-// Each text is the name of a group.
+// The first text is the name of a group, and any others are names of its signals.
 pub type WiringError =
   | repeated_group(Text)
   | negative_drives(Text)
   | too_big(Text)
   | bad_frame(Text, Direction, Mistake)
   | negative_misses(Text)
+  | unknown_fault_input(Text, Text)
 
 Mistake is Shown {
   fn text(self) -> Text {
@@ -66,6 +69,7 @@ WiringError is Shown {
       :too_big(group) => "{group} takes the machine past 2^48 drives, or a block past 2^48 bits"
       :bad_frame(group, direction, mistake) => "in the {direction.name} frame of {group}, {mistake}"
       :negative_misses(group) => "{group} tolerates a negative number of misses"
+      :unknown_fault_input(group, input) => "{group} trips on {input}, but has no such input"
     }
   }
 }
@@ -81,7 +85,9 @@ pub fn Group.frame(self, direction: Direction) -> read Frame {
 }
 
 // Whether the group asks for any following or tripping.
-pub fn Group.is_protected(self) -> Bool { @tolerated_misses is not none or @trips_on_too_large }
+pub fn Group.is_protected(self) -> Bool {
+  @fault_input is not none or @tolerated_misses is not none or @trips_on_too_large
+}
 
 // Whether a value is in the range of the signal's field.
 pub inline fn Signal.fits(self, value: i128) -> Bool {
@@ -109,6 +115,7 @@ pub fn fingerprint(groups: [Group]) -> u64 {
   for group in groups {
     mix(edit hash, group.name, [group.drives])
     mix(edit hash, "", [group.tolerated_misses else -1, Int(group.trips_on_too_large)])
+    mix(edit hash, group.fault_input else "", [Int(group.fault_input is none)])
     for direction in Direction.all {
       frame = group.frame(direction)
       mix(edit hash, "", [frame.bits, frame.signals.size])
@@ -166,6 +173,9 @@ fn check_group(group: Group) fails WiringError {
   }
 
   if group.tolerated_misses is some(misses) and misses < 0 { fail :negative_misses(group.name) }
+  if group.fault_input is some(name) and not group.inputs.signals.any(it => it.name == name) {
+    fail :unknown_fault_input(group.name, name)
+  }
 }
 
 fn check_frame(frame: Frame) fails Mistake {
@@ -230,6 +240,11 @@ pub spec fn is_valid_group(group: Group) -> Bool {
     and has_distinct_names(group.outputs.signals)
     and share_no_bit(group.outputs.signals)
     and not (group.tolerated_misses is some(misses) and misses < 0)
+    and (if group.fault_input is some(name) {
+      any input in group.inputs.signals { input.name == name }
+    } else {
+      true
+    })
 }
 
 // The number of a group's first drive. Past the last group, it's the number of drives.

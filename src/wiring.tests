@@ -92,6 +92,29 @@ test "a group can't tolerate a negative number of misses" {
   expect "{WiringError.negative_misses("a")}" == "a tolerates a negative number of misses"
 }
 
+test "a fault input has to be an input of its own group" {
+  group = Group {
+    name: "axes",
+    drives: each(0, 2),
+    inputs: Frame { bits: 8, signals: [signal("error", 0, 8)] },
+    outputs: Frame { bits: 8, signals: [signal("control", 0, 8)] },
+  }
+
+  other = Group {
+    name: "door",
+    drives: 1,
+    inputs: Frame { bits: 1, signals: [signal("open", 0, 1)] },
+  }
+
+  check([other, Group { ..group, fault_input: "error" }])
+  name = each("", "control", "open")
+  expect check([other, Group { ..group, fault_input: name }]) fails :unknown_fault_input(
+    "axes",
+    name,
+  )
+  expect "{WiringError.unknown_fault_input("a", "b")}" == "a trips on b, but has no such input"
+}
+
 // A Key is only refused if two fingerprints are further apart than a plan has values.
 test "any one change to a wiring list moves its fingerprint a long way" {
   field = signal("a", 0, 8)
@@ -110,6 +133,8 @@ test "any one change to a wiring list moves its fingerprint a long way" {
     [Group { ..group, tolerated_misses: 0 }],
     [Group { ..group, tolerated_misses: 1 }],
     [Group { ..group, trips_on_too_large: true }],
+    [Group { ..group, fault_input: "" }],
+    [Group { ..group, fault_input: "a" }],
   ]
 
   for changed in [

@@ -144,8 +144,40 @@ test "a reset leaves the mark, and the other groups' values" {
   expect causes(mapper) == [none, none, none]
 }
 
+test "a fault in the first block trips its drive, even if it's the input's safe value" {
+  var mapper = running(Group { ..pumps(), fault_input: "error" })
+  expect sent(edit mapper) == [50, 60]
+  mapper.unpack([0, 1])
+  expect causes(mapper) == [none, :fault]
+  expect sent(edit mapper) == [50, 9]
+}
+
+test "a fault trips again only if it differs from the block before" {
+  var mapper = running(Group { ..pumps(), fault_input: "error" })
+  mapper.unpack([7, 0])
+  mapper.unpack([8, 0])
+  mapper.outputs.reset(0)
+  expect mapper.unpack([5]) fails ShortBlock { size: 1, needed: 2 }
+  for (code, trips) in [(8, false), (0, false), (8, true), (8, false), (7, true)] {
+    mapper.unpack([u8(code), 0])
+    expect causes(mapper) == [if trips { :fault } else { none }, none]
+    mapper.outputs.reset(0)
+  }
+}
+
+test "an unsigned 64-bit input can be the fault input" {
+  inputs = Frame { bits: 64, signals: [signal("error", 0, 64)] }
+  var mapper = signalmap.compile([Group { name: "a", drives: 1, inputs, fault_input: "error" }])
+  mapper.unpack((u64(1) << 63).le_bytes())
+  expect causes(mapper) == [:fault]
+}
+
 fn with_each_option() -> List<Group> {
-  [Group { ..pumps(), tolerated_misses: 5 }, Group { ..pumps(), trips_on_too_large: true }]
+  [
+    Group { ..pumps(), fault_input: "error" },
+    Group { ..pumps(), tolerated_misses: 5 },
+    Group { ..pumps(), trips_on_too_large: true },
+  ]
 }
 
 test "a list with any option can't be unpacked or packed by half of its mapper" {
