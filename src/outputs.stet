@@ -4,6 +4,7 @@ part proofs/outputs, proofs/words, proofs/blocks
 
 import ./bits { bit_at, has_reached, has_window, is_same_outside, moves_toward }
 import ./columns { Column, Drives, Mapping, Offset, low_bits, shifted }
+import ./followers { Follower }
 import ./inputs { Inputs }
 import ./plan { Key, Plan, ShortBlock, UnknownSignal, most_at_once, wrong_mapper }
 import ./shuffles { lanes, piece }
@@ -27,7 +28,8 @@ type Writer {
   drives: Drives,
   first_value: Size,
   wide_count: Size,  // How many of its drives have a value that isn't an Int.
-  // The number of drives, or 0 while any has such a value, so that `set` tests both at once.
+  // The number of drives, or 0 while any has such a value, or follows an input for want of one. So
+  // `set` tests all that at once.
   quick_count: Size,
   // An Int fits the field if, once `lowest` is subtracted from it, it has no bit of `outside`.
   lowest: Int,
@@ -44,7 +46,7 @@ fn Writer.new(mapping: Mapping) -> Writer {
     drives: slot.drives,
     first_value,
     wide_count,
-    quick_count: slot.drives.count - wide_count,
+    quick_count: if signal.follows is none { slot.drives.count - wide_count } else { 0 },
     lowest: Int(signal.lowest()),
     outside: ~low_bits(if signal.sign is :signed { signal.width } else { min(signal.width, 63) }),
     offset: slot.offset,
@@ -56,8 +58,9 @@ inline fn Writer.raised(self, value: Int) -> u64 { u64.wrap(value -% @lowest) }
 // Values are stored as they're given, and are checked a vector at a time by `pack`.
 pub type Outputs {
   plan: Plan,
-  writers: List<Writer>,  // One for each of the plan's mappings.
-  values: List<Int>,      // The low 64 bits of each value. The padding always has safe values.
+  writers: List<Writer>,       // One for each of the plan's mappings.
+  followers: List<Follower?>,  // The same.
+  values: List<Int>,           // The low 64 bits of each value. The padding always has safe values.
   // The bits of each value's high half that differ from the sign of its low half, so 0 for an Int.
   excess: List<Int>,
   // For each drive, all ones if it's faulty and otherwise zero. It's padded for the last vector.
@@ -146,6 +149,7 @@ pub fn plan_outputs(groups: [Group], inputs: Inputs) -> Outputs {
 
   Outputs {
     writers: compiled.mappings.map(Writer.new),
+    followers: compiled.mappings.map(mapping => follower_for(mapping, groups, inputs)),
     values: compiled.safe_values(),
     excess,
     faults: List.filled(compiled.drive_count + lanes, i8(0)),
@@ -153,6 +157,13 @@ pub fn plan_outputs(groups: [Group], inputs: Inputs) -> Outputs {
     plan: compiled,
   }
 }
+
+fn follower_for(mapping: Mapping, groups: [Group], inputs: Inputs) -> Follower? {
+  input = inputs.find_listed(groups[mapping.group].name, try mapping.signal.follows)
+  Follower(input, mapping.slot.drives, mapping.signal.safe)
+}
+
+inline fn has_unset(follower: Follower?) -> Bool { follower is some(it) and it.unset_count > 0 }
 
 fn safe_excess(signal: Signal) -> Int {
   if signal.safe > Int.max_value() { -1 } else { 0 }
@@ -251,9 +262,13 @@ simd fn Outputs.store_wide(edit self, output: Output, drive: Int, value: i128) {
   excess = Int(value >> 64) ^ (Int.wrap(value) >> 63)
   if excess != @excess[index] {
     writer.wide_count += Int(excess != 0) - Int(@excess[index] != 0)
-    writer.quick_count = if writer.wide_count == 0 { writer.drives.count } else { 0 }
     @excess[index] = excess
   }
+
+  edit follower = @followers[@plan.index_of(output.key)]
+  if edit follower is some(it) { it.note_set(drive - writer.drives.first) }
+  is_quick = writer.wide_count == 0 and not has_unset(follower)
+  writer.quick_count = if is_quick { writer.drives.count } else { 0 }
 
   proof other_writers_are_kept(
     @plan,
@@ -278,7 +293,8 @@ pub inline fn Outputs.set_all(edit self, output: Output, values: [Int]) {
   edit writer = @writers[@index_of(output)]
   end = writer.first_value + values.size
   @values[writer.first_value..end].copy_from(values)
-  if writer.wide_count > 0 {
+  if writer.quick_count == 0 {
+    if edit @followers[@plan.index_of(output.key)] is some(follower) { follower.note_all_set() }
     @excess[writer.first_value..end].fill(0)
     writer.wide_count = 0
     writer.quick_count = values.size
@@ -362,6 +378,10 @@ fn Outputs.writers_of(self, drive: Int) -> (Size, Size) {
 
 fn Outputs.drop_value(edit self, index: Size, drive: Int) {
   @store_wide(Output { key: @plan.key_of(index) }, drive, @plan.mappings[index].signal.safe)
+  if edit @followers[index] is some(follower) {
+    follower.note_dropped(drive - @writers[index].drives.first)
+    @writers[index].quick_count = 0
+  }
 }
 
 // How many drives there are in all the groups.
@@ -424,13 +444,22 @@ pub inline fn Outputs.pack(edit self, edit block: [u8]) -> Int fails ShortBlock 
 }
 
 // Takes note of the block that was just unpacked.
-internal fn Outputs.note_unpack(edit self, inputs: Inputs) { @trips.note_unpack(inputs) }
+internal fn Outputs.note_unpack(edit self, inputs: Inputs) {
+  if not @plan.is_protected { return }
+  @trips.note_unpack(inputs)
+  for edit follower in @followers {
+    if edit follower is some(it) { it.note_unpack(inputs) }
+  }
+}
 
 // The same as `pack`, after tripping the drives that this pack trips.
 internal fn Outputs.trip_and_pack(edit self, edit block: [u8]) -> Int fails ShortBlock {
   @plan.check_size(block)
-  @trips.note_pack()  // This comes first, since a drive keeps its first cause.
-  if @plan.is_protected { @trip_too_large() }
+  if @plan.is_protected {
+    @trips.note_pack()  // This comes first, since a drive keeps its first cause.
+    @trip_too_large()
+  }
+
   @write(edit block)
 }
 
@@ -583,11 +612,28 @@ inline fn replace_faulty<n>(faults: [i8], safe_word: u64, edit word: [u64; n]) {
   }
 }
 
-// Gives a safe word to each of n drives that's tripped.
+// Gives a safe word to each of n drives that's tripped. Then it puts in the followed inputs, where
+// a drive is faulty or tripped, or has no value set.
 inline fn Outputs.protect<n>(self, column: Column, at: Size, edit word: [u64; n]) {
   causes = @trips.causes()[column.drives.first + at..column.drives.first + at + n]
   for k in 0..n {
     word[k] = if causes[k] is none { word[k] } else { column.safe_word }
+  }
+
+  faults = @faults[column.drives.first + at..column.drives.first + at + n]
+  for index in column.first_mapping..column.end_mapping {
+    follower = @followers[index] else continue
+    slot = @plan.mappings[index].slot
+    (safe, is_unset) = (follower.safe[at..at + n], follower.is_unset[at..at + n])
+    for k in 0..n {
+      var followed = word[k]
+      slot.replace(edit followed, u64.wrap(safe[k]))
+      word[k] = if faults[k] != 0 or causes[k] is not none or is_unset[k] {
+        followed
+      } else {
+        word[k]
+      }
+    }
   }
 }
 
@@ -741,7 +787,8 @@ inline fn has_any_bit(words: [u64; lanes]) -> Bool {
   found != 0
 }
 
-// Starting from safe words, puts in each value that fits, and returns how many don't.
+// Starting from safe words, puts in each value that fits, or else any input that it follows.
+// Returns how many don't fit.
 fn Outputs.check_words(self, column: Column, at: Size, edit words: [u64]) -> Int {
   proved require @has_column(column), at + words.size <= column.drives.count
   proved require every word in words { word == column.safe_word }
@@ -761,7 +808,12 @@ fn Outputs.check_words(self, column: Column, at: Size, edit words: [u64]) -> Int
       spec before = words[i]
       value = @value_at(mapping.first_value + at + i)
       does_fit = mapping.signal.fits(value)
-      if does_fit { mapping.slot.replace(edit words[i], u64.wrap(value)) }
+      if does_fit {
+        mapping.slot.replace(edit words[i], u64.wrap(value))
+      } else if @followers[column.first_mapping + done] is some(follower) {
+        mapping.slot.replace(edit words[i], u64.wrap(follower.safe[at + i]))
+      }
+
       misfits += Int(not does_fit)
       proof checks_one_more(self, column, done, at + i, before, words[i])
     }

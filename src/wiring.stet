@@ -10,7 +10,15 @@ pub type Sign = unsigned | signed
 
 // The position counts bits from the start of the drive's frame. A signed value is in two's
 // complement.
-pub data Signal { name: Text, position: Int, width: Int, sign: Sign, safe: i128 }
+pub data Signal {
+  name: Text,
+  position: Int,
+  width: Int,
+  sign: Sign,
+  safe: i128,
+  // An output may name an input of its group, which is its safe value once a block is unpacked.
+  follows: Text? = none,
+}
 
 // What one drive sends or receives in a cycle. Its size needn't be a whole number of bytes.
 pub data Frame { bits: Int = 0, signals: List<Signal> = [] }
@@ -47,6 +55,10 @@ pub type WiringError =
   | bad_frame(Text, Direction, Mistake)
   | negative_misses(Text)
   | unknown_fault_input(Text, Text)
+  | input_follows(Text, Text)
+  // These two name an output, and then the input that it follows.
+  | unknown_followed_input(Text, Text, Text)
+  | followed_input_too_large(Text, Text, Text)
 
 Mistake is Shown {
   fn text(self) -> Text {
@@ -70,6 +82,11 @@ WiringError is Shown {
       :bad_frame(group, direction, mistake) => "in the {direction.name} frame of {group}, {mistake}"
       :negative_misses(group) => "{group} tolerates a negative number of misses"
       :unknown_fault_input(group, input) => "{group} trips on {input}, but has no such input"
+      :input_follows(group, input) => "in {group}, {input} is an input, so it can't follow one"
+      :unknown_followed_input(group, output, input) =>
+        "{output} follows {input}, but {group} has no such input"
+      :followed_input_too_large(group, output, input) =>
+        "in {group}, {output} follows {input}, but can't hold all of its values"
     }
   }
 }
@@ -86,7 +103,10 @@ pub fn Group.frame(self, direction: Direction) -> read Frame {
 
 // Whether the group asks for any following or tripping.
 pub fn Group.is_protected(self) -> Bool {
-  @fault_input is not none or @tolerated_misses is not none or @trips_on_too_large
+  @fault_input is not none
+    or @tolerated_misses is not none
+    or @trips_on_too_large
+    or @outputs.signals.any(output => output.follows is not none)
 }
 
 // Whether a value is in the range of the signal's field.
@@ -119,8 +139,9 @@ pub fn fingerprint(groups: [Group]) -> u64 {
     for direction in Direction.all {
       frame = group.frame(direction)
       mix(edit hash, "", [frame.bits, frame.signals.size])
-      for Signal { name, position, width, sign, safe } in frame.signals {
+      for Signal { name, position, width, sign, safe, follows } in frame.signals {
         mix(edit hash, name, [position, width, Int(sign), Int.wrap(safe)])
+        mix(edit hash, follows else "", [Int(follows is none)])
       }
     }
   }
@@ -175,6 +196,29 @@ fn check_group(group: Group) fails WiringError {
   if group.tolerated_misses is some(misses) and misses < 0 { fail :negative_misses(group.name) }
   if group.fault_input is some(name) and not group.inputs.signals.any(it => it.name == name) {
     fail :unknown_fault_input(group.name, name)
+  }
+
+  check_following(group)
+}
+
+fn check_following(group: Group) fails WiringError {
+  proved require is_sound(group.inputs), is_sound(group.outputs)
+  proved require has_distinct_names(group.inputs.signals)
+  claim succeeds == follows_soundly(group)
+
+  inputs = group.inputs.signals
+  var index_of = Map<Str, Size>()
+  for index, input in inputs {
+    if input.follows is not none { fail :input_follows(group.name, input.name) }
+    index_of[input.name] = index
+  }
+
+  for output in group.outputs.signals {
+    name = output.follows else continue
+    index = index_of.get(name) else fail :unknown_followed_input(group.name, output.name, name)
+    if not (output.fits(inputs[index].lowest()) and output.fits(inputs[index].highest())) {
+      fail :followed_input_too_large(group.name, output.name, name)
+    }
   }
 }
 
@@ -240,11 +284,26 @@ pub spec fn is_valid_group(group: Group) -> Bool {
     and has_distinct_names(group.outputs.signals)
     and share_no_bit(group.outputs.signals)
     and not (group.tolerated_misses is some(misses) and misses < 0)
+    and follows_soundly(group)
     and (if group.fault_input is some(name) {
       any input in group.inputs.signals { input.name == name }
     } else {
       true
     })
+}
+
+// Whether only outputs follow, and each can hold every value of the input that it names.
+pub spec fn follows_soundly(group: Group) -> Bool {
+  (every input in group.inputs.signals { input.follows is none })
+    and every output in group.outputs.signals {
+      output.follows is none or any input in group.inputs.signals { can_follow(output, input) }
+    }
+}
+
+pub spec fn can_follow(output: Signal, input: Signal) -> Bool {
+  output.follows == input.name and every value: i128 {
+    if can_hold(input, value) { can_hold(output, value) }
+  }
 }
 
 // The number of a group's first drive. Past the last group, it's the number of drives.

@@ -115,6 +115,46 @@ test "a fault input has to be an input of its own group" {
   expect "{WiringError.unknown_fault_input("a", "b")}" == "a trips on b, but has no such input"
 }
 
+fn axes_with(input: Signal, output: Signal) -> Group {
+  Group {
+    name: "axes",
+    drives: 2,
+    inputs: Frame { bits: 64, signals: [input] },
+    outputs: Frame { bits: 64, signals: [output] },
+  }
+}
+
+test "only an output can follow, and only an input of its own group" {
+  (actual, target) = (signal("actual", 0, 8), signal("target", 0, 8))
+  other = Group { ..axes_with(signal("place", 0, 8), target), name: "other" }
+  name = each("", "target", "place")
+  expect check([
+    other,
+    axes_with(actual, Signal { ..target, follows: name }),
+  ]) fails :unknown_followed_input("axes", "target", name)
+  expect check([axes_with(Signal { ..actual, follows: "target" }, target)]) fails :input_follows(
+    "axes",
+    "actual",
+  )
+}
+
+test "an output has to hold every value of the input that it follows" {
+  input = signal("actual", 0, each(1, 2, 63, 64), each(Sign.all))
+  output = Signal { ..signal("target", 0, each(1, 2, 63, 64), each(Sign.all)), follows: "actual" }
+  has_room = if input.sign == output.sign {
+    output.width >= input.width
+  } else {
+    output.sign is :signed and output.width > input.width
+  }
+
+  groups = [axes_with(input, output)]
+  if has_room {
+    check(groups)
+  } else {
+    expect check(groups) fails :followed_input_too_large("axes", "target", "actual")
+  }
+}
+
 // A Key is only refused if two fingerprints are further apart than a plan has values.
 test "any one change to a wiring list moves its fingerprint a long way" {
   field = signal("a", 0, 8)
@@ -143,6 +183,8 @@ test "any one change to a wiring list moves its fingerprint a long way" {
     Signal { ..field, width: 7 },
     Signal { ..field, sign: :signed },
     Signal { ..field, safe: 1 },
+    Signal { ..field, follows: "" },
+    Signal { ..field, follows: "a" },
   ] {
     lists.push([Group { ..group, inputs: Frame { ..frame, signals: [changed] } }])
   }
@@ -192,6 +234,11 @@ test "no two small wiring lists would take each other's signals" {
 test "an error says where the mistake is" {
   error = WiringError.bad_frame("axes", :output, :overlap("torque", "brake"))
   expect "{error}" == "in the output frame of axes, torque and brake claim the same bit"
+  expect "{WiringError.input_follows("a", "b")}" == "in a, b is an input, so it can't follow one"
+  expect "{WiringError.unknown_followed_input("a", "b", "c")}"
+    == "b follows c, but a has no such input"
+  expect "{WiringError.followed_input_too_large("a", "b", "c")}"
+    == "in a, b follows c, but can't hold all of its values"
 }
 
 test "no wiring list makes the check panic" (groups: List<Group>) {

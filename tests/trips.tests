@@ -173,7 +173,10 @@ test "an unsigned 64-bit input can be the fault input" {
 }
 
 fn with_each_option() -> List<Group> {
+  var following = pumps()
+  following.outputs.signals[0].follows = "error"
   [
+    following,
     Group { ..pumps(), fault_input: "error" },
     Group { ..pumps(), tolerated_misses: 5 },
     Group { ..pumps(), trips_on_too_large: true },

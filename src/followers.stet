@@ -1,0 +1,38 @@
+// Keeps the safe values of an output that follows an input.
+
+import ./columns { Drives }
+import ./inputs { Input, Inputs }
+
+// Each list has an item for each of the group's drives, and is padded for the last vector.
+pub type Follower {
+  pub readonly input: Input,
+  pub readonly safe: List<Int>,       // The low 64 bits of the safe value.
+  pub readonly is_unset: List<Bool>,  // Whether no value was set since compiling or the last reset.
+  pub readonly unset_count: Size,
+}
+
+pub fn Follower.new(input: Input, drives: Drives, listed_safe: i128) -> Follower {
+  var is_unset = List.filled(drives.count, true)
+  is_unset.grow_to(drives.room(), false)
+  safe = List.filled(drives.room(), Int.wrap(listed_safe))
+  Follower { input, safe, is_unset, unset_count: drives.count }
+}
+
+pub inline fn Follower.note_unpack(edit self, inputs: Inputs) {
+  row = inputs.row(@input)
+  @safe[..row.size].copy_from(row)
+}
+
+// These two take a drive's index in its group.
+pub inline fn Follower.note_set(edit self, at: Size) {
+  if replace(edit @is_unset[at], false) { @unset_count -= 1 }
+}
+
+pub fn Follower.note_dropped(edit self, at: Size) {
+  if not replace(edit @is_unset[at], true) { @unset_count += 1 }
+}
+
+pub fn Follower.note_all_set(edit self) {
+  @is_unset.fill(false)
+  @unset_count = 0
+}
