@@ -1,0 +1,190 @@
+// The owner's worked cases of following and tripping. A pair is a drive's control and target.
+
+import signalmap { Frame, Group, Mapper, ShortBlock, Signal, TooLarge, TripCause }
+import ./machines { signal }
+
+fn target() -> Signal {
+  Signal { ..signal("target", 16, 32, :signed), follows: "actual" }
+}
+
+fn axes_with(second_output: Signal) -> Group {
+  Group {
+    name: "axes",
+    drives: 2,
+    inputs: Frame {
+      bits: 48,
+      signals: [signal("error", 0, 16), signal("actual", 16, 32, :signed)],
+    },
+    outputs: Frame { bits: 48, signals: [signal("control", 0, 16, safe: 6), second_output] },
+    fault_input: "error",
+    tolerated_misses: 2,
+    trips_on_too_large: true,
+  }
+}
+
+fn axes() -> Group { axes_with(target()) }
+
+fn unpack(edit mapper: Mapper, errors: [u16; 2] = [0, 0], actuals: [Int; 2] = [1_000_000, -500]) {
+  var block = List<u8>()
+  for drive in 0..2 {
+    block.put_le16(errors[drive])
+    block.put_le32(u32.wrap(actuals[drive]))
+  }
+
+  mapper.unpack(block)
+}
+
+fn pack(edit mapper: Mapper, reported: Int = 0) -> List<(Int, Int)> {
+  var block = [u8(0); 12]
+  expect mapper.pack(edit block) == reported
+  expect mapper.outputs.too_large().size == reported
+  [0, 6].map(at => (Int(block.load_le16(at)), Int(i32.wrap(block.load_le32(at + 2)))))
+}
+
+fn set(edit mapper: Mapper, name: Str, drive: Int, value: Int) {
+  mapper.outputs.set(mapper.outputs.find("axes", name), drive, value)
+}
+
+fn trips(mapper: Mapper) -> (Int, TripCause?, TripCause?) {
+  (mapper.outputs.trip_count(), mapper.outputs.trip_cause(0), mapper.outputs.trip_cause(1))
+}
+
+fn running(group: Group) -> Mapper {
+  var mapper = signalmap.compile([group])
+  unpack(edit mapper)
+  for drive, position in [1_000_100, -400] {
+    set(edit mapper, "control", drive, 15)
+    set(edit mapper, "target", drive, position)
+  }
+
+  expect pack(edit mapper) == [(15, 1_000_100), (15, -400)]
+  mapper
+}
+
+test "a target that's too large trips its drive, whose axis stays where it stands" {
+  var mapper = running(axes()), block = [u8(0); 12]
+  set(edit mapper, "target", 0, 3_000_000_000)
+  unpack(edit mapper)
+  expect mapper.pack(edit block) == 1
+  expect mapper.outputs.too_large()
+    == [TooLarge { group: "axes", name: "target", drive: 0, value: 3_000_000_000 }]
+  expect block == [0x06, 0x00, 0x40, 0x42, 0x0f, 0x00, 0x0f, 0x00, 0x70, 0xfe, 0xff, 0xff]
+  expect trips(mapper) == (1, :too_large, none)
+
+  set(edit mapper, "target", 0, 5)
+  unpack(edit mapper, errors: [9, 0], actuals: [999_990, -500])
+  expect pack(edit mapper) == [(6, 999_990), (15, -400)]
+  expect trips(mapper) == (1, :too_large, none)
+}
+
+test "without that cause, only the target that's too large is replaced" {
+  var mapper = running(Group { ..axes(), trips_on_too_large: false })
+  set(edit mapper, "target", 0, 3_000_000_000)
+  unpack(edit mapper)
+  expect pack(edit mapper, reported: 1) == [(15, 1_000_000), (15, -400)]
+  expect trips(mapper) == (0, none, none)
+
+  set(edit mapper, "target", 0, 5)
+  unpack(edit mapper)
+  expect pack(edit mapper) == [(15, 5), (15, -400)]
+}
+
+test "a fault that has gone by the next pack still trips, and no old command follows the reset" {
+  var mapper = running(axes())
+  unpack(edit mapper, errors: [0, 9])
+  unpack(edit mapper)
+  expect pack(edit mapper) == [(15, 1_000_100), (6, -500)]
+  expect trips(mapper) == (1, none, :fault)
+
+  set(edit mapper, "control", 1, 15)
+  mapper.outputs.reset(1)
+  unpack(edit mapper)
+  expect pack(edit mapper) == [(15, 1_000_100), (6, -500)]
+  expect trips(mapper) == (0, none, none)
+
+  set(edit mapper, "control", 1, 7)
+  unpack(edit mapper, actuals: [1_000_000, -470])
+  expect pack(edit mapper) == [(15, 1_000_100), (7, -470)]
+}
+
+test "a fault that stays on can be acknowledged, and a different one trips again" {
+  var mapper = running(axes())
+  unpack(edit mapper, errors: [0, 9])
+  mapper.outputs.reset(1)
+  set(edit mapper, "control", 1, 128)
+  unpack(edit mapper, errors: [0, 9])
+  expect pack(edit mapper) == [(15, 1_000_100), (128, -500)]
+  expect trips(mapper) == (0, none, none)
+
+  unpack(edit mapper, errors: [0, 10])
+  expect pack(edit mapper) == [(15, 1_000_100), (6, -500)]
+  expect trips(mapper) == (1, none, :fault)
+}
+
+test "each miss too many trips the whole group, until a block arrives" {
+  var mapper = running(axes())
+  for _ in 0..2 { expect pack(edit mapper) == [(15, 1_000_100), (15, -400)] }
+  expect mapper.unpack([u8(0); 11]) fails ShortBlock { size: 11, needed: 12 }
+  expect pack(edit mapper) == [(6, 1_000_000), (6, -500)]
+  expect trips(mapper) == (2, :lost_blocks, :lost_blocks)
+
+  mapper.outputs.reset(0)
+  set(edit mapper, "control", 0, 15)
+  expect pack(edit mapper) == [(6, 1_000_000), (6, -500)]
+  expect trips(mapper) == (2, :lost_blocks, :lost_blocks)
+
+  unpack(edit mapper)
+  mapper.outputs.reset(0)
+  set(edit mapper, "control", 0, 15)
+  expect pack(edit mapper) == [(15, 1_000_000), (6, -500)]
+  expect trips(mapper) == (1, none, :lost_blocks)
+}
+
+test "marks and trips are independent" {
+  var mapper = running(axes())
+  mapper.outputs.set_faulty(0, true)
+  unpack(edit mapper)
+  expect pack(edit mapper) == [(6, 1_000_000), (15, -400)]
+  expect trips(mapper) == (0, none, none)
+
+  mapper.outputs.reset(0)
+  mapper.outputs.set_faulty(0, false)
+  unpack(edit mapper)
+  expect pack(edit mapper) == [(15, 1_000_100), (15, -400)]
+
+  mapper.outputs.set_faulty(0, true)
+  unpack(edit mapper, errors: [9, 0])
+  mapper.outputs.set_faulty(0, false)
+  expect pack(edit mapper) == [(6, 1_000_000), (15, -400)]
+  expect trips(mapper) == (1, :fault, none)
+}
+
+test "a target that was never set follows from the first block" {
+  var mapper = signalmap.compile([axes()])
+  expect pack(edit mapper) == [(6, 0), (6, 0)]
+  unpack(edit mapper)
+  expect pack(edit mapper) == [(6, 1_000_000), (6, -500)]
+  expect trips(mapper) == (0, none, none)
+}
+
+test "mistakes in the options are refused" {
+  expect signalmap.compile([
+    axes_with(Signal { ..target(), follows: "place" }),
+  ]) fails :unknown_followed_input("axes", "target", "place")
+  for narrow in [Signal { ..target(), width: 31 }, Signal { ..target(), sign: :unsigned }] {
+    expect signalmap.compile([axes_with(narrow)]) fails :followed_input_too_large(
+      "axes",
+      "target",
+      "actual",
+    )
+  }
+
+  expect signalmap.compile([Group { ..axes(), fault_input: "control" }]) fails :unknown_fault_input(
+    "axes",
+    "control",
+  )
+  expect signalmap.compile([Group { ..axes(), tolerated_misses: -1 }]) fails :negative_misses(
+    "axes"
+  )
+  _ = signalmap.compile([axes_with(Signal { ..target(), follows: "error" })])
+}
