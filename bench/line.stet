@@ -1,6 +1,7 @@
 // Runs a production line's controller, prints a checksum of what it read and sent, and logs the
 // time of a cycle. `line single` reads and sets one drive's value at a time, and `line grouped`
 // takes a signal for a whole group at once. They do the same work, and print the same checksum.
+// With `protected`, the servos follow their positions and trip for all three causes.
 
 import random
 import signalmap { Input, Mapper, Output }
@@ -156,17 +157,33 @@ fn sum_all(mapper: Mapper, input: Input, edit values: [Int]) -> Int {
   total
 }
 
-fn run(is_grouped: Bool, cycles: Int) -> Int {
-  var mapper = signalmap.compile(line_wiring.groups())
+// Clears the servos' errors, apart from one servo's in the last block.
+fn clear_errors(edit blocks: [List<u8>]) {
+  for b, edit block in blocks {
+    for servo in 0..first_stepper {
+      if b < 3 or servo != 7 { block.store_le32(17 * servo + 13, 0) }
+    }
+  }
+}
+
+fn run(is_grouped: Bool, cycles: Int, is_protected: Bool = false) -> Int {
+  groups = if is_protected { line_wiring.protected_groups() } else { line_wiring.groups() }
+  var mapper = signalmap.compile(groups)
   line = Line(mapper)
   var rng = random.new(1)
-  blocks =
+  var blocks =
     List.filled_by(4, _ => List.filled_by(mapper.inputs.block_size(), _ => u8(rng.below(256))))
+  if is_protected { clear_errors(edit blocks) }
   var sent = List.filled(mapper.outputs.block_size(), u8(0)), values = List.filled(first_stepper, 0)
 
   var checksum = 0
   for cycle in 0..cycles {
-    mapper.inputs.unpack(blocks[cycle % 4])
+    mapper.unpack(blocks[cycle % 4])
+    if cycle % 100 == 0 and mapper.outputs.trip_count() > 0 {
+      checksum = checksum +% mapper.outputs.trip_count()
+      for servo in 0..first_stepper { mapper.outputs.reset(servo) }
+    }
+
     surge = if cycle % 1000 == 999 { 1024 } else { 0 }
     total = if is_grouped {
       control_by_group(line, edit mapper, surge, edit values)
@@ -183,7 +200,7 @@ fn run(is_grouped: Bool, cycles: Int) -> Int {
       mapper.outputs.set_faulty(drive, drive == faulty or drive == also_faulty)
     }
 
-    if mapper.outputs.pack(edit sent) > 0 {
+    if mapper.pack(edit sent) > 0 {
       for report in mapper.outputs.too_large() {
         checksum = checksum +% Int.wrap(report.value) +% report.drive +% report.name.size
       }
@@ -196,17 +213,19 @@ fn run(is_grouped: Bool, cycles: Int) -> Int {
 }
 
 fn main() -> u8 {
-  [controller, count] = Env.args() else return usage()
+  args = Env.args()
+  is_protected = args is [_, _, "protected"]
+  [controller, count] = args[..args.size - Int(is_protected)] else return usage()
   cycles = count.to_int() else return usage()
   if controller != "single" and controller != "grouped" or cycles < 1 { return usage() }
 
   started = Clock.monotonic()
-  Console.print("{run(controller == "grouped", cycles)}")
+  Console.print("{run(controller == "grouped", cycles, is_protected)}")
   Log.line("{(Clock.monotonic() - started).micros() * 1000 / cycles} ns a cycle")
   0
 }
 
 fn usage() -> u8 {
-  Log.line("usage: line single|grouped CYCLES")
+  Log.line("usage: line single|grouped CYCLES [protected]")
   2
 }

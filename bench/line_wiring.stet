@@ -45,6 +45,20 @@ pub fn groups() -> List<Group> {
   ]
 }
 
+// The same line, with every option on for its servos.
+pub fn protected_groups() -> List<Group> {
+  var line = groups()
+  edit servos = line[0]
+  servos.fault_input = "error"
+  servos.tolerated_misses = 2
+  servos.trips_on_too_large = true
+  for edit output in servos.outputs.signals {
+    if output.name == "position" { output.follows = "position" }
+  }
+
+  line
+}
+
 fn unsigned(name: Str, position: Int, width: Int) -> Signal {
   Signal { name, position, width, sign: :unsigned, safe: 0 }
 }

@@ -1,9 +1,8 @@
 // Keeps the safe values of an output that follows an input.
 
-import ./columns { Drives }
 import ./inputs { Input, Inputs }
 
-// Each list has an item for each of the group's drives, and is padded for the last vector.
+// Each list has an item for each of the group's drives.
 pub type Follower {
   pub readonly input: Input,
   pub readonly safe: List<Int>,       // The low 64 bits of the safe value.
@@ -11,16 +10,17 @@ pub type Follower {
   pub readonly unset_count: Size,
 }
 
-pub fn Follower.new(input: Input, drives: Drives, listed_safe: i128) -> Follower {
-  var is_unset = List.filled(drives.count, true)
-  is_unset.grow_to(drives.room(), false)
-  safe = List.filled(drives.room(), Int.wrap(listed_safe))
-  Follower { input, safe, is_unset, unset_count: drives.count }
+pub fn Follower.new(input: Input, drives: Size, listed_safe: i128) -> Follower {
+  Follower {
+    input,
+    safe: List.filled(drives, Int.wrap(listed_safe)),
+    is_unset: List.filled(drives, true),
+    unset_count: drives,
+  }
 }
 
 pub inline fn Follower.note_unpack(edit self, inputs: Inputs) {
-  row = inputs.row(@input)
-  @safe[..row.size].copy_from(row)
+  @safe.copy_from(inputs.row(@input))
 }
 
 // These two take a drive's index in its group.

@@ -160,7 +160,7 @@ pub fn plan_outputs(groups: [Group], inputs: Inputs) -> Outputs {
 
 fn follower_for(mapping: Mapping, groups: [Group], inputs: Inputs) -> Follower? {
   input = inputs.find_listed(groups[mapping.group].name, try mapping.signal.follows)
-  Follower(input, mapping.slot.drives, mapping.signal.safe)
+  Follower(input, mapping.slot.drives.count, mapping.signal.safe)
 }
 
 inline fn has_unset(follower: Follower?) -> Bool { follower is some(it) and it.unset_count > 0 }
@@ -265,10 +265,12 @@ simd fn Outputs.store_wide(edit self, output: Output, drive: Int, value: i128) {
     @excess[index] = excess
   }
 
-  edit follower = @followers[@plan.index_of(output.key)]
-  if edit follower is some(it) { it.note_set(drive - writer.drives.first) }
-  is_quick = writer.wide_count == 0 and not has_unset(follower)
-  writer.quick_count = if is_quick { writer.drives.count } else { 0 }
+  if writer.quick_count == 0 or excess != 0 {
+    edit follower = @followers[@plan.index_of(output.key)]
+    if edit follower is some(it) { it.note_set(drive - writer.drives.first) }
+    is_quick = writer.wide_count == 0 and not has_unset(follower)
+    writer.quick_count = if is_quick { writer.drives.count } else { 0 }
+  }
 
   proof other_writers_are_kept(
     @plan,
@@ -290,23 +292,20 @@ pub inline fn Outputs.set_all(edit self, output: Output, values: [Int]) {
 
   proof plan.mappings_are_listed(@plan)
   proof plan.mappings_are_apart(@plan)
-  edit writer = @writers[@index_of(output)]
-  end = writer.first_value + values.size
-  @values[writer.first_value..end].copy_from(values)
-  if writer.quick_count == 0 {
-    if edit @followers[@plan.index_of(output.key)] is some(follower) { follower.note_all_set() }
-    @excess[writer.first_value..end].fill(0)
-    writer.wide_count = 0
-    writer.quick_count = values.size
-  }
+  index = @index_of(output)
+  if @writers[index].quick_count == 0 { @make_quick(index) }
+  @values[@writers[index].first_value..][..values.size].copy_from(values)
+}
 
-  proof other_writers_are_kept(
-    @plan,
-    @plan.index_of(output.key),
-    old @writers,
-    old @excess,
-    @excess,
-  )
+// Prepares for all of a signal's values to be set to Ints. It's marked simd so that it isn't
+// inlined.
+simd fn Outputs.make_quick(edit self, index: Size) {
+  edit writer = @writers[index]
+  @excess[writer.first_value..][..writer.drives.count].fill(0)
+  writer.wide_count = 0
+  writer.quick_count = writer.drives.count
+  if edit @followers[index] is some(follower) { follower.note_all_set() }
+  proof other_writers_are_kept(@plan, index, old @writers, old @excess, @excess)
 }
 
 // Says which drives have a signal.
@@ -568,7 +567,7 @@ inline fn Outputs.pack_one(self, column: Column, edit block: [u8]) -> Int {
   misfits = @fill_one(column, edit word)
   spec checked = word[0]
   if @faults[column.drives.first] != 0 { word[0] = column.safe_word }
-  if @plan.is_protected { @protect<1>(column, 0, edit word) }
+  if @plan.is_protected { @protect(column, 0, edit word) }
   proof word_gives_window(self, column, 0, checked, word[0])
   column.windows.write_first(column.shift<1>(word)[0], column.field_bits, edit block)
   misfits
@@ -588,7 +587,13 @@ inline fn Outputs.pack_drives<n>(self, column: Column, at: Size, edit block: [u8
   spec checked = word
   faults = @faults[column.drives.first + at..column.drives.first + at + n]
   replace_faulty<n>(faults, column.safe_word, edit word)
-  if @plan.is_protected { @protect<n>(column, at, edit word) }
+  if @plan.is_protected {
+    var protected = [u64(0); n]  // A copy, so that `word` can stay in registers.
+    for k in 0..n { protected[k] = word[k] }
+    @protect(column, at, edit protected[..count])
+    for k in 0..n { word[k] = protected[k] }
+  }
+
   window = column.shift<n>(word)
   prove every k in 0..count { @is_window_for(column, at + k, window[k]) } by {
     word_gives_window(self, column, at + k, checked[k], word[k])
@@ -612,26 +617,21 @@ inline fn replace_faulty<n>(faults: [i8], safe_word: u64, edit word: [u64; n]) {
   }
 }
 
-// Gives a safe word to each of n drives that's tripped. Then it puts in the followed inputs, where
-// a drive is faulty or tripped, or has no value set.
-inline fn Outputs.protect<n>(self, column: Column, at: Size, edit word: [u64; n]) {
-  causes = @trips.causes()[column.drives.first + at..column.drives.first + at + n]
-  for k in 0..n {
-    word[k] = if causes[k] is none { word[k] } else { column.safe_word }
+// Gives a safe word to each drive that's tripped. Then it puts in the followed inputs, where a
+// drive is faulty or tripped, or has no value set. It isn't inlined, since that slows other lists.
+simd fn Outputs.protect(self, column: Column, at: Size, edit words: [u64]) {
+  causes = @trips.causes()[column.drives.first + at..][..words.size]
+  faults = @faults[column.drives.first + at..][..words.size]
+  for i in 0..words.size {
+    words[i] = if causes[i] is none { words[i] } else { column.safe_word }
   }
 
-  faults = @faults[column.drives.first + at..column.drives.first + at + n]
   for index in column.first_mapping..column.end_mapping {
     follower = @followers[index] else continue
     slot = @plan.mappings[index].slot
-    (safe, is_unset) = (follower.safe[at..at + n], follower.is_unset[at..at + n])
-    for k in 0..n {
-      var followed = word[k]
-      slot.replace(edit followed, u64.wrap(safe[k]))
-      word[k] = if faults[k] != 0 or causes[k] is not none or is_unset[k] {
-        followed
-      } else {
-        word[k]
+    for i in 0..words.size {
+      if faults[i] != 0 or causes[i] is not none or follower.is_unset[at + i] {
+        slot.replace(edit words[i], u64.wrap(follower.safe[at + i]))
       }
     }
   }

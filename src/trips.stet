@@ -2,7 +2,6 @@
 
 import ./columns { Drives }
 import ./inputs { Input, Inputs }
-import ./shuffles { lanes }
 import ./wiring { Group }
 
 pub type TripCause = fault | lost_blocks | too_large
@@ -20,7 +19,7 @@ pub type Trips {
   next_miss: u64 = 1,
 }
 
-// For each drive, why it's tripped. It's padded for the last vector.
+// For each drive, why it's tripped.
 type Latches { causes: List<TripCause?>, count: Size = 0 }
 
 fn Latches.trip(edit self, drive: Int, cause: TripCause) {
@@ -44,7 +43,7 @@ pub fn Trips.new(groups: [Group], inputs: Inputs) -> Trips {
     first += group.drives
   }
 
-  Trips { watches, latches: Latches { causes: List<TripCause?>.filled(first + lanes, none) } }
+  Trips { watches, latches: Latches { causes: List<TripCause?>.filled(first, none) } }
 }
 
 pub inline fn Trips.causes(self) -> [TripCause?] { @latches.causes }

@@ -10,9 +10,10 @@ for option in "" --no-avx512; do
   stet build test/large.stet $option -o "$built/large"
   "$built/large"
 
-  # The checksum is the one in bench/line.tests.
+  # The checksums are the ones in bench/line.tests.
   stet build bench/line.stet $option -o "$built/line"
   for controller in single grouped; do
     test "$("$built/line" $controller 2000)" = 8954063301292175667
+    test "$("$built/line" $controller 2000 protected)" = -1838056822767025281
   done
 done

@@ -2,6 +2,7 @@
 
 import random
 import signalmap { Group, Mapper, ShortBlock, TooLarge, TripCause }
+import /bench/line_wiring
 import ./bit_by_bit { Wire, fits, wires }
 import ./machines { any_bytes, any_machine, any_value, highest, lowest }
 
@@ -198,4 +199,9 @@ test "any calls in any order do what the plain model does" (seed: u32) {
   }
 
   expect_plain_cycles(groups, calls: 30, edit rng)
+}
+
+test "a production line with every option on does what the plain model does" {
+  var rng = random.new(1)
+  expect_plain_cycles(line_wiring.protected_groups(), calls: 300, edit rng)
 }
