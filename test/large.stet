@@ -1,10 +1,12 @@
 // Echoes the inputs of very large machines to their outputs, and checks every bit that's sent.
+// Does it again with following and tripping on.
 
 import random
 import signalmap { Frame, Group, Signal }
 
-// Every third drive is faulty, and every signal is followed by `gap` unmapped bits.
-fn echo(drives: Int, signal_count: Int, gap: Int) {
+// Every third drive is faulty, and every signal is followed by `gap` unmapped bits. If the group
+// is protected, every odd output follows the input of its name, and a value that's too large trips.
+fn echo(drives: Int, signal_count: Int, gap: Int, is_protected: Bool) {
   var rng = random.new(1), frame = Frame {}, signal_at = List<Int?>()
   for i in 0..signal_count {
     width = 1 + rng.below(if i % 2 == 0 { 8 } else { 63 })
@@ -16,9 +18,15 @@ fn echo(drives: Int, signal_count: Int, gap: Int) {
     signal_at.grow_by(gap, none)
   }
 
-  var mapper = signalmap.compile([Group { name: "g", drives, inputs: frame, outputs: frame }])
+  var group = Group { name: "g", drives, inputs: frame, outputs: frame }
+  if is_protected {
+    group.trips_on_too_large = true
+    for i in 1..signal_count by 2 { group.outputs.signals[i].follows = "{i}" }
+  }
+
+  var mapper = signalmap.compile([group])
   received = List.filled_by(mapper.inputs.block_size(), _ => u8(rng.below(256)))
-  mapper.inputs.unpack(received)
+  mapper.unpack(received)
 
   var values = List.filled(drives, 0)
   for signal in frame.signals {
@@ -36,7 +44,7 @@ fn echo(drives: Int, signal_count: Int, gap: Int) {
     }
 
     var sent = copy before
-    misfits = mapper.outputs.pack(edit sent)
+    misfits = mapper.pack(edit sent)
     if misfits != Int(bad_drive is not none) or mapper.outputs.too_large().size != misfits {
       panic("the values that are too large were miscounted")
     }
@@ -45,8 +53,8 @@ fn echo(drives: Int, signal_count: Int, gap: Int) {
       (drive, position) = (bit / frame.bits, bit % frame.bits)
       expected = if drive < drives and signal_at[position] is some(i) {
         signal = frame.signals[i]
-        is_safe = drive % 3 == 2 or (i == 0 and bad_drive == drive)
-        if is_safe {
+        is_safe = drive % 3 == 2 or ((i == 0 or is_protected) and bad_drive == drive)
+        if is_safe and group.outputs.signals[i].follows is none {
           (signal.safe >> (position - signal.position)) & 1 == 1
         } else {
           is_set(received, bit)
@@ -62,14 +70,60 @@ fn echo(drives: Int, signal_count: Int, gap: Int) {
 
 fn is_set(block: [u8], bit: Int) -> Bool { (block[bit / 8] >> (bit % 8)) & 1 == 1 }
 
-fn main() {
-  echo(drives: 100_003, signal_count: 12, gap: 1)
-  echo(drives: 1_000_003, signal_count: 1, gap: 0)
-  echo(drives: 3, signal_count: 100_000, gap: 1)
-  echo(drives: 1, signal_count: 100_000, gap: 1)
+// Trips every drive by a fault and then by lost blocks, and resets them all each time.
+fn trip_all(group_count: Int, drives: Int) {
+  error = Signal { name: "error", position: 0, width: 8, sign: :unsigned, safe: 0 }
+  shown = Signal { ..error, name: "shown", follows: "error" }
+  groups = List.filled_by(group_count, i => Group {
+    name: "{i}",
+    drives,
+    inputs: Frame { bits: 8, signals: [error] },
+    outputs: Frame { bits: 8, signals: [shown] },
+    fault_input: "error",
+    tolerated_misses: 1,
+  })
 
-  // These take each path of the vector code, for processors.sh.
-  for drives in 1..=70 {
-    for signal_count in [1, 2, 5, 30] { echo(drives, signal_count, gap: drives % 3) }
+  var mapper = signalmap.compile(groups)
+  received = List.filled_by(group_count * drives, drive => u8(1 + drive % 255))
+  mapper.unpack(received)
+  for cause in [signalmap.TripCause.fault, :lost_blocks] {
+    for group in groups {
+      mapper.outputs.set_all(mapper.outputs.find(group.name, "shown"), List.filled(drives, 0))
+    }
+
+    expect_sent(edit mapper, received)
+    for drive in 0..received.size {
+      if mapper.outputs.trip_cause(drive) != cause { panic("a drive didn't trip") }
+      mapper.outputs.reset(drive)
+    }
+
+    if cause is :lost_blocks { mapper.unpack(received) }
+    expect_sent(edit mapper, received)
+    if mapper.outputs.trip_count() != 0 { panic("a drive tripped again") }
   }
+}
+
+fn expect_sent(edit mapper: signalmap.Mapper, expected: [u8]) {
+  var sent = List.filled(expected.size, u8(0))
+  if mapper.pack(edit sent) != 0 or sent != expected { panic("a block was sent wrongly") }
+}
+
+fn main() {
+  for is_protected in [false, true] {
+    echo(drives: 100_003, signal_count: 12, gap: 1, is_protected)
+    echo(drives: 1_000_003, signal_count: 1, gap: 0, is_protected)
+    echo(drives: 3, signal_count: 100_000, gap: 1, is_protected)
+    echo(drives: 1, signal_count: 100_000, gap: 1, is_protected)
+
+    // These take each path of the vector code, for processors.sh.
+    for drives in 1..=70 {
+      for signal_count in [1, 2, 5, 30] {
+        echo(drives, signal_count, gap: drives % 3, is_protected)
+      }
+    }
+  }
+
+  trip_all(group_count: 1, drives: 1_000_003)
+  trip_all(group_count: 100_000, drives: 1)
+  for drives in 1..=70 { trip_all(group_count: 3, drives) }
 }
