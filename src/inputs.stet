@@ -24,6 +24,9 @@ pub spec fn Input.group(self) -> Int { @mapping.group }
 
 pub spec fn Input.signal(self) -> Signal { @mapping.signal }
 
+// How many drives have the input.
+pub spec fn Input.drive_count(self) -> Int { @slot.drives.count }
+
 // What it takes to read one signal's slot, worked out in advance. The masks are for a value that
 // has been shifted down to bit 0, and an unsigned signal has no sign bit.
 type Reader { first_value: Size, offset: Offset, mask: u64, sign_bit: u64 }
@@ -70,6 +73,11 @@ pub spec fn Inputs.has(self, input: Input) -> Bool {
 // Whether the input is one of this wiring list's, and the drive is in its group.
 pub spec fn Inputs.has_drive(self, input: Input, drive: Int) -> Bool {
   @has(input) and wiring.is_in_group(@groups(), input.group(), drive)
+}
+
+// Whether the input is the one that a group of this wiring list has by a name.
+pub spec fn Inputs.is_named(self, input: Input, group: Int, name: Str) -> Bool {
+  @has(input) and input.group() == group and input.signal().name == name
 }
 
 // Whether every value is its signal's safe value.
@@ -120,6 +128,16 @@ pub fn Inputs.find(self, group: Str, name: Str) -> Input fails UnknownSignal {
 
 // The same as `find`, for a name that's known to be in the list.
 internal fn Inputs.find_listed(self, group: Str, name: Str) -> Input {
+  proved require wiring.has_name(@groups(), :input, group, name)
+  claim never panics
+  claim every at, listed in @groups() {
+    if listed.name == group {
+      @is_named(result, at, name) and result.drive_count() == listed.drives
+    }
+  }
+
+  proof plan.mappings_are_listed(@plan)
+  prove wiring.is_valid(@groups())
   @find(group, name) catch _ { panic("the wiring list was checked") }
 }
 
@@ -134,7 +152,11 @@ pub fn Inputs.block_size(self) -> Size {
 pub fn Inputs.shift_count(self) -> Int { @plan.shift_count() }
 
 // Whether the wiring list follows or trips, so that it needs `Mapper.unpack` and `Mapper.pack`.
-pub fn Inputs.needs_mapper(self) -> Bool { @plan.is_protected }
+pub fn Inputs.needs_mapper(self) -> Bool {
+  claim result == wiring.has_options(@groups())
+
+  @plan.is_protected
+}
 
 // Whether each value is what copying its signal's bits from the block one at a time would give.
 pub spec fn Inputs.are_from(self, block: [u8]) -> Bool {
@@ -419,6 +441,15 @@ pub inline fn Inputs.get_all(self, input: Input, edit values: [Int]) {
 
 // The low 64 bits of a signal's values, for each of its drives.
 internal inline fn Inputs.row(self, input: Input) -> [Int] {
+  claim result.size == input.drive_count()
+  claim every at, low in result {
+    if @has(input) {
+      @value(input, wiring.first_drive(@groups(), input.group()) + at)
+        == widened(input.signal(), low)
+    }
+  }
+
+  proof plan.mappings_are_listed(@plan)
   count = @slot(input).drives.count
   @values[@plan.index_of(input.first_value)..][..count]
 }

@@ -408,7 +408,11 @@ pub spec fn Outputs.value_to_send(self, output: Output, drive: Int) -> Int {
 pub spec fn Outputs.too_large_count(self) -> Int { @misfits_before(@plan.mappings.size) }
 
 // Whether the wiring list follows or trips, so that it needs `Mapper.unpack` and `Mapper.pack`.
-pub fn Outputs.needs_mapper(self) -> Bool { @plan.is_protected }
+pub fn Outputs.needs_mapper(self) -> Bool {
+  claim result == wiring.has_options(@groups())
+
+  @plan.is_protected
+}
 
 // Whether each field has what copying its value one bit at a time would give it.
 pub spec fn Outputs.are_in(self, block: [u8]) -> Bool {

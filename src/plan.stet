@@ -184,7 +184,8 @@ fn Plan.add_column(
   proved require signals.size > 0, fit_in_column(signals, origin), @block_bits + origin >= 0
   proved require has_distinct_names(signals), every signal in signals { frame.signals.has(signal) }
   proved require every mapping in @mappings {
-    mapping.group != group or every signal in signals { signal.name != mapping.signal.name }
+    mapping.group <= group
+      and (mapping.group != group or every signal in signals { signal.name != mapping.signal.name })
   }
 
   claim @has_columns() and @has_mappings()

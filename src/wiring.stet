@@ -209,6 +209,9 @@ fn check_following(group: Group) fails WiringError {
   inputs = group.inputs.signals
   var index_of = Map<Str, Size>()
   for index, input in inputs {
+    invariant every i in 0..index { index_of.get(inputs[i].name) == i }
+    invariant every name, i in index_of { i < index and inputs[i].name == name }
+
     if input.follows is not none { fail :input_follows(group.name, input.name) }
     index_of[input.name] = index
   }
@@ -304,6 +307,11 @@ pub spec fn can_follow(output: Signal, input: Signal) -> Bool {
   output.follows == input.name and every value: i128 {
     if can_hold(input, value) { can_hold(output, value) }
   }
+}
+
+// Whether any group follows or trips.
+pub spec fn has_options(groups: [Group]) -> Bool {
+  any group in groups { group.is_protected() }
 }
 
 // The number of a group's first drive. Past the last group, it's the number of drives.

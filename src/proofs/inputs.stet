@@ -14,7 +14,7 @@ spec fn word_for(column: Column, window: u64) -> u64 {
 }
 
 // The value that an Int stands for, which is different if it has an unsigned signal's 64th bit.
-spec fn widened(signal: Signal, stored: Int) -> Int {
+pub spec fn widened(signal: Signal, stored: Int) -> Int {
   if signal.sign is :unsigned and signal.width == 64 and stored < 0 {
     stored + (1 << 64)
   } else {

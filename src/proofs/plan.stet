@@ -14,6 +14,7 @@ pub spec fn Plan.is_valid(self) -> Bool {
     and @group_names.size == @groups.size
     and (every g in 0..@groups.size { @group_names[g] == @groups[g].name })
     and @is_in_name_order(@by_name)
+    and @is_protected == wiring.has_options(@groups)
 }
 
 // Whether these are all the mappings' indexes, in the order of their groups and names.
@@ -71,7 +72,9 @@ pub spec fn is_listed(groups: [Group], direction: Direction, mapping: Mapping) -
 }
 
 pub spec fn comes_before(a: Mapping, b: Mapping) -> Bool {
-  a.end_value() <= b.first_value and (a.group != b.group or a.signal.name != b.signal.name)
+  a.end_value() <= b.first_value
+    and a.group <= b.group
+    and (a.group != b.group or a.signal.name != b.signal.name)
 }
 
 pub spec fn values_before(mappings: [Mapping], index: Int) -> Int {
