@@ -63,6 +63,7 @@ pub type Step =
 
 // Once a drive is marked, nothing but clearing its own mark can get it a value that isn't safe.
 pub fn mark_and_carry_on(edit outputs: Outputs, faulty: Int, steps: [Step], edit block: [u8]) {
+  proved require not outputs.needs_mapper()
   claim every output: Output {
     if succeeds and outputs.has_drive(output, faulty) {
       has_value(
@@ -78,6 +79,7 @@ pub fn mark_and_carry_on(edit outputs: Outputs, faulty: Int, steps: [Step], edit
   outputs.set_faulty(faulty, true)
   for step in steps {
     invariant faulty < outputs.drive_count() and outputs.is_faulty(faulty)
+    invariant not outputs.needs_mapper()
 
     match step {
       :set(output, drive, value) => outputs.set_wide(output, drive, value)
@@ -108,7 +110,8 @@ pub fn send(
 ) -> List<signalmap.TooLarge> {
   proved require outputs.has_drive(output, drive),
     0 <= drive < outputs.drive_count(),
-    not outputs.is_faulty(drive)
+    not outputs.is_faulty(drive),
+    not outputs.needs_mapper()
   spec signal = (old outputs).signal(output)
   spec start = start_of((old outputs).groups(), :output, (old outputs).group(output), signal, drive)
   claim if succeeds {

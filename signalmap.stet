@@ -44,7 +44,9 @@ pub fn compile(groups: [Group]) -> Mapper fails WiringError {
     result.inputs.groups() == groups and result.outputs.groups() == groups
   }
 
-  claim if succeeds { result.inputs.is_fresh() and result.outputs.is_fresh() }
+  claim if succeeds {
+    result.inputs.is_fresh() and result.outputs.is_fresh() and result.is_whole()
+  }
 
   wiring.check(groups)
   planned = inputs.plan_inputs(groups)

@@ -9,8 +9,12 @@ pub type Follower {
   pub readonly is_unset: List<Bool>,  // Whether no value was set since compiling or the last reset.
   pub readonly unset_count: Size,
 }
+  claim @safe.size == @input.drive_count() and @is_unset.size == @safe.size
+  claim @unset_count == @is_unset.count(is_unset => is_unset)
 
 pub fn Follower.new(input: Input, drives: Size, listed_safe: i128) -> Follower {
+  proved require drives == input.drive_count()
+
   Follower {
     input,
     safe: List.filled(drives, Int.wrap(listed_safe)),
@@ -25,10 +29,14 @@ pub inline fn Follower.note_unpack(edit self, inputs: Inputs) {
 
 // These two take a drive's index in its group.
 pub inline fn Follower.note_set(edit self, at: Size) {
+  require at < @is_unset.size
+
   if replace(edit @is_unset[at], false) { @unset_count -= 1 }
 }
 
 pub fn Follower.note_dropped(edit self, at: Size) {
+  require at < @is_unset.size
+
   if not replace(edit @is_unset[at], true) { @unset_count += 1 }
 }
 

@@ -77,7 +77,10 @@ pub spec fn Inputs.has_drive(self, input: Input, drive: Int) -> Bool {
 
 // Whether the input is the one that a group of this wiring list has by a name.
 pub spec fn Inputs.is_named(self, input: Input, group: Int, name: Str) -> Bool {
-  @has(input) and input.group() == group and input.signal().name == name
+  @has(input)
+    and input.group() == group
+    and input.signal().name == name
+    and @groups()[group].inputs.signals.has(input.signal())
 }
 
 // Whether every value is its signal's safe value.
@@ -90,6 +93,7 @@ pub spec fn Inputs.is_fresh(self) -> Bool {
 pub fn plan_inputs(groups: [Group]) -> Inputs {
   proved require wiring.is_valid(groups)
   claim result.groups() == groups and result.is_fresh()
+  claim result.fingerprint() == wiring.fingerprint(groups)
 
   compiled = Plan(groups, :input)
   proof plan.mappings_are_listed(compiled)
@@ -169,6 +173,12 @@ pub spec fn Inputs.are_from(self, block: [u8]) -> Bool {
         @value(input, drive),
       )
     }
+  }
+}
+
+pub spec fn Inputs.all_fit(self) -> Bool {
+  every input: Input, drive: Int {
+    if @has_drive(input, drive) { can_hold(input.signal(), @value(input, drive)) }
   }
 }
 
@@ -439,15 +449,15 @@ pub inline fn Inputs.get_all(self, input: Input, edit values: [Int]) {
   values.copy_from(@values[@plan.index_of(input.first_value)..][..values.size])
 }
 
+pub spec fn Inputs.is_row(self, input: Input, row: [Int]) -> Bool {
+  first = wiring.first_drive(@groups(), input.group())
+  not @has(input)
+    or every at, low in row { @value(input, first + at) == widened(input.signal(), low) }
+}
+
 // The low 64 bits of a signal's values, for each of its drives.
 internal inline fn Inputs.row(self, input: Input) -> [Int] {
-  claim result.size == input.drive_count()
-  claim every at, low in result {
-    if @has(input) {
-      @value(input, wiring.first_drive(@groups(), input.group()) + at)
-        == widened(input.signal(), low)
-    }
-  }
+  claim result.size == input.drive_count() and @is_row(input, result)
 
   proof plan.mappings_are_listed(@plan)
   count = @slot(input).drives.count

@@ -1,14 +1,14 @@
 // Packs the controller's aligned values into the block that's sent to the drives.
 
-part proofs/outputs, proofs/words, proofs/blocks
+part proofs/outputs, proofs/words, proofs/blocks, proofs/following
 
 import ./bits { bit_at, has_reached, has_window, is_same_outside, moves_toward }
 import ./columns { Column, Drives, Mapping, Offset, low_bits, shifted }
 import ./followers { Follower }
-import ./inputs { Inputs }
+import ./inputs { Input, Inputs }
 import ./plan { Key, Plan, ShortBlock, UnknownSignal, most_at_once, wrong_mapper }
 import ./shuffles { lanes, piece }
-import ./trips { TripCause, Trips }
+import ./trips { TripCause, Trips, first_cause }
 import ./wiring { Group, Signal, can_hold, has_value, max_size }
 
 // One output signal of a group of drives. Using it with a different wiring list panics.
@@ -72,6 +72,9 @@ pub type Outputs {
     and are_writers_of(@writers, @plan.mappings, @excess)
   claim @values.size == @plan.value_count and @excess.size == @plan.value_count
   claim @faults.size == @plan.drive_count + lanes and every fault in @faults { fault is 0 | -1 }
+  claim are_followers_of(@followers, @writers, @plan.mappings)
+  claim @trips.groups == @plan.groups and @trips.causes().size == @plan.drive_count
+  claim @plan.is_protected or @trips.count() == 0
   claim every method { identical(@plan, old @plan) }
 
 // The wiring list that was compiled.
@@ -117,31 +120,108 @@ spec fn Outputs.stored(self, index: Int) -> Int {
   joined(@values.get(index) else 0, @excess.get(index) else 0)
 }
 
-// Whether all the values and faults are as they were, apart from one output's on some drives.
+// Whether an output that follows an input has had no value set since compiling or the last reset.
+pub spec fn Outputs.is_unset(self, output: Output, drive: Int) -> Bool {
+  require @has(output)
+
+  is_unset_in(@follower(output), drive - @mapping(output).slot.drives.first)
+}
+
+pub spec fn Outputs.is_set_to(self, output: Output, drive: Int, value: Int) -> Bool {
+  @has(output) and @value(output, drive) == value and not @is_unset(output, drive)
+}
+
+// The listed safe value, or for an output that follows an input, the one from the last block.
+pub spec fn Outputs.safe_value(self, output: Output, drive: Int) -> Int {
+  require @has(output)
+
+  safe_in(@follower(output), @signal(output), drive - @mapping(output).slot.drives.first)
+}
+
+spec fn Outputs.follower(self, output: Output) -> Follower? {
+  require @has(output)
+
+  @followers[@plan.index_of(output.key)]
+}
+
+pub spec fn Outputs.followed_input(self, output: Output) -> Input? {
+  require @has(output)
+
+  @follower(output)?.input
+}
+
+// Whether the followed and fault inputs are the ones of these that the wiring list names.
+pub spec fn Outputs.reads(self, inputs: Inputs) -> Bool {
+  @trips.reads(inputs)
+    and every m, mapping in @plan.mappings { is_linked(@followers[m], mapping, inputs) }
+}
+
+// Whether all is as it was, apart from one output's values on some drives.
 spec fn Outputs.only_changed(self, before: Outputs, output: Output, from: Int, to: Int) -> Bool {
-  @faults == before.faults and every other: Output, drive: Int {
-    if @has_drive(other, drive) and not (other == output and from <= drive < to) {
-      before.has(other) and @value(other, drive) == before.value(other, drive)
+  @has_same_marks(before)
+    and identical(@trips, before.trips)
+    and @has_same_safe_values(before)
+    and every other: Output, drive: Int {
+      if @has_drive(other, drive) and not (other == output and from <= drive < to) {
+        @has_same_value(before, other, drive)
+      }
     }
+}
+
+pub spec fn Outputs.has_same_value(self, before: Outputs, output: Output, drive: Int) -> Bool {
+  @has(output)
+    and before.has(output)
+    and @value(output, drive) == before.value(output, drive)
+    and @is_unset(output, drive) == before.is_unset(output, drive)
+}
+
+pub spec fn Outputs.has_same_values(self, before: Outputs) -> Bool {
+  every output: Output, drive: Int {
+    if @has_drive(output, drive) { @has_same_value(before, output, drive) }
   }
 }
 
-// Whether every value is its signal's safe value, and no drive is faulty.
+pub spec fn Outputs.has_same_marks(self, before: Outputs) -> Bool { @faults == before.faults }
+
+pub spec fn Outputs.has_same_safe_values(self, before: Outputs) -> Bool {
+  @followers.size == before.followers.size
+    and every m, follower in @followers { follow_alike(follower, before.followers[m]) }
+}
+
+// Whether an output has no value of the controller's, so that it's sent its safe value.
+pub spec fn Outputs.is_blank(self, output: Output, drive: Int) -> Bool {
+  require @has(output)
+
+  @value(output, drive) == @signal(output).safe
+    and (@signal(output).follows is none or @is_unset(output, drive))
+}
+
+// Whether every value is its signal's listed safe value, and no drive is faulty or tripped.
 pub spec fn Outputs.is_fresh(self) -> Bool {
   (every drive in 0..@drive_count() { not @is_faulty(drive) })
+    and @trips.is_fresh()
     and every output: Output, drive: Int {
-      if @has_drive(output, drive) { @value(output, drive) == @signal(output).safe }
+      if @has_drive(output, drive) {
+        @is_blank(output, drive) and @safe_value(output, drive) == @signal(output).safe
+      }
     }
 }
 
 pub fn plan_outputs(groups: [Group], inputs: Inputs) -> Outputs {
-  proved require wiring.is_valid(groups)
-  claim result.groups() == groups and result.is_fresh()
+  proved require wiring.is_valid(groups), inputs.groups() == groups
+  claim result.groups() == groups and result.is_fresh() and result.reads(inputs)
+  claim result.fingerprint() == wiring.fingerprint(groups)
 
   compiled = Plan(groups, :output)
   proof plan.mappings_are_listed(compiled)
   prove every mapping in compiled.mappings {
     joined(Int.wrap(mapping.signal.safe), safe_excess(mapping.signal)) == mapping.signal.safe
+  }
+
+  prove every mapping in compiled.mappings {
+    in_field(mapping.signal, Int.wrap(mapping.signal.safe)) == mapping.signal.safe
+  } by {
+    field_keeps_value(mapping.signal, Int.wrap(mapping.signal.safe), mapping.signal.safe)
   }
 
   excess = safe_excesses(compiled)
@@ -159,6 +239,13 @@ pub fn plan_outputs(groups: [Group], inputs: Inputs) -> Outputs {
 }
 
 fn follower_for(mapping: Mapping, groups: [Group], inputs: Inputs) -> Follower? {
+  proved require wiring.is_valid(groups),
+    inputs.groups() == groups,
+    plan.is_listed(groups, :output, mapping)
+  claim never panics
+  claim is_new_follower(result, mapping) and is_linked(result, mapping, inputs)
+
+  prove wiring.is_valid_at(groups, mapping.group)
   input = inputs.find_listed(groups[mapping.group].name, try mapping.signal.follows)
   Follower(input, mapping.slot.drives.count, mapping.signal.safe)
 }
@@ -218,7 +305,7 @@ pub fn Outputs.shift_count(self) -> Int { @plan.shift_count() }
 // isn't a failure, since one bad value mustn't keep the other drives from getting theirs.
 pub inline fn Outputs.set(edit self, output: Output, drive: Int, value: Int) {
   claim never allocates
-  claim @has_drive(output, drive) and @value(output, drive) == value
+  claim @has_drive(output, drive) and @is_set_to(output, drive, value)
   claim @only_changed(old self, output, drive, drive + 1)
 
   proof plan.mappings_are_listed(@plan)
@@ -235,7 +322,7 @@ pub inline fn Outputs.set(edit self, output: Output, drive: Int, value: Int) {
 // The same as `set`, for a value that may not fit an Int, as an unsigned 64-bit signal's may not.
 pub inline fn Outputs.set_wide(edit self, output: Output, drive: Int, value: i128) {
   claim never allocates
-  claim @has_drive(output, drive) and @value(output, drive) == value
+  claim @has_drive(output, drive) and @is_set_to(output, drive, value)
   claim @only_changed(old self, output, drive, drive + 1)
 
   drives = @drives(output)
@@ -250,7 +337,7 @@ pub inline fn Outputs.set_wide(edit self, output: Output, drive: Int, value: i12
 simd fn Outputs.store_wide(edit self, output: Output, drive: Int, value: i128) {
   proved require @has_drive(output, drive)
   claim never panics
-  claim @has(output) and @value(output, drive) == value
+  claim @has(output) and @is_set_to(output, drive, value)
   claim @only_changed(old self, output, drive, drive + 1)
 
   proof plan.mappings_are_listed(@plan)
@@ -287,7 +374,7 @@ pub inline fn Outputs.set_all(edit self, output: Output, values: [Int]) {
   require values.size == @drives(output).count
   claim never allocates
   claim @has(output)
-    and every i, value in values { @value(output, @drives(output).first + i) == value }
+    and every i, value in values { @is_set_to(output, @drives(output).first + i, value) }
   claim @only_changed(old self, output, 0, @drive_count())
 
   proof plan.mappings_are_listed(@plan)
@@ -300,6 +387,9 @@ pub inline fn Outputs.set_all(edit self, output: Output, values: [Int]) {
 // Prepares for all of a signal's values to be set to Ints. It's marked simd so that it isn't
 // inlined.
 simd fn Outputs.make_quick(edit self, index: Size) {
+  proved require index < @writers.size
+
+  proof plan.mappings_are_listed(@plan)
   edit writer = @writers[index]
   @excess[writer.first_value..][..writer.drives.count].fill(0)
   writer.wide_count = 0
@@ -324,7 +414,7 @@ pub fn Outputs.set_faulty(edit self, drive: Int, is_faulty: Bool) {
     @is_faulty(other) == if other == drive { is_faulty } else { (old self).is_faulty(other) }
   }
 
-  claim @values == old @values and @excess == old @excess
+  claim identical(self, Outputs { ..old self, faults: @faults })
 
   @faults[drive] = if is_faulty { -1 } else { 0 }
 }
@@ -353,6 +443,7 @@ pub fn Outputs.is_tripped(self, drive: Int) -> Bool {
 // How many drives are tripped.
 pub fn Outputs.trip_count(self) -> Size {
   claim never allocates
+  claim result == @trips.causes().count(cause => cause is not none)
 
   @trips.count()
 }
@@ -362,21 +453,66 @@ pub fn Outputs.trip_count(self) -> Size {
 pub fn Outputs.reset(edit self, drive: Int) {
   require 0 <= drive < @drive_count()
   claim never allocates
+  claim never panics
+  claim terminates
+  claim if not (old self).is_tripped(drive) { identical(self, old self) }
+  claim @trips.causes() == (old @trips).causes().with_item_at(drive, none)
+  claim every output: Output, other: Int {
+    if @has_drive(output, other) {
+      if other == drive and (old self).is_tripped(drive) {
+        @is_blank(output, drive)
+      } else {
+        @has_same_value(old self, output, other)
+      }
+    }
+  }
+
+  claim @has_same_marks(old self) and @has_same_safe_values(old self)
+  claim @trips.has_same_watches(old @trips) and @trips.next_miss == old @trips.next_miss
 
   if not @is_tripped(drive) { return }
   (first, end) = @writers_of(drive)
-  for index in first..end { @drop_value(index, drive) }
+  for index in first..end {
+    invariant identical(@plan, old @plan) and identical(@trips, old @trips)
+    invariant @has_same_marks(old self) and @has_same_safe_values(old self)
+    invariant every output: Output, other: Int {
+      if @has_drive(output, other) {
+        if other == drive and @plan.index_of(output.key) < index {
+          @is_blank(output, drive)
+        } else {
+          @has_same_value(old self, output, other)
+        }
+      }
+    }
+
+    @drop_value(Output { key: @plan.key_of(index) }, drive)
+  }
+
   @trips.reset(drive)
 }
 
 // Returns the range of the writers that a drive has. They're in the order of their groups.
 fn Outputs.writers_of(self, drive: Int) -> (Size, Size) {
+  claim every output: Output {
+    @has_drive(output, drive) == (result.0 <= @plan.index_of(output.key) < result.1)
+  }
+
+  proof plan.mappings_are_listed(@plan)
+  proof writers_are_in_order(self)
+  prove @writers.is_partitioned(writer => writer.drives.first + writer.drives.count <= drive)
+  prove @writers.is_partitioned(writer => writer.drives.first <= drive)
   first = @writers.partition_point(writer => writer.drives.first + writer.drives.count <= drive)
   (first, @writers.partition_point(writer => writer.drives.first <= drive))
 }
 
-fn Outputs.drop_value(edit self, index: Size, drive: Int) {
-  @store_wide(Output { key: @plan.key_of(index) }, drive, @plan.mappings[index].signal.safe)
+fn Outputs.drop_value(edit self, output: Output, drive: Int) {
+  proved require @has_drive(output, drive)
+  claim @has(output) and @is_blank(output, drive)
+  claim @only_changed(old self, output, drive, drive + 1)
+
+  proof plan.mappings_are_listed(@plan)
+  index = @index_of(output)
+  @store_wide(output, drive, @plan.mappings[index].signal.safe)
   if edit @followers[index] is some(follower) {
     follower.note_dropped(drive - @writers[index].drives.first)
     @writers[index].quick_count = 0
@@ -390,15 +526,15 @@ pub fn Outputs.drive_count(self) -> Size {
   @faults.size - lanes
 }
 
-// What a drive is sent: the value that was set, unless that's too large, or the drive is faulty or
-// tripped.
+// What a drive is sent: the value that was set, unless there's none, or it's too large, or the
+// drive is faulty or tripped.
 pub spec fn Outputs.value_to_send(self, output: Output, drive: Int) -> Int {
   require @has(output), 0 <= drive < @drive_count()
 
-  signal = @signal(output)
   value = @value(output, drive)
-  if @is_faulty(drive) or @is_tripped(drive) or not can_hold(signal, value) {
-    signal.safe
+  is_usable = not @is_unset(output, drive) and can_hold(@signal(output), value)
+  if @is_faulty(drive) or @is_tripped(drive) or not is_usable {
+    @safe_value(output, drive)
   } else {
     value
   }
@@ -439,6 +575,19 @@ pub inline fn Outputs.pack(edit self, edit block: [u8]) -> Int fails ShortBlock 
   claim fails == ((old block).size < (old self).block_size())
   claim if fails { block == old block }
   claim identical(self, old self)
+
+  // With no options on, nothing trips and every safe value is the listed one.
+  claim every output: Output, drive: Int {
+    if @has_drive(output, drive) {
+      not @is_tripped(drive)
+        and not @is_unset(output, drive)
+        and @safe_value(output, drive) == @signal(output).safe
+    }
+  } by {
+    plan.mappings_are_listed(@plan)
+    plain_list_has_no_followers(self)
+  }
+
   claim if succeeds { @are_in(block) and result == @too_large_count() }
   claim wiring.keeps_unmapped_bits(@groups(), old block, block)
 
@@ -446,17 +595,76 @@ pub inline fn Outputs.pack(edit self, edit block: [u8]) -> Int fails ShortBlock 
   @write(edit block)
 }
 
+// Whether each output that follows an input has that input's value as its safe value.
+pub spec fn Outputs.follows(self, inputs: Inputs) -> Bool {
+  every output: Output, drive: Int {
+    if @has_drive(output, drive) and @followed_input(output) is some(input) {
+      @safe_value(output, drive) == inputs.value(input, drive)
+    }
+  }
+}
+
+// Whether just the drives with a new fault in these inputs have tripped, and no miss is counted.
+pub spec fn Outputs.has_noted_unpack(self, before: Outputs, inputs: Inputs) -> Bool {
+  @trips.next_miss == 0
+    and every group in 0..@groups().size { @trips.has_noted_faults(before.trips, inputs, group) }
+}
+
 // Takes note of the block that was just unpacked.
 internal fn Outputs.note_unpack(edit self, inputs: Inputs) {
+  claim @has_same_marks(old self) and @has_same_values(old self)
+  claim if not @needs_mapper() { identical(self, old self) }
+  claim if (old self).reads(inputs) { @reads(inputs) }
+  claim if (old self).reads(inputs) and inputs.all_fit() { @follows(inputs) }
+  claim if (old self).reads(inputs) and @needs_mapper() { @has_noted_unpack(old self, inputs) }
+
+  proof plain_list_has_no_followers(self)
   if not @plan.is_protected { return }
   @trips.note_unpack(inputs)
-  for edit follower in @followers {
-    if edit follower is some(it) { it.note_unpack(inputs) }
+  update_followers(edit @followers, inputs)
+  proof if @reads(inputs) and inputs.all_fit() { rows_are_followed(self, inputs) }
+}
+
+inline fn update_followers(edit all: [Follower?], inputs: Inputs) {
+  claim every m, follower in all {
+    is_updated((old all)[m], follower) and has_row(follower, inputs)
   }
+
+  for m in 0..all.size {
+    invariant every i in 0..m { is_updated((old all)[i], all[i]) and has_row(all[i], inputs) }
+    invariant every i in m..all.size { identical(all[i], (old all)[i]) }
+
+    if edit all[m] is some(follower) { follower.note_unpack(inputs) }
+  }
+}
+
+// Whether the drive's group trips on a value that's too large, and the drive has one.
+pub spec fn Outputs.trips_as_too_large(self, drive: Int) -> Bool {
+  @trips_before(@plan.mappings.size, drive)
+}
+
+// Whether nothing differs but the trips that a pack causes, and its count of misses.
+pub spec fn Outputs.has_noted_pack(self, before: Outputs) -> Bool {
+  @only_trips_differ(before)
+    and @trips.next_miss == min(before.trips.next_miss + 1, 1 << 63)
+    and every drive, cause in before.trips.causes() {
+      lost = first_cause(cause, before.trips.is_miss_too_many(drive), :lost_blocks)
+      @trips.causes()[drive] == first_cause(lost, before.trips_as_too_large(drive), :too_large)
+    }
 }
 
 // The same as `pack`, after tripping the drives that this pack trips.
 internal fn Outputs.trip_and_pack(edit self, edit block: [u8]) -> Int fails ShortBlock {
+  claim fails == ((old block).size < (old self).block_size())
+  claim if fails { block == old block } else { @are_in(block) and result == @too_large_count() }
+  claim if fails or not @needs_mapper() {
+    identical(self, old self)
+  } else {
+    @has_noted_pack(old self)
+  }
+
+  claim wiring.keeps_unmapped_bits(@groups(), old block, block)
+
   @plan.check_size(block)
   if @plan.is_protected {
     @trips.note_pack()  // This comes first, since a drive keeps its first cause.
@@ -466,10 +674,15 @@ internal fn Outputs.trip_and_pack(edit self, edit block: [u8]) -> Int fails Shor
   @write(edit block)
 }
 
-// This has a pass of its own, since a value in a drive's last column changes what its first is
-// sent.
+// This has a pass of its own, since a drive's last value can change what all the others are sent.
 simd fn Outputs.trip_too_large(edit self) {
+  proved require @plan.is_protected
+  claim @has_tripped_before(old self, @plan.mappings.size)
+
+  proof plan.mappings_are_listed(@plan)
   for index in 0..@writers.size {
+    invariant @has_tripped_before(old self, index)
+
     if @trips.watches_too_large(@plan.mappings[index].group) and not @all_fit_quickly(index) {
       @trip_misfits(index)
     }
@@ -478,8 +691,15 @@ simd fn Outputs.trip_too_large(edit self) {
 
 // Trips each drive whose value of one signal is too large.
 fn Outputs.trip_misfits(edit self, index: Size) {
+  proved require index < @writers.size, @plan.is_protected
+  spec mapping = old @plan.mappings[index]
+  claim @has_tripped_misfits(old self, mapping, mapping.slot.drives.count)
+
+  proof plan.mappings_are_listed(@plan)
   Writer { drives, first_value, .. } = @writers[index]
   for at in 0..drives.count {
+    invariant @has_tripped_misfits(old self, mapping, at)
+
     if not @plan.mappings[index].signal.fits(@value_at(first_value + at)) {
       @trips.note_too_large(drives.first + at)
     }
@@ -494,6 +714,7 @@ simd fn Outputs.write(self, edit block: [u8]) -> Int {
   claim wiring.keeps_unmapped_bits(@groups(), old block, block)
 
   proof plan.mappings_are_listed(@plan)
+  proof sends_value_to_send(self)
   @pack_padded(edit block)
 }
 
@@ -569,10 +790,10 @@ inline fn Outputs.pack_one(self, column: Column, edit block: [u8]) -> Int {
 
   var word = [u64(0)]
   misfits = @fill_one(column, edit word)
-  spec checked = word[0]
   if @faults[column.drives.first] != 0 { word[0] = column.safe_word }
+  prove @is_marked_or_checked(column, 0, word[0])
   if @plan.is_protected { @protect(column, 0, edit word) }
-  proof word_gives_window(self, column, 0, checked, word[0])
+  proof word_gives_window(self, column, 0, word[0])
   column.windows.write_first(column.shift<1>(word)[0], column.field_bits, edit block)
   misfits
 }
@@ -588,9 +809,9 @@ inline fn Outputs.pack_drives<n>(self, column: Column, at: Size, edit block: [u8
   var word = [u64(0); n]
   misfits = @fill_words<n>(column, at, count, edit word)
 
-  spec checked = word
   faults = @faults[column.drives.first + at..column.drives.first + at + n]
   replace_faulty<n>(faults, column.safe_word, edit word)
+  prove every k in 0..count { @is_marked_or_checked(column, at + k, word[k]) }
   if @plan.is_protected {
     var protected = [u64(0); n]  // A copy, so that `word` can stay in registers.
     for k in 0..n { protected[k] = word[k] }
@@ -600,7 +821,7 @@ inline fn Outputs.pack_drives<n>(self, column: Column, at: Size, edit block: [u8
 
   window = column.shift<n>(word)
   prove every k in 0..count { @is_window_for(column, at + k, window[k]) } by {
-    word_gives_window(self, column, at + k, checked[k], word[k])
+    word_gives_window(self, column, at + k, word[k])
   }
 
   @write_windows<n>(column, at, count, window, edit block)
@@ -624,19 +845,35 @@ inline fn replace_faulty<n>(faults: [i8], safe_word: u64, edit word: [u64; n]) {
 // Gives a safe word to each drive that's tripped. Then it puts in the followed inputs, where a
 // drive is faulty or tripped, or has no value set. It isn't inlined, since that slows other lists.
 simd fn Outputs.protect(self, column: Column, at: Size, edit words: [u64]) {
+  proved require @has_column(column), at + words.size <= column.drives.count
+  proved require every i, word in words { @is_marked_or_checked(column, at + i, word) }
+  claim every i, word in words { @is_sent_up_to(column, column.mappings.size, at + i, word) }
+
   causes = @trips.causes()[column.drives.first + at..][..words.size]
   faults = @faults[column.drives.first + at..][..words.size]
   for i in 0..words.size {
+    invariant every j in 0..i { @is_sent_up_to(column, 0, at + j, words[j]) }
+    invariant every j in i..words.size { words[j] == (old words)[j] }
+
+    proof starts_with_listed_values(self, column, at + i, words[i])
     words[i] = if causes[i] is none { words[i] } else { column.safe_word }
   }
 
-  for index in column.first_mapping..column.end_mapping {
-    follower = @followers[index] else continue
-    slot = @plan.mappings[index].slot
+  for done, mapping in @plan.mappings[column.first_mapping..column.end_mapping] {
+    invariant every i, word in words { @is_sent_up_to(column, done, at + i, word) }
+
+    proof skips_one(self, column, done)
+    follower = @followers[column.first_mapping + done] else continue
     for i in 0..words.size {
+      invariant every j in 0..i { @is_sent_up_to(column, done + 1, at + j, words[j]) }
+      invariant every j in i..words.size { @is_sent_up_to(column, done, at + j, words[j]) }
+
+      spec before = words[i]
       if faults[i] != 0 or causes[i] is not none or follower.is_unset[at + i] {
-        slot.replace(edit words[i], u64.wrap(follower.safe[at + i]))
+        mapping.slot.replace(edit words[i], u64.wrap(follower.safe[at + i]))
       }
+
+      proof follows_one_more(self, column, done, at + i, before, words[i])
     }
   }
 }

@@ -56,6 +56,7 @@ ShortBlock is Shown {
 pub fn Plan.new(groups: [Group], direction: Direction) -> Plan {
   proved require wiring.is_valid(groups)
   claim result.groups == groups and result.direction == direction and result.is_valid()
+  claim result.fingerprint == wiring.fingerprint(groups)
 
   var plan = Plan {
     groups: proof_only(groups),

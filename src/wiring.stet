@@ -304,7 +304,7 @@ pub spec fn follows_soundly(group: Group) -> Bool {
 }
 
 pub spec fn can_follow(output: Signal, input: Signal) -> Bool {
-  output.follows == input.name and every value: i128 {
+  output.follows == input.name and every value in -(1 << 64)..1 << 64 {
     if can_hold(input, value) { can_hold(output, value) }
   }
 }

@@ -2,10 +2,10 @@ part of outputs
 
 // What's sent for a signal's drive `i`, counting from its group's first.
 spec fn Outputs.sent(self, mapping: Mapping, i: Int) -> Int {
-  if @faults.get(mapping.slot.drives.first + i) == 0 {
-    @checked(mapping, i)
+  if @is_held(mapping.slot.drives.first + i) or @awaits_value(mapping, i) {
+    @safe(mapping, i)
   } else {
-    mapping.signal.safe
+    @checked(mapping, i)
   }
 }
 
@@ -77,17 +77,18 @@ spec fn Outputs.is_window_for(self, column: Column, i: Int, window: u64) -> Bool
   }
 }
 
-proof fn word_gives_window(outputs: Outputs, column: Column, i: Int, checked: u64, word: u64) {
-  require outputs.has_column(column),
-    0 <= i < column.drives.count,
-    outputs.is_checked(column, i, checked)
-  require word
-    == if outputs.faults[column.drives.first + i] == 0 { checked } else { column.safe_word }
+proof fn word_gives_window(outputs: Outputs, column: Column, i: Int, word: u64) {
+  require outputs.has_column(column), 0 <= i < column.drives.count
+  require if outputs.plan.is_protected {
+    outputs.is_sent_up_to(column, column.mappings.size, i, word)
+  } else {
+    outputs.is_marked_or_checked(column, i, word)
+  }
 
   spec window = shifted(column.shifts, word)
   claim outputs.is_window_for(column, i, window)
 
-  safe_word_has_safe_values(column)
+  if not outputs.plan.is_protected { plain_word_is_sent(outputs, column, i, word) }
   columns.shifts_stay_in_fields(column, word)
   prove every mapping in column.mappings { mapping.is_in(word, outputs.sent(mapping, i)) }
   prove every goal: List<u8> {

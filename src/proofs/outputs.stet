@@ -22,7 +22,6 @@ spec fn Writer.is_for(self, mapping: Mapping, excess: [Int]) -> Bool {
   @describes(mapping)
     and @first_value + count <= excess.size
     and @wide_count == excess[@first_value..@first_value + count].count(it => it != 0)
-    and @quick_count == if @wide_count == 0 { count } else { 0 }
 }
 
 spec fn Writer.describes(self, mapping: Mapping) -> Bool {
@@ -94,4 +93,62 @@ spec fn Outputs.are_added(
     and after[..before.size] == before
     and (every i in before.size..after.size { @is_true(after[i].1) })
     and @are_reported(mapping, count, after)
+}
+
+spec fn Outputs.only_trips_differ(self, before: Outputs) -> Bool {
+  identical(@plan, before.plan)
+    and identical(@writers, before.writers)
+    and identical(@followers, before.followers)
+    and @values == before.values
+    and @excess == before.excess
+    and @faults == before.faults
+    and @trips.has_same_watches(before.trips)
+}
+
+spec fn Outputs.is_misfit(self, mapping: Mapping, drive: Int) -> Bool {
+  i = drive - mapping.slot.drives.first
+  0 <= i < mapping.slot.drives.count and not @fits(mapping, i)
+}
+
+// Whether one of the first signals has a value that's too large, and that trips this drive.
+spec fn Outputs.trips_before(self, end: Int, drive: Int) -> Bool {
+  any m, mapping in @plan.mappings {
+    m < end
+      and mapping.group < @groups().size
+      and @groups()[mapping.group].trips_on_too_large
+      and @is_misfit(mapping, drive)
+  }
+}
+
+spec fn Outputs.has_tripped_before(self, before: Outputs, end: Int) -> Bool {
+  @only_trips_differ(before)
+    and @trips.next_miss == before.trips.next_miss
+    and every drive, cause in before.trips.causes() {
+      @trips.causes()[drive] == first_cause(cause, before.trips_before(end, drive), :too_large)
+    }
+}
+
+// Whether one signal's values have tripped its first drives, where they're too large.
+spec fn Outputs.has_tripped_misfits(self, before: Outputs, mapping: Mapping, count: Int) -> Bool {
+  @only_trips_differ(before)
+    and @trips.next_miss == before.trips.next_miss
+    and every drive, cause in before.trips.causes() {
+      does_trip = drive < mapping.slot.drives.first + count and before.is_misfit(mapping, drive)
+      @trips.causes()[drive] == first_cause(cause, does_trip, :too_large)
+    }
+}
+
+proof fn writers_are_in_order(outputs: Outputs) {
+  claim every j, later in outputs.writers {
+    every i in 0..j {
+      Drives { first, count } = outputs.writers[i].drives
+      first <= later.drives.first and first + count <= later.drives.first + later.drives.count
+    }
+  } by {
+    plan.mappings_are_listed(outputs.plan)
+    plan.mappings_are_apart(outputs.plan)
+    (a, b) = (outputs.plan.mappings[i].group, outputs.plan.mappings[j].group)
+    wiring.groups_are_in_order(outputs.groups(), :output, a, b)
+    wiring.groups_are_in_order(outputs.groups(), :output, a + 1, b + 1)
+  }
 }

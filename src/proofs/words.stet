@@ -7,7 +7,7 @@ spec fn Outputs.fits(self, mapping: Mapping, i: Int) -> Bool {
 
 // That value if it fits, and otherwise the safe one.
 spec fn Outputs.checked(self, mapping: Mapping, i: Int) -> Int {
-  if @fits(mapping, i) { @stored(mapping.first_value + i) } else { mapping.signal.safe }
+  if @fits(mapping, i) { @stored(mapping.first_value + i) } else { @safe(mapping, i) }
 }
 
 // How many of the signal's first drives have a value that doesn't fit.
@@ -189,7 +189,8 @@ proof fn checks_one_more(
   before: u64,
   after: u64,
 ) {
-  require column.has_slots(),
+  require outputs.has_column(column),
+    0 <= i < column.drives.count,
     0 <= done < column.mappings.size,
     outputs.is_checked_up_to(column, done, i, before)
 
@@ -197,9 +198,13 @@ proof fn checks_one_more(
 
   require if outputs.fits(mapping, i) {
     mapping.slot.is_replaced(before, after, u64.wrap(outputs.stored(mapping.first_value + i)))
+  } else if outputs.followers[column.first_mapping + done] is some(follower) {
+    mapping.slot.is_replaced(before, after, u64.wrap(follower.safe.get(i) else 0))
   } else {
     after == before
   }
 
   claim outputs.is_checked_up_to(column, done + 1, i, after)
+
+  follower_of_column(outputs, column, done, i)
 }
