@@ -1,7 +1,7 @@
 // Rules that take several calls to state. This file is only here for its proofs, so nothing runs
 // it, and the package's users can't import it.
 
-import ./signalmap { Input, Inputs, Output, Outputs, Signal }
+import ./signalmap { Input, Inputs, Mapper, Output, Outputs, Signal }
 import ./src/bits { bit_at }
 import ./src/wiring { can_hold, first_drive, has_value, start_of }
 
@@ -124,6 +124,228 @@ pub fn send(
   outputs.set_wide(output, drive, value)
   _ = outputs.pack(edit block)
   outputs.too_large()
+}
+
+// The rest of the rules about cycles are for any wiring list, with any options on.
+pub fn run_cycle(edit mapper: Mapper, received: [u8], drive: Int, edit block: [u8]) {
+  proved require mapper.is_whole()
+  claim never panics
+  claim mapper.is_whole()
+
+  mapper.unpack(received)
+  if 0 <= drive < mapper.outputs.drive_count() {
+    _ = (
+      mapper.outputs.trip_count(),
+      mapper.outputs.is_tripped(drive),
+      mapper.outputs.trip_cause(drive),
+    )
+    mapper.outputs.reset(drive)
+  }
+
+  _ = mapper.pack(edit block)
+}
+
+pub fn pack_at_any_time(edit mapper: Mapper, edit block: [u8]) {
+  proved require mapper.is_whole()
+  claim never panics
+
+  _ = mapper.pack(edit block)
+}
+
+spec fn is_sent(outputs: Outputs, output: Output, drive: Int, value: Int, block: [u8]) -> Bool {
+  if not outputs.has(output) { return false }
+  signal = outputs.signal(output)
+  has_value(
+    block,
+    start_of(outputs.groups(), :output, outputs.group(output), signal, drive),
+    signal,
+    value,
+  )
+}
+
+spec fn is_sent_safe(outputs: Outputs, output: Output, drive: Int, block: [u8]) -> Bool {
+  outputs.has(output) and is_sent(outputs, output, drive, outputs.safe_value(output, drive), block)
+}
+
+pub type Call =
+  | set(Output, Int, Int)
+  | set_wide(Output, Int, i128)
+  | set_all(Output, List<Int>)
+  | mark(Int, Bool)
+  | reset(Int)
+  | unpack(List<u8>)
+  | pack(List<u8>)
+
+spec fn Call.sets(self, output: Output, drive: Int) -> Bool {
+  match self {
+    :set(named, at, _) => named == output and at == drive
+    :set_wide(named, at, _) => named == output and at == drive
+    :set_all(named, _) => named == output
+    else => false
+  }
+}
+
+// Makes any call that changes a mapper, and carries on if its block is too short.
+fn make_call(edit mapper: Mapper, call: Call) {
+  spec before = old mapper.outputs
+  claim mapper.outputs.has_same_plan(before)
+  claim if (old mapper).is_whole() { mapper.is_whole() }
+  claim every drive in 0..before.drive_count() {
+    if before.is_faulty(drive) and call != :mark(drive, false) { mapper.outputs.is_faulty(drive) }
+  }
+
+  claim every drive in 0..before.drive_count() {
+    if before.is_tripped(drive) and call != :reset(drive) {
+      mapper.outputs.trip_cause(drive) == before.trip_cause(drive)
+    }
+  }
+
+  claim every output: Output, drive: Int {
+    if before.has_drive(output, drive)
+        and before.is_blank(output, drive)
+        and not call.sets(output, drive) {
+      mapper.outputs.is_blank(output, drive)
+    }
+  }
+
+  drives = mapper.outputs.drive_count()
+  match call {
+    :set(output, drive, value) => mapper.outputs.set(output, drive, value)
+    :set_wide(output, drive, value) => mapper.outputs.set_wide(output, drive, value)
+    :set_all(output, values) => if values.size == mapper.outputs.drives(output).count {
+      mapper.outputs.set_all(output, values)
+    }
+    :mark(drive, is_faulty) => if 0 <= drive < drives {
+      mapper.outputs.set_faulty(drive, is_faulty)
+    }
+    :reset(drive) => if 0 <= drive < drives { mapper.outputs.reset(drive) }
+    :unpack(bytes) => mapper.unpack(bytes) catch _ {}
+    :pack(bytes) => {
+      var block = copy bytes
+      _ = mapper.pack(edit block) catch _ {}
+    }
+  }
+}
+
+// A drive is sent only safe values for as long as its mark isn't cleared, or its trip isn't reset.
+pub fn stay_safe(edit mapper: Mapper, drive: Int, calls: [Call], edit block: [u8]) {
+  proved require 0 <= drive < mapper.outputs.drive_count()
+  spec before = old mapper.outputs
+  spec stays_marked = before.is_faulty(drive) and not calls.has(:mark(drive, false))
+  spec stays_tripped = before.is_tripped(drive) and not calls.has(:reset(drive))
+  claim if stays_tripped { mapper.outputs.trip_cause(drive) == before.trip_cause(drive) }
+  claim every output: Output {
+    if succeeds and (stays_marked or stays_tripped) and before.has_drive(output, drive) {
+      is_sent_safe(mapper.outputs, output, drive, block)
+    }
+  }
+
+  for call in calls {
+    invariant mapper.outputs.has_same_plan(before)
+    invariant if stays_marked { mapper.outputs.is_faulty(drive) }
+    invariant if stays_tripped { mapper.outputs.trip_cause(drive) == before.trip_cause(drive) }
+
+    make_call(edit mapper, call)
+  }
+
+  _ = mapper.pack(edit block)
+}
+
+// An axis never restarts on an old command. After a reset, an output is sent its safe value until
+// it's set again, whatever else happens.
+pub fn reset_and_carry_on(
+  edit mapper: Mapper,
+  output: Output,
+  drive: Int,
+  calls: [Call],
+  edit block: [u8],
+) {
+  proved require mapper.outputs.has_drive(output, drive), 0 <= drive < mapper.outputs.drive_count()
+  proved require mapper.outputs.is_tripped(drive),
+    every call in calls { not call.sets(output, drive) }
+  claim if succeeds { is_sent_safe(mapper.outputs, output, drive, block) }
+
+  mapper.outputs.reset(drive)
+  for call in calls {
+    invariant mapper.outputs.has_drive(output, drive) and mapper.outputs.is_blank(output, drive)
+
+    make_call(edit mapper, call)
+  }
+
+  _ = mapper.pack(edit block)
+}
+
+// An axis is never told to jump. It's sent either the target that it was given, whole, or the
+// position that it has just reported.
+pub fn steer(
+  edit mapper: Mapper,
+  received: [u8],
+  actual: Input,
+  target: Output,
+  drive: Int,
+  value: i128,
+  edit block: [u8],
+) {
+  proved require mapper.is_whole(),
+    mapper.outputs.has_drive(target, drive),
+    mapper.inputs.has(actual)
+  proved require actual.group() == mapper.outputs.group(target),
+    mapper.outputs.signal(target).follows == actual.signal().name
+  claim if succeeds {
+    mapper.inputs.are_from(received)
+      and (is_sent(mapper.outputs, target, drive, value, block)
+        or is_sent(mapper.outputs, target, drive, mapper.inputs.value(actual, drive), block))
+  }
+
+  mapper.unpack(received)
+  spec position = mapper.inputs.value(actual, drive)
+  prove mapper.inputs.is_named(actual, actual.group(), actual.signal().name)
+  prove mapper.outputs.safe_value(target, drive) == position
+  mapper.outputs.set_wide(target, drive, value)
+  prove mapper.outputs.safe_value(target, drive) == position
+  _ = mapper.pack(edit block)
+  prove mapper.outputs.safe_value(target, drive) == position
+}
+
+// A healthy drive isn't stopped, whatever happens to the others. It's healthy if its block arrives
+// with no fault of its own, and its own values fit.
+pub fn keep_running(
+  edit mapper: Mapper,
+  received: [u8],
+  output: Output,
+  drive: Int,
+  edit block: [u8],
+) {
+  spec before = old mapper.outputs
+  proved require mapper.is_whole(),
+    mapper.outputs.has_drive(output, drive),
+    0 <= drive < mapper.outputs.drive_count()
+  proved require not mapper.outputs.is_faulty(drive),
+    not mapper.outputs.is_tripped(drive),
+    not mapper.outputs.is_unset(output, drive)
+  proved require every other: Output {
+    if mapper.outputs.has_drive(other, drive) {
+      can_hold(mapper.outputs.signal(other), mapper.outputs.value(other, drive))
+    }
+  }
+
+  claim if succeeds and not has_fault(mapper.inputs, before.group(output), drive) {
+    not mapper.outputs.is_tripped(drive)
+      and is_sent(mapper.outputs, output, drive, before.value(output, drive), block)
+  }
+
+  mapper.unpack(received)
+  prove has_fault(mapper.inputs, before.group(output), drive)
+    or not mapper.outputs.is_tripped(drive)
+  prove not mapper.outputs.trips_as_too_large(drive)
+  _ = mapper.pack(edit block)
+}
+
+spec fn has_fault(inputs: Inputs, group: Int, drive: Int) -> Bool {
+  name = inputs.groups().get(group)?.fault_input else return false
+  any input: Input {
+    inputs.is_named(input, group, name) and inputs.value(input, drive) != 0
+  }
 }
 
 // A field's bits stand for just one value, which is the one that adding them up one at a time

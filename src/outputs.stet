@@ -5,7 +5,7 @@ part proofs/outputs, proofs/words, proofs/blocks, proofs/following
 import ./bits { bit_at, has_reached, has_window, is_same_outside, moves_toward }
 import ./columns { Column, Drives, Mapping, Offset, low_bits, shifted }
 import ./followers { Follower }
-import ./inputs { Input, Inputs }
+import ./inputs { Input, Inputs, names_are_distinct }
 import ./plan { Key, Plan, ShortBlock, UnknownSignal, most_at_once, wrong_mapper }
 import ./shuffles { lanes, piece }
 import ./trips { TripCause, Trips, first_cause }
@@ -144,12 +144,6 @@ spec fn Outputs.follower(self, output: Output) -> Follower? {
   @followers[@plan.index_of(output.key)]
 }
 
-pub spec fn Outputs.followed_input(self, output: Output) -> Input? {
-  require @has(output)
-
-  @follower(output)?.input
-}
-
 // Whether the followed and fault inputs are the ones of these that the wiring list names.
 pub spec fn Outputs.reads(self, inputs: Inputs) -> Bool {
   @trips.reads(inputs)
@@ -181,7 +175,14 @@ pub spec fn Outputs.has_same_values(self, before: Outputs) -> Bool {
   }
 }
 
+pub spec fn Outputs.has_same_plan(self, before: Outputs) -> Bool { identical(@plan, before.plan) }
+
 pub spec fn Outputs.has_same_marks(self, before: Outputs) -> Bool { @faults == before.faults }
+
+// Whether each drive that was tripped still is, for the same cause.
+pub spec fn Outputs.keeps_trips(self, before: Outputs) -> Bool {
+  trips.keeps_trips(before.trips.causes(), @trips.causes())
+}
 
 pub spec fn Outputs.has_same_safe_values(self, before: Outputs) -> Bool {
   @followers.size == before.followers.size
@@ -597,8 +598,10 @@ pub inline fn Outputs.pack(edit self, edit block: [u8]) -> Int fails ShortBlock 
 
 // Whether each output that follows an input has that input's value as its safe value.
 pub spec fn Outputs.follows(self, inputs: Inputs) -> Bool {
-  every output: Output, drive: Int {
-    if @has_drive(output, drive) and @followed_input(output) is some(input) {
+  every output: Output, input: Input, drive: Int {
+    if @has_drive(output, drive)
+        and @signal(output).follows is some(name)
+        and inputs.is_named(input, @group(output), name) {
       @safe_value(output, drive) == inputs.value(input, drive)
     }
   }
@@ -612,7 +615,7 @@ pub spec fn Outputs.has_noted_unpack(self, before: Outputs, inputs: Inputs) -> B
 
 // Takes note of the block that was just unpacked.
 internal fn Outputs.note_unpack(edit self, inputs: Inputs) {
-  claim @has_same_marks(old self) and @has_same_values(old self)
+  claim @has_same_marks(old self) and @has_same_values(old self) and @keeps_trips(old self)
   claim if not @needs_mapper() { identical(self, old self) }
   claim if (old self).reads(inputs) { @reads(inputs) }
   claim if (old self).reads(inputs) and inputs.all_fit() { @follows(inputs) }
@@ -640,7 +643,11 @@ inline fn update_followers(edit all: [Follower?], inputs: Inputs) {
 
 // Whether the drive's group trips on a value that's too large, and the drive has one.
 pub spec fn Outputs.trips_as_too_large(self, drive: Int) -> Bool {
-  @trips_before(@plan.mappings.size, drive)
+  any output: Output {
+    @has_drive(output, drive)
+      and @groups()[@group(output)].trips_on_too_large
+      and not can_hold(@signal(output), @value(output, drive))
+  }
 }
 
 // Whether nothing differs but the trips that a pack causes, and its count of misses.
@@ -667,6 +674,7 @@ internal fn Outputs.trip_and_pack(edit self, edit block: [u8]) -> Int fails Shor
 
   @plan.check_size(block)
   if @plan.is_protected {
+    proof misfits_are_outputs(self)
     @trips.note_pack()  // This comes first, since a drive keeps its first cause.
     @trip_too_large()
   }

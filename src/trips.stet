@@ -46,6 +46,11 @@ pub spec fn first_cause(before: TripCause?, does_trip: Bool, cause: TripCause) -
   if before is none and does_trip { cause } else { before }
 }
 
+pub spec fn keeps_trips(before: [TripCause?], after: [TripCause?]) -> Bool {
+  after.size == before.size
+    and every drive, cause in before { cause is none or after[drive] == cause }
+}
+
 fn Latches.trip(edit self, drive: Int, cause: TripCause) {
   require 0 <= drive < @causes.size
   claim @causes == (old @causes).with_item_at(drive, first_cause(old @causes[drive], true, cause))
@@ -183,6 +188,7 @@ pub spec fn Trips.has_noted_faults(self, before: Trips, inputs: Inputs, group: I
 // Trips each drive that has a new fault in the block that was just unpacked.
 pub simd fn Trips.note_unpack(edit self, inputs: Inputs) {
   claim @groups == old @groups and @next_miss == 0
+  claim keeps_trips((old self).causes(), @causes())
   claim if (old self).reads(inputs) {
     @reads(inputs) and every g in 0..@groups.size { @has_noted_faults(old self, inputs, g) }
   }
@@ -193,6 +199,7 @@ pub simd fn Trips.note_unpack(edit self, inputs: Inputs) {
     invariant @watches.size == old @watches.size
       and @latches.causes.size == old @latches.causes.size
     invariant every i, watch in @watches { watch.is_for(@groups, i) }
+    invariant keeps_trips(old @latches.causes, @latches.causes)
     invariant every i in g..@watches.size { identical(@watches[i], old @watches[i]) }
     invariant every drive, cause in @latches.causes {
       drive < first_drive(@groups, g) or cause == old @latches.causes[drive]

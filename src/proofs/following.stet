@@ -269,6 +269,7 @@ proof fn rows_are_followed(outputs: Outputs, inputs: Inputs) {
   require every follower in outputs.followers { has_row(follower, inputs) }
   claim outputs.follows(inputs)
 
+  names_are_distinct(inputs)
   plan.mappings_are_listed(outputs.plan)
   prove every output: Output, drive: Int {
     if outputs.has_drive(output, drive) and outputs.follower(output) is some(it) {

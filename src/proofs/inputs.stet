@@ -417,3 +417,17 @@ proof fn no_sign_to_read(column: Column, mapping: Mapping) {
 
   prove not has_bit(column.signs, mapping.slot.offset + (mapping.signal.width - 1))
 }
+
+// A group has just one input of each name.
+pub proof fn names_are_distinct(inputs: Inputs) {
+  claim every a: Input, b: Input {
+    if inputs.has(a)
+        and inputs.has(b)
+        and a.group() == b.group()
+        and a.signal().name == b.signal().name {
+      identical(a, b)
+    }
+  }
+
+  plan.mappings_are_apart(inputs.plan)
+}

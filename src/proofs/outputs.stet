@@ -152,3 +152,15 @@ proof fn writers_are_in_order(outputs: Outputs) {
     wiring.groups_are_in_order(outputs.groups(), :output, a + 1, b + 1)
   }
 }
+
+proof fn misfits_are_outputs(outputs: Outputs) {
+  claim every drive: Int {
+    outputs.trips_as_too_large(drive) == outputs.trips_before(outputs.plan.mappings.size, drive)
+  }
+
+  plan.mappings_are_listed(outputs.plan)
+  prove every m, mapping in outputs.plan.mappings {
+    output = Output { key: outputs.plan.key_of(m) }
+    outputs.has(output) and outputs.mapping(output) == mapping
+  }
+}
