@@ -1,5 +1,7 @@
 // Decides when a drive trips, and keeps the cause until it's reset.
 
+part proofs/trips
+
 import ./columns { Drives }
 import ./inputs { Input, Inputs, widened }
 import ./wiring { Group, first_drive, is_in_group }
@@ -22,20 +24,6 @@ pub type Trips {
   claim @watches.size == @groups.size and @latches.causes.size == first_drive(@groups, @groups.size)
   claim every g, watch in @watches { watch.is_for(@groups, g) }
   claim @next_miss <= 1 << 63
-
-spec fn Watch.is_for(self, groups: [Group], g: Int) -> Bool {
-  0 <= g < groups.size
-    and @drives.first == first_drive(groups, g)
-    and @drives.first + @drives.count == first_drive(groups, g + 1)
-    and @drives.first + @drives.count <= first_drive(groups, groups.size)
-    and @tolerated_misses == groups[g].tolerated_misses
-    and @trips_on_too_large == groups[g].trips_on_too_large
-    and if @fault is some(fault) {
-      fault.last.size == @drives.count and fault.input.drive_count() == @drives.count
-    } else {
-      true
-    }
-}
 
 // For each drive, why it's tripped.
 type Latches { causes: List<TripCause?>, count: Size = 0 }
@@ -114,13 +102,6 @@ pub fn Trips.new(groups: [Group], inputs: Inputs) -> Trips {
 
   latches = Latches { causes: List<TripCause?>.filled(first, none) }
   Trips { groups: proof_only(groups), watches, latches }
-}
-
-spec fn Watch.is_new(self, group: Group, g: Int, inputs: Inputs) -> Bool {
-  name = group.fault_input else return @fault is none
-  @fault is some(fault)
-    and inputs.is_named(fault.input, g, name)
-    and every code in fault.last { code == 0 }
 }
 
 pub inline fn Trips.causes(self) -> [TripCause?] { @latches.causes }
@@ -216,28 +197,6 @@ pub simd fn Trips.note_unpack(edit self, inputs: Inputs) {
   }
 }
 
-spec fn Watch.has_noted(self, before: Trips, inputs: Inputs, g: Int, causes: [TripCause?]) -> Bool {
-  identical(@fault?.input, before.fault_input(g))
-    and causes.size == before.causes().size
-    and every drive, cause in causes {
-      if @drives.first <= drive < @drives.first + @drives.count {
-        cause == first_cause(before.causes()[drive], before.is_new_fault(inputs, g, drive), :fault)
-          and if @fault is some(Fault { input, last }) {
-            inputs.value(input, drive)
-              == widened(input.signal(), last.get(drive - @drives.first) else 0)
-          } else {
-            true
-          }
-      }
-    }
-}
-
-proof fn watches_are_in_order(trips: Trips) {
-  claim every j in 0..trips.groups.size + 1 {
-    every i in 0..j + 1 { first_drive(trips.groups, i) <= first_drive(trips.groups, j) }
-  }
-}
-
 inline fn Latches.trip_on_faults(edit self, first: Size, codes: [Int], edit last: [Int]) {
   require codes.size == last.size, first + codes.size <= @causes.size
   claim last == codes and @causes.size == old @causes.size
@@ -260,10 +219,6 @@ inline fn Latches.trip_on_faults(edit self, first: Size, codes: [Int], edit last
   }
 
   last.copy_from(codes)
-}
-
-spec fn is_new_code(codes: [Int], last: [Int], i: Int) -> Bool {
-  0 <= i < min(codes.size, last.size) and codes[i] != 0 and codes[i] != last[i]
 }
 
 // Whether the next pack would be more misses than the drive's group tolerates.

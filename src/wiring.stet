@@ -311,7 +311,12 @@ pub spec fn can_follow(output: Signal, input: Signal) -> Bool {
 
 // Whether any group follows or trips.
 pub spec fn has_options(groups: [Group]) -> Bool {
-  any group in groups { group.is_protected() }
+  any group in groups {
+    group.fault_input is not none
+      or group.tolerated_misses is not none
+      or group.trips_on_too_large
+      or any output in group.outputs.signals { output.follows is not none }
+  }
 }
 
 // The number of a group's first drive. Past the last group, it's the number of drives.
