@@ -568,7 +568,7 @@ pub spec fn Outputs.are_in(self, block: [u8]) -> Bool {
 // Writes every output into a block, and leaves its other bits alone. Returns how many outputs are
 // too large, which `too_large` lists. If the block is too short, it isn't changed.
 // It panics for a list that follows or trips, since outputs that are kept apart see no blocks.
-pub inline fn Outputs.pack(edit self, edit block: [u8]) -> Int fails ShortBlock {
+pub simd fn Outputs.pack(edit self, edit block: [u8]) -> Int fails ShortBlock {
   require not @needs_mapper()
   claim never allocates
   claim never panics
@@ -592,6 +592,7 @@ pub inline fn Outputs.pack(edit self, edit block: [u8]) -> Int fails ShortBlock 
   claim if succeeds { @are_in(block) and result == @too_large_count() }
   claim wiring.keeps_unmapped_bits(@groups(), old block, block)
 
+  // It's marked simd so that it isn't inlined, where it would take registers from a loop of sets.
   @plan.check_size(block)
   @write(edit block)
 }
