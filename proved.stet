@@ -79,7 +79,6 @@ pub fn mark_and_carry_on(edit outputs: Outputs, faulty: Int, steps: [Step], edit
   outputs.set_faulty(faulty, true)
   for step in steps {
     invariant faulty < outputs.drive_count() and outputs.is_faulty(faulty)
-    invariant not outputs.needs_mapper()
 
     match step {
       :set(output, drive, value) => outputs.set_wide(output, drive, value)
@@ -241,7 +240,6 @@ pub fn stay_safe(edit mapper: Mapper, drive: Int, calls: [Call], edit block: [u8
   }
 
   for call in calls {
-    invariant mapper.outputs.has_same_plan(before)
     invariant if stays_marked { mapper.outputs.is_faulty(drive) }
     invariant if stays_tripped { mapper.outputs.trip_cause(drive) == before.trip_cause(drive) }
 
@@ -302,7 +300,6 @@ pub fn steer(
   prove mapper.inputs.is_named(actual, actual.group(), actual.signal().name)
   prove mapper.outputs.safe_value(target, drive) == position
   mapper.outputs.set_wide(target, drive, value)
-  prove mapper.outputs.safe_value(target, drive) == position
   _ = mapper.pack(edit block)
   prove mapper.outputs.safe_value(target, drive) == position
 }

@@ -140,8 +140,6 @@ internal fn Inputs.find_listed(self, group: Str, name: Str) -> Input {
     }
   }
 
-  proof plan.mappings_are_listed(@plan)
-  prove wiring.is_valid(@groups())
   @find(group, name) catch _ { panic("the wiring list was checked") }
 }
 
@@ -459,7 +457,6 @@ pub spec fn Inputs.is_row(self, input: Input, row: [Int]) -> Bool {
 internal inline fn Inputs.row(self, input: Input) -> [Int] {
   claim result.size == input.drive_count() and @is_row(input, result)
 
-  proof plan.mappings_are_listed(@plan)
   count = @slot(input).drives.count
   @values[@plan.index_of(input.first_value)..][..count]
 }

@@ -246,7 +246,6 @@ fn follower_for(mapping: Mapping, groups: [Group], inputs: Inputs) -> Follower? 
   claim never panics
   claim is_new_follower(result, mapping) and is_linked(result, mapping, inputs)
 
-  prove wiring.is_valid_at(groups, mapping.group)
   input = inputs.find_listed(groups[mapping.group].name, try mapping.signal.follows)
   Follower(input, mapping.slot.drives.count, mapping.signal.safe)
 }
@@ -390,7 +389,6 @@ pub inline fn Outputs.set_all(edit self, output: Output, values: [Int]) {
 simd fn Outputs.make_quick(edit self, index: Size) {
   proved require index < @writers.size
 
-  proof plan.mappings_are_listed(@plan)
   edit writer = @writers[index]
   @excess[writer.first_value..][..writer.drives.count].fill(0)
   writer.wide_count = 0
@@ -474,8 +472,6 @@ pub fn Outputs.reset(edit self, drive: Int) {
   if not @is_tripped(drive) { return }
   (first, end) = @writers_of(drive)
   for index in first..end {
-    invariant identical(@plan, old @plan) and identical(@trips, old @trips)
-    invariant @has_same_marks(old self) and @has_same_safe_values(old self)
     invariant every output: Output, other: Int {
       if @has_drive(output, other) {
         if other == drive and @plan.index_of(output.key) < index {
@@ -500,8 +496,6 @@ fn Outputs.writers_of(self, drive: Int) -> (Size, Size) {
 
   proof plan.mappings_are_listed(@plan)
   proof writers_are_in_order(self)
-  prove @writers.is_partitioned(writer => writer.drives.first + writer.drives.count <= drive)
-  prove @writers.is_partitioned(writer => writer.drives.first <= drive)
   first = @writers.partition_point(writer => writer.drives.first + writer.drives.count <= drive)
   (first, @writers.partition_point(writer => writer.drives.first <= drive))
 }
@@ -586,7 +580,6 @@ pub simd fn Outputs.pack(edit self, edit block: [u8]) -> Int fails ShortBlock {
     }
   } by {
     plan.mappings_are_listed(@plan)
-    plain_list_has_no_followers(self)
   }
 
   claim if succeeds { @are_in(block) and result == @too_large_count() }
@@ -635,9 +628,6 @@ inline fn update_followers(edit all: [Follower?], inputs: Inputs) {
   }
 
   for m in 0..all.size {
-    invariant every i in 0..m { is_updated((old all)[i], all[i]) and has_row(all[i], inputs) }
-    invariant every i in m..all.size { identical(all[i], (old all)[i]) }
-
     if edit all[m] is some(follower) { follower.note_unpack(inputs) }
   }
 }
@@ -688,7 +678,6 @@ simd fn Outputs.trip_too_large(edit self) {
   proved require @plan.is_protected
   claim @has_tripped_before(old self, @plan.mappings.size)
 
-  proof plan.mappings_are_listed(@plan)
   for index in 0..@writers.size {
     invariant @has_tripped_before(old self, index)
 
@@ -800,7 +789,6 @@ inline fn Outputs.pack_one(self, column: Column, edit block: [u8]) -> Int {
   var word = [u64(0)]
   misfits = @fill_one(column, edit word)
   if @faults[column.drives.first] != 0 { word[0] = column.safe_word }
-  prove @is_marked_or_checked(column, 0, word[0])
   if @plan.is_protected { @protect(column, 0, edit word) }
   proof word_gives_window(self, column, 0, word[0])
   column.windows.write_first(column.shift<1>(word)[0], column.field_bits, edit block)
@@ -862,7 +850,6 @@ simd fn Outputs.protect(self, column: Column, at: Size, edit words: [u64]) {
   faults = @faults[column.drives.first + at..][..words.size]
   for i in 0..words.size {
     invariant every j in 0..i { @is_sent_up_to(column, 0, at + j, words[j]) }
-    invariant every j in i..words.size { words[j] == (old words)[j] }
 
     proof starts_with_listed_values(self, column, at + i, words[i])
     words[i] = if causes[i] is none { words[i] } else { column.safe_word }
@@ -875,7 +862,6 @@ simd fn Outputs.protect(self, column: Column, at: Size, edit words: [u64]) {
     follower = @followers[column.first_mapping + done] else continue
     for i in 0..words.size {
       invariant every j in 0..i { @is_sent_up_to(column, done + 1, at + j, words[j]) }
-      invariant every j in i..words.size { @is_sent_up_to(column, done, at + j, words[j]) }
 
       spec before = words[i]
       if faults[i] != 0 or causes[i] is not none or follower.is_unset[at + i] {

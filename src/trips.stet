@@ -87,7 +87,6 @@ pub fn Trips.new(groups: [Group], inputs: Inputs) -> Trips {
       watch.is_for(groups, i) and watch.is_new(groups[i], i, inputs)
     }
 
-    prove wiring.is_valid_at(groups, g)
     proof wiring.groups_are_in_order(groups, :input, g + 1, groups.size)
     drives = Drives { first, count: group.drives }
     Group { tolerated_misses, trips_on_too_large, .. } = group
@@ -206,7 +205,6 @@ inline fn Latches.trip_on_faults(edit self, first: Size, codes: [Int], edit last
 
   if codes == last { return }  // This is the usual case, and is quick to test.
   for i, code in codes {
-    invariant @causes.size == old @causes.size
     invariant every drive, cause in @causes {
       cause == first_cause(
         old @causes[drive],
@@ -242,7 +240,6 @@ pub fn Trips.note_pack(edit self) {
   }
 
   for g, Watch { drives, tolerated_misses, .. } in @watches {
-    invariant @latches.causes.size == before.causes().size
     invariant every drive, cause in @latches.causes {
       cause == first_cause(
         before.causes()[drive],
@@ -268,7 +265,6 @@ fn Latches.trip_all(edit self, drives: Drives, cause: TripCause) {
   }
 
   for drive in drives.first..drives.first + drives.count {
-    invariant @causes.size == old @causes.size
     invariant every i in 0..@causes.size {
       @causes[i] == first_cause(old @causes[i], drives.first <= i < drive, cause)
     }

@@ -63,9 +63,7 @@ proof fn field_has_low_bits(signal: Signal, low: Int) {
   }
 
   prove u64.wrap(in_field(signal, low)) & low_bits(signal.width)
-      == u64.wrap(low) & low_bits(signal.width) by {
-    cases signal.width
-  }
+    == u64.wrap(low) & low_bits(signal.width)
 }
 
 proof fn field_value_fits(signal: Signal, low: Int) {
@@ -75,7 +73,7 @@ proof fn field_value_fits(signal: Signal, low: Int) {
 
 proof fn field_keeps_value(signal: Signal, low: Int, value: Int) {
   require can_hold(signal, value), value == low or value == low + (1 << 64)
-  claim in_field(signal, low) == value by { cases signal.width }
+  claim in_field(signal, low) == value
 }
 
 // These take a drive's index in its group.
@@ -127,7 +125,6 @@ proof fn sends_value_to_send(outputs: Outputs) {
     }
   }
 
-  plan.mappings_are_listed(outputs.plan)
   followers_are_found(outputs)
 }
 
@@ -158,8 +155,6 @@ proof fn follower_of_column(outputs: Outputs, column: Column, done: Int, i: Int)
   }
 
   followers_are_found(outputs)
-  prove mapping == outputs.plan.mappings[column.first_mapping + done]
-  prove outputs.safe(mapping, i) == safe_in(follower, mapping.signal, i)
   if follower is some(it) { field_has_low_bits(mapping.signal, it.safe.get(i) else 0) }
 }
 
@@ -210,8 +205,6 @@ proof fn skips_one(outputs: Outputs, column: Column, done: Int) {
   } by {
     follower_of_column(outputs, column, done, i)
   }
-
-  prove column.mappings[done] == outputs.plan.mappings[column.first_mapping + done]
 }
 
 proof fn follows_one_more(
@@ -238,13 +231,6 @@ proof fn follows_one_more(
   claim outputs.is_sent_up_to(column, done + 1, i, after)
 
   follower_of_column(outputs, column, done, i)
-  unfold outputs.is_sent_up_to(column, done, i, before)
-  prove mapping.is_in(after, outputs.sent(mapping, i))
-  prove every j, other in column.mappings {
-    j == done or every k in 0..other.signal.width {
-      has_bit(after, other.slot.offset + k) == has_bit(before, other.slot.offset + k)
-    }
-  }
 }
 
 // A list without options has nothing for `protect` to do.
@@ -254,7 +240,6 @@ proof fn plain_word_is_sent(outputs: Outputs, column: Column, i: Int, word: u64)
   claim outputs.is_sent_up_to(column, column.mappings.size, i, word)
 
   plain_list_has_no_followers(outputs)
-  prove outputs.trips.causes()[column.drives.first + i] is none
   starts_with_listed_values(outputs, column, i, word)
   prove every j, mapping in column.mappings {
     outputs.sent(mapping, i) == outputs.unfollowed(mapping, i)

@@ -146,7 +146,6 @@ proof fn writers_are_in_order(outputs: Outputs) {
     }
   } by {
     plan.mappings_are_listed(outputs.plan)
-    plan.mappings_are_apart(outputs.plan)
     (a, b) = (outputs.plan.mappings[i].group, outputs.plan.mappings[j].group)
     wiring.groups_are_in_order(outputs.groups(), :output, a, b)
     wiring.groups_are_in_order(outputs.groups(), :output, a + 1, b + 1)
