@@ -68,23 +68,97 @@ that names it.
 | `outputs.set_faulty(drive, is_faulty)` | Sends a drive its safe values for as long as it's marked |
 | `outputs.pack(edit block)` | Writes the outputs, keeps all other bits, and returns how many were too large |
 | `outputs.too_large()` | Lists the values that are too large now, so call it before you set them again |
+| `mapper.unpack(block)`, `mapper.pack(edit block)` | The same as `inputs.unpack` and `outputs.pack`, and they also follow and trip |
+| `outputs.trip_count()` | Says how many drives are tripped |
+| `outputs.is_tripped(drive)`, `outputs.trip_cause(drive)` | Says whether one is, and why: `:fault`, `:lost_blocks`, `:too_large` or none |
+| `outputs.reset(drive)` | Ends a drive's trip, and drops its values |
 
-Every signal starts at its safe value, and an output keeps its value until it's set again. `unpack`
-and `pack` fail on a block that's too short. Naming a drive that doesn't have the signal panics.
+Every signal starts at its safe value, and an output keeps its value until it's set again, or its
+drive is reset after a trip. `unpack` and `pack` fail on a block that's too short. Naming a drive
+that doesn't have the signal panics.
 
 An `Input` or `Output` belongs to the wiring list that it was found in, and using it with a mapper
 of any other list panics. So after compiling a changed list, find each signal again.
+
+## Following and tripping
+A fixed safe value is wrong for a target position, since it tells the axis to jump there. So an
+output may follow an input, and a group may trip its drives, which are then sent only safe values
+until they're reset. Each option is off unless you ask for it.
+
+```stet
+import plant/signalmap { Frame, Group, Signal }
+
+fn main() {
+  error = Signal { name: "error", position: 0, width: 8, sign: :unsigned, safe: 0 }
+  actual = Signal { name: "actual", position: 8, width: 8, sign: :signed, safe: 0 }
+  control = Signal { ..error, name: "control", safe: 6 }
+  target = Signal { ..actual, name: "target", follows: "actual" }
+  axes = Group {
+    name: "axes",
+    drives: 2,
+    inputs: Frame { bits: 16, signals: [error, actual] },
+    outputs: Frame { bits: 16, signals: [control, target] },
+    fault_input: "error",
+    tolerated_misses: 2,
+    trips_on_too_large: true,
+  }
+
+  var mapper = signalmap.compile([axes])
+  var to_send = List.filled(mapper.outputs.block_size(), u8(0))
+  mapper.outputs.set_all(mapper.outputs.find("axes", "control"), [15, 15])
+  mapper.outputs.set_all(mapper.outputs.find("axes", "target"), [110, 60])
+
+  // The axes stand at 100 and 50. Drive 1 has error 9, so it's disabled and kept where it is.
+  mapper.unpack([0, 100, 9, 50])
+  _ = mapper.pack(edit to_send)
+  Console.print("{to_send.map(byte => Int(byte))}")  // [15, 110, 6, 50]
+
+  // After a reset it can be sent an acknowledgement, and its old target is gone.
+  if mapper.outputs.trip_cause(1) == :fault { mapper.outputs.reset(1) }
+  mapper.outputs.set(mapper.outputs.find("axes", "control"), 1, 128)
+  mapper.unpack([0, 105, 9, 49])
+  _ = mapper.pack(edit to_send)
+  Console.print("{to_send.map(byte => Int(byte))}")  // [15, 110, 128, 49]
+}
+```
+
+**A list with any of these options needs `mapper.unpack` and `mapper.pack`.** For such a list,
+`inputs.unpack` and `outputs.pack` panic, since neither half can protect a drive by itself. Either
+half's `needs_mapper()` says whether that applies. The mapper's own calls serve every list.
+
+| Option | What it does |
+|-|-|
+| An output's `follows` | Its safe value is that input of the same drive, in the last block unpacked. Until there is one, it's the listed safe value. The output has to hold every value that the input can take |
+| A group's `fault_input` | A drive trips when that input is nonzero and differs from the block before, or is nonzero in the first block. A fault that stays on doesn't trip it again |
+| A group's `tolerated_misses` | A miss is a `pack` with no `unpack` since the previous `pack`, or since compiling. Each miss in a row beyond this number trips all the group's drives |
+| A group's `trips_on_too_large` | A `pack` that finds an output too large trips its drive. The value is still counted and reported |
+
+A safe value is sent to a marked or tripped drive, in place of a value that's too large, and for an
+output that hasn't been set. The `pack` that trips a drive already sends it only safe values. A
+drive keeps its first cause, and if one `pack` finds two, that's lost blocks. A call that fails on a
+short block counts as neither an `unpack` nor a `pack`.
+
+A reset drops every value that was set for the drive, so set them again afterward, including any
+that you otherwise set only once, such as a mode. Read `too_large()` first, since the drive's reports
+go too. Resetting a drive that isn't tripped does nothing. Marks are separate: a marked drive can
+trip, a reset leaves the mark, and clearing a mark resumes the values that were last set, unless the
+drive is tripped.
 
 ## Speed
 These are the best of many runs on one core of a shared Xeon server with AVX-512, where a typical
 run took up to twice as long. bench/line.stet is a production line of 127 drives in five groups,
 whose controller reads 1,207 inputs, sets 856 outputs and marks every drive's fault on each cycle.
-Its mapper holds about 47 KB.
+Its mapper holds about 53 KB.
 
-| The controller takes | Whole cycle | With only AVX2 |
-|-|-:|-:|
-| One value at a time | 2.2 µs | 3.6 µs |
-| A signal for a whole group at once | 0.9 µs | 2.5 µs |
+| The controller takes | The servos' options | Whole cycle | With only AVX2 |
+|-|-|-:|-:|
+| One value at a time | None | 1.8 µs | 2.7 µs |
+| | All | 2.2 µs | 3.1 µs |
+| A signal for a whole group at once | None | 0.75 µs | 1.7 µs |
+| | All | 1.1 µs | 2.1 µs |
+
+With all the options, each of the 64 servos follows its position and trips for all three causes.
+One of them keeps faulting, and is reset on every hundredth cycle.
 
 In bench/main.stet each drive has 12 signals in 128 bits, each way, and a whole cycle unpacks,
 copies every value by `get_all` and `set_all`, and packs.
@@ -96,7 +170,8 @@ copies every value by `get_all` and `set_all`, and packs.
 | 1,000 | 3.4 µs | 3.3 µs | 10 µs | 290 µs |
 
 To time your own machine, run `stet build bench/line.stet -o tmp/line && tmp/line single 1000000`,
-and again with `grouped`, or `stet build bench/main.stet -o tmp/bench && tmp/bench`.
+and again with `grouped`. Add `protected` at the end to turn the servos' options on. For the second
+table, run `stet build bench/main.stet -o tmp/bench && tmp/bench`.
 
 `unpack` and `pack` do the work for every signal, so `get` and `set` are little more than a load and
 a store. They're somewhat slower on frames of over 256 bits. The top of src/plan.stet explains how
@@ -105,7 +180,7 @@ the shifts are chosen.
 Leave time in a cycle for outputs that are too large. On the production line, `pack` takes about 3
 times as long with one of them, and 8 times with all. An unsigned 64-bit output of 2^63 or more
 slows it in the same way, though it fits. `too_large()` looks at every output, so call it only when
-`pack` has counted some.
+`pack` has counted some. A group that trips on such values checks them twice, so allow more for it.
 
 ## What's proved and what's tested
 These are proved for every wiring list, block and value. They're stated in terms of the wiring list
@@ -117,7 +192,7 @@ shuffles or a window at a time, and by the quick or the exact check of a value's
 - No two outputs claim the same bit of the block, whichever drives and groups they belong to.
 - `block_size()` is the fewest bytes that hold all the frames.
 - `find` succeeds for just the names in the list, and gives the signal that has that name.
-- Every signal starts at its safe value, and no drive starts as faulty.
+- Every signal starts at its safe value, and no drive starts as faulty or tripped.
 - No two of a word's masked shifts have the same distance.
 
 **Inputs**
@@ -125,18 +200,32 @@ shuffles or a window at a time, and by the quick or the exact check of a value's
 - A signal's slot in `aligned()` is aligned, and always holds the whole value that `get` returns.
 
 **Outputs**
-- `pack` puts in each field the value that was last set. If that's too large, or the drive is marked
-  as faulty, it puts in the safe value.
-- `pack` changes no other bit of the block, and none of the mapper's values or marks.
+- `pack` puts in each field the value that was last set. If there's none, or it's too large, or the
+  drive is marked as faulty or is tripped, it puts in the safe value.
+- `pack` changes no other bit of the block. Neither it nor `unpack` changes a mark, or a value that
+  was set.
 - `pack` returns how many values are too large, and `too_large()` lists just those, once each.
 - Each form of `set` changes only the values that it names, and `set_faulty` only that drive's mark.
+
+**Following and tripping**
+- After `mapper.unpack`, a following output's safe value is its drive's input in that block. So a
+  target that's then set is sent whole, or else the axis is sent the position that it reported.
+- `unpack` and `pack` trip exactly the drives that the table above says, for those causes, and
+  `trip_count()` is how many are tripped.
+- Until it's reset, a tripped drive keeps its cause and is sent only safe values, whatever other
+  calls are made. A marked drive is likewise sent only safe values until its mark is cleared.
+- After a tripped drive's reset, each of its outputs is sent its safe value until it's set again. A
+  reset changes no other drive and no mark, and nothing at all if the drive isn't tripped.
+- A drive that isn't marked or tripped, whose block arrives with no fault of its own, and whose own
+  values fit, is sent those values, whatever happens to the other drives.
 
 **A cycle doesn't stop**
 - `unpack` and `pack` fail exactly when the block is shorter than `block_size()`, and then change
   nothing.
-- `compile`, `unpack` and `pack` always end and never panic, and `too_large()` never panics. Nor
-  does any form of `get` or `set`, or `set_faulty`, unless it's misused in one of the ways below.
-- `unpack`, `pack`, `set_faulty`, and each form of `get` and `set` never allocate memory.
+- `compile`, `unpack`, `pack` and `reset` always end. They never panic, unless they're misused in
+  one of the ways below. Nor does any form of `get` or `set`, `set_faulty`, `too_large()`, or asking
+  about trips.
+- Of all those, only `compile` and `too_large()` allocate memory.
 
 The proofs stop at the source code, and don't cover running out of memory. A valid list with more
 drives than memory can hold ends the program in `compile`, with no `WiringError`.
@@ -150,15 +239,19 @@ These misuses are checked at run time, and panic:
 - Naming a drive that doesn't exist or doesn't have the signal.
 - Giving `get_all` or `set_all` the wrong number of values.
 - Reading an unsigned 64-bit signal by `get` or `get_all`.
-- Using an `Input` or `Output` from a different wiring list. Lists are told apart by a 64-bit hash,
-  so this is tested and not proved. It catches an accident, but not a list that's built to collide.
+- Calling `inputs.unpack` or `outputs.pack` for a list that follows or trips.
+- Using an `Input` or `Output` from a different wiring list, or unpacking or packing with a `Mapper`
+  that was put together from two. Lists are told apart by a 64-bit hash, so this is tested and not
+  proved. It catches an accident, but not a list that's built to collide.
 
 These are only tested:
 - Which mistake a `WiringError` names, the sizes in a `ShortBlock`, and the order of `too_large()`.
 - How signals are split among words and slots, and so what `shift_count()` comes to.
 - The machine code. test/processors.sh checks every bit that the built package sends, for groups of
-  1 to 70 drives, a million drives and 100,000 signals. It does that for the best vectors that the
-  processor has, and again without AVX-512. Nothing runs a build for ARM, or for x86 without AVX2.
+  1 to 70 drives, a million drives and 100,000 signals, with options and without. It does that for
+  the best vectors that the processor has, and again without AVX-512. Nothing runs a build for ARM,
+  or for x86 without AVX2.
 
 The tests also compare unpacking and packing with a separate version that copies one bit at a time,
 on random machines, on the production line, and at every width and every bit of a byte.
+They compare following and tripping with a plain model too, on random calls in any order.
