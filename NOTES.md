@@ -1,7 +1,12 @@
 # Notes
 
 ## Open questions
-None.
+The ticket on forcing says that a force is sent until it's released, and doesn't mention marks, trips
+or values that are too large. Rules 3, 4, 10 and 11 outrank it, which leaves two questions.
+- Should a force outlast its drive's reset? For now the reset releases it, by rule 11, since
+  otherwise a brake would lift or an axis jump as soon as the drive was reset.
+- Should a force hide a value of the controller's that's too large? For now that's still reported,
+  and still trips its drive where the group asks for it, as it does under a mark.
 
 ## Rules that must always hold
 1. Two outputs never claim the same bit.
@@ -17,9 +22,15 @@ None.
 10. A tripped drive is sent only safe values until it's reset, and its trip affects no other drive.
 11. No value that was set for a tripped drive before its reset is sent after it.
 12. No choice or order of calls skips a list's following or tripping unnoticed.
+13. Setting an output never changes or ends its force, and forcing or releasing it never changes the
+    value that the controller set.
+14. A force affects no other drive.
 
 They all hold with every option on. The safe value of an output that follows an input is that drive's
 input in the last block unpacked, or the output's listed safe value until there is one.
+
+They hold for forced values too, and forcing and releasing count as calls of a cycle. Under rule 4,
+it's a forced output's force that decides whether its safe value is sent.
 
 ## Other rules
 - A signal's lowest bit comes first. There are no big-endian signals.
@@ -43,7 +54,12 @@ input in the last block unpacked, or the output's listed safe value until there 
   unsigned field.
 - An output that's too large is reported on every cycle until it's set again, even if its drive is
   faulty. One that's set again before the next `pack` isn't reported, since it had no effect.
-- Reports are listed by drive, and then by position in the frame.
+- A force that's too large is kept, and is reported and trips like a value that was set, until it's
+  replaced or released. The safe value is sent, and not the controller's.
+- A marked or tripped drive can be forced, and its forces are counted, but they aren't sent. Clearing
+  a mark resumes them. Resetting a tripped drive releases them, even those made during the trip.
+- Reports are listed by drive, and then by position in the frame. If an output's set value and its
+  force are both too large, each is counted and reported, the set one first.
 - A block may be longer than the wiring needs. The extra bytes are ignored, and never changed.
 - Group names are distinct, and so are the names in one frame. An input and an output may share one.
 - An `Input` or `Output` works with any mapper of an identical wiring list. Any change to the list,
