@@ -5,6 +5,7 @@ part proofs/outputs, proofs/words, proofs/blocks, proofs/following
 import ./bits { bit_at, has_reached, has_window, is_same_outside, moves_toward }
 import ./columns { Column, Drives, Mapping, Offset, low_bits, shifted }
 import ./followers { Follower }
+import ./forces { Forces }
 import ./inputs { Input, Inputs, names_are_distinct }
 import ./plan { Key, Plan, ShortBlock, UnknownSignal, most_at_once, wrong_mapper }
 import ./shuffles { lanes, piece }
@@ -66,6 +67,7 @@ pub type Outputs {
   // For each drive, all ones if it's faulty and otherwise zero. It's padded for the last vector.
   faults: List<i8>,
   trips: Trips,
+  forces: Forces,
 }
   claim @plan.is_valid()
     and @plan.direction is :output
@@ -235,6 +237,7 @@ pub fn plan_outputs(groups: [Group], inputs: Inputs) -> Outputs {
     excess,
     faults: List.filled(compiled.drive_count + lanes, i8(0)),
     trips: Trips(groups, inputs),
+    forces: Forces(compiled.mappings),
     plan: compiled,
   }
 }
@@ -325,12 +328,18 @@ pub inline fn Outputs.set_wide(edit self, output: Output, drive: Int, value: i12
   claim @has_drive(output, drive) and @is_set_to(output, drive, value)
   claim @only_changed(old self, output, drive, drive + 1)
 
+  _ = @index_in_group(output, drive)
+  @store_wide(output, drive, value)
+}
+
+// It panics if the drive doesn't have the output.
+inline fn Outputs.index_in_group(self, output: Output, drive: Int) -> Size {
   drives = @drives(output)
   if u64.wrap(drive -% drives.first) >= u64(drives.count) {
     panic("the drive isn't in the signal's group")
   }
 
-  @store_wide(output, drive, value)
+  drive - drives.first
 }
 
 // It's marked simd so that it isn't inlined into every call of `set`.
@@ -403,6 +412,29 @@ pub inline fn Outputs.drives(self, output: Output) -> Drives {
 
   @writers[@index_of(output)].drives
 }
+
+// Sends a drive this value in place of whatever is set, until it's released. A faulty or tripped
+// drive is still sent only safe values, and a value that doesn't fit is treated as it is by `set`.
+pub fn Outputs.force(edit self, output: Output, drive: Int, value: i128) {
+  @forces.put(@index_of(output), @index_in_group(output, drive), value)
+}
+
+// Ends a force, if there is one. The output goes back to the value that was last set.
+pub fn Outputs.release(edit self, output: Output, drive: Int) {
+  @forces.put(@index_of(output), @index_in_group(output, drive), none)
+}
+
+// What a drive's output is forced to, even if that isn't being sent, or none if it isn't forced.
+pub fn Outputs.forced_value(self, output: Output, drive: Int) -> i128? {
+  @forces.rows[@index_of(output)].values[@index_in_group(output, drive)]
+}
+
+pub fn Outputs.is_forced(self, output: Output, drive: Int) -> Bool {
+  @forced_value(output, drive) is not none
+}
+
+// How many forces there are, counting one for each output of each drive.
+pub fn Outputs.force_count(self) -> Size { @forces.count }
 
 // Marks a drive as faulty, or clears the mark. While it's faulty, it's sent only safe values. Its
 // own values are kept, and are sent again once the mark is cleared.
@@ -789,7 +821,7 @@ inline fn Outputs.pack_one(self, column: Column, edit block: [u8]) -> Int {
   var word = [u64(0)]
   misfits = @fill_one(column, edit word)
   if @faults[column.drives.first] != 0 { word[0] = column.safe_word }
-  if @plan.is_protected { @protect(column, 0, edit word) }
+  if @has_overrides() { @override(column, 0, edit word) }
   proof word_gives_window(self, column, 0, word[0])
   column.windows.write_first(column.shift<1>(word)[0], column.field_bits, edit block)
   misfits
@@ -809,11 +841,11 @@ inline fn Outputs.pack_drives<n>(self, column: Column, at: Size, edit block: [u8
   faults = @faults[column.drives.first + at..column.drives.first + at + n]
   replace_faulty<n>(faults, column.safe_word, edit word)
   prove every k in 0..count { @is_marked_or_checked(column, at + k, word[k]) }
-  if @plan.is_protected {
-    var protected = [u64(0); n]  // A copy, so that `word` can stay in registers.
-    for k in 0..n { protected[k] = word[k] }
-    @protect(column, at, edit protected[..count])
-    for k in 0..n { word[k] = protected[k] }
+  if @has_overrides() {
+    var overridden = [u64(0); n]  // A copy, so that `word` can stay in registers.
+    for k in 0..n { overridden[k] = word[k] }
+    @override(column, at, edit overridden[..count])
+    for k in 0..n { word[k] = overridden[k] }
   }
 
   window = column.shift<n>(word)
@@ -839,9 +871,18 @@ inline fn replace_faulty<n>(faults: [i8], safe_word: u64, edit word: [u64; n]) {
   }
 }
 
+// Whether anything but a mark can take the place of a value that fits.
+inline fn Outputs.has_overrides(self) -> Bool { @plan.is_protected or @forces.count > 0 }
+
+// It's marked simd so that it isn't inlined, since that slows a pack that has no need of it.
+simd fn Outputs.override(self, column: Column, at: Size, edit words: [u64]) {
+  @protect(column, at, edit words)
+  if @forces.count > 0 { @apply_forces(column, at, edit words) }
+}
+
 // Gives a safe word to each drive that's tripped. Then it puts in the followed inputs, where a
-// drive is faulty or tripped, or has no value set. It isn't inlined, since that slows other lists.
-simd fn Outputs.protect(self, column: Column, at: Size, edit words: [u64]) {
+// drive is faulty or tripped, or has no value set.
+inline fn Outputs.protect(self, column: Column, at: Size, edit words: [u64]) {
   proved require @has_column(column), at + words.size <= column.drives.count
   proved require every i, word in words { @is_marked_or_checked(column, at + i, word) }
   claim every i, word in words { @is_sent_up_to(column, column.mappings.size, at + i, word) }
@@ -870,6 +911,32 @@ simd fn Outputs.protect(self, column: Column, at: Size, edit words: [u64]) {
 
       proof follows_one_more(self, column, done, at + i, before, words[i])
     }
+  }
+}
+
+// Puts in the forces of each drive that isn't faulty or tripped, with a safe value in place of any
+// that doesn't fit.
+fn Outputs.apply_forces(self, column: Column, at: Size, edit words: [u64]) {
+  for done, mapping in @plan.mappings[column.first_mapping..column.end_mapping] {
+    index = column.first_mapping + done
+    if @forces.rows[index].count == 0 { continue }
+    for i in 0..words.size {
+      if @forced_bits(index, at + i) is some(forced) { mapping.slot.replace(edit words[i], forced) }
+    }
+  }
+}
+
+// The low 64 bits of what a force sends to a signal's drive `at`, or none if it has no say.
+inline fn Outputs.forced_bits(self, index: Size, at: Size) -> u64? {
+  value = try @forces.rows[index].values[at]
+  Mapping { signal, slot, .. } = @plan.mappings[index]
+  drive = slot.drives.first + at
+  if @is_faulty(drive) or @is_tripped(drive) { return none }
+  if signal.fits(value) { return u64.wrap(value) }
+  if @followers[index] is some(follower) {
+    u64.wrap(follower.safe[at])
+  } else {
+    u64.wrap(signal.safe)
   }
 }
 

@@ -1,4 +1,5 @@
-// The owner's worked cases of following and tripping. A pair is a drive's control and target.
+// The owner's worked cases of following, tripping and forcing. A pair is a drive's control and
+// target.
 
 import signalmap { Frame, Group, Mapper, ShortBlock, Signal, TooLarge, TripCause }
 import ./machines { signal }
@@ -187,4 +188,94 @@ test "mistakes in the options are refused" {
     "axes"
   )
   _ = signalmap.compile([axes_with(Signal { ..target(), follows: "error" })])
+}
+
+fn axes_that_never_trip() -> Group {
+  Group { ..axes(), fault_input: none, tolerated_misses: none, trips_on_too_large: false }
+}
+
+fn force(edit mapper: Mapper, name: Str, drive: Int, value: Int) {
+  mapper.outputs.force(mapper.outputs.find("axes", name), drive, value)
+}
+
+fn release(edit mapper: Mapper, name: Str, drive: Int) {
+  mapper.outputs.release(mapper.outputs.find("axes", name), drive)
+}
+
+fn forced(mapper: Mapper, name: Str, drive: Int) -> i128? {
+  output = mapper.outputs.find("axes", name)
+  value = mapper.outputs.forced_value(output, drive)
+  expect mapper.outputs.is_forced(output, drive) == (value is not none)
+  value
+}
+
+fn cycle(edit mapper: Mapper, reported: Int = 0) -> List<(Int, Int)> {
+  unpack(edit mapper)
+  pack(edit mapper, reported)
+}
+
+test "a force changes one output of one drive" {
+  var mapper = running(axes_that_never_trip()), block = [u8(0); 12]
+  expect mapper.outputs.force_count() == 0
+  force(edit mapper, "control", 0, 7)
+  unpack(edit mapper)
+  expect mapper.pack(edit block) == 0
+  expect block == [0x07, 0x00, 0xa4, 0x42, 0x0f, 0x00, 0x0f, 0x00, 0x70, 0xfe, 0xff, 0xff]
+  expect mapper.outputs.force_count() == 1
+  expect forced(mapper, "control", 0) == 7
+  expect forced(mapper, "target", 0) is none and forced(mapper, "control", 1) is none
+}
+
+test "values that are set under a force are kept, and the last is sent after the release" {
+  var mapper = running(axes_that_never_trip())
+  force(edit mapper, "target", 1, -450)
+  mapper.outputs.set_all(mapper.outputs.find("axes", "target"), [1_000_200, -300])
+  expect cycle(edit mapper) == [(15, 1_000_200), (15, -450)]
+
+  set(edit mapper, "target", 1, -200)
+  expect cycle(edit mapper) == [(15, 1_000_200), (15, -450)]
+
+  release(edit mapper, "target", 1)
+  expect cycle(edit mapper) == [(15, 1_000_200), (15, -200)]
+  expect mapper.outputs.force_count() == 0
+}
+
+test "forcing again replaces the value, and releasing what isn't forced does nothing" {
+  var mapper = running(axes_that_never_trip())
+  force(edit mapper, "control", 0, 7)
+  force(edit mapper, "control", 0, 0)
+  force(edit mapper, "control", 1, 15)
+  release(edit mapper, "target", 0)
+  expect mapper.outputs.force_count() == 2
+
+  for drive in 0..2 { set(edit mapper, "control", drive, 31) }
+  expect cycle(edit mapper) == [(0, 1_000_100), (15, -400)]
+
+  for _ in 0..2 { release(edit mapper, "control", 0) }
+  expect cycle(edit mapper) == [(31, 1_000_100), (15, -400)]
+  expect mapper.outputs.force_count() == 1
+}
+
+test "a target that was never set can be forced, and follows again after the release" {
+  var mapper = signalmap.compile([axes_that_never_trip()])
+  force(edit mapper, "target", 1, 25)
+  expect pack(edit mapper) == [(6, 0), (6, 25)]
+  expect cycle(edit mapper) == [(6, 1_000_000), (6, 25)]
+
+  release(edit mapper, "target", 1)
+  unpack(edit mapper, actuals: [1_000_000, -470])
+  expect pack(edit mapper) == [(6, 1_000_000), (6, -470)]
+}
+
+// The owner's cases stop here. The rest are where a force meets the rules in NOTES.md.
+test "a marked drive is sent none of its forces until the mark is cleared" {
+  var mapper = running(each(axes(), axes_that_never_trip()))
+  for drive in 0..2 { force(edit mapper, "control", drive, 7) }
+  mapper.outputs.set_faulty(1, true)
+  force(edit mapper, "target", 1, 25)
+  expect cycle(edit mapper) == [(7, 1_000_100), (6, -500)]
+  expect mapper.outputs.force_count() == 3 and forced(mapper, "target", 1) == 25
+
+  mapper.outputs.set_faulty(1, false)
+  expect cycle(edit mapper) == [(7, 1_000_100), (7, 25)]
 }
