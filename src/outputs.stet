@@ -479,8 +479,9 @@ pub fn Outputs.trip_count(self) -> Size {
   @trips.count()
 }
 
-// Ends a drive's trip, and drops all its values, so each output is sent its safe value until it's
-// set again. It leaves the drive's mark alone, and does nothing if the drive isn't tripped.
+// Ends a drive's trip, and drops all its values and forces, so each output is sent its safe value
+// until it's set or forced again. It leaves the drive's mark alone, and does nothing if the drive
+// isn't tripped.
 pub fn Outputs.reset(edit self, drive: Int) {
   require 0 <= drive < @drive_count()
   claim never allocates
@@ -514,7 +515,9 @@ pub fn Outputs.reset(edit self, drive: Int) {
       }
     }
 
-    @drop_value(Output { key: @plan.key_of(index) }, drive)
+    output = Output { key: @plan.key_of(index) }
+    @drop_value(output, drive)
+    @release(output, drive)
   }
 
   @trips.reset(drive)

@@ -279,3 +279,28 @@ test "a marked drive is sent none of its forces until the mark is cleared" {
   mapper.outputs.set_faulty(1, false)
   expect cycle(edit mapper) == [(7, 1_000_100), (7, 25)]
 }
+
+test "a tripped drive is sent none of its forces, and its reset releases them" {
+  var mapper = running(axes())
+  for drive in 0..2 { force(edit mapper, "control", drive, 7) }
+  unpack(edit mapper, errors: [0, 9])
+  force(edit mapper, "target", 1, 25)
+  expect pack(edit mapper) == [(7, 1_000_100), (6, -500)]
+  expect mapper.outputs.force_count() == 3
+
+  // Drive 0 isn't tripped, so it keeps its force.
+  for drive in 0..2 { mapper.outputs.reset(drive) }
+  expect cycle(edit mapper) == [(7, 1_000_100), (6, -500)]
+  expect mapper.outputs.force_count() == 1
+  expect forced(mapper, "control", 1) is none and forced(mapper, "target", 1) is none
+
+  force(edit mapper, "control", 1, 128)
+  expect cycle(edit mapper) == [(7, 1_000_100), (128, -500)]
+}
+
+test "the pack that finds blocks lost already sends no force" {
+  var mapper = running(axes())
+  force(edit mapper, "target", 1, 25)
+  for _ in 0..2 { expect pack(edit mapper) == [(15, 1_000_100), (15, 25)] }
+  expect pack(edit mapper) == [(6, 1_000_000), (6, -500)]
+}
