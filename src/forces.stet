@@ -1,6 +1,7 @@
 // Keeps the values that outputs are forced to, apart from those that the controller sets.
 
 import ./columns { Mapping }
+import ./wiring { Signal }
 
 // There's room for every force from the start, so that forcing never allocates.
 pub type Forces {
@@ -28,4 +29,12 @@ pub fn Forces.put(edit self, index: Size, at: Size, value: i128?) {
   row.values[at] = value
   row.count += change
   @count += change
+}
+
+// A drive's force, if it has one that doesn't fit the signal's field.
+pub inline fn Row.misfit(self, signal: Signal, at: Size) -> i128? {
+  require at < @values.size, 1 <= signal.width <= 64
+
+  value = try @values[at]
+  if signal.fits(value) { none } else { value }
 }

@@ -716,13 +716,13 @@ simd fn Outputs.trip_too_large(edit self) {
   for index in 0..@writers.size {
     invariant @has_tripped_before(old self, index)
 
-    if @trips.watches_too_large(@plan.mappings[index].group) and not @all_fit_quickly(index) {
+    if @trips.watches_too_large(@plan.mappings[index].group) and @may_have_misfits(index) {
       @trip_misfits(index)
     }
   }
 }
 
-// Trips each drive whose value of one signal is too large.
+// Trips each drive whose value or force of one signal is too large.
 fn Outputs.trip_misfits(edit self, index: Size) {
   proved require index < @writers.size, @plan.is_protected
   spec mapping = old @plan.mappings[index]
@@ -733,7 +733,9 @@ fn Outputs.trip_misfits(edit self, index: Size) {
   for at in 0..drives.count {
     invariant @has_tripped_misfits(old self, mapping, at)
 
-    if not @plan.mappings[index].signal.fits(@value_at(first_value + at)) {
+    signal = @plan.mappings[index].signal
+    if not signal.fits(@value_at(first_value + at))
+        or @forces.rows[index].misfit(signal, at) is not none {
       @trips.note_too_large(drives.first + at)
     }
   }
@@ -748,7 +750,20 @@ simd fn Outputs.write(self, edit block: [u8]) -> Int {
 
   proof plan.mappings_are_listed(@plan)
   proof sends_value_to_send(self)
-  @pack_padded(edit block)
+  misfits = @pack_padded(edit block)
+  if @forces.count == 0 { misfits } else { misfits + @count_forced_misfits() }
+}
+
+fn Outputs.count_forced_misfits(self) -> Int {
+  var misfits = 0
+  for index, row in @forces.rows {
+    if row.count == 0 { continue }
+    for at in 0..row.values.size {
+      misfits += Int(row.misfit(@plan.mappings[index].signal, at) is not none)
+    }
+  }
+
+  misfits
 }
 
 // A block that's too short to shuffle is packed in a longer copy.
@@ -1146,8 +1161,8 @@ pub spec fn Outputs.is_report_of(self, report: TooLarge, output: Output, drive: 
     and report.value == @value(output, drive)
 }
 
-// Lists the outputs whose latest value is too large, in the order of their bits in the block.
-// Unlike the other calls of a cycle, this allocates, unless there are none.
+// Lists the latest values and the forces that are too large, in the order of their bits in the
+// block. Unlike the other calls of a cycle, this allocates, unless there are none.
 pub simd fn Outputs.too_large(self) -> List<TooLarge> {
   claim never panics
   claim result.size == @too_large_count()
@@ -1169,6 +1184,7 @@ pub simd fn Outputs.too_large(self) -> List<TooLarge> {
     }
 
     if not @all_fit_quickly(index) { @add_reports(index, edit found) }
+    if @forces.rows[index].count > 0 { @add_forced_reports(index, edit found) }
   }
 
   spec unsorted = found
@@ -1176,6 +1192,12 @@ pub simd fn Outputs.too_large(self) -> List<TooLarge> {
   reports = found.map(((_, report)) => report)
   prove every (_, report) in unsorted { reports.has(report) }
   reports
+}
+
+inline fn Outputs.may_have_misfits(self, index: Size) -> Bool {
+  proved require index < @writers.size
+
+  not @all_fit_quickly(index) or @forces.rows[index].count > 0
 }
 
 // The quick check, for all of one signal's drives.
@@ -1209,19 +1231,32 @@ fn Outputs.add_reports(self, index: Size, edit found: List<(Int, TooLarge)>) {
   claim @are_added(mapping, mapping.slot.drives.count, old found, found)
 
   proof plan.mappings_are_listed(@plan)
-  Mapping { group, signal, slot, first_value } = @plan.mappings[index]
+  Mapping { signal, slot, first_value, .. } = @plan.mappings[index]
   for at in 0..slot.drives.count {
     value = @value_at(first_value + at)
     if signal.fits(value) { continue }
-    report = TooLarge {
-      group: @plan.group_names[group],
-      name: signal.name,
-      drive: slot.drives.first + at,
-      value,
-    }
-
+    report = @report(index, at, value)
     prove @is_report_of(report, Output { key: @plan.key_of(index) }, report.drive)
     found.push((signal.position, report))
+  }
+}
+
+// The same for its forces.
+fn Outputs.add_forced_reports(self, index: Size, edit found: List<(Int, TooLarge)>) {
+  Mapping { signal, slot, .. } = @plan.mappings[index]
+  for at in 0..slot.drives.count {
+    value = @forces.rows[index].misfit(signal, at) else continue
+    found.push((signal.position, @report(index, at, value)))
+  }
+}
+
+fn Outputs.report(self, index: Size, at: Size, value: i128) -> TooLarge {
+  Mapping { group, signal, slot, .. } = @plan.mappings[index]
+  TooLarge {
+    group: @plan.group_names[group],
+    name: signal.name,
+    drive: slot.drives.first + at,
+    value,
   }
 }
 

@@ -1,6 +1,6 @@
 // Forces outputs of lists that have no options. two_axes.tests has those that follow and trip.
 
-import signalmap { Frame, Group, Mapper }
+import signalmap { Frame, Group, Mapper, TooLarge }
 import sim
 import tasks
 import ./machines { signal }
@@ -38,6 +38,23 @@ test "an unsigned 64-bit output can be forced over its whole range" {
   expect mapper.outputs.forced_value(time, 0) == 18_446_744_073_709_551_615
   mapper.outputs.release(time, 0)
   expect pack(edit mapper) == [1, 0, 0, 0, 0, 0, 0, 0]
+}
+
+test "a force that's too large is never cut short, and is reported until it's replaced" {
+  var mapper = signalmap.compile([valves()])
+  step = mapper.outputs.find("valves", "step")
+  value = each(i128(8), 8 + 5, -1, (i128(1) << 64) + 5, i128.min_value(), i128.max_value())
+  mapper.outputs.set(step, 1, 3)
+  mapper.outputs.force(step, 1, value)
+  for _ in 0..2 {
+    expect pack(edit mapper, reported: 1) == [0x42, 0x88]
+    expect mapper.outputs.too_large()
+      == [TooLarge { group: "valves", name: "step", drive: 1, value }]
+  }
+
+  expect mapper.outputs.forced_value(step, 1) == value
+  mapper.outputs.force(step, 1, 5)
+  expect pack(edit mapper) == [0xc2, 0x8a]
 }
 
 fn expect_misuse(found_in: [Group], used_with: [Group], drive: Int) {

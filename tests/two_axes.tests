@@ -304,3 +304,52 @@ test "the pack that finds blocks lost already sends no force" {
   for _ in 0..2 { expect pack(edit mapper) == [(15, 1_000_100), (15, 25)] }
   expect pack(edit mapper) == [(6, 1_000_000), (6, -500)]
 }
+
+fn target_report(drive: Int, value: Int) -> TooLarge {
+  TooLarge { group: "axes", name: "target", drive, value }
+}
+
+test "a forced target that's too large is reported, and its axis stays where it stands" {
+  var mapper = running(axes_that_never_trip())
+  force(edit mapper, "target", 0, 3_000_000_000)
+  expect cycle(edit mapper, reported: 1) == [(15, 1_000_000), (15, -400)]
+  expect mapper.outputs.too_large() == [target_report(0, 3_000_000_000)]
+
+  release(edit mapper, "target", 0)
+  expect cycle(edit mapper) == [(15, 1_000_100), (15, -400)]
+}
+
+test "a force that's too large trips its drive where the group asks, even if it's marked" {
+  var mapper = running(axes())
+  mapper.outputs.set_faulty(0, each(false, true))
+  force(edit mapper, "target", 0, 3_000_000_000)
+  expect cycle(edit mapper, reported: 1) == [(6, 1_000_000), (15, -400)]
+  expect trips(mapper) == (1, :too_large, none)
+
+  mapper.outputs.reset(0)
+  expect cycle(edit mapper) == [(6, 1_000_000), (15, -400)]
+  expect trips(mapper) == (0, none, none)
+}
+
+test "a force doesn't hide a value of the controller's that's too large" {
+  does_trip = each(false, true)
+  var mapper = running(Group { ..axes(), trips_on_too_large: does_trip })
+  force(edit mapper, "target", 0, 25)
+  set(edit mapper, "target", 0, 3_000_000_000)
+  sent = if does_trip { (6, 1_000_000) } else { (15, 25) }
+  expect cycle(edit mapper, reported: 1) == [sent, (15, -400)]
+  expect mapper.outputs.too_large() == [target_report(0, 3_000_000_000)]
+  expect forced(mapper, "target", 0) == 25
+}
+
+test "a value and a force that are both too large are each reported, the value first" {
+  var mapper = running(axes_that_never_trip())
+  force(edit mapper, "target", 0, 3_000_000_000)
+  for drive in 0..2 { set(edit mapper, "target", drive, 4_000_000_000) }
+  expect cycle(edit mapper, reported: 3) == [(15, 1_000_000), (15, -500)]
+  expect mapper.outputs.too_large() == [
+    target_report(0, 4_000_000_000),
+    target_report(0, 3_000_000_000),
+    target_report(1, 4_000_000_000),
+  ]
+}
