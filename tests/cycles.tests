@@ -1,4 +1,4 @@
-// Makes random calls on a mapper with options on, beside a plain model of following and tripping.
+// Makes random calls on a mapper, beside a plain model of following, tripping and forcing.
 
 import random
 import signalmap { Group, Mapper, ShortBlock, TooLarge, TripCause }
@@ -13,6 +13,7 @@ data Model {
   inputs: Map<(Int, Text), Wire>,
   outputs: List<Wire>,
   values: List<i128?>,  // What was set for each of the outputs.
+  forces: List<i128?>,
   last_block: List<u8>? = none,
   was_unpacked: Bool = false,
   misses: Int = 0,
@@ -24,6 +25,7 @@ fn Model.new(groups: [Group]) -> Model {
     drives: groups.flat_map(group => List.filled(group.drives, Drive { group })),
     inputs: Map.of(wires(groups, :input), wire => ((wire.drive, wire.signal.name), wire)),
     values: List<i128?>.filled(outputs.size, none),
+    forces: List<i128?>.filled(outputs.size, none),
     outputs,
   }
 }
@@ -60,8 +62,10 @@ fn Model.pack(edit self, edit block: [u8]) -> List<TooLarge> {
 
   var reports = List<TooLarge>()
   for i, Wire { group, signal, drive, .. } in @outputs {
-    if @values[i] is some(value) and not fits(signal, value) {
-      reports.push(TooLarge { group, name: signal.name, drive, value })
+    for given in [@values[i], @forces[i]] {
+      if given is some(value) and not fits(signal, value) {
+        reports.push(TooLarge { group, name: signal.name, drive, value })
+      }
     }
   }
 
@@ -71,7 +75,7 @@ fn Model.pack(edit self, edit block: [u8]) -> List<TooLarge> {
 
   for i, wire in @outputs {
     is_running = not @drives[wire.drive].is_marked and @drives[wire.drive].cause is none
-    if is_running and @values[i] is some(value) and fits(wire.signal, value) {
+    if is_running and (@forces[i] else @values[i]) is some(value) and fits(wire.signal, value) {
       wire.write(edit block, value)
     } else {
       wire.write(edit block, @last_input(wire.drive, wire.signal.follows) else wire.signal.safe)
@@ -84,7 +88,9 @@ fn Model.pack(edit self, edit block: [u8]) -> List<TooLarge> {
 fn Model.reset(edit self, drive: Int) {
   if @drives[drive].cause.take() is none { return }
   for i, wire in @outputs {
-    if wire.drive == drive { @values[i] = none }
+    if wire.drive != drive { continue }
+    @values[i] = none
+    @forces[i] = none
   }
 }
 
@@ -115,14 +121,23 @@ fn pack_both(edit mapper: Mapper, edit model: Model, edit rng: random.Rng) {
   expect mapper.pack(edit block) == reports.size
   expect block == expected
   expect mapper.outputs.too_large() == reports
+  for i, wire in model.outputs {
+    output = mapper.outputs.find(wire.group, wire.signal.name)
+    expect mapper.outputs.forced_value(output, wire.drive) == model.forces[i]
+  }
+}
+
+// One time in `odds`, the value doesn't fit.
+fn any_command(edit rng: random.Rng, wire: Wire, odds: Int) -> i128 {
+  misfit = [lowest(wire.signal) - 1, highest(wire.signal) + 1, i128(1) << 64][rng.below(3)]
+  if rng.below(odds) == 0 { misfit } else { any_value(edit rng, wire.signal) }
 }
 
 fn set_some(edit mapper: Mapper, edit model: Model, edit rng: random.Rng) {
   odds = [10, 10_000][rng.below(2)]
   for i, wire in model.outputs {
     if rng.below(4) == 0 { continue }
-    misfit = [lowest(wire.signal) - 1, highest(wire.signal) + 1, i128(1) << 64][rng.below(3)]
-    value = if rng.below(odds) == 0 { misfit } else { any_value(edit rng, wire.signal) }
+    value = any_command(edit rng, wire, odds)
     model.values[i] = value
     output = mapper.outputs.find(wire.group, wire.signal.name)
     if Int.of(value) is some(narrow) {
@@ -146,6 +161,23 @@ fn set_a_group(edit mapper: Mapper, edit model: Model, edit rng: random.Rng) {
   mapper.outputs.set_all(mapper.outputs.find(group, signal.name), values)
 }
 
+// Forces none, a few or many of the outputs, and releases some or all of the rest.
+fn force_some(edit mapper: Mapper, edit model: Model, edit rng: random.Rng) {
+  (percent, releases_all) = ([0, 3, 50][rng.below(3)], rng.below(2) == 0)
+  odds = [10, 10_000][rng.below(2)]
+  for i, wire in model.outputs {
+    output = mapper.outputs.find(wire.group, wire.signal.name)
+    if rng.below(100) < percent {
+      value = any_command(edit rng, wire, odds)
+      model.forces[i] = value
+      mapper.outputs.force(output, wire.drive, value)
+    } else if releases_all or rng.below(2) == 0 {
+      model.forces[i] = none
+      mapper.outputs.release(output, wire.drive)
+    }
+  }
+}
+
 fn try_short_blocks(edit mapper: Mapper, edit rng: random.Rng) {
   if Size.of(mapper.inputs.block_size() - 1) is some(size) {
     expect mapper.unpack(any_bytes(edit rng, size)) fails ShortBlock { .. }
@@ -160,7 +192,7 @@ fn try_short_blocks(edit mapper: Mapper, edit rng: random.Rng) {
 fn expect_plain_cycles(groups: [Group], calls: Int, edit rng: random.Rng) {
   var mapper = signalmap.compile(groups), model = Model(groups)
   for _ in 0..calls {
-    match rng.below(12) {
+    match rng.below(14) {
       0..=1 => unpack_both(edit mapper, edit model, edit rng)
       2..=5 => pack_both(edit mapper, edit model, edit rng)
       6..=7 => set_some(edit mapper, edit model, edit rng)
@@ -170,6 +202,7 @@ fn expect_plain_cycles(groups: [Group], calls: Int, edit rng: random.Rng) {
         model.drives[drive].is_marked = rng.below(5) == 0
         mapper.outputs.set_faulty(drive, model.drives[drive].is_marked)
       }
+      11..=12 => force_some(edit mapper, edit model, edit rng)
       else => for drive in 0..model.drives.size {
         if rng.below(4) == 0 { continue }
         mapper.outputs.reset(drive)
@@ -179,6 +212,7 @@ fn expect_plain_cycles(groups: [Group], calls: Int, edit rng: random.Rng) {
 
     for i, drive in model.drives { expect mapper.outputs.trip_cause(i) == drive.cause }
     expect mapper.outputs.trip_count() == model.drives.count(drive => drive.cause is not none)
+    expect mapper.outputs.force_count() == model.forces.count(force => force is not none)
   }
 }
 
@@ -198,10 +232,15 @@ test "any calls in any order do what the plain model does" (seed: u32) {
     if rng.below(4) > 0 { add_options(edit group, edit rng) }
   }
 
-  expect_plain_cycles(groups, calls: 30, edit rng)
+  expect_plain_cycles(groups, calls: 35, edit rng)
 }
 
 test "a production line with every option on does what the plain model does" {
   var rng = random.new(1)
-  expect_plain_cycles(line_wiring.protected_groups(), calls: 300, edit rng)
+  expect_plain_cycles(line_wiring.protected_groups(), calls: 350, edit rng)
+}
+
+test "a production line with no options does what the plain model does" {
+  var rng = random.new(1)
+  expect_plain_cycles(line_wiring.groups(), calls: 100, edit rng)
 }
