@@ -1,5 +1,5 @@
 // Echoes the inputs of very large machines to their outputs, and checks every bit that's sent.
-// Does it again with following and tripping on.
+// Does it again with following and tripping on, and then trips and forces every drive.
 
 import random
 import signalmap { Frame, Group, Signal }
@@ -103,9 +103,51 @@ fn trip_all(group_count: Int, drives: Int) {
   }
 }
 
-fn expect_sent(edit mapper: signalmap.Mapper, expected: [u8]) {
+// Forces every output, then overfills every force, and then releases them all.
+fn force_all(group_count: Int, drives: Int, signal_count: Int) {
+  signals = List.filled_by(signal_count, i => Signal {
+    name: "{i}",
+    position: 8 * i,
+    width: 8,
+    sign: :unsigned,
+    safe: 9,
+  })
+
+  frame = Frame { bits: 8 * signal_count, signals }
+  var mapper = signalmap.compile(List.filled_by(group_count, i => Group {
+    name: "{i}",
+    drives,
+    outputs: frame,
+  }))
+
+  // The output and the drive that each byte of the block belongs to.
+  fields = List.filled_by(mapper.outputs.block_size(), at => {
+    drive = at / signal_count
+    (mapper.outputs.find("{drive / drives}", "{at % signal_count}"), drive)
+  })
+
+  for at, (output, drive) in fields {
+    mapper.outputs.force(output, drive, at % 251)
+    mapper.outputs.set(output, drive, 255)
+  }
+
+  expect_sent(edit mapper, List.filled_by(fields.size, at => u8(at % 251)))
+
+  for (output, drive) in fields { mapper.outputs.force(output, drive, 256) }
+  if mapper.outputs.force_count() != fields.size or mapper.outputs.too_large().size != fields.size {
+    panic("the forces were miscounted")
+  }
+
+  expect_sent(edit mapper, List.filled(fields.size, u8(9)), reported: fields.size)
+
+  for (output, drive) in fields { mapper.outputs.release(output, drive) }
+  if mapper.outputs.force_count() != 0 { panic("a force outlasted its release") }
+  expect_sent(edit mapper, List.filled(fields.size, u8(255)))
+}
+
+fn expect_sent(edit mapper: signalmap.Mapper, expected: [u8], reported: Int = 0) {
   var sent = List.filled(expected.size, u8(0))
-  if mapper.pack(edit sent) != 0 or sent != expected { panic("a block was sent wrongly") }
+  if mapper.pack(edit sent) != reported or sent != expected { panic("a block was sent wrongly") }
 }
 
 fn main() {
@@ -126,4 +168,9 @@ fn main() {
   trip_all(group_count: 1, drives: 1_000_003)
   trip_all(group_count: 100_000, drives: 1)
   for drives in 1..=70 { trip_all(group_count: 3, drives) }
+
+  force_all(group_count: 1, drives: 1_000_003, signal_count: 1)
+  force_all(group_count: 100_000, drives: 1, signal_count: 1)
+  force_all(group_count: 1, drives: 3, signal_count: 100_000)
+  for drives in 1..=70 { force_all(group_count: 3, drives, signal_count: 11) }
 }
