@@ -1,7 +1,8 @@
 // Keeps the values that outputs are forced to, apart from those that the controller sets.
 
 import ./columns { Mapping }
-import ./wiring { Signal }
+import ./windows { Windows }
+import ./wiring { Group, Signal }
 
 // There's room for every force from the start, so that forcing never allocates.
 pub type Forces {
@@ -9,15 +10,35 @@ pub type Forces {
   pub readonly count: Size = 0,
 }
 
-// One signal's forces, with an item for each of its group's drives.
-pub type Row { pub readonly values: List<i128?>, pub readonly count: Size = 0 }
+// One signal's forces.
+pub type Row {
+  pub readonly fields: Windows,      // Where each drive's field starts in the block.
+  pub readonly values: List<i128?>,  // One for each of the group's drives.
+  pub readonly count: Size = 0,
+}
 
-pub fn Forces.new(mappings: [Mapping]) -> Forces {
-  Forces {
-    rows: mappings.map(mapping => Row {
-      values: List<i128?>.filled(mapping.slot.drives.count, none),
-    }),
+pub fn Forces.new(groups: [Group], mappings: [Mapping]) -> Forces {
+  starts = first_bits(groups)
+  rows = mappings.map(mapping => Row {
+    fields: Windows {
+      first_bit: starts[mapping.group] + mapping.signal.position,
+      stride: groups[mapping.group].outputs.bits,
+    },
+    values: List<i128?>.filled(mapping.slot.drives.count, none),
+  })
+
+  Forces { rows }
+}
+
+// The bit of the block at which each group's frames start.
+fn first_bits(groups: [Group]) -> List<Int> {
+  var starts = List<Int>(), bit = 0
+  for group in groups {
+    starts.push(bit)
+    bit += group.drives * group.outputs.bits
   }
+
+  starts
 }
 
 // Forces a signal's drive `at`, counting from its group's first, or releases it if given none.

@@ -10,6 +10,7 @@ import ./inputs { Input, Inputs, names_are_distinct }
 import ./plan { Key, Plan, ShortBlock, UnknownSignal, most_at_once, wrong_mapper }
 import ./shuffles { lanes, piece }
 import ./trips { TripCause, Trips, first_cause }
+import ./windows { write_window }
 import ./wiring { Group, Signal, can_hold, has_value, max_size }
 
 // One output signal of a group of drives. Using it with a different wiring list panics.
@@ -237,7 +238,7 @@ pub fn plan_outputs(groups: [Group], inputs: Inputs) -> Outputs {
     excess,
     faults: List.filled(compiled.drive_count + lanes, i8(0)),
     trips: Trips(groups, inputs),
-    forces: Forces(compiled.mappings),
+    forces: Forces(groups, compiled.mappings),
     plan: compiled,
   }
 }
@@ -743,7 +744,8 @@ fn Outputs.trip_misfits(edit self, index: Size) {
 
 internal fn Outputs.fingerprint(self) -> u64 { @plan.fingerprint }
 
-simd fn Outputs.write(self, edit block: [u8]) -> Int {
+// Forces have a pass of their own, since even a test for them in the vector loop slows every pack.
+inline fn Outputs.write(self, edit block: [u8]) -> Int {
   require block.size >= @plan.block_size()
   claim @are_in(block) and result == @too_large_count()
   claim wiring.keeps_unmapped_bits(@groups(), old block, block)
@@ -751,23 +753,54 @@ simd fn Outputs.write(self, edit block: [u8]) -> Int {
   proof plan.mappings_are_listed(@plan)
   proof sends_value_to_send(self)
   misfits = @pack_padded(edit block)
-  if @forces.count == 0 { misfits } else { misfits + @count_forced_misfits() }
+  if @forces.count == 0 { misfits } else { misfits + @write_forces(edit block) }
 }
 
-fn Outputs.count_forced_misfits(self) -> Int {
+// Writes the forces over a packed block, and returns how many don't fit.
+fn Outputs.write_forces(self, edit block: [u8]) -> Int {
   var misfits = 0
   for index, row in @forces.rows {
-    if row.count == 0 { continue }
-    for at in 0..row.values.size {
-      misfits += Int(row.misfit(@plan.mappings[index].signal, at) is not none)
-    }
+    if row.count > 0 { misfits += @write_row(index, edit block) }
   }
 
   misfits
 }
 
+// The same for one signal. A drive that's faulty or tripped keeps the safe value that it has.
+fn Outputs.write_row(self, index: Size, edit block: [u8]) -> Int {
+  row = @forces.rows[index]
+  Mapping { signal, slot, .. } = @plan.mappings[index]
+  var misfits = 0
+  for at, force in row.values {
+    value = force else continue
+    does_fit = signal.fits(value)
+    misfits += Int(not does_fit)
+    if @is_faulty(slot.drives.first + at) or @is_tripped(slot.drives.first + at) { continue }
+    @write_field(
+      index,
+      at,
+      if does_fit { u64.wrap(value) } else { @safe_bits(index, at) },
+      edit block,
+    )
+  }
+
+  misfits
+}
+
+// These two take a drive's index in its group, and deal in a value's low 64 bits.
+fn Outputs.write_field(self, index: Size, at: Size, low: u64, edit block: [u8]) {
+  fields = @forces.rows[index].fields
+  mask = low_bits(@plan.mappings[index].signal.width)
+  write_window(edit block, fields.first_bit + at * fields.stride, low & mask, mask)
+}
+
+fn Outputs.safe_bits(self, index: Size, at: Size) -> u64 {
+  follower = @followers[index] else return u64.wrap(@plan.mappings[index].signal.safe)
+  u64.wrap(follower.safe[at])
+}
+
 // A block that's too short to shuffle is packed in a longer copy.
-inline fn Outputs.pack_padded(self, edit block: [u8]) -> Int {
+simd fn Outputs.pack_padded(self, edit block: [u8]) -> Int {
   proved require block.size >= @plan.block_size()
   claim @is_packed(old block, block) and result == @too_large_count()
 
@@ -839,7 +872,7 @@ inline fn Outputs.pack_one(self, column: Column, edit block: [u8]) -> Int {
   var word = [u64(0)]
   misfits = @fill_one(column, edit word)
   if @faults[column.drives.first] != 0 { word[0] = column.safe_word }
-  if @has_overrides() { @override(column, 0, edit word) }
+  if @plan.is_protected { @protect(column, 0, edit word) }
   proof word_gives_window(self, column, 0, word[0])
   column.windows.write_first(column.shift<1>(word)[0], column.field_bits, edit block)
   misfits
@@ -859,11 +892,11 @@ inline fn Outputs.pack_drives<n>(self, column: Column, at: Size, edit block: [u8
   faults = @faults[column.drives.first + at..column.drives.first + at + n]
   replace_faulty<n>(faults, column.safe_word, edit word)
   prove every k in 0..count { @is_marked_or_checked(column, at + k, word[k]) }
-  if @has_overrides() {
-    var overridden = [u64(0); n]  // A copy, so that `word` can stay in registers.
-    for k in 0..n { overridden[k] = word[k] }
-    @override(column, at, edit overridden[..count])
-    for k in 0..n { word[k] = overridden[k] }
+  if @plan.is_protected {
+    var protected = [u64(0); n]  // A copy, so that `word` can stay in registers.
+    for k in 0..n { protected[k] = word[k] }
+    @protect(column, at, edit protected[..count])
+    for k in 0..n { word[k] = protected[k] }
   }
 
   window = column.shift<n>(word)
@@ -889,18 +922,9 @@ inline fn replace_faulty<n>(faults: [i8], safe_word: u64, edit word: [u64; n]) {
   }
 }
 
-// Whether anything but a mark can take the place of a value that fits.
-inline fn Outputs.has_overrides(self) -> Bool { @plan.is_protected or @forces.count > 0 }
-
-// It's marked simd so that it isn't inlined, since that slows a pack that has no need of it.
-simd fn Outputs.override(self, column: Column, at: Size, edit words: [u64]) {
-  @protect(column, at, edit words)
-  if @forces.count > 0 { @apply_forces(column, at, edit words) }
-}
-
 // Gives a safe word to each drive that's tripped. Then it puts in the followed inputs, where a
-// drive is faulty or tripped, or has no value set.
-inline fn Outputs.protect(self, column: Column, at: Size, edit words: [u64]) {
+// drive is faulty or tripped, or has no value set. It isn't inlined, since that slows other lists.
+simd fn Outputs.protect(self, column: Column, at: Size, edit words: [u64]) {
   proved require @has_column(column), at + words.size <= column.drives.count
   proved require every i, word in words { @is_marked_or_checked(column, at + i, word) }
   claim every i, word in words { @is_sent_up_to(column, column.mappings.size, at + i, word) }
@@ -929,32 +953,6 @@ inline fn Outputs.protect(self, column: Column, at: Size, edit words: [u64]) {
 
       proof follows_one_more(self, column, done, at + i, before, words[i])
     }
-  }
-}
-
-// Puts in the forces of each drive that isn't faulty or tripped, with a safe value in place of any
-// that doesn't fit.
-fn Outputs.apply_forces(self, column: Column, at: Size, edit words: [u64]) {
-  for done, mapping in @plan.mappings[column.first_mapping..column.end_mapping] {
-    index = column.first_mapping + done
-    if @forces.rows[index].count == 0 { continue }
-    for i in 0..words.size {
-      if @forced_bits(index, at + i) is some(forced) { mapping.slot.replace(edit words[i], forced) }
-    }
-  }
-}
-
-// The low 64 bits of what a force sends to a signal's drive `at`, or none if it has no say.
-inline fn Outputs.forced_bits(self, index: Size, at: Size) -> u64? {
-  value = try @forces.rows[index].values[at]
-  Mapping { signal, slot, .. } = @plan.mappings[index]
-  drive = slot.drives.first + at
-  if @is_faulty(drive) or @is_tripped(drive) { return none }
-  if signal.fits(value) { return u64.wrap(value) }
-  if @followers[index] is some(follower) {
-    u64.wrap(follower.safe[at])
-  } else {
-    u64.wrap(signal.safe)
   }
 }
 

@@ -168,6 +168,18 @@ pub simd fn Windows.scatter(self, words: [u64], mask: u64, edit block: [u8]) {
   }
 }
 
+// The same as `scatter`, for one window that starts anywhere in a block of any size.
+pub fn write_window(edit block: [u8], bit: Size, word: u64, mask: u64) {
+  require bit < 8 * block.size
+
+  if (bit >> 3) + 9 <= block.size {
+    write_eight_bytes(edit block, bit >> 3, bit & 7, word, mask)
+    write_ninth_byte(edit block, bit >> 3, bit & 7, word, mask)
+  } else {
+    write_last_bytes(edit block, bit, word, mask)
+  }
+}
+
 // Whether `after` is `before`, with the masked bits of the window at `start` taken from the word.
 pub spec fn is_written(before: [u8], after: [u8], start: Int, mask: u64, word: u64) -> Bool {
   is_written_between(before, after, start, mask, word, 0, 8 * after.size)
