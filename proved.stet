@@ -3,6 +3,7 @@
 
 import ./signalmap { Input, Inputs, Mapper, Output, Outputs, Signal }
 import ./src/bits { bit_at }
+import ./src/forces { is_misfit }
 import ./src/wiring { can_hold, first_drive, has_value, start_of }
 
 // No form of `get` panics for a signal that was found, and a drive that has it.
@@ -98,8 +99,8 @@ pub fn mark_and_carry_on(edit outputs: Outputs, faulty: Int, steps: [Step], edit
   _ = outputs.pack(edit block)
 }
 
-// A command to a healthy drive either arrives whole, or is replaced by the safe value and counted.
-// It's never cut short, and never dropped in silence.
+// Unless the output is forced, a command to a healthy drive either arrives whole, or is replaced by
+// the safe value and counted. It's never cut short, and never dropped in silence.
 pub fn send(
   edit outputs: Outputs,
   output: Output,
@@ -110,6 +111,7 @@ pub fn send(
   proved require outputs.has_drive(output, drive),
     0 <= drive < outputs.drive_count(),
     not outputs.is_faulty(drive),
+    outputs.force_on(output, drive) is none,
     not outputs.needs_mapper()
   spec signal = (old outputs).signal(output)
   spec start = start_of((old outputs).groups(), :output, (old outputs).group(output), signal, drive)
@@ -202,8 +204,9 @@ fn make_call(edit mapper: Mapper, call: Call) {
   claim every output: Output, drive: Int {
     if before.has_drive(output, drive)
         and before.is_blank(output, drive)
+        and before.force_on(output, drive) is none
         and not call.sets(output, drive) {
-      mapper.outputs.is_blank(output, drive)
+      mapper.outputs.is_blank(output, drive) and mapper.outputs.force_on(output, drive) is none
     }
   }
 
@@ -266,6 +269,7 @@ pub fn reset_and_carry_on(
   mapper.outputs.reset(drive)
   for call in calls {
     invariant mapper.outputs.has_drive(output, drive) and mapper.outputs.is_blank(output, drive)
+    invariant mapper.outputs.force_on(output, drive) is none
 
     make_call(edit mapper, call)
   }
@@ -274,7 +278,7 @@ pub fn reset_and_carry_on(
 }
 
 // An axis is never told to jump. It's sent either the target that it was given, whole, or the
-// position that it has just reported.
+// position that it has just reported. If the target is forced, the force is what it was given.
 pub fn steer(
   edit mapper: Mapper,
   received: [u8],
@@ -289,9 +293,10 @@ pub fn steer(
     mapper.inputs.has(actual)
   proved require actual.group() == mapper.outputs.group(target),
     mapper.outputs.signal(target).follows == actual.signal().name
+  spec given = (old mapper.outputs).force_on(target, drive) else value
   claim if succeeds {
     mapper.inputs.are_from(received)
-      and (is_sent(mapper.outputs, target, drive, value, block)
+      and (is_sent(mapper.outputs, target, drive, given, block)
         or is_sent(mapper.outputs, target, drive, mapper.inputs.value(actual, drive), block))
   }
 
@@ -305,7 +310,7 @@ pub fn steer(
 }
 
 // A healthy drive isn't stopped, whatever happens to the others. It's healthy if its block arrives
-// with no fault of its own, and its own values fit.
+// with no fault of its own, and its own values and forces fit.
 pub fn keep_running(
   edit mapper: Mapper,
   received: [u8],
@@ -319,21 +324,31 @@ pub fn keep_running(
     0 <= drive < mapper.outputs.drive_count()
   proved require not mapper.outputs.is_faulty(drive),
     not mapper.outputs.is_tripped(drive),
-    not mapper.outputs.is_unset(output, drive)
+    not mapper.outputs.is_unset(output, drive) or mapper.outputs.force_on(output, drive) is not none
   proved require every other: Output {
     if mapper.outputs.has_drive(other, drive) {
       can_hold(mapper.outputs.signal(other), mapper.outputs.value(other, drive))
+        and not is_misfit(mapper.outputs.signal(other), mapper.outputs.force_on(other, drive))
     }
   }
 
+  spec given = if before.force_on(output, drive) is some(forced) {
+    Int(forced)
+  } else {
+    before.value(output, drive)
+  }
+
   claim if succeeds and not has_fault(mapper.inputs, before.group(output), drive) {
-    not mapper.outputs.is_tripped(drive)
-      and is_sent(mapper.outputs, output, drive, before.value(output, drive), block)
+    not mapper.outputs.is_tripped(drive) and is_sent(mapper.outputs, output, drive, given, block)
   }
 
   mapper.unpack(received)
   prove has_fault(mapper.inputs, before.group(output), drive)
     or not mapper.outputs.is_tripped(drive)
+  prove every other: Output {
+    mapper.outputs.force_on(other, drive) == before.force_on(other, drive)
+  }
+
   prove not mapper.outputs.trips_as_too_large(drive)
   _ = mapper.pack(edit block)
 }

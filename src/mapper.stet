@@ -20,7 +20,7 @@ pub fn Mapper.unpack(edit self, block: [u8]) fails ShortBlock {
   claim fails == (block.size < old @inputs.block_size())
   claim if fails { identical(self, old self) } else { @inputs.are_from(block) }
   claim @outputs.has_same_values(old @outputs) and @outputs.has_same_marks(old @outputs)
-  claim @outputs.keeps_trips(old @outputs)
+  claim @outputs.keeps_trips(old @outputs) and @outputs.has_same_forces(old @outputs)
   claim if not @outputs.needs_mapper() { identical(@outputs, old @outputs) }
   claim if (old self).is_whole() { @is_whole() }
   claim if succeeds and (old self).is_whole() { @outputs.follows(@inputs) }

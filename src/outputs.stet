@@ -1,6 +1,6 @@
 // Packs the controller's aligned values into the block that's sent to the drives.
 
-part proofs/outputs, proofs/words, proofs/blocks, proofs/following
+part proofs/outputs, proofs/words, proofs/blocks, proofs/following, proofs/forcing
 
 import ./bits { bit_at, has_reached, has_window, is_same_outside, moves_toward }
 import ./columns { Column, Drives, Mapping, Offset, low_bits, shifted }
@@ -78,6 +78,7 @@ pub type Outputs {
   claim are_followers_of(@followers, @writers, @plan.mappings)
   claim @trips.groups == @plan.groups and @trips.causes().size == @plan.drive_count
   claim @plan.is_protected or @trips.count() == 0
+  claim @forces.are_for(@plan)
   claim every method { identical(@plan, old @plan) }
 
 // The wiring list that was compiled.
@@ -134,6 +135,12 @@ pub spec fn Outputs.is_set_to(self, output: Output, drive: Int, value: Int) -> B
   @has(output) and @value(output, drive) == value and not @is_unset(output, drive)
 }
 
+// What a drive's output is forced to, whether or not that fits.
+pub spec fn Outputs.force_on(self, output: Output, drive: Int) -> i128? {
+  if not @has(output) { return none }
+  @force_at(@plan.index_of(output.key), drive - @mapping(output).slot.drives.first)
+}
+
 // The listed safe value, or for an output that follows an input, the one from the last block.
 pub spec fn Outputs.safe_value(self, output: Output, drive: Int) -> Int {
   require @has(output)
@@ -157,6 +164,7 @@ pub spec fn Outputs.reads(self, inputs: Inputs) -> Bool {
 spec fn Outputs.only_changed(self, before: Outputs, output: Output, from: Int, to: Int) -> Bool {
   @has_same_marks(before)
     and identical(@trips, before.trips)
+    and @has_same_forces(before)
     and @has_same_safe_values(before)
     and every other: Output, drive: Int {
       if @has_drive(other, drive) and not (other == output and from <= drive < to) {
@@ -182,6 +190,17 @@ pub spec fn Outputs.has_same_plan(self, before: Outputs) -> Bool { identical(@pl
 
 pub spec fn Outputs.has_same_marks(self, before: Outputs) -> Bool { @faults == before.faults }
 
+pub spec fn Outputs.has_same_forces(self, before: Outputs) -> Bool {
+  identical(@forces, before.forces)
+}
+
+// Whether all is as it was, apart from the force on one output of one drive.
+spec fn Outputs.only_force_changed(self, before: Outputs, output: Output, drive: Int) -> Bool {
+  @only_forces_differ(before) and every other: Output, at: Int {
+    (other == output and at == drive) or @force_on(other, at) == before.force_on(other, at)
+  }
+}
+
 // Whether each drive that was tripped still is, for the same cause.
 pub spec fn Outputs.keeps_trips(self, before: Outputs) -> Bool {
   trips.keeps_trips(before.trips.causes(), @trips.causes())
@@ -192,7 +211,8 @@ pub spec fn Outputs.has_same_safe_values(self, before: Outputs) -> Bool {
     and every m, follower in @followers { follow_alike(follower, before.followers[m]) }
 }
 
-// Whether an output has no value of the controller's, so that it's sent its safe value.
+// Whether an output has no value of the controller's, so that it's sent its safe value unless
+// it's forced.
 pub spec fn Outputs.is_blank(self, output: Output, drive: Int) -> Bool {
   require @has(output)
 
@@ -200,13 +220,16 @@ pub spec fn Outputs.is_blank(self, output: Output, drive: Int) -> Bool {
     and (@signal(output).follows is none or @is_unset(output, drive))
 }
 
-// Whether every value is its signal's listed safe value, and no drive is faulty or tripped.
+// Whether every value is its signal's listed safe value, and nothing is faulty, tripped or forced.
 pub spec fn Outputs.is_fresh(self) -> Bool {
   (every drive in 0..@drive_count() { not @is_faulty(drive) })
     and @trips.is_fresh()
+    and @forces.count == 0
     and every output: Output, drive: Int {
       if @has_drive(output, drive) {
-        @is_blank(output, drive) and @safe_value(output, drive) == @signal(output).safe
+        @is_blank(output, drive)
+          and @force_on(output, drive) is none
+          and @safe_value(output, drive) == @signal(output).safe
       }
     }
 }
@@ -238,7 +261,7 @@ pub fn plan_outputs(groups: [Group], inputs: Inputs) -> Outputs {
     excess,
     faults: List.filled(compiled.drive_count + lanes, i8(0)),
     trips: Trips(groups, inputs),
-    forces: Forces(groups, compiled.mappings),
+    forces: Forces(groups, compiled),
     plan: compiled,
   }
 }
@@ -335,6 +358,8 @@ pub inline fn Outputs.set_wide(edit self, output: Output, drive: Int, value: i12
 
 // It panics if the drive doesn't have the output.
 inline fn Outputs.index_in_group(self, output: Output, drive: Int) -> Size {
+  claim @has_drive(output, drive) and result == drive - @mapping(output).slot.drives.first
+
   drives = @drives(output)
   if u64.wrap(drive -% drives.first) >= u64(drives.count) {
     panic("the drive isn't in the signal's group")
@@ -417,25 +442,47 @@ pub inline fn Outputs.drives(self, output: Output) -> Drives {
 // Sends a drive this value in place of whatever is set, until it's released. A faulty or tripped
 // drive is still sent only safe values, and a value that doesn't fit is treated as it is by `set`.
 pub fn Outputs.force(edit self, output: Output, drive: Int, value: i128) {
+  claim never allocates
+  claim @has_drive(output, drive) and @force_on(output, drive) == value
+  claim @only_force_changed(old self, output, drive)
+  claim @force_count() == (old self).force_count() + Int((old self).force_on(output, drive) is none)
+
   @forces.put(@index_of(output), @index_in_group(output, drive), value)
 }
 
 // Ends a force, if there is one. The output goes back to the value that was last set.
 pub fn Outputs.release(edit self, output: Output, drive: Int) {
+  claim never allocates
+  claim @has_drive(output, drive) and @force_on(output, drive) is none
+  claim @only_force_changed(old self, output, drive)
+  claim @force_count()
+    == (old self).force_count() - Int((old self).force_on(output, drive) is not none)
+
   @forces.put(@index_of(output), @index_in_group(output, drive), none)
 }
 
 // What a drive's output is forced to, even if that isn't being sent, or none if it isn't forced.
 pub fn Outputs.forced_value(self, output: Output, drive: Int) -> i128? {
+  claim never allocates
+  claim result == @force_on(output, drive)
+
   @forces.rows[@index_of(output)].values[@index_in_group(output, drive)]
 }
 
 pub fn Outputs.is_forced(self, output: Output, drive: Int) -> Bool {
+  claim never allocates
+  claim result == (@force_on(output, drive) is not none)
+
   @forced_value(output, drive) is not none
 }
 
 // How many forces there are, counting one for each output of each drive.
-pub fn Outputs.force_count(self) -> Size { @forces.count }
+pub fn Outputs.force_count(self) -> Size {
+  claim never allocates
+  claim result == @forces.rows.sum(row => row.values.count(value => value is not none))
+
+  @forces.count
+}
 
 // Marks a drive as faulty, or clears the mark. While it's faulty, it's sent only safe values. Its
 // own values are kept, and are sent again once the mark is cleared.
@@ -500,6 +547,11 @@ pub fn Outputs.reset(edit self, drive: Int) {
     }
   }
 
+  claim every output: Output, other: Int {
+    is_released = other == drive and (old self).is_tripped(drive)
+    @force_on(output, other) == if is_released { none } else { (old self).force_on(output, other) }
+  }
+
   claim @has_same_marks(old self) and @has_same_safe_values(old self)
   claim @trips.has_same_watches(old @trips) and @trips.next_miss == old @trips.next_miss
 
@@ -514,6 +566,12 @@ pub fn Outputs.reset(edit self, drive: Int) {
           @has_same_value(old self, output, other)
         }
       }
+    }
+
+    invariant every output: Output, other: Int {
+      is_released = other == drive and @plan.index_of(output.key) < index
+      @force_on(output, other)
+        == if is_released { none } else { (old self).force_on(output, other) }
     }
 
     output = Output { key: @plan.key_of(index) }
@@ -557,13 +615,15 @@ pub fn Outputs.drive_count(self) -> Size {
   @faults.size - lanes
 }
 
-// What a drive is sent: the value that was set, unless there's none, or it's too large, or the
-// drive is faulty or tripped.
+// What a drive is sent: its force, or else the value that was set, unless there's neither, or it's
+// too large, or the drive is faulty or tripped.
 pub spec fn Outputs.value_to_send(self, output: Output, drive: Int) -> Int {
   require @has(output), 0 <= drive < @drive_count()
 
-  value = @value(output, drive)
-  is_usable = not @is_unset(output, drive) and can_hold(@signal(output), value)
+  force = @force_on(output, drive)
+  value = if force is some(forced) { Int(forced) } else { @value(output, drive) }
+  is_usable =
+    (force is not none or not @is_unset(output, drive)) and can_hold(@signal(output), value)
   if @is_faulty(drive) or @is_tripped(drive) or not is_usable {
     @safe_value(output, drive)
   } else {
@@ -571,8 +631,10 @@ pub spec fn Outputs.value_to_send(self, output: Output, drive: Int) -> Int {
   }
 }
 
-// How many values don't fit their fields, over all the outputs and their drives.
-pub spec fn Outputs.too_large_count(self) -> Int { @misfits_before(@plan.mappings.size) }
+// How many values and forces don't fit their fields, over all the outputs and their drives.
+pub spec fn Outputs.too_large_count(self) -> Int {
+  @misfits_before(@plan.mappings.size) + @forced_misfits_before(@plan.mappings.size)
+}
 
 // Whether the wiring list follows or trips, so that it needs `Mapper.unpack` and `Mapper.pack`.
 pub fn Outputs.needs_mapper(self) -> Bool {
@@ -646,6 +708,7 @@ pub spec fn Outputs.has_noted_unpack(self, before: Outputs, inputs: Inputs) -> B
 // Takes note of the block that was just unpacked.
 internal fn Outputs.note_unpack(edit self, inputs: Inputs) {
   claim @has_same_marks(old self) and @has_same_values(old self) and @keeps_trips(old self)
+  claim @has_same_forces(old self)
   claim if not @needs_mapper() { identical(self, old self) }
   claim if (old self).reads(inputs) { @reads(inputs) }
   claim if (old self).reads(inputs) and inputs.all_fit() { @follows(inputs) }
@@ -654,6 +717,10 @@ internal fn Outputs.note_unpack(edit self, inputs: Inputs) {
   proof plain_list_has_no_followers(self)
   if not @plan.is_protected { return }
   @trips.note_unpack(inputs)
+  prove every follower in @followers {
+    if @reads(inputs) and follower is some(it) { inputs.has(it.input) }
+  }
+
   update_followers(edit @followers, inputs)
   proof if @reads(inputs) and inputs.all_fit() { rows_are_followed(self, inputs) }
 }
@@ -668,12 +735,14 @@ inline fn update_followers(edit all: [Follower?], inputs: Inputs) {
   }
 }
 
-// Whether the drive's group trips on a value that's too large, and the drive has one.
+// Whether the drive's group trips on a value that's too large, and the drive has one, set or
+// forced.
 pub spec fn Outputs.trips_as_too_large(self, drive: Int) -> Bool {
   any output: Output {
     @has_drive(output, drive)
       and @groups()[@group(output)].trips_on_too_large
-      and not can_hold(@signal(output), @value(output, drive))
+      and (not can_hold(@signal(output), @value(output, drive))
+        or forces.is_misfit(@signal(output), @force_on(output, drive)))
   }
 }
 
@@ -726,13 +795,12 @@ simd fn Outputs.trip_too_large(edit self) {
 // Trips each drive whose value or force of one signal is too large.
 fn Outputs.trip_misfits(edit self, index: Size) {
   proved require index < @writers.size, @plan.is_protected
-  spec mapping = old @plan.mappings[index]
-  claim @has_tripped_misfits(old self, mapping, mapping.slot.drives.count)
+  claim @has_tripped_misfits(old self, index, old @plan.mappings[index].slot.drives.count)
 
   proof plan.mappings_are_listed(@plan)
   Writer { drives, first_value, .. } = @writers[index]
   for at in 0..drives.count {
-    invariant @has_tripped_misfits(old self, mapping, at)
+    invariant @has_tripped_misfits(old self, index, at)
 
     signal = @plan.mappings[index].signal
     if not signal.fits(@value_at(first_value + at))
@@ -752,14 +820,25 @@ inline fn Outputs.write(self, edit block: [u8]) -> Int {
 
   proof plan.mappings_are_listed(@plan)
   proof sends_value_to_send(self)
+  proof misfits_are_bounded(self, @plan.mappings.size)
   misfits = @pack_padded(edit block)
+  proof packed_block_awaits_forces(self, old block, block)
   if @forces.count == 0 { misfits } else { misfits + @write_forces(edit block) }
 }
 
 // Writes the forces over a packed block, and returns how many don't fit.
 fn Outputs.write_forces(self, edit block: [u8]) -> Int {
+  proved require block.size >= @plan.block_size(), @is_forced_up_to(0, 0, block)
+  claim @is_forced_up_to(@plan.mappings.size, 0, block) and @keeps_other_bits(old block, block)
+  claim result == @forced_misfits_before(@plan.mappings.size) <= max_size
+
   var misfits = 0
   for index, row in @forces.rows {
+    invariant @is_forced_up_to(index, 0, block) and @keeps_other_bits(old block, block)
+    invariant misfits == @forced_misfits_before(index) <= max_size
+
+    proof forced_misfits_are_bounded(self, index + 1)
+    proof if row.count == 0 { skips_row(self, index, block) }
     if row.count > 0 { misfits += @write_row(index, edit block) }
   }
 
@@ -768,10 +847,19 @@ fn Outputs.write_forces(self, edit block: [u8]) -> Int {
 
 // The same for one signal. A drive that's faulty or tripped keeps the safe value that it has.
 fn Outputs.write_row(self, index: Size, edit block: [u8]) -> Int {
+  proved require index < @writers.size, block.size >= @plan.block_size()
+  proved require @is_forced_up_to(index, 0, block)
+  claim @is_forced_up_to(index + 1, 0, block) and @keeps_other_bits(old block, block)
+  claim result == @forced_misfits(index, @forces.rows[index].values.size)
+
+  proof plan.mappings_are_listed(@plan)
   row = @forces.rows[index]
   Mapping { signal, slot, .. } = @plan.mappings[index]
   var misfits = 0
   for at, force in row.values {
+    invariant @is_forced_up_to(index, at, block) and @keeps_other_bits(old block, block)
+    invariant misfits == @forced_misfits(index, at)
+
     value = force else continue
     does_fit = signal.fits(value)
     misfits += Int(not does_fit)
@@ -789,20 +877,33 @@ fn Outputs.write_row(self, index: Size, edit block: [u8]) -> Int {
 
 // These two take a drive's index in its group, and deal in a value's low 64 bits.
 fn Outputs.write_field(self, index: Size, at: Size, low: u64, edit block: [u8]) {
+  proved require @has_field(index, at), block.size >= @plan.block_size()
+  proved require @is_forced_up_to(index, at, block),
+    @are_bits_of(index, low, @finally_sent(index, at))
+  claim @is_forced_up_to(index, at + 1, block) and @keeps_other_bits(old block, block)
+
+  proof row_finds_field(self, index, at)
   fields = @forces.rows[index].fields
   mask = low_bits(@plan.mappings[index].signal.width)
   write_window(edit block, fields.first_bit + at * fields.stride, low & mask, mask)
+  proof forces_one_more(self, index, at, low, old block, block)
 }
 
 fn Outputs.safe_bits(self, index: Size, at: Size) -> u64 {
+  proved require @has_field(index, at)
+  claim @are_bits_of(index, result, @safe(@plan.mappings[index], at))
+
+  proof plan.mappings_are_listed(@plan)
+  proof followers_are_found(self)
   follower = @followers[index] else return u64.wrap(@plan.mappings[index].signal.safe)
+  proof field_has_low_bits(@plan.mappings[index].signal, follower.safe[at])
   u64.wrap(follower.safe[at])
 }
 
 // A block that's too short to shuffle is packed in a longer copy.
 simd fn Outputs.pack_padded(self, edit block: [u8]) -> Int {
   proved require block.size >= @plan.block_size()
-  claim @is_packed(old block, block) and result == @too_large_count()
+  claim @is_packed(old block, block) and result == @misfits_before(@plan.mappings.size)
 
   size = @plan.block_size()
   var padded = [u8(0); piece]
@@ -818,7 +919,7 @@ simd fn Outputs.pack_padded(self, edit block: [u8]) -> Int {
 
 inline fn Outputs.pack_columns(self, edit block: [u8]) -> Int {
   proved require block.size >= max(piece, @plan.block_size())
-  claim @is_packed(old block, block) and result == @too_large_count()
+  claim @is_packed(old block, block) and result == @misfits_before(@plan.mappings.size)
 
   spec goal = @goal(block)
   proof {
@@ -1149,14 +1250,14 @@ fn Outputs.value_at(self, index: Size) -> i128 {
   (i128(excess ^ (low >> 63)) << 64) + u64.wrap(low)
 }
 
-// Whether a report is about this output and drive, and their value is too large.
+// Whether a report is about this output and drive, and their value or force that's too large.
 pub spec fn Outputs.is_report_of(self, report: TooLarge, output: Output, drive: Int) -> Bool {
   @has_drive(output, drive)
-    and not can_hold(@signal(output), @value(output, drive))
+    and not can_hold(@signal(output), report.value)
     and report.group == @groups()[@group(output)].name
     and report.name == @signal(output).name
     and report.drive == drive
-    and report.value == @value(output, drive)
+    and (report.value == @value(output, drive) or @force_on(output, drive) == report.value)
 }
 
 // Lists the latest values and the forces that are too large, in the order of their bits in the
@@ -1166,7 +1267,17 @@ pub simd fn Outputs.too_large(self) -> List<TooLarge> {
   claim result.size == @too_large_count()
   claim every output: Output, drive: Int {
     if @has_drive(output, drive) and not can_hold(@signal(output), @value(output, drive)) {
-      any report in result { @is_report_of(report, output, drive) }
+      any report in result {
+        @is_report_of(report, output, drive) and report.value == @value(output, drive)
+      }
+    }
+  }
+
+  claim every output: Output, drive: Int {
+    if @has_drive(output, drive) and forces.is_misfit(@signal(output), @force_on(output, drive)) {
+      any report in result {
+        @is_report_of(report, output, drive) and @force_on(output, drive) == report.value
+      }
     }
   }
 
@@ -1175,13 +1286,18 @@ pub simd fn Outputs.too_large(self) -> List<TooLarge> {
   proof plan.mappings_are_listed(@plan)
   var found = List<(Int, TooLarge)>()
   for index in 0..@writers.size {
-    invariant found.size == @misfits_before(index)
+    invariant found.size == @misfits_before(index) + @forced_misfits_before(index)
       and every (_, report) in found { @is_true(report) }
     invariant every m in 0..index {
       @are_reported(@plan.mappings[m], @plan.mappings[m].slot.drives.count, found)
     }
 
+    invariant every m in 0..index {
+      @are_forces_reported(m, @plan.mappings[m].slot.drives.count, found)
+    }
+
     if not @all_fit_quickly(index) { @add_reports(index, edit found) }
+    proof if @forces.rows[index].count == 0 { empty_row_has_no_forces(self, index) }
     if @forces.rows[index].count > 0 { @add_forced_reports(index, edit found) }
   }
 
@@ -1194,6 +1310,7 @@ pub simd fn Outputs.too_large(self) -> List<TooLarge> {
 
 inline fn Outputs.may_have_misfits(self, index: Size) -> Bool {
   proved require index < @writers.size
+  claim result or every drive: Int { not @is_misfit(index, drive) }
 
   not @all_fit_quickly(index) or @forces.rows[index].count > 0
 }
@@ -1241,14 +1358,24 @@ fn Outputs.add_reports(self, index: Size, edit found: List<(Int, TooLarge)>) {
 
 // The same for its forces.
 fn Outputs.add_forced_reports(self, index: Size, edit found: List<(Int, TooLarge)>) {
+  proved require index < @writers.size
+  claim @are_forces_added(index, @plan.mappings[index].slot.drives.count, old found, found)
+
+  proof plan.mappings_are_listed(@plan)
   Mapping { signal, slot, .. } = @plan.mappings[index]
   for at in 0..slot.drives.count {
     value = @forces.rows[index].misfit(signal, at) else continue
-    found.push((signal.position, @report(index, at, value)))
+    report = @report(index, at, value)
+    prove @is_report_of(report, Output { key: @plan.key_of(index) }, report.drive)
+    found.push((signal.position, report))
   }
 }
 
 fn Outputs.report(self, index: Size, at: Size, value: i128) -> TooLarge {
+  proved require @has_field(index, at)
+  claim @names(result, @plan.mappings[index], at) and result.value == value
+
+  proof plan.mappings_are_listed(@plan)
   Mapping { group, signal, slot, .. } = @plan.mappings[index]
   TooLarge {
     group: @plan.group_names[group],

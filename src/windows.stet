@@ -171,6 +171,7 @@ pub simd fn Windows.scatter(self, words: [u64], mask: u64, edit block: [u8]) {
 // The same as `scatter`, for one window that starts anywhere in a block of any size.
 pub fn write_window(edit block: [u8], bit: Size, word: u64, mask: u64) {
   require bit < 8 * block.size
+  claim if word & ~mask == 0 { is_written(old block, block, bit, mask, word) }
 
   if (bit >> 3) + 9 <= block.size {
     write_eight_bytes(edit block, bit >> 3, bit & 7, word, mask)

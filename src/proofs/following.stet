@@ -120,8 +120,10 @@ proof fn sends_value_to_send(outputs: Outputs) {
   claim every output: Output, drive: Int {
     if outputs.has_drive(output, drive) {
       mapping = outputs.mapping(output)
-      outputs.value_to_send(output, drive)
-        == outputs.sent(mapping, drive - mapping.slot.drives.first)
+      outputs.value_to_send(output, drive) == outputs.finally_sent(
+        outputs.plan.index_of(output.key),
+        drive - mapping.slot.drives.first,
+      )
     }
   }
 

@@ -67,11 +67,14 @@ proof fn other_writers_are_kept(
 }
 
 spec fn Outputs.describes(self, report: TooLarge, mapping: Mapping, i: Int) -> Bool {
+  @names(report, mapping, i) and report.value == @stored(mapping.first_value + i)
+}
+
+spec fn Outputs.names(self, report: TooLarge, mapping: Mapping, i: Int) -> Bool {
   mapping.group < @groups().size
     and report.group == @groups()[mapping.group].name
     and report.name == mapping.signal.name
     and report.drive == mapping.slot.drives.first + i
-    and report.value == @stored(mapping.first_value + i)
 }
 
 // Whether each of the signal's first drives whose value doesn't fit has a report.
@@ -102,12 +105,15 @@ spec fn Outputs.only_trips_differ(self, before: Outputs) -> Bool {
     and @values == before.values
     and @excess == before.excess
     and @faults == before.faults
+    and @has_same_forces(before)
     and @trips.has_same_watches(before.trips)
 }
 
-spec fn Outputs.is_misfit(self, mapping: Mapping, drive: Int) -> Bool {
+// Whether a drive's value or force of one signal is too large.
+spec fn Outputs.is_misfit(self, index: Int, drive: Int) -> Bool {
+  mapping = @plan.mappings.get(index) else return false
   i = drive - mapping.slot.drives.first
-  0 <= i < mapping.slot.drives.count and not @fits(mapping, i)
+  0 <= i < mapping.slot.drives.count and (not @fits(mapping, i) or @is_forced_misfit(index, i))
 }
 
 // Whether one of the first signals has a value that's too large, and that trips this drive.
@@ -116,7 +122,7 @@ spec fn Outputs.trips_before(self, end: Int, drive: Int) -> Bool {
     m < end
       and mapping.group < @groups().size
       and @groups()[mapping.group].trips_on_too_large
-      and @is_misfit(mapping, drive)
+      and @is_misfit(m, drive)
   }
 }
 
@@ -129,11 +135,12 @@ spec fn Outputs.has_tripped_before(self, before: Outputs, end: Int) -> Bool {
 }
 
 // Whether one signal's values have tripped its first drives, where they're too large.
-spec fn Outputs.has_tripped_misfits(self, before: Outputs, mapping: Mapping, count: Int) -> Bool {
+spec fn Outputs.has_tripped_misfits(self, before: Outputs, index: Int, count: Int) -> Bool {
+  mapping = before.plan.mappings.get(index) else return false
   @only_trips_differ(before)
     and @trips.next_miss == before.trips.next_miss
     and every drive, cause in before.trips.causes() {
-      does_trip = drive < mapping.slot.drives.first + count and before.is_misfit(mapping, drive)
+      does_trip = drive < mapping.slot.drives.first + count and before.is_misfit(index, drive)
       @trips.causes()[drive] == first_cause(cause, does_trip, :too_large)
     }
 }
