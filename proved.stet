@@ -56,9 +56,48 @@ pub fn mark(edit outputs: Outputs, drive: Int, is_faulty: Bool) {
   outputs.set_faulty(drive, is_faulty)
 }
 
+// Nor does forcing, to any value. Once it's released, every output is sent what it would have been.
+pub fn force_and_release(edit outputs: Outputs, output: Output, drive: Int, value: i128) {
+  proved require outputs.has_drive(output, drive)
+  spec before = old outputs
+  claim never panics
+  claim outputs.has_same_values(before)
+  claim every other: Output, at: Int {
+    if before.force_on(output, drive) is none and outputs.has_drive(other, at) {
+      outputs.value_to_send(other, at) == before.value_to_send(other, at)
+    }
+  }
+
+  outputs.force(output, drive, value)
+  outputs.release(output, drive)
+}
+
+pub fn ask_and_release(edit outputs: Outputs, output: Output, drive: Int) {
+  proved require outputs.has_drive(output, drive)
+  claim never panics
+
+  _ = (outputs.force_count(), outputs.is_forced(output, drive), outputs.forced_value(output, drive))
+  outputs.release(output, drive)
+}
+
+// Whether or not a force fits, it changes neither what another drive is sent nor whether it trips.
+pub fn force_one(edit outputs: Outputs, output: Output, drive: Int, value: i128) {
+  spec before = old outputs
+  claim every other: Output, at: Int {
+    if at != drive and outputs.has_drive(other, at) {
+      outputs.value_to_send(other, at) == before.value_to_send(other, at)
+        and outputs.trips_as_too_large(at) == before.trips_as_too_large(at)
+    }
+  }
+
+  outputs.force(output, drive, value)
+}
+
 pub type Step =
   | set(Output, Int, i128)
   | set_all(Output, List<Int>)
+  | force(Output, Int, i128)
+  | release(Output, Int)
   | mark(Int, Bool)
   | pack(List<u8>)
 
@@ -86,6 +125,8 @@ pub fn mark_and_carry_on(edit outputs: Outputs, faulty: Int, steps: [Step], edit
       :set_all(output, values) => if values.size == outputs.drives(output).count {
         outputs.set_all(output, values)
       }
+      :force(output, drive, value) => outputs.force(output, drive, value)
+      :release(output, drive) => outputs.release(output, drive)
       :mark(drive, is_faulty) => if 0 <= drive < outputs.drive_count() and drive != faulty {
         outputs.set_faulty(drive, is_faulty)
       }
@@ -172,6 +213,8 @@ pub type Call =
   | set(Output, Int, Int)
   | set_wide(Output, Int, i128)
   | set_all(Output, List<Int>)
+  | force(Output, Int, i128)
+  | release(Output, Int)
   | mark(Int, Bool)
   | reset(Int)
   | unpack(List<u8>)
@@ -184,6 +227,14 @@ spec fn Call.sets(self, output: Output, drive: Int) -> Bool {
     :set_all(named, _) => named == output
     else => false
   }
+}
+
+spec fn Call.forces(self, output: Output, drive: Int) -> Bool {
+  self is :force(named, at, _) and named == output and at == drive
+}
+
+spec fn Call.may_end_force(self, output: Output, drive: Int) -> Bool {
+  @forces(output, drive) or self == :release(output, drive) or self == :reset(drive)
 }
 
 // Makes any call that changes a mapper, and carries on if its block is too short.
@@ -205,9 +256,15 @@ fn make_call(edit mapper: Mapper, call: Call) {
     if before.has_drive(output, drive)
         and before.is_blank(output, drive)
         and before.force_on(output, drive) is none
-        and not call.sets(output, drive) {
+        and not call.sets(output, drive)
+        and not call.forces(output, drive) {
       mapper.outputs.is_blank(output, drive) and mapper.outputs.force_on(output, drive) is none
     }
+  }
+
+  claim every output: Output, drive: Int {
+    call.may_end_force(output, drive)
+      or mapper.outputs.force_on(output, drive) == before.force_on(output, drive)
   }
 
   drives = mapper.outputs.drive_count()
@@ -217,6 +274,8 @@ fn make_call(edit mapper: Mapper, call: Call) {
     :set_all(output, values) => if values.size == mapper.outputs.drives(output).count {
       mapper.outputs.set_all(output, values)
     }
+    :force(output, drive, value) => mapper.outputs.force(output, drive, value)
+    :release(output, drive) => mapper.outputs.release(output, drive)
     :mark(drive, is_faulty) => if 0 <= drive < drives {
       mapper.outputs.set_faulty(drive, is_faulty)
     }
@@ -253,7 +312,7 @@ pub fn stay_safe(edit mapper: Mapper, drive: Int, calls: [Call], edit block: [u8
 }
 
 // An axis never restarts on an old command. After a reset, an output is sent its safe value until
-// it's set again, whatever else happens.
+// it's set or forced again, whatever else happens.
 pub fn reset_and_carry_on(
   edit mapper: Mapper,
   output: Output,
@@ -263,13 +322,48 @@ pub fn reset_and_carry_on(
 ) {
   proved require mapper.outputs.has_drive(output, drive), 0 <= drive < mapper.outputs.drive_count()
   proved require mapper.outputs.is_tripped(drive),
-    every call in calls { not call.sets(output, drive) }
+    every call in calls {
+      not call.sets(output, drive) and not call.forces(output, drive)
+    }
+
   claim if succeeds { is_sent_safe(mapper.outputs, output, drive, block) }
 
   mapper.outputs.reset(drive)
   for call in calls {
     invariant mapper.outputs.has_drive(output, drive) and mapper.outputs.is_blank(output, drive)
     invariant mapper.outputs.force_on(output, drive) is none
+
+    make_call(edit mapper, call)
+  }
+
+  _ = mapper.pack(edit block)
+}
+
+// The controller can't take an output out of an engineer's hands. Whatever it sets, the output is
+// sent its force, or else its safe value if the drive is stopped or the force doesn't fit.
+pub fn force_and_carry_on(
+  edit mapper: Mapper,
+  output: Output,
+  drive: Int,
+  value: i128,
+  calls: [Call],
+  edit block: [u8],
+) {
+  proved require mapper.outputs.has_drive(output, drive), 0 <= drive < mapper.outputs.drive_count()
+  proved require every call in calls { not call.may_end_force(output, drive) }
+  spec does_fit = can_hold((old mapper.outputs).signal(output), value)
+  claim if succeeds {
+    if does_fit and not mapper.outputs.is_faulty(drive) and not mapper.outputs.is_tripped(drive) {
+      is_sent(mapper.outputs, output, drive, value, block)
+    } else {
+      is_sent_safe(mapper.outputs, output, drive, block)
+    }
+  }
+
+  mapper.outputs.force(output, drive, value)
+  for call in calls {
+    invariant mapper.outputs.has_same_plan(old mapper.outputs)
+    invariant mapper.outputs.force_on(output, drive) == value
 
     make_call(edit mapper, call)
   }
