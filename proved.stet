@@ -362,7 +362,6 @@ pub fn force_and_carry_on(
 
   mapper.outputs.force(output, drive, value)
   for call in calls {
-    invariant mapper.outputs.has_same_plan(old mapper.outputs)
     invariant mapper.outputs.force_on(output, drive) == value
 
     make_call(edit mapper, call)

@@ -66,9 +66,6 @@ fn first_bits(groups: [Group]) -> List<Int> {
   var starts = List<Int>(), bit = 0
   for at, group in groups {
     invariant starts.size == at and bit == first_bit(groups, at, :output) and 0 <= bit <= max_size
-    invariant every g, start in starts {
-      start == first_bit(groups, g, :output) and 0 <= start <= max_size
-    }
 
     prove wiring.is_valid_at(groups, at)
     starts.push(bit)

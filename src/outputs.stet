@@ -797,7 +797,6 @@ fn Outputs.trip_misfits(edit self, index: Size) {
   proved require index < @writers.size, @plan.is_protected
   claim @has_tripped_misfits(old self, index, old @plan.mappings[index].slot.drives.count)
 
-  proof plan.mappings_are_listed(@plan)
   Writer { drives, first_value, .. } = @writers[index]
   for at in 0..drives.count {
     invariant @has_tripped_misfits(old self, index, at)
@@ -834,6 +833,7 @@ fn Outputs.write_forces(self, edit block: [u8]) -> Int {
 
   var misfits = 0
   for index, row in @forces.rows {
+    // No two fields share a bit, so a later force can't spoil an earlier one.
     invariant @is_forced_up_to(index, 0, block) and @keeps_other_bits(old block, block)
     invariant misfits == @forced_misfits_before(index) <= max_size
 
@@ -858,7 +858,6 @@ fn Outputs.write_row(self, index: Size, edit block: [u8]) -> Int {
   var misfits = 0
   for at, force in row.values {
     invariant @is_forced_up_to(index, at, block) and @keeps_other_bits(old block, block)
-    invariant misfits == @forced_misfits(index, at)
 
     value = force else continue
     does_fit = signal.fits(value)
@@ -893,7 +892,6 @@ fn Outputs.safe_bits(self, index: Size, at: Size) -> u64 {
   proved require @has_field(index, at)
   claim @are_bits_of(index, result, @safe(@plan.mappings[index], at))
 
-  proof plan.mappings_are_listed(@plan)
   proof followers_are_found(self)
   follower = @followers[index] else return u64.wrap(@plan.mappings[index].signal.safe)
   proof field_has_low_bits(@plan.mappings[index].signal, follower.safe[at])
@@ -1305,6 +1303,14 @@ pub simd fn Outputs.too_large(self) -> List<TooLarge> {
   found.sort_by(((position, report)) => (report.drive, position))
   reports = found.map(((_, report)) => report)
   prove every (_, report) in unsorted { reports.has(report) }
+  prove every output: Output, drive: Int {
+    if @has_drive(output, drive) and forces.is_misfit(@signal(output), @force_on(output, drive)) {
+      any (_, report) in unsorted {
+        @is_report_of(report, output, drive) and @force_on(output, drive) == report.value
+      }
+    }
+  }
+
   reports
 }
 
@@ -1375,7 +1381,6 @@ fn Outputs.report(self, index: Size, at: Size, value: i128) -> TooLarge {
   proved require @has_field(index, at)
   claim @names(result, @plan.mappings[index], at) and result.value == value
 
-  proof plan.mappings_are_listed(@plan)
   Mapping { group, signal, slot, .. } = @plan.mappings[index]
   TooLarge {
     group: @plan.group_names[group],

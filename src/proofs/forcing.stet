@@ -73,7 +73,6 @@ proof fn packed_block_awaits_forces(outputs: Outputs, before: [u8], block: [u8])
     outputs.is_forced_up_to(end, 0, block) and outputs.forced_misfits_before(end) == 0
   }
 
-  prove outputs.is_forced_up_to(0, 0, block)
   if outputs.forces.count == 0 { skips_rows(outputs, end, block) }
 }
 
@@ -102,7 +101,6 @@ proof fn empty_row_has_no_forces(outputs: Outputs, index: Int) {
   claim every i: Int { outputs.force_at(index, i) is none }
   claim outputs.forced_misfits_before(index + 1) == outputs.forced_misfits_before(index)
 
-  prove every i: Int { outputs.force_at(index, i) is none }
   prove every count in 0..outputs.forces.rows[index].values.size + 1 {
     outputs.forced_misfits(index, count) == 0
   }
