@@ -67,11 +67,14 @@ that names it.
 | `inputs.aligned()`, `inputs.slot(input)` | Lets you read values in place, as aligned integers of 8 to 64 bits |
 | `outputs.set_faulty(drive, is_faulty)` | Sends a drive its safe values for as long as it's marked |
 | `outputs.pack(edit block)` | Writes the outputs, keeps all other bits, and returns how many were too large |
-| `outputs.too_large()` | Lists the values that are too large now, so call it before you set them again |
+| `outputs.too_large()` | Lists the values and forces that are too large now, so call it before you set them again |
 | `mapper.unpack(block)`, `mapper.pack(edit block)` | The same as `inputs.unpack` and `outputs.pack`, and they also follow and trip |
 | `outputs.trip_count()` | Says how many drives are tripped |
 | `outputs.is_tripped(drive)`, `outputs.trip_cause(drive)` | Says whether one is, and why: `:fault`, `:lost_blocks`, `:too_large` or none |
-| `outputs.reset(drive)` | Ends a drive's trip, and drops its values |
+| `outputs.reset(drive)` | Ends a drive's trip, and drops its values and forces |
+| `outputs.force(output, drive, value)`, `outputs.release(output, drive)` | Sends a value in place of whatever is set, or stops doing so |
+| `outputs.force_count()` | Says how many forces there are, counting one for each output of each drive |
+| `outputs.is_forced(output, drive)`, `outputs.forced_value(output, drive)` | Says whether one is forced, and to what: an i128, or none |
 
 Every signal starts at its safe value, and an output keeps its value until it's set again, or its
 drive is reset after a trip. `unpack` and `pack` fail on a block that's too short. Naming a drive
@@ -144,11 +147,34 @@ go too. Resetting a drive that isn't tripped does nothing. Marks are separate: a
 trip, a reset leaves the mark, and clearing a mark resumes the values that were last set, unless the
 drive is tripped.
 
+## Forcing an output
+During commissioning, you can hold any output of one drive by hand while the controller keeps
+running. It needs no change to the wiring list. With the mapper of the first example:
+
+```stet
+mapper.outputs.force(braking, 0, 0)
+mapper.outputs.set(braking, 0, 1)
+_ = mapper.pack(edit to_send)  // Drive 0's brake is sent 0, and force_count() is 1.
+
+mapper.outputs.release(braking, 0)
+_ = mapper.pack(edit to_send)  // Now it's sent 1, which was the last value set.
+```
+
+Forcing again replaces the value, and releasing an output that isn't forced does nothing.
+
+**A force never overrides a drive's protection.**
+- A marked or tripped drive is sent only safe values, though its forces are kept and counted.
+  Clearing a mark resumes them, but resetting a tripped drive releases them.
+- A force that's too large is reported, its safe value is sent, and it trips its drive if the group
+  has `trips_on_too_large`.
+- If the controller sets a value that's too large under a force, that's still reported, and trips in
+  the same way. Unless the drive trips, it goes on being sent the force.
+
 ## Speed
 These are the best of many runs on one core of a shared Xeon server with AVX-512, where a typical
 run took up to twice as long. bench/line.stet is a production line of 127 drives in five groups,
 whose controller reads 1,207 inputs, sets 856 outputs and marks every drive's fault on each cycle.
-Its mapper holds about 53 KB.
+Its mapper holds about 73 KB, of which 20 KB is room for forces.
 
 | The controller takes | The servos' options | Whole cycle | With only AVX2 |
 |-|-|-:|-:|
@@ -182,6 +208,9 @@ times as long with one of them, and 8 times with all. An unsigned 64-bit output 
 slows it in the same way, though it fits. `too_large()` looks at every output, so call it only when
 `pack` has counted some. A group that trips on such values checks them twice, so allow more for it.
 
+With nothing forced, `pack` only tests the count of forces. On the production line, one force adds
+about 40 ns, and forcing all 856 outputs adds 3.6 µs.
+
 ## What's proved and what's tested
 These are proved for every wiring list, block and value. They're stated in terms of the wiring list
 and single bits of the block, so they hold whichever way a group is handled: as a lone drive, by
@@ -192,7 +221,7 @@ shuffles or a window at a time, and by the quick or the exact check of a value's
 - No two outputs claim the same bit of the block, whichever drives and groups they belong to.
 - `block_size()` is the fewest bytes that hold all the frames.
 - `find` succeeds for just the names in the list, and gives the signal that has that name.
-- Every signal starts at its safe value, and no drive starts as faulty or tripped.
+- Every signal starts at its safe value, and nothing starts as faulty, tripped or forced.
 - No two of a word's masked shifts have the same distance.
 
 **Inputs**
@@ -200,31 +229,40 @@ shuffles or a window at a time, and by the quick or the exact check of a value's
 - A signal's slot in `aligned()` is aligned, and always holds the whole value that `get` returns.
 
 **Outputs**
-- `pack` puts in each field the value that was last set. If there's none, or it's too large, or the
-  drive is marked as faulty or is tripped, it puts in the safe value.
-- `pack` changes no other bit of the block. Neither it nor `unpack` changes a mark, or a value that
-  was set.
-- `pack` returns how many values are too large, and `too_large()` lists just those, once each.
+- `pack` puts in each field its force, or else the value that was last set. If there's neither, or
+  it's too large, or the drive is marked as faulty or is tripped, it puts in the safe value.
+- `pack` changes no other bit of the block. Neither it nor `unpack` changes a mark, a force, or a
+  value that was set.
+- `pack` returns how many values and forces are too large. `too_large()` has that many reports,
+  which cover all of those and nothing else.
 - Each form of `set` changes only the values that it names, and `set_faulty` only that drive's mark.
 
 **Following and tripping**
 - After `mapper.unpack`, a following output's safe value is its drive's input in that block. So a
-  target that's then set is sent whole, or else the axis is sent the position that it reported.
+  target that's then set, or its force if it has one, is sent whole, or else the axis is sent the
+  position that it reported.
 - `unpack` and `pack` trip exactly the drives that the table above says, for those causes, and
   `trip_count()` is how many are tripped.
 - Until it's reset, a tripped drive keeps its cause and is sent only safe values, whatever other
   calls are made. A marked drive is likewise sent only safe values until its mark is cleared.
-- After a tripped drive's reset, each of its outputs is sent its safe value until it's set again. A
-  reset changes no other drive and no mark, and nothing at all if the drive isn't tripped.
+- After a tripped drive's reset, each of its outputs is sent its safe value until it's set or forced
+  again. A reset changes no other drive and no mark, and nothing at all if the drive isn't tripped.
 - A drive that isn't marked or tripped, whose block arrives with no fault of its own, and whose own
-  values fit, is sent those values, whatever happens to the other drives.
+  values and forces fit, is sent them, whatever happens to the other drives.
+
+**Forcing**
+- `force` and `release` change only the force that they name, and no value that was set. A force
+  changes neither what another drive is sent, nor whether it trips.
+- A force lasts, whatever is set, until it's replaced or released, or its drive is reset after a trip.
+- `is_forced` and `forced_value` give the force that `pack` uses, and `force_count()` is how many
+  there are.
 
 **A cycle doesn't stop**
 - `unpack` and `pack` fail exactly when the block is shorter than `block_size()`, and then change
   nothing.
 - `compile`, `unpack`, `pack` and `reset` always end. They never panic, unless they're misused in
-  one of the ways below. Nor does any form of `get` or `set`, `set_faulty`, `too_large()`, or asking
-  about trips.
+  one of the ways below. Nor does any form of `get` or `set`, `set_faulty`, `force`, `release`,
+  `too_large()`, or asking about trips or forces.
 - Of all those, only `compile` and `too_large()` allocate memory.
 
 The proofs stop at the source code, and don't cover running out of memory. A valid list with more
@@ -248,10 +286,10 @@ These are only tested:
 - Which mistake a `WiringError` names, the sizes in a `ShortBlock`, and the order of `too_large()`.
 - How signals are split among words and slots, and so what `shift_count()` comes to.
 - The machine code. test/processors.sh checks every bit that the built package sends, for groups of
-  1 to 70 drives, a million drives and 100,000 signals, with options and without. It does that for
-  the best vectors that the processor has, and again without AVX-512. Nothing runs a build for ARM,
-  or for x86 without AVX2.
+  1 to 70 drives, a million drives and 100,000 signals, with options, with forces and with neither.
+  It does that for the best vectors that the processor has, and again without AVX-512. Nothing runs
+  a build for ARM, or for x86 without AVX2.
 
 The tests also compare unpacking and packing with a separate version that copies one bit at a time,
 on random machines, on the production line, and at every width and every bit of a byte.
-They compare following and tripping with a plain model too, on random calls in any order.
+They compare following, tripping and forcing with a plain model too, on random calls in any order.
