@@ -137,8 +137,8 @@ half's `needs_mapper()` says whether that applies. The mapper's own calls serve 
 | A group's `trips_on_too_large` | A `pack` that finds an output too large trips its drive. The value is still counted and reported |
 
 A safe value is sent to a marked or tripped drive, in place of a value that's too large, and for an
-output that hasn't been set. The `pack` that trips a drive already sends it only safe values. A
-drive keeps its first cause, and if one `pack` finds two, that's lost blocks. A call that fails on a
+output that's neither set nor forced. The `pack` that trips a drive already sends it only safe values.
+A drive keeps its first cause, and if one `pack` finds two, that's lost blocks. A call that fails on a
 short block counts as neither an `unpack` nor a `pack`.
 
 A reset drops every value that was set for the drive, so set them again afterward, including any

@@ -657,8 +657,8 @@ pub spec fn Outputs.are_in(self, block: [u8]) -> Bool {
   }
 }
 
-// Writes every output into a block, and leaves its other bits alone. Returns how many outputs are
-// too large, which `too_large` lists. If the block is too short, it isn't changed.
+// Writes every output into a block, and leaves its other bits alone. Returns how many values and
+// forces are too large, which `too_large` lists. If the block is too short, it isn't changed.
 // It panics for a list that follows or trips, since outputs that are kept apart see no blocks.
 pub simd fn Outputs.pack(edit self, edit block: [u8]) -> Int fails ShortBlock {
   require not @needs_mapper()
