@@ -213,8 +213,7 @@ about 40 ns, and forcing all 856 outputs adds 3.6 µs.
 
 ## What's proved and what's tested
 These are proved for every wiring list, block and value. They're stated in terms of the wiring list
-and single bits of the block, so they hold whichever way a group is handled: as a lone drive, by
-shuffles or a window at a time, and by the quick or the exact check of a value's fit.
+and single bits of the block, so they hold whether or not a group is handled with SIMD.
 
 **Compiling**
 - `compile` accepts exactly the lists that follow the rules above and in NOTES.md.
@@ -238,24 +237,25 @@ shuffles or a window at a time, and by the quick or the exact check of a value's
 - Each form of `set` changes only the values that it names, and `set_faulty` only that drive's mark.
 
 **Following and tripping**
-- After `mapper.unpack`, a following output's safe value is its drive's input in that block. So a
-  target that's then set, or its force if it has one, is sent whole, or else the axis is sent the
-  position that it reported.
+- After `mapper.unpack`, a following output's safe value is its drive's input in that block. So an
+  axis is sent either its whole target, set or forced, or the position that it last reported. Before
+  the first block, the listed safe value stands in for that position, wherever the axis is.
 - `unpack` and `pack` trip exactly the drives that the table above says, for those causes, and
   `trip_count()` is how many are tripped.
 - Until it's reset, a tripped drive keeps its cause and is sent only safe values, whatever other
   calls are made. A marked drive is likewise sent only safe values until its mark is cleared.
 - After a tripped drive's reset, each of its outputs is sent its safe value until it's set or forced
   again. A reset changes no other drive and no mark, and nothing at all if the drive isn't tripped.
-- A drive that isn't marked or tripped, whose block arrives with no fault of its own, and whose own
-  values and forces fit, is sent them, whatever happens to the other drives.
+- A healthy drive is sent what was set or forced, whatever happens to the other drives. It's healthy
+  if it isn't marked or tripped, this cycle's block arrived with no fault for it, and all its values
+  and forces fit.
 
 **Forcing**
 - `force` and `release` change only the force that they name, and no value that was set. A force
   changes neither what another drive is sent, nor whether it trips.
 - A force lasts, whatever is set, until it's replaced or released, or its drive is reset after a trip.
-- `is_forced` and `forced_value` give the force that `pack` uses, and `force_count()` is how many
-  there are.
+- `is_forced`, `forced_value` and `force_count()` report exactly the forces that are in place. That
+  includes one that isn't being sent, because it's too large or its drive is marked or tripped.
 
 **A cycle doesn't stop**
 - `unpack` and `pack` fail exactly when the block is shorter than `block_size()`, and then change
@@ -279,8 +279,8 @@ These misuses are checked at run time, and panic:
 - Reading an unsigned 64-bit signal by `get` or `get_all`.
 - Calling `inputs.unpack` or `outputs.pack` for a list that follows or trips.
 - Using an `Input` or `Output` from a different wiring list, or unpacking or packing with a `Mapper`
-  that was put together from two. Lists are told apart by a 64-bit hash, so this is tested and not
-  proved. It catches an accident, but not a list that's built to collide.
+  whose `inputs` and `outputs` come from different lists. Lists are told apart by a 64-bit hash, so
+  this is tested and not proved. It catches an accident, but not a list that's built to collide.
 
 These are only tested:
 - Which mistake a `WiringError` names, the sizes in a `ShortBlock`, and the order of `too_large()`.
