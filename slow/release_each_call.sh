@@ -1,0 +1,13 @@
+#!/bin/sh
+# What a release has to prove depends on the calls that its program makes. So this releases a
+# program for each call by itself. Run it from the package's folder.
+set -eu
+
+program=$(sed 's|^import signalmap|import plant/signalmap|' test/release/every_call.stet)
+calls='/^fn make_calls/,/^}/'
+lines=$(echo "$program" | sed -n "$calls { /^  /=; }")
+test -n "$lines"
+for line in $lines; do
+  echo "$program" | sed -n "${line}p"
+  echo "$program" | sed "$calls { /^  / { $line!d; }; }" | test/release/as_user.sh
+done
