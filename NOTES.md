@@ -25,6 +25,7 @@ or values that are too large. Rules 3, 4, 10 and 11 outrank it, which leaves two
 13. Setting an output never changes or ends its force, and forcing or releasing it never changes the
     value that the controller set.
 14. A force affects no other drive.
+15. A program in another project can be released, whichever of the package's calls it makes.
 
 They all hold with every option on. The safe value of an output that follows an input is that drive's
 input in the last block unpacked, or the output's listed safe value until there is one.

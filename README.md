@@ -3,7 +3,8 @@ Moves signals between drives' tightly packed frames and a motion controller's al
 list each signal's position, width, sign and safe value, and the package compiles that list into a
 few masked shifts, which it applies to eight identical drives at a time with SIMD.
 
-Add it with `stet add PATH plant/signalmap`, where PATH is this folder.
+Add it with `stet add PATH plant/signalmap`, where PATH is this folder. Your first `stet release`
+takes about a minute, since it proves the package's claims that your program relies on.
 
 ```stet
 import plant/signalmap { Frame, Group, Signal }
@@ -289,6 +290,8 @@ These are only tested:
   1 to 70 drives, a million drives and 100,000 signals, with options, with forces and with neither.
   It does that for the best vectors that the processor has, and again without AVX-512. Nothing runs
   a build for ARM, or for x86 without AVX2.
+- That a program in another project can be released. Scripts in test/ release this page's two whole
+  examples, and a program that makes every call. slow/release_each_call.sh tries each call alone.
 
 The tests also compare unpacking and packing with a separate version that copies one bit at a time,
 on random machines, on the production line, and at every width and every bit of a byte.

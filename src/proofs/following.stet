@@ -56,8 +56,9 @@ spec fn in_field(signal: Signal, low: Int) -> Int {
   if can_hold(signal, unsigned) { unsigned } else { unsigned - (1 << signal.width) }
 }
 
+// A lemma's Int may be any size. Without a bound on it, a user's release can't prove this.
 proof fn field_has_low_bits(signal: Signal, low: Int) {
-  require 1 <= signal.width <= 64
+  require 1 <= signal.width <= 64, Int.min_value() <= low <= Int.max_value()
   claim every k in 0..signal.width {
     has_bit(u64.wrap(in_field(signal, low)), k) == has_bit(u64.wrap(low), k)
   }
