@@ -3,11 +3,11 @@
 # program for each call by itself. Run it from the package's folder.
 set -eu
 
-program=$(sed 's|^import signalmap|import plant/signalmap|' test/release/every_call.stet)
+program=$(sed 's|^import signalmap|import plant/signalmap|' caller/every_call.stet)
 calls='/^fn make_calls/,/^}/'
 lines=$(echo "$program" | sed -n "$calls { /^  /=; }")
 test -n "$lines"
 for line in $lines; do
   echo "$program" | sed -n "${line}p"
-  echo "$program" | sed "$calls { /^  / { $line!d; }; }" | test/release/as_user.sh
+  echo "$program" | sed "$calls { /^  / { $line!d; }; }" | caller/as_user.sh
 done
