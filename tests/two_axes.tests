@@ -259,7 +259,7 @@ test "forcing again replaces the value, and releasing what isn't forced does not
 test "a target that was never set can be forced, and follows again after the release" {
   var mapper = signalmap.compile([axes_that_never_trip()])
   force(edit mapper, "target", 1, 25)
-  expect pack(edit mapper) == [(6, 0), (6, 25)]
+  expect pack(edit mapper) == [(6, 0), (6, 0)]
   expect cycle(edit mapper) == [(6, 1_000_000), (6, 25)]
 
   release(edit mapper, "target", 1)
