@@ -237,6 +237,10 @@ spec fn Call.may_end_force(self, output: Output, drive: Int) -> Bool {
   @forces(output, drive) or self == :release(output, drive) or self == :reset(drive)
 }
 
+spec fn Call.unpacks(self, inputs: Inputs) -> Bool {
+  self is :unpack(bytes) and bytes.size >= inputs.block_size()
+}
+
 // Makes any call that changes a mapper, and carries on if its block is too short.
 fn make_call(edit mapper: Mapper, call: Call) {
   spec before = old mapper.outputs
@@ -367,6 +371,24 @@ pub fn force_and_carry_on(
     make_call(edit mapper, call)
   }
 
+  _ = mapper.pack(edit block)
+}
+
+// An axis is given no command while its position is unknown. Until a block is unpacked, a drive
+// that has a following output is sent the listed safe value of every output, whatever calls are
+// made.
+pub fn start_up(edit mapper: Mapper, target: Output, drive: Int, calls: [Call], edit block: [u8]) {
+  proved require mapper.outputs.is_fresh(), mapper.outputs.has_drive(target, drive)
+  proved require mapper.outputs.signal(target).follows is not none
+  proved require every call in calls { not call.unpacks(mapper.inputs) }
+  spec before = old mapper.outputs
+  claim every output: Output {
+    if succeeds and before.has_drive(output, drive) {
+      is_sent(mapper.outputs, output, drive, before.signal(output).safe, block)
+    }
+  }
+
+  for call in calls { make_call(edit mapper, call) }
   _ = mapper.pack(edit block)
 }
 

@@ -74,7 +74,9 @@ fn Model.pack(edit self, edit block: [u8]) -> List<TooLarge> {
   }
 
   for i, wire in @outputs {
-    is_running = not @drives[wire.drive].is_marked and @drives[wire.drive].cause is none
+    Drive { group, is_marked, cause } = @drives[wire.drive]
+    awaits_block = @last_block is none and group.outputs.signals.any(it => it.follows is not none)
+    is_running = not is_marked and cause is none and not awaits_block
     if is_running and (@forces[i] else @values[i]) is some(value) and fits(wire.signal, value) {
       wire.write(edit block, value)
     } else {
