@@ -26,6 +26,7 @@ or values that are too large. Rules 3, 4, 10 and 11 outrank it, which leaves two
     value that the controller set.
 14. A force affects no other drive.
 15. A program in another project can be released, whichever of the package's calls it makes.
+16. No drive with a following output is sent a set or forced value before the first block.
 
 They all hold with every option on. The safe value of an output that follows an input is that drive's
 input in the last block unpacked, or the output's listed safe value until there is one.

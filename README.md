@@ -137,6 +137,11 @@ half's `needs_mapper()` says whether that applies. The mapper's own calls serve 
 | A group's `tolerated_misses` | A miss is a `pack` with no `unpack` since the previous `pack`, or since compiling. Each miss in a row beyond this number trips all the group's drives |
 | A group's `trips_on_too_large` | A `pack` that finds an output too large trips its drive. The value is still counted and reported |
 
+**Until the first block is unpacked, a drive that has a following output is held.** It's sent the
+listed safe value of each of its outputs, whatever is set or forced. That's neither a trip nor a
+mark, and needs no reset. Its values and forces are kept, and are sent once a block has arrived.
+Misses, reports and trips go on meanwhile, and drives with no following output aren't held.
+
 A safe value is sent to a marked or tripped drive, in place of a value that's too large, and for an
 output that's neither set nor forced. The `pack` that trips a drive already sends it only safe values.
 A drive keeps its first cause, and if one `pack` finds two, that's lost blocks. A call that fails on a
@@ -166,6 +171,7 @@ Forcing again replaces the value, and releasing an output that isn't forced does
 **A force never overrides a drive's protection.**
 - A marked or tripped drive is sent only safe values, though its forces are kept and counted.
   Clearing a mark resumes them, but resetting a tripped drive releases them.
+- A drive that's held for the first block is sent its forces only once that has arrived.
 - A force that's too large is reported, its safe value is sent, and it trips its drive if the group
   has `trips_on_too_large`.
 - If the controller sets a value that's too large under a force, that's still reported, and trips in
@@ -230,7 +236,7 @@ and single bits of the block, so they hold whether or not a group is handled wit
 
 **Outputs**
 - `pack` puts in each field its force, or else the value that was last set. If there's neither, or
-  it's too large, or the drive is marked as faulty or is tripped, it puts in the safe value.
+  it's too large, or the drive is marked, tripped or held, it puts in the safe value.
 - `pack` changes no other bit of the block. Neither it nor `unpack` changes a mark, a force, or a
   value that was set.
 - `pack` returns how many values and forces are too large. `too_large()` has that many reports,
@@ -239,8 +245,9 @@ and single bits of the block, so they hold whether or not a group is handled wit
 
 **Following and tripping**
 - After `mapper.unpack`, a following output's safe value is its drive's input in that block. So an
-  axis is sent either its whole target, set or forced, or the position that it last reported. Before
-  the first block, the listed safe value stands in for that position, wherever the axis is.
+  axis is sent either its whole target, set or forced, or the position that it last reported.
+- Until a block is unpacked, a drive that has a following output is sent only its listed safe values,
+  whatever calls are made. No other drive is ever held, and none is after an `unpack`.
 - `unpack` and `pack` trip exactly the drives that the table above says, for those causes, and
   `trip_count()` is how many are tripped.
 - Until it's reset, a tripped drive keeps its cause and is sent only safe values, whatever other

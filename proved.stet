@@ -4,6 +4,7 @@
 import ./signalmap { Input, Inputs, Mapper, Output, Outputs, Signal }
 import ./src/bits { bit_at }
 import ./src/forces { is_misfit }
+import ./src/outputs { drive_has_one_group }
 import ./src/wiring { can_hold, first_drive, has_value, start_of }
 
 // No form of `get` panics for a signal that was found, and a drive that has it.
@@ -271,6 +272,13 @@ fn make_call(edit mapper: Mapper, call: Call) {
       or mapper.outputs.force_on(output, drive) == before.force_on(output, drive)
   }
 
+  claim mapper.inputs.groups() == (old mapper.inputs).groups()
+  claim if not call.unpacks(old mapper.inputs) {
+    mapper.outputs.has_same_safe_values(before) and every group: Int {
+      mapper.outputs.awaits_block(group) == before.awaits_block(group)
+    }
+  }
+
   drives = mapper.outputs.drive_count()
   match call {
     :set(output, drive, value) => mapper.outputs.set(output, drive, value)
@@ -344,7 +352,8 @@ pub fn reset_and_carry_on(
 }
 
 // The controller can't take an output out of an engineer's hands. Whatever it sets, the output is
-// sent its force, or else its safe value if the drive is stopped or the force doesn't fit.
+// sent its force, or else its safe value if the drive is stopped or awaits the first block, or the
+// force doesn't fit.
 pub fn force_and_carry_on(
   edit mapper: Mapper,
   output: Output,
@@ -357,7 +366,10 @@ pub fn force_and_carry_on(
   proved require every call in calls { not call.may_end_force(output, drive) }
   spec does_fit = can_hold((old mapper.outputs).signal(output), value)
   claim if succeeds {
-    if does_fit and not mapper.outputs.is_faulty(drive) and not mapper.outputs.is_tripped(drive) {
+    if does_fit
+        and not mapper.outputs.is_faulty(drive)
+        and not mapper.outputs.is_tripped(drive)
+        and not mapper.outputs.awaits_block(mapper.outputs.group(output)) {
       is_sent(mapper.outputs, output, drive, value, block)
     } else {
       is_sent_safe(mapper.outputs, output, drive, block)
@@ -388,7 +400,21 @@ pub fn start_up(edit mapper: Mapper, target: Output, drive: Int, calls: [Call], 
     }
   }
 
-  for call in calls { make_call(edit mapper, call) }
+  proof drive_has_one_group(before, drive)
+  prove before.groups()[before.group(target)].outputs.signals.has(before.signal(target))
+  prove before.awaits_block(before.group(target))
+  for call in calls {
+    invariant mapper.inputs.groups() == (old mapper.inputs).groups()
+    invariant every output: Output {
+      if before.has_drive(output, drive) {
+        mapper.outputs.awaits_block(before.group(output))
+          and mapper.outputs.safe_value(output, drive) == before.signal(output).safe
+      }
+    }
+
+    make_call(edit mapper, call)
+  }
+
   _ = mapper.pack(edit block)
 }
 

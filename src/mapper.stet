@@ -23,6 +23,10 @@ pub fn Mapper.unpack(edit self, block: [u8]) fails ShortBlock {
   claim @outputs.keeps_trips(old @outputs) and @outputs.has_same_forces(old @outputs)
   claim if not @outputs.needs_mapper() { identical(@outputs, old @outputs) }
   claim if (old self).is_whole() { @is_whole() }
+  claim if succeeds {
+    every group: Int { not @outputs.awaits_block(group) }
+  }
+
   claim if succeeds and (old self).is_whole() { @outputs.follows(@inputs) }
   claim if succeeds and (old self).is_whole() and @outputs.needs_mapper() {
     @outputs.has_noted_unpack(old @outputs, @inputs)

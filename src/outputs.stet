@@ -67,6 +67,8 @@ pub type Outputs {
   excess: List<Int>,
   // For each drive, all ones if it's faulty and otherwise zero. It's padded for the last vector.
   faults: List<i8>,
+  // For each group, whether it has a following output and no block has been unpacked yet.
+  awaiting_block: List<Bool>,
   trips: Trips,
   forces: Forces,
 }
@@ -79,6 +81,9 @@ pub type Outputs {
   claim @trips.groups == @plan.groups and @trips.causes().size == @plan.drive_count
   claim @plan.is_protected or @trips.count() == 0
   claim @forces.are_for(@plan)
+  claim @awaiting_block.size == @plan.groups.size and every g, group in @plan.groups {
+    if @awaiting_block[g] { group.has_following_output() }
+  }
   claim every method { identical(@plan, old @plan) }
 
 // The wiring list that was compiled.
@@ -166,6 +171,7 @@ spec fn Outputs.only_changed(self, before: Outputs, output: Output, from: Int, t
     and identical(@trips, before.trips)
     and @has_same_forces(before)
     and @has_same_safe_values(before)
+    and @awaiting_block == before.awaiting_block
     and every other: Output, drive: Int {
       if @has_drive(other, drive) and not (other == output and from <= drive < to) {
         @has_same_value(before, other, drive)
@@ -220,11 +226,16 @@ pub spec fn Outputs.is_blank(self, output: Output, drive: Int) -> Bool {
     and (@signal(output).follows is none or @is_unset(output, drive))
 }
 
-// Whether every value is its signal's listed safe value, and nothing is faulty, tripped or forced.
+// Whether a group's drives are sent only safe values because the first block hasn't arrived.
+pub spec fn Outputs.awaits_block(self, group: Int) -> Bool { @awaiting_block.get(group) == true }
+
+// Whether every value is its signal's listed safe value, nothing is faulty, tripped or forced, and
+// just the groups with a following output await a block.
 pub spec fn Outputs.is_fresh(self) -> Bool {
   (every drive in 0..@drive_count() { not @is_faulty(drive) })
     and @trips.is_fresh()
     and @forces.count == 0
+    and (every g, group in @groups() { @awaits_block(g) == group.has_following_output() })
     and every output: Output, drive: Int {
       if @has_drive(output, drive) {
         @is_blank(output, drive)
@@ -260,6 +271,7 @@ pub fn plan_outputs(groups: [Group], inputs: Inputs) -> Outputs {
     values: compiled.safe_values(),
     excess,
     faults: List.filled(compiled.drive_count + lanes, i8(0)),
+    awaiting_block: groups.map(Group.has_following_output),
     trips: Trips(groups, inputs),
     forces: Forces(groups, compiled),
     plan: compiled,
@@ -439,8 +451,9 @@ pub inline fn Outputs.drives(self, output: Output) -> Drives {
   @writers[@index_of(output)].drives
 }
 
-// Sends a drive this value in place of whatever is set, until it's released. A faulty or tripped
-// drive is still sent only safe values, and a value that doesn't fit is treated as it is by `set`.
+// Sends a drive this value in place of whatever is set, until it's released. A drive that's faulty,
+// tripped or awaiting the first block is still sent only safe values, and a value that doesn't fit
+// is treated as it is by `set`.
 pub fn Outputs.force(edit self, output: Output, drive: Int, value: i128) {
   claim never allocates
   claim @has_drive(output, drive) and @force_on(output, drive) == value
@@ -553,6 +566,7 @@ pub fn Outputs.reset(edit self, drive: Int) {
   }
 
   claim @has_same_marks(old self) and @has_same_safe_values(old self)
+  claim @awaiting_block == old @awaiting_block
   claim @trips.has_same_watches(old @trips) and @trips.next_miss == old @trips.next_miss
 
   if not @is_tripped(drive) { return }
@@ -616,7 +630,7 @@ pub fn Outputs.drive_count(self) -> Size {
 }
 
 // What a drive is sent: its force, or else the value that was set, unless there's neither, or it's
-// too large, or the drive is faulty or tripped.
+// too large, or the drive is faulty, tripped or awaiting the first block.
 pub spec fn Outputs.value_to_send(self, output: Output, drive: Int) -> Int {
   require @has(output), 0 <= drive < @drive_count()
 
@@ -624,7 +638,7 @@ pub spec fn Outputs.value_to_send(self, output: Output, drive: Int) -> Int {
   value = if force is some(forced) { Int(forced) } else { @value(output, drive) }
   is_usable =
     (force is not none or not @is_unset(output, drive)) and can_hold(@signal(output), value)
-  if @is_faulty(drive) or @is_tripped(drive) or not is_usable {
+  if @is_faulty(drive) or @is_tripped(drive) or @awaits_block(@group(output)) or not is_usable {
     @safe_value(output, drive)
   } else {
     value
@@ -710,12 +724,14 @@ internal fn Outputs.note_unpack(edit self, inputs: Inputs) {
   claim @has_same_marks(old self) and @has_same_values(old self) and @keeps_trips(old self)
   claim @has_same_forces(old self)
   claim if not @needs_mapper() { identical(self, old self) }
+  claim every group: Int { not @awaits_block(group) }
   claim if (old self).reads(inputs) { @reads(inputs) }
   claim if (old self).reads(inputs) and inputs.all_fit() { @follows(inputs) }
   claim if (old self).reads(inputs) and @needs_mapper() { @has_noted_unpack(old self, inputs) }
 
   proof plain_list_has_no_followers(self)
   if not @plan.is_protected { return }
+  @awaiting_block.fill(false)
   @trips.note_unpack(inputs)
   prove every follower in @followers {
     if @reads(inputs) and follower is some(it) { inputs.has(it.input) }
@@ -845,7 +861,7 @@ fn Outputs.write_forces(self, edit block: [u8]) -> Int {
   misfits
 }
 
-// The same for one signal. A drive that's faulty or tripped keeps the safe value that it has.
+// The same for one signal. A drive that's faulty, tripped or awaiting a block keeps its safe value.
 fn Outputs.write_row(self, index: Size, edit block: [u8]) -> Int {
   proved require index < @writers.size, block.size >= @plan.block_size()
   proved require @is_forced_up_to(index, 0, block)
@@ -854,7 +870,7 @@ fn Outputs.write_row(self, index: Size, edit block: [u8]) -> Int {
 
   proof plan.mappings_are_listed(@plan)
   row = @forces.rows[index]
-  Mapping { signal, slot, .. } = @plan.mappings[index]
+  Mapping { group, signal, slot, .. } = @plan.mappings[index]
   var misfits = 0
   for at, force in row.values {
     invariant @is_forced_up_to(index, at, block) and @keeps_other_bits(old block, block)
@@ -862,7 +878,8 @@ fn Outputs.write_row(self, index: Size, edit block: [u8]) -> Int {
     value = force else continue
     does_fit = signal.fits(value)
     misfits += Int(not does_fit)
-    if @is_faulty(slot.drives.first + at) or @is_tripped(slot.drives.first + at) { continue }
+    drive = slot.drives.first + at
+    if @is_faulty(drive) or @is_tripped(drive) or @awaiting_block[group] { continue }
     @write_field(
       index,
       at,
@@ -1021,8 +1038,9 @@ inline fn replace_faulty<n>(faults: [i8], safe_word: u64, edit word: [u64; n]) {
   }
 }
 
-// Gives a safe word to each drive that's tripped. Then it puts in the followed inputs, where a
-// drive is faulty or tripped, or has no value set. It isn't inlined, since that slows other lists.
+// Gives a safe word to each drive that's tripped or awaiting the first block. Then it puts in the
+// followed inputs, for those drives and any that's faulty or has no value set. It isn't inlined,
+// since that slows other lists.
 simd fn Outputs.protect(self, column: Column, at: Size, edit words: [u64]) {
   proved require @has_column(column), at + words.size <= column.drives.count
   proved require every i, word in words { @is_marked_or_checked(column, at + i, word) }
@@ -1030,11 +1048,12 @@ simd fn Outputs.protect(self, column: Column, at: Size, edit words: [u64]) {
 
   causes = @trips.causes()[column.drives.first + at..][..words.size]
   faults = @faults[column.drives.first + at..][..words.size]
+  awaits_block = @awaiting_block[@plan.mappings[column.first_mapping].group]
   for i in 0..words.size {
     invariant every j in 0..i { @is_sent_up_to(column, 0, at + j, words[j]) }
 
     proof starts_with_listed_values(self, column, at + i, words[i])
-    words[i] = if causes[i] is none { words[i] } else { column.safe_word }
+    words[i] = if causes[i] is none and not awaits_block { words[i] } else { column.safe_word }
   }
 
   for done, mapping in @plan.mappings[column.first_mapping..column.end_mapping] {
@@ -1046,10 +1065,11 @@ simd fn Outputs.protect(self, column: Column, at: Size, edit words: [u64]) {
       invariant every j in 0..i { @is_sent_up_to(column, done + 1, at + j, words[j]) }
 
       spec before = words[i]
-      if faults[i] != 0 or causes[i] is not none or follower.is_unset[at + i] {
+      if faults[i] != 0 or causes[i] is not none or awaits_block or follower.is_unset[at + i] {
         mapping.slot.replace(edit words[i], u64.wrap(follower.safe[at + i]))
       }
 
+      proof column_has_one_group(self, column)
       proof follows_one_more(self, column, done, at + i, before, words[i])
     }
   }

@@ -106,7 +106,11 @@ pub fn Group.is_protected(self) -> Bool {
   @fault_input is not none
     or @tolerated_misses is not none
     or @trips_on_too_large
-    or @outputs.signals.any(output => output.follows is not none)
+    or @has_following_output()
+}
+
+pub fn Group.has_following_output(self) -> Bool {
+  @outputs.signals.any(output => output.follows is not none)
 }
 
 // Whether a value is in the range of the signal's field.

@@ -1,5 +1,5 @@
 // Echoes the inputs of very large machines to their outputs, and checks every bit that's sent.
-// Does it again with following and tripping on, and then trips and forces every drive.
+// Does it again with following and tripping on, and then holds, trips and forces every drive.
 
 import random
 import signalmap { Frame, Group, Signal }
@@ -70,6 +70,45 @@ fn echo(drives: Int, signal_count: Int, gap: Int, is_protected: Bool) {
 
 fn is_set(block: [u8], bit: Int) -> Bool { (block[bit / 8] >> (bit % 8)) & 1 == 1 }
 
+// Sets or forces every output before the first block. Only each drive's last output follows.
+fn hold_all(group_count: Int, drives: Int, signal_count: Int) {
+  var outputs = frame_of_bytes(signal_count)
+  outputs.signals[signal_count - 1].follows = "0"
+  groups = List.filled_by(group_count, i => Group {
+    name: "{i}",
+    drives,
+    inputs: frame_of_bytes(1),
+    outputs,
+  })
+
+  var mapper = signalmap.compile(groups)
+  for g, group in groups {
+    for signal in outputs.signals {
+      output = mapper.outputs.find(group.name, signal.name)
+      mapper.outputs.force(output, g * drives, 15)
+      for at in 1..drives { mapper.outputs.set(output, g * drives + at, 15) }
+    }
+  }
+
+  size = mapper.outputs.block_size()
+  expect_sent(edit mapper, List.filled(size, u8(9)))
+  mapper.unpack(List.filled(mapper.inputs.block_size(), u8(100)))
+  expect_sent(edit mapper, List.filled(size, u8(15)))
+}
+
+// Each signal is a byte whose safe value is 9, and is named by its index.
+fn frame_of_bytes(count: Int) -> Frame {
+  signals = List.filled_by(count, i => Signal {
+    name: "{i}",
+    position: 8 * i,
+    width: 8,
+    sign: :unsigned,
+    safe: 9,
+  })
+
+  Frame { bits: 8 * count, signals }
+}
+
 // Trips every drive by a fault and then by lost blocks, and resets them all each time.
 fn trip_all(group_count: Int, drives: Int) {
   error = Signal { name: "error", position: 0, width: 8, sign: :unsigned, safe: 0 }
@@ -105,15 +144,7 @@ fn trip_all(group_count: Int, drives: Int) {
 
 // Forces every output, then overfills every force, and then releases them all.
 fn force_all(group_count: Int, drives: Int, signal_count: Int) {
-  signals = List.filled_by(signal_count, i => Signal {
-    name: "{i}",
-    position: 8 * i,
-    width: 8,
-    sign: :unsigned,
-    safe: 9,
-  })
-
-  frame = Frame { bits: 8 * signal_count, signals }
+  frame = frame_of_bytes(signal_count)
   var mapper = signalmap.compile(List.filled_by(group_count, i => Group {
     name: "{i}",
     drives,
@@ -164,6 +195,11 @@ fn main() {
       }
     }
   }
+
+  hold_all(group_count: 1, drives: 1_000_003, signal_count: 2)
+  hold_all(group_count: 100_000, drives: 1, signal_count: 2)
+  hold_all(group_count: 1, drives: 3, signal_count: 100_000)
+  for drives in 1..=70 { hold_all(group_count: 3, drives, signal_count: 11) }
 
   trip_all(group_count: 1, drives: 1_000_003)
   trip_all(group_count: 100_000, drives: 1)

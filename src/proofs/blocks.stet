@@ -2,7 +2,7 @@ part of outputs
 
 // What's sent for a signal's drive `i`, counting from its group's first, unless it's forced.
 spec fn Outputs.sent(self, mapping: Mapping, i: Int) -> Int {
-  if @is_held(mapping.slot.drives.first + i) or @awaits_value(mapping, i) {
+  if @is_held(mapping, i) or @awaits_value(mapping, i) {
     @safe(mapping, i)
   } else {
     @checked(mapping, i)

@@ -104,9 +104,13 @@ spec fn Outputs.awaits_value(self, mapping: Mapping, i: Int) -> Bool {
   is_unset_in(@follower_of(mapping), i)
 }
 
-// Whether a drive is faulty or tripped.
-spec fn Outputs.is_held(self, drive: Int) -> Bool {
-  not 0 <= drive < @plan.drive_count or @faults[drive] != 0 or @trips.causes()[drive] is not none
+// Whether a signal's drive `i` is faulty, tripped or awaiting the first block.
+spec fn Outputs.is_held(self, mapping: Mapping, i: Int) -> Bool {
+  drive = mapping.slot.drives.first + i
+  not 0 <= drive < @plan.drive_count
+    or @faults[drive] != 0
+    or @trips.causes()[drive] is not none
+    or @awaits_block(mapping.group)
 }
 
 proof fn followers_are_found(outputs: Outputs) {
@@ -141,6 +145,29 @@ proof fn plain_list_has_no_followers(outputs: Outputs) {
   }
 }
 
+pub proof fn drive_has_one_group(outputs: Outputs, drive: Size) {
+  claim every a in outputs.plan.mappings {
+    every b in outputs.plan.mappings {
+      if a.slot.drives.has(drive) and b.slot.drives.has(drive) { a.group == b.group }
+    }
+  } by {
+    plan.mappings_are_listed(outputs.plan)
+    (first, last) = (min(a.group, b.group), max(a.group, b.group))
+    if first < last {
+      wiring.groups_are_in_order(outputs.groups(), :output, first + 1, last)
+    }
+  }
+}
+
+proof fn column_has_one_group(outputs: Outputs, column: Column) {
+  require outputs.has_column(column), column.drives.count > 0
+  claim every mapping in column.mappings {
+    mapping.group == outputs.plan.mappings[column.first_mapping].group
+  }
+
+  drive_has_one_group(outputs, column.drives.first)
+}
+
 // What packing relies on about one of a column's signals, for its drive `i`.
 proof fn follower_of_column(outputs: Outputs, column: Column, done: Int, i: Int) {
   require outputs.has_column(column), 0 <= done < column.mappings.size, 0 <= i < column.drives.count
@@ -158,6 +185,7 @@ proof fn follower_of_column(outputs: Outputs, column: Column, done: Int, i: Int)
   }
 
   followers_are_found(outputs)
+  column_has_one_group(outputs, column)
   if follower is some(it) { field_has_low_bits(mapping.signal, it.safe.get(i) else 0) }
 }
 
@@ -180,7 +208,7 @@ spec fn Outputs.is_sent_up_to(self, column: Column, done: Int, i: Int, word: u64
 }
 
 spec fn Outputs.unfollowed(self, mapping: Mapping, i: Int) -> Int {
-  if @is_held(mapping.slot.drives.first + i) { mapping.signal.safe } else { @checked(mapping, i) }
+  if @is_held(mapping, i) { mapping.signal.safe } else { @checked(mapping, i) }
 }
 
 proof fn starts_with_listed_values(outputs: Outputs, column: Column, i: Int, word: u64) {
@@ -189,9 +217,11 @@ proof fn starts_with_listed_values(outputs: Outputs, column: Column, i: Int, wor
     outputs.is_marked_or_checked(column, i, word)
 
   spec is_running = outputs.trips.causes()[column.drives.first + i] is none
+    and not outputs.awaits_block(outputs.plan.mappings[column.first_mapping].group)
   claim outputs.is_sent_up_to(column, 0, i, if is_running { word } else { column.safe_word })
 
   safe_word_has_safe_values(column)
+  column_has_one_group(outputs, column)
 }
 
 proof fn skips_one(outputs: Outputs, column: Column, done: Int) {
@@ -225,7 +255,7 @@ proof fn follows_one_more(
   spec follower = outputs.followers[column.first_mapping + done]
 
   require follower is some(it)
-    and if outputs.is_held(column.drives.first + i) or is_unset_in(follower, i) {
+    and if outputs.is_held(mapping, i) or is_unset_in(follower, i) {
       mapping.slot.is_replaced(before, after, u64.wrap(it.safe.get(i) else 0))
     } else {
       after == before

@@ -24,7 +24,7 @@ spec fn Outputs.finally_sent(self, index: Int, i: Int) -> Int {
   require 0 <= index < @plan.mappings.size
 
   mapping = @plan.mappings[index]
-  if @force_at(index, i) is some(value) and not @is_held(mapping.slot.drives.first + i) {
+  if @force_at(index, i) is some(value) and not @is_held(mapping, i) {
     if can_hold(mapping.signal, value) { Int(value) } else { @safe(mapping, i) }
   } else {
     @sent(mapping, i)
