@@ -55,6 +55,21 @@ fn trips(mapper: Mapper) -> (Int, TripCause?, TripCause?) {
   (mapper.outputs.trip_count(), mapper.outputs.trip_cause(0), mapper.outputs.trip_cause(1))
 }
 
+fn running(group: Group) -> Mapper {
+  var mapper = signalmap.compile([group])
+  unpack(edit mapper)
+  enable_both(edit mapper)
+  for drive, position in [110, 60] { set(edit mapper, "target", drive, position) }
+  expect pack(edit mapper) == [(15, 110), (15, 60)]
+  mapper
+}
+
+// The error is drive 0's.
+fn cycle(edit mapper: Mapper, error: u8 = 0, reported: Int = 0) -> List<(u8, u8)> {
+  unpack(edit mapper, errors: [error, 0])
+  pack(edit mapper, reported)
+}
+
 test "an axis is held until the first block, and a valve isn't" {
   valves = Group {
     name: "valves",
@@ -88,4 +103,72 @@ test "misses, reports and trips go on before the first block" {
 
   expect pack(edit mapper, reported: 1) == [(6, 0), (6, 0)]
   expect trips(mapper) == (2, :too_large, :lost_blocks)
+
+  unpack(edit mapper, errors: [0, 9])
+  for drive in 0..2 { mapper.outputs.reset(drive) }
+  enable_both(edit mapper)
+  expect pack(edit mapper) == [(15, 100), (6, 50)]
+  expect trips(mapper) == (1, none, :fault)
+}
+
+test "a drive that comes back from lost blocks with a fault is tripped for it by the reset" {
+  var mapper = running(axes())
+  for _ in 0..3 { _ = pack(edit mapper) }
+  unpack(edit mapper, errors: [9, 0])
+  expect trips(mapper) == (2, :lost_blocks, :lost_blocks)
+
+  force(edit mapper, "target", 0, 20)
+  mapper.outputs.reset(0)
+  expect trips(mapper) == (2, :fault, :lost_blocks)
+  expect mapper.outputs.force_count() == 0
+  set(edit mapper, "control", 0, 15)
+  expect cycle(edit mapper, error: 9) == [(6, 100), (6, 50)]
+
+  mapper.outputs.reset(0)
+  expect cycle(edit mapper, error: 9) == [(6, 100), (6, 50)]
+  expect trips(mapper) == (1, none, :lost_blocks)
+  set(edit mapper, "control", 0, 128)
+  expect cycle(edit mapper, error: 9) == [(128, 100), (6, 50)]
+}
+
+test "a fault that changes or returns during its own trip takes just one more reset" {
+  var mapper = running(axes())
+  between = each(u8(7), 0, 9)
+  for error in [9, between, 9] { unpack(edit mapper, errors: [error, 0]) }
+  mapper.outputs.reset(0)
+  if between != 9 {
+    expect trips(mapper) == (1, :fault, none)
+    mapper.outputs.reset(0)
+  }
+
+  expect trips(mapper) == (0, none, none)
+  set(edit mapper, "control", 0, 128)
+  expect cycle(edit mapper, error: 9) == [(128, 100), (15, 60)]
+}
+
+// Trips drive 0 for a target that's too large, and then gives it a fault.
+fn with_fault_waiting() -> Mapper {
+  var mapper = running(axes())
+  set(edit mapper, "target", 0, 200)
+  expect cycle(edit mapper, reported: 1) == [(6, 100), (15, 60)]
+  unpack(edit mapper, errors: [9, 0])
+  expect trips(mapper) == (1, :too_large, none)
+  mapper
+}
+
+test "a fault that has gone before the reset no longer waits" {
+  var mapper = with_fault_waiting()
+  unpack(edit mapper)
+  mapper.outputs.reset(0)
+  expect trips(mapper) == (0, none, none)
+  set(edit mapper, "control", 0, 15)
+  expect cycle(edit mapper) == [(15, 100), (15, 60)]
+}
+
+test "a fault that goes only after the reset has tripped its drive, however long it waited" {
+  var mapper = with_fault_waiting()
+  for _ in 0..each(0, 2) { unpack(edit mapper, errors: [9, 0]) }
+  mapper.outputs.reset(0)
+  expect cycle(edit mapper) == [(6, 100), (15, 60)]
+  expect trips(mapper) == (1, :fault, none)
 }

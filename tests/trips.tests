@@ -157,6 +157,8 @@ test "a fault trips again only if it differs from the block before" {
   mapper.unpack([7, 0])
   mapper.unpack([8, 0])
   mapper.outputs.reset(0)
+  expect causes(mapper) == [:fault, none]  // Error 8 was waiting.
+  mapper.outputs.reset(0)
   expect mapper.unpack([5]) fails ShortBlock { size: 1, needed: 2 }
   for (code, trips) in [(8, false), (0, false), (8, true), (8, false), (7, true)] {
     mapper.unpack([u8(code), 0])
