@@ -238,7 +238,7 @@ spec fn Call.may_end_force(self, output: Output, drive: Int) -> Bool {
   @forces(output, drive) or self == :release(output, drive) or self == :reset(drive)
 }
 
-spec fn Call.unpacks(self, inputs: Inputs) -> Bool {
+fn Call.unpacks(self, inputs: Inputs) -> Bool {
   self is :unpack(bytes) and bytes.size >= inputs.block_size()
 }
 
@@ -349,6 +349,45 @@ pub fn reset_and_carry_on(
   }
 
   _ = mapper.pack(edit block)
+}
+
+// A drive is never given a command while it shows a fault that hasn't yet tripped it. This makes
+// any calls on a new mapper, and returns whether the drive is left with such a fault. It goes only
+// by what a user can see: the drive's fault input, and the causes that it's given.
+pub fn watch_for_faults(
+  edit mapper: Mapper,
+  error: Input,
+  drive: Int,
+  calls: [Call],
+  edit block: [u8],
+) -> Bool {
+  proved require mapper.is_whole(), mapper.outputs.is_fresh()
+  proved require mapper.inputs.has_drive(error, drive), 0 <= drive < mapper.outputs.drive_count()
+  proved require mapper.inputs.groups()[error.group()].fault_input == error.signal().name
+  claim every output: Output {
+    if succeeds and result and mapper.outputs.has_drive(output, drive) {
+      is_sent_safe(mapper.outputs, output, drive, block)
+    }
+  }
+
+  var shown = i128(0), has_yet_to_trip = false
+  for call in calls {
+    invariant if has_yet_to_trip { mapper.outputs.is_tripped(drive) }
+
+    can_trip = not mapper.outputs.is_tripped(drive) or (call is :reset(at) and at == drive)
+    does_unpack = call.unpacks(mapper.inputs)
+    make_call(edit mapper, call)
+    if does_unpack {
+      code = mapper.inputs.get_wide(error, drive)
+      has_yet_to_trip = code != 0 and (has_yet_to_trip or code != shown)
+      shown = code
+    }
+
+    if can_trip and mapper.outputs.trip_cause(drive) == :fault { has_yet_to_trip = false }
+  }
+
+  _ = mapper.pack(edit block)
+  has_yet_to_trip
 }
 
 // The controller can't take an output out of an engineer's hands. Whatever it sets, the output is

@@ -6,7 +6,12 @@ import /bench/line_wiring
 import ./bit_by_bit { Wire, fits, wires }
 import ./machines { any_bytes, any_machine, any_value, highest, lowest }
 
-data Drive { group: Group, is_marked: Bool = false, cause: TripCause? = none }
+data Drive {
+  group: Group,
+  is_marked: Bool = false,
+  cause: TripCause? = none,
+  has_fault_waiting: Bool = false,
+}
 
 data Model {
   drives: List<Drive>,
@@ -48,7 +53,12 @@ fn Model.unpack(edit self, block: [u8]) {
   @was_unpacked = true
   @misses = 0
   for drive, fault in @faults() {
-    if fault != 0 and (is_first or fault != before[drive]) { @trip(drive, :fault) }
+    if fault == 0 {
+      @drives[drive].has_fault_waiting = false
+    } else if is_first or fault != before[drive] {
+      if @drives[drive].cause is not none { @drives[drive].has_fault_waiting = true }
+      @trip(drive, :fault)
+    }
   }
 }
 
@@ -74,7 +84,7 @@ fn Model.pack(edit self, edit block: [u8]) -> List<TooLarge> {
   }
 
   for i, wire in @outputs {
-    Drive { group, is_marked, cause } = @drives[wire.drive]
+    Drive { group, is_marked, cause, .. } = @drives[wire.drive]
     awaits_block = @last_block is none and group.outputs.signals.any(it => it.follows is not none)
     is_running = not is_marked and cause is none and not awaits_block
     if is_running and (@forces[i] else @values[i]) is some(value) and fits(wire.signal, value) {
@@ -89,6 +99,7 @@ fn Model.pack(edit self, edit block: [u8]) -> List<TooLarge> {
 
 fn Model.reset(edit self, drive: Int) {
   if @drives[drive].cause.take() is none { return }
+  if replace(edit @drives[drive].has_fault_waiting, false) { @trip(drive, :fault) }
   for i, wire in @outputs {
     if wire.drive != drive { continue }
     @values[i] = none
