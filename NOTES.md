@@ -27,6 +27,7 @@ or values that are too large. Rules 3, 4, 10 and 11 outrank it, which leaves two
 14. A force affects no other drive.
 15. A program in another project can be released, whichever of the package's calls it makes.
 16. No drive with a following output is sent a set or forced value before the first block.
+17. A drive is never sent a set or forced value while it shows a fault that hasn't yet tripped it.
 
 They all hold with every option on. The safe value of an output that follows an input is that drive's
 input in the last block unpacked, or the output's listed safe value until there is one.
@@ -43,10 +44,10 @@ it's a forced output's force that decides whether its safe value is sent.
 - A miss is a `pack` with no `unpack` since the previous one, or since compiling. Each miss in a row
   beyond those that a group tolerates trips all its drives. A call that fails counts as neither.
 - Where a group asks for it, a `pack` that finds an output too large trips its drive, even if it's
-  marked. A trip keeps its first cause, and lost blocks come before too large in one `pack`.
+  marked. A trip keeps its first cause until a reset, and lost blocks come before too large in one
+  `pack`.
 - A reset drops all of a tripped drive's values, and their reports with them. It leaves the mark and
   the count of misses alone, and does nothing to a drive that isn't tripped.
-- A fault that changes while its drive is tripped doesn't trip it again after the reset.
 - A list that follows or trips has to use the mapper's own `unpack` and `pack`. Those of its
   `inputs` and `outputs` panic.
 - `compile` refuses a followed or fault input that the group doesn't have, a followed input with a

@@ -72,7 +72,7 @@ that names it.
 | `mapper.unpack(block)`, `mapper.pack(edit block)` | The same as `inputs.unpack` and `outputs.pack`, and they also follow and trip |
 | `outputs.trip_count()` | Says how many drives are tripped |
 | `outputs.is_tripped(drive)`, `outputs.trip_cause(drive)` | Says whether one is, and why: `:fault`, `:lost_blocks`, `:too_large` or none |
-| `outputs.reset(drive)` | Ends a drive's trip, and drops its values and forces |
+| `outputs.reset(drive)` | Drops a tripped drive's values and forces, and ends its trip unless a fault is waiting |
 | `outputs.force(output, drive, value)`, `outputs.release(output, drive)` | Sends a value in place of whatever is set, or stops doing so |
 | `outputs.force_count()` | Says how many forces there are, counting one for each output of each drive |
 | `outputs.is_forced(output, drive)`, `outputs.forced_value(output, drive)` | Says whether one is forced, and to what: an i128, or none |
@@ -144,14 +144,20 @@ Misses, reports and trips go on meanwhile, and drives with no following output a
 
 A safe value is sent to a marked or tripped drive, in place of a value that's too large, and for an
 output that's neither set nor forced. The `pack` that trips a drive already sends it only safe values.
-A drive keeps its first cause, and if one `pack` finds two, that's lost blocks. A call that fails on a
-short block counts as neither an `unpack` nor a `pack`.
+A drive keeps its first cause until it's reset, and if one `pack` finds two, that's lost blocks. A
+call that fails on a short block counts as neither an `unpack` nor a `pack`.
 
 A reset drops every value that was set for the drive, so set them again afterward, including any
 that you otherwise set only once, such as a mode. Read `too_large()` first, since the drive's reports
 go too. Resetting a drive that isn't tripped does nothing. Marks are separate: a marked drive can
 trip, a reset leaves the mark, and clearing a mark resumes the values that were last set, unless the
 drive is tripped.
+
+**A reset never hides a fault.** One that would have tripped a drive, had it not been tripped already,
+waits until the drive is reset or a block has its fault input at zero. A reset with a fault waiting
+drops the values and forces as usual, but leaves the drive tripped, with `:fault` as its cause. So ask
+`trip_cause` again after a reset. Several waiting faults count as one, so a further reset ends the
+trip, and a fault that merely stays on can still be acknowledged.
 
 ## Forcing an output
 During commissioning, you can hold any output of one drive by hand while the controller keeps
@@ -254,6 +260,8 @@ and single bits of the block, so they hold whether or not a group is handled wit
   calls are made. A marked drive is likewise sent only safe values until its mark is cleared.
 - After a tripped drive's reset, each of its outputs is sent its safe value until it's set or forced
   again. A reset changes no other drive and no mark, and nothing at all if the drive isn't tripped.
+- A drive is sent only safe values while it shows a fault that hasn't yet tripped it, whatever calls
+  are made. A reset leaves a drive tripped just when it shows such a fault, which becomes its cause.
 - A healthy drive is sent what was set or forced, whatever happens to the other drives. It's healthy
   if it isn't marked or tripped, this cycle's block arrived with no fault for it, and all its values
   and forces fit.

@@ -4,6 +4,7 @@
 import ./signalmap { Input, Inputs, Mapper, Output, Outputs, Signal }
 import ./src/bits { bit_at }
 import ./src/forces { is_misfit }
+import ./src/inputs { names_are_distinct }
 import ./src/outputs { drive_has_one_group }
 import ./src/wiring { can_hold, first_drive, has_value, start_of }
 
@@ -242,6 +243,28 @@ fn Call.unpacks(self, inputs: Inputs) -> Bool {
   self is :unpack(bytes) and bytes.size >= inputs.block_size()
 }
 
+// Whether an unpack has noted a drive's fault input, so that a new fault trips it or else waits.
+spec fn has_noted_fault(before: Outputs, mapper: Mapper, error: Input, drive: Int) -> Bool {
+  code = mapper.inputs.value(error, drive)
+  is_fault_input(mapper, error, drive)
+    and drive < before.drive_count()
+    and mapper.outputs.last_fault(error.group(), drive) == code
+    and if code == before.last_fault(error.group(), drive) {
+      mapper.outputs.has_fault_waiting(drive) == before.has_fault_waiting(drive)
+    } else {
+      mapper.outputs.has_fault_waiting(drive) == (code != 0 and before.is_tripped(drive))
+        and (code == 0 or before.is_tripped(drive) or mapper.outputs.trip_cause(drive) == :fault)
+    }
+}
+
+spec fn is_fault_input(mapper: Mapper, input: Input, drive: Int) -> Bool {
+  mapper.is_whole()
+    and mapper.inputs.has_drive(input, drive)
+    and 0 <= drive < mapper.outputs.drive_count()
+    and mapper.inputs.groups()[input.group()].fault_input is some(name)
+    and mapper.inputs.is_named(input, input.group(), name)
+}
+
 // Makes any call that changes a mapper, and carries on if its block is too short.
 fn make_call(edit mapper: Mapper, call: Call) {
   spec before = old mapper.outputs
@@ -279,6 +302,27 @@ fn make_call(edit mapper: Mapper, call: Call) {
     }
   }
 
+  claim every group: Int, drive: Int {
+    call.unpacks(old mapper.inputs)
+      or mapper.outputs.last_fault(group, drive) == before.last_fault(group, drive)
+  }
+
+  claim every drive in 0..before.drive_count() {
+    if call == :reset(drive) and before.is_tripped(drive) {
+      not mapper.outputs.has_fault_waiting(drive)
+        and (mapper.outputs.trip_cause(drive) == :fault) == before.has_fault_waiting(drive)
+    } else if not call.unpacks(old mapper.inputs) {
+      mapper.outputs.has_fault_waiting(drive) == before.has_fault_waiting(drive)
+    }
+  }
+
+  claim every error: Input, drive: Int {
+    if call.unpacks(old mapper.inputs) and is_fault_input(old mapper, error, drive) {
+      has_noted_fault(before, mapper, error, drive)
+    }
+  }
+
+  proof names_are_distinct(mapper.inputs)
   drives = mapper.outputs.drive_count()
   match call {
     :set(output, drive, value) => mapper.outputs.set(output, drive, value)
@@ -361,18 +405,22 @@ pub fn watch_for_faults(
   calls: [Call],
   edit block: [u8],
 ) -> Bool {
-  proved require mapper.is_whole(), mapper.outputs.is_fresh()
-  proved require mapper.inputs.has_drive(error, drive), 0 <= drive < mapper.outputs.drive_count()
-  proved require mapper.inputs.groups()[error.group()].fault_input == error.signal().name
+  proved require mapper.outputs.is_fresh(), is_fault_input(mapper, error, drive)
   claim every output: Output {
     if succeeds and result and mapper.outputs.has_drive(output, drive) {
       is_sent_safe(mapper.outputs, output, drive, block)
     }
   }
 
+  // A reset leaves a drive tripped only for such a fault, so one that stays on can be acknowledged.
+  claim if succeeds { result == mapper.outputs.has_fault_waiting(drive) }
+
   var shown = i128(0), has_yet_to_trip = false
   for call in calls {
-    invariant if has_yet_to_trip { mapper.outputs.is_tripped(drive) }
+    invariant is_fault_input(mapper, error, drive)
+    invariant shown == mapper.outputs.last_fault(error.group(), drive)
+    invariant has_yet_to_trip == mapper.outputs.has_fault_waiting(drive)
+    invariant if has_yet_to_trip { shown != 0 and mapper.outputs.is_tripped(drive) }
 
     can_trip = not mapper.outputs.is_tripped(drive) or (call is :reset(at) and at == drive)
     does_unpack = call.unpacks(mapper.inputs)

@@ -517,7 +517,7 @@ pub fn Outputs.is_faulty(self, drive: Int) -> Bool {
   @faults[drive] != 0
 }
 
-// Why a drive first tripped, or none if it isn't tripped.
+// Why a drive is tripped, or none if it isn't. It keeps its first cause until it's reset.
 pub fn Outputs.trip_cause(self, drive: Int) -> TripCause? {
   require 0 <= drive < @drive_count()
   claim never allocates
@@ -532,6 +532,14 @@ pub fn Outputs.is_tripped(self, drive: Int) -> Bool {
   @trip_cause(drive) is not none
 }
 
+// Whether a reset would leave the drive tripped, for a fault that came during its trip.
+pub spec fn Outputs.has_fault_waiting(self, drive: Int) -> Bool { @trips.has_fault_waiting(drive) }
+
+// What a drive's fault input was in the last block, or 0 if there's no such input or block.
+pub spec fn Outputs.last_fault(self, group: Int, drive: Int) -> Int {
+  @trips.last_fault(group, drive)
+}
+
 // How many drives are tripped.
 pub fn Outputs.trip_count(self) -> Size {
   claim never allocates
@@ -541,7 +549,8 @@ pub fn Outputs.trip_count(self) -> Size {
 }
 
 // Ends a drive's trip, and drops all its values and forces, so each output is sent its safe value
-// until it's set or forced again. It leaves the drive's mark alone, and does nothing if the drive
+// until it's set or forced again. If a fault came during the trip and is still on, the drive stays
+// tripped, now for that fault. It leaves the drive's mark alone, and does nothing if the drive
 // isn't tripped.
 pub fn Outputs.reset(edit self, drive: Int) {
   require 0 <= drive < @drive_count()
@@ -549,7 +558,7 @@ pub fn Outputs.reset(edit self, drive: Int) {
   claim never panics
   claim terminates
   claim if not (old self).is_tripped(drive) { identical(self, old self) }
-  claim @trips.causes() == (old @trips).causes().with_item_at(drive, none)
+  claim if (old self).is_tripped(drive) { @trips.has_reset(old @trips, drive) }
   claim every output: Output, other: Int {
     if @has_drive(output, other) {
       if other == drive and (old self).is_tripped(drive) {

@@ -25,8 +25,9 @@ pub type Trips {
   claim every g, watch in @watches { watch.is_for(@groups, g) }
   claim @next_miss <= 1 << 63
 
-// For each drive, why it's tripped.
-type Latches { causes: List<TripCause?>, count: Size = 0 }
+// For each drive, why it's tripped, and whether it shows a fault that came while it was.
+type Latches { causes: List<TripCause?>, waiting: List<Bool>, count: Size = 0 }
+  claim @waiting.size == @causes.size
   claim @count == @causes.count(cause => cause is not none)
 
 // A drive's cause, after something that may have tripped it.
@@ -58,6 +59,12 @@ pub spec fn Trips.last_fault(self, group: Int, drive: Int) -> Int {
   widened(fault.input.signal(), fault.last.get(drive - watch.drives.first) else 0)
 }
 
+// Whether a fault would have tripped the drive had it not been tripped already. That lasts until
+// the drive is reset, or its fault input is zero.
+pub spec fn Trips.has_fault_waiting(self, drive: Int) -> Bool {
+  @latches.waiting.get(drive) == true
+}
+
 // Whether each group watches the one of these inputs that it names, if any.
 pub spec fn Trips.reads(self, inputs: Inputs) -> Bool {
   inputs.groups() == @groups and every g in 0..@groups.size {
@@ -73,6 +80,7 @@ pub spec fn Trips.reads(self, inputs: Inputs) -> Bool {
 pub spec fn Trips.is_fresh(self) -> Bool {
   (every cause in @causes() { cause is none })
     and (every group: Int, drive: Int { @last_fault(group, drive) == 0 })
+    and (every drive: Int { not @has_fault_waiting(drive) })
     and @next_miss == 1
 }
 
@@ -99,7 +107,11 @@ pub fn Trips.new(groups: [Group], inputs: Inputs) -> Trips {
     first += group.drives
   }
 
-  latches = Latches { causes: List<TripCause?>.filled(first, none) }
+  latches = Latches {
+    causes: List<TripCause?>.filled(first, none),
+    waiting: List.filled(first, false),
+  }
+
   Trips { groups: proof_only(groups), watches, latches }
 }
 
@@ -119,27 +131,43 @@ pub inline fn Trips.watches_too_large(self, group: Size) -> Bool {
   @watches[group].trips_on_too_large
 }
 
-// Whether all is as it was, apart from which drives are tripped and the count of misses.
 pub spec fn Trips.has_same_watches(self, before: Trips) -> Bool {
   @groups == before.groups and identical(@watches, before.watches)
+}
+
+// Whether all is as it was, apart from which drives are tripped and the count of misses.
+pub spec fn Trips.has_same_faults(self, before: Trips) -> Bool {
+  @has_same_watches(before) and @latches.waiting == before.latches.waiting
 }
 
 pub fn Trips.note_too_large(edit self, drive: Int) {
   require 0 <= drive < @causes().size
   spec before = (old self).causes()
   claim @causes() == before.with_item_at(drive, first_cause(before[drive], true, :too_large))
-  claim @has_same_watches(old self) and @next_miss == old @next_miss
+  claim @has_same_faults(old self) and @next_miss == old @next_miss
 
   @latches.trip(drive, :too_large)
 }
 
+// Whether just this drive's trip has ended, or else has given way to its waiting fault.
+pub spec fn Trips.has_reset(self, before: Trips, drive: Int) -> Bool {
+  cause: TripCause? = if before.has_fault_waiting(drive) { :fault } else { none }
+  0 <= drive < before.causes().size
+    and @causes() == before.causes().with_item_at(drive, cause)
+    and @latches.waiting == before.latches.waiting.with_item_at(drive, false)
+}
+
 pub fn Trips.reset(edit self, drive: Int) {
   proved require 0 <= drive < @causes().size, @causes()[drive] is not none
-  claim @causes() == (old self).causes().with_item_at(drive, none)
+  claim @has_reset(old self, drive)
   claim @has_same_watches(old self) and @next_miss == old @next_miss
 
-  @latches.causes[drive] = none
-  @latches.count -= 1
+  if replace(edit @latches.waiting[drive], false) {
+    @latches.causes[drive] = :fault
+  } else {
+    @latches.causes[drive] = none
+    @latches.count -= 1
+  }
 }
 
 // Whether a drive's fault input is now nonzero, and differs from the block before.
@@ -148,7 +176,18 @@ pub spec fn Trips.is_new_fault(self, inputs: Inputs, group: Int, drive: Int) -> 
   inputs.value(input, drive) != 0 and inputs.value(input, drive) != @last_fault(group, drive)
 }
 
-// Whether a group's drives tripped for just their new faults, which are kept for the next block.
+// Whether a drive will have a fault waiting once these inputs are noted.
+pub spec fn Trips.will_have_fault_waiting(self, inputs: Inputs, group: Int, drive: Int) -> Bool {
+  if @fault_input(group) is some(input)
+      and inputs.value(input, drive) != @last_fault(group, drive) {
+    inputs.value(input, drive) != 0 and @causes().get(drive) is some(some(_))
+  } else {
+    @has_fault_waiting(drive)
+  }
+}
+
+// Whether just a group's new faults tripped its drives or began to wait, and are kept for the next
+// block.
 pub spec fn Trips.has_noted_faults(self, before: Trips, inputs: Inputs, group: Int) -> Bool {
   identical(@fault_input(group), before.fault_input(group))
     and @causes().size == before.causes().size
@@ -159,6 +198,7 @@ pub spec fn Trips.has_noted_faults(self, before: Trips, inputs: Inputs, group: I
           before.is_new_fault(inputs, group, drive),
           :fault,
         )
+          and @has_fault_waiting(drive) == before.will_have_fault_waiting(inputs, group, drive)
           and @last_fault(group, drive)
             == if @fault_input(group) is some(input) { inputs.value(input, drive) } else { 0 }
       }
@@ -182,11 +222,13 @@ pub simd fn Trips.note_unpack(edit self, inputs: Inputs) {
     invariant keeps_trips(old @latches.causes, @latches.causes)
     invariant every i in g..@watches.size { identical(@watches[i], old @watches[i]) }
     invariant every drive, cause in @latches.causes {
-      drive < first_drive(@groups, g) or cause == old @latches.causes[drive]
+      drive < first_drive(@groups, g)
+        or (cause == old @latches.causes[drive]
+          and @latches.waiting[drive] == old @latches.waiting[drive])
     }
 
     invariant every i in 0..g {
-      if (old self).reads(inputs) { @watches[i].has_noted(old self, inputs, i, @latches.causes) }
+      if (old self).reads(inputs) { @watches[i].has_noted(old self, inputs, i, @latches) }
     }
 
     edit watch = @watches[g]
@@ -203,6 +245,10 @@ inline fn Latches.trip_on_faults(edit self, first: Size, codes: [Int], edit last
     cause == first_cause(old @causes[drive], is_new_code(codes, old last, drive - first), :fault)
   }
 
+  claim every drive, waits in @waiting {
+    waits == (old self).will_wait(drive, codes, old last, drive - first)
+  }
+
   if codes == last { return }  // This is the usual case, and is quick to test.
   for i, code in codes {
     invariant every drive, cause in @causes {
@@ -213,7 +259,13 @@ inline fn Latches.trip_on_faults(edit self, first: Size, codes: [Int], edit last
       )
     }
 
-    if code != 0 and code != last[i] { @trip(first + i, :fault) }
+    invariant every drive, waits in @waiting {
+      waits == (old self).will_wait(drive, codes[..i], last, drive - first)
+    }
+
+    if code == last[i] { continue }
+    @waiting[first + i] = code != 0 and @causes[first + i] is not none
+    if code != 0 { @trip(first + i, :fault) }
   }
 
   last.copy_from(codes)
@@ -234,7 +286,7 @@ spec fn Trips.loses(self, g: Int, drive: Int) -> Bool {
 // Trips each group for which this pack is a miss too many.
 pub fn Trips.note_pack(edit self) {
   spec before = old self
-  claim @has_same_watches(before) and @next_miss == min(before.next_miss + 1, 1 << 63)
+  claim @has_same_faults(before) and @next_miss == min(before.next_miss + 1, 1 << 63)
   claim every drive, cause in @causes() {
     cause == first_cause(before.causes()[drive], before.is_miss_too_many(drive), :lost_blocks)
   }

@@ -140,6 +140,17 @@ fn trip_all(group_count: Int, drives: Int) {
     expect_sent(edit mapper, received)
     if mapper.outputs.trip_count() != 0 { panic("a drive tripped again") }
   }
+
+  // Each fault returns twice, so it trips its drive and then waits.
+  for _ in 0..2 {
+    mapper.unpack(List.filled(received.size, u8(0)))
+    mapper.unpack(received)
+  }
+
+  for still_tripped in [received.size, 0] {
+    for drive in 0..received.size { mapper.outputs.reset(drive) }
+    if mapper.outputs.trip_count() != still_tripped { panic("the waiting faults were miscounted") }
+  }
 }
 
 // Forces every output, then overfills every force, and then releases them all.

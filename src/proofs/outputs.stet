@@ -106,7 +106,7 @@ spec fn Outputs.only_trips_differ(self, before: Outputs) -> Bool {
     and @excess == before.excess
     and @faults == before.faults
     and @has_same_forces(before)
-    and @trips.has_same_watches(before.trips)
+    and @trips.has_same_faults(before.trips)
 }
 
 // Whether a drive's value or force of one signal is too large.

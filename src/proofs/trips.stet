@@ -24,12 +24,14 @@ spec fn Watch.is_new(self, group: Group, g: Int, inputs: Inputs) -> Bool {
 }
 
 // The same as `has_noted_faults`, while the other groups may still be waiting for their turn.
-spec fn Watch.has_noted(self, before: Trips, inputs: Inputs, g: Int, causes: [TripCause?]) -> Bool {
+spec fn Watch.has_noted(self, before: Trips, inputs: Inputs, g: Int, latches: Latches) -> Bool {
+  Latches { causes, waiting, .. } = latches
   identical(@fault?.input, before.fault_input(g))
     and causes.size == before.causes().size
     and every drive, cause in causes {
       if @drives.first <= drive < @drives.first + @drives.count {
         cause == first_cause(before.causes()[drive], before.is_new_fault(inputs, g, drive), :fault)
+          and waiting.get(drive) == before.will_have_fault_waiting(inputs, g, drive)
           and if @fault is some(Fault { input, last }) {
             inputs.value(input, drive)
               == widened(input.signal(), last.get(drive - @drives.first) else 0)
@@ -48,4 +50,13 @@ proof fn watches_are_in_order(trips: Trips) {
 
 spec fn is_new_code(codes: [Int], last: [Int], i: Int) -> Bool {
   0 <= i < min(codes.size, last.size) and codes[i] != 0 and codes[i] != last[i]
+}
+
+// The same as `will_have_fault_waiting`, for a drive whose index among the codes is `i`.
+spec fn Latches.will_wait(self, drive: Int, codes: [Int], last: [Int], i: Int) -> Bool {
+  if 0 <= i < min(codes.size, last.size) and codes[i] != last[i] {
+    codes[i] != 0 and @causes.get(drive) is some(some(_))
+  } else {
+    @waiting.get(drive) == true
+  }
 }
