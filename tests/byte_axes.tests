@@ -172,3 +172,23 @@ test "a fault that goes only after the reset has tripped its drive, however long
   expect cycle(edit mapper) == [(6, 100), (15, 60)]
   expect trips(mapper) == (1, :fault, none)
 }
+
+fn reports(mapper: Mapper) -> List<Text> { mapper.outputs.too_large().map(report => "{report}") }
+
+test "a report says whether it's the force or the value that's too large" {
+  var mapper = running(axes_that_never_trip())
+  of_value = "200 doesn't fit target of drive 0, in axes"
+  of_force = "forced value 200 doesn't fit target of drive 0, in axes"
+  force(edit mapper, "target", 0, 50)
+  set(edit mapper, "target", 0, 200)
+  expect cycle(edit mapper, reported: 1) == [(15, 50), (15, 60)]
+  expect reports(mapper) == [of_value]
+
+  force(edit mapper, "target", 0, 200)
+  expect cycle(edit mapper, reported: 2) == [(15, 100), (15, 60)]
+  expect reports(mapper) == [of_value, of_force]
+
+  set(edit mapper, "target", 0, 50)
+  expect cycle(edit mapper, reported: 1) == [(15, 100), (15, 60)]
+  expect reports(mapper) == [of_force]
+}
