@@ -17,7 +17,13 @@ import ./wiring { Group, Signal, can_hold, has_value, max_size }
 pub type Output { key: Key }
 
 // A value that didn't fit its field, so that the signal's safe value is being sent in its place.
-pub data TooLarge { group: Text, name: Text, drive: Int, value: i128 }
+pub data TooLarge {
+  group: Text,
+  name: Text,
+  drive: Int,
+  value: i128,
+  is_force: Bool = false,  // Whether the value was forced, rather than set.
+}
 
 TooLarge is Shown {
   fn text(self) -> Text {
@@ -1277,14 +1283,19 @@ fn Outputs.value_at(self, index: Size) -> i128 {
   (i128(excess ^ (low >> 63)) << 64) + u64.wrap(low)
 }
 
-// Whether a report is about this output and drive, and their value or force that's too large.
+// Whether a report is about this output and drive, and rightly says which of their value and their
+// force is too large.
 pub spec fn Outputs.is_report_of(self, report: TooLarge, output: Output, drive: Int) -> Bool {
   @has_drive(output, drive)
     and not can_hold(@signal(output), report.value)
     and report.group == @groups()[@group(output)].name
     and report.name == @signal(output).name
     and report.drive == drive
-    and (report.value == @value(output, drive) or @force_on(output, drive) == report.value)
+    and if report.is_force {
+      @force_on(output, drive) == report.value
+    } else {
+      @value(output, drive) == report.value
+    }
 }
 
 // Lists the latest values and the forces that are too large, in the order of their bits in the
@@ -1294,17 +1305,13 @@ pub simd fn Outputs.too_large(self) -> List<TooLarge> {
   claim result.size == @too_large_count()
   claim every output: Output, drive: Int {
     if @has_drive(output, drive) and not can_hold(@signal(output), @value(output, drive)) {
-      any report in result {
-        @is_report_of(report, output, drive) and report.value == @value(output, drive)
-      }
+      any report in result { @is_report_of(report, output, drive) and not report.is_force }
     }
   }
 
   claim every output: Output, drive: Int {
     if @has_drive(output, drive) and forces.is_misfit(@signal(output), @force_on(output, drive)) {
-      any report in result {
-        @is_report_of(report, output, drive) and @force_on(output, drive) == report.value
-      }
+      any report in result { @is_report_of(report, output, drive) and report.is_force }
     }
   }
 

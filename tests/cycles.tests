@@ -72,9 +72,9 @@ fn Model.pack(edit self, edit block: [u8]) -> List<TooLarge> {
 
   var reports = List<TooLarge>()
   for i, Wire { group, signal, drive, .. } in @outputs {
-    for given in [@values[i], @forces[i]] {
+    for (given, is_force) in [(@values[i], false), (@forces[i], true)] {
       if given is some(value) and not fits(signal, value) {
-        reports.push(TooLarge { group, name: signal.name, drive, value })
+        reports.push(TooLarge { group, name: signal.name, drive, value, is_force })
       }
     }
   }
