@@ -179,7 +179,7 @@ Forcing again replaces the value, and releasing an output that isn't forced does
   Clearing a mark resumes them, but resetting a tripped drive releases them.
 - A drive that's held for the first block is sent its forces only once that has arrived.
 - A force that's too large is reported, its safe value is sent, and it trips its drive if the group
-  has `trips_on_too_large`.
+  has `trips_on_too_large`. Its report has `is_force` true, and its text begins with "forced value".
 - If the controller sets a value that's too large under a force, that's still reported, and trips in
   the same way. Unless the drive trips, it goes on being sent the force.
 
@@ -246,7 +246,7 @@ and single bits of the block, so they hold whether or not a group is handled wit
 - `pack` changes no other bit of the block. Neither it nor `unpack` changes a mark, a force, or a
   value that was set.
 - `pack` returns how many values and forces are too large. `too_large()` has that many reports,
-  which cover all of those and nothing else.
+  which cover all of those and nothing else. Each one's `is_force` rightly says which kind it is.
 - Each form of `set` changes only the values that it names, and `set_faulty` only that drive's mark.
 
 **Following and tripping**

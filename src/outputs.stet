@@ -16,7 +16,7 @@ import ./wiring { Group, Signal, can_hold, has_value, max_size }
 // One output signal of a group of drives. Using it with a different wiring list panics.
 pub type Output { key: Key }
 
-// A value that didn't fit its field, so that the signal's safe value is being sent in its place.
+// A value that was set or forced, and isn't sent because it doesn't fit its field.
 pub data TooLarge {
   group: Text,
   name: Text,
@@ -27,7 +27,8 @@ pub data TooLarge {
 
 TooLarge is Shown {
   fn text(self) -> Text {
-    "{@value} doesn't fit {@name} of drive {@drive}, in {@group}"
+    prefix = if @is_force { "forced value " } else { "" }
+    "{prefix}{@value} doesn't fit {@name} of drive {@drive}, in {@group}"
   }
 }
 
@@ -346,8 +347,8 @@ pub fn Outputs.block_size(self) -> Size {
 pub fn Outputs.shift_count(self) -> Int { @plan.shift_count() }
 
 // Sets the value that's sent to a drive from now on. The drive has to be in the signal's group.
-// If the value doesn't fit the field, the safe value is sent instead, and `pack` reports it. That
-// isn't a failure, since one bad value mustn't keep the other drives from getting theirs.
+// If the value doesn't fit the field, `pack` reports it, and sends the safe value unless there's a
+// force. That isn't a failure, since one bad value mustn't keep other drives from getting theirs.
 pub inline fn Outputs.set(edit self, output: Output, drive: Int, value: Int) {
   claim never allocates
   claim @has_drive(output, drive) and @is_set_to(output, drive, value)
@@ -1341,9 +1342,7 @@ pub simd fn Outputs.too_large(self) -> List<TooLarge> {
   prove every (_, report) in unsorted { reports.has(report) }
   prove every output: Output, drive: Int {
     if @has_drive(output, drive) and forces.is_misfit(@signal(output), @force_on(output, drive)) {
-      any (_, report) in unsorted {
-        @is_report_of(report, output, drive) and @force_on(output, drive) == report.value
-      }
+      any (_, report) in unsorted { @is_report_of(report, output, drive) and report.is_force }
     }
   }
 
@@ -1392,7 +1391,7 @@ fn Outputs.add_reports(self, index: Size, edit found: List<(Int, TooLarge)>) {
   for at in 0..slot.drives.count {
     value = @value_at(first_value + at)
     if signal.fits(value) { continue }
-    report = @report(index, at, value)
+    report = @report(index, at, value, is_force: false)
     prove @is_report_of(report, Output { key: @plan.key_of(index) }, report.drive)
     found.push((signal.position, report))
   }
@@ -1407,15 +1406,16 @@ fn Outputs.add_forced_reports(self, index: Size, edit found: List<(Int, TooLarge
   Mapping { signal, slot, .. } = @plan.mappings[index]
   for at in 0..slot.drives.count {
     value = @forces.rows[index].misfit(signal, at) else continue
-    report = @report(index, at, value)
+    report = @report(index, at, value, is_force: true)
     prove @is_report_of(report, Output { key: @plan.key_of(index) }, report.drive)
     found.push((signal.position, report))
   }
 }
 
-fn Outputs.report(self, index: Size, at: Size, value: i128) -> TooLarge {
+fn Outputs.report(self, index: Size, at: Size, value: i128, is_force: Bool) -> TooLarge {
   proved require @has_field(index, at)
   claim @names(result, @plan.mappings[index], at) and result.value == value
+  claim result.is_force == is_force
 
   Mapping { group, signal, slot, .. } = @plan.mappings[index]
   TooLarge {
@@ -1423,6 +1423,7 @@ fn Outputs.report(self, index: Size, at: Size, value: i128) -> TooLarge {
     name: signal.name,
     drive: slot.drives.first + at,
     value,
+    is_force,
   }
 }
 

@@ -173,12 +173,14 @@ test "a fault that goes only after the reset has tripped its drive, however long
   expect trips(mapper) == (1, :fault, none)
 }
 
-fn reports(mapper: Mapper) -> List<Text> { mapper.outputs.too_large().map(report => "{report}") }
+fn reports(mapper: Mapper) -> List<(Bool, Text)> {
+  mapper.outputs.too_large().map(report => (report.is_force, "{report}"))
+}
 
 test "a report says whether it's the force or the value that's too large" {
   var mapper = running(axes_that_never_trip())
-  of_value = "200 doesn't fit target of drive 0, in axes"
-  of_force = "forced value 200 doesn't fit target of drive 0, in axes"
+  of_value: (Bool, Text) = (false, "200 doesn't fit target of drive 0, in axes")
+  of_force: (Bool, Text) = (true, "forced value 200 doesn't fit target of drive 0, in axes")
   force(edit mapper, "target", 0, 50)
   set(edit mapper, "target", 0, 200)
   expect cycle(edit mapper, reported: 1) == [(15, 50), (15, 60)]

@@ -49,7 +49,7 @@ test "a force that's too large is never cut short, and is reported until it's re
   for _ in 0..2 {
     expect pack(edit mapper, reported: 1) == [0x42, 0x88]
     expect mapper.outputs.too_large()
-      == [TooLarge { group: "valves", name: "step", drive: 1, value }]
+      == [TooLarge { group: "valves", name: "step", drive: 1, value, is_force: true }]
   }
 
   expect mapper.outputs.forced_value(step, 1) == value

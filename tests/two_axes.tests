@@ -305,15 +305,15 @@ test "the pack that finds blocks lost already sends no force" {
   expect pack(edit mapper) == [(6, 1_000_000), (6, -500)]
 }
 
-fn target_report(drive: Int, value: Int) -> TooLarge {
-  TooLarge { group: "axes", name: "target", drive, value }
+fn target_report(drive: Int, value: Int, is_force: Bool = false) -> TooLarge {
+  TooLarge { group: "axes", name: "target", drive, value, is_force }
 }
 
 test "a forced target that's too large is reported, and its axis stays where it stands" {
   var mapper = running(axes_that_never_trip())
   force(edit mapper, "target", 0, 3_000_000_000)
   expect cycle(edit mapper, reported: 1) == [(15, 1_000_000), (15, -400)]
-  expect mapper.outputs.too_large() == [target_report(0, 3_000_000_000)]
+  expect mapper.outputs.too_large() == [target_report(0, 3_000_000_000, is_force: true)]
 
   release(edit mapper, "target", 0)
   expect cycle(edit mapper) == [(15, 1_000_100), (15, -400)]
@@ -349,7 +349,7 @@ test "a value and a force that are both too large are each reported, the value f
   expect cycle(edit mapper, reported: 3) == [(15, 1_000_000), (15, -500)]
   expect mapper.outputs.too_large() == [
     target_report(0, 4_000_000_000),
-    target_report(0, 3_000_000_000),
+    target_report(0, 3_000_000_000, is_force: true),
     target_report(1, 4_000_000_000),
   ]
 }

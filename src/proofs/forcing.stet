@@ -206,7 +206,9 @@ spec fn Outputs.are_forces_reported(
   every i in 0..count {
     if @is_forced_misfit(index, i) {
       any (_, report) in found {
-        @names(report, @plan.mappings[index], i) and @force_at(index, i) == report.value
+        @names(report, @plan.mappings[index], i)
+          and @force_at(index, i) == report.value
+          and report.is_force
       }
     }
   }

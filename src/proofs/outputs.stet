@@ -67,7 +67,9 @@ proof fn other_writers_are_kept(
 }
 
 spec fn Outputs.describes(self, report: TooLarge, mapping: Mapping, i: Int) -> Bool {
-  @names(report, mapping, i) and report.value == @stored(mapping.first_value + i)
+  @names(report, mapping, i)
+    and report.value == @stored(mapping.first_value + i)
+    and not report.is_force
 }
 
 spec fn Outputs.names(self, report: TooLarge, mapping: Mapping, i: Int) -> Bool {
