@@ -1,7 +1,7 @@
 // The owner's worked cases for two axes whose signals are bytes. A pair is a drive's control and
 // target.
 
-import signalmap { Frame, Group, Mapper, ShortBlock, Signal, TripCause }
+import signalmap { Direction, Frame, Group, Mapper, ShortBlock, Signal, TripCause }
 import ./machines { signal }
 
 fn axes_that_never_trip() -> Group {
@@ -193,4 +193,23 @@ test "a report says whether it's the force or the value that's too large" {
   set(edit mapper, "target", 0, 50)
   expect cycle(edit mapper, reported: 1) == [(15, 100), (15, 60)]
   expect reports(mapper) == [of_force]
+}
+
+fn failed_lookup(direction: Direction, group: Str, name: Str) -> Text? {
+  mapper = signalmap.compile([axes()])
+  match direction {
+    :input => _ = mapper.inputs.find(group, name) catch e { return "{e}" }
+    :output => _ = mapper.outputs.find(group, name) catch e { return "{e}" }
+  }
+
+  none
+}
+
+test "a failed lookup says whether it was for an input or an output" {
+  expect failed_lookup(:output, "axes", "actual")
+    == "the wiring list has no such output as actual in axes"
+  expect failed_lookup(:input, "axes", "control")
+    == "the wiring list has no such input as control in axes"
+  expect failed_lookup(:input, "axis", "actual")
+    == "the wiring list has no such input as actual in axis"
 }
