@@ -2,6 +2,7 @@
 // target.
 
 import signalmap { Direction, Frame, Group, Mapper, ShortBlock, Signal, TripCause }
+import ./lookups { failed_lookup }
 import ./machines { signal }
 
 fn axes_that_never_trip() -> Group {
@@ -195,21 +196,12 @@ test "a report says whether it's the force or the value that's too large" {
   expect reports(mapper) == [of_force]
 }
 
-fn failed_lookup(direction: Direction, group: Str, name: Str) -> Text? {
-  mapper = signalmap.compile([axes()])
-  match direction {
-    :input => _ = mapper.inputs.find(group, name) catch e { return "{e}" }
-    :output => _ = mapper.outputs.find(group, name) catch e { return "{e}" }
-  }
-
-  none
-}
-
 test "a failed lookup says whether it was for an input or an output" {
-  expect failed_lookup(:output, "axes", "actual")
+  mapper = signalmap.compile([axes()])
+  expect failed_lookup(mapper, :output, "axes", "actual")
     == "the wiring list has no such output as actual in axes"
-  expect failed_lookup(:input, "axes", "control")
+  expect failed_lookup(mapper, :input, "axes", "control")
     == "the wiring list has no such input as control in axes"
-  expect failed_lookup(:input, "axis", "actual")
+  expect failed_lookup(mapper, :input, "axis", "actual")
     == "the wiring list has no such input as actual in axis"
 }
