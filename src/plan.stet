@@ -38,10 +38,12 @@ pub data Plan {
   value_count: Size = 0,
 }
 
-pub data UnknownSignal { group: Text, name: Text }
+pub data UnknownSignal { direction: Direction, group: Text, name: Text }
 
 UnknownSignal is Shown {
-  fn text(self) -> Text { "the wiring list has no such signal as {@name} in {@group}" }
+  fn text(self) -> Text {
+    "the wiring list has no such {@direction.name} as {@name} in {@group}"
+  }
 }
 
 // The sizes are in bytes.
@@ -271,7 +273,7 @@ pub fn Plan.find(self, group: Str, name: Str) -> Size fails UnknownSignal {
   if @by_name.get(at) is some(index) and @name_of(index) == (group, name) { return index }
 
   prove every index in 0..@mappings.size { @name_of(index) != (group, name) }
-  fail UnknownSignal { group, name }
+  fail UnknownSignal { direction: @direction, group, name }
 }
 
 fn Plan.name_of(self, index: Size) -> (Str, Str) {

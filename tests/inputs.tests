@@ -35,10 +35,24 @@ test "a short block changes nothing" {
 }
 
 test "a name that isn't wired is refused" {
-  expect two_axes().find("axes", "sped") fails UnknownSignal { group: "axes", name: "sped" }
-  expect two_axes().find("axis", "speed") fails UnknownSignal { group: "axis", name: "speed" }
+  expect two_axes().find("axes", "sped") fails UnknownSignal {
+    direction: :input,
+    group: "axes",
+    name: "sped",
+  }
+
+  expect two_axes().find("axis", "speed") fails UnknownSignal {
+    direction: :input,
+    group: "axis",
+    name: "speed",
+  }
+
   name = each("", "a", "speeds", "z")
-  expect two_axes().find("axes", name) fails UnknownSignal { group: "axes", name }
+  expect two_axes().find("axes", name) fails UnknownSignal {
+    direction: :input,
+    group: "axes",
+    name,
+  }
 }
 
 test "a drive outside the signal's group can't be read" {
