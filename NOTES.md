@@ -1,12 +1,7 @@
 # Notes
 
 ## Open questions
-The ticket on forcing says that a force is sent until it's released, and doesn't mention marks, trips
-or values that are too large. Rules 3, 4, 10 and 11 outrank it, which leaves two questions.
-- Should a force outlast its drive's reset? For now the reset releases it, by rule 11, since
-  otherwise a brake would lift or an axis jump as soon as the drive was reset.
-- Should a force hide a value of the controller's that's too large? For now that's still reported,
-  and still trips its drive where the group asks for it, as it does under a mark.
+None.
 
 ## Rules that must always hold
 1. Two outputs never claim the same bit.
@@ -59,6 +54,7 @@ it's a forced output's force that decides whether its safe value is sent.
   faulty. One that's set again before the next `pack` isn't reported, since it had no effect.
 - A force that's too large is kept, and is reported and trips like a value that was set, until it's
   replaced or released. The safe value is sent, and not the controller's.
+- A set value that's too large is reported, and can trip its drive, even under a force.
 - A marked or tripped drive can be forced, and its forces are counted, but they aren't sent. Clearing
   a mark resumes them. Resetting a tripped drive releases them, even those made during the trip.
 - Reports are listed by drive, and then by position in the frame. If an output's set value and its

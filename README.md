@@ -183,6 +183,8 @@ Forcing again replaces the value, and releasing an output that isn't forced does
 - If the controller sets a value that's too large under a force, that's still reported, and trips in
   the same way. Unless the drive trips, it goes on being sent the force.
 
+**Keep a drive off by a mark, and not by a force,** since only the mark outlasts a reset.
+
 ## Speed
 These are the best of many runs on one core of a shared Xeon server with AVX-512, where a typical
 run took up to twice as long. bench/line.stet is a production line of 127 drives in five groups,
