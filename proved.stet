@@ -358,6 +358,7 @@ pub fn stay_safe(edit mapper: Mapper, drive: Int, calls: [Call], edit block: [u8
   }
 
   for call in calls {
+    // Only the drive's own clearing or reset can end either.
     invariant if stays_marked { mapper.outputs.is_faulty(drive) }
     invariant if stays_tripped { mapper.outputs.trip_cause(drive) == before.trip_cause(drive) }
 
@@ -491,7 +492,6 @@ pub fn start_up(edit mapper: Mapper, target: Output, drive: Int, calls: [Call], 
   prove before.groups()[before.group(target)].outputs.signals.has(before.signal(target))
   prove before.awaits_block(before.group(target))
   for call in calls {
-    invariant mapper.inputs.groups() == (old mapper.inputs).groups()
     invariant every output: Output {
       if before.has_drive(output, drive) {
         mapper.outputs.awaits_block(before.group(output))

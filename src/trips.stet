@@ -205,7 +205,8 @@ pub spec fn Trips.has_noted_faults(self, before: Trips, inputs: Inputs, group: I
     }
 }
 
-// Trips each drive that has a new fault in the block that was just unpacked.
+// Trips each drive that has a new fault in the block that was just unpacked. If it's tripped
+// already, the fault waits.
 pub simd fn Trips.note_unpack(edit self, inputs: Inputs) {
   claim @groups == old @groups and @next_miss == 0
   claim keeps_trips((old self).causes(), @causes())
@@ -259,6 +260,7 @@ inline fn Latches.trip_on_faults(edit self, first: Size, codes: [Int], edit last
       )
     }
 
+    // Only the drives before this one have had a fault begin or cease to wait.
     invariant every drive, waits in @waiting {
       waits == (old self).will_wait(drive, codes[..i], last, drive - first)
     }

@@ -185,7 +185,6 @@ proof fn follower_of_column(outputs: Outputs, column: Column, done: Int, i: Int)
   }
 
   followers_are_found(outputs)
-  column_has_one_group(outputs, column)
   if follower is some(it) { field_has_low_bits(mapping.signal, it.safe.get(i) else 0) }
 }
 
