@@ -143,24 +143,24 @@ mark, and needs no reset. Its values and forces are kept, and are sent once a bl
 Misses, reports and trips go on meanwhile, and drives with no following output aren't held.
 
 A safe value is sent to a marked or tripped drive, in place of a value that's too large, and for an
-output that's neither set nor forced. The `pack` that trips a drive already sends it only safe values.
-A drive keeps its first cause until it's reset, and if one `pack` finds two, that's lost blocks. A
-call that fails on a short block counts as neither an `unpack` nor a `pack`.
+output that's neither set nor forced. The `pack` that trips a drive already sends it only safe
+values. A drive keeps its first cause until it's reset, and if one `pack` finds two, that's lost
+blocks. A call that fails on a short block counts as neither an `unpack` nor a `pack`.
 
 A reset drops every value that was set for the drive, so set them again afterward, including any
-that you otherwise set only once, such as a mode. Read `too_large()` first, since the drive's reports
-go too. Resetting a drive that isn't tripped does nothing. Marks are separate: a marked drive can
-trip, a reset leaves the mark, and clearing a mark resumes the values that were last set, unless the
-drive is tripped.
+that you otherwise set only once, such as a mode. Read `too_large()` first, since the drive's
+reports go too. Resetting a drive that isn't tripped does nothing. Marks are separate: a marked
+drive can trip, a reset leaves the mark, and clearing a mark resumes the values that were last set,
+unless the drive is tripped.
 
-**A reset never hides a fault.** One that would have tripped a drive, had it not been tripped already,
-waits until the drive is reset or a block has its fault input at zero. A reset with a fault waiting
-drops the values and forces as usual, but leaves the drive tripped, with `:fault` as its cause. So ask
-`trip_cause` again after a reset. Several waiting faults count as one, so a further reset ends the
-trip, and a fault that merely stays on can still be acknowledged.
+**A reset never hides a fault.** One that would have tripped a drive, had it not been tripped
+already, waits until the drive is reset or a block has its fault input at zero. A reset with a fault
+waiting drops the values and forces as usual, but leaves the drive tripped, with `:fault` as its
+cause. So ask `trip_cause` again after a reset. Several waiting faults count as one, so a further
+reset ends the trip, and a fault that merely stays on can still be acknowledged.
 
 ## Forcing an output
-During commissioning, you can hold any output of one drive by hand while the controller keeps
+During commissioning, you can override any output of one drive by hand while the controller keeps
 running. It needs no change to the wiring list. With the mapper of the first example:
 
 ```stet
@@ -254,8 +254,8 @@ and single bits of the block, so they hold whether or not a group is handled wit
 **Following and tripping**
 - After `mapper.unpack`, a following output's safe value is its drive's input in that block. So an
   axis is sent either its whole target, set or forced, or the position that it last reported.
-- Until a block is unpacked, a drive that has a following output is sent only its listed safe values,
-  whatever calls are made. No other drive is ever held, and none is after an `unpack`.
+- Until a block is unpacked, a drive that has a following output is sent only its listed safe
+  values, whatever calls are made. No other drive is ever held, and none is after an `unpack`.
 - `unpack` and `pack` trip exactly the drives that the table above says, for those causes, and
   `trip_count()` is how many are tripped.
 - Until it's reset, a tripped drive keeps its cause and is sent only safe values, whatever other
@@ -271,9 +271,11 @@ and single bits of the block, so they hold whether or not a group is handled wit
 **Forcing**
 - `force` and `release` change only the force that they name, and no value that was set. A force
   changes neither what another drive is sent, nor whether it trips.
-- A force lasts, whatever is set, until it's replaced or released, or its drive is reset after a trip.
+- A force lasts, whatever is set, until it's replaced or released, or its drive is reset after a
+  trip.
 - `is_forced`, `forced_value` and `force_count()` report exactly the forces that are in place. That
-  includes one that isn't being sent, because it's too large or its drive is marked or tripped.
+  includes one that isn't being sent, because it's too large or its drive is marked, tripped or
+  held.
 
 **A cycle doesn't stop**
 - `unpack` and `pack` fail exactly when the block is shorter than `block_size()`, and then change
@@ -302,6 +304,7 @@ These misuses are checked at run time, and panic:
 
 These are only tested:
 - Which mistake a `WiringError` names, the sizes in a `ShortBlock`, and the order of `too_large()`.
+- What a failed `find` says, and the text of a report.
 - How signals are split among words and slots, and so what `shift_count()` comes to.
 - The machine code. test/processors.sh checks every bit that the built package sends, for groups of
   1 to 70 drives, a million drives and 100,000 signals, with options, with forces and with neither.
