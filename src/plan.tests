@@ -1,7 +1,7 @@
 import random
 import ./columns { Shift }
 import ./wiring { Frame }
-import /tests/machines { any_machine, signal }
+import /tests/helpers/machines { any_machine, signal }
 
 // Plans one drive, whose signals each have a position and a width.
 fn plan_of(fields: [(Int, Int)]) -> Plan {

@@ -1,5 +1,5 @@
 import random
-import /tests/machines { any_bytes }
+import /tests/helpers/machines { any_bytes }
 
 data Layout { windows: Windows, count: Size, mask: u64, block_size: Size }
 

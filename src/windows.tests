@@ -1,5 +1,5 @@
 import random
-import /tests/machines { any_bytes }
+import /tests/helpers/machines { any_bytes }
 
 test "scattering changes only the masked bits, and gathering reads them back" {
   var rng = random.new(1)

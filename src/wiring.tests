@@ -1,6 +1,4 @@
-fn signal(name: Str, position: Int, width: Int, sign: Sign = :unsigned, safe: i128 = 0) -> Signal {
-  Signal { name, position, width, sign, safe }
-}
+import /tests/helpers/machines { signal }
 
 // Returns the mistake in a 100-bit frame of these signals, if there is one.
 fn mistake_in(direction: Direction, signals: List<Signal>) -> Mistake? {

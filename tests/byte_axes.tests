@@ -3,7 +3,7 @@
 
 import signalmap { Direction, Frame, Group, Mapper, ShortBlock, Signal, TripCause }
 import ./lookups { failed_lookup }
-import ./machines { signal }
+import ./helpers/machines { signal }
 
 fn axes_that_never_trip() -> Group {
   target = Signal { ..signal("target", 8, 8, :signed), follows: "actual" }

@@ -3,8 +3,8 @@
 import random
 import signalmap { Group, Mapper, ShortBlock, TooLarge, TripCause }
 import /bench/line_wiring
-import ./bit_by_bit { Wire, fits, wires }
-import ./machines { any_bytes, any_machine, any_value, highest, lowest }
+import ./helpers/bit_by_bit { Wire, fits, wires }
+import ./helpers/machines { any_bytes, any_command, any_machine, any_value, highest, lowest }
 
 data Drive {
   group: Group,
@@ -140,17 +140,11 @@ fn pack_both(edit mapper: Mapper, edit model: Model, edit rng: random.Rng) {
   }
 }
 
-// One time in `odds`, the value doesn't fit.
-fn any_command(edit rng: random.Rng, wire: Wire, odds: Int) -> i128 {
-  misfit = [lowest(wire.signal) - 1, highest(wire.signal) + 1, i128(1) << 64][rng.below(3)]
-  if rng.below(odds) == 0 { misfit } else { any_value(edit rng, wire.signal) }
-}
-
 fn set_some(edit mapper: Mapper, edit model: Model, edit rng: random.Rng) {
   odds = [10, 10_000][rng.below(2)]
   for i, wire in model.outputs {
     if rng.below(4) == 0 { continue }
-    value = any_command(edit rng, wire, odds)
+    value = any_command(edit rng, wire.signal, odds)
     model.values[i] = value
     output = mapper.outputs.find(wire.group, wire.signal.name)
     if Int.of(value) is some(narrow) {
@@ -181,7 +175,7 @@ fn force_some(edit mapper: Mapper, edit model: Model, edit rng: random.Rng) {
   for i, wire in model.outputs {
     output = mapper.outputs.find(wire.group, wire.signal.name)
     if rng.below(100) < percent {
-      value = any_command(edit rng, wire, odds)
+      value = any_command(edit rng, wire.signal, odds)
       model.forces[i] = value
       mapper.outputs.force(output, wire.drive, value)
     } else if releases_all or rng.below(2) == 0 {

@@ -1,5 +1,5 @@
 import signalmap { Frame, Group, Mapper, Sign, Signal }
-import ./machines { signal }
+import ./helpers/machines { signal }
 
 // Each drive's 64-bit target follows its actual position, whose own safe value is different.
 fn axes(drives: Int, width: Int, sign: Sign) -> Mapper {

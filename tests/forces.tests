@@ -3,7 +3,7 @@
 import signalmap { Frame, Group, Mapper, TooLarge }
 import sim
 import tasks
-import ./machines { signal }
+import ./helpers/machines { signal }
 
 fn valves() -> Group {
   frame = Frame { bits: 5, signals: [signal("open", 0, 1), signal("step", 2, 3)] }

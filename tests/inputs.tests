@@ -3,8 +3,8 @@ import signalmap { Frame, Group, ShortBlock, UnknownSignal }
 import sim
 import tasks
 import /bench/line_wiring
-import ./bit_by_bit { wires }
-import ./machines { any_bytes, any_machine, signal }
+import ./helpers/bit_by_bit { wires }
+import ./helpers/machines { any_bytes, any_machine, signal }
 
 // Two drives with frames of 12 bits.
 fn two_axes() -> signalmap.Inputs {

@@ -1,6 +1,6 @@
 import random
 import signalmap { Direction, Mapper }
-import ./machines { any_machine }
+import ./helpers/machines { any_machine }
 
 // Returns the failure's text, or none if the signal is found.
 pub fn failed_lookup(mapper: Mapper, direction: Direction, group: Str, name: Str) -> Text? {

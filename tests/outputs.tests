@@ -3,8 +3,8 @@ import signalmap { Frame, Group, Outputs, ShortBlock, TooLarge }
 import sim
 import tasks
 import /bench/line_wiring
-import ./bit_by_bit { Wire, fits, wires }
-import ./machines { any_bytes, any_machine, any_value, highest, lowest, signal }
+import ./helpers/bit_by_bit { fits, wires }
+import ./helpers/machines { any_bytes, any_command, any_machine, any_value, signal }
 
 // Two drives with frames of 12 bits, of which bits 1 to 3 aren't mapped.
 fn two_axes() -> Outputs {
@@ -213,17 +213,6 @@ test "a wiring list whose outputs share a bit isn't compiled" {
   expect signalmap.compile(groups) fails :bad_frame("axes", :output, :overlap("torque", "brake"))
 }
 
-// One time in `odds`, the value doesn't fit.
-fn any_command(edit rng: random.Rng, wire: Wire, odds: Int) -> i128 {
-  value = any_value(edit rng, wire.signal)
-  if rng.below(odds) > 0 { return value }
-  match rng.below(3) {
-    0 => lowest(wire.signal) - 1
-    1 => highest(wire.signal) + 1
-    else => value + (i128(1) << (wire.signal.width + rng.below(60)))
-  }
-}
-
 // Runs several cycles, each of which changes some of the values and the faults.
 fn expect_plain_blocks(groups: [Group], edit rng: random.Rng) {
   var outputs = signalmap.compile(groups).outputs
@@ -242,7 +231,7 @@ fn expect_plain_blocks(groups: [Group], edit rng: random.Rng) {
       values[i] = if is_last {
         any_value(edit rng, wire.signal)
       } else {
-        any_command(edit rng, wire, 6)
+        any_command(edit rng, wire.signal, 6)
       }
 
       output = outputs.find(wire.group, wire.signal.name)
@@ -259,7 +248,7 @@ fn expect_plain_blocks(groups: [Group], edit rng: random.Rng) {
         var column = List<Int>()
         for i, wire in all {
           if wire.group != group.name or wire.signal.name != field.name { continue }
-          values[i] = Int.wrap(any_command(edit rng, wire, 20))
+          values[i] = Int.wrap(any_command(edit rng, wire.signal, 20))
           column.push(Int(values[i]))
         }
 

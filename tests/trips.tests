@@ -1,7 +1,7 @@
 import signalmap { Frame, Group, Mapper, ShortBlock, TripCause }
 import sim
 import tasks
-import ./machines { signal }
+import ./helpers/machines { signal }
 
 // Two drives with a byte each way, and no options.
 fn pumps() -> Group {

@@ -2,7 +2,7 @@
 // target.
 
 import signalmap { Frame, Group, Mapper, ShortBlock, Signal, TooLarge, TripCause }
-import ./machines { signal }
+import ./helpers/machines { signal }
 
 fn target() -> Signal {
   Signal { ..signal("target", 16, 32, :signed), follows: "actual" }

@@ -33,6 +33,18 @@ pub fn any_value(edit rng: random.Rng, signal: Signal) -> i128 {
   }
 }
 
+// The same, but one time in `odds` the value doesn't fit. Its low bits may still look as if it did.
+pub fn any_command(edit rng: random.Rng, signal: Signal, odds: Int) -> i128 {
+  value = any_value(edit rng, signal)
+  if rng.below(odds) > 0 { return value }
+  match rng.below(4) {
+    0 => lowest(signal) - 1
+    1 => highest(signal) + 1
+    2 => i128(1) << 64
+    else => value + (i128(1) << (signal.width + rng.below(60)))
+  }
+}
+
 // The groups have from no drives to more than are handled at once.
 pub fn any_machine(edit rng: random.Rng) -> List<Group> {
   List.filled_by(1 + rng.below(3), i => Group {
