@@ -3,7 +3,6 @@
 
 import signalmap { Frame, Group, ShortBlock }
 import ./helpers/axes { Rig, byte_axes, compiled, running }
-import ./lookups { failed_lookup }
 import ./helpers/machines { signal }
 
 test "an axis is held until the first block, and a valve isn't" {
@@ -129,14 +128,4 @@ test "a report says whether it's the force or the value that's too large" {
   rig.set("target", 0, 50)
   expect rig.cycle(reported: 1) == [(15, 100), (15, 60)]
   expect reports(rig) == [of_force]
-}
-
-test "a failed lookup says whether it was for an input or an output" {
-  mapper = signalmap.compile([byte_axes().group])
-  expect failed_lookup(mapper, :output, "axes", "actual")
-    == "the wiring list has no such output as actual in axes"
-  expect failed_lookup(mapper, :input, "axes", "control")
-    == "the wiring list has no such input as control in axes"
-  expect failed_lookup(mapper, :input, "axis", "actual")
-    == "the wiring list has no such input as actual in axis"
 }

@@ -1,22 +1,16 @@
+// Unpacking and reading inputs, for lists that have no options.
+
 import random
-import signalmap { Frame, Group, ShortBlock, UnknownSignal }
+import signalmap { Frame, Group, ShortBlock }
 import sim
 import tasks
 import /bench/line_wiring
 import ./helpers/bit_by_bit { wires }
 import ./helpers/machines { any_bytes, any_machine, signal }
-
-// Two drives with frames of 12 bits.
-fn two_axes() -> signalmap.Inputs {
-  signals: List<signalmap.Signal> = [
-    signal("ready", 0, 1),
-    signal("speed", 4, 8, :signed, safe: -7),
-  ]
-  signalmap.compile([Group { name: "axes", drives: 2, inputs: Frame { bits: 12, signals } }]).inputs
-}
+import ./helpers/short_frames { speed_inputs }
 
 test "unpacking, worked by hand" {
-  var inputs = two_axes()
+  var inputs = speed_inputs()
   ready = inputs.find("axes", "ready")
   speed = inputs.find("axes", "speed")
   expect inputs.block_size() == 3
@@ -28,35 +22,14 @@ test "unpacking, worked by hand" {
 }
 
 test "a short block changes nothing" {
-  var inputs = two_axes()
+  var inputs = speed_inputs()
   speed = inputs.find("axes", "speed")
   expect inputs.unpack([0xff, 0xff]) fails ShortBlock { size: 2, needed: 3 }
   expect inputs.get(speed, each(0, 1)) == -7
 }
 
-test "a name that isn't wired is refused" {
-  expect two_axes().find("axes", "sped") fails UnknownSignal {
-    direction: :input,
-    group: "axes",
-    name: "sped",
-  }
-
-  expect two_axes().find("axis", "speed") fails UnknownSignal {
-    direction: :input,
-    group: "axis",
-    name: "speed",
-  }
-
-  name = each("", "a", "speeds", "z")
-  expect two_axes().find("axes", name) fails UnknownSignal {
-    direction: :input,
-    group: "axes",
-    name,
-  }
-}
-
 test "a drive outside the signal's group can't be read" {
-  inputs = two_axes()
+  inputs = speed_inputs()
   speed = inputs.find("axes", "speed")
   drive = each(-1, 2, Int.min_value(), Int.max_value())
   sim.allow_panics(1)
@@ -64,7 +37,7 @@ test "a drive outside the signal's group can't be read" {
 }
 
 test "reading a whole group takes one value for each drive" {
-  inputs = two_axes()
+  inputs = speed_inputs()
   size = each(0, 1, 3)
   sim.allow_panics(1)
   expect tasks.isolated(() => {
@@ -86,7 +59,7 @@ test "an input from a different wiring list is refused" {
   frame = Frame { bits: 12, signals: [signal("error", 0, 12)] }
   other = signalmap.compile([Group { name: "axes", drives: 2, inputs: frame }]).inputs
   error = other.find("axes", "error")
-  inputs = two_axes()
+  inputs = speed_inputs()
   call = each(0..4)
   sim.allow_panics(1)
   expect tasks.isolated(() => {
@@ -101,7 +74,7 @@ test "an input from a different wiring list is refused" {
 }
 
 test "an input serves any mapper of the same wiring list" {
-  expect two_axes().get(two_axes().find("axes", "speed"), 1) == -7
+  expect speed_inputs().get(speed_inputs().find("axes", "speed"), 1) == -7
 }
 
 test "an unsigned 64-bit signal is never read as a negative Int" {

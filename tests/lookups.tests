@@ -1,15 +1,50 @@
+// Finding a signal by its name.
+
 import random
-import signalmap { Direction, Mapper }
+import signalmap { Direction, Mapper, UnknownSignal }
+import ./helpers/axes { byte_axes }
 import ./helpers/machines { any_machine }
+import ./helpers/short_frames { speed_inputs }
 
 // Returns the failure's text, or none if the signal is found.
-pub fn failed_lookup(mapper: Mapper, direction: Direction, group: Str, name: Str) -> Text? {
+fn failed_lookup(mapper: Mapper, direction: Direction, group: Str, name: Str) -> Text? {
   match direction {
     :input => _ = mapper.inputs.find(group, name) catch e { return "{e}" }
     :output => _ = mapper.outputs.find(group, name) catch e { return "{e}" }
   }
 
   none
+}
+
+test "a name that isn't wired is refused" {
+  expect speed_inputs().find("axes", "sped") fails UnknownSignal {
+    direction: :input,
+    group: "axes",
+    name: "sped",
+  }
+
+  expect speed_inputs().find("axis", "speed") fails UnknownSignal {
+    direction: :input,
+    group: "axis",
+    name: "speed",
+  }
+
+  name = each("", "a", "speeds", "z")
+  expect speed_inputs().find("axes", name) fails UnknownSignal {
+    direction: :input,
+    group: "axes",
+    name,
+  }
+}
+
+test "a failed lookup says whether it was for an input or an output" {
+  mapper = signalmap.compile([byte_axes().group])
+  expect failed_lookup(mapper, :output, "axes", "actual")
+    == "the wiring list has no such output as actual in axes"
+  expect failed_lookup(mapper, :input, "axes", "control")
+    == "the wiring list has no such input as control in axes"
+  expect failed_lookup(mapper, :input, "axis", "actual")
+    == "the wiring list has no such input as actual in axis"
 }
 
 test "a lookup calls missing only what the list doesn't have" (seed: u32) {

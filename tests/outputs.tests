@@ -1,30 +1,16 @@
+// Setting and packing outputs, for lists that have no options.
+
 import random
-import signalmap { Frame, Group, Outputs, ShortBlock, TooLarge }
+import signalmap { Frame, Group, ShortBlock, TooLarge }
 import sim
 import tasks
 import /bench/line_wiring
 import ./helpers/bit_by_bit { fits, wires }
 import ./helpers/machines { any_bytes, any_command, any_machine, any_value, signal }
-
-// Two drives with frames of 12 bits, of which bits 1 to 3 aren't mapped.
-fn two_axes() -> Outputs {
-  frame = Frame {
-    bits: 12,
-    signals: [signal("brake", 0, 1, safe: 1), signal("torque", 4, 8, :signed, safe: -1)],
-  }
-
-  signalmap.compile([Group { name: "axes", drives: 2, outputs: frame }]).outputs
-}
-
-// Packs into a block of zeros, and returns the two frames and the count of values that didn't fit.
-fn frames(edit outputs: Outputs) -> (u32, u32, Int) {
-  var block = [u8(0); 4]
-  too_large = outputs.pack(edit block)
-  (block.load_le32(0) & 0xfff, block.load_le32(0) >> 12, too_large)
-}
+import ./helpers/short_frames { frames, torque_outputs }
 
 test "packing, worked by hand" {
-  var outputs = two_axes()
+  var outputs = torque_outputs()
   expect frames(edit outputs) == (0xff1, 0xff1, 0)
 
   outputs.set(outputs.find("axes", "brake"), 0, 0)
@@ -38,7 +24,7 @@ test "packing, worked by hand" {
 }
 
 test "a value that's too large is replaced and reported until another is set" {
-  var outputs = two_axes()
+  var outputs = torque_outputs()
   torque = outputs.find("axes", "torque")
   outputs.set(torque, 1, 5)
   value = each(i128(128), -129, 256 + 5, (i128(1) << 64) + 5)
@@ -56,7 +42,7 @@ test "a value that's too large is replaced and reported until another is set" {
 }
 
 test "setting all the drives at once replaces only the values that are too large" {
-  var outputs = two_axes()
+  var outputs = torque_outputs()
   torque = outputs.find("axes", "torque")
   outputs.set_all(torque, [each(128, -129, Int.min_value(), Int.max_value()), 3])
   expect frames(edit outputs) == (0xff1, 0x031, 1)
@@ -111,7 +97,7 @@ test "an unsigned 64-bit output holds values that aren't Ints, and refuses negat
 }
 
 test "the most extreme values are reported whole" {
-  var outputs = two_axes()
+  var outputs = torque_outputs()
   value = each(i128.min_value(), i128.max_value(), i128(Int.min_value()), i128(Int.min_value()) - 1)
   outputs.set_wide(outputs.find("axes", "torque"), 1, value)
   expect frames(edit outputs) == (0xff1, 0xff1, 1)
@@ -119,7 +105,7 @@ test "the most extreme values are reported whole" {
 }
 
 test "a faulty drive gets safe values until its fault is cleared" {
-  var outputs = two_axes()
+  var outputs = torque_outputs()
   torque = outputs.find("axes", "torque")
   for drive in 0..2 {
     outputs.set(outputs.find("axes", "brake"), drive, 0)
@@ -144,13 +130,13 @@ test "a drive that doesn't exist can't be marked as faulty" {
   drive = each(-1, 2, Int.min_value(), Int.max_value())
   sim.allow_panics(1)
   expect tasks.isolated(() => {
-    var outputs = two_axes()
+    var outputs = torque_outputs()
     outputs.set_faulty(drive, true)
   }) fails tasks.StopReport { .. }
 }
 
 test "a short block isn't changed" {
-  var outputs = two_axes(), block = [u8(0); 2]
+  var outputs = torque_outputs(), block = [u8(0); 2]
   expect outputs.pack(edit block) fails ShortBlock { size: 2, needed: 3 }
   expect block == [0, 0]
 }
@@ -159,7 +145,7 @@ test "a drive outside the signal's group can't be set" {
   drive = each(-1, 2, Int.min_value(), Int.max_value())
   sim.allow_panics(1)
   expect tasks.isolated(() => {
-    var outputs = two_axes()
+    var outputs = torque_outputs()
     outputs.set(outputs.find("axes", "torque"), drive, 0)
   }) fails tasks.StopReport { .. }
 }
@@ -168,7 +154,7 @@ test "setting a whole group takes one value for each drive" {
   size = each(0, 1, 3)
   sim.allow_panics(1)
   expect tasks.isolated(() => {
-    var outputs = two_axes()
+    var outputs = torque_outputs()
     outputs.set_all(outputs.find("axes", "torque"), List.filled(size, 0))
   }) fails tasks.StopReport { .. }
 }
@@ -180,7 +166,7 @@ test "an output from a different wiring list is refused" {
   call = each(0..4)
   sim.allow_panics(1)
   expect tasks.isolated(() => {
-    var outputs = two_axes()
+    var outputs = torque_outputs()
     match call {
       0 => outputs.set(speed, 0, 1)
       1 => outputs.set_wide(speed, 0, 1)
@@ -202,15 +188,9 @@ test "a blank group at the top makes it a different wiring list" {
 }
 
 test "an output serves any mapper of the same wiring list" {
-  var outputs = two_axes()
-  outputs.set(two_axes().find("axes", "torque"), 1, 0x35)
+  var outputs = torque_outputs()
+  outputs.set(torque_outputs().find("axes", "torque"), 1, 0x35)
   expect frames(edit outputs) == (0xff1, 0x351, 0)
-}
-
-test "a wiring list whose outputs share a bit isn't compiled" {
-  frame = Frame { bits: 16, signals: [signal("torque", 0, 12), signal("brake", 11, 1)] }
-  groups = [Group { name: "axes", drives: 1, outputs: frame }]
-  expect signalmap.compile(groups) fails :bad_frame("axes", :output, :overlap("torque", "brake"))
 }
 
 // Runs several cycles, each of which changes some of the values and the faults.

@@ -1,7 +1,7 @@
 // The owner's worked cases of following, tripping and forcing. A pair is a drive's control and
 // target.
 
-import signalmap { Group, ShortBlock, Signal, TooLarge }
+import signalmap { ShortBlock, TooLarge }
 import ./helpers/axes { compiled, running, wide_axes }
 
 test "a target that's too large trips its drive, whose axis stays where it stands" {
@@ -248,32 +248,4 @@ test "a value and a force that are both too large are each reported, the value f
     target_report(0, 3_000_000_000, is_force: true),
     target_report(1, 4_000_000_000),
   ]
-}
-
-fn with_target(target: Signal) -> Group {
-  var group = wide_axes().group
-  group.outputs.signals[1] = target
-  group
-}
-
-test "mistakes in the options are refused" {
-  axes = wide_axes().group
-  target = axes.outputs.signals[1]
-  expect signalmap.compile([
-    with_target(Signal { ..target, follows: "place" }),
-  ]) fails :unknown_followed_input("axes", "target", "place")
-  for narrow in [Signal { ..target, width: 31 }, Signal { ..target, sign: :unsigned }] {
-    expect signalmap.compile([with_target(narrow)]) fails :followed_input_too_large(
-      "axes",
-      "target",
-      "actual",
-    )
-  }
-
-  expect signalmap.compile([Group { ..axes, fault_input: "control" }]) fails :unknown_fault_input(
-    "axes",
-    "control",
-  )
-  expect signalmap.compile([Group { ..axes, tolerated_misses: -1 }]) fails :negative_misses("axes")
-  _ = signalmap.compile([with_target(Signal { ..target, follows: "error" })])
 }
