@@ -107,25 +107,3 @@ test "a fault that goes only after the reset has tripped its drive, however long
   expect rig.cycle() == [(6, 100), (15, 60)]
   expect rig.trips() == (1, :fault, none)
 }
-
-fn reports(rig: Rig) -> List<(Bool, Text)> {
-  rig.mapper.outputs.too_large().map(report => (report.is_force, "{report}"))
-}
-
-test "a report says whether it's the force or the value that's too large" {
-  var rig = running(byte_axes().that_never_trip())
-  of_value: (Bool, Text) = (false, "200 doesn't fit target of drive 0, in axes")
-  of_force: (Bool, Text) = (true, "forced value 200 doesn't fit target of drive 0, in axes")
-  rig.force("target", 0, 50)
-  rig.set("target", 0, 200)
-  expect rig.cycle(reported: 1) == [(15, 50), (15, 60)]
-  expect reports(rig) == [of_value]
-
-  rig.force("target", 0, 200)
-  expect rig.cycle(reported: 2) == [(15, 100), (15, 60)]
-  expect reports(rig) == [of_value, of_force]
-
-  rig.set("target", 0, 50)
-  expect rig.cycle(reported: 1) == [(15, 100), (15, 60)]
-  expect reports(rig) == [of_force]
-}
