@@ -104,37 +104,6 @@ test "the most extreme values are reported whole" {
   expect outputs.too_large() == [TooLarge { group: "axes", name: "torque", drive: 1, value }]
 }
 
-test "a faulty drive gets safe values until its fault is cleared" {
-  var outputs = torque_outputs()
-  torque = outputs.find("axes", "torque")
-  for drive in 0..2 {
-    outputs.set(outputs.find("axes", "brake"), drive, 0)
-    outputs.set(torque, drive, 0x11)
-  }
-
-  outputs.set_faulty(0, true)
-  expect outputs.is_faulty(0) and not outputs.is_faulty(1)
-  expect frames(edit outputs) == (0xff1, 0x110, 0)
-
-  // A value that's too large is still reported, since it's the controller's mistake.
-  outputs.set(torque, 0, 1000)
-  expect frames(edit outputs) == (0xff1, 0x110, 1)
-  outputs.set(torque, 0, 0x22)
-  expect frames(edit outputs) == (0xff1, 0x110, 0)
-
-  outputs.set_faulty(0, false)
-  expect frames(edit outputs) == (0x220, 0x110, 0)
-}
-
-test "a drive that doesn't exist can't be marked as faulty" {
-  drive = each(-1, 2, Int.min_value(), Int.max_value())
-  sim.allow_panics(1)
-  expect tasks.isolated(() => {
-    var outputs = torque_outputs()
-    outputs.set_faulty(drive, true)
-  }) fails tasks.StopReport { .. }
-}
-
 test "a short block isn't changed" {
   var outputs = torque_outputs(), block = [u8(0); 2]
   expect outputs.pack(edit block) fails ShortBlock { size: 2, needed: 3 }

@@ -1,48 +1,13 @@
-import signalmap { Frame, Group, Mapper, ShortBlock, TripCause }
-import sim
-import tasks
+// What trips a drive: lost blocks, a value that's too large, or its fault input.
+
+import signalmap { Frame, Group, ShortBlock, TooLarge }
+import ./helpers/axes { running, wide_axes }
 import ./helpers/machines { signal }
-
-// Two drives with a byte each way, and no options.
-fn pumps() -> Group {
-  Group {
-    name: "pumps",
-    drives: 2,
-    inputs: Frame { bits: 8, signals: [signal("error", 0, 8, safe: 1)] },
-    outputs: Frame { bits: 8, signals: [signal("flow", 0, 8, safe: 9)] },
-  }
-}
-
-fn set_flow(edit mapper: Mapper, drive: Int, value: i128) {
-  mapper.outputs.set_wide(mapper.outputs.find("pumps", "flow"), drive, value)
-}
-
-// Compiles a group, and sets its flows to 50 and 60.
-fn running(group: Group) -> Mapper {
-  var mapper = signalmap.compile([group])
-  mapper.outputs.set_all(mapper.outputs.find("pumps", "flow"), [50, 60])
-  mapper
-}
-
-fn sent(edit mapper: Mapper) -> List<u8> {
-  var block = List.filled(mapper.outputs.block_size(), u8(0))
-  _ = mapper.pack(edit block)
-  block
-}
-
-fn causes(mapper: Mapper) -> List<TripCause?> {
-  found = List.filled_by(mapper.outputs.drive_count(), drive => mapper.outputs.trip_cause(drive))
-  expect mapper.outputs.trip_count() == found.count(cause => cause is not none)
-  for drive, cause in found {
-    expect mapper.outputs.is_tripped(drive) == (cause is not none)
-  }
-
-  found
-}
+import ./helpers/pumps { causes, flowing, pumps, sent, set_flow }
 
 test "misses are counted from compiling, and a trip outlasts them" {
   misses = each(0..3)
-  var mapper = running(Group { ..pumps(), tolerated_misses: misses })
+  var mapper = flowing(Group { ..pumps(), tolerated_misses: misses })
   for _ in 0..misses { expect sent(edit mapper) == [50, 60] }
   expect causes(mapper) == [none, none]
   expect sent(edit mapper) == [9, 9]
@@ -54,7 +19,7 @@ test "misses are counted from compiling, and a trip outlasts them" {
 }
 
 test "an unpack restarts the count, and a short block counts as neither call" {
-  var mapper = running(Group { ..pumps(), tolerated_misses: 1 }), short = [u8(0)]
+  var mapper = flowing(Group { ..pumps(), tolerated_misses: 1 }), short = [u8(0)]
   for unpacks in 1..4 {
     for _ in 0..unpacks { mapper.unpack([0, 0]) }
     for _ in 0..2 {
@@ -77,8 +42,27 @@ test "each group tolerates its own number of misses" {
   expect causes(mapper) == [none, none, :lost_blocks]
 }
 
+test "each miss too many trips the whole group, until a block arrives" {
+  var rig = running(wide_axes())
+  for _ in 0..2 { expect rig.pack() == [(15, 1_000_100), (15, -400)] }
+  expect rig.mapper.unpack([u8(0); 11]) fails ShortBlock { size: 11, needed: 12 }
+  expect rig.pack() == [(6, 1_000_000), (6, -500)]
+  expect rig.trips() == (2, :lost_blocks, :lost_blocks)
+
+  rig.mapper.outputs.reset(0)
+  rig.set("control", 0, 15)
+  expect rig.pack() == [(6, 1_000_000), (6, -500)]
+  expect rig.trips() == (2, :lost_blocks, :lost_blocks)
+
+  rig.unpack()
+  rig.mapper.outputs.reset(0)
+  rig.set("control", 0, 15)
+  expect rig.pack() == [(15, 1_000_000), (6, -500)]
+  expect rig.trips() == (1, none, :lost_blocks)
+}
+
 test "a value that's too large trips its own drive, marked or not, and is still reported" {
-  var mapper = running(Group { ..pumps(), trips_on_too_large: true }), block = [u8(0); 2]
+  var mapper = flowing(Group { ..pumps(), trips_on_too_large: true }), block = [u8(0); 2]
   value = each(i128(256), -1, (i128(1) << 64) + 5)
   mapper.outputs.set_faulty(1, each(false, true))
   set_flow(edit mapper, 1, value)
@@ -92,60 +76,51 @@ test "a value that's too large trips its own drive, marked or not, and is still 
 }
 
 test "a value that's too large trips nothing unless a pack finds it" {
-  var mapper = running(Group { ..pumps(), trips_on_too_large: true }), short = [u8(0)]
+  var mapper = flowing(Group { ..pumps(), trips_on_too_large: true }), short = [u8(0)]
   set_flow(edit mapper, 0, 256)
   expect mapper.pack(edit short) fails ShortBlock { size: 1, needed: 2 }
   set_flow(edit mapper, 0, 255)
   expect sent(edit mapper) == [255, 60]
 }
 
+test "a target that's too large trips its drive, whose axis stays where it stands" {
+  var rig = running(wide_axes()), block = [u8(0); 12]
+  rig.set("target", 0, 3_000_000_000)
+  rig.unpack()
+  expect rig.mapper.pack(edit block) == 1
+  expect rig.mapper.outputs.too_large()
+    == [TooLarge { group: "axes", name: "target", drive: 0, value: 3_000_000_000 }]
+  expect block == [0x06, 0x00, 0x40, 0x42, 0x0f, 0x00, 0x0f, 0x00, 0x70, 0xfe, 0xff, 0xff]
+  expect rig.trips() == (1, :too_large, none)
+
+  rig.set("target", 0, 5)
+  rig.unpack(errors: [9, 0], actuals: [999_990, -500])
+  expect rig.pack() == [(6, 999_990), (15, -400)]
+  expect rig.trips() == (1, :too_large, none)
+}
+
+test "without that cause, only the target that's too large is replaced" {
+  var rig = running(wide_axes().tripping_on_too_large(false))
+  rig.set("target", 0, 3_000_000_000)
+  rig.unpack()
+  expect rig.pack(reported: 1) == [(15, 1_000_000), (15, -400)]
+  expect rig.trips() == (0, none, none)
+
+  rig.set("target", 0, 5)
+  rig.unpack()
+  expect rig.pack() == [(15, 5), (15, -400)]
+}
+
 test "a pack that finds two causes gives lost blocks, and a later one changes no cause" {
   misses = each(0, 1)
-  var mapper = running(Group { ..pumps(), tolerated_misses: misses, trips_on_too_large: true })
+  var mapper = flowing(Group { ..pumps(), tolerated_misses: misses, trips_on_too_large: true })
   set_flow(edit mapper, 0, 256)
   for _ in 0..2 { _ = sent(edit mapper) }
   expect causes(mapper) == [if misses == 0 { :lost_blocks } else { :too_large }, :lost_blocks]
 }
 
-test "a reset drops a tripped drive's values and reports, from before the trip or during it" {
-  var mapper = running(Group { ..pumps(), trips_on_too_large: true })
-  set_flow(edit mapper, 0, each(i128(256), i128.max_value()))
-  _ = sent(edit mapper)
-  if each(false, true) { set_flow(edit mapper, 0, 51) }
-  for drive in 0..2 { mapper.outputs.reset(drive) }
-  expect mapper.outputs.too_large() == []
-  expect sent(edit mapper) == [9, 60]
-  expect causes(mapper) == [none, none]
-
-  set_flow(edit mapper, 0, 52)
-  expect sent(edit mapper) == [52, 60]
-}
-
-test "a reset leaves the mark, and the other groups' values" {
-  var mapper = signalmap.compile([
-    Group { ..pumps(), name: "before", drives: 1 },
-    Group { ..pumps(), name: "not fitted", drives: 0 },
-    Group { ..pumps(), drives: 1, tolerated_misses: 0 },
-    Group { ..pumps(), name: "nor this", drives: 0 },
-    Group { ..pumps(), name: "after", drives: 1 },
-  ])
-
-  for drive, group in ["before", "pumps", "after"] {
-    mapper.outputs.set(mapper.outputs.find(group, "flow"), drive, 50)
-  }
-
-  _ = sent(edit mapper)
-  mapper.outputs.set_faulty(1, true)
-  mapper.outputs.reset(1)
-  expect mapper.outputs.is_faulty(1)
-  mapper.outputs.set_faulty(1, false)
-  mapper.unpack([0, 0, 0])
-  expect sent(edit mapper) == [50, 9, 50]
-  expect causes(mapper) == [none, none, none]
-}
-
 test "a fault in the first block trips its drive, even if it's the input's safe value" {
-  var mapper = running(Group { ..pumps(), fault_input: "error" })
+  var mapper = flowing(Group { ..pumps(), fault_input: "error" })
   expect sent(edit mapper) == [50, 60]
   mapper.unpack([0, 1])
   expect causes(mapper) == [none, :fault]
@@ -153,7 +128,7 @@ test "a fault in the first block trips its drive, even if it's the input's safe 
 }
 
 test "a fault trips again only if it differs from the block before" {
-  var mapper = running(Group { ..pumps(), fault_input: "error" })
+  var mapper = flowing(Group { ..pumps(), fault_input: "error" })
   mapper.unpack([7, 0])
   mapper.unpack([8, 0])
   mapper.outputs.reset(0)
@@ -172,48 +147,4 @@ test "an unsigned 64-bit input can be the fault input" {
   var mapper = signalmap.compile([Group { name: "a", drives: 1, inputs, fault_input: "error" }])
   mapper.unpack((u64(1) << 63).le_bytes())
   expect causes(mapper) == [:fault]
-}
-
-fn with_each_option() -> List<Group> {
-  var following = pumps()
-  following.outputs.signals[0].follows = "error"
-  [
-    following,
-    Group { ..pumps(), fault_input: "error" },
-    Group { ..pumps(), tolerated_misses: 5 },
-    Group { ..pumps(), trips_on_too_large: true },
-  ]
-}
-
-test "a list with any option can't be unpacked or packed by half of its mapper" {
-  groups = [Group { ..pumps(), name: "plain" }, each(with_each_option())]
-  is_unpack = each(false, true)
-  sim.allow_panics(1)
-  expect tasks.isolated(() => {
-    var mapper = signalmap.compile(groups), block = [u8(0); 4]
-    if is_unpack { mapper.inputs.unpack(block) } else { _ = mapper.outputs.pack(edit block) }
-  }) fails tasks.StopReport { .. }
-}
-
-test "a mapper that's put together from two wiring lists is refused" {
-  group = each(with_each_option())
-  is_unpack = each(false, true)
-  sim.allow_panics(1)
-  expect tasks.isolated(() => {
-    var mapper = Mapper { inputs: running(pumps()).inputs, outputs: running(group).outputs }
-    if is_unpack { mapper.unpack([0, 0]) } else { _ = sent(edit mapper) }
-  }) fails tasks.StopReport { .. }
-}
-
-test "resetting a drive that doesn't exist, or asking after its trip, is a misuse" {
-  (drive, call) = (each(-1, 2, Int.min_value(), Int.max_value()), each(0..3))
-  sim.allow_panics(1)
-  expect tasks.isolated(() => {
-    var outputs = running(pumps()).outputs
-    match call {
-      0 => _ = outputs.is_tripped(drive)
-      1 => _ = outputs.trip_cause(drive)
-      else => outputs.reset(drive)
-    }
-  }) fails tasks.StopReport { .. }
 }
