@@ -1,7 +1,7 @@
 // Outputs that follow an input, and the drives that are held until the first block.
 
 import signalmap { Frame, Group, Mapper, ShortBlock, Sign, Signal }
-import ./helpers/axes { byte_axes, compiled, wide_axes }
+import ./helpers/axes { byte_axes, compiled, running, wide_axes }
 import ./helpers/machines { signal }
 
 // Each drive's 64-bit target follows its actual position, whose own safe value is different.
@@ -104,4 +104,22 @@ test "misses, reports and trips go on before the first block" {
   rig.enable_both()
   expect rig.pack() == [(15, 100), (6, 50)]
   expect rig.trips() == (1, none, :fault)
+}
+
+test "the last position is trusted, even once blocks are lost" {
+  var rig = running(byte_axes())
+  for target in [115, 120] {
+    rig.set("target", 0, target)
+    expect rig.pack() == [(15, target), (15, 60)]
+  }
+
+  rig.set("target", 0, 125)
+  expect rig.pack() == [(6, 100), (6, 50)]
+  expect rig.trips() == (2, :lost_blocks, :lost_blocks)
+}
+
+test "the position in a faulty drive's block is trusted" {
+  var rig = running(byte_axes())
+  rig.unpack(errors: [9, 0], actuals: [0, 50])
+  expect rig.pack() == [(6, 0), (15, 60)]
 }

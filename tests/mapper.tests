@@ -1,9 +1,25 @@
-// When a mapper's two halves have to be used together.
+// The mapper's own calls, and when its two halves have to be used together.
 
-import signalmap { Group, Mapper }
+import signalmap { Frame, Group, Mapper }
 import sim
 import tasks
+import ./helpers/axes { byte_axes }
 import ./helpers/pumps { flowing, pumps, sent }
+
+test "a block that's too short says how many bytes it needs" {
+  var mapper = signalmap.compile([byte_axes().group]), text = ""
+  mapper.unpack([0, 100, 0]) catch e { text = "{e}" }
+  expect text == "the block has 3 of the 4 bytes that the wiring needs"
+}
+
+test "both halves say whether the list needs the mapper" {
+  axes = signalmap.compile([byte_axes().group])
+  expect axes.inputs.needs_mapper() and axes.outputs.needs_mapper()
+
+  frame = Frame { bits: 8 }
+  gap = signalmap.compile([Group { name: "gap", drives: 1, inputs: frame, outputs: frame }])
+  expect not gap.inputs.needs_mapper() and not gap.outputs.needs_mapper()
+}
 
 fn with_each_option() -> List<Group> {
   var following = pumps()

@@ -1,8 +1,9 @@
 // Marking a drive as faulty.
 
+import signalmap { Frame, Group }
 import sim
 import tasks
-import ./helpers/axes { running, wide_axes }
+import ./helpers/axes { byte_axes, running, wide_axes }
 import ./helpers/short_frames { frames, torque_outputs }
 
 test "a faulty drive gets safe values until its fault is cleared" {
@@ -44,6 +45,33 @@ test "marks and trips are independent" {
   rig.mapper.outputs.set_faulty(0, false)
   expect rig.pack() == [(6, 1_000_000), (15, -400)]
   expect rig.trips() == (1, :fault, none)
+}
+
+test "clearing a mark resumes the old target at once, wherever the axis has drifted" {
+  var rig = running(byte_axes())
+  rig.mapper.outputs.set_faulty(0, true)
+  rig.unpack(actuals: [5, 50])
+  expect rig.pack() == [(6, 5), (15, 60)]
+
+  rig.mapper.outputs.set_faulty(0, false)
+  rig.unpack(actuals: [5, 50])
+  expect rig.pack() == [(15, 110), (15, 60)]
+  expect rig.trips() == (0, none, none)
+}
+
+test "a group that only skips bits takes a drive's number, and marking that does nothing" {
+  gap = Group { name: "gap", drives: 1, inputs: Frame { bits: 8 }, outputs: Frame { bits: 8 } }
+  var mapper = signalmap.compile([gap, byte_axes().group]), block = [u8(255); 5]
+  (control, target) =
+    (mapper.outputs.find("axes", "control"), mapper.outputs.find("axes", "target"))
+  expect mapper.outputs.drives(target) == signalmap.Drives { first: 1, count: 2 }
+
+  mapper.unpack([255, 0, 100, 0, 50])
+  mapper.outputs.set_all(control, [15, 15])
+  mapper.outputs.set_all(target, [110, 60])
+  for drive in 0..2 { mapper.outputs.set_faulty(drive, true) }
+  expect mapper.pack(edit block) == 0
+  expect block == [255, 6, 100, 15, 60]
 }
 
 test "a drive that doesn't exist can't be marked as faulty" {

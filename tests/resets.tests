@@ -3,7 +3,7 @@
 import signalmap { Group }
 import sim
 import tasks
-import ./helpers/axes { Rig, byte_axes, running, wide_axes }
+import ./helpers/axes { Rig, byte_axes, compiled, running, wide_axes }
 import ./helpers/pumps { causes, flowing, pumps, sent, set_flow }
 
 test "a reset drops a tripped drive's values and reports, from before the trip or during it" {
@@ -135,6 +135,31 @@ test "a fault that goes only after the reset has tripped its drive, however long
   rig.mapper.outputs.reset(0)
   expect rig.cycle() == [(6, 100), (15, 60)]
   expect rig.trips() == (1, :fault, none)
+}
+
+test "a reset doesn't end the wait for the first block" {
+  var rig = compiled(byte_axes())
+  rig.set("target", 0, 200)
+  _ = rig.pack(reported: 1)
+  expect rig.trips() == (1, :too_large, none)
+
+  rig.mapper.outputs.reset(0)
+  rig.enable_both()
+  rig.force("target", 0, 25)
+  expect rig.pack() == [(6, 0), (6, 0)]
+  expect rig.trips() == (0, none, none)
+  expect rig.cycle() == [(15, 25), (15, 50)]
+}
+
+test "a mark outlasts a reset, and a force doesn't" {
+  var rig = running(byte_axes())
+  rig.mapper.outputs.set_faulty(0, true)
+  rig.force("control", 1, 0)
+  rig.unpack(errors: [9, 9])
+  for drive in 0..2 { rig.mapper.outputs.reset(drive) }
+  rig.enable_both()
+  expect rig.cycle() == [(6, 100), (15, 50)]
+  expect rig.trips() == (0, none, none) and rig.mapper.outputs.force_count() == 0
 }
 
 test "resetting a drive that doesn't exist, or asking after its trip, is a misuse" {
