@@ -9,16 +9,6 @@ spec fn Outputs.force_at(self, index: Int, i: Int) -> i128? {
   if @has_field(index, i) { @forces.rows[index].values[i] } else { none }
 }
 
-spec fn Outputs.only_forces_differ(self, before: Outputs) -> Bool {
-  identical(@plan, before.plan)
-    and identical(@writers, before.writers)
-    and identical(@followers, before.followers)
-    and @values == before.values
-    and @excess == before.excess
-    and @faults == before.faults
-    and identical(@trips, before.trips)
-}
-
 // The same as `sent`, once the forces are written.
 spec fn Outputs.finally_sent(self, index: Int, i: Int) -> Int {
   require 0 <= index < @plan.mappings.size

@@ -100,17 +100,6 @@ spec fn Outputs.are_added(
     and @are_reported(mapping, count, after)
 }
 
-spec fn Outputs.only_trips_differ(self, before: Outputs) -> Bool {
-  identical(@plan, before.plan)
-    and identical(@writers, before.writers)
-    and identical(@followers, before.followers)
-    and @values == before.values
-    and @excess == before.excess
-    and @faults == before.faults
-    and @has_same_forces(before)
-    and @trips.has_same_faults(before.trips)
-}
-
 // Whether a drive's value or force of one signal is too large.
 spec fn Outputs.is_misfit(self, index: Int, drive: Int) -> Bool {
   mapping = @plan.mappings.get(index) else return false
