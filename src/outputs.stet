@@ -1,6 +1,6 @@
 // Packs the controller's aligned values into the block that's sent to the drives.
 
-part outputs/terms
+part outputs/forcing, outputs/marks, outputs/setting, outputs/terms
 part proofs/blocks, proofs/following, proofs/forcing, proofs/outputs, proofs/words
 
 import ./bits { bit_at, has_reached, has_window, is_same_outside, moves_toward }
@@ -32,38 +32,6 @@ TooLarge is Shown {
     "{prefix}{@value} doesn't fit {@name} of drive {@drive}, in {@group}"
   }
 }
-
-// What it takes to store and check one signal's values, worked out in advance.
-type Writer {
-  drives: Drives,
-  first_value: Size,
-  wide_count: Size,  // How many of its drives have a value that isn't an Int.
-  // The number of drives, or 0 while any has such a value, or follows an input for want of one. So
-  // `set` tests all that at once.
-  quick_count: Size,
-  // An Int fits the field if, once `lowest` is subtracted from it, it has no bit of `outside`.
-  lowest: Int,
-  outside: u64,
-  offset: Offset,
-}
-
-fn Writer.new(mapping: Mapping) -> Writer {
-  proved require 1 <= mapping.signal.width <= 64
-
-  Mapping { signal, slot, first_value, .. } = mapping
-  wide_count = if safe_excess(signal) != 0 { slot.drives.count } else { 0 }
-  Writer {
-    drives: slot.drives,
-    first_value,
-    wide_count,
-    quick_count: if signal.follows is none { slot.drives.count - wide_count } else { 0 },
-    lowest: Int(signal.lowest()),
-    outside: ~low_bits(if signal.sign is :signed { signal.width } else { min(signal.width, 63) }),
-    offset: slot.offset,
-  }
-}
-
-inline fn Writer.raised(self, value: Int) -> u64 { u64.wrap(value -% @lowest) }
 
 // Values are stored as they're given, and are checked a vector at a time by `pack`.
 pub type Outputs {
@@ -140,27 +108,6 @@ fn follower_for(mapping: Mapping, groups: [Group], inputs: Inputs) -> Follower? 
 
 inline fn has_unset(follower: Follower?) -> Bool { follower is some(it) and it.unset_count > 0 }
 
-fn safe_excess(signal: Signal) -> Int {
-  if signal.safe > Int.max_value() { -1 } else { 0 }
-}
-
-fn safe_excesses(compiled: Plan) -> List<Int> {
-  proved require compiled.is_valid()
-  claim result.size == compiled.value_count
-  claim every mapping in compiled.mappings {
-    every i in mapping.first_value..mapping.end_value() {
-      result.get(i) == safe_excess(mapping.signal)
-    }
-  }
-
-  var excess = List.filled(compiled.value_count, 0)
-  for mapping in compiled.mappings {
-    excess[mapping.first_value..][..mapping.slot.drives.room()].fill(safe_excess(mapping.signal))
-  }
-
-  excess
-}
-
 // Looks a signal up by name. Do this once, before the first cycle.
 pub fn Outputs.find(self, group: Str, name: Str) -> Output fails UnknownSignal {
   claim succeeds == wiring.has_name(@groups(), :output, group, name)
@@ -188,35 +135,6 @@ pub fn Outputs.block_size(self) -> Size {
 // How many masked shifts it takes to pack one drive of each group.
 pub fn Outputs.shift_count(self) -> Int { @plan.shift_count() }
 
-// Sets the value that's sent to a drive from now on. The drive has to be in the signal's group.
-// If the value doesn't fit the field, `pack` reports it, and sends the safe value unless there's a
-// force. That isn't a failure, since one bad value mustn't keep other drives from getting theirs.
-pub inline fn Outputs.set(edit self, output: Output, drive: Int, value: Int) {
-  claim never allocates
-  claim @has_drive(output, drive) and @is_set_to(output, drive, value)
-  claim @only_changed(old self, output, drive, drive + 1)
-
-  proof plan.mappings_are_listed(@plan)
-  proof plan.mappings_are_apart(@plan)
-  writer = @writers[@index_of(output)]
-  at = u64.wrap(drive -% writer.drives.first)  // A drive before the first wraps to a huge number.
-  if at < u64(writer.quick_count) {
-    @values[writer.first_value + Int(at)] = value
-  } else {
-    @set_wide(output, drive, value)
-  }
-}
-
-// The same as `set`, for a value that may not fit an Int, as an unsigned 64-bit signal's may not.
-pub inline fn Outputs.set_wide(edit self, output: Output, drive: Int, value: i128) {
-  claim never allocates
-  claim @has_drive(output, drive) and @is_set_to(output, drive, value)
-  claim @only_changed(old self, output, drive, drive + 1)
-
-  _ = @index_in_group(output, drive)
-  @store_wide(output, drive, value)
-}
-
 // It panics if the drive doesn't have the output.
 inline fn Outputs.index_in_group(self, output: Output, drive: Int) -> Size {
   claim @has_drive(output, drive) and result == drive - @mapping(output).slot.drives.first
@@ -229,141 +147,11 @@ inline fn Outputs.index_in_group(self, output: Output, drive: Int) -> Size {
   drive - drives.first
 }
 
-// It's marked simd so that it isn't inlined into every call of `set`.
-simd fn Outputs.store_wide(edit self, output: Output, drive: Int, value: i128) {
-  proved require @has_drive(output, drive)
-  claim never panics
-  claim @has(output) and @is_set_to(output, drive, value)
-  claim @only_changed(old self, output, drive, drive + 1)
-
-  proof plan.mappings_are_listed(@plan)
-  proof plan.mappings_are_apart(@plan)
-  proof halves_join(value)
-  edit writer = @writers[@index_of(output)]
-  index = writer.first_value + (drive - writer.drives.first)
-  @values[index] = Int.wrap(value)
-  excess = Int(value >> 64) ^ (Int.wrap(value) >> 63)
-  if excess != @excess[index] {
-    writer.wide_count += Int(excess != 0) - Int(@excess[index] != 0)
-    @excess[index] = excess
-  }
-
-  if writer.quick_count == 0 or excess != 0 {
-    edit follower = @followers[@plan.index_of(output.key)]
-    if edit follower is some(it) { it.note_set(drive - writer.drives.first) }
-    is_quick = writer.wide_count == 0 and not has_unset(follower)
-    writer.quick_count = if is_quick { writer.drives.count } else { 0 }
-  }
-
-  proof other_writers_are_kept(
-    @plan,
-    @plan.index_of(output.key),
-    old @writers,
-    old @excess,
-    @excess,
-  )
-}
-
-// The same as `set`, for all the drives of the signal's group at once, which is several times
-// faster. There has to be one value for each of them.
-pub inline fn Outputs.set_all(edit self, output: Output, values: [Int]) {
-  require values.size == @drives(output).count
-  claim never allocates
-  claim @has(output)
-    and every i, value in values { @is_set_to(output, @drives(output).first + i, value) }
-  claim @only_changed(old self, output, 0, @drive_count())
-
-  proof plan.mappings_are_listed(@plan)
-  proof plan.mappings_are_apart(@plan)
-  index = @index_of(output)
-  if @writers[index].quick_count == 0 { @make_quick(index) }
-  @values[@writers[index].first_value..][..values.size].copy_from(values)
-}
-
-// Prepares for all of a signal's values to be set to Ints. It's marked simd so that it isn't
-// inlined.
-simd fn Outputs.make_quick(edit self, index: Size) {
-  proved require index < @writers.size
-
-  edit writer = @writers[index]
-  @excess[writer.first_value..][..writer.drives.count].fill(0)
-  writer.wide_count = 0
-  writer.quick_count = writer.drives.count
-  if edit @followers[index] is some(follower) { follower.note_all_set() }
-  proof other_writers_are_kept(@plan, index, old @writers, old @excess, @excess)
-}
-
 // Says which drives have a signal.
 pub inline fn Outputs.drives(self, output: Output) -> Drives {
   claim every drive: Int { result.has(drive) == @has_drive(output, drive) }
 
   @writers[@index_of(output)].drives
-}
-
-// Sends a drive this value in place of whatever is set, until it's released. A drive that's faulty,
-// tripped or awaiting the first block is still sent only safe values, and a value that doesn't fit
-// is treated as it is by `set`.
-pub fn Outputs.force(edit self, output: Output, drive: Int, value: i128) {
-  claim never allocates
-  claim @has_drive(output, drive) and @force_on(output, drive) == value
-  claim @only_force_changed(old self, output, drive)
-  claim @force_count() == (old self).force_count() + Int((old self).force_on(output, drive) is none)
-
-  @forces.put(@index_of(output), @index_in_group(output, drive), value)
-}
-
-// Ends a force, if there is one. The output goes back to the value that was last set.
-pub fn Outputs.release(edit self, output: Output, drive: Int) {
-  claim never allocates
-  claim @has_drive(output, drive) and @force_on(output, drive) is none
-  claim @only_force_changed(old self, output, drive)
-  claim @force_count()
-    == (old self).force_count() - Int((old self).force_on(output, drive) is not none)
-
-  @forces.put(@index_of(output), @index_in_group(output, drive), none)
-}
-
-// What a drive's output is forced to, even if that isn't being sent, or none if it isn't forced.
-pub fn Outputs.forced_value(self, output: Output, drive: Int) -> i128? {
-  claim never allocates
-  claim result == @force_on(output, drive)
-
-  @forces.rows[@index_of(output)].values[@index_in_group(output, drive)]
-}
-
-pub fn Outputs.is_forced(self, output: Output, drive: Int) -> Bool {
-  claim never allocates
-  claim result == (@force_on(output, drive) is not none)
-
-  @forced_value(output, drive) is not none
-}
-
-// How many forces there are, counting one for each output of each drive.
-pub fn Outputs.force_count(self) -> Size {
-  claim never allocates
-  claim result == @forces.rows.sum(row => row.values.count(value => value is not none))
-
-  @forces.count
-}
-
-// Marks a drive as faulty, or clears the mark. While it's faulty, it's sent only safe values. Its
-// own values are kept, and are sent again once the mark is cleared.
-pub fn Outputs.set_faulty(edit self, drive: Int, is_faulty: Bool) {
-  require 0 <= drive < @drive_count()
-  claim never allocates
-  claim every other in 0..@drive_count() {
-    @is_faulty(other) == if other == drive { is_faulty } else { (old self).is_faulty(other) }
-  }
-
-  claim identical(self, Outputs { ..old self, faults: @faults })
-
-  @faults[drive] = if is_faulty { -1 } else { 0 }
-}
-
-pub fn Outputs.is_faulty(self, drive: Int) -> Bool {
-  require 0 <= drive < @drive_count()
-
-  @faults[drive] != 0
 }
 
 // Why a drive is tripped, or none if it isn't. It keeps its first cause until it's reset.
@@ -618,80 +406,6 @@ inline fn Outputs.write(self, edit block: [u8]) -> Int {
   if @forces.count == 0 { misfits } else { misfits + @write_forces(edit block) }
 }
 
-// Writes the forces over a packed block, and returns how many don't fit.
-fn Outputs.write_forces(self, edit block: [u8]) -> Int {
-  proved require block.size >= @plan.block_size(), @is_forced_up_to(0, 0, block)
-  claim @is_forced_up_to(@plan.mappings.size, 0, block) and @keeps_other_bits(old block, block)
-  claim result == @forced_misfits_before(@plan.mappings.size) <= max_size
-
-  var misfits = 0
-  for index, row in @forces.rows {
-    // No two fields share a bit, so a later force can't spoil an earlier one.
-    invariant @is_forced_up_to(index, 0, block) and @keeps_other_bits(old block, block)
-    invariant misfits == @forced_misfits_before(index) <= max_size
-
-    proof forced_misfits_are_bounded(self, index + 1)
-    proof if row.count == 0 { skips_row(self, index, block) }
-    if row.count > 0 { misfits += @write_row(index, edit block) }
-  }
-
-  misfits
-}
-
-// The same for one signal. A drive that's faulty, tripped or awaiting a block keeps its safe value.
-fn Outputs.write_row(self, index: Size, edit block: [u8]) -> Int {
-  proved require index < @writers.size, block.size >= @plan.block_size()
-  proved require @is_forced_up_to(index, 0, block)
-  claim @is_forced_up_to(index + 1, 0, block) and @keeps_other_bits(old block, block)
-  claim result == @forced_misfits(index, @forces.rows[index].values.size)
-
-  proof plan.mappings_are_listed(@plan)
-  row = @forces.rows[index]
-  Mapping { group, signal, slot, .. } = @plan.mappings[index]
-  var misfits = 0
-  for at, force in row.values {
-    invariant @is_forced_up_to(index, at, block) and @keeps_other_bits(old block, block)
-
-    value = force else continue
-    does_fit = signal.fits(value)
-    misfits += Int(not does_fit)
-    drive = slot.drives.first + at
-    if @is_faulty(drive) or @is_tripped(drive) or @awaiting_block[group] { continue }
-    @write_field(
-      index,
-      at,
-      if does_fit { u64.wrap(value) } else { @safe_bits(index, at) },
-      edit block,
-    )
-  }
-
-  misfits
-}
-
-// These two take a drive's index in its group, and deal in a value's low 64 bits.
-fn Outputs.write_field(self, index: Size, at: Size, low: u64, edit block: [u8]) {
-  proved require @has_field(index, at), block.size >= @plan.block_size()
-  proved require @is_forced_up_to(index, at, block),
-    @are_bits_of(index, low, @finally_sent(index, at))
-  claim @is_forced_up_to(index, at + 1, block) and @keeps_other_bits(old block, block)
-
-  proof row_finds_field(self, index, at)
-  fields = @forces.rows[index].fields
-  mask = low_bits(@plan.mappings[index].signal.width)
-  write_window(edit block, fields.first_bit + at * fields.stride, low & mask, mask)
-  proof forces_one_more(self, index, at, low, old block, block)
-}
-
-fn Outputs.safe_bits(self, index: Size, at: Size) -> u64 {
-  proved require @has_field(index, at)
-  claim @are_bits_of(index, result, @safe(@plan.mappings[index], at))
-
-  proof followers_are_found(self)
-  follower = @followers[index] else return u64.wrap(@plan.mappings[index].signal.safe)
-  proof field_has_low_bits(@plan.mappings[index].signal, follower.safe[at])
-  u64.wrap(follower.safe[at])
-}
-
 // A block that's too short to shuffle is packed in a longer copy.
 simd fn Outputs.pack_padded(self, edit block: [u8]) -> Int {
   proved require block.size >= @plan.block_size()
@@ -799,20 +513,6 @@ inline fn Outputs.pack_drives<n>(self, column: Column, at: Size, edit block: [u8
 
   @write_windows<n>(column, at, count, window, edit block)
   misfits
-}
-
-// A faulty drive's word is swapped without a branch, so a fault doesn't change a cycle's time.
-inline fn replace_faulty<n>(faults: [i8], safe_word: u64, edit word: [u64; n]) {
-  require faults.size == n
-  proved require every fault in faults { fault is 0 | -1 }
-  claim every k in 0..n {
-    word[k] == if faults[k] == 0 { (old word)[k] } else { safe_word }
-  }
-
-  for k in 0..n {
-    fault = u64.wrap(Int(faults[k]))
-    word[k] = (word[k] & ~fault) | (safe_word & fault)
-  }
 }
 
 // Gives a safe word to each drive that's tripped or awaiting the first block. Then it puts in the
@@ -1035,14 +735,6 @@ fn Outputs.check_words(self, column: Column, at: Size, edit words: [u64]) -> Int
   }
 
   misfits
-}
-
-fn Outputs.value_at(self, index: Size) -> i128 {
-  proved require index < @values.size
-  claim result == @stored(index)
-
-  (low, excess) = (@values[index], @excess[index])
-  (i128(excess ^ (low >> 63)) << 64) + u64.wrap(low)
 }
 
 // Lists the latest values and the forces that are too large, in the order of their bits in the
