@@ -1,6 +1,7 @@
 // Packs the controller's aligned values into the block that's sent to the drives.
 
-part outputs/forcing, outputs/marks, outputs/setting, outputs/terms
+part outputs/following, outputs/forcing, outputs/marks, outputs/reports, outputs/resets
+part outputs/setting, outputs/terms, outputs/tripping
 part proofs/blocks, proofs/following, proofs/forcing, proofs/outputs, proofs/words
 
 import ./bits { bit_at, has_reached, has_window, is_same_outside, moves_toward }
@@ -16,22 +17,6 @@ import ./wiring { Group, Signal, can_hold, has_value, max_size }
 
 // One output signal of a group of drives. Using it with a different wiring list panics.
 pub type Output { key: Key }
-
-// A value that was set or forced, and isn't sent because it doesn't fit its field.
-pub data TooLarge {
-  group: Text,
-  name: Text,
-  drive: Int,
-  value: i128,
-  is_force: Bool = false,  // Whether the value was forced, rather than set.
-}
-
-TooLarge is Shown {
-  fn text(self) -> Text {
-    prefix = if @is_force { "forced value " } else { "" }
-    "{prefix}{@value} doesn't fit {@name} of drive {@drive}, in {@group}"
-  }
-}
 
 // Values are stored as they're given, and are checked a vector at a time by `pack`.
 pub type Outputs {
@@ -95,19 +80,6 @@ pub fn plan_outputs(groups: [Group], inputs: Inputs) -> Outputs {
   }
 }
 
-fn follower_for(mapping: Mapping, groups: [Group], inputs: Inputs) -> Follower? {
-  proved require wiring.is_valid(groups),
-    inputs.groups() == groups,
-    plan.is_listed(groups, :output, mapping)
-  claim never panics
-  claim is_new_follower(result, mapping) and is_linked(result, mapping, inputs)
-
-  input = inputs.find_listed(groups[mapping.group].name, try mapping.signal.follows)
-  Follower(input, mapping.slot.drives.count, mapping.signal.safe)
-}
-
-inline fn has_unset(follower: Follower?) -> Bool { follower is some(it) and it.unset_count > 0 }
-
 // Looks a signal up by name. Do this once, before the first cycle.
 pub fn Outputs.find(self, group: Str, name: Str) -> Output fails UnknownSignal {
   claim succeeds == wiring.has_name(@groups(), :output, group, name)
@@ -152,112 +124,6 @@ pub inline fn Outputs.drives(self, output: Output) -> Drives {
   claim every drive: Int { result.has(drive) == @has_drive(output, drive) }
 
   @writers[@index_of(output)].drives
-}
-
-// Why a drive is tripped, or none if it isn't. It keeps its first cause until it's reset.
-pub fn Outputs.trip_cause(self, drive: Int) -> TripCause? {
-  require 0 <= drive < @drive_count()
-  claim never allocates
-
-  @trips.causes()[drive]
-}
-
-pub fn Outputs.is_tripped(self, drive: Int) -> Bool {
-  require 0 <= drive < @drive_count()
-  claim never allocates
-
-  @trip_cause(drive) is not none
-}
-
-// How many drives are tripped.
-pub fn Outputs.trip_count(self) -> Size {
-  claim never allocates
-  claim result == @trips.causes().count(cause => cause is not none)
-
-  @trips.count()
-}
-
-// Ends a drive's trip, and drops all its values and forces, so each output is sent its safe value
-// until it's set or forced again. If a fault came during the trip and is still on, the drive stays
-// tripped, now for that fault. It leaves the drive's mark alone, and does nothing if the drive
-// isn't tripped.
-pub fn Outputs.reset(edit self, drive: Int) {
-  require 0 <= drive < @drive_count()
-  claim never allocates
-  claim never panics
-  claim terminates
-  claim if not (old self).is_tripped(drive) { identical(self, old self) }
-  claim if (old self).is_tripped(drive) { @trips.has_reset(old @trips, drive) }
-  claim every output: Output, other: Int {
-    if @has_drive(output, other) {
-      if other == drive and (old self).is_tripped(drive) {
-        @is_blank(output, drive)
-      } else {
-        @has_same_value(old self, output, other)
-      }
-    }
-  }
-
-  claim every output: Output, other: Int {
-    is_released = other == drive and (old self).is_tripped(drive)
-    @force_on(output, other) == if is_released { none } else { (old self).force_on(output, other) }
-  }
-
-  claim @has_same_marks(old self) and @has_same_safe_values(old self)
-  claim @awaiting_block == old @awaiting_block
-  claim @trips.has_same_watches(old @trips) and @trips.next_miss == old @trips.next_miss
-
-  if not @is_tripped(drive) { return }
-  (first, end) = @writers_of(drive)
-  for index in first..end {
-    invariant every output: Output, other: Int {
-      if @has_drive(output, other) {
-        if other == drive and @plan.index_of(output.key) < index {
-          @is_blank(output, drive)
-        } else {
-          @has_same_value(old self, output, other)
-        }
-      }
-    }
-
-    invariant every output: Output, other: Int {
-      is_released = other == drive and @plan.index_of(output.key) < index
-      @force_on(output, other)
-        == if is_released { none } else { (old self).force_on(output, other) }
-    }
-
-    output = Output { key: @plan.key_of(index) }
-    @drop_value(output, drive)
-    @release(output, drive)
-  }
-
-  @trips.reset(drive)
-}
-
-// Returns the range of the writers that a drive has. They're in the order of their groups.
-fn Outputs.writers_of(self, drive: Int) -> (Size, Size) {
-  claim every output: Output {
-    @has_drive(output, drive) == (result.0 <= @plan.index_of(output.key) < result.1)
-  }
-
-  proof plan.mappings_are_listed(@plan)
-  proof writers_are_in_order(self)
-  first = @writers.partition_point(writer => writer.drives.first + writer.drives.count <= drive)
-  (first, @writers.partition_point(writer => writer.drives.first <= drive))
-}
-
-fn Outputs.drop_value(edit self, output: Output, drive: Int) {
-  proved require @has_drive(output, drive)
-  claim @has(output) and @is_blank(output, drive)
-  claim @only_changed(old self, output, drive, drive + 1)
-
-  proof plan.mappings_are_listed(@plan)
-  index = @index_of(output)
-  @store_wide(output, drive, @plan.mappings[index].signal.safe)
-  if edit @followers[index] is some(follower) {
-    follower.note_dropped(drive - @writers[index].drives.first)
-    @writers[index].quick_count = 0
-  }
 }
 
 // How many drives there are in all the groups.
@@ -305,38 +171,6 @@ pub simd fn Outputs.pack(edit self, edit block: [u8]) -> Int fails ShortBlock {
   @write(edit block)
 }
 
-// Takes note of the block that was just unpacked.
-internal fn Outputs.note_unpack(edit self, inputs: Inputs) {
-  claim @has_same_marks(old self) and @has_same_values(old self) and @keeps_trips(old self)
-  claim @has_same_forces(old self)
-  claim if not @needs_mapper() { identical(self, old self) }
-  claim every group: Int { not @awaits_block(group) }
-  claim if (old self).reads(inputs) { @reads(inputs) }
-  claim if (old self).reads(inputs) and inputs.all_fit() { @follows(inputs) }
-  claim if (old self).reads(inputs) and @needs_mapper() { @has_noted_unpack(old self, inputs) }
-
-  proof plain_list_has_no_followers(self)
-  if not @plan.is_protected { return }
-  @awaiting_block.fill(false)
-  @trips.note_unpack(inputs)
-  prove every follower in @followers {
-    if @reads(inputs) and follower is some(it) { inputs.has(it.input) }
-  }
-
-  update_followers(edit @followers, inputs)
-  proof if @reads(inputs) and inputs.all_fit() { rows_are_followed(self, inputs) }
-}
-
-inline fn update_followers(edit all: [Follower?], inputs: Inputs) {
-  claim every m, follower in all {
-    is_updated((old all)[m], follower) and has_row(follower, inputs)
-  }
-
-  for m in 0..all.size {
-    if edit all[m] is some(follower) { follower.note_unpack(inputs) }
-  }
-}
-
 // The same as `pack`, after tripping the drives that this pack trips.
 internal fn Outputs.trip_and_pack(edit self, edit block: [u8]) -> Int fails ShortBlock {
   claim fails == ((old block).size < (old self).block_size())
@@ -357,37 +191,6 @@ internal fn Outputs.trip_and_pack(edit self, edit block: [u8]) -> Int fails Shor
   }
 
   @write(edit block)
-}
-
-// This has a pass of its own, since a drive's last value can change what all the others are sent.
-simd fn Outputs.trip_too_large(edit self) {
-  proved require @plan.is_protected
-  claim @has_tripped_before(old self, @plan.mappings.size)
-
-  for index in 0..@writers.size {
-    invariant @has_tripped_before(old self, index)
-
-    if @trips.watches_too_large(@plan.mappings[index].group) and @may_have_misfits(index) {
-      @trip_misfits(index)
-    }
-  }
-}
-
-// Trips each drive whose value or force of one signal is too large.
-fn Outputs.trip_misfits(edit self, index: Size) {
-  proved require index < @writers.size, @plan.is_protected
-  claim @has_tripped_misfits(old self, index, old @plan.mappings[index].slot.drives.count)
-
-  Writer { drives, first_value, .. } = @writers[index]
-  for at in 0..drives.count {
-    invariant @has_tripped_misfits(old self, index, at)
-
-    signal = @plan.mappings[index].signal
-    if not signal.fits(@value_at(first_value + at))
-        or @forces.rows[index].misfit(signal, at) is not none {
-      @trips.note_too_large(drives.first + at)
-    }
-  }
 }
 
 internal fn Outputs.fingerprint(self) -> u64 { @plan.fingerprint }
@@ -735,132 +538,4 @@ fn Outputs.check_words(self, column: Column, at: Size, edit words: [u64]) -> Int
   }
 
   misfits
-}
-
-// Lists the latest values and the forces that are too large, in the order of their bits in the
-// block. Unlike the other calls of a cycle, this allocates, unless there are none.
-pub simd fn Outputs.too_large(self) -> List<TooLarge> {
-  claim never panics
-  claim result.size == @too_large_count()
-  claim every output: Output, drive: Int {
-    if @has_drive(output, drive) and not can_hold(@signal(output), @value(output, drive)) {
-      any report in result { @is_report_of(report, output, drive) and not report.is_force }
-    }
-  }
-
-  claim every output: Output, drive: Int {
-    if @has_drive(output, drive) and forces.is_misfit(@signal(output), @force_on(output, drive)) {
-      any report in result { @is_report_of(report, output, drive) and report.is_force }
-    }
-  }
-
-  claim every report in result { @is_true(report) }
-
-  proof plan.mappings_are_listed(@plan)
-  var found = List<(Int, TooLarge)>()
-  for index in 0..@writers.size {
-    invariant found.size == @misfits_before(index) + @forced_misfits_before(index)
-      and every (_, report) in found { @is_true(report) }
-    invariant every m in 0..index {
-      @are_reported(@plan.mappings[m], @plan.mappings[m].slot.drives.count, found)
-    }
-
-    invariant every m in 0..index {
-      @are_forces_reported(m, @plan.mappings[m].slot.drives.count, found)
-    }
-
-    if not @all_fit_quickly(index) { @add_reports(index, edit found) }
-    proof if @forces.rows[index].count == 0 { empty_row_has_no_forces(self, index) }
-    if @forces.rows[index].count > 0 { @add_forced_reports(index, edit found) }
-  }
-
-  spec unsorted = found
-  found.sort_by(((position, report)) => (report.drive, position))
-  reports = found.map(((_, report)) => report)
-  prove every (_, report) in unsorted { reports.has(report) }
-  prove every output: Output, drive: Int {
-    if @has_drive(output, drive) and forces.is_misfit(@signal(output), @force_on(output, drive)) {
-      any (_, report) in unsorted { @is_report_of(report, output, drive) and report.is_force }
-    }
-  }
-
-  reports
-}
-
-inline fn Outputs.may_have_misfits(self, index: Size) -> Bool {
-  proved require index < @writers.size
-  claim result or every drive: Int { not @is_misfit(index, drive) }
-
-  not @all_fit_quickly(index) or @forces.rows[index].count > 0
-}
-
-// The quick check, for all of one signal's drives.
-inline fn Outputs.all_fit_quickly(self, index: Size) -> Bool {
-  proved require index < @writers.size
-  spec mapping = @plan.mappings[index]
-  claim if result {
-    @misfits(mapping, mapping.slot.drives.count) == 0
-      and every i in 0..mapping.slot.drives.count { @fits(mapping, i) }
-  }
-
-  writer = @writers[index]
-  var raised = u64(0)
-  for done, value in @values[writer.first_value..][..writer.drives.count] {
-    invariant if raised & writer.outside == 0 and writer.wide_count == 0 {
-      @misfits(mapping, done) == 0 and every i in 0..done { @fits(mapping, i) }
-    }
-
-    proof quick_check_is_exact(writer, mapping, value)
-    proof if writer.wide_count == 0 { values_are_ints(self, index, done) }
-    raised |= writer.raised(value)
-  }
-
-  raised & writer.outside == 0 and writer.wide_count == 0
-}
-
-// Adds one signal's reports, each with the signal's position.
-fn Outputs.add_reports(self, index: Size, edit found: List<(Int, TooLarge)>) {
-  proved require index < @writers.size
-  spec mapping = @plan.mappings[index]
-  claim @are_added(mapping, mapping.slot.drives.count, old found, found)
-
-  proof plan.mappings_are_listed(@plan)
-  Mapping { signal, slot, first_value, .. } = @plan.mappings[index]
-  for at in 0..slot.drives.count {
-    value = @value_at(first_value + at)
-    if signal.fits(value) { continue }
-    report = @report(index, at, value, is_force: false)
-    prove @is_report_of(report, Output { key: @plan.key_of(index) }, report.drive)
-    found.push((signal.position, report))
-  }
-}
-
-// The same for its forces.
-fn Outputs.add_forced_reports(self, index: Size, edit found: List<(Int, TooLarge)>) {
-  proved require index < @writers.size
-  claim @are_forces_added(index, @plan.mappings[index].slot.drives.count, old found, found)
-
-  proof plan.mappings_are_listed(@plan)
-  Mapping { signal, slot, .. } = @plan.mappings[index]
-  for at in 0..slot.drives.count {
-    value = @forces.rows[index].misfit(signal, at) else continue
-    report = @report(index, at, value, is_force: true)
-    prove @is_report_of(report, Output { key: @plan.key_of(index) }, report.drive)
-    found.push((signal.position, report))
-  }
-}
-
-fn Outputs.report(self, index: Size, at: Size, value: i128, is_force: Bool) -> TooLarge {
-  proved require @has_field(index, at)
-  claim @names(result, @plan.mappings[index], at) and result.value == value
-  claim result.is_force == is_force
-
-  Mapping { group, signal, slot, .. } = @plan.mappings[index]
-  TooLarge {
-    group: @plan.group_names[group],
-    name: signal.name,
-    drive: slot.drives.first + at,
-    value,
-    is_force,
-  }
 }
