@@ -5,7 +5,9 @@
 part outputs/following, outputs/forcing, outputs/marks, outputs/packing, outputs/reports
 part outputs/resets, outputs/setting, outputs/stopping, outputs/terms, outputs/tripping
 part outputs/words
-part proofs/blocks, proofs/following, proofs/forcing, proofs/outputs, proofs/words
+part proofs/outputs/following, proofs/outputs/forcing, proofs/outputs/packing
+part proofs/outputs/reports, proofs/outputs/resets, proofs/outputs/setting, proofs/outputs/stopping
+part proofs/outputs/tripping, proofs/outputs/words
 
 import ./bits { bit_at, has_reached, has_window, is_same_outside, moves_toward }
 import ./columns { Column, Drives, Mapping, Offset, low_bits, shifted }

@@ -1,3 +1,5 @@
+// What each field is sent, and why packing a column at a time puts that in the block.
+
 part of outputs
 
 // What's sent for a signal's drive `i`, counting from its group's first, unless it's forced.
@@ -7,6 +9,32 @@ spec fn Outputs.sent(self, mapping: Mapping, i: Int) -> Int {
   } else {
     @checked(mapping, i)
   }
+}
+
+// The same as `sent`, once the forces are written.
+spec fn Outputs.finally_sent(self, index: Int, i: Int) -> Int {
+  require 0 <= index < @plan.mappings.size
+
+  mapping = @plan.mappings[index]
+  if @force_at(index, i) is some(value) and not @is_held(mapping, i) {
+    if can_hold(mapping.signal, value) { Int(value) } else { @safe(mapping, i) }
+  } else {
+    @sent(mapping, i)
+  }
+}
+
+proof fn sends_value_to_send(outputs: Outputs) {
+  claim every output: Output, drive: Int {
+    if outputs.has_drive(output, drive) {
+      mapping = outputs.mapping(output)
+      outputs.value_to_send(output, drive) == outputs.finally_sent(
+        outputs.plan.index_of(output.key),
+        drive - mapping.slot.drives.first,
+      )
+    }
+  }
+
+  followers_are_found(outputs)
 }
 
 // Whether a block has what's sent for each of a signal's drives.
@@ -261,15 +289,6 @@ proof fn spare_bytes_are_kept(
   }
 }
 
-// How many values of the first signals don't fit.
-spec fn Outputs.misfits_before(self, end: Int) -> Int {
-  claim result >= 0
-
-  if not 0 < end <= @plan.mappings.size { return 0 }
-  last = @plan.mappings[end - 1]
-  @misfits_before(end - 1) + @misfits(last, last.slot.drives.count)
-}
-
 proof fn column_adds_misfits(outputs: Outputs, column: Column) {
   require outputs.has_column(column)
   claim outputs.misfits_before(column.end_mapping)
@@ -281,11 +300,4 @@ proof fn column_adds_misfits(outputs: Outputs, column: Column) {
       == outputs.misfits_before(column.first_mapping)
         + outputs.misfits_of(column.mappings, done, column.drives.count)
   }
-}
-
-proof fn misfits_are_bounded(outputs: Outputs, end: Int) {
-  require 0 <= end <= outputs.plan.mappings.size
-  claim outputs.misfits_before(end) <= plan.values_before(outputs.plan.mappings, end) <= max_size
-
-  if end > 0 { misfits_are_bounded(outputs, end - 1) }
 }

@@ -1,3 +1,5 @@
+// Why a word has each value that fits, and a safe value in place of each that doesn't.
+
 part of outputs
 
 // Whether the value of a signal's drive `i`, counting from its group's first, fits its field.
@@ -8,17 +10,6 @@ spec fn Outputs.fits(self, mapping: Mapping, i: Int) -> Bool {
 // That value if it fits, and otherwise the safe one.
 spec fn Outputs.checked(self, mapping: Mapping, i: Int) -> Int {
   if @fits(mapping, i) { @stored(mapping.first_value + i) } else { @safe(mapping, i) }
-}
-
-// How many of the signal's first drives have a value that doesn't fit.
-spec fn Outputs.misfits(self, mapping: Mapping, count: Int) -> Int {
-  claim 0 <= result <= max(count, 0)
-
-  if count <= 0 {
-    0
-  } else {
-    @misfits(mapping, count - 1) + Int(not @fits(mapping, count - 1))
-  }
 }
 
 // The same for the first `done` of some signals.

@@ -1,3 +1,5 @@
+// Why writing the forces one at a time spoils no other field.
+
 part of outputs
 
 // In this file, `index` is that of a signal's mapping, and `i` is a drive's index in its group.
@@ -7,18 +9,6 @@ spec fn Outputs.has_field(self, index: Int, i: Int) -> Bool {
 
 spec fn Outputs.force_at(self, index: Int, i: Int) -> i128? {
   if @has_field(index, i) { @forces.rows[index].values[i] } else { none }
-}
-
-// The same as `sent`, once the forces are written.
-spec fn Outputs.finally_sent(self, index: Int, i: Int) -> Int {
-  require 0 <= index < @plan.mappings.size
-
-  mapping = @plan.mappings[index]
-  if @force_at(index, i) is some(value) and not @is_held(mapping, i) {
-    if can_hold(mapping.signal, value) { Int(value) } else { @safe(mapping, i) }
-  } else {
-    @sent(mapping, i)
-  }
 }
 
 spec fn Outputs.field_has(self, index: Int, i: Int, value: Int, block: [u8]) -> Bool {
@@ -154,65 +144,4 @@ proof fn forces_one_more(
       }
     }
   }
-}
-
-spec fn Outputs.is_forced_misfit(self, index: Int, i: Int) -> Bool {
-  @has_field(index, i) and forces.is_misfit(@plan.mappings[index].signal, @force_at(index, i))
-}
-
-// How many of the signal's first drives have a force that doesn't fit.
-spec fn Outputs.forced_misfits(self, index: Int, count: Int) -> Int {
-  claim 0 <= result <= max(count, 0)
-
-  if count <= 0 { return 0 }
-  @forced_misfits(index, count - 1) + Int(@is_forced_misfit(index, count - 1))
-}
-
-// How many forces of the first signals don't fit.
-spec fn Outputs.forced_misfits_before(self, end: Int) -> Int {
-  claim result >= 0
-
-  if not 0 < end <= @plan.mappings.size { return 0 }
-  @forced_misfits_before(end - 1)
-    + @forced_misfits(end - 1, @plan.mappings[end - 1].slot.drives.count)
-}
-
-proof fn forced_misfits_are_bounded(outputs: Outputs, end: Int) {
-  require 0 <= end <= outputs.plan.mappings.size
-  claim outputs.forced_misfits_before(end)
-    <= plan.values_before(outputs.plan.mappings, end)
-    <= max_size
-
-  if end > 0 { forced_misfits_are_bounded(outputs, end - 1) }
-}
-
-// These two are the same as `are_reported` and `are_added`, for forces.
-spec fn Outputs.are_forces_reported(
-  self,
-  index: Int,
-  count: Int,
-  found: [(Int, TooLarge)],
-) -> Bool {
-  every i in 0..count {
-    if @is_forced_misfit(index, i) {
-      any (_, report) in found {
-        @names(report, @plan.mappings[index], i)
-          and @force_at(index, i) == report.value
-          and report.is_force
-      }
-    }
-  }
-}
-
-spec fn Outputs.are_forces_added(
-  self,
-  index: Int,
-  count: Int,
-  before: [(Int, TooLarge)],
-  after: [(Int, TooLarge)],
-) -> Bool {
-  after.size == before.size + @forced_misfits(index, count)
-    and after[..before.size] == before
-    and (every i in before.size..after.size { @is_true(after[i].1) })
-    and @are_forces_reported(index, count, after)
 }
