@@ -440,8 +440,8 @@ pub fn watch_for_faults(
 }
 
 // The controller can't take an output out of an engineer's hands. Whatever it sets, the output is
-// sent its force, or else its safe value if the drive is stopped or awaits the first block, or the
-// force doesn't fit.
+// sent its force, or else its safe value if the drive is marked, tripped or held, or the force
+// doesn't fit.
 pub fn force_and_carry_on(
   edit mapper: Mapper,
   output: Output,

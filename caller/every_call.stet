@@ -5,6 +5,13 @@ import signalmap { Frame, Group, Input, Mapper, Output, Signal }
 
 data Rig { mapper: Mapper, actual: Input, target: Output, values: List<Int>, block: List<u8> }
 
+// A caller's own claims may use the package's public terms, even by an earlier name.
+fn reports(mapper: Mapper) -> List<signalmap.TooLarge> {
+  claim every report in result { mapper.outputs.is_true(report) }
+
+  mapper.outputs.too_large()
+}
+
 fn make_calls(edit rig: Rig) {
   if not rig.mapper.inputs.needs_mapper() { rig.mapper.inputs.unpack([0, 100, 0, 50]) }
   rig.mapper.unpack([0, 100, 9, 50])
@@ -24,6 +31,7 @@ fn make_calls(edit rig: Rig) {
   rig.values[0] = Int(rig.mapper.outputs.is_forced(rig.target, 1))
   rig.values[0] = Int(rig.mapper.outputs.forced_value(rig.target, 1) == 25)
   rig.values[0] = "{rig.mapper.outputs.too_large()}".size
+  rig.values[0] = reports(rig.mapper).size
   rig.mapper.inputs.get_all(rig.actual, edit rig.values)
   rig.mapper.outputs.set_all(rig.target, [1, 2])
   rig.mapper.outputs.set_wide(rig.target, 0, 3)

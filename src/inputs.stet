@@ -157,7 +157,7 @@ pub fn Inputs.shift_count(self) -> Int { @plan.shift_count() }
 pub fn Inputs.needs_mapper(self) -> Bool {
   claim result == wiring.has_options(@groups())
 
-  @plan.is_protected
+  @plan.needs_mapper
 }
 
 // Whether each value is what copying its signal's bits from the block one at a time would give.

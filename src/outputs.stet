@@ -1,5 +1,5 @@
 // Packs the controller's aligned values into the block that's sent to the drives. This file has the
-// state, and the lookups that every job needs. Each job has a file in outputs/, and the reasons for
+// state, and the lookups that every job needs. Each job has a file in outputs/, and any reasons for
 // its claims are in the file of the same name in proofs/outputs/.
 
 part outputs/following, outputs/forcing, outputs/marks, outputs/packing, outputs/reports
@@ -31,9 +31,10 @@ pub type Outputs {
   values: List<Int>,           // The low 64 bits of each value. The padding always has safe values.
   // The bits of each value's high half that differ from the sign of its low half, so 0 for an Int.
   excess: List<Int>,
-  // For each drive, all ones if it's faulty and otherwise zero. It's padded for the last vector.
-  faults: List<i8>,
-  // For each group, whether it has a following output and no block has been unpacked yet.
+  // For each drive, all ones if it's marked and otherwise zero. It's padded for the last vector.
+  marks: List<i8>,
+  // For each group, whether its drives are *held*: it has a following output, and no block has been
+  // unpacked yet.
   awaiting_block: List<Bool>,
   trips: Trips,
   forces: Forces,
@@ -42,10 +43,10 @@ pub type Outputs {
     and @plan.direction is :output
     and are_writers_of(@writers, @plan.mappings, @excess)
   claim @values.size == @plan.value_count and @excess.size == @plan.value_count
-  claim @faults.size == @plan.drive_count + lanes and every fault in @faults { fault is 0 | -1 }
+  claim @marks.size == @plan.drive_count + lanes and every mark in @marks { mark is 0 | -1 }
   claim are_followers_of(@followers, @writers, @plan.mappings)
   claim @trips.groups == @plan.groups and @trips.causes().size == @plan.drive_count
-  claim @plan.is_protected or @trips.count() == 0
+  claim @plan.needs_mapper or @trips.count() == 0
   claim @forces.are_for(@plan)
   claim @awaiting_block.size == @plan.groups.size and every g, group in @plan.groups {
     if @awaiting_block[g] { group.has_following_output() }
@@ -77,7 +78,7 @@ pub fn plan_outputs(groups: [Group], inputs: Inputs) -> Outputs {
     followers: compiled.mappings.map(mapping => follower_for(mapping, groups, inputs)),
     values: compiled.safe_values(),
     excess,
-    faults: List.filled(compiled.drive_count + lanes, i8(0)),
+    marks: List.filled(compiled.drive_count + lanes, i8(0)),
     awaiting_block: groups.map(Group.has_following_output),
     trips: Trips(groups, inputs),
     forces: Forces(groups, compiled),
@@ -110,7 +111,7 @@ pub fn Outputs.shift_count(self) -> Int { @plan.shift_count() }
 pub fn Outputs.drive_count(self) -> Size {
   claim result == wiring.first_drive(@groups(), @groups().size)
 
-  @faults.size - lanes
+  @marks.size - lanes
 }
 
 // Says which drives have a signal.
@@ -124,7 +125,7 @@ pub inline fn Outputs.drives(self, output: Output) -> Drives {
 pub fn Outputs.needs_mapper(self) -> Bool {
   claim result == wiring.has_options(@groups())
 
-  @plan.is_protected
+  @plan.needs_mapper
 }
 
 internal fn Outputs.fingerprint(self) -> u64 { @plan.fingerprint }

@@ -27,7 +27,7 @@ pub data Plan {
   groups: ProofOnly<List<Group>>,
   direction: Direction,
   fingerprint: u64,
-  is_protected: Bool,  // Whether any group follows or trips.
+  needs_mapper: Bool,  // Whether any group follows or trips.
   columns: List<Column> = [],
   mappings: List<Mapping> = [],
   by_name: List<Size> = [],  // The mappings' indexes, in the order of their groups and names.
@@ -64,7 +64,7 @@ pub fn Plan.new(groups: [Group], direction: Direction) -> Plan {
     groups: proof_only(groups),
     direction,
     fingerprint: wiring.fingerprint(groups),
-    is_protected: groups.any(Group.is_protected),
+    needs_mapper: groups.any(Group.is_protected),
     group_names: groups.map(group => group.name),
   }
 

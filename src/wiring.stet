@@ -101,7 +101,7 @@ pub fn Group.frame(self, direction: Direction) -> read Frame {
   }
 }
 
-// Whether the group asks for any following or tripping.
+// Whether the group asks for any following or tripping. A list with such a group `needs_mapper`.
 pub fn Group.is_protected(self) -> Bool {
   @fault_input is not none
     or @tolerated_misses is not none

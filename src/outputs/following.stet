@@ -26,7 +26,7 @@ internal fn Outputs.note_unpack(edit self, inputs: Inputs) {
   claim if (old self).reads(inputs) and @needs_mapper() { @has_noted_unpack(old self, inputs) }
 
   proof plain_list_has_no_followers(self)
-  if not @plan.is_protected { return }
+  if not @plan.needs_mapper { return }
   @awaiting_block.fill(false)
   @trips.note_unpack(inputs)
   prove every follower in @followers {

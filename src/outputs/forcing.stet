@@ -2,8 +2,8 @@
 
 part of outputs
 
-// Sends a drive this value in place of whatever is set, until it's released. A drive that's faulty,
-// tripped or awaiting the first block is still sent only safe values, and a value that doesn't fit
+// Sends a drive this value in place of whatever is set, until it's released. A drive that's marked,
+// tripped or held for the first block is still sent only safe values, and a value that doesn't fit
 // is treated as it is by `set`.
 pub fn Outputs.force(edit self, output: Output, drive: Int, value: i128) {
   claim never allocates
@@ -68,7 +68,7 @@ fn Outputs.write_forces(self, edit block: [u8]) -> Int {
   misfits
 }
 
-// The same for one signal. A drive that's faulty, tripped or awaiting a block keeps its safe value.
+// The same for one signal. A stopped drive keeps its safe value.
 fn Outputs.write_row(self, index: Size, edit block: [u8]) -> Int {
   proved require index < @writers.size, block.size >= @plan.block_size()
   proved require @is_forced_up_to(index, 0, block)

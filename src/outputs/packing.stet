@@ -47,7 +47,7 @@ internal fn Outputs.trip_and_pack(edit self, edit block: [u8]) -> Int fails Shor
   claim wiring.keeps_unmapped_bits(@groups(), old block, block)
 
   @plan.check_size(block)
-  if @plan.is_protected {
+  if @plan.needs_mapper {
     proof misfits_are_outputs(self)
     @trips.note_pack()  // This comes first, since a drive keeps its first cause.
     @trip_too_large()
@@ -142,8 +142,8 @@ inline fn Outputs.pack_one(self, column: Column, edit block: [u8]) -> Int {
 
   var word = [u64(0)]
   misfits = @fill_one(column, edit word)
-  if @faults[column.drives.first] != 0 { word[0] = column.safe_word }
-  if @plan.is_protected { @protect(column, 0, edit word) }
+  if @marks[column.drives.first] != 0 { word[0] = column.safe_word }
+  if @plan.needs_mapper { @protect(column, 0, edit word) }
   proof word_gives_window(self, column, 0, word[0])
   column.windows.write_first(column.shift<1>(word)[0], column.field_bits, edit block)
   misfits
@@ -160,10 +160,10 @@ inline fn Outputs.pack_drives<n>(self, column: Column, at: Size, edit block: [u8
   var word = [u64(0); n]
   misfits = @fill_words<n>(column, at, count, edit word)
 
-  faults = @faults[column.drives.first + at..column.drives.first + at + n]
-  replace_faulty<n>(faults, column.safe_word, edit word)
+  marks = @marks[column.drives.first + at..column.drives.first + at + n]
+  replace_marked<n>(marks, column.safe_word, edit word)
   prove every k in 0..count { @is_marked_or_checked(column, at + k, word[k]) }
-  if @plan.is_protected {
+  if @plan.needs_mapper {
     var protected = [u64(0); n]  // A copy, so that `word` can stay in registers.
     for k in 0..n { protected[k] = word[k] }
     @protect(column, at, edit protected[..count])

@@ -35,13 +35,13 @@ pub simd fn Outputs.too_large(self) -> List<TooLarge> {
     }
   }
 
-  claim every report in result { @is_true(report) }
+  claim every report in result { @is_about_a_misfit(report) }
 
   proof plan.mappings_are_listed(@plan)
   var found = List<(Int, TooLarge)>()
   for index in 0..@writers.size {
     invariant found.size == @misfits_before(index) + @forced_misfits_before(index)
-      and every (_, report) in found { @is_true(report) }
+      and every (_, report) in found { @is_about_a_misfit(report) }
     invariant every m in 0..index {
       @are_reported(@plan.mappings[m], @plan.mappings[m].slot.drives.count, found)
     }

@@ -3,7 +3,7 @@
 part of outputs
 
 // Gives a safe word to each drive that's tripped or awaiting the first block. Then it puts in the
-// followed inputs, for those drives and any that's faulty or has no value set. It isn't inlined,
+// followed inputs, for those drives and any that's marked or has no value set. It isn't inlined,
 // since that slows other lists.
 simd fn Outputs.protect(self, column: Column, at: Size, edit words: [u64]) {
   proved require @has_column(column), at + words.size <= column.drives.count
@@ -11,7 +11,7 @@ simd fn Outputs.protect(self, column: Column, at: Size, edit words: [u64]) {
   claim every i, word in words { @is_sent_up_to(column, column.mappings.size, at + i, word) }
 
   causes = @trips.causes()[column.drives.first + at..][..words.size]
-  faults = @faults[column.drives.first + at..][..words.size]
+  marks = @marks[column.drives.first + at..][..words.size]
   awaits_block = @awaiting_block[@plan.mappings[column.first_mapping].group]
   for i in 0..words.size {
     invariant every j in 0..i { @is_sent_up_to(column, 0, at + j, words[j]) }
@@ -29,7 +29,7 @@ simd fn Outputs.protect(self, column: Column, at: Size, edit words: [u64]) {
       invariant every j in 0..i { @is_sent_up_to(column, done + 1, at + j, words[j]) }
 
       spec before = words[i]
-      if faults[i] != 0 or causes[i] is not none or awaits_block or follower.is_unset[at + i] {
+      if marks[i] != 0 or causes[i] is not none or awaits_block or follower.is_unset[at + i] {
         mapping.slot.replace(edit words[i], u64.wrap(follower.safe[at + i]))
       }
 

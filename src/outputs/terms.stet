@@ -89,11 +89,11 @@ pub spec fn Outputs.safe_value(self, output: Output, drive: Int) -> Int {
   safe_in(@follower(output), @signal(output), drive - @mapping(output).slot.drives.first)
 }
 
-// Whether a group's drives are sent only safe values because the first block hasn't arrived.
+// Whether a group's drives are held, and so sent only safe values, until the first block arrives.
 pub spec fn Outputs.awaits_block(self, group: Int) -> Bool { @awaiting_block.get(group) == true }
 
 // What a drive is sent: its force, or else the value that was set, unless there's neither, or it's
-// too large, or the drive is faulty, tripped or awaiting the first block.
+// too large, or the drive is marked, tripped or held.
 pub spec fn Outputs.value_to_send(self, output: Output, drive: Int) -> Int {
   require @has(output), 0 <= drive < @drive_count()
 
@@ -122,7 +122,7 @@ pub spec fn Outputs.are_in(self, block: [u8]) -> Bool {
   }
 }
 
-// Whether every value is its signal's listed safe value, nothing is faulty, tripped or forced, and
+// Whether every value is its signal's listed safe value, nothing is marked, tripped or forced, and
 // just the groups with a following output await a block.
 pub spec fn Outputs.is_fresh(self) -> Bool {
   (every drive in 0..@drive_count() { not @is_faulty(drive) })
@@ -214,10 +214,13 @@ pub spec fn Outputs.is_report_of(self, report: TooLarge, output: Output, drive: 
     }
 }
 
-// Whether a report is about some value that's too large.
-pub spec fn Outputs.is_true(self, report: TooLarge) -> Bool {
+// Whether a report is about some value or force that's too large.
+pub spec fn Outputs.is_about_a_misfit(self, report: TooLarge) -> Bool {
   any output: Output { @is_report_of(report, output, report.drive) }
 }
+
+// The earlier name of `is_about_a_misfit`, which a caller's claims may still use.
+pub spec fn Outputs.is_true(self, report: TooLarge) -> Bool { @is_about_a_misfit(report) }
 
 // What a call leaves as it was.
 
@@ -241,7 +244,7 @@ pub spec fn Outputs.has_same_safe_values(self, before: Outputs) -> Bool {
     and every m, follower in @followers { follow_alike(follower, before.followers[m]) }
 }
 
-pub spec fn Outputs.has_same_marks(self, before: Outputs) -> Bool { @faults == before.faults }
+pub spec fn Outputs.has_same_marks(self, before: Outputs) -> Bool { @marks == before.marks }
 
 pub spec fn Outputs.has_same_forces(self, before: Outputs) -> Bool {
   identical(@forces, before.forces)
@@ -279,7 +282,7 @@ spec fn Outputs.only_forces_differ(self, before: Outputs) -> Bool {
     and identical(@followers, before.followers)
     and @values == before.values
     and @excess == before.excess
-    and @faults == before.faults
+    and @marks == before.marks
     and identical(@trips, before.trips)
 }
 
@@ -289,7 +292,7 @@ spec fn Outputs.only_trips_differ(self, before: Outputs) -> Bool {
     and identical(@followers, before.followers)
     and @values == before.values
     and @excess == before.excess
-    and @faults == before.faults
+    and @marks == before.marks
     and @has_same_forces(before)
     and @trips.has_same_faults(before.trips)
 }

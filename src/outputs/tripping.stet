@@ -28,7 +28,7 @@ pub fn Outputs.trip_count(self) -> Size {
 
 // This has a pass of its own, since a drive's last value can change what all the others are sent.
 simd fn Outputs.trip_too_large(edit self) {
-  proved require @plan.is_protected
+  proved require @plan.needs_mapper
   claim @has_tripped_before(old self, @plan.mappings.size)
 
   for index in 0..@writers.size {
@@ -49,7 +49,7 @@ inline fn Outputs.may_have_misfits(self, index: Size) -> Bool {
 
 // Trips each drive whose value or force of one signal is too large.
 fn Outputs.trip_misfits(edit self, index: Size) {
-  proved require index < @writers.size, @plan.is_protected
+  proved require index < @writers.size, @plan.needs_mapper
   claim @has_tripped_misfits(old self, index, old @plan.mappings[index].slot.drives.count)
 
   Writer { drives, first_value, .. } = @writers[index]

@@ -14,7 +14,7 @@ pub spec fn Plan.is_valid(self) -> Bool {
     and @group_names.size == @groups.size
     and (every g in 0..@groups.size { @group_names[g] == @groups[g].name })
     and @is_in_name_order(@by_name)
-    and @is_protected == wiring.has_options(@groups)
+    and @needs_mapper == wiring.has_options(@groups)
 }
 
 // Whether these are all the mappings' indexes, in the order of their groups and names.

@@ -93,6 +93,7 @@ spec fn Outputs.follower_of(self, mapping: Mapping) -> Follower? {
   @followers[try @plan.mappings.find(mapping)]
 }
 
+// These two are `safe_value` and `is_unset`, for a signal's drive `i`.
 spec fn Outputs.safe(self, mapping: Mapping, i: Int) -> Int {
   opaque
 
@@ -101,7 +102,7 @@ spec fn Outputs.safe(self, mapping: Mapping, i: Int) -> Int {
   safe_in(@follower_of(mapping), mapping.signal, i)
 }
 
-spec fn Outputs.awaits_value(self, mapping: Mapping, i: Int) -> Bool {
+spec fn Outputs.is_unset_at(self, mapping: Mapping, i: Int) -> Bool {
   opaque
   is_unset_in(@follower_of(mapping), i)
 }
@@ -116,10 +117,10 @@ proof fn followers_are_found(outputs: Outputs) {
 
 proof fn plain_list_has_no_followers(outputs: Outputs) {
   claim every m, follower in outputs.followers {
-    outputs.plan.is_protected or follower is none
+    outputs.plan.needs_mapper or follower is none
   } by {
     plan.mappings_are_listed(outputs.plan)
-    prove outputs.plan.is_protected
+    prove outputs.plan.needs_mapper
       or not outputs.groups()[outputs.plan.mappings[m].group].is_protected()
   }
 }
@@ -131,7 +132,7 @@ proof fn follower_of_column(outputs: Outputs, column: Column, done: Int, i: Int)
   spec mapping = column.mappings[done]
   spec follower = outputs.followers[column.first_mapping + done]
   claim mapping.slot.drives == column.drives
-    and outputs.awaits_value(mapping, i) == is_unset_in(follower, i)
+    and outputs.is_unset_at(mapping, i) == is_unset_in(follower, i)
   claim if follower is some(it) {
     every k in 0..mapping.signal.width {
       has_bit(u64.wrap(outputs.safe(mapping, i)), k) == has_bit(u64.wrap(it.safe.get(i) else 0), k)

@@ -4,7 +4,7 @@ part of outputs
 
 // What's sent for a signal's drive `i`, counting from its group's first, unless it's forced.
 spec fn Outputs.sent(self, mapping: Mapping, i: Int) -> Int {
-  if @is_held(mapping, i) or @awaits_value(mapping, i) {
+  if @is_stopped(mapping, i) or @is_unset_at(mapping, i) {
     @safe(mapping, i)
   } else {
     @checked(mapping, i)
@@ -16,7 +16,7 @@ spec fn Outputs.finally_sent(self, index: Int, i: Int) -> Int {
   require 0 <= index < @plan.mappings.size
 
   mapping = @plan.mappings[index]
-  if @force_at(index, i) is some(value) and not @is_held(mapping, i) {
+  if @force_at(index, i) is some(value) and not @is_stopped(mapping, i) {
     if can_hold(mapping.signal, value) { Int(value) } else { @safe(mapping, i) }
   } else {
     @sent(mapping, i)
@@ -107,7 +107,7 @@ spec fn Outputs.is_window_for(self, column: Column, i: Int, window: u64) -> Bool
 
 proof fn word_gives_window(outputs: Outputs, column: Column, i: Int, word: u64) {
   require outputs.has_column(column), 0 <= i < column.drives.count
-  require if outputs.plan.is_protected {
+  require if outputs.plan.needs_mapper {
     outputs.is_sent_up_to(column, column.mappings.size, i, word)
   } else {
     outputs.is_marked_or_checked(column, i, word)
@@ -116,7 +116,7 @@ proof fn word_gives_window(outputs: Outputs, column: Column, i: Int, word: u64) 
   spec window = shifted(column.shifts, word)
   claim outputs.is_window_for(column, i, window)
 
-  if not outputs.plan.is_protected { plain_word_is_sent(outputs, column, i, word) }
+  if not outputs.plan.needs_mapper { plain_word_is_sent(outputs, column, i, word) }
   columns.shifts_stay_in_fields(column, word)
   prove every mapping in column.mappings { mapping.is_in(word, outputs.sent(mapping, i)) }
   prove every goal: List<u8> {

@@ -89,7 +89,7 @@ spec fn Outputs.are_added(
 ) -> Bool {
   after.size == before.size + @misfits(mapping, count)
     and after[..before.size] == before
-    and (every i in before.size..after.size { @is_true(after[i].1) })
+    and (every i in before.size..after.size { @is_about_a_misfit(after[i].1) })
     and @are_reported(mapping, count, after)
 }
 
@@ -120,6 +120,6 @@ spec fn Outputs.are_forces_added(
 ) -> Bool {
   after.size == before.size + @forced_misfits(index, count)
     and after[..before.size] == before
-    and (every i in before.size..after.size { @is_true(after[i].1) })
+    and (every i in before.size..after.size { @is_about_a_misfit(after[i].1) })
     and @are_forces_reported(index, count, after)
 }

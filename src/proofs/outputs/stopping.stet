@@ -2,11 +2,11 @@
 
 part of outputs
 
-// Whether a signal's drive `i` is faulty, tripped or awaiting the first block.
-spec fn Outputs.is_held(self, mapping: Mapping, i: Int) -> Bool {
+// Whether a signal's drive `i` is marked, tripped or held.
+spec fn Outputs.is_stopped(self, mapping: Mapping, i: Int) -> Bool {
   drive = mapping.slot.drives.first + i
   not 0 <= drive < @plan.drive_count
-    or @faults[drive] != 0
+    or @marks[drive] != 0
     or @trips.causes()[drive] is not none
     or @awaits_block(mapping.group)
 }
@@ -36,7 +36,7 @@ proof fn column_has_one_group(outputs: Outputs, column: Column) {
 
 // Whether this is the word for a column's drive `i`, but for any tripping and following.
 spec fn Outputs.is_marked_or_checked(self, column: Column, i: Int, word: u64) -> Bool {
-  if @faults.get(column.drives.first + i) == 0 {
+  if @marks.get(column.drives.first + i) == 0 {
     @is_checked(column, i, word)
   } else {
     word == column.safe_word
@@ -53,7 +53,7 @@ spec fn Outputs.is_sent_up_to(self, column: Column, done: Int, i: Int, word: u64
 }
 
 spec fn Outputs.unfollowed(self, mapping: Mapping, i: Int) -> Int {
-  if @is_held(mapping, i) { mapping.signal.safe } else { @checked(mapping, i) }
+  if @is_stopped(mapping, i) { mapping.signal.safe } else { @checked(mapping, i) }
 }
 
 proof fn starts_with_listed_values(outputs: Outputs, column: Column, i: Int, word: u64) {
@@ -100,7 +100,7 @@ proof fn follows_one_more(
   spec follower = outputs.followers[column.first_mapping + done]
 
   require follower is some(it)
-    and if outputs.is_held(mapping, i) or is_unset_in(follower, i) {
+    and if outputs.is_stopped(mapping, i) or is_unset_in(follower, i) {
       mapping.slot.is_replaced(before, after, u64.wrap(it.safe.get(i) else 0))
     } else {
       after == before
@@ -113,7 +113,7 @@ proof fn follows_one_more(
 
 // A list without options has nothing for `protect` to do.
 proof fn plain_word_is_sent(outputs: Outputs, column: Column, i: Int, word: u64) {
-  require outputs.has_column(column), 0 <= i < column.drives.count, not outputs.plan.is_protected
+  require outputs.has_column(column), 0 <= i < column.drives.count, not outputs.plan.needs_mapper
   require outputs.is_marked_or_checked(column, i, word)
   claim outputs.is_sent_up_to(column, column.mappings.size, i, word)
 
