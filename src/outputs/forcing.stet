@@ -86,7 +86,7 @@ fn Outputs.write_row(self, index: Size, edit block: [u8]) -> Int {
     does_fit = signal.fits(value)
     misfits += Int(not does_fit)
     drive = slot.drives.first + at
-    if @is_faulty(drive) or @is_tripped(drive) or @awaiting_block[group] { continue }
+    if must_stop(@is_faulty(drive), @is_tripped(drive), @awaiting_block[group]) { continue }
     @write_field(
       index,
       at,

@@ -1,10 +1,16 @@
-// Gives safe values to the drives that are marked, tripped or held.
+// Gives safe values to each drive that's *stopped*, which means marked, tripped or held.
 
 part of outputs
 
-// Gives a safe word to each drive that's tripped or awaiting the first block. Then it puts in the
-// followed inputs, for those drives and any that's marked or has no value set. It isn't inlined,
-// since that slows other lists.
+// `protect` and `write_row` both ask this, since they have to agree: a force that was written for a
+// stopped drive would undo its safe value. The claims say the same by `is_stopped`.
+inline fn must_stop(is_marked: Bool, is_tripped: Bool, is_held: Bool) -> Bool {
+  is_marked or is_tripped or is_held
+}
+
+// Gives a safe word to each stopped drive, which a marked one has already, since marks work without
+// options too. Then it puts in the followed inputs, for the stopped drives and any that has no
+// value set. It isn't inlined, since that slows other lists.
 simd fn Outputs.protect(self, column: Column, at: Size, edit words: [u64]) {
   proved require @has_column(column), at + words.size <= column.drives.count
   proved require every i, word in words { @is_marked_or_checked(column, at + i, word) }
@@ -12,12 +18,13 @@ simd fn Outputs.protect(self, column: Column, at: Size, edit words: [u64]) {
 
   causes = @trips.causes()[column.drives.first + at..][..words.size]
   marks = @marks[column.drives.first + at..][..words.size]
-  awaits_block = @awaiting_block[@plan.mappings[column.first_mapping].group]
+  is_held = @awaiting_block[@plan.mappings[column.first_mapping].group]
   for i in 0..words.size {
     invariant every j in 0..i { @is_sent_up_to(column, 0, at + j, words[j]) }
 
     proof starts_with_listed_values(self, column, at + i, words[i])
-    words[i] = if causes[i] is none and not awaits_block { words[i] } else { column.safe_word }
+    needs_safe_word = must_stop(is_marked: false, causes[i] is not none, is_held)
+    words[i] = if needs_safe_word { column.safe_word } else { words[i] }
   }
 
   for done, mapping in @plan.mappings[column.first_mapping..column.end_mapping] {
@@ -29,7 +36,7 @@ simd fn Outputs.protect(self, column: Column, at: Size, edit words: [u64]) {
       invariant every j in 0..i { @is_sent_up_to(column, done + 1, at + j, words[j]) }
 
       spec before = words[i]
-      if marks[i] != 0 or causes[i] is not none or awaits_block or follower.is_unset[at + i] {
+      if must_stop(marks[i] != 0, causes[i] is not none, is_held) or follower.is_unset[at + i] {
         mapping.slot.replace(edit words[i], u64.wrap(follower.safe[at + i]))
       }
 
