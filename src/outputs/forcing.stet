@@ -60,7 +60,7 @@ fn Outputs.write_forces(self, edit block: [u8]) -> Int {
     invariant @is_forced_up_to(index, 0, block) and @keeps_other_bits(old block, block)
     invariant misfits == @forced_misfits_before(index) <= max_size
 
-    proof forced_misfits_are_bounded(self, index + 1)
+    proof misfits_are_bounded(self, index + 1)
     proof if row.count == 0 { skips_row(self, index, block) }
     if row.count > 0 { misfits += @write_row(index, edit block) }
   }

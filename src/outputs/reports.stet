@@ -43,16 +43,14 @@ pub simd fn Outputs.too_large(self) -> List<TooLarge> {
     invariant found.size == @misfits_before(index) + @forced_misfits_before(index)
       and every (_, report) in found { @is_about_a_misfit(report) }
     invariant every m in 0..index {
-      @are_reported(@plan.mappings[m], @plan.mappings[m].slot.drives.count, found)
+      every is_force: Bool {
+        @are_reported(m, @plan.mappings[m].slot.drives.count, is_force, found)
+      }
     }
 
-    invariant every m in 0..index {
-      @are_forces_reported(m, @plan.mappings[m].slot.drives.count, found)
-    }
-
-    if not @all_fit_quickly(index) { @add_reports(index, edit found) }
+    if not @all_fit_quickly(index) { @add_reports(index, is_force: false, edit found) }
     proof if @forces.rows[index].count == 0 { empty_row_has_no_forces(self, index) }
-    if @forces.rows[index].count > 0 { @add_forced_reports(index, edit found) }
+    if @forces.rows[index].count > 0 { @add_reports(index, is_force: true, edit found) }
   }
 
   spec unsorted = found
@@ -60,9 +58,11 @@ pub simd fn Outputs.too_large(self) -> List<TooLarge> {
   reports = found.map(((_, report)) => report)
   prove every (_, report) in unsorted { reports.has(report) }
   prove every output: Output, drive: Int {
-    if @has_drive(output, drive) and forces.is_misfit(@signal(output), @force_on(output, drive)) {
-      any (_, report) in unsorted { @is_report_of(report, output, drive) and report.is_force }
-    }
+    @is_listed_if_too_large(output, drive, is_force: false, reports)
+      and @is_listed_if_too_large(output, drive, is_force: true, reports)
+  } by {
+    report_covers_output(self, unsorted, reports, output, drive, is_force: false)
+    report_covers_output(self, unsorted, reports, output, drive, is_force: true)
   }
 
   reports
@@ -92,36 +92,31 @@ inline fn Outputs.all_fit_quickly(self, index: Size) -> Bool {
   raised & writer.outside == 0 and writer.wide_count == 0
 }
 
-// Adds one signal's reports, each with the signal's position.
-fn Outputs.add_reports(self, index: Size, edit found: List<(Int, TooLarge)>) {
+// Adds the reports of one signal's forces, or else of its set values, each with its position.
+fn Outputs.add_reports(self, index: Size, is_force: Bool, edit found: List<(Int, TooLarge)>) {
   proved require index < @writers.size
-  spec mapping = @plan.mappings[index]
-  claim @are_added(mapping, mapping.slot.drives.count, old found, found)
+  claim @are_added(index, @plan.mappings[index].slot.drives.count, is_force, old found, found)
 
   proof plan.mappings_are_listed(@plan)
-  Mapping { signal, slot, first_value, .. } = @plan.mappings[index]
+  Mapping { signal, slot, .. } = @plan.mappings[index]
   for at in 0..slot.drives.count {
-    value = @value_at(first_value + at)
-    if signal.fits(value) { continue }
-    report = @report(index, at, value, is_force: false)
+    invariant @are_added(index, at, is_force, old found, found)
+
+    value = @misfit(index, at, is_force) else continue
+    report = @report(index, at, value, is_force)
     prove @is_report_of(report, Output { key: @plan.key_of(index) }, report.drive)
     found.push((signal.position, report))
   }
 }
 
-// The same for its forces.
-fn Outputs.add_forced_reports(self, index: Size, edit found: List<(Int, TooLarge)>) {
-  proved require index < @writers.size
-  claim @are_forces_added(index, @plan.mappings[index].slot.drives.count, old found, found)
+// The force on a signal's drive `at`, or else the value that was set, if that doesn't fit.
+inline fn Outputs.misfit(self, index: Size, at: Size, is_force: Bool) -> i128? {
+  proved require @has_field(index, at)
 
-  proof plan.mappings_are_listed(@plan)
-  Mapping { signal, slot, .. } = @plan.mappings[index]
-  for at in 0..slot.drives.count {
-    value = @forces.rows[index].misfit(signal, at) else continue
-    report = @report(index, at, value, is_force: true)
-    prove @is_report_of(report, Output { key: @plan.key_of(index) }, report.drive)
-    found.push((signal.position, report))
-  }
+  Mapping { signal, first_value, .. } = @plan.mappings[index]
+  if is_force { return @forces.rows[index].misfit(signal, at) }
+  value = @value_at(first_value + at)
+  if signal.fits(value) { none } else { value }
 }
 
 fn Outputs.report(self, index: Size, at: Size, value: i128, is_force: Bool) -> TooLarge {
