@@ -28,8 +28,7 @@ pub fn Outputs.reset(edit self, drive: Int) {
     @force_on(output, other) == if is_released { none } else { (old self).force_on(output, other) }
   }
 
-  claim @has_same_marks(old self) and @has_same_safe_values(old self)
-  claim @awaiting_block == old @awaiting_block
+  claim @only_values_differ(Outputs { ..old self, forces: @forces, trips: @trips })
   claim @trips.has_same_watches(old @trips) and @trips.next_miss == old @trips.next_miss
 
   if not @is_tripped(drive) { return }

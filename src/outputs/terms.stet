@@ -222,7 +222,8 @@ pub spec fn Outputs.is_about_a_misfit(self, report: TooLarge) -> Bool {
 // The earlier name of `is_about_a_misfit`, which a caller's claims may still use.
 pub spec fn Outputs.is_true(self, report: TooLarge) -> Bool { @is_about_a_misfit(report) }
 
-// What a call leaves as it was.
+// What a call leaves as it was. Each `only_` term names the fields that may differ, so that any
+// other field, even one that's added later, has to stay the same.
 
 pub spec fn Outputs.has_same_plan(self, before: Outputs) -> Bool { identical(@plan, before.plan) }
 
@@ -255,18 +256,28 @@ pub spec fn Outputs.keeps_trips(self, before: Outputs) -> Bool {
   trips.keeps_trips(before.trips.causes(), @trips.causes())
 }
 
+// The writers and followers keep counts of the values, so they change with them.
+spec fn Outputs.only_values_differ(self, before: Outputs) -> Bool {
+  identical(self, Outputs {
+    ..before,
+    values: @values,
+    excess: @excess,
+    writers: @writers,
+    followers: @followers,
+  }) and @has_same_safe_values(before)
+}
+
 // Whether all is as it was, apart from one output's values on some drives.
 spec fn Outputs.only_changed(self, before: Outputs, output: Output, from: Int, to: Int) -> Bool {
-  @has_same_marks(before)
-    and identical(@trips, before.trips)
-    and @has_same_forces(before)
-    and @has_same_safe_values(before)
-    and @awaiting_block == before.awaiting_block
-    and every other: Output, drive: Int {
-      if @has_drive(other, drive) and not (other == output and from <= drive < to) {
-        @has_same_value(before, other, drive)
-      }
+  @only_values_differ(before) and every other: Output, drive: Int {
+    if @has_drive(other, drive) and not (other == output and from <= drive < to) {
+      @has_same_value(before, other, drive)
     }
+  }
+}
+
+spec fn Outputs.only_forces_differ(self, before: Outputs) -> Bool {
+  identical(self, Outputs { ..before, forces: @forces })
 }
 
 // Whether all is as it was, apart from the force on one output of one drive.
@@ -276,23 +287,7 @@ spec fn Outputs.only_force_changed(self, before: Outputs, output: Output, drive:
   }
 }
 
-spec fn Outputs.only_forces_differ(self, before: Outputs) -> Bool {
-  identical(@plan, before.plan)
-    and identical(@writers, before.writers)
-    and identical(@followers, before.followers)
-    and @values == before.values
-    and @excess == before.excess
-    and @marks == before.marks
-    and identical(@trips, before.trips)
-}
-
+// What differs may be which drives are tripped, and the count of misses.
 spec fn Outputs.only_trips_differ(self, before: Outputs) -> Bool {
-  identical(@plan, before.plan)
-    and identical(@writers, before.writers)
-    and identical(@followers, before.followers)
-    and @values == before.values
-    and @excess == before.excess
-    and @marks == before.marks
-    and @has_same_forces(before)
-    and @trips.has_same_faults(before.trips)
+  identical(self, Outputs { ..before, trips: @trips }) and @trips.has_same_faults(before.trips)
 }
