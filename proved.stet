@@ -95,51 +95,20 @@ pub fn force_one(edit outputs: Outputs, output: Output, drive: Int, value: i128)
   outputs.force(output, drive, value)
 }
 
-pub type Step =
-  | set(Output, Int, i128)
-  | set_all(Output, List<Int>)
-  | force(Output, Int, i128)
-  | release(Output, Int)
-  | mark(Int, Bool)
-  | pack(List<u8>)
+// Whether the block has this value in a drive's field.
+spec fn is_sent(outputs: Outputs, output: Output, drive: Int, value: Int, block: [u8]) -> Bool {
+  if not outputs.has(output) { return false }
+  signal = outputs.signal(output)
+  has_value(
+    block,
+    start_of(outputs.groups(), :output, outputs.group(output), signal, drive),
+    signal,
+    value,
+  )
+}
 
-// Once a drive is marked, nothing but clearing its own mark can get it a value that isn't safe.
-pub fn mark_and_carry_on(edit outputs: Outputs, faulty: Int, steps: [Step], edit block: [u8]) {
-  proved require not outputs.needs_mapper()
-  claim every output: Output {
-    if succeeds and outputs.has_drive(output, faulty) {
-      has_value(
-        block,
-        start_of(outputs.groups(), :output, outputs.group(output), outputs.signal(output), faulty),
-        outputs.signal(output),
-        outputs.signal(output).safe,
-      )
-    }
-  }
-
-  if not 0 <= faulty < outputs.drive_count() { panic("there's no such drive") }
-  outputs.set_faulty(faulty, true)
-  for step in steps {
-    invariant faulty < outputs.drive_count() and outputs.is_faulty(faulty)
-
-    match step {
-      :set(output, drive, value) => outputs.set_wide(output, drive, value)
-      :set_all(output, values) => if values.size == outputs.drives(output).count {
-        outputs.set_all(output, values)
-      }
-      :force(output, drive, value) => outputs.force(output, drive, value)
-      :release(output, drive) => outputs.release(output, drive)
-      :mark(drive, is_faulty) => if 0 <= drive < outputs.drive_count() and drive != faulty {
-        outputs.set_faulty(drive, is_faulty)
-      }
-      :pack(bytes) => {
-        var other = copy bytes
-        _ = outputs.pack(edit other)
-      }
-    }
-  }
-
-  _ = outputs.pack(edit block)
+spec fn is_sent_safe(outputs: Outputs, output: Output, drive: Int, block: [u8]) -> Bool {
+  outputs.has(output) and is_sent(outputs, output, drive, outputs.safe_value(output, drive), block)
 }
 
 // Unless the output is forced, a command to a healthy drive either arrives whole, or is replaced by
@@ -157,10 +126,9 @@ pub fn send(
     outputs.force_on(output, drive) is none,
     not outputs.needs_mapper()
   spec signal = (old outputs).signal(output)
-  spec start = start_of((old outputs).groups(), :output, (old outputs).group(output), signal, drive)
   claim if succeeds {
-    has_value(block, start, signal, value)
-      or (has_value(block, start, signal, signal.safe) and any report in result {
+    is_sent(old outputs, output, drive, value, block)
+      or (is_sent(old outputs, output, drive, signal.safe, block) and any report in result {
         report.name == signal.name and report.drive == drive and report.value == value
       })
   }
@@ -196,21 +164,7 @@ pub fn pack_at_any_time(edit mapper: Mapper, edit block: [u8]) {
   _ = mapper.pack(edit block)
 }
 
-spec fn is_sent(outputs: Outputs, output: Output, drive: Int, value: Int, block: [u8]) -> Bool {
-  if not outputs.has(output) { return false }
-  signal = outputs.signal(output)
-  has_value(
-    block,
-    start_of(outputs.groups(), :output, outputs.group(output), signal, drive),
-    signal,
-    value,
-  )
-}
-
-spec fn is_sent_safe(outputs: Outputs, output: Output, drive: Int, block: [u8]) -> Bool {
-  outputs.has(output) and is_sent(outputs, output, drive, outputs.safe_value(output, drive), block)
-}
-
+// Each call that may change a mapper's outputs. The rules below hold for any list of them.
 pub type Call =
   | set(Output, Int, Int)
   | set_wide(Output, Int, i128)
@@ -221,6 +175,7 @@ pub type Call =
   | reset(Int)
   | unpack(List<u8>)
   | pack(List<u8>)
+  | pack_outputs(List<u8>)
 
 spec fn Call.sets(self, output: Output, drive: Int) -> Bool {
   match self {
@@ -265,21 +220,29 @@ spec fn is_fault_input(mapper: Mapper, input: Input, drive: Int) -> Bool {
     and mapper.inputs.is_named(input, input.group(), name)
 }
 
-// Makes any call that changes a mapper, and carries on if its block is too short.
+// Makes any call, and carries on if its block is too short. The comment on each claim names the
+// rules that need it.
 fn make_call(edit mapper: Mapper, call: Call) {
   spec before = old mapper.outputs
+
+  // Every rule: it's still a mapper of the same wiring list.
   claim mapper.outputs.has_same_plan(before)
+  claim mapper.inputs.groups() == (old mapper.inputs).groups()
   claim if (old mapper).is_whole() { mapper.is_whole() }
+
+  // `stay_safe` and `stay_safe_without_options`: only clearing a mark ends it.
   claim every drive in 0..before.drive_count() {
     if before.is_faulty(drive) and call != :mark(drive, false) { mapper.outputs.is_faulty(drive) }
   }
 
+  // `stay_safe` and `watch_for_faults`: only a reset ends a trip, or changes its cause.
   claim every drive in 0..before.drive_count() {
     if before.is_tripped(drive) and call != :reset(drive) {
       mapper.outputs.trip_cause(drive) == before.trip_cause(drive)
     }
   }
 
+  // `reset_and_carry_on`: an output stays blank until it's set or forced.
   claim every output: Output, drive: Int {
     if before.has_drive(output, drive)
         and before.is_blank(output, drive)
@@ -290,23 +253,26 @@ fn make_call(edit mapper: Mapper, call: Call) {
     }
   }
 
+  // `force_and_carry_on`: a force lasts until it's replaced or released, or its drive is reset.
   claim every output: Output, drive: Int {
     call.may_end_force(output, drive)
       or mapper.outputs.force_on(output, drive) == before.force_on(output, drive)
   }
 
-  claim mapper.inputs.groups() == (old mapper.inputs).groups()
+  // `start_up`: only an unpack changes a safe value, or ends a hold.
   claim if not call.unpacks(old mapper.inputs) {
     mapper.outputs.has_same_safe_values(before) and every group: Int {
       mapper.outputs.awaits_block(group) == before.awaits_block(group)
     }
   }
 
+  // `watch_for_faults` needs these last three. Only an unpack changes the fault that was last seen.
   claim every group: Int, drive: Int {
     call.unpacks(old mapper.inputs)
       or mapper.outputs.last_fault(group, drive) == before.last_fault(group, drive)
   }
 
+  // A reset makes a waiting fault the cause. Otherwise only an unpack changes whether one waits.
   claim every drive in 0..before.drive_count() {
     if call == :reset(drive) and before.is_tripped(drive) {
       not mapper.outputs.has_fault_waiting(drive)
@@ -316,6 +282,7 @@ fn make_call(edit mapper: Mapper, call: Call) {
     }
   }
 
+  // An unpack notes each drive's fault input.
   claim every error: Input, drive: Int {
     if call.unpacks(old mapper.inputs) and is_fault_input(old mapper, error, drive) {
       has_noted_fault(before, mapper, error, drive)
@@ -340,6 +307,10 @@ fn make_call(edit mapper: Mapper, call: Call) {
     :pack(bytes) => {
       var block = copy bytes
       _ = mapper.pack(edit block) catch _ {}
+    }
+    :pack_outputs(bytes) => if not mapper.outputs.needs_mapper() {
+      var block = copy bytes
+      _ = mapper.outputs.pack(edit block) catch _ {}
     }
   }
 }
@@ -366,6 +337,28 @@ pub fn stay_safe(edit mapper: Mapper, drive: Int, calls: [Call], edit block: [u8
   }
 
   _ = mapper.pack(edit block)
+}
+
+// The same for a mark, where a list without options is packed by `outputs.pack`. There the safe
+// values are the listed ones.
+pub fn stay_safe_without_options(edit mapper: Mapper, drive: Int, calls: [Call], edit block: [u8]) {
+  proved require not mapper.outputs.needs_mapper(), 0 <= drive < mapper.outputs.drive_count()
+  proved require not calls.has(:mark(drive, false))
+  spec before = old mapper.outputs
+  claim every output: Output {
+    if succeeds and before.has_drive(output, drive) {
+      is_sent(mapper.outputs, output, drive, before.signal(output).safe, block)
+    }
+  }
+
+  mapper.outputs.set_faulty(drive, true)
+  for call in calls {
+    invariant mapper.outputs.is_faulty(drive)
+
+    make_call(edit mapper, call)
+  }
+
+  _ = mapper.outputs.pack(edit block)
 }
 
 // An axis never restarts on an old command. After a reset, an output is sent its safe value until
