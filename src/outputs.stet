@@ -13,6 +13,7 @@ import ./bits { bit_at, has_reached, has_window, is_same_outside, moves_toward }
 import ./columns { Column, Drives, Mapping, Offset, low_bits, shifted }
 import ./followers { Follower }
 import ./forces { Forces }
+import ./halves { excess_of, joined }
 import ./inputs { Input, Inputs, names_are_distinct }
 import ./plan { Key, Plan, ShortBlock, UnknownSignal, most_at_once, wrong_mapper }
 import ./shuffles { lanes, piece }
@@ -29,8 +30,7 @@ pub type Outputs {
   writers: List<Writer>,       // One for each of the plan's mappings.
   followers: List<Follower?>,  // The same.
   values: List<Int>,           // The low 64 bits of each value. The padding always has safe values.
-  // The bits of each value's high half that differ from the sign of its low half, so 0 for an Int.
-  excess: List<Int>,
+  excess: List<Int>,           // The rest of each value, which is 0 for an Int. See halves.stet.
   // For each drive, all ones if it's marked and otherwise zero. It's padded for the last vector.
   marks: List<i8>,
   // For each group, whether its drives are *held*: it has a following output, and no block has been
@@ -61,7 +61,7 @@ pub fn plan_outputs(groups: [Group], inputs: Inputs) -> Outputs {
   compiled = Plan(groups, :output)
   proof plan.mappings_are_listed(compiled)
   prove every mapping in compiled.mappings {
-    joined(Int.wrap(mapping.signal.safe), safe_excess(mapping.signal)) == mapping.signal.safe
+    joined(Int.wrap(mapping.signal.safe), excess_of(mapping.signal.safe)) == mapping.signal.safe
   }
 
   prove every mapping in compiled.mappings {

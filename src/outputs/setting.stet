@@ -20,7 +20,7 @@ fn Writer.new(mapping: Mapping) -> Writer {
   proved require 1 <= mapping.signal.width <= 64
 
   Mapping { signal, slot, first_value, .. } = mapping
-  wide_count = if safe_excess(signal) != 0 { slot.drives.count } else { 0 }
+  wide_count = if excess_of(signal.safe) != 0 { slot.drives.count } else { 0 }
   Writer {
     drives: slot.drives,
     first_value,
@@ -72,11 +72,10 @@ simd fn Outputs.store_wide(edit self, output: Output, drive: Int, value: i128) {
 
   proof plan.mappings_are_listed(@plan)
   proof plan.mappings_are_apart(@plan)
-  proof halves_join(value)
   edit writer = @writers[@index_of(output)]
   index = writer.first_value + (drive - writer.drives.first)
   @values[index] = Int.wrap(value)
-  excess = Int(value >> 64) ^ (Int.wrap(value) >> 63)
+  excess = excess_of(value)
   if excess != @excess[index] {
     writer.wide_count += Int(excess != 0) - Int(@excess[index] != 0)
     @excess[index] = excess
@@ -131,12 +130,7 @@ fn Outputs.value_at(self, index: Size) -> i128 {
   proved require index < @values.size
   claim result == @stored(index)
 
-  (low, excess) = (@values[index], @excess[index])
-  (i128(excess ^ (low >> 63)) << 64) + u64.wrap(low)
-}
-
-fn safe_excess(signal: Signal) -> Int {
-  if signal.safe > Int.max_value() { -1 } else { 0 }
+  halves.join(@values[index], @excess[index])
 }
 
 fn safe_excesses(compiled: Plan) -> List<Int> {
@@ -144,13 +138,13 @@ fn safe_excesses(compiled: Plan) -> List<Int> {
   claim result.size == compiled.value_count
   claim every mapping in compiled.mappings {
     every i in mapping.first_value..mapping.end_value() {
-      result.get(i) == safe_excess(mapping.signal)
+      result.get(i) == excess_of(mapping.signal.safe)
     }
   }
 
   var excess = List.filled(compiled.value_count, 0)
   for mapping in compiled.mappings {
-    excess[mapping.first_value..][..mapping.slot.drives.room()].fill(safe_excess(mapping.signal))
+    excess[mapping.first_value..][..mapping.slot.drives.room()].fill(excess_of(mapping.signal.safe))
   }
 
   excess

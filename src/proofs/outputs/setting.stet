@@ -2,22 +2,6 @@
 
 part of outputs
 
-// The value that has these low 64 bits and this excess.
-spec fn joined(low: Int, excess: Int) -> Int {
-  opaque
-  (excess ^ (low >> 63)) * (1 << 64) + u64.wrap(low)
-}
-
-proof fn no_excess_is_an_int(low: Int, excess: Int) {
-  about joined(low, excess)
-  claim if excess == 0 and Int.min_value() <= low <= Int.max_value() { joined(low, excess) == low }
-}
-
-proof fn halves_join(value: i128) {
-  spec excess = Int(value >> 64) ^ (Int.wrap(value) >> 63)
-  claim joined(Int.wrap(value), excess) == value
-}
-
 // Whether the writer is the mapping's, and has counted the values that aren't Ints.
 spec fn Writer.is_for(self, mapping: Mapping, excess: [Int]) -> Bool {
   count = mapping.slot.drives.count
