@@ -5,7 +5,7 @@ import ./signalmap { Input, Inputs, Mapper, Output, Outputs, Signal }
 import ./src/bits { bit_at }
 import ./src/forces { is_misfit }
 import ./src/inputs { names_are_distinct }
-import ./src/outputs { drive_has_one_group }
+import ./src/outputs { drive_has_one_group, unpack_leaves_no_miss }
 import ./src/wiring { can_hold, first_drive, has_value, start_of }
 
 // No form of `get` panics for a signal that was found, and a drive that has it.
@@ -571,7 +571,10 @@ pub fn keep_running(
   }
 
   prove not mapper.outputs.trips_as_too_large(drive)
+  proof unpack_leaves_no_miss(mapper.outputs, drive)
+  spec was_tripped = mapper.outputs.is_tripped(drive)
   _ = mapper.pack(edit block)
+  prove mapper.outputs.is_tripped(drive) == was_tripped
 }
 
 spec fn has_fault(inputs: Inputs, group: Int, drive: Int) -> Bool {
