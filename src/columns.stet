@@ -28,10 +28,12 @@ pub data Column {
   end_mapping: Size,
   shifts: List<Shift> = [],
   field_bits: u64 = 0,  // The bits of the window that belong to its signals.
-  signs: u64 = 0,       // The sign bit of each signed signal, in the word.
-  // For each signed signal that's narrower than its slot, its sign bit and the slot's top bit.
-  sign_bits: u64 = 0,
-  top_bits: u64 = 0,
+  // The sign bit of every signed signal, in the word. Packing flips these.
+  all_signs: u64 = 0,
+  // Just the sign bits of signals that are narrower than their slots, and those slots' top bits.
+  // Unpacking extends each such sign to the top, which a signal that fills its slot doesn't need.
+  narrow_signs: u64 = 0,
+  narrow_tops: u64 = 0,
   safe_word: u64 = 0,
   // Where the window starts in the frame. It's negative if that's in the frame before.
   origin: ProofOnly<Int>,
@@ -74,7 +76,7 @@ pub fn Column.lay_out(
     first_value + 8 * @room <= 1 << 56
   proved require @mappings == []
     and @shifts == []
-    and @field_bits | @signs | @sign_bits | @top_bits | @safe_word == 0
+    and @field_bits | @all_signs | @narrow_signs | @narrow_tops | @safe_word == 0
   claim result == @mappings and @is_laid_out(:input)
   claim result.size == signals.size <= 8
   claim every mapping in result {
@@ -159,10 +161,10 @@ fn Column.add(edit self, mapping: Mapping, from: Offset) {
   add_shift(edit @shifts, mask, distance(from, slot.offset))
   @field_bits |= field
   @safe_word = slot.added_to(@safe_word, u64.wrap(signal.safe))
-  if signal.sign is :signed { set_bit(edit @signs, slot.offset + signal.width - 1) }
+  if signal.sign is :signed { set_bit(edit @all_signs, slot.offset + signal.width - 1) }
   if signal.sign is :signed and signal.width < slot.bits {
-    set_bit(edit @sign_bits, slot.offset + signal.width - 1)
-    set_bit(edit @top_bits, slot.offset + slot.bits - 1)
+    set_bit(edit @narrow_signs, slot.offset + signal.width - 1)
+    set_bit(edit @narrow_tops, slot.offset + slot.bits - 1)
   }
 
   @mappings = proof_only(@mappings + [mapping])

@@ -302,7 +302,7 @@ inline fn unpack_one(
   claim is_same_outside(old values, values, column.first_value(), column.end_value())
 
   window = column.windows.read_first(block)
-  word = extend_signs(column.shift<1>([window])[0], column.sign_bits, column.top_bits)
+  word = extend_signs(column.shift<1>([window])[0], column.narrow_signs, column.narrow_tops)
   proof window_gives_word(column, block, 0, window)
   words[column.start] = word
   for done, reader in readers {
@@ -351,9 +351,9 @@ inline fn words_for<n>(column: Column, window: [u64; n]) -> [u64; n] {
   claim every k in 0..n { result[k] == word_for(column, window[k]) }
 
   var word = column.shift<n>(window)
-  if column.sign_bits != 0 {
+  if column.narrow_signs != 0 {
     for k in 0..n {
-      word[k] = extend_signs(word[k], column.sign_bits, column.top_bits)
+      word[k] = extend_signs(word[k], column.narrow_signs, column.narrow_tops)
     }
   } else {
     proof no_signs_to_extend(column)
@@ -377,7 +377,7 @@ inline fn store_values<n>(
   claim are_stored(column, readers.size, at, word, old values, values)
 
   // Columns of flags are common, and have no signs to extend.
-  if column.signs == 0 {
+  if column.all_signs == 0 {
     for done, reader in readers {
       invariant are_stored(column, done, at, word, old values, values)
 
@@ -397,8 +397,8 @@ inline fn store_values<n>(
 
 // Extends every signed value in a word to fill its slot. For one value that's (x ^ sign) - sign.
 // Setting each slot's top bit first keeps the subtraction from borrowing from the next slot.
-inline fn extend_signs(word: u64, sign_bits: u64, top_bits: u64) -> u64 {
-  (((word ^ sign_bits) | top_bits) -% sign_bits) ^ top_bits
+inline fn extend_signs(word: u64, signs: u64, tops: u64) -> u64 {
+  (((word ^ signs) | tops) -% signs) ^ tops
 }
 
 // A drive's value, as each form of `get` returns it.

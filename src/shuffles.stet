@@ -210,6 +210,9 @@ inline fn Shuffle.pick(self, block: [u8], start: Size, edit picked: [u8; piece])
   claim @is_picked(block, start, picked)
 
   last_start = block.size - piece
+
+  // The bytes are picked from a copy, since the compiler turns picks from a small array into
+  // shuffles. Picking straight from the block takes more instructions with AVX2.
   var source = [u8(0); piece]
   if start <= last_start {
     bytes = block[start..start + piece]

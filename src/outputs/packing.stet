@@ -201,6 +201,8 @@ inline fn Outputs.write_windows<n>(
       if @is_goal(column, goal) { column.selection().is_in(goal, at, count, window) }
     }
   } else {
+    // `scatter` takes a slice, which has to be in memory. It's given a copy, so that `window` can
+    // stay in registers for the shuffles above.
     var packed = [u64(0); n]
     for k in 0..n { packed[k] = window[k] }
     windows = column.windows.skip(at)

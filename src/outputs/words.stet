@@ -20,7 +20,7 @@ inline fn Outputs.fill_words<n>(
   // Put each value in its slot, supposing that they all fit. A raised value is the field's bits,
   // with its sign bit flipped, so each word starts with the bits that flip those back.
   proof starts_with_signs(self, column)
-  for k in 0..n { word[k] = column.signs }
+  for k in 0..n { word[k] = column.all_signs }
   var spilled = [u64(0); lanes], wide_count = 0
   for done, writer in @writers[column.first_mapping..column.end_mapping] {
     invariant every k in 0..count {
@@ -57,7 +57,7 @@ inline fn Outputs.fill_one(self, column: Column, edit word: [u64; 1]) -> Int {
   claim @is_checked(column, 0, word[0]) and result == @misfits_between(column, 0, 1)
 
   proof starts_with_signs(self, column)
-  word[0] = column.signs
+  word[0] = column.all_signs
   var doubt = u64(0)
   for done, writer in @writers[column.first_mapping..column.end_mapping] {
     invariant if doubt == 0 { @is_filled(column, done, 0, word[0]) }

@@ -61,14 +61,14 @@ pub spec fn Column.has_masks(self) -> Bool {
       == any mapping in @mappings { 0 <= k - @from(mapping) < mapping.signal.width }
   })
     and (every k in 0..64 {
-      has_bit(@signs, k) == any mapping in @mappings { mapping.has_sign_at(k) }
+      has_bit(@all_signs, k) == any mapping in @mappings { mapping.has_sign_at(k) }
     })
     and (every k in 0..64 {
-      has_bit(@sign_bits, k)
+      has_bit(@narrow_signs, k)
         == any mapping in @mappings { mapping.is_extended() and mapping.has_sign_at(k) }
     })
     and (every k in 0..64 {
-      has_bit(@top_bits, k) == any mapping in @mappings {
+      has_bit(@narrow_tops, k) == any mapping in @mappings {
         mapping.is_extended() and k == mapping.slot.offset + mapping.slot.bits - 1
       }
     })
@@ -170,16 +170,16 @@ pub proof fn masks_of_slot(column: Column, direction: Direction, mapping: Mappin
   claim column.has_room_for(mapping)
   claim every k in 0..mapping.signal.width { has_bit(column.field_bits, column.from(mapping) + k) }
   claim every k in 0..size {
-    has_bit(column.signs, offset + k) == mapping.has_sign_at(offset + k)
+    has_bit(column.all_signs, offset + k) == mapping.has_sign_at(offset + k)
   }
 
   claim every k in 0..size {
-    has_bit(column.sign_bits, offset + k)
+    has_bit(column.narrow_signs, offset + k)
       == (mapping.is_extended() and k == mapping.signal.width - 1)
   }
 
   claim every k in 0..size {
-    has_bit(column.top_bits, offset + k) == (mapping.is_extended() and k == size - 1)
+    has_bit(column.narrow_tops, offset + k) == (mapping.is_extended() and k == size - 1)
   }
 
   claim every k in 0..size {
@@ -206,15 +206,17 @@ pub proof fn signs_stay_below(column: Column, mapping: Mapping) {
   require column.is_laid_out(:input), column.mappings.has(mapping)
 
   spec below = (u64(1) << mapping.slot.offset) - 1
-  claim column.sign_bits & u64(below) <= column.top_bits & u64(below)
+  claim column.narrow_signs & u64(below) <= column.narrow_tops & u64(below)
 
   prove every bit in 0..mapping.slot.offset {
-    if has_bit(column.sign_bits, bit) { has_bit_between(column.top_bits, bit, mapping.slot.offset) }
+    if has_bit(column.narrow_signs, bit) {
+      has_bit_between(column.narrow_tops, bit, mapping.slot.offset)
+    }
   } by {
     sign_has_top(column, mapping, bit)
   }
 
-  higher_bits_win(column.sign_bits, column.top_bits, mapping.slot.offset)
+  higher_bits_win(column.narrow_signs, column.narrow_tops, mapping.slot.offset)
 }
 
 spec fn has_bit_between(word: u64, low: Int, high: Int) -> Bool {
@@ -223,13 +225,13 @@ spec fn has_bit_between(word: u64, low: Int, high: Int) -> Bool {
 
 proof fn sign_has_top(column: Column, mapping: Mapping, bit: Int) {
   require column.is_laid_out(:input), column.mappings.has(mapping)
-  require bit < mapping.slot.offset, has_bit(column.sign_bits, bit)
-  claim has_bit_between(column.top_bits, bit, mapping.slot.offset)
+  require bit < mapping.slot.offset, has_bit(column.narrow_signs, bit)
+  claim has_bit_between(column.narrow_tops, bit, mapping.slot.offset)
 
   slot_is_alone(column, mapping)
   if column.mappings.first_where(it => it.is_extended() and it.has_sign_at(bit)) is some(other) {
     top = other.slot.offset + other.slot.bits - 1
-    prove bit < top < mapping.slot.offset and has_bit(column.top_bits, top)
+    prove bit < top < mapping.slot.offset and has_bit(column.narrow_tops, top)
   }
 }
 

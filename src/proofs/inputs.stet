@@ -10,7 +10,7 @@ spec fn Reader.is_for(self, mapping: Mapping) -> Bool {
 
 // The word of aligned values that a window becomes.
 spec fn word_for(column: Column, window: u64) -> u64 {
-  extend_signs(shifted(column.shifts, window), column.sign_bits, column.top_bits)
+  extend_signs(shifted(column.shifts, window), column.narrow_signs, column.narrow_tops)
 }
 
 // The value that an Int stands for, which is different if it has an unsigned signal's 64th bit.
@@ -69,8 +69,8 @@ proof fn bits_of_slot(column: Column, mapping: Mapping, window: u64) {
   size = mapping.slot.bits
   whole = shifted(column.shifts, window)
   word = whole >> offset
-  signs = column.sign_bits >> offset
-  tops = column.top_bits >> offset
+  signs = column.narrow_signs >> offset
+  tops = column.narrow_tops >> offset
   prove every k in 0..size {
     has_bit(word, k) == (k < width and has_bit(window, column.from(mapping) + k))
   } by {
@@ -81,7 +81,7 @@ proof fn bits_of_slot(column: Column, mapping: Mapping, window: u64) {
   has_only_bit(signs, width - 1, size, mapping.is_extended())
   has_only_bit(tops, size - 1, size, mapping.is_extended())
   extends_lowest_slot(word, signs, tops, width, size, mapping.is_extended())
-  extends_from_offset(whole, column.sign_bits, column.top_bits, offset)
+  extends_from_offset(whole, column.narrow_signs, column.narrow_tops, offset)
 }
 
 proof fn has_only_low_bits(word: u64, width: Int, size: SlotBits) {
@@ -399,23 +399,23 @@ proof fn stores_one_more(
 }
 
 proof fn no_signs_to_extend(column: Column) {
-  require column.is_laid_out(:input), column.sign_bits == 0
+  require column.is_laid_out(:input), column.narrow_signs == 0
   claim every word: u64 {
-    extend_signs(word, column.sign_bits, column.top_bits) == word
+    extend_signs(word, column.narrow_signs, column.narrow_tops) == word
   }
 
   prove every mapping in column.mappings { not mapping.is_extended() } by {
-    prove not has_bit(column.sign_bits, mapping.slot.offset + (mapping.signal.width - 1))
+    prove not has_bit(column.narrow_signs, mapping.slot.offset + (mapping.signal.width - 1))
   }
 
-  bits.same_bits_are_equal(column.top_bits, 0)
+  bits.same_bits_are_equal(column.narrow_tops, 0)
 }
 
 proof fn no_sign_to_read(column: Column, mapping: Mapping) {
-  require column.is_laid_out(:input), column.mappings.has(mapping), column.signs == 0
+  require column.is_laid_out(:input), column.mappings.has(mapping), column.all_signs == 0
   claim Reader.new(mapping).sign_bit == 0
 
-  prove not has_bit(column.signs, mapping.slot.offset + (mapping.signal.width - 1))
+  prove not has_bit(column.all_signs, mapping.slot.offset + (mapping.signal.width - 1))
 }
 
 // A group has just one input of each name.

@@ -59,11 +59,12 @@ spec fn Outputs.is_filled(self, column: Column, done: Int, i: Int, word: u64) ->
 
 proof fn starts_with_signs(outputs: Outputs, column: Column) {
   require outputs.has_column(column)
-  claim every i in 0..column.room { outputs.is_filled(column, 0, i, column.signs) }
+  claim every i in 0..column.room { outputs.is_filled(column, 0, i, column.all_signs) }
 
   prove every mapping in column.mappings {
     every k in 0..mapping.signal.width {
-      has_bit(column.signs, mapping.slot.offset + k) == mapping.has_sign_at(mapping.slot.offset + k)
+      has_bit(column.all_signs, mapping.slot.offset + k)
+        == mapping.has_sign_at(mapping.slot.offset + k)
     }
   } by {
     columns.masks_of_slot(column, :output, mapping)
