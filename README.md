@@ -1,10 +1,13 @@
 # signalmap
-Moves signals between drives' tightly packed frames and a motion controller's aligned values. You
-list each signal's position, width, sign and safe value, and the package compiles that list into a
-few masked shifts, which it applies to eight identical drives at a time with SIMD.
+A factory's motion controller exchanges a packed block of bits with its drives on every cycle. This
+package moves signals between that block and the controller's own aligned values, and sends a drive
+safe values when something has gone wrong. You list each signal's position, width, sign and safe
+value. The package compiles that *wiring list* into a few masked shifts, which it applies to eight
+identical drives at a time with SIMD.
 
 Add it with `stet add PATH plant/signalmap`, where PATH is this folder. Your first `stet release`
-takes about a minute, since it proves the package's claims that your program relies on.
+takes about a minute, since it proves the package's claims that your program relies on. Each
+example on this page is a whole program, so save it as src/main.stet and start it with `stet run`.
 
 ```stet
 import plant/signalmap { Frame, Group, Signal }
@@ -43,7 +46,7 @@ fn main() {
 }
 ```
 
-demo/main.stet is a longer example, with two kinds of drive.
+For a longer example, with two kinds of drive, run `stet run demo/main.stet` in this folder.
 
 ## The wiring list
 A `Group` is a run of identical drives. In each direction, the block has the first group's frames,
@@ -53,12 +56,38 @@ are numbered from 0 through all the groups.
 To skip bits that belong to something else, use a group with one drive and no signals. That drive
 takes a number like any other. A group with no drives takes up no bits, whatever its frames say.
 
-A signal is from 1 to 64 bits wide, lies inside its frame, and has a safe value that fits. Its
-position counts from the start of the frame, and bit 0 is the lowest bit of the first byte. Inputs
-may share bits, and outputs may not. If the list has a mistake, `compile` fails with a `WiringError`
-that names it.
+A signal's position counts from the start of its frame, and bit 0 is the lowest bit of the first
+byte. Its lowest bit comes first, so there are no big-endian signals.
+
+`compile` accepts any list that follows these rules. Otherwise it fails with a `WiringError` that
+names the mistake.
+- A signal is from 1 to 64 bits wide, lies inside its frame, and has a safe value that fits it.
+- No two outputs share a bit, though inputs may.
+- No two groups have the same name, and nor do two signals of one frame. An input and an output may.
+- No number of drives, size of a frame or number of tolerated misses is negative.
+- There are at most 2^48 drives in all, and no frame or block has over 2^48 bits.
+- A group's `fault_input` and an output's `follows`, which are explained below, name inputs of the
+  same group. The output can hold every value of the input that it follows. An input follows
+  nothing.
+
+## What a drive is sent
+Each output is normally sent the value that the controller last *set*, or its safe value if none has
+been. An engineer can also *force* an output, which overrides what's set until it's *released*.
+
+A value is *too large* if it's outside its field's range at either end, as a negative one is for an
+unsigned field. It's never cut short. It's reported, and the output's safe value is sent instead.
+
+A drive is sent only safe values, whatever is set or forced, in three cases.
+- It's *marked* as faulty by the controller, until the controller clears the mark.
+- It's *tripped* by the package, until the controller *resets* it. The wiring list can ask for a
+  trip when a drive reports a fault, when blocks are lost, or when a value is too large.
+- It's *held* until the first block arrives. That applies only to a drive with an output that
+  *follows* an input, which means that it takes its safe value from that input.
 
 ## A cycle
+On each cycle, a controller unpacks the block that arrived, reads its inputs, sets its outputs and
+packs the block to send. These calls are on a mapper, or on its `inputs` or `outputs`.
+
 | Call | What it does |
 |-|-|
 | `inputs.unpack(block)` | Updates all the aligned values |
@@ -78,8 +107,8 @@ that names it.
 | `outputs.is_forced(output, drive)`, `outputs.forced_value(output, drive)` | Says whether one is forced, and to what: an i128, or none |
 
 Every signal starts at its safe value, and an output keeps its value until it's set again, or its
-drive is reset after a trip. `unpack` and `pack` fail on a block that's too short. Naming a drive
-that doesn't have the signal panics.
+drive is reset after a trip. `unpack` and `pack` fail on a block that's too short, and leave alone
+any extra bytes of one that's too long. Naming a drive that doesn't have the signal panics.
 
 An `Input` or `Output` belongs to the wiring list that it was found in, and using it with a mapper
 of any other list panics. So after compiling a changed list, find each signal again.
@@ -161,15 +190,28 @@ reset ends the trip, and a fault that merely stays on can still be acknowledged.
 
 ## Forcing an output
 During commissioning, you can override any output of one drive by hand while the controller keeps
-running. It needs no change to the wiring list. With the mapper of the first example:
+running. It needs no change to the wiring list.
 
 ```stet
-mapper.outputs.force(braking, 0, 0)
-mapper.outputs.set(braking, 0, 1)
-_ = mapper.pack(edit to_send)  // Drive 0's brake is sent 0, and force_count() is 1.
+import plant/signalmap { Frame, Group, Signal }
 
-mapper.outputs.release(braking, 0)
-_ = mapper.pack(edit to_send)  // Now it's sent 1, which was the last value set.
+fn main() {
+  brake = Signal { name: "brake", position: 0, width: 1, sign: :unsigned, safe: 1 }
+  hoist = Group { name: "hoist", drives: 1, outputs: Frame { bits: 8, signals: [brake] } }
+  var mapper = signalmap.compile([hoist]), to_send = [u8(0)]
+  braking = mapper.outputs.find("hoist", "brake")
+
+  // The force is sent, whatever the controller sets.
+  mapper.outputs.force(braking, 0, 0)
+  mapper.outputs.set(braking, 0, 1)
+  _ = mapper.pack(edit to_send)
+  Console.print("{Int(to_send[0])}")  // 0
+
+  // Now it's sent the last value that was set.
+  mapper.outputs.release(braking, 0)
+  _ = mapper.pack(edit to_send)
+  Console.print("{Int(to_send[0])}")  // 1
+}
 ```
 
 Forcing again replaces the value, and releasing an output that isn't forced does nothing.
@@ -184,6 +226,22 @@ Forcing again replaces the value, and releasing an output that isn't forced does
   the same way. Unless the drive trips, it goes on being sent the force.
 
 **Keep a drive off by a mark, and not by a force,** since only the mark outlasts a reset.
+
+## Limits to know about
+- Clearing a mark resumes the old target at once, wherever the axis has drifted meanwhile. Set a new
+  target first if it may have moved.
+- A following output trusts the last position that was unpacked. It does so even if that's stale
+  because blocks have been lost, or came in a block in which the drive reported a fault.
+- A block may be longer than the list needs. So a list that leaves out a drive reads the wrong bits
+  for the drives after it, with no warning.
+- A group that only skips bits has a drive number, which can be marked, to no effect. Take the
+  numbers of real drives from `outputs.drives(output)`.
+- Read a list from JSON by `json.decode_strict`. With `json.decode`, a misspelled option is silently
+  off.
+- Packing one-bit frames can be slower than copying one bit at a time. On an AMD EPYC, 1,024 of them
+  took 2.9 µs, or 6.0 µs with only AVX2, against 2.3 µs for the plain copy.
+- An x86 processor without AVX2 is several times slower than the tables below say. On that EPYC, the
+  code for one took 5.8 µs for a cycle that otherwise took 0.65 µs.
 
 ## Speed
 These are the best of many runs on one core of a shared Xeon server with AVX-512, where a typical
@@ -231,7 +289,7 @@ These are proved for every wiring list, block and value. They're stated in terms
 and single bits of the block, so they hold whether or not a group is handled with SIMD.
 
 **Compiling**
-- `compile` accepts exactly the lists that follow the rules above and in NOTES.md.
+- `compile` accepts exactly the lists that follow the rules under "The wiring list".
 - No two outputs claim the same bit of the block, whichever drives and groups they belong to.
 - `block_size()` is the fewest bytes that hold all the frames.
 - `find` succeeds for just the names in the list, and gives the signal that has that name.
@@ -289,9 +347,10 @@ The proofs stop at the source code, and don't cover running out of memory. A val
 drives than memory can hold ends the program in `compile`, with no `WiringError`.
 
 The claims are on the public functions and in proved.stet. Their terms, such as `is_valid`,
-`start_of` and `has_value`, are at the end of src/wiring.stet. src/proofs/ has their reasons, along
-with the rule about distances and the count of values that are too large. Check them with a plain
-`stet prove`, since proving one file takes the other files' claims as given.
+`start_of` and `has_value`, are at the end of src/wiring.stet, and those about outputs are in
+src/outputs/terms.stet. src/proofs/ has their reasons, along with the rule about distances and the
+count of values that are too large. Check them with a plain `stet prove`, since proving one file
+takes the other files' claims as given.
 
 These misuses are checked at run time, and panic:
 - Naming a drive that doesn't exist or doesn't have the signal.
@@ -304,15 +363,33 @@ These misuses are checked at run time, and panic:
 
 These are only tested:
 - Which mistake a `WiringError` names, the sizes in a `ShortBlock`, and the order of `too_large()`.
-- What a failed `find` says, and the text of a report.
+- The text of each failure and report.
 - How signals are split among words and slots, and so what `shift_count()` comes to.
 - The machine code. test/processors.sh checks every bit that the built package sends, for groups of
   1 to 70 drives, a million drives and 100,000 signals, with options, with forces and with neither.
   It does that for the best vectors that the processor has, and again without AVX-512. Nothing runs
   a build for ARM, or for x86 without AVX2.
-- That a program in another project can be released. Scripts in test/ release this page's two whole
+- That a program in another project can be released. Scripts in test/ release this page's three
   examples, and a program that makes every call. slow/release_each_call.sh tries each call alone.
 
 The tests also compare unpacking and packing with a separate version that copies one bit at a time,
 on random machines, on the production line, and at every width and every bit of a byte.
 They compare following, tripping and forcing with a plain model too, on random calls in any order.
+
+## Working on the package
+`stet test` runs the quick tests. A change also has to pass `stet prove --thorough`, and then
+`stet test --thorough --scripts`, which takes a few minutes. NOTES.md has the rules that every
+change has to keep, and some finer points of behavior.
+
+| Where | What it holds |
+|-|-|
+| signalmap.stet | `compile`, and the types that callers can use |
+| proved.stet | The claims that take several calls to state |
+| src/ | The code, with the tests of its inner parts beside it. src/outputs/ has a file for each job on the outputs |
+| src/proofs/ | The lemmas that people wrote, in files named for the code that they're about |
+| proofs/found/ | What `stet prove` saved from its long searches. Commit these files, and don't edit them |
+| tests/ | The tests of the public calls, by subject. tests/helpers/ has their machines and the bit-by-bit version |
+| test/ | The checks of built and released programs, which only `--scripts` runs |
+| caller/ | A user's program that makes every call, and the script that releases a program from another project |
+| slow/ | A script that's too slow for every change. Run it by hand after changing a public call or its claims |
+| bench/, demo/ | The benchmarks and the longer example |

@@ -1,5 +1,5 @@
 #!/bin/sh
-# Each of README.md's whole examples can be released by a user, and prints what README.md shows.
+# Each of README.md's examples can be released by a user, and prints what README.md shows.
 set -eu
 
 example() {
@@ -13,3 +13,7 @@ test "$printed" = "4000 doesn't fit speed of drive 1, in axes
 printed=$(example 2 | caller/as_user.sh)
 test "$printed" = "[15, 110, 6, 50]
 [15, 110, 128, 49]"
+
+printed=$(example 3 | caller/as_user.sh)
+test "$printed" = "0
+1"
