@@ -37,7 +37,6 @@ pub simd fn Outputs.too_large(self) -> List<TooLarge> {
 
   claim every report in result { @is_about_a_misfit(report) }
 
-  proof plan.mappings_are_listed(@plan)
   var found = List<(Int, TooLarge)>()
   for index in 0..@writers.size {
     invariant found.size == @misfits_before(index) + @forced_misfits_before(index)
@@ -56,7 +55,6 @@ pub simd fn Outputs.too_large(self) -> List<TooLarge> {
   spec unsorted = found
   found.sort_by(((position, report)) => (report.drive, position))
   reports = found.map(((_, report)) => report)
-  prove every (_, report) in unsorted { reports.has(report) }
   prove every output: Output, drive: Int {
     @is_listed_if_too_large(output, drive, is_force: false, reports)
       and @is_listed_if_too_large(output, drive, is_force: true, reports)

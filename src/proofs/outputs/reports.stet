@@ -142,6 +142,5 @@ proof fn report_covers_output(
   if outputs.has_drive(output, drive) {
     (index, drives) = (outputs.plan.index_of(output.key), outputs.mapping(output).slot.drives)
     prove outputs.are_reported(index, drives.count, is_force, found)
-    prove outputs.given(index, drive - drives.first, is_force) is not none or is_force
   }
 }

@@ -53,6 +53,4 @@ proof fn misfits_are_outputs(outputs: Outputs) {
 // No group tolerates a negative number of misses, so a pack that follows an unpack loses no block.
 pub proof fn unpack_leaves_no_miss(outputs: Outputs, drive: Int) {
   claim if outputs.trips.next_miss == 0 { not outputs.trips.is_miss_too_many(drive) }
-
-  prove every g in 0..outputs.groups().size { wiring.is_valid_at(outputs.groups(), g) }
 }
